@@ -7,6 +7,7 @@
 
 pub module
 
+import ./heap/components
 import ./heap/marking { Marker }
 import ./heap/objects { Slot, Store, empty_slot, null }
 
@@ -37,8 +38,19 @@ Refusal is Shown {
   fn text(self) -> Text { @message }
 }
 
+pub data Bill {
+  // The objects that no other tenant holds.
+  private_bytes: Int,
+}
+
 // What a collection found.
-pub data Report { live_bytes: Int, freed_bytes: Int }
+pub data Report {
+  live_bytes: Int,
+  freed_bytes: Int,
+  // The part of live_bytes that two or more tenants hold.
+  shared_bytes: Int,
+  bills: Map<Tenant, Bill>,
+}
 
 type Account { roots: Map<Int, Slot> }
 
@@ -162,6 +174,19 @@ pub fn TenantHeap.collect(edit self) -> Report {
     marker.trace_tenant(@store, number, @accounts.value_at(number).roots.values())
   }
 
+  _ = components.find(@store, edit marker)
   bytes_by_mark = @store.sweep(marker.marks, marking.mark_count(@accounts.size))
-  Report { live_bytes: @store.bytes, freed_bytes: bytes_by_mark[objects.unmarked] }
+  var bills = Map<Tenant, Bill>()
+  for number in 0..@accounts.size {
+    bills[@accounts.key_at(number)] = Bill {
+      private_bytes: bytes_by_mark[marking.private_mark(number)],
+    }
+  }
+
+  Report {
+    live_bytes: @store.bytes,
+    freed_bytes: bytes_by_mark[objects.unmarked],
+    shared_bytes: bytes_by_mark[marking.shared_mark],
+    bills,
+  }
 }

@@ -1,17 +1,30 @@
 // The mark phase of a collection, which traces one tenant's roots at a time.
+//
+// Each object is scanned once, by the first tenant to reach it. A later tenant that gets there only
+// records the meeting. An object is shared exactly if it can be reached from a meeting, so private
+// objects cost no more than they would in a collector that didn't bill.
 import ./objects { Slot, Store, null, unmarked }
 
 // How many places ahead in the queue to start loading an object, and then its slots.
 const object_lookahead = 16
 const slots_lookahead = 8
 
-// Tenants are numbered from 0 for the length of a collection.
-pub fn tenant_mark(tenant: Size) -> u32 { u32(1 + tenant) }
+// A live object's mark says who pays for it. Tenants are numbered from 0 for one collection.
+pub const shared_mark: u32 = 1
+const first_tenant_mark: u32 = 2
 
-pub fn mark_count(tenant_count: Size) -> Size { 1 + tenant_count }
+pub fn private_mark(tenant: Size) -> u32 { u32(first_tenant_mark + tenant) }
+
+fn tenant_of(mark: u32) -> u32 { mark - first_tenant_mark }
+
+pub fn mark_count(tenant_count: Size) -> Size { private_mark(tenant_count) }
+
+// Two tenants both reached this object.
+pub data Meeting { object: u32, earlier: u32, later: u32 }
 
 pub type Marker {
   pub readonly marks: List<u32>,
+  pub readonly meetings: List<Meeting> = [],
   // The objects that have been marked and are waiting to be scanned. It has room for all of them.
   queue: List<u32>,
 }
@@ -23,7 +36,7 @@ pub fn Marker.new(store: Store) -> Marker {
 
 // Marks what a tenant's roots reach. It doesn't scan what an earlier tenant has marked.
 pub fn Marker.trace_tenant(edit self, store: Store, tenant: Size, roots: [Slot]) {
-  mark = tenant_mark(tenant)
+  mark = private_mark(tenant)
 
   // With null marked, an empty slot needs no test of its own.
   @marks[null] = mark
@@ -45,7 +58,16 @@ pub fn Marker.trace_tenant(edit self, store: Store, tenant: Size, roots: [Slot])
 inline fn Marker.visit(edit self, slots: [Slot], mark: u32, queued: Int) -> Int {
   var tail = queued
   for slot in slots {
+    // Taking over another tenant's mark means that a thousand references to one shared prototype
+    // record just one meeting.
     previous = replace(edit @marks[slot.target], mark)
+    if (previous != unmarked) & (previous != mark) {
+      @meetings.push(Meeting {
+        object: slot.target,
+        earlier: tenant_of(previous),
+        later: tenant_of(mark),
+      })
+    }
 
     // Whether an object is new is hard to predict, so this does without a branch.
     @queue[tail] = slot.target
@@ -54,3 +76,5 @@ inline fn Marker.visit(edit self, slots: [Slot], mark: u32, queued: Int) -> Int 
 
   tail
 }
+
+pub fn Marker.mark_shared(edit self, object: u32) { @marks[object] = shared_mark }
