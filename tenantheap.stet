@@ -10,6 +10,8 @@ pub module
 import ./heap/components
 import ./heap/marking { Marker }
 import ./heap/objects { Slot, Store, empty_slot, null }
+import ./heap/regions
+import ./heap/shares
 
 pub type Tenant { id: Int }
 
@@ -41,7 +43,11 @@ Refusal is Shown {
 pub data Bill {
   // The objects that no other tenant holds.
   private_bytes: Int,
+  // The tenant's part of the objects that it holds with others. Each is split equally.
+  share_bytes: Int,
 }
+
+pub fn Bill.total(self) -> Int { @private_bytes + @share_bytes }
 
 // What a collection found.
 pub data Report {
@@ -167,19 +173,21 @@ pub fn TenantHeap.release(edit self, root: Root) fails Refusal {
 
 // Collection
 
-// Frees every object that no tenant can reach.
+// Frees every object that no tenant can reach, and bills the tenants for the rest.
 pub fn TenantHeap.collect(edit self) -> Report {
   var marker = Marker.new(@store)
   for number in 0..@accounts.size {
     marker.trace_tenant(@store, number, @accounts.value_at(number).roots.values())
   }
 
-  _ = components.find(@store, edit marker)
+  shared = components.find(@store, edit marker)
+  share_bytes = shares.split(regions.merge(shared, marker.meetings), @accounts.size)
   bytes_by_mark = @store.sweep(marker.marks, marking.mark_count(@accounts.size))
   var bills = Map<Tenant, Bill>()
   for number in 0..@accounts.size {
     bills[@accounts.key_at(number)] = Bill {
       private_bytes: bytes_by_mark[marking.private_mark(number)],
+      share_bytes: share_bytes[number],
     }
   }
 
