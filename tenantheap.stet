@@ -55,10 +55,13 @@ pub data Report {
   freed_bytes: Int,
   // The part of live_bytes that two or more tenants hold.
   shared_bytes: Int,
+  // Every tenant that was running has a bill, even if it has now been stopped.
   bills: Map<Tenant, Bill>,
+  // These were over quota. The heap has dropped their roots, and the host should end their scripts.
+  stopped: List<Tenant>,
 }
 
-type Account { roots: Map<Int, Slot> }
+type Account { quota: Size, roots: Map<Int, Slot> }
 
 pub type TenantHeap {
   store: Store,
@@ -78,10 +81,17 @@ fn TenantHeap.new_id(edit self) -> Int {
 
 // Tenants
 
-pub fn TenantHeap.add_tenant(edit self) -> Tenant {
+// The quota is the largest bill, in bytes, that the tenant can have without being stopped.
+pub fn TenantHeap.add_tenant(edit self, quota: Size) -> Tenant {
   tenant = Tenant { id: @new_id() }
-  @accounts[tenant] = Account { roots: Map() }
+  @accounts[tenant] = Account { quota, roots: Map() }
   tenant
+}
+
+// The new quota applies from the next collection.
+pub fn TenantHeap.set_quota(edit self, tenant: Tenant, quota: Size) fails Refusal {
+  edit account = @accounts.get(tenant) else fail :tenant_gone
+  account.quota = quota
 }
 
 // Drops the roots of a tenant that's leaving.
@@ -173,8 +183,51 @@ pub fn TenantHeap.release(edit self, root: Root) fails Refusal {
 
 // Collection
 
-// Frees every object that no tenant can reach, and bills the tenants for the rest.
+// Frees every object that no tenant can reach, bills the tenants for the rest, and stops those
+// whose bills are over their quotas. What only they held is freed by the next collection.
 pub fn TenantHeap.collect(edit self) -> Report {
+  claim result.bills.values().sum(bill => bill.private_bytes + bill.share_bytes)
+    == result.live_bytes
+
+  // A tenant is stopped exactly if its bill is over its quota, and the others keep every root.
+  claim every tenant, account in old @accounts {
+    result.bills.get(tenant) is some(bill)
+      and if bill.total() > account.quota {
+        result.stopped.has(tenant) and not @is_running(tenant)
+      } else {
+        not result.stopped.has(tenant) and identical(@accounts.get(tenant), some(account))
+      }
+  }
+
+  var report = @mark_and_sweep()
+  report.stopped = stop_over_quota(edit @accounts, report.bills)
+  report
+}
+
+fn stop_over_quota(edit accounts: Map<Tenant, Account>, bills: Map<Tenant, Bill>) -> List<Tenant> {
+  claim every tenant in result { (old accounts).has(tenant) }
+  claim every tenant, account in old accounts {
+    bills.get(tenant) is some(bill) and result.has(tenant) == (bill.total() > account.quota)
+  }
+
+  claim every tenant: Tenant {
+    if result.has(tenant) {
+      not accounts.has(tenant)
+    } else {
+      identical(accounts.get(tenant), (old accounts).get(tenant))
+    }
+  }
+
+  var stopped = List<Tenant>()
+  for tenant, account in accounts {
+    if bills[tenant].total() > account.quota { stopped.push(tenant) }
+  }
+
+  for tenant in stopped { accounts.swap_remove(tenant) }
+  stopped
+}
+
+fn TenantHeap.mark_and_sweep(edit self) -> Report {
   var marker = Marker.new(@store)
   for number in 0..@accounts.size {
     marker.trace_tenant(@store, number, @accounts.value_at(number).roots.values())
@@ -191,10 +244,16 @@ pub fn TenantHeap.collect(edit self) -> Report {
     }
   }
 
+  // Only a bug could cause this, and nobody should be stopped on the strength of a wrong bill.
+  if bills.values().sum(bill => bill.private_bytes + bill.share_bytes) != @store.bytes {
+    panic("the bills don't add up to the live bytes")
+  }
+
   Report {
     live_bytes: @store.bytes,
     freed_bytes: bytes_by_mark[objects.unmarked],
     shared_bytes: bytes_by_mark[marking.shared_mark],
     bills,
+    stopped: [],
   }
 }

@@ -1,9 +1,11 @@
 import tenantheap { TenantHeap }
 
+const ample = 1 << 40
+
 test "what two tenants reach is shared, and the rest is private" {
   var heap = TenantHeap.new()
-  ann = heap.add_tenant()
-  bo = heap.add_tenant()
+  ann = heap.add_tenant(ample)
+  bo = heap.add_tenant(ample)
   anns = heap.allocate(1, slots: 1)
   bos = heap.allocate(20, slots: 1)
   common = heap.allocate(300, slots: 1)
@@ -28,14 +30,14 @@ test "a very long shared chain doesn't overflow the stack" {
     head = link
   }
 
-  for _ in 0..2 { _ = heap.hold(heap.add_tenant(), head) }
+  for _ in 0..2 { _ = heap.hold(heap.add_tenant(ample), head) }
   expect heap.collect().shared_bytes == 400_000
 }
 
 test "an object that's handed over is billed to its new holder" {
   var heap = TenantHeap.new()
-  ann = heap.add_tenant()
-  bo = heap.add_tenant()
+  ann = heap.add_tenant(ample)
+  bo = heap.add_tenant(ample)
   object = heap.allocate(100)
   root = heap.hold(ann, object)
   expect heap.collect().bills[ann].total() == 100
@@ -48,7 +50,7 @@ test "an object that's handed over is billed to its new holder" {
 
 test "a tenant pays nothing toward what only its neighbors share" {
   var heap = TenantHeap.new()
-  tenants = List.filled_by(3, _ => heap.add_tenant())
+  tenants = List.filled_by(3, _ => heap.add_tenant(ample))
   small = heap.allocate(30)
   huge = heap.allocate(1_000_000, slots: 1)
   heap.set(huge, 0, small)
@@ -61,8 +63,8 @@ test "a tenant pays nothing toward what only its neighbors share" {
 
 test "holding an object many times costs the same as holding it once" {
   var heap = TenantHeap.new()
-  ann = heap.add_tenant()
-  bo = heap.add_tenant()
+  ann = heap.add_tenant(ample)
+  bo = heap.add_tenant(ample)
   object = heap.allocate(100)
   for _ in 0..9 { _ = heap.hold(ann, object) }
   _ = heap.hold(bo, object)
@@ -71,7 +73,7 @@ test "holding an object many times costs the same as holding it once" {
 
 test "odd bytes don't pile up on one tenant" {
   var heap = TenantHeap.new()
-  tenants = List.filled_by(each(63, 64, 65, 200), _ => heap.add_tenant())
+  tenants = List.filled_by(each(63, 64, 65, 200), _ => heap.add_tenant(ample))
 
   // Each object is a region of its own, and is too small to give every holder a byte.
   for _ in tenants {

@@ -1,8 +1,10 @@
 import tenantheap { TenantHeap }
 
+const ample = 1 << 40
+
 test "a collection keeps what's reachable and frees the rest, even a cycle" {
   var heap = TenantHeap.new()
-  ann = heap.add_tenant()
+  ann = heap.add_tenant(ample)
   head = heap.allocate(10, slots: 2)
   tail = heap.allocate(20)
   cycle = heap.allocate(400, slots: 1)
@@ -26,7 +28,7 @@ test "a collection keeps what's reachable and frees the rest, even a cycle" {
 
 test "a freed object isn't mistaken for the one that takes its place" {
   var heap = TenantHeap.new()
-  ann = heap.add_tenant()
+  ann = heap.add_tenant(ample)
   stale = heap.allocate(8, slots: 1)
   _ = heap.collect()
   fresh = heap.allocate(8, slots: 1)
@@ -54,11 +56,11 @@ test "an object that's too large is refused" {
 
 test "a tenant that has left holds nothing, and isn't mistaken for a new one" {
   var heap = TenantHeap.new()
-  ann = heap.add_tenant()
+  ann = heap.add_tenant(ample)
   object = heap.allocate(8)
   root = heap.hold(ann, object)
   heap.remove_tenant(ann)
-  bo = heap.add_tenant()
+  bo = heap.add_tenant(ample)
   expect heap.is_running(bo) and not heap.is_running(ann)
   expect heap.hold(ann, object) fails :tenant_gone
   expect heap.read_root(root) fails :tenant_gone
