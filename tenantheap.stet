@@ -8,8 +8,9 @@
 pub module
 
 import ./heap/components
+import ./heap/gifts { Entry, GiftTable }
 import ./heap/marking { Marker }
-import ./heap/objects { Slot, Store, empty_slot, null }
+import ./heap/objects { Slot, Store, empty_slot, null, ordinary }
 import ./heap/regions
 import ./heap/shares
 
@@ -17,23 +18,32 @@ pub type Tenant { id: Int }
 
 // Refers to an object. A Ref doesn't keep its object alive until it's put in a root, or in a slot
 // of an object that's reachable.
-pub type Ref { index: u32, generation: u32 }
+pub type Ref { index: u32, generation: u32, gift: Gift? }
+
+// Whether this Ref came by way of a gift, and so is read-only and may be revoked.
+pub fn Ref.is_gift(self) -> Bool { @gift is not none }
 
 // A reference that a tenant holds directly, such as a global variable.
 pub type Root { tenant: Tenant, id: Int }
 
+pub type Gift { index: u32, id: Int }
+
 Tenant is Equal
+Gift is Equal
 Ref is Equal
 Root is Equal
 
 // Why a call was refused. A call that's refused changes nothing.
-pub table Refusal | message: Str {
-  tenant_gone     | "the tenant has been stopped or removed"
-  freed           | "the object has been freed"
-  released        | "the root has been released"
-  no_such_slot    | "the object has no such slot"
-  too_large       | "an object has to be smaller than 4 GiB"
-  full            | "the heap has no room for more objects or slots"
+pub table Refusal  | message: Str {
+  tenant_gone      | "the tenant has been stopped or removed"
+  freed            | "the object has been freed"
+  released         | "the root has been released"
+  no_such_slot     | "the object has no such slot"
+  gift_ended       | "the gift has been revoked, or has lapsed"
+  already_accepted | "the gift has already been accepted"
+  read_only        | "a gift can't be changed, or offered as the receiver's own"
+  too_large        | "an object has to be smaller than 4 GiB"
+  full             | "the heap has no room for more objects, slots or gifts"
 }
 
 Refusal is Shown {
@@ -45,9 +55,15 @@ pub data Bill {
   private_bytes: Int,
   // The tenant's part of the objects that it holds with others. Each is split equally.
   share_bytes: Int,
+  // The objects that no tenant holds, and that this one's gifts keep alive.
+  gift_bytes: Int,
 }
 
-pub fn Bill.total(self) -> Int { @private_bytes + @share_bytes }
+pub fn Bill.total(self) -> Int {
+  claim result == @private_bytes + @share_bytes + @gift_bytes
+
+  @private_bytes + @share_bytes + @gift_bytes
+}
 
 // What a collection found.
 pub data Report {
@@ -57,7 +73,8 @@ pub data Report {
   shared_bytes: Int,
   // Every tenant that was running has a bill, even if it has now been stopped.
   bills: Map<Tenant, Bill>,
-  // These were over quota. The heap has dropped their roots, and the host should end their scripts.
+  // These were over quota. The heap has dropped their roots and ended their gifts, and the host
+  // should end their scripts.
   stopped: List<Tenant>,
 }
 
@@ -66,12 +83,13 @@ type Account { quota: Size, roots: Map<Int, Slot> }
 pub type TenantHeap {
   store: Store,
   accounts: Map<Tenant, Account>,
+  gifts: GiftTable,
   // Ids are never reused, so a stale handle can't find something newer.
   last_id: Int,
 }
 
 pub fn TenantHeap.new() -> TenantHeap {
-  TenantHeap { store: Store.new(), accounts: Map(), last_id: 0 }
+  TenantHeap { store: Store.new(), accounts: Map(), gifts: GiftTable.new(), last_id: 0 }
 }
 
 fn TenantHeap.new_id(edit self) -> Int {
@@ -94,7 +112,7 @@ pub fn TenantHeap.set_quota(edit self, tenant: Tenant, quota: Size) fails Refusa
   account.quota = quota
 }
 
-// Drops the roots of a tenant that's leaving.
+// Drops the roots of a tenant that's leaving, and ends its gifts.
 pub fn TenantHeap.remove_tenant(edit self, tenant: Tenant) fails Refusal {
   _ = @accounts.swap_remove(tenant) else fail :tenant_gone
 }
@@ -108,7 +126,7 @@ pub fn TenantHeap.is_running(self, tenant: Tenant) -> Bool { @accounts.has(tenan
 pub fn TenantHeap.allocate(edit self, bytes: Size, slots: Size = 0) -> Ref fails Refusal {
   size = u32.of(bytes) else fail :too_large
   index = @store.allocate(size, slots) else fail :full
-  @ref_to(index)
+  @ref_to(index, none)
 }
 
 // The total size of the objects that haven't been freed, including any garbage. A host can use this
@@ -128,21 +146,24 @@ pub fn TenantHeap.slot_count(self, object: Ref) -> Int fails Refusal {
   @store.slots_of(object.index).size
 }
 
-// Reads a slot, or returns none if it's empty.
+// Reads a slot, or returns none if it's empty. What's read from a gift is part of the same gift, so
+// a receiver can't come to pay for a piece of one, or keep a piece after it's revoked.
 pub fn TenantHeap.get(self, object: Ref, slot: Int) -> Ref? fails Refusal {
   @check(object)
   found = @store.slots_of(object.index).get(slot) else fail :no_such_slot
-  if found.target == null { none } else { @ref_to(found.target) }
+  if found.target == null { none } else { @read_slot(found, object.gift) }
 }
 
 // Writes a slot, or empties it if the value is none.
 pub fn TenantHeap.set(edit self, object: Ref, slot: Int, value: Ref?) fails Refusal {
   if not 0 <= slot < @slot_count(object) { fail :no_such_slot }
+  if object.is_gift() { fail :read_only }
   stored = if value is some(ref) { @slot_for(ref) } else { empty_slot }
   @store.set_slot(object.index, slot, stored)
 }
 
 fn TenantHeap.refusal(self, ref: Ref) -> Refusal? {
+  if ref.gift is some(gift) and not @is_in_force(gift) { return :gift_ended }
   if @store.has(ref.index, ref.generation) { none } else { :freed }
 }
 
@@ -150,13 +171,23 @@ fn TenantHeap.check(self, ref: Ref) fails Refusal {
   if @refusal(ref) is some(reason) { fail reason }
 }
 
-fn TenantHeap.ref_to(self, index: u32) -> Ref {
-  Ref { index, generation: @store.objects[index].generation }
+fn TenantHeap.ref_to(self, index: u32, gift: Gift?) -> Ref {
+  Ref { index, generation: @store.objects[index].generation, gift }
+}
+
+// outer_gift is the gift that the slot's object was reached by, if any.
+fn TenantHeap.read_slot(self, slot: Slot, outer_gift: Gift?) -> Ref fails Refusal {
+  if slot.gift == ordinary { return @ref_to(slot.target, outer_gift) }
+
+  // Once a gift has ended, its slots' targets may have been freed and reused.
+  gift = Gift { index: slot.gift, id: @gifts.entries[slot.gift].id }
+  if not @is_in_force(gift) { fail :gift_ended }
+  @ref_to(slot.target, gift)
 }
 
 fn TenantHeap.slot_for(self, ref: Ref) -> Slot fails Refusal {
   @check(ref)
-  Slot { target: ref.index }
+  Slot { target: ref.index, gift: ref.gift?.index else ordinary }
 }
 
 // Roots
@@ -173,7 +204,7 @@ pub fn TenantHeap.hold(edit self, tenant: Tenant, object: Ref) -> Root fails Ref
 pub fn TenantHeap.read_root(self, root: Root) -> Ref fails Refusal {
   account = @accounts.get(root.tenant) else fail :tenant_gone
   slot = account.roots.get(root.id) else fail :released
-  @ref_to(slot.target)
+  @read_slot(slot, none)
 }
 
 pub fn TenantHeap.release(edit self, root: Root) fails Refusal {
@@ -181,12 +212,48 @@ pub fn TenantHeap.release(edit self, root: Root) fails Refusal {
   _ = account.roots.swap_remove(root.id) else fail :released
 }
 
+// Gifts
+
+// Offers an object, and all that it reaches, for another tenant to use at the giver's expense. The
+// giver needn't hold it as well. The gift ends when it's revoked or the giver is stopped or
+// removed. Once it's accepted, it also lapses if a collection finds that nothing refers to it.
+pub fn TenantHeap.offer(edit self, giver: Tenant, object: Ref) -> Gift fails Refusal {
+  if not @is_running(giver) { fail :tenant_gone }
+  @check(object)
+  if object.is_gift() { fail :read_only }
+  id = @new_id()
+  index = @gifts.add(Entry { id, giver: giver.id, stage: :offered(object.index) }) else fail :full
+  Gift { index, id }
+}
+
+// Gives the receiver a root that refers to the gift, and costs it nothing. The Ref that it reads
+// from the root can be stored and passed on like any other, and remains the giver's gift.
+pub fn TenantHeap.accept(edit self, receiver: Tenant, gift: Gift) -> Root fails Refusal {
+  if not @is_running(receiver) { fail :tenant_gone }
+  if not @is_in_force(gift) { fail :gift_ended }
+  :offered(object) = @gifts.entries[gift.index].stage else fail :already_accepted
+  root = @hold(receiver, @ref_to(object, gift))
+  @gifts.set_stage(gift.index, :accepted)
+  root
+}
+
+// Breaks every reference that came by way of the gift, at once. It does nothing to one that has
+// already ended, since a giver can't tell when a gift will lapse.
+pub fn TenantHeap.revoke(edit self, gift: Gift) {
+  if @is_in_force(gift) { @gifts.set_stage(gift.index, :revoked) }
+}
+
+pub fn TenantHeap.is_in_force(self, gift: Gift) -> Bool {
+  entry = @gifts.entries.get(gift.index) else return false
+  entry.id == gift.id and entry.stage is not :revoked and @is_running(Tenant { id: entry.giver })
+}
+
 // Collection
 
 // Frees every object that no tenant can reach, bills the tenants for the rest, and stops those
 // whose bills are over their quotas. What only they held is freed by the next collection.
 pub fn TenantHeap.collect(edit self) -> Report {
-  claim result.bills.values().sum(bill => bill.private_bytes + bill.share_bytes)
+  claim result.bills.values().sum(bill => bill.private_bytes + bill.share_bytes + bill.gift_bytes)
     == result.live_bytes
 
   // A tenant is stopped exactly if its bill is over its quota, and the others keep every root.
@@ -235,17 +302,20 @@ fn TenantHeap.mark_and_sweep(edit self) -> Report {
 
   shared = components.find(@store, edit marker)
   share_bytes = shares.split(regions.merge(shared, marker.meetings), @accounts.size)
+  @gifts.collect(@store, edit marker, giver => @accounts.position(Tenant { id: giver }))
   bytes_by_mark = @store.sweep(marker.marks, marking.mark_count(@accounts.size))
   var bills = Map<Tenant, Bill>()
   for number in 0..@accounts.size {
     bills[@accounts.key_at(number)] = Bill {
       private_bytes: bytes_by_mark[marking.private_mark(number)],
       share_bytes: share_bytes[number],
+      gift_bytes: bytes_by_mark[marking.gift_mark(number)],
     }
   }
 
   // Only a bug could cause this, and nobody should be stopped on the strength of a wrong bill.
-  if bills.values().sum(bill => bill.private_bytes + bill.share_bytes) != @store.bytes {
+  if bills.values().sum(bill => bill.private_bytes + bill.share_bytes + bill.gift_bytes)
+      != @store.bytes {
     panic("the bills don't add up to the live bytes")
   }
 

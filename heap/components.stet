@@ -3,7 +3,7 @@
 // a stack of its own so that a long chain can't overflow the real one.
 import ./graph { Graph }
 import ./marking { Marker }
-import ./objects { Store, null }
+import ./objects { Store, null, ordinary }
 
 // An object's state is `unseen`, then a place in the stack of open objects (counting from 1), and
 // finally `closed` plus the number of its component.
@@ -61,7 +61,7 @@ fn Search.explore(edit self, store: Store, edit marker: Marker, start: u32) {
     }
 
     slot = store.slots[frame.next_slot]
-    if slot.target != null {
+    if slot.target != null and slot.gift == ordinary {
       state = @states[slot.target]
       if state == unseen {
         // This slot is looked at again once its target has been explored.

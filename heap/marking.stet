@@ -3,7 +3,7 @@
 // Each object is scanned once, by the first tenant to reach it. A later tenant that gets there only
 // records the meeting. An object is shared exactly if it can be reached from a meeting, so private
 // objects cost no more than they would in a collector that didn't bill.
-import ./objects { Slot, Store, null, unmarked }
+import ./objects { Slot, Store, null, ordinary, unmarked }
 
 // How many places ahead in the queue to start loading an object, and then its slots.
 const object_lookahead = 16
@@ -11,11 +11,14 @@ const slots_lookahead = 8
 
 // A live object's mark says who pays for it. Tenants are numbered from 0 for one collection.
 pub const shared_mark: u32 = 1
-const first_tenant_mark: u32 = 2
+const unbilled_gift_mark: u32 = 2
+const first_tenant_mark: u32 = 3
 
-pub fn private_mark(tenant: Size) -> u32 { u32(first_tenant_mark + tenant) }
+pub fn private_mark(tenant: Size) -> u32 { u32(first_tenant_mark + 2 * tenant) }
 
-fn tenant_of(mark: u32) -> u32 { mark - first_tenant_mark }
+pub fn gift_mark(giver: Size) -> u32 { private_mark(giver) + 1 }
+
+fn tenant_of(mark: u32) -> u32 { (mark - first_tenant_mark) / 2 }
 
 pub fn mark_count(tenant_count: Size) -> Size { private_mark(tenant_count) }
 
@@ -25,6 +28,8 @@ pub data Meeting { object: u32, earlier: u32, later: u32 }
 pub type Marker {
   pub readonly marks: List<u32>,
   pub readonly meetings: List<Meeting> = [],
+  // The references by way of gifts that have been seen. No trace follows them by itself.
+  pub readonly gift_slots: List<Slot> = [],
   // The objects that have been marked and are waiting to be scanned. It has room for all of them.
   queue: List<u32>,
 }
@@ -42,11 +47,7 @@ pub fn Marker.trace_tenant(edit self, store: Store, tenant: Size, roots: [Slot])
   @marks[null] = mark
   var head = 0, tail = @visit(roots, mark, 0)
   while head < tail {
-    if head + object_lookahead < tail { store.objects.prefetch(@queue[head + object_lookahead]) }
-    if head + slots_lookahead < tail {
-      store.slots.prefetch(store.objects[@queue[head + slots_lookahead]].first_slot)
-    }
-
+    @prefetch(store, head, tail)
     tail = @visit(store.slots_of(@queue[head]), mark, tail)
     head += 1
   }
@@ -54,10 +55,22 @@ pub fn Marker.trace_tenant(edit self, store: Store, tenant: Size, roots: [Slot])
   @marks[null] = unmarked
 }
 
+inline fn Marker.prefetch(self, store: Store, head: Int, tail: Int) {
+  if head + object_lookahead < tail { store.objects.prefetch(@queue[head + object_lookahead]) }
+  if head + slots_lookahead < tail {
+    store.slots.prefetch(store.objects[@queue[head + slots_lookahead]].first_slot)
+  }
+}
+
 // Marks the slots' targets and queues the new ones. Returns the new end of the queue.
 inline fn Marker.visit(edit self, slots: [Slot], mark: u32, queued: Int) -> Int {
   var tail = queued
   for slot in slots {
+    if slot.gift != ordinary {
+      @gift_slots.push(slot)
+      continue
+    }
+
     // Taking over another tenant's mark means that a thousand references to one shared prototype
     // record just one meeting.
     previous = replace(edit @marks[slot.target], mark)
@@ -78,3 +91,39 @@ inline fn Marker.visit(edit self, slots: [Slot], mark: u32, queued: Int) -> Int 
 }
 
 pub fn Marker.mark_shared(edit self, object: u32) { @marks[object] = shared_mark }
+
+pub fn Marker.add_gift_slot(edit self, slot: Slot) { @gift_slots.push(slot) }
+
+// Marks what a gift keeps alive. Returns false if some tenant holds the object anyway.
+pub fn Marker.trace_gift(edit self, store: Store, object: u32) -> Bool {
+  @replace_marks(store, object, unmarked, unbilled_gift_mark)
+  @marks[object] == unbilled_gift_mark
+}
+
+// Bills a giver for what its traced gift keeps alive, apart from what's been billed already.
+pub fn Marker.charge_gift(edit self, store: Store, object: u32, giver: Size) {
+  @replace_marks(store, object, unbilled_gift_mark, gift_mark(giver))
+}
+
+// Changes the mark of each object that can be reached from start through those marked `from`.
+fn Marker.replace_marks(edit self, store: Store, start: u32, from: u32, to: u32) {
+  if @marks[start] != from { return }
+  @marks[start] = to
+  @queue[0] = start
+  var head = 0, tail = 1
+  while head < tail {
+    @prefetch(store, head, tail)
+    for slot in store.slots_of(@queue[head]) {
+      if slot.gift != ordinary {
+        // An object's gifts are noted when it's first marked, and not again.
+        if from == unmarked { @gift_slots.push(slot) }
+      } else if slot.target != null and @marks[slot.target] == from {
+        @marks[slot.target] = to
+        @queue[tail] = slot.target
+        tail += 1
+      }
+    }
+
+    head += 1
+  }
+}

@@ -16,7 +16,10 @@ const max_objects = 1 << 31
 // old references to it. It's even, as a vacant index's generation always is.
 const last_generation: u32 = 0xffff_fffe
 
-pub data Slot { target: u32 }
+// What a slot has for its gift if it doesn't refer to its target by way of one.
+pub const ordinary: u32 = 0
+
+pub data Slot { target: u32, gift: u32 = ordinary }
 
 pub const empty_slot = Slot { target: null }
 
