@@ -1,0 +1,258 @@
+// Makes the same random calls on the package and on the plain version, and compares them.
+import random
+import tenantheap { Gift, Ref, Root, Tenant, TenantHeap }
+import ./model { Link, Model }
+
+// A reference that the host has been given, which may have gone stale since.
+data Known { ref: Ref, link: Link }
+
+// The handles are in the same order as the model's lists.
+data World {
+  rng: random.Rng,
+  heap: TenantHeap = TenantHeap.new(),
+  model: Model = Model {},
+  tenants: List<Tenant> = [],
+  roots: List<Root> = [],
+  gifts: List<Gift> = [],
+  objects: List<Ref> = [],
+  known: List<Known> = [],
+}
+
+// Mostly picks something that can still be used, and now and then something stale.
+fn World.pick(edit self) -> Known {
+  for _ in 0..4 {
+    known = @known[@rng.below(@known.size)]
+    if @model.is_valid(known.link) { return known }
+  }
+
+  @known[@known.size - 1]
+}
+
+fn World.pick_gift(edit self) -> Int { @gifts.size - 1 - @rng.below(min(@gifts.size, 4)) }
+
+fn World.add_tenant(edit self, quota: Size) {
+  @tenants.push(@heap.add_tenant(quota))
+  @model.tenants.push(model.Tenant { quota })
+}
+
+fn World.remove_tenant(edit self, tenant: Int) {
+  if not @model.tenants[tenant].is_running { return }
+  @heap.remove_tenant(@tenants[tenant])
+  @model.tenants[tenant].is_running = false
+}
+
+fn World.allocate(edit self) -> Known {
+  bytes = @rng.below(100)
+  slots = 1 + @rng.below(3)
+  known = Known { ref: @heap.allocate(bytes, slots), link: Link { object: @objects.size } }
+  @model.objects.push(model.Object { bytes, slots: List<Link?>.filled(slots, none) })
+  @objects.push(known.ref)
+  @known.push(known)
+  known
+}
+
+fn World.pick_slot(edit self, object: Known) -> Int {
+  @rng.below(@model.objects[object.link.object].slots.size)
+}
+
+fn World.set(edit self, object: Known, value: Known?) {
+  slot = @pick_slot(object)
+  is_value_valid = if value is some(known) { @model.is_valid(known.link) } else { true }
+  if @model.is_valid(object.link) and object.link.gift is none and is_value_valid {
+    @heap.set(object.ref, slot, value?.ref)
+    @model.objects[object.link.object].slots[slot] = value?.link
+  } else {
+    expect @heap.set(object.ref, slot, value?.ref) fails _
+  }
+}
+
+fn World.get(edit self, object: Known) {
+  slot = @pick_slot(object)
+  stored = @model.objects[object.link.object].slots[slot]
+  if not @model.is_valid(object.link) {
+    expect @heap.get(object.ref, slot) fails _
+  } else if stored is some(inner) {
+    link = Link { object: inner.object, gift: inner.gift else object.link.gift }
+    if @model.is_valid(link) {
+      @learn(@heap.get(object.ref, slot) else panic("the slot is filled"), link)
+    } else {
+      expect @heap.get(object.ref, slot) fails :gift_ended
+    }
+  } else {
+    expect @heap.get(object.ref, slot) is none
+  }
+}
+
+fn World.learn(edit self, ref: Ref, link: Link) {
+  expect @heap.size_of(ref) == @model.objects[link.object].bytes
+  expect ref.is_gift() == (link.gift is not none)
+  expect (ref == @objects[link.object]) == (link.gift is none)
+  @known.push(Known { ref, link })
+}
+
+fn World.hold(edit self, tenant: Int, object: Known) {
+  if @model.tenants[tenant].is_running and @model.is_valid(object.link) {
+    @roots.push(@heap.hold(@tenants[tenant], object.ref))
+    @model.roots.push(model.Root { tenant, link: object.link })
+  } else {
+    expect @heap.hold(@tenants[tenant], object.ref) fails _
+  }
+}
+
+fn World.release(edit self, number: Int) {
+  root = @model.roots[number]
+  if @model.tenants[root.tenant].is_running and not root.is_released {
+    @heap.release(@roots[number])
+    @model.roots[number].is_released = true
+  } else {
+    expect @heap.release(@roots[number]) fails _
+  }
+}
+
+fn World.offer(edit self, giver: Int, object: Known) {
+  if @model.tenants[giver].is_running
+      and @model.is_valid(object.link)
+      and object.link.gift is none {
+    @gifts.push(@heap.offer(@tenants[giver], object.ref))
+    @model.gifts.push(model.Gift { giver, object: object.link.object })
+  } else {
+    expect @heap.offer(@tenants[giver], object.ref) fails _
+  }
+}
+
+fn World.accept(edit self, receiver: Int, number: Int) {
+  gift = @model.gifts[number]
+  if gift.is_accepted or not @model.is_in_force(number) or not @model.tenants[receiver].is_running {
+    expect @heap.accept(@tenants[receiver], @gifts[number]) fails _
+    return
+  }
+
+  var before = copy @heap
+  root = @heap.accept(@tenants[receiver], @gifts[number])
+  var after = copy @heap
+  expect after.collect().bills == before.collect().bills
+
+  link = Link { object: gift.object, gift: number }
+  @roots.push(root)
+  @model.roots.push(model.Root { tenant: receiver, link })
+  @model.gifts[number].is_accepted = true
+  @learn(@heap.read_root(root), link)
+}
+
+fn World.revoke(edit self, number: Int) {
+  @heap.revoke(@gifts[number])
+  @model.gifts[number].has_ended = true
+}
+
+fn World.collect(edit self) {
+  bytes_before = @model.live_bytes()
+  report = @heap.collect()
+  expected = @model.collect()
+  expect report.live_bytes == @model.live_bytes()
+  expect report.freed_bytes == bytes_before - report.live_bytes
+  expect report.bills.values().sum(bill => bill.total()) == report.live_bytes
+  expect report.bills.values().sum(bill => bill.share_bytes) == report.shared_bytes
+  expect report.bills.size == @model.tenants.count(tenant => tenant.is_running)
+
+  var stopped = 0
+  for number, edit tenant in @model.tenants {
+    if not tenant.is_running { continue }
+    bill = report.bills[@tenants[number]]
+    expect bill.private_bytes == expected[number].private_bytes
+    expect bill.gift_bytes == expected[number].gift_bytes
+
+    // This is just under 1, so that the floats' own error can't excuse a whole byte.
+    expect (F64(bill.share_bytes) - expected[number].exact_share).abs() < 1.0 - 1e-9
+    tenant.is_running = bill.total() <= tenant.quota
+    expect report.stopped.has(@tenants[number]) == not tenant.is_running
+    expect @heap.is_running(@tenants[number]) == tenant.is_running
+    stopped += Int(not tenant.is_running)
+  }
+
+  expect report.stopped.size == stopped
+  for known in @known {
+    expect @heap.is_valid(known.ref) == @model.is_valid(known.link)
+  }
+
+  for number, gift in @gifts { expect @heap.is_in_force(gift) == @model.is_in_force(number) }
+  if stopped > 0 { @expect_survivors_unharmed() }
+}
+
+// The stopped tenants' memory goes at the next collection, so this looks at a copy after that.
+fn World.expect_survivors_unharmed(self) {
+  var later = copy @heap
+  _ = later.collect()
+  for tenant in 0..@tenants.size {
+    for object in @model.held_by(tenant) { expect later.is_valid(@objects[object]) }
+  }
+}
+
+fn World.step(edit self) {
+  tenant = @tenants.size - 1 - @rng.below(min(@tenants.size, 5))
+  object = @pick()
+  match @rng.below(40) {
+    0..=7 => {
+      fresh = @allocate()
+      @set(object, fresh)
+    }
+    8..=12 => {
+      value = @pick()
+      @set(object, value)
+    }
+    13 => @set(object, none)
+    14..=18 => @get(object)
+    19..=20 => @hold(tenant, object)
+    21 => {
+      fresh = @allocate()
+      @hold(tenant, fresh)
+    }
+    22..=26 => if not @roots.is_empty() {
+      @release(@roots.size - 1 - @rng.below(min(@roots.size, 6)))
+    }
+    27 => @offer(tenant, object)
+    28..=30 => {
+      fresh = @allocate()
+      @set(fresh, object)
+      @offer(tenant, fresh)
+    }
+    31..=34 => if not @gifts.is_empty() { @accept(tenant, @pick_gift()) }
+    35 => if not @gifts.is_empty() { @revoke(@pick_gift()) }
+    36 => {
+      @add_tenant(@rng.below(500))
+      if @rng.below(3) == 0 { @remove_tenant(tenant) }
+    }
+    else => @collect()
+  }
+}
+
+test "a few tenants that trade objects and gifts are billed as in the plain version" (seed: u32) {
+  var world = World { rng: random.new(seed) }
+  for quota in [100, 300, 100_000, 100_000] { world.add_tenant(quota) }
+  _ = world.allocate()
+  for _ in 0..200 { world.step() }
+  world.collect()
+}
+
+// There are enough tenants and regions here to fill several words of bits.
+test "a crowd that shares a tangled graph is billed as in the plain version" (seed: u32) {
+  var world = World { rng: random.new(seed) }
+  for _ in 0..150 { world.add_tenant(world.rng.below(200)) }
+  for _ in 0..150 { _ = world.allocate() }
+
+  // Most references lead a short way back, and the few that don't make cycles.
+  for from in 1..150 {
+    for _ in 0..3 {
+      to = if world.rng.below(40) == 0 {
+        world.rng.below(150)
+      } else {
+        max(from - 1 - world.rng.below(20), 0)
+      }
+
+      world.set(world.known[from], world.known[to])
+    }
+  }
+
+  for _ in 0..200 { world.hold(world.rng.below(150), world.pick()) }
+  world.collect()
+  world.collect()
+}

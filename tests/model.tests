@@ -1,0 +1,103 @@
+// A slow, plain version of the heap, which uses nothing of the package's. It searches the whole
+// graph for each tenant and each gift. Everything is numbered in the order it was made.
+
+pub data Link { object: Int, gift: Int? = none }
+pub data Object { bytes: Int, slots: List<Link?>, is_freed: Bool = false }
+pub data Tenant { quota: Int, is_running: Bool = true }
+pub data Root { tenant: Int, link: Link, is_released: Bool = false }
+pub data Gift { giver: Int, object: Int, is_accepted: Bool = false, has_ended: Bool = false }
+pub data Bill { private_bytes: Int = 0, exact_share: F64 = 0.0, gift_bytes: Int = 0 }
+
+pub data Model {
+  objects: List<Object> = [],
+  tenants: List<Tenant> = [],
+  roots: List<Root> = [],
+  gifts: List<Gift> = [],
+}
+
+pub fn Model.is_in_force(self, gift: Int) -> Bool {
+  not @gifts[gift].has_ended and @tenants[@gifts[gift].giver].is_running
+}
+
+pub fn Model.is_valid(self, link: Link) -> Bool {
+  if link.gift is some(gift) and not @is_in_force(gift) { return false }
+  not @objects[link.object].is_freed
+}
+
+fn Model.links_in(self, object: Int) -> List<Link> {
+  @objects[object].slots.filter_map(link => link)
+}
+
+fn Model.roots_of(self, tenant: Int) -> List<Link> {
+  if not @tenants[tenant].is_running { return [] }
+  @roots.filter(root => root.tenant == tenant and not root.is_released).map(root => root.link)
+}
+
+// The objects that can be reached from these through ordinary references.
+fn Model.reach(self, take objects: List<Int>) -> Set<Int> {
+  var found = Set<Int>()
+  while objects.pop() is some(object) {
+    if found.has(object) { continue }
+    found.add(object)
+    for link in @links_in(object) {
+      if link.gift is none { objects.push(link.object) }
+    }
+  }
+
+  found
+}
+
+pub fn Model.held_by(self, tenant: Int) -> Set<Int> {
+  @reach(@roots_of(tenant).filter(link => link.gift is none).map(link => link.object))
+}
+
+// Every reference that's in a root, an offer or a live object, apart from those of ended gifts.
+fn Model.live_links(self) -> Set<Link> {
+  var waiting = List<Link>(), found = Set<Link>()
+  for tenant in 0..@tenants.size { waiting.append(@roots_of(tenant)) }
+  for number, gift in @gifts {
+    if not gift.is_accepted { waiting.push(Link { object: gift.object, gift: number }) }
+  }
+
+  while waiting.pop() is some(link) {
+    if found.has(link) or (link.gift is some(gift) and not @is_in_force(gift)) { continue }
+    found.add(link)
+    waiting.append(@links_in(link.object))
+  }
+
+  found
+}
+
+// Frees the garbage and returns each tenant's bill. It leaves stopping to its caller.
+pub fn Model.collect(edit self) -> List<Bill> {
+  links = @live_links().keys()
+  held = List.filled_by(@tenants.size, tenant => @held_by(tenant))
+  given = List.filled_by(@gifts.size, gift => {
+    @reach(links.filter(link => link.gift == gift).map(link => link.object))
+  })
+
+  var bills = List.filled(@tenants.size, Bill {})
+  for number in 0..@objects.size {
+    bytes = @objects[number].bytes
+    holders = List.filled_by(held.size, tenant => tenant).filter(tenant => held[tenant].has(number))
+    if holders.size == 1 {
+      bills[holders[0]].private_bytes += bytes
+    } else if holders.size > 1 {
+      for tenant in holders { bills[tenant].exact_share += F64(bytes) / F64(holders.size) }
+    } else if given.find_where(objects => objects.has(number)) is some(oldest) {
+      bills[@gifts[oldest].giver].gift_bytes += bytes
+    } else {
+      @objects[number].is_freed = true
+    }
+  }
+
+  for number in 0..@gifts.size {
+    if given[number].is_empty() { @gifts[number].has_ended = true }
+  }
+
+  bills
+}
+
+pub fn Model.live_bytes(self) -> Int {
+  @objects.filter(object => not object.is_freed).sum(object => object.bytes)
+}
