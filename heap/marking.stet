@@ -45,11 +45,18 @@ pub fn Marker.trace_tenant(edit self, store: Store, tenant: Size, roots: [Slot])
 
   // With null marked, an empty slot needs no test of its own.
   @marks[null] = mark
-  var head = 0, tail = @visit(roots, mark, 0)
-  while head < tail {
-    @prefetch(store, head, tail)
-    tail = @visit(store.slots_of(@queue[head]), mark, tail)
-    head += 1
+  var head = 0, tail = 0
+
+  // What one root reaches tends to be close together, so another is taken only when the queue is
+  // too short to prefetch from.
+  for at in 0..roots.size {
+    tail = @visit(roots[at..at + 1], mark, tail)
+    left_waiting = if at + 1 < roots.size { object_lookahead } else { 0 }
+    while tail - head > left_waiting {
+      @prefetch(store, head, tail)
+      tail = @visit(store.slots_of(@queue[head]), mark, tail)
+      head += 1
+    }
   }
 
   @marks[null] = unmarked

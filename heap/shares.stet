@@ -11,42 +11,53 @@ const batch_size = 64
 
 // Returns the shared bytes that each tenant pays for.
 pub fn split(take regions: Regions, tenant_count: Size) -> List<Int> {
-  Regions { graph, entrances: unsorted } = take regions
-  var entrances = unsorted
-  entrances.sort_by_int(entrance => entrance.tenant / batch_size)
-
-  var holder_counts = List.filled(graph.node_count(), u32(0))
-  each_holding(graph, entrances, (region, _, holders) => {
-    holder_counts[region] += u32(holders.count_ones())
-  })
+  regions.entrances.sort_by_int(batch_of)
+  graph = regions.graph
+  var wave = Wave.new(graph.node_count()), holder_counts = List.filled(graph.node_count(), u32(0))
+  for batch in regions.entrances.chunks_by(batch_of) {
+    wave.spread(graph, batch, (region, holders) => {
+      holder_counts[region] += u32(holders.count_ones())
+    })
+  }
 
   parts = List.filled_by(graph.node_count(), region => {
     i128(graph.bytes[region]) * units_per_byte / holder_counts[region]
   })
 
-  var shares = List.filled(tenant_count, i128(0))
-  each_holding(graph, entrances, (region, first_tenant, holders) => {
-    var rest = holders
-    while rest != 0 {
-      shares[first_tenant + rest.trailing_zeros()] += parts[region]
-      rest &= rest - 1
-    }
-  })
+  var shares = List.filled(tenant_count, i128(0)), tally = Tally.new()
+  for batch in regions.entrances.chunks_by(batch_of) {
+    wave.spread(graph, batch, (region, holders) => tally.add(holders, parts[region]))
+    tally.move_to(edit shares[batch_of(batch[0]) * batch_size..])
+  }
 
   rounding.to_whole_bytes(shares)
 }
 
-// Calls visit(region, first_tenant, holders) for each batch of tenants and each region that some of
-// them hold. Bit n of holders stands for tenant first_tenant + n.
-fn each_holding(graph: Graph, entrances: [Entrance], visit: fn(Int, Int, u64)) {
-  var wave = Wave.new(graph.node_count())
-  for batch in entrances.chunks_by(entrance => entrance.tenant / batch_size) {
-    first_tenant = Int(batch[0].tenant) / batch_size * batch_size
-    for entrance in batch {
-      wave.add(entrance.region, u64(1) << (entrance.tenant % batch_size))
+fn batch_of(entrance: Entrance) -> Int { entrance.tenant / batch_size }
+
+// What a batch's tenants owe. There's a total for each value of each byte of a word of holders, so
+// charging all 64 takes eight additions.
+type Tally { totals: List<i128> }
+
+fn Tally.new() -> Tally { Tally { totals: List.filled(8 * 256, i128(0)) } }
+
+inline fn Tally.add(edit self, holders: u64, part: i128) {
+  for byte in 0..8 {
+    @totals[byte * 256 + Int(u8.wrap(holders >> (8 * byte)))] += part
+  }
+}
+
+// Adds the totals to the shares of the batch's tenants, and leaves the tally empty.
+fn Tally.move_to(edit self, edit shares: [i128]) {
+  for at, edit total in @totals {
+    if total == 0 { continue }
+    var holders = u8.wrap(at)
+    while holders != 0 {
+      shares[at / 256 * 8 + holders.trailing_zeros()] += total
+      holders &= holders - 1
     }
 
-    wave.spread(graph, (region, holders) => visit(region, first_tenant, holders))
+    total = 0
   }
 }
 
@@ -66,9 +77,14 @@ fn Wave.add(edit self, region: u32, holders: u64) {
   @waiting[region / 64] |= u64(1) << (region % 64)
 }
 
-// Visits the regions in rising order, so that each has all its holders when its turn comes. That
-// leaves the wave empty, and ready for the next batch.
-fn Wave.spread(edit self, graph: Graph, visit: fn(Int, u64)) {
+// Visits each region that some of the batch's tenants hold, with a bit set for each of those. It
+// goes in rising order, so a region has all its holders when its turn comes, and leaves the wave
+// empty.
+fn Wave.spread(edit self, graph: Graph, batch: [Entrance], visit: fn(Int, u64)) {
+  for entrance in batch {
+    @add(entrance.region, u64(1) << (entrance.tenant % batch_size))
+  }
+
   for word in 0..@waiting.size {
     while @waiting[word] != 0 {
       region = word * 64 + @waiting[word].trailing_zeros()
