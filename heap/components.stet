@@ -1,6 +1,6 @@
 // Finds the shared objects, and collapses each cycle of them into one node, since the objects in a
-// cycle all have the same holders. This is Tarjan's search for strongly connected components, with
-// a stack of its own so that a long chain can't overflow the real one.
+// cycle all have the same holders. This is the path-based search for strongly connected components
+// (Gabow's). It has stacks of its own, so a long chain can't overflow the real one.
 import ./graph { Graph }
 import ./marking { Marker }
 import ./objects { Store, null, ordinary }
@@ -9,6 +9,9 @@ import ./objects { Store, null, ordinary }
 // finally `closed` plus the number of its component.
 const unseen: u32 = 0
 const closed: u32 = 1 << 31
+
+// How far down the stack of unfollowed references to start loading.
+const lookahead = 8
 
 pub type Components {
   // Every edge leads to a component with a lower number.
@@ -19,25 +22,21 @@ pub type Components {
 // The component that a shared object is in.
 pub fn Components.of(self, object: u32) -> u32 { @states[object] - closed }
 
-// An object whose slots are being followed.
-type Frame {
-  object: u32,
-  next_slot: u32,
-  end_slot: u32,
-  // The earliest place in the open stack that this object is known to reach.
-  earliest: u32,
-  // How many edges were pending when the search got here.
-  first_edge: u32,
-}
+// A run of open objects that are known to be in one component. Its fields say where its part of
+// each of the search's stacks begins.
+type Run { first_open: u32, first_unfollowed: u32, first_edge: u32 }
 
 type Search {
   graph: Graph,
   states: List<u32>,
-  path: List<Frame> = [],
   // The objects that have been seen and aren't in a component yet.
   open: List<u32> = [],
+  // The open objects' references that haven't been followed.
+  unfollowed: List<u32> = [],
   // The components that the open objects refer to.
-  pending_edges: List<u32> = [],
+  edges: List<u32> = [],
+  // Each run refers to the next.
+  path: List<Run> = [],
 }
 
 // Marks as shared all that can be reached from where two tenants' traces met.
@@ -52,62 +51,58 @@ pub fn find(store: Store, edit marker: Marker) -> Components {
 }
 
 fn Search.explore(edit self, store: Store, edit marker: Marker, start: u32) {
-  var frame = @enter(store, start)
-  loop {
-    if frame.next_slot == frame.end_slot {
-      @leave(store, edit marker, frame)
-      frame = @path.pop() else return
+  @enter(store, start)
+  while @path.last() is some(run) {
+    if @unfollowed.size == run.first_unfollowed {
+      @close(store, edit marker, run)
       continue
     }
 
-    slot = store.slots[frame.next_slot]
-    if slot.target != null and slot.gift == ordinary {
-      state = @states[slot.target]
-      if state == unseen {
-        // This slot is looked at again once its target has been explored.
-        @path.push(frame)
-        frame = @enter(store, slot.target)
-        continue
-      }
-
-      if state >= closed {
-        @pending_edges.push(state - closed)
-      } else {
-        frame.earliest = min(frame.earliest, state)
-      }
+    target = @unfollowed.pop() else panic("the last run has a reference left")
+    if @unfollowed.size >= lookahead { @states.prefetch(@unfollowed[@unfollowed.size - lookahead]) }
+    state = @states[target]
+    if state == unseen {
+      @enter(store, target)
+    } else if state >= closed {
+      @edges.push(state - closed)
+    } else {
+      // This completes a cycle, so the runs after the target's become part of it.
+      while @path[@path.size - 1].first_open >= state { _ = @path.pop() }
     }
-
-    frame.next_slot += 1
   }
 }
 
-inline fn Search.enter(edit self, store: Store, object: u32) -> Frame {
+inline fn Search.enter(edit self, store: Store, object: u32) {
+  @path.push(Run {
+    first_open: u32(@open.size),
+    first_unfollowed: u32(@unfollowed.size),
+    first_edge: u32(@edges.size),
+  })
+
   @open.push(object)
-  place = u32(@open.size)
-  @states[object] = place
-  Frame {
-    object,
-    next_slot: store.objects[object].first_slot,
-    end_slot: store.objects[object].end_slot,
-    earliest: place,
-    first_edge: u32(@pending_edges.size),
+  @states[object] = u32(@open.size)
+  for slot in store.slots_of(object) {
+    if slot.target != null and slot.gift == ordinary {
+      @unfollowed.push(slot.target)
+      @states.prefetch(slot.target)
+      store.objects.prefetch(slot.target)
+    }
   }
 }
 
-// If the object reaches nothing that was opened before it, then it and all that were opened after
-// it make up a component.
-inline fn Search.leave(edit self, store: Store, edit marker: Marker, frame: Frame) {
-  place = replace(edit @states[frame.object], frame.earliest)
-  if frame.earliest < place { return }
-
+// Makes a component of the last run, which has no references left to follow.
+inline fn Search.close(edit self, store: Store, edit marker: Marker, run: Run) {
+  component = u32(@graph.node_count())
   var bytes = 0
-  for member in @open[place - 1..] {
-    @states[member] = closed + u32(@graph.node_count())
+  for member in @open[run.first_open..] {
+    @states[member] = closed + component
     marker.mark_shared(member)
     bytes += store.objects[member].bytes
   }
 
-  @graph.add_node(bytes, @pending_edges[frame.first_edge..])
-  @open.truncate(place - 1)
-  @pending_edges.truncate(frame.first_edge)
+  @graph.add_node(bytes, @edges[run.first_edge..])
+  @open.truncate(run.first_open)
+  @edges.truncate(run.first_edge)
+  _ = @path.pop()
+  if not @path.is_empty() { @edges.push(component) }
 }

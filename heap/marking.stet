@@ -6,8 +6,8 @@
 import ./objects { Slot, Store, null, ordinary, unmarked }
 
 // How many places ahead in the queue to start loading an object, and then its slots.
-const object_lookahead = 16
-const slots_lookahead = 8
+const object_lookahead = 32
+const slots_lookahead = 16
 
 // A live object's mark says who pays for it. Tenants are numbered from 0 for one collection.
 pub const shared_mark: u32 = 1
