@@ -59,11 +59,10 @@ pub data Bill {
   gift_bytes: Int,
 }
 
-pub fn Bill.total(self) -> Int {
-  claim result == @private_bytes + @share_bytes + @gift_bytes
+pub fn Bill.total(self) -> Int { @private_bytes + @share_bytes + @gift_bytes }
 
-  @private_bytes + @share_bytes + @gift_bytes
-}
+// The claims use this in place of `total`, so that a slip in that can't change them too.
+spec fn amount_due(bill: Bill) -> Int { bill.private_bytes + bill.share_bytes + bill.gift_bytes }
 
 // What a collection found.
 pub data Report {
@@ -156,6 +155,10 @@ pub fn TenantHeap.get(self, object: Ref, slot: Int) -> Ref? fails Refusal {
 
 // Writes a slot, or empties it if the value is none.
 pub fn TenantHeap.set(edit self, object: Ref, slot: Int, value: Ref?) fails Refusal {
+  // A receiver can't run up the giver's bill by writing to a gift.
+  claim if object.is_gift() { fails }
+  claim if fails { identical(self, old self) }
+
   if not 0 <= slot < @slot_count(object) { fail :no_such_slot }
   if object.is_gift() { fail :read_only }
   stored = if value is some(ref) { @slot_for(ref) } else { empty_slot }
@@ -229,6 +232,8 @@ pub fn TenantHeap.offer(edit self, giver: Tenant, object: Ref) -> Gift fails Ref
 // Gives the receiver a root that refers to the gift, and costs it nothing. The Ref that it reads
 // from the root can be stored and passed on like any other, and remains the giver's gift.
 pub fn TenantHeap.accept(edit self, receiver: Tenant, gift: Gift) -> Root fails Refusal {
+  claim if fails { identical(self, old self) }
+
   if not @is_running(receiver) { fail :tenant_gone }
   if not @is_in_force(gift) { fail :gift_ended }
   :offered(object) = @gifts.entries[gift.index].stage else fail :already_accepted
@@ -240,6 +245,10 @@ pub fn TenantHeap.accept(edit self, receiver: Tenant, gift: Gift) -> Root fails 
 // Breaks every reference that came by way of the gift, at once. It does nothing to one that has
 // already ended, since a giver can't tell when a gift will lapse.
 pub fn TenantHeap.revoke(edit self, gift: Gift) {
+  claim every ref: Ref {
+    @is_valid(ref) == ((old self).is_valid(ref) and ref.gift != gift)
+  }
+
   if @is_in_force(gift) { @gifts.set_stage(gift.index, :revoked) }
 }
 
@@ -256,14 +265,23 @@ pub fn TenantHeap.collect(edit self) -> Report {
   claim result.bills.values().sum(bill => bill.private_bytes + bill.share_bytes + bill.gift_bytes)
     == result.live_bytes
 
+  claim every tenant in result.stopped { (old self).is_running(tenant) }
+
   // A tenant is stopped exactly if its bill is over its quota, and the others keep every root.
   claim every tenant, account in old @accounts {
     result.bills.get(tenant) is some(bill)
-      and if bill.total() > account.quota {
+      and if amount_due(bill) > account.quota {
         result.stopped.has(tenant) and not @is_running(tenant)
       } else {
         not result.stopped.has(tenant) and identical(@accounts.get(tenant), some(account))
       }
+  }
+
+  // No gift outlasts a giver who could pay for it.
+  claim every gift: Gift {
+    if @is_in_force(gift) {
+      not result.stopped.has(Tenant { id: @gifts.entries[gift.index].giver })
+    }
   }
 
   var report = @mark_and_sweep()
@@ -274,7 +292,7 @@ pub fn TenantHeap.collect(edit self) -> Report {
 fn stop_over_quota(edit accounts: Map<Tenant, Account>, bills: Map<Tenant, Bill>) -> List<Tenant> {
   claim every tenant in result { (old accounts).has(tenant) }
   claim every tenant, account in old accounts {
-    bills.get(tenant) is some(bill) and result.has(tenant) == (bill.total() > account.quota)
+    bills.get(tenant) is some(bill) and result.has(tenant) == (amount_due(bill) > account.quota)
   }
 
   claim every tenant: Tenant {
