@@ -90,3 +90,12 @@ test "a heap with no tenants has no bills" {
   report = heap.collect()
   expect report.bills.is_empty() and report.live_bytes == 0 and report.freed_bytes == 5
 }
+
+test "the largest objects are split exactly" {
+  var heap = TenantHeap.new()
+  tenants = List.filled_by(7, _ => heap.add_tenant(1 << 56))
+  list = heap.allocate(0, slots: 70_000)
+  for slot in 0..70_000 { heap.set(list, slot, heap.allocate((1 << 32) - 1)) }
+  for tenant in tenants { _ = heap.hold(tenant, list) }
+  expect heap.collect().bills.all((_, bill) => bill.total() == 10_000 * ((1 << 32) - 1))
+}
