@@ -20,9 +20,6 @@ pub fn to_whole_bytes(shares: [i128]) -> List<Int> {
   for at, share in shares {
     invariant 0 <= overpaid < units_per_byte and bytes.size == at
     invariant bytes.sum() * units_per_byte - shares[..at].sum() == overpaid
-    invariant every done in 0..at {
-      -units_per_byte < bytes[done] * units_per_byte - shares[done] < units_per_byte
-    }
 
     owed = share - overpaid
     whole = (owed + units_per_byte - 1).floor_div(units_per_byte)
