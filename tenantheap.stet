@@ -8,7 +8,7 @@
 pub module
 
 import ./heap/components
-import ./heap/gifts { Entry, GiftTable }
+import ./heap/gifts { GiftTable }
 import ./heap/marking { Marker }
 import ./heap/objects { Slot, Store, empty_slot, null, ordinary }
 import ./heap/regions
@@ -18,15 +18,18 @@ pub type Tenant { id: Int }
 
 // Refers to an object. A Ref doesn't keep its object alive until it's put in a root, or in a slot
 // of an object that's reachable.
-pub type Ref { index: u32, generation: u32, gift: Gift? }
+pub type Ref { index: u32, generation: u32, gift: Gift }
 
 // Whether this Ref came by way of a gift, and so is read-only and may be revoked.
-pub fn Ref.is_gift(self) -> Bool { @gift is not none }
+pub fn Ref.is_gift(self) -> Bool { @gift.index != ordinary }
 
 // A reference that a tenant holds directly, such as a global variable.
 pub type Root { tenant: Tenant, id: Int }
 
-pub type Gift { index: u32, id: Int }
+pub type Gift { index: u32, generation: u32 }
+
+// What an ordinary Ref has for its gift. An optional would make every Ref larger.
+const no_gift = Gift { index: ordinary, generation: 0 }
 
 Tenant is Equal
 Gift is Equal
@@ -125,7 +128,7 @@ pub fn TenantHeap.is_running(self, tenant: Tenant) -> Bool { @accounts.has(tenan
 pub fn TenantHeap.allocate(edit self, bytes: Size, slots: Size = 0) -> Ref fails Refusal {
   size = u32.of(bytes) else fail :too_large
   index = @store.allocate(size, slots) else fail :full
-  @ref_to(index, none)
+  @ref_to(index, no_gift)
 }
 
 // The total size of the objects that haven't been freed, including any garbage. A host can use this
@@ -166,7 +169,7 @@ pub fn TenantHeap.set(edit self, object: Ref, slot: Int, value: Ref?) fails Refu
 }
 
 fn TenantHeap.refusal(self, ref: Ref) -> Refusal? {
-  if ref.gift is some(gift) and not @is_in_force(gift) { return :gift_ended }
+  if ref.is_gift() and not @is_in_force(ref.gift) { return :gift_ended }
   if @store.has(ref.index, ref.generation) { none } else { :freed }
 }
 
@@ -174,23 +177,27 @@ fn TenantHeap.check(self, ref: Ref) fails Refusal {
   if @refusal(ref) is some(reason) { fail reason }
 }
 
-fn TenantHeap.ref_to(self, index: u32, gift: Gift?) -> Ref {
+fn TenantHeap.ref_to(self, index: u32, gift: Gift) -> Ref {
   Ref { index, generation: @store.objects[index].generation, gift }
 }
 
 // outer_gift is the gift that the slot's object was reached by, if any.
-fn TenantHeap.read_slot(self, slot: Slot, outer_gift: Gift?) -> Ref fails Refusal {
+fn TenantHeap.read_slot(self, slot: Slot, outer_gift: Gift) -> Ref fails Refusal {
   if slot.gift == ordinary { return @ref_to(slot.target, outer_gift) }
 
   // Once a gift has ended, its slots' targets may have been freed and reused.
-  gift = Gift { index: slot.gift, id: @gifts.entries[slot.gift].id }
+  gift = @gift_at(slot.gift)
   if not @is_in_force(gift) { fail :gift_ended }
   @ref_to(slot.target, gift)
 }
 
+fn TenantHeap.gift_at(self, index: u32) -> Gift {
+  Gift { index, generation: @gifts.entries[index].generation }
+}
+
 fn TenantHeap.slot_for(self, ref: Ref) -> Slot fails Refusal {
   @check(ref)
-  Slot { target: ref.index, gift: ref.gift?.index else ordinary }
+  Slot { target: ref.index, gift: ref.gift.index }
 }
 
 // Roots
@@ -207,7 +214,7 @@ pub fn TenantHeap.hold(edit self, tenant: Tenant, object: Ref) -> Root fails Ref
 pub fn TenantHeap.read_root(self, root: Root) -> Ref fails Refusal {
   account = @accounts.get(root.tenant) else fail :tenant_gone
   slot = account.roots.get(root.id) else fail :released
-  @read_slot(slot, none)
+  @read_slot(slot, no_gift)
 }
 
 pub fn TenantHeap.release(edit self, root: Root) fails Refusal {
@@ -225,8 +232,7 @@ pub fn TenantHeap.offer(edit self, giver: Tenant, object: Ref) -> Gift fails Ref
   @check(object)
   if object.is_gift() { fail :read_only }
   id = @new_id()
-  index = @gifts.add(Entry { id, giver: giver.id, stage: :offered(object.index) }) else fail :full
-  Gift { index, id }
+  @gift_at(@gifts.add(id, giver.id, object.index) else fail :full)
 }
 
 // Gives the receiver a root that refers to the gift, and costs it nothing. The Ref that it reads
@@ -246,7 +252,7 @@ pub fn TenantHeap.accept(edit self, receiver: Tenant, gift: Gift) -> Root fails 
 // already ended, since a giver can't tell when a gift will lapse.
 pub fn TenantHeap.revoke(edit self, gift: Gift) {
   claim every ref: Ref {
-    @is_valid(ref) == ((old self).is_valid(ref) and ref.gift != gift)
+    @is_valid(ref) == ((old self).is_valid(ref) and not (ref.is_gift() and ref.gift == gift))
   }
 
   if @is_in_force(gift) { @gifts.set_stage(gift.index, :revoked) }
@@ -254,7 +260,9 @@ pub fn TenantHeap.revoke(edit self, gift: Gift) {
 
 pub fn TenantHeap.is_in_force(self, gift: Gift) -> Bool {
   entry = @gifts.entries.get(gift.index) else return false
-  entry.id == gift.id and entry.stage is not :revoked and @is_running(Tenant { id: entry.giver })
+  entry.generation == gift.generation
+    and entry.stage is not :revoked
+    and @is_running(Tenant { id: entry.giver })
 }
 
 // Collection

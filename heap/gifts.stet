@@ -8,25 +8,32 @@ import ./objects { Slot, Store }
 // A gift that's on offer keeps its object alive by itself. After that, the slots that name it do.
 pub type Stage = offered(u32) | accepted | revoked
 
-// Ids rise with time, and are never 0.
-pub data Entry { id: Int, giver: Int, stage: Stage }
+// Ids rise with time, and only a vacant entry's is 0. The generation goes up when an entry is
+// freed.
+pub data Entry { id: Int, giver: Int, stage: Stage, generation: u32 }
 
-const vacancy = Entry { id: 0, giver: 0, stage: :revoked }
+// An entry that reaches this generation is never used again, since starting over would revive old
+// handles to it.
+const last_generation: u32 = 0xffff_ffff
+
+fn vacancy(generation: u32) -> Entry { Entry { id: 0, giver: 0, stage: :revoked, generation } }
 
 pub type GiftTable { pub readonly entries: List<Entry>, vacant: List<u32> }
 
 // The first entry is never used, as its index is what an ordinary slot has in place of a gift.
-pub fn GiftTable.new() -> GiftTable { GiftTable { entries: [vacancy], vacant: [] } }
+pub fn GiftTable.new() -> GiftTable { GiftTable { entries: [vacancy(0)], vacant: [] } }
 
 // Returns the new entry's index, or none if there's no room for it.
-pub fn GiftTable.add(edit self, entry: Entry) -> u32? {
-  if @vacant.pop() is some(index) {
-    @entries[index] = entry
-    return index
-  }
+pub fn GiftTable.add(edit self, id: Int, giver: Int, object: u32) -> u32? {
+  index = try @take_index()
+  @entries[index] = Entry { ..@entries[index], id, giver, stage: :offered(object) }
+  index
+}
 
+fn GiftTable.take_index(edit self) -> u32? {
+  if @vacant.pop() is some(index) { return index }
   appended = try u32.of(@entries.size)
-  @entries.push(entry)
+  @entries.push(vacancy(0))
   appended
 }
 
@@ -68,9 +75,9 @@ type Charge { gift_id: Int, payer: Size, object: u32 }
 
 fn GiftTable.free_all_but(edit self, is_referred_to: [Bool]) {
   for index in 0..@entries.size {
-    if not is_referred_to[index] and @entries[index] != vacancy {
-      @entries[index] = vacancy
-      @vacant.push(u32(index))
+    if not is_referred_to[index] and @entries[index].id != 0 {
+      @entries[index] = vacancy(@entries[index].generation + 1)
+      if @entries[index].generation < last_generation { @vacant.push(u32(index)) }
     }
   }
 }
