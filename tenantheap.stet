@@ -140,19 +140,19 @@ pub fn TenantHeap.is_valid(self, ref: Ref) -> Bool { @refusal(ref) is none }
 
 pub fn TenantHeap.size_of(self, object: Ref) -> Int fails Refusal {
   @check(object)
-  @store.objects[object.index].bytes
+  @store.size_of(object.index)
 }
 
 pub fn TenantHeap.slot_count(self, object: Ref) -> Int fails Refusal {
   @check(object)
-  @store.slots_of(object.index).size
+  @store.targets_of(object.index).size
 }
 
 // Reads a slot, or returns none if it's empty. What's read from a gift is part of the same gift, so
 // a receiver can't come to pay for a piece of one, or keep a piece after it's revoked.
 pub fn TenantHeap.get(self, object: Ref, slot: Int) -> Ref? fails Refusal {
-  @check(object)
-  found = @store.slots_of(object.index).get(slot) else fail :no_such_slot
+  if not 0 <= slot < @slot_count(object) { fail :no_such_slot }
+  found = @store.slot(object.index, slot)
   if found.target == null { none } else { @read_slot(found, object.gift) }
 }
 
@@ -178,7 +178,7 @@ fn TenantHeap.check(self, ref: Ref) fails Refusal {
 }
 
 fn TenantHeap.ref_to(self, index: u32, gift: Gift) -> Ref {
-  Ref { index, generation: @store.objects[index].generation, gift }
+  Ref { index, generation: @store.generation_of(index), gift }
 }
 
 // outer_gift is the gift that the slot's object was reached by, if any.
@@ -329,7 +329,8 @@ fn TenantHeap.mark_and_sweep(edit self) -> Report {
   shared = components.find(@store, edit marker)
   share_bytes = shares.split(regions.merge(shared, marker.meetings), @accounts.size)
   @gifts.collect(@store, edit marker, giver => @accounts.position(Tenant { id: giver }))
-  bytes_by_mark = @store.sweep(marker.marks, marking.mark_count(@accounts.size))
+  (marked, bytes_by_mark) = marker.totals(@store, @accounts.size)
+  freed_bytes = @store.sweep(marked)
   var bills = Map<Tenant, Bill>()
   for number in 0..@accounts.size {
     bills[@accounts.key_at(number)] = Bill {
@@ -347,7 +348,7 @@ fn TenantHeap.mark_and_sweep(edit self) -> Report {
 
   Report {
     live_bytes: @store.bytes,
-    freed_bytes: bytes_by_mark[objects.unmarked],
+    freed_bytes,
     shared_bytes: bytes_by_mark[marking.shared_mark],
     bills,
     stopped: [],

@@ -3,7 +3,7 @@
 // (Gabow's). It has stacks of its own, so a long chain can't overflow the real one.
 import ./graph { Graph }
 import ./marking { Marker }
-import ./objects { Store, null, ordinary }
+import ./objects { Store, by_gift }
 
 // An object's state is `unseen`, then a place in the stack of open objects (counting from 1), and
 // finally `closed` plus the number of its component.
@@ -41,7 +41,7 @@ type Search {
 
 // Marks as shared all that can be reached from where two tenants' traces met.
 pub fn find(store: Store, edit marker: Marker) -> Components {
-  var search = Search { graph: Graph.new(), states: List.filled(store.objects.size, unseen) }
+  var search = Search { graph: Graph.new(), states: List.filled(store.index_count(), unseen) }
   for at in 0..marker.meetings.size {
     start = marker.meetings[at].object
     if search.states[start] == unseen { search.explore(store, edit marker, start) }
@@ -81,11 +81,11 @@ inline fn Search.enter(edit self, store: Store, object: u32) {
 
   @open.push(object)
   @states[object] = u32(@open.size)
-  for slot in store.slots_of(object) {
-    if slot.target != null and slot.gift == ordinary {
-      @unfollowed.push(slot.target)
-      @states.prefetch(slot.target)
-      store.objects.prefetch(slot.target)
+  for target in store.targets_of(object) {
+    if target > by_gift {
+      @unfollowed.push(target)
+      @states.prefetch(target)
+      store.cells.words.prefetch(store.cells.address_of(target))
     }
   }
 }
@@ -97,7 +97,7 @@ inline fn Search.close(edit self, store: Store, edit marker: Marker, run: Run) {
   for member in @open[run.first_open..] {
     @states[member] = closed + component
     marker.mark_shared(member)
-    bytes += store.objects[member].bytes
+    bytes += store.size_of(member)
   }
 
   @graph.add_node(bytes, @edges[run.first_edge..])

@@ -3,13 +3,14 @@
 // Each object is scanned once, by the first tenant to reach it. A later tenant that gets there only
 // records the meeting. An object is shared exactly if it can be reached from a meeting, so private
 // objects cost no more than they would in a collector that didn't bill.
-import ./objects { Slot, Store, null, ordinary, unmarked }
+import ./bits { Bits }
+import ./objects { Slot, Store, by_gift, null, ordinary }
 
-// How many places ahead in the queue to start loading an object, and then its slots.
+// How many places ahead in the queue to start loading an object.
 const object_lookahead = 32
-const slots_lookahead = 16
 
 // A live object's mark says who pays for it. Tenants are numbered from 0 for one collection.
+const unmarked: u32 = 0
 pub const shared_mark: u32 = 1
 const unbilled_gift_mark: u32 = 2
 const first_tenant_mark: u32 = 3
@@ -19,8 +20,6 @@ pub fn private_mark(tenant: Size) -> u32 { u32(first_tenant_mark + 2 * tenant) }
 pub fn gift_mark(giver: Size) -> u32 { private_mark(giver) + 1 }
 
 fn tenant_of(mark: u32) -> u32 { (mark - first_tenant_mark) / 2 }
-
-pub fn mark_count(tenant_count: Size) -> Size { private_mark(tenant_count) }
 
 // Two tenants both reached this object.
 pub data Meeting { object: u32, earlier: u32, later: u32 }
@@ -35,7 +34,7 @@ pub type Marker {
 }
 
 pub fn Marker.new(store: Store) -> Marker {
-  count = store.objects.size
+  count = store.index_count()
   Marker { marks: List.filled(count, unmarked), queue: List.filled(count, null) }
 }
 
@@ -50,11 +49,24 @@ pub fn Marker.trace_tenant(edit self, store: Store, tenant: Size, roots: [Slot])
   // What one root reaches tends to be close together, so another is taken only when the queue is
   // too short to prefetch from.
   for at in 0..roots.size {
-    tail = @visit(roots[at..at + 1], mark, tail)
+    if roots[at].gift == ordinary {
+      tail = @visit(roots[at].target, mark, tail)
+    } else {
+      @gift_slots.push(roots[at])
+    }
+
     left_waiting = if at + 1 < roots.size { object_lookahead } else { 0 }
     while tail - head > left_waiting {
       @prefetch(store, head, tail)
-      tail = @visit(store.slots_of(@queue[head]), mark, tail)
+      object = @queue[head]
+      for position, target in store.targets_of(object) {
+        if target == by_gift {
+          @gift_slots.push(store.slot(object, position))
+        } else {
+          tail = @visit(target, mark, tail)
+        }
+      }
+
       head += 1
     }
   }
@@ -63,38 +75,35 @@ pub fn Marker.trace_tenant(edit self, store: Store, tenant: Size, roots: [Slot])
 }
 
 inline fn Marker.prefetch(self, store: Store, head: Int, tail: Int) {
-  if head + object_lookahead < tail { store.objects.prefetch(@queue[head + object_lookahead]) }
-  if head + slots_lookahead < tail {
-    store.slots.prefetch(store.objects[@queue[head + slots_lookahead]].first_slot)
+  if head + object_lookahead < tail {
+    store.cells.words.prefetch(store.cells.address_of(@queue[head + object_lookahead]))
   }
 }
 
-// Marks the slots' targets and queues the new ones. Returns the new end of the queue.
-inline fn Marker.visit(edit self, slots: [Slot], mark: u32, queued: Int) -> Int {
-  var tail = queued
-  for slot in slots {
-    if slot.gift != ordinary {
-      @gift_slots.push(slot)
-      continue
-    }
-
-    // Taking over another tenant's mark means that a thousand references to one shared prototype
-    // record just one meeting.
-    previous = replace(edit @marks[slot.target], mark)
-    if (previous != unmarked) & (previous != mark) {
-      @meetings.push(Meeting {
-        object: slot.target,
-        earlier: tenant_of(previous),
-        later: tenant_of(mark),
-      })
-    }
-
-    // Whether an object is new is hard to predict, so this does without a branch.
-    @queue[tail] = slot.target
-    tail += Int(previous == unmarked)
+// Marks an object, and queues it if it's new. Returns the new end of the queue.
+inline fn Marker.visit(edit self, object: u32, mark: u32, tail: Int) -> Int {
+  // Taking over another tenant's mark means that a thousand references to one shared prototype
+  // record just one meeting.
+  previous = replace(edit @marks[object], mark)
+  if (previous != unmarked) & (previous != mark) {
+    @meetings.push(Meeting { object, earlier: tenant_of(previous), later: tenant_of(mark) })
   }
 
-  tail
+  // Whether an object is new is hard to predict, so this does without a branch.
+  @queue[tail] = object
+  tail + Int(previous == unmarked)
+}
+
+// Returns the marked objects, and the total size of those that have each mark.
+pub fn Marker.totals(self, store: Store, tenant_count: Size) -> (Bits, List<Int>) {
+  var marked = Bits.new(@marks.size), bytes_by_mark = List.filled(private_mark(tenant_count), 0)
+  for object, mark in @marks {
+    if mark == unmarked { continue }
+    marked.add(u32(object))
+    bytes_by_mark[mark] += store.size_of(u32(object))
+  }
+
+  (marked, bytes_by_mark)
 }
 
 pub fn Marker.mark_shared(edit self, object: u32) { @marks[object] = shared_mark }
@@ -120,13 +129,14 @@ fn Marker.replace_marks(edit self, store: Store, start: u32, from: u32, to: u32)
   var head = 0, tail = 1
   while head < tail {
     @prefetch(store, head, tail)
-    for slot in store.slots_of(@queue[head]) {
-      if slot.gift != ordinary {
+    object = @queue[head]
+    for position, target in store.targets_of(object) {
+      if target == by_gift {
         // An object's gifts are noted when it's first marked, and not again.
-        if from == unmarked { @gift_slots.push(slot) }
-      } else if slot.target != null and @marks[slot.target] == from {
-        @marks[slot.target] = to
-        @queue[tail] = slot.target
+        if from == unmarked { @gift_slots.push(store.slot(object, position)) }
+      } else if target != null and @marks[target] == from {
+        @marks[target] = to
+        @queue[tail] = target
         tail += 1
       }
     }

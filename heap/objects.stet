@@ -1,20 +1,25 @@
 // The simulated memory. An object has a size in bytes and a fixed number of reference slots.
 //
-// Objects are known by their index in a table, which never changes. Their slots are kept end to end
-// in one list, which a sweep compacts.
+// An object is known by the index of its cell, which has its generation, its size and then a word
+// for each slot.
+import hint
+import ./bits { Bits }
+import ./cells { Cells, max_width }
 
-// No object has this index, so a slot that holds it is empty.
+// No object has these indexes. A slot's word is null if it's empty, and by_gift if it refers to its
+// target by way of a gift. Those slots are kept in a table apart, so a trace needn't test for them.
 pub const null: u32 = 0
+pub const by_gift: u32 = 1
 
-// The mark of an object that a collection hasn't reached.
-pub const unmarked: u32 = 0
+pub const size_word = 1
+pub const header_words = 2
 
-// This keeps the total of all the objects' sizes within an Int.
-const max_objects = 1 << 31
+// An object with more slots than fit in a cell has one of the widest, which just says where they
+// are.
+pub const most_inline_slots = max_width - header_words - 1
 
-// An index that reaches this generation is never used again, since starting over at 0 would revive
-// old references to it. It's even, as a vacant index's generation always is.
-const last_generation: u32 = 0xffff_fffe
+// This lets a collection number the references with u32s.
+const max_slots = (1 << 32) - 1
 
 // What a slot has for its gift if it doesn't refer to its target by way of one.
 pub const ordinary: u32 = 0
@@ -23,97 +28,114 @@ pub data Slot { target: u32, gift: u32 = ordinary }
 
 pub const empty_slot = Slot { target: null }
 
-// The generation goes up when an object is allocated and again when it's freed, so it's odd while
-// the index is in use.
-pub data Object { first_slot: u32, end_slot: u32, bytes: u32, generation: u32 }
-
-fn Object.is_in_use(self) -> Bool { @generation % 2 == 1 }
-
-fn vacancy(generation: u32) -> Object {
-  Object { first_slot: 0, end_slot: 0, bytes: 0, generation }
-}
+pub data Place { object: u32, position: u32 }
 
 pub type Store {
-  pub readonly objects: List<Object>,
-  pub readonly slots: List<Slot>,
+  pub readonly cells: Cells = Cells.new(),
+  pub readonly gift_slots: Map<Place, Slot> = Map(),
   // The total size of the objects that haven't been freed.
-  pub readonly bytes: Int,
-  vacant: List<u32>,
+  pub readonly bytes: Int = 0,
+  slot_total: Int = 0,
+  // The slots of the objects that have too many for a cell.
+  overflows: List<List<u32>> = [],
+  vacant_overflows: List<u32> = [],
 }
 
-pub fn Store.new() -> Store {
-  Store { objects: [vacancy(0)], slots: [], bytes: 0, vacant: [] }
-}
+pub fn Store.new() -> Store { Store {} }
+
+// Every object's index is less than this.
+pub inline fn Store.index_count(self) -> Size { @cells.index_count() }
 
 // Returns the index of a new object with empty slots, or none if there's no room for it.
-pub fn Store.allocate(edit self, bytes: u32, slot_count: Size) -> u32? {
-  end_slot = try u32.of(@slots.size + slot_count)
-  index = try @take_index()
-  generation = @objects[index].generation + 1
-  @objects[index] = Object { first_slot: u32(@slots.size), end_slot, bytes, generation }
-  @slots.grow_by(slot_count, empty_slot)
+pub inline fn Store.allocate(edit self, bytes: u32, slot_count: Size) -> u32? {
+  if slot_count > max_slots - @slot_total { return none }
+  index = try @cells.take_cell(min(header_words + slot_count, max_width))
+  address = @cells.address_of(index)
+  @cells.words[address + size_word] = bytes
+  if slot_count > most_inline_slots {
+    @cells.words[address + header_words] = @add_overflow(slot_count)
+  }
+
   @bytes += bytes
+  @slot_total += slot_count
   index
 }
 
-fn Store.take_index(edit self) -> u32? {
-  if @vacant.pop() is some(index) { return index }
-  if @objects.size >= max_objects { return none }
-  @objects.push(vacancy(0))
-  u32(@objects.size - 1)
+fn Store.add_overflow(edit self, slot_count: Size) -> u32 {
+  hint.no_inline()
+  number = @vacant_overflows.pop() else u32(@overflows.size)
+  @overflows.grow_to(number + 1, [])
+  @overflows[number] = List.filled(slot_count, null)
+  number
 }
 
 // Whether the object that was allocated with this index and generation is still there.
-pub fn Store.has(self, index: u32, generation: u32) -> Bool {
-  @objects.get(index)?.generation == generation
+pub inline fn Store.has(self, index: u32, generation: u32) -> Bool {
+  index < @index_count() and @generation_of(index) == generation
 }
 
-pub fn Store.slots_of(self, index: u32) -> [Slot] {
-  object = @objects[index]
-  @slots[object.first_slot..object.end_slot]
+pub inline fn Store.generation_of(self, index: u32) -> u32 {
+  @cells.words[@cells.address_of(index)]
 }
 
-pub fn Store.set_slot(edit self, index: u32, position: Size, slot: Slot) {
-  require position < @slots_of(index).size
-
-  @slots[@objects[index].first_slot + position] = slot
+pub inline fn Store.size_of(self, index: u32) -> u32 {
+  @cells.words[@cells.address_of(index) + size_word]
 }
 
-// Frees every unmarked object. Returns the total size of the objects that had each mark, all of
-// which have to be less than mark_count.
-pub fn Store.sweep(edit self, marks: [u32], mark_count: Size) -> List<Int> {
-  require marks.size == @objects.size, mark_count > unmarked
+// The words of an object's slots. Each is another object's index, null or by_gift.
+pub inline fn Store.targets_of(self, index: u32) -> [u32] {
+  address = @cells.address_of(index)
+  width = @cells.width_of(index)
+  if width == max_width { return @overflows[@cells.words[address + header_words]] }
+  @cells.words[address + header_words..address + width]
+}
 
-  var bytes_by_mark = List.filled(mark_count, 0), live_slots = 0
+pub inline fn Store.slot(self, index: u32, position: Size) -> Slot {
+  target = @targets_of(index)[position]
+  if target == by_gift { @gift_slot(index, position) } else { Slot { target } }
+}
 
-  // Going backward leaves the lowest indexes to be reused first, in rising order.
-  for index in reverse 0..marks.size {
-    edit object = @objects[index]
-    bytes_by_mark[marks[index]] += object.bytes
-    if marks[index] != unmarked {
-      live_slots += object.end_slot - object.first_slot
-    } else if object.is_in_use() {
-      object = vacancy(object.generation + 1)
-      if object.generation < last_generation { @vacant.push(u32(index)) }
+fn Store.gift_slot(self, index: u32, position: Size) -> Slot {
+  hint.no_inline()
+  @gift_slots[Place { object: index, position: u32(position) }]
+}
+
+pub inline fn Store.set_slot(edit self, index: u32, position: Size, slot: Slot) {
+  require position < @targets_of(index).size
+
+  target = if slot.gift == ordinary { slot.target } else { by_gift }
+  slots_start = @cells.address_of(index) + header_words
+  previous = if @cells.width_of(index) == max_width {
+    replace(edit @overflows[@cells.words[slots_start]][position], target)
+  } else {
+    replace(edit @cells.words[slots_start + position], target)
+  }
+
+  if (previous == by_gift) | (target == by_gift) { @update_gift_slot(index, position, slot) }
+}
+
+fn Store.update_gift_slot(edit self, index: u32, position: Size, slot: Slot) {
+  hint.no_inline()
+  place = Place { object: index, position: u32(position) }
+  if slot.gift == ordinary { @gift_slots.swap_remove(place) } else { @gift_slots[place] = slot }
+}
+
+// Frees every object that isn't marked, and returns their total size.
+pub fn Store.sweep(edit self, marked: Bits) -> Int {
+  var freed_bytes = 0, freed_slots = 0, freed_overflows = List<u32>()
+  @cells.sweep(marked, cell => {
+    freed_bytes += cell[size_word]
+    if cell.size == max_width {
+      freed_overflows.push(cell[header_words])
+    } else {
+      freed_slots += cell.size - header_words
     }
-  }
+  })
 
-  @bytes -= bytes_by_mark[unmarked]
-
-  // Waiting until half are garbage makes compaction take constant time for each slot allocated.
-  if live_slots < @slots.size / 2 { @compact_slots(live_slots) }
-  bytes_by_mark
-}
-
-fn Store.compact_slots(edit self, live_slots: Int) {
-  var kept = List<Slot>()
-  kept.reserve(live_slots)
-  for edit object in @objects {
-    first_slot = u32(kept.size)
-    kept.extend(@slots[object.first_slot..object.end_slot])
-    object.first_slot = first_slot
-    object.end_slot = u32(kept.size)
-  }
-
-  @slots = kept
+  for number in freed_overflows { freed_slots += @overflows[number].take().size }
+  @vacant_overflows.append(freed_overflows)
+  @gift_slots.retain((place, _) => marked.has(place.object))
+  @bytes -= freed_bytes
+  @slot_total -= freed_slots
+  freed_bytes
 }
