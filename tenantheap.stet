@@ -327,7 +327,8 @@ fn TenantHeap.mark_and_sweep(edit self) -> Report {
   }
 
   shared = components.find(@store, edit marker)
-  share_bytes = shares.split(regions.merge(shared, marker.meetings), @accounts.size)
+  merged = regions.merge(shared.graph, shared.entrances(marker.meetings), @accounts.size)
+  share_bytes = shares.split(merged, @accounts.size)
   @gifts.collect(@store, edit marker, giver => @accounts.position(Tenant { id: giver }))
   (marked, bytes_by_mark) = marker.totals(@store, @accounts.size)
   freed_bytes = @store.sweep(marked)

@@ -1,8 +1,8 @@
 // Finds the shared objects, and collapses each cycle of them into one node, since the objects in a
 // cycle all have the same holders. This is the path-based search for strongly connected components
 // (Gabow's). It has stacks of its own, so a long chain can't overflow the real one.
-import ./graph { Graph }
-import ./marking { Marker }
+import ./graph { Entrance, Graph }
+import ./marking { Marker, Meeting }
 import ./objects { Store, by_gift }
 
 // An object's state is `unseen`, then a place in the stack of open objects (counting from 1), and
@@ -21,6 +21,17 @@ pub type Components {
 
 // The component that a shared object is in.
 pub fn Components.of(self, object: u32) -> u32 { @states[object] - closed }
+
+pub fn Components.entrances(self, meetings: [Meeting]) -> List<Entrance> {
+  var entrances = List<Entrance>()
+  for meeting in meetings {
+    node = @of(meeting.object)
+    entrances.push(Entrance { tenant: meeting.earlier, node })
+    entrances.push(Entrance { tenant: meeting.later, node })
+  }
+
+  entrances
+}
 
 // A run of open objects that are known to be in one component. Its fields say where its part of
 // each of the search's stacks begins.
@@ -41,7 +52,7 @@ type Search {
 
 // Marks as shared all that can be reached from where two tenants' traces met.
 pub fn find(store: Store, edit marker: Marker) -> Components {
-  var search = Search { graph: Graph.new(), states: List.filled(store.index_count(), unseen) }
+  var search = Search { graph: Graph {}, states: List.filled(store.index_count(), unseen) }
   for at in 0..marker.meetings.size {
     start = marker.meetings[at].object
     if search.states[start] == unseen { search.explore(store, edit marker, start) }

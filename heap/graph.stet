@@ -1,21 +1,56 @@
-// A directed graph whose nodes stand for groups of objects. Nodes are numbered as they're added.
+// Many short lists of numbers, end to end in one list. As a graph, row n has node n's edges.
 
-pub type Graph {
-  // The total size of each node's objects.
-  pub readonly bytes: List<Int> = [],
-  // Node n's edges are targets[bounds[n]..bounds[n + 1]].
+pub type Rows {
+  // Row n is items[bounds[n]..bounds[n + 1]].
   bounds: List<u32> = [0],
-  targets: List<u32> = [],
+  pub readonly items: List<u32> = [],
 }
 
-pub fn Graph.new() -> Graph { Graph {} }
+pub fn Rows.new() -> Rows { Rows {} }
 
-pub fn Graph.node_count(self) -> Size { @bytes.size }
+// Puts each of xs in the row that it chooses, and keeps their order.
+pub inline fn Rows.group<T: Any>(
+  xs: [T],
+  count: Size,
+  row_of: fn(T) -> u32,
+  item_of: fn(T) -> u32,
+) -> Rows {
+  var bounds = List.filled(count + 1, u32(0)), items = List.filled(xs.size, u32(0))
+  for x in xs { bounds[row_of(x)] += 1 }
+  for row in 0..count { bounds[row + 1] += bounds[row] }
+  for x in reverse xs {
+    edit bound = bounds[row_of(x)]
+    bound -= 1
+    items[bound] = item_of(x)
+  }
 
-pub fn Graph.add_node(edit self, bytes: Int, targets: [u32]) {
+  Rows { bounds, items }
+}
+
+pub inline fn Rows.count(self) -> Int { @bounds.size - 1 }
+
+pub inline fn Rows.add(edit self, row: [u32]) {
+  for item in row { @items.push(item) }
+  @bounds.push(u32(@items.size))
+}
+
+pub inline fn Rows.row(self, number: Size) -> [u32] { @items[@bounds[number]..@bounds[number + 1]] }
+
+// A directed graph whose nodes stand for groups of objects.
+pub data Graph {
+  // The total size of each node's objects.
+  bytes: List<Int> = [],
+  edges: Rows = Rows.new(),
+}
+
+pub inline fn Graph.node_count(self) -> Size { @bytes.size }
+
+pub inline fn Graph.add_node(edit self, bytes: Int, targets: [u32]) {
   @bytes.push(bytes)
-  for target in targets { @targets.push(target) }
-  @bounds.push(u32(@targets.size))
+  @edges.add(targets)
 }
 
-pub fn Graph.targets_of(self, node: Size) -> [u32] { @targets[@bounds[node]..@bounds[node + 1]] }
+pub inline fn Graph.targets_of(self, node: Size) -> [u32] { @edges.row(node) }
+
+// A tenant holds a node exactly if one of its entrances leads there.
+pub data Entrance { tenant: u32, node: u32 }

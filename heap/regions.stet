@@ -2,16 +2,11 @@
 // that every tenant enters by the same object becomes one region, however large it is, so it costs
 // nothing more to bill a thousand tenants for it than two.
 //
-// A component starts a region if tenants met there, or if two regions lead to it. Otherwise it can
-// only be reached through one region, which it joins.
-import ./components { Components }
-import ./graph { Graph }
-import ./marking { Meeting }
+// A component joins a region if no other region leads to it, and each tenant that enters it also
+// enters the region's head. Otherwise it's the head of a new one.
+import ./graph { Entrance, Graph, Rows }
 
 const no_region: u32 = 0xffff_ffff
-
-// A tenant holds a region exactly if one of its entrances leads there.
-pub data Entrance { tenant: u32, region: u32 }
 
 pub data Regions {
   // Every edge leads to a region with a higher number.
@@ -21,55 +16,58 @@ pub data Regions {
 
 type Link { from: u32, to_component: u32 }
 
-pub fn merge(found: Components, meetings: [Meeting]) -> Regions {
-  count = found.graph.node_count()
-  var starts_region = List.filled(count, false)
-  for meeting in meetings { starts_region[found.of(meeting.object)] = true }
+// What's known of a component. Until its turn comes, its region is the last one that led to it.
+type State { region: u32 = no_region, unseen_edges: u32 = 0, is_head: Bool = false }
 
-  // Until a component's turn comes, this has the last region that led to it.
-  var region_of = List.filled(count, no_region)
-  var region_bytes = List<Int>(), links = List<Link>()
+// The components' graph can't have a cycle.
+pub fn merge(components: Graph, entrances: [Entrance], tenant_count: Size) -> Regions {
+  count = components.node_count()
+  tenants_at = Rows.group(entrances, count, entrance => entrance.node, entrance => entrance.tenant)
+  var states = List.filled(count, State {})
+  for target in components.edges.items { states[target].unseen_edges += 1 }
 
-  // This order takes each component after all those that refer to it.
-  for component in reverse 0..count {
-    if starts_region[component] {
-      region_of[component] = u32(region_bytes.size)
-      region_bytes.push(0)
-    }
+  // A component's turn comes after all those that refer to it, and a region is finished before the
+  // next is started.
+  var heads = List<u32>(), members = List<u32>()
+  for component, state in states {
+    if state.unseen_edges == 0 { heads.push(u32(component)) }
+  }
 
-    region = region_of[component]
-    region_bytes[region] += found.graph.bytes[component]
-    for target in found.graph.targets_of(component) {
-      previous = replace(edit region_of[target], region)
-      if previous == region { continue }
-      if previous != no_region and not starts_region[target] {
-        starts_region[target] = true
-        links.push(Link { from: previous, to_component: target })
+  var bytes = List<Int>(), links = List<Link>(), head_entrances = List<Entrance>()
+  var last_entered = List.filled(tenant_count, no_region)
+  while heads.pop() is some(head) {
+    region = u32(bytes.size)
+    states[head].region = region
+    for tenant in tenants_at.row(head) {
+      if replace(edit last_entered[tenant], region) != region {
+        head_entrances.push(Entrance { tenant, node: region })
       }
+    }
 
-      if starts_region[target] { links.push(Link { from: region, to_component: target }) }
+    bytes.push(0)
+    members.push(head)
+    while members.pop() is some(member) {
+      bytes[region] += components.bytes[member]
+      for target in components.targets_of(member) {
+        edit state = states[target]
+        previous = replace(edit state.region, region)
+        if previous != region and previous != no_region {
+          state.is_head = true
+          links.push(Link { from: previous, to_component: target })
+        }
+
+        state.unseen_edges -= 1
+        if state.unseen_edges > 0 { continue }
+        if state.is_head or tenants_at.row(target).any(tenant => last_entered[tenant] != region) {
+          links.push(Link { from: region, to_component: target })
+          heads.push(target)
+        } else {
+          members.push(target)
+        }
+      }
     }
   }
 
-  var entrances = List<Entrance>()
-  for meeting in meetings {
-    region = region_of[found.of(meeting.object)]
-    entrances.push(Entrance { tenant: meeting.earlier, region })
-    entrances.push(Entrance { tenant: meeting.later, region })
-  }
-
-  Regions { graph: region_graph(region_bytes, links, region_of), entrances }
-}
-
-fn region_graph(region_bytes: [Int], take links: List<Link>, region_of: [u32]) -> Graph {
-  links.sort_by_int(link => link.from)
-  targets = links.map(link => region_of[link.to_component])
-  var graph = Graph.new(), end = 0
-  for region, bytes in region_bytes {
-    start = end
-    while end < links.size and links[end].from == region { end += 1 }
-    graph.add_node(bytes, targets[start..end])
-  }
-
-  graph
+  edges = Rows.group(links, bytes.size, link => link.from, link => states[link.to_component].region)
+  Regions { graph: Graph { bytes, edges }, entrances: head_entrances }
 }

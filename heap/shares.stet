@@ -3,8 +3,8 @@
 // Sets of holders are never stored, since they could take regions × tenants bits. Tenants are taken
 // 64 at a time instead, as the bits of a word that's passed down the graph of regions. That's done
 // once to count each region's holders, and again to charge them.
-import ./graph { Graph }
-import ./regions { Entrance, Regions }
+import ./graph { Entrance, Graph }
+import ./regions { Regions }
 import ./rounding { units_per_byte }
 
 const batch_size = 64
@@ -82,7 +82,7 @@ fn Wave.add(edit self, region: u32, holders: u64) {
 // empty.
 fn Wave.spread(edit self, graph: Graph, batch: [Entrance], visit: fn(Int, u64)) {
   for entrance in batch {
-    @add(entrance.region, u64(1) << (entrance.tenant % batch_size))
+    @add(entrance.node, u64(1) << (entrance.tenant % batch_size))
   }
 
   for word in 0..@waiting.size {
