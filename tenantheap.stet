@@ -7,12 +7,9 @@
 
 pub module
 
-import ./heap/components
+import ./heap/collector { Collector }
 import ./heap/gifts { GiftTable }
-import ./heap/marking { Marker }
 import ./heap/objects { Slot, Store, empty_slot, null, ordinary }
-import ./heap/regions
-import ./heap/shares
 
 pub type Tenant { id: Int }
 
@@ -86,12 +83,19 @@ pub type TenantHeap {
   store: Store,
   accounts: Map<Tenant, Account>,
   gifts: GiftTable,
+  collector: Collector,
   // Ids are never reused, so a stale handle can't find something newer.
   last_id: Int,
 }
 
 pub fn TenantHeap.new() -> TenantHeap {
-  TenantHeap { store: Store.new(), accounts: Map(), gifts: GiftTable.new(), last_id: 0 }
+  TenantHeap {
+    store: Store.new(),
+    accounts: Map(),
+    gifts: GiftTable.new(),
+    collector: Collector.new(),
+    last_id: 0,
+  }
 }
 
 fn TenantHeap.new_id(edit self) -> Int {
@@ -321,23 +325,21 @@ fn stop_over_quota(edit accounts: Map<Tenant, Account>, bills: Map<Tenant, Bill>
 }
 
 fn TenantHeap.mark_and_sweep(edit self) -> Report {
-  var marker = Marker.new(@store)
-  for number in 0..@accounts.size {
-    marker.trace_tenant(@store, number, @accounts.value_at(number).roots.values())
-  }
+  totals = @collector.collect(
+    edit @store,
+    edit @gifts,
+    @accounts.size,
+    number => @accounts.value_at(number).roots.values(),
+    giver => @accounts.position(Tenant { id: giver }),
+  )
 
-  shared = components.find(@store, edit marker)
-  merged = regions.merge(shared.graph, shared.entrances(marker.meetings), @accounts.size)
-  share_bytes = shares.split(merged, @accounts.size)
-  @gifts.collect(@store, edit marker, giver => @accounts.position(Tenant { id: giver }))
-  (marked, bytes_by_mark) = marker.totals(@store, @accounts.size)
-  freed_bytes = @store.sweep(marked)
   var bills = Map<Tenant, Bill>()
+  bills.reserve(@accounts.size)
   for number in 0..@accounts.size {
     bills[@accounts.key_at(number)] = Bill {
-      private_bytes: bytes_by_mark[marking.private_mark(number)],
-      share_bytes: share_bytes[number],
-      gift_bytes: bytes_by_mark[marking.gift_mark(number)],
+      private_bytes: totals.private_bytes[number],
+      share_bytes: totals.share_bytes[number],
+      gift_bytes: totals.gift_bytes[number],
     }
   }
 
@@ -349,8 +351,8 @@ fn TenantHeap.mark_and_sweep(edit self) -> Report {
 
   Report {
     live_bytes: @store.bytes,
-    freed_bytes,
-    shared_bytes: bytes_by_mark[marking.shared_mark],
+    freed_bytes: totals.freed_bytes,
+    shared_bytes: totals.shared_bytes,
     bills,
     stopped: [],
   }

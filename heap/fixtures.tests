@@ -1,5 +1,6 @@
 import ./cells { page_size }
-import ./marking { Marker }
+import ./graph { Graph }
+import ./marking { Findings, Marks }
 import ./objects { Slot, Store }
 
 // The index of the nth object that store_of builds.
@@ -18,12 +19,21 @@ pub fn store_of(links: [List<u32>]) -> Store {
   store
 }
 
-// Traces each tenant's list of roots.
-pub fn traced(store: Store, roots: [List<u32>]) -> Marker {
-  var marker = Marker.new(store)
-  for tenant, targets in roots {
-    marker.trace_tenant(store, tenant, targets.map(target => Slot { target: nth(target) }))
+// Builds a graph of nodes 0, 1, 2 and so on, of one byte each.
+pub fn graph_of(edges: [List<u32>]) -> Graph {
+  var graph = Graph {}
+  for targets in edges {
+    for target in targets { graph.edges.push(target) }
+    graph.end_node(1)
   }
 
-  marker
+  graph
+}
+
+// Traces each tenant's list of roots.
+pub fn traced(store: Store, edit marks: Marks, roots: [List<u32>]) -> Findings {
+  marks.reset(store)
+  marking.trace_tenants(store, edit marks, roots.size, tenant => {
+    roots[tenant].map(target => Slot { target: nth(target) })
+  })
 }

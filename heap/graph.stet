@@ -27,12 +27,10 @@ pub inline fn Rows.group<T: Any>(
   Rows { bounds, items }
 }
 
-pub inline fn Rows.count(self) -> Int { @bounds.size - 1 }
+// Adds an item to the row that's being built.
+pub inline fn Rows.push(edit self, item: u32) { @items.push(item) }
 
-pub inline fn Rows.add(edit self, row: [u32]) {
-  for item in row { @items.push(item) }
-  @bounds.push(u32(@items.size))
-}
+pub inline fn Rows.end_row(edit self) { @bounds.push(u32(@items.size)) }
 
 pub inline fn Rows.row(self, number: Size) -> [u32] { @items[@bounds[number]..@bounds[number + 1]] }
 
@@ -45,10 +43,13 @@ pub data Graph {
 
 pub inline fn Graph.node_count(self) -> Size { @bytes.size }
 
-pub inline fn Graph.add_node(edit self, bytes: Int, targets: [u32]) {
+// Adds a node, whose edges are those that have been pushed since the last.
+pub inline fn Graph.end_node(edit self, bytes: Int) {
   @bytes.push(bytes)
-  @edges.add(targets)
+  @edges.end_row()
 }
+
+pub inline fn Graph.prefetch(self, node: Size) { @edges.bounds.prefetch(node) }
 
 pub inline fn Graph.targets_of(self, node: Size) -> [u32] { @edges.row(node) }
 

@@ -4,7 +4,7 @@
 // for each slot.
 import hint
 import ./bits { Bits }
-import ./cells { Cells, max_width }
+import ./cells { Cells, max_width, padding }
 
 // No object has these indexes. A slot's word is null if it's empty, and by_gift if it refers to its
 // target by way of a gift. Those slots are kept in a table apart, so a trace needn't test for them.
@@ -80,6 +80,13 @@ pub inline fn Store.generation_of(self, index: u32) -> u32 {
 
 pub inline fn Store.size_of(self, index: u32) -> u32 {
   @cells.words[@cells.address_of(index) + size_word]
+}
+
+// Starts loading an object's header and first slots, which may be in two cache lines.
+pub inline fn Store.prefetch(self, index: u32) {
+  address = @cells.address_of(index)
+  @cells.words.prefetch(address)
+  @cells.words.prefetch(address + header_words + padding - 1)
 }
 
 // The words of an object's slots. Each is another object's index, null or by_gift.

@@ -1,11 +1,17 @@
 import ./components
-import ./fixtures { store_of, traced }
+import ./fixtures { graph_of }
 
+// Objects are numbered from 1, and each tenant has a list of those that it enters.
 fn regions_of(links: [List<u32>], roots: [List<u32>]) -> Regions {
-  store = store_of(links)
-  var marker = traced(store, roots)
-  found = components.find(store, edit marker)
-  merge(found.graph, found.entrances(marker.meetings), roots.size)
+  found = components.find(graph_of(links.map(targets => targets.map(target => target - 1))))
+  var entrances = List<Entrance>()
+  for tenant, objects in roots {
+    for object in objects {
+      entrances.push(Entrance { tenant: u32(tenant), node: found.of_node[object - 1] })
+    }
+  }
+
+  merge(found.graph, entrances, roots.size)
 }
 
 test "a library with one way in is one region" {

@@ -1,0 +1,78 @@
+// Runs the phases of a collection.
+import ./components
+import ./gift_trace
+import ./gifts { GiftTable }
+import ./marking { Marks }
+import ./objects { Slot, Store }
+import ./regions
+import ./shares
+import ./sharing
+
+// The lists have an item for each tenant.
+pub data Totals {
+  private_bytes: List<Int>,
+  share_bytes: List<Int>,
+  gift_bytes: List<Int>,
+  shared_bytes: Int,
+  freed_bytes: Int,
+}
+
+pub type Collector { marks: Marks }
+
+pub fn Collector.new() -> Collector { Collector { marks: Marks {} } }
+
+// The running tenants are numbered from 0. number_of finds a giver's number by its id.
+pub fn Collector.collect(
+  edit self,
+  edit store: Store,
+  edit gifts: GiftTable,
+  tenant_count: Size,
+  roots_of: fn(Int) -> List<Slot>,
+  number_of: fn(Int) -> Int?,
+) -> Totals {
+  @marks.reset(store)
+  var findings = marking.trace_tenants(store, edit @marks, tenant_count, roots_of)
+  var shared = sharing.find(store, edit @marks, edit findings)
+  found = components.find(take shared.graph)
+  for edit entrance in shared.entrances { entrance.node = found.of_node[entrance.node] }
+  merged = regions.merge(found.graph, shared.entrances, tenant_count)
+  shared_bytes = merged.graph.bytes.sum()
+  share_bytes = shares.split(merged, tenant_count)
+  gift_bytes = @bill_givers(store, edit gifts, findings.gift_roots, tenant_count, number_of)
+  freed_bytes = store.sweep(@marks.marked)
+  Totals {
+    private_bytes: findings.claimed_bytes,
+    share_bytes,
+    gift_bytes,
+    shared_bytes,
+    freed_bytes,
+  }
+}
+
+// Marks what the gifts keep alive, and ends those that nothing refers to.
+fn Collector.bill_givers(
+  edit self,
+  store: Store,
+  edit gifts: GiftTable,
+  take slots: List<Slot>,
+  tenant_count: Size,
+  number_of: fn(Int) -> Int?,
+) -> List<Int> {
+  payers =
+    gifts.entries.map(entry => if entry.stage is :revoked { none } else { number_of(entry.giver) })
+  is_in_force = payers.map(payer => payer is not none)
+  for index, entry in gifts.entries {
+    if entry.stage is :offered(target) and is_in_force[index] {
+      slots.push(Slot { target, gift: u32(index) })
+    }
+  }
+
+  given = gift_trace.trace(store, edit @marks, gifts.entries, is_in_force, slots)
+  gifts.free_all_but(given.is_referred_to)
+  var gift_bytes = List.filled(tenant_count, 0)
+  for index, payer in payers {
+    if payer is some(tenant) { gift_bytes[tenant] += given.bytes[index] }
+  }
+
+  gift_bytes
+}

@@ -1,0 +1,108 @@
+// The part of a collection that marks what lives only because of gifts.
+//
+// It comes after the tenants' trace, and leaves the objects that they hold alone, which is why a
+// gift can't add to anyone's private or shared bytes. Here a holder is a gift's index.
+import ./bits { Bits }
+import ./frontier { Frontier, Visit }
+import ./gifts { Entry }
+import ./marking { Marks }
+import ./objects { Slot, Store, by_gift }
+
+// These lists have an item for each entry in the table of gifts.
+pub data Given {
+  // What each gift's giver has to pay for it.
+  bytes: List<Int>,
+  // Whether a root, an offer or a live object names the entry, even if its gift has ended.
+  is_referred_to: List<Bool>,
+}
+
+// `slots` are the roots and the offers that refer by way of gifts.
+pub fn trace(
+  store: Store,
+  edit marks: Marks,
+  entries: [Entry],
+  is_in_force: [Bool],
+  take slots: List<Slot>,
+) -> Given {
+  held = copy marks.marked
+  var given = Given {
+    bytes: List.filled(entries.size, 0),
+    is_referred_to: List.filled(entries.size, false),
+  }
+
+  inner = InnerSlots.set_aside(store, held, edit slots)
+  var frontier = Frontier.new(), roots = List<Visit>()
+
+  // One gift can hold others, so a round may find slots for the next.
+  while not slots.is_empty() {
+    roots.clear()
+    for slot in slots {
+      given.is_referred_to[slot.gift] = true
+      if is_in_force[slot.gift] { roots.push(Visit { object: slot.target, holder: slot.gift }) }
+    }
+
+    slots.clear()
+    marks.claim_all(store, edit frontier, roots, edit given.bytes, claimed => {
+      for visit in claimed {
+        if inner.objects.has(visit.object) { inner.add_slots_of(visit.object, edit slots) }
+      }
+    })
+  }
+
+  overlaps = frontier.foreign.all().filter(meeting => not held.has(meeting.object))
+  settle(store, edit marks.labels, held, entries, overlaps, edit given.bytes)
+  given
+}
+
+// Where gifts overlap, the oldest pays, so a new gift can't move bytes onto an earlier giver.
+// Taking the oldest first means that no object changes hands twice.
+fn settle(
+  store: Store,
+  edit labels: [u32],
+  held: Bits,
+  entries: [Entry],
+  take overlaps: List<Visit>,
+  edit bytes: [Int],
+) {
+  overlaps.sort_by_int(overlap => entries[overlap.holder].id)
+  var waiting = List<u32>()
+  for overlap in overlaps {
+    waiting.push(overlap.object)
+    while waiting.pop() is some(object) {
+      if entries[labels[object]].id <= entries[overlap.holder].id { continue }
+      bytes[labels[object]] -= store.size_of(object)
+      bytes[overlap.holder] += store.size_of(object)
+      labels[object] = overlap.holder
+      for target in store.targets_of(object) {
+        if target > by_gift and not held.has(target) { waiting.push(target) }
+      }
+    }
+  }
+}
+
+// The slots that refer by way of gifts, in the objects that no tenant holds. They count only if
+// another gift keeps their object alive.
+type InnerSlots { objects: Bits, slots: List<(u32, Slot)> }
+
+// Adds the held objects' slots to `live`, and returns the rest.
+fn InnerSlots.set_aside(store: Store, held: Bits, edit live: List<Slot>) -> InnerSlots {
+  var inner = InnerSlots { objects: Bits.new(store.index_count()), slots: [] }
+  for place, slot in store.gift_slots {
+    if held.has(place.object) {
+      live.push(slot)
+    } else {
+      inner.objects.add(place.object)
+      inner.slots.push((place.object, slot))
+    }
+  }
+
+  inner.slots.sort_by_int(((object, _)) => object)
+  inner
+}
+
+fn InnerSlots.add_slots_of(self, object: u32, edit live: List<Slot>) {
+  for (owner, slot) in @slots[@slots.partition_point(((owner, _)) => owner < object)..] {
+    if owner != object { break }
+    live.push(slot)
+  }
+}
