@@ -129,7 +129,7 @@ pub fn TenantHeap.is_running(self, tenant: Tenant) -> Bool { @accounts.has(tenan
 
 // Makes an object with empty slots. `bytes` is the whole size that's billed for it, so include
 // whatever its header and its slots should cost. It doesn't matter which tenant asked.
-pub fn TenantHeap.allocate(edit self, bytes: Size, slots: Size = 0) -> Ref fails Refusal {
+pub inline fn TenantHeap.allocate(edit self, bytes: Size, slots: Size = 0) -> Ref fails Refusal {
   size = u32.of(bytes) else fail :too_large
   index = @store.allocate(size, slots) else fail :full
   @ref_to(index, no_gift)
@@ -142,26 +142,26 @@ pub fn TenantHeap.allocated_bytes(self) -> Int { @store.bytes }
 // Whether a Ref can still be used.
 pub fn TenantHeap.is_valid(self, ref: Ref) -> Bool { @refusal(ref) is none }
 
-pub fn TenantHeap.size_of(self, object: Ref) -> Int fails Refusal {
+pub inline fn TenantHeap.size_of(self, object: Ref) -> Int fails Refusal {
   @check(object)
   @store.size_of(object.index)
 }
 
-pub fn TenantHeap.slot_count(self, object: Ref) -> Int fails Refusal {
+pub inline fn TenantHeap.slot_count(self, object: Ref) -> Int fails Refusal {
   @check(object)
   @store.targets_of(object.index).size
 }
 
 // Reads a slot, or returns none if it's empty. What's read from a gift is part of the same gift, so
 // a receiver can't come to pay for a piece of one, or keep a piece after it's revoked.
-pub fn TenantHeap.get(self, object: Ref, slot: Int) -> Ref? fails Refusal {
+pub inline fn TenantHeap.get(self, object: Ref, slot: Int) -> Ref? fails Refusal {
   if not 0 <= slot < @slot_count(object) { fail :no_such_slot }
   found = @store.slot(object.index, slot)
   if found.target == null { none } else { @read_slot(found, object.gift) }
 }
 
 // Writes a slot, or empties it if the value is none.
-pub fn TenantHeap.set(edit self, object: Ref, slot: Int, value: Ref?) fails Refusal {
+pub inline fn TenantHeap.set(edit self, object: Ref, slot: Int, value: Ref?) fails Refusal {
   // A receiver can't run up the giver's bill by writing to a gift.
   claim if object.is_gift() { fails }
   claim if fails { identical(self, old self) }
@@ -170,6 +170,7 @@ pub fn TenantHeap.set(edit self, object: Ref, slot: Int, value: Ref?) fails Refu
   if object.is_gift() { fail :read_only }
   stored = if value is some(ref) { @slot_for(ref) } else { empty_slot }
   @store.set_slot(object.index, slot, stored)
+  @collector.note_write(object.index)
 }
 
 fn TenantHeap.refusal(self, ref: Ref) -> Refusal? {

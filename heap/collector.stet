@@ -2,11 +2,13 @@
 import ./components
 import ./gift_trace
 import ./gifts { GiftTable }
-import ./marking { Marks }
+import ./marking { Findings, Marks }
 import ./objects { Slot, Store }
 import ./regions
-import ./shares
+import ./shares { Split }
 import ./sharing
+import ./summaries { Summaries }
+import ./summarizing
 
 // The lists have an item for each tenant.
 pub data Totals {
@@ -17,9 +19,14 @@ pub data Totals {
   freed_bytes: Int,
 }
 
-pub type Collector { marks: Marks }
+pub type Collector { marks: Marks, summaries: Summaries }
 
-pub fn Collector.new() -> Collector { Collector { marks: Marks {} } }
+pub fn Collector.new() -> Collector { Collector { marks: Marks {}, summaries: Summaries.new() } }
+
+// This has to be called whenever one of an object's slots is written.
+pub inline fn Collector.note_write(edit self, object: u32) {
+  @summaries.note_write(@marks.labels, object)
+}
 
 // The running tenants are numbered from 0. number_of finds a giver's number by its id.
 pub fn Collector.collect(
@@ -30,23 +37,44 @@ pub fn Collector.collect(
   roots_of: fn(Int) -> List<Slot>,
   number_of: fn(Int) -> Int?,
 ) -> Totals {
-  @marks.reset(store)
-  var findings = marking.trace_tenants(store, edit @marks, tenant_count, roots_of)
-  var shared = sharing.find(store, edit @marks, edit findings)
-  found = components.find(take shared.graph)
-  for edit entrance in shared.entrances { entrance.node = found.of_node[entrance.node] }
-  merged = regions.merge(found.graph, shared.entrances, tenant_count)
-  shared_bytes = merged.graph.bytes.sum()
-  share_bytes = shares.split(merged, tenant_count)
-  gift_bytes = @bill_givers(store, edit gifts, findings.gift_roots, tenant_count, number_of)
-  freed_bytes = store.sweep(@marks.marked)
+  @summaries.drop_stale(store)
+  @marks.reset(store, @summaries)
+  var findings = marking.trace_tenants(store, edit @marks, @summaries, tenant_count, roots_of)
+  split = @bill_holders(store, edit findings, tenant_count)
   Totals {
-    private_bytes: findings.claimed_bytes,
-    share_bytes,
-    gift_bytes,
-    shared_bytes,
-    freed_bytes,
+    private_bytes: List.filled_by(
+      tenant_count,
+      n => findings.claimed_bytes[n] + split.sole_bytes[n],
+    ),
+    share_bytes: split.share_bytes,
+    shared_bytes: split.shared_bytes,
+    gift_bytes: @bill_givers(store, edit gifts, findings.gift_roots, tenant_count, number_of),
+    freed_bytes: store.sweep(@marks.marked),
   }
+}
+
+// Splits the shared objects among their holders, and summarizes them.
+fn Collector.bill_holders(
+  edit self,
+  store: Store,
+  edit findings: Findings,
+  tenant_count: Size,
+) -> Split {
+  var shared = sharing.find(store, edit @marks, edit @summaries, edit findings)
+  var found = components.find(take shared.graph)
+  for edit entrance in shared.entrances { entrance.node = found.of_node[entrance.node] }
+  merged = regions.merge(take found.graph, take shared.entrances, tenant_count)
+  split = shares.split(merged, tenant_count)
+  summarizing.update(
+    store,
+    edit @marks.labels,
+    edit @summaries,
+    shared.nodes,
+    found.of_node,
+    merged,
+    split.holder_counts,
+  )
+  split
 }
 
 // Marks what the gifts keep alive, and ends those that nothing refers to.

@@ -2,6 +2,7 @@ import ./cells { page_size }
 import ./graph { Graph }
 import ./marking { Findings, Marks }
 import ./objects { Slot, Store }
+import ./summaries { Summaries }
 
 // The index of the nth object that store_of builds.
 pub fn nth(number: u32) -> u32 { page_size + number - 1 }
@@ -31,9 +32,15 @@ pub fn graph_of(edges: [List<u32>]) -> Graph {
 }
 
 // Traces each tenant's list of roots.
-pub fn traced(store: Store, edit marks: Marks, roots: [List<u32>]) -> Findings {
-  marks.reset(store)
-  marking.trace_tenants(store, edit marks, roots.size, tenant => {
+pub fn traced(
+  store: Store,
+  edit marks: Marks,
+  edit summaries: Summaries,
+  roots: [List<u32>],
+) -> Findings {
+  summaries.drop_stale(store)
+  marks.reset(store, summaries)
+  marking.trace_tenants(store, edit marks, summaries, roots.size, tenant => {
     roots[tenant].map(target => Slot { target: nth(target) })
   })
 }

@@ -3,25 +3,25 @@
 pub type Rows {
   // Row n is items[bounds[n]..bounds[n + 1]].
   bounds: List<u32> = [0],
-  pub readonly items: List<u32> = [],
+  pub items: List<u32> = [],
 }
 
 pub fn Rows.new() -> Rows { Rows {} }
 
-// Puts each of xs in the row that it chooses, and keeps their order.
-pub inline fn Rows.group<T: Any>(
-  xs: [T],
-  count: Size,
-  row_of: fn(T) -> u32,
-  item_of: fn(T) -> u32,
+// Puts item_of(n) in row row_of(n), for each n below item_count in order.
+pub inline fn Rows.group(
+  item_count: Size,
+  row_count: Size,
+  row_of: fn(Int) -> u32,
+  item_of: fn(Int) -> u32,
 ) -> Rows {
-  var bounds = List.filled(count + 1, u32(0)), items = List.filled(xs.size, u32(0))
-  for x in xs { bounds[row_of(x)] += 1 }
-  for row in 0..count { bounds[row + 1] += bounds[row] }
-  for x in reverse xs {
-    edit bound = bounds[row_of(x)]
+  var bounds = List.filled(row_count + 1, u32(0)), items = List.filled(item_count, u32(0))
+  for n in 0..item_count { bounds[row_of(n)] += 1 }
+  for row in 0..row_count { bounds[row + 1] += bounds[row] }
+  for n in reverse 0..item_count {
+    edit bound = bounds[row_of(n)]
     bound -= 1
-    items[bound] = item_of(x)
+    items[bound] = item_of(n)
   }
 
   Rows { bounds, items }

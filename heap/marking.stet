@@ -5,23 +5,23 @@
 // meeting, so private objects cost no more than they would in a collector that didn't bill.
 import ./bits { Bits }
 import ./frontier { Frontier, Verdict, Visit }
+import ./graph { Entrance }
 import ./objects { Slot, Store, null, ordinary }
-
-// Tenants are numbered from 0 for one collection, and are traced in groups of this many.
-const group_size = 64
+import ./sieve { Sieve, group_size }
+import ./summaries { Summaries }
 
 pub const no_holder: u32 = 0xffff_ffff
 
 pub data Marks {
   marked: Bits = Bits {},
-  // A marked object's label is the holder that claimed it.
+  // A marked object's label is the holder that claimed it, unless it's in a summary.
   labels: List<u32> = [],
 }
 
-// Starts a collection.
-pub fn Marks.reset(edit self, store: Store) {
+// Starts a collection. Summarized objects count as marked, so that a trace stops at them.
+pub fn Marks.reset(edit self, store: Store, summaries: Summaries) {
   @labels.grow_to(store.index_count(), no_holder)
-  @marked = Bits.new(store.index_count())
+  @marked = summaries.covered
 }
 
 // Claims all that the roots reach and that isn't marked yet, and adds its size to the holders'
@@ -59,7 +59,9 @@ simd fn Marks.claim_edges(edit self, edit frontier: Frontier) {
 pub data Findings {
   // The total size of the objects that each tenant claimed.
   claimed_bytes: List<Int>,
-  // Where a tenant reached an object that another had claimed.
+  // The summaries whose heads each tenant entered.
+  heads: List<Entrance> = [],
+  // Where a tenant reached an object that another had claimed, or the inside of some other summary.
   meetings: List<Visit> = [],
   // The roots that refer by way of gifts, which this trace doesn't follow.
   gift_roots: List<Slot> = [],
@@ -68,9 +70,11 @@ pub data Findings {
 pub fn trace_tenants(
   store: Store,
   edit marks: Marks,
+  summaries: Summaries,
   tenant_count: Size,
   roots_of: fn(Int) -> List<Slot>,
 ) -> Findings {
+  var sieve = Sieve.new(summaries), meetings = List<Visit>()
   var findings = Findings { claimed_bytes: List.filled(tenant_count, 0) }
   var frontier = Frontier.new(), roots = List<Visit>(), recent = Recent {}
   for first in 0..tenant_count by group_size {
@@ -86,7 +90,11 @@ pub fn trace_tenants(
     }
 
     marks.claim_all(store, edit frontier, roots, edit findings.claimed_bytes, _ => {})
-    for meeting in frontier.foreign.all() {
+    first_head = findings.heads.size
+    meetings.clear()
+    sieve.sift(summaries, marks.labels, frontier.foreign.all(), edit findings.heads, edit meetings)
+    sieve.forget(findings.heads[first_head..])
+    for meeting in meetings {
       if recent.add(meeting) { findings.meetings.push(meeting) }
     }
 

@@ -11,7 +11,11 @@ const no_region: u32 = 0xffff_ffff
 pub data Regions {
   // Every edge leads to a region with a higher number.
   graph: Graph,
+  // No two are the same.
   entrances: List<Entrance>,
+  // The component that each region starts at, and the region that each component is in.
+  heads: List<u32>,
+  of_component: List<u32>,
 }
 
 type Link { from: u32, to_component: u32 }
@@ -20,22 +24,26 @@ type Link { from: u32, to_component: u32 }
 type State { region: u32 = no_region, unseen_edges: u32 = 0, is_head: Bool = false }
 
 // The components' graph can't have a cycle.
-pub fn merge(components: Graph, entrances: [Entrance], tenant_count: Size) -> Regions {
+pub fn merge(
+  take components: Graph,
+  take entrances: List<Entrance>,
+  tenant_count: Size,
+) -> Regions {
   count = components.node_count()
-  tenants_at = Rows.group(entrances, count, entrance => entrance.node, entrance => entrance.tenant)
+  tenants_at = Rows.group(entrances.size, count, n => entrances[n].node, n => entrances[n].tenant)
   var states = List.filled(count, State {})
   for target in components.edges.items { states[target].unseen_edges += 1 }
 
   // A component's turn comes after all those that refer to it, and a region is finished before the
   // next is started.
-  var heads = List<u32>(), members = List<u32>()
+  var ready = List<u32>(), heads = List<u32>(), members = List<u32>()
   for component, state in states {
-    if state.unseen_edges == 0 { heads.push(u32(component)) }
+    if state.unseen_edges == 0 { ready.push(u32(component)) }
   }
 
   var bytes = List<Int>(), links = List<Link>(), head_entrances = List<Entrance>()
   var last_entered = List.filled(tenant_count, no_region)
-  while heads.pop() is some(head) {
+  while ready.pop() is some(head) {
     region = u32(bytes.size)
     states[head].region = region
     for tenant in tenants_at.row(head) {
@@ -44,6 +52,7 @@ pub fn merge(components: Graph, entrances: [Entrance], tenant_count: Size) -> Re
       }
     }
 
+    heads.push(head)
     bytes.push(0)
     members.push(head)
     while members.pop() is some(member) {
@@ -60,7 +69,7 @@ pub fn merge(components: Graph, entrances: [Entrance], tenant_count: Size) -> Re
         if state.unseen_edges > 0 { continue }
         if state.is_head or tenants_at.row(target).any(tenant => last_entered[tenant] != region) {
           links.push(Link { from: region, to_component: target })
-          heads.push(target)
+          ready.push(target)
         } else {
           members.push(target)
         }
@@ -68,6 +77,8 @@ pub fn merge(components: Graph, entrances: [Entrance], tenant_count: Size) -> Re
     }
   }
 
-  edges = Rows.group(links, bytes.size, link => link.from, link => states[link.to_component].region)
-  Regions { graph: Graph { bytes, edges }, entrances: head_entrances }
+  of_component = states.map(state => state.region)
+  edges =
+    Rows.group(links.size, bytes.size, n => links[n].from, n => of_component[links[n].to_component])
+  Regions { graph: Graph { bytes, edges }, entrances: head_entrances, heads, of_component }
 }

@@ -9,12 +9,22 @@ import ./rounding { units_per_byte }
 
 const batch_size = 64
 
-// Returns the shared bytes that each tenant pays for.
-pub fn split(take regions: Regions, tenant_count: Size) -> List<Int> {
-  regions.entrances.sort_by_int(batch_of)
+pub data Split {
+  // What each tenant pays for the regions that it holds with others, and for those it holds alone.
+  share_bytes: List<Int>,
+  sole_bytes: List<Int>,
+  // The total size of the regions that have several holders.
+  shared_bytes: Int,
+  // How many tenants hold each region.
+  holder_counts: List<u32>,
+}
+
+pub fn split(regions: Regions, tenant_count: Size) -> Split {
   graph = regions.graph
+  var entrances = copy regions.entrances
+  entrances.sort_by_int(batch_of)
   var wave = Wave.new(graph.node_count()), holder_counts = List.filled(graph.node_count(), u32(0))
-  for batch in regions.entrances.chunks_by(batch_of) {
+  for batch in entrances.chunks_by(batch_of) {
     wave.spread(graph, batch, (region, holders) => {
       holder_counts[region] += u32(holders.count_ones())
     })
@@ -25,12 +35,22 @@ pub fn split(take regions: Regions, tenant_count: Size) -> List<Int> {
   })
 
   var shares = List.filled(tenant_count, i128(0)), tally = Tally.new()
-  for batch in regions.entrances.chunks_by(batch_of) {
-    wave.spread(graph, batch, (region, holders) => tally.add(holders, parts[region]))
-    tally.move_to(edit shares[batch_of(batch[0]) * batch_size..])
+  var sole_bytes = List.filled(tenant_count, 0)
+  for batch in entrances.chunks_by(batch_of) {
+    first = batch_of(batch[0]) * batch_size
+    wave.spread(graph, batch, (region, holders) => {
+      if holder_counts[region] == 1 {
+        sole_bytes[first + holders.trailing_zeros()] += graph.bytes[region]
+      } else {
+        tally.add(holders, parts[region])
+      }
+    })
+
+    tally.move_to(edit shares[first..])
   }
 
-  rounding.to_whole_bytes(shares)
+  shared_bytes = graph.bytes.sum() - sole_bytes.sum()
+  Split { share_bytes: rounding.to_whole_bytes(shares), sole_bytes, shared_bytes, holder_counts }
 }
 
 fn batch_of(entrance: Entrance) -> Int { entrance.tenant / batch_size }

@@ -1,64 +1,189 @@
-// Copies all that can be reached from where tenants met into a graph, with a node for each object.
-// That's the shared part of the heap, and the rest of the billing looks only at this copy.
+// Copies all that can be reached from summaries and from where tenants met into a graph. That's the
+// shared part of the heap, and the rest of the billing looks only at this copy.
+//
+// A summary is one node, unless something leads to its inside without passing its head. Then its
+// objects may not all have the same holders, so it's dropped, and they become nodes like any other.
 import ./bits { Bits }
 import ./frontier { Visit }
 import ./graph { Entrance, Graph }
-import ./marking { Findings, Marks }
-import ./objects { Store, by_gift }
+import ./marking { Findings, Marks, no_holder }
+import ./objects { Store, by_gift, null }
+import ./summaries { Summaries, is_head, number_in }
 
-// How many nodes ahead to start loading an object.
-const lookahead = 8
+// How many meetings ahead to start loading a label.
+const lookahead = 16
 
-pub type Shared {
-  pub graph: Graph = Graph {},
-  pub entrances: List<Entrance> = [],
-  // Each node's object, and the tenant that had claimed it.
+const no_node: u32 = 0xffff_ffff
+
+// What the nodes stand for. The first are objects, and the rest are summaries.
+pub data Nodes { objects: List<u32>, summaries: List<u32> }
+
+pub data Shared { graph: Graph, entrances: List<Entrance>, nodes: Nodes }
+
+// An edge to a summary's head. Its node isn't known until the end, as the summary may be dropped.
+type OpenEdge { position: u32, head: u32 }
+
+type Search {
+  graph: Graph = Graph {},
+  entrances: List<Entrance> = [],
+  // Each node's object, and the tenant that had claimed it, if any.
   nodes: List<Visit> = [],
   // The objects that have nodes. Each is now labeled with its node.
   has_node: Bits,
+  // For each summary, its head if it has been reached, and otherwise null.
+  reached_heads: List<u32>,
+  // The heads and exits of the reached summaries that have yet to be followed.
+  unfollowed: List<u32> = [],
+  open_edges: List<OpenEdge> = [],
 }
 
-// Takes the shared objects' bytes away from the tenants that had claimed them.
-pub fn find(store: Store, edit marks: Marks, edit findings: Findings) -> Shared {
-  var shared = Shared { has_node: Bits.new(store.index_count()) }
-  for meeting in findings.meetings {
-    node = shared.enter(edit marks, meeting)
-    shared.entrances.push(Entrance { tenant: meeting.holder, node })
-
-    // Finishing with each meeting in turn keeps a library's nodes close together.
-    shared.explore(store, edit marks, edit findings.claimed_bytes)
+// Takes the shared objects' bytes away from the tenants that had claimed them. Afterward, every
+// summary that's left has a node, and the marked objects are those that tenants hold.
+pub fn find(
+  store: Store,
+  edit marks: Marks,
+  edit summaries: Summaries,
+  edit findings: Findings,
+) -> Shared {
+  var search = Search {
+    has_node: Bits.new(store.index_count()),
+    reached_heads: List.filled(summaries.all.size, null),
   }
 
-  shared
+  for entrance in findings.heads { search.reach(summaries, entrance.node) }
+  search.explore(store, edit marks, edit summaries, edit findings.claimed_bytes)
+  for at, meeting in findings.meetings {
+    if findings.meetings.get(at + lookahead) is some(later) { marks.labels.prefetch(later.object) }
+    node =
+      search.enter(store, edit marks, edit summaries, meeting) else panic("it's no summary's head")
+    search.entrances.push(Entrance { tenant: meeting.holder, node })
+
+    // Finishing with each meeting in turn keeps a library's nodes close together.
+    search.explore(store, edit marks, edit summaries, edit findings.claimed_bytes)
+  }
+
+  findings.meetings = []
+  search.finish(edit marks, edit summaries, findings.heads)
 }
 
-// Returns an object's node, which it adds if it's new.
-inline fn Shared.enter(edit self, edit marks: Marks, visit: Visit) -> u32 {
-  label = marks.labels[visit.object]
-  if @has_node.has(visit.object) { return label }
+inline fn Search.reach(edit self, summaries: Summaries, number: u32) {
+  if @reached_heads[number] != null { return }
+  @reached_heads[number] = summaries.all[number].objects[0]
+  @unfollowed.extend(summaries.all[number].exits)
+}
+
+// Returns an object's node, which it adds if it's new, or none if it's the head of a summary.
+inline fn Search.enter(
+  edit self,
+  store: Store,
+  edit marks: Marks,
+  edit summaries: Summaries,
+  visit: Visit,
+) -> u32? {
+  object = visit.object
+  label = marks.labels[object]
+  if @has_node.has(object) { return label }
+  if summaries.covered.has(object) {
+    if is_head(label) {
+      @reach(summaries, number_in(label))
+      return none
+    }
+
+    @break_up(edit marks, edit summaries, number_in(label))
+  }
+
   node = u32(@nodes.size)
-  @has_node.add(visit.object)
-  @nodes.push(Visit { object: visit.object, holder: label })
-  marks.labels[visit.object] = node
+  claimant = if marks.marked.has(object) { label } else { no_holder }
+  @nodes.push(Visit { object, holder: claimant })
+  store.prefetch(object)
+  @has_node.add(object)
+  marks.marked.add(object)
+  marks.labels[object] = node
 
   // The visit's own holder is already known to get here.
-  if label != visit.holder { @entrances.push(Entrance { tenant: label, node }) }
+  if claimant != visit.holder and claimant != no_holder {
+    @entrances.push(Entrance { tenant: claimant, node })
+  }
+
   node
 }
 
+fn Search.break_up(edit self, edit marks: Marks, edit summaries: Summaries, number: u32) {
+  for object in summaries.remove(number) { marks.marked.remove(object) }
+  if @reached_heads[number] != null { @unfollowed.push(@reached_heads[number]) }
+}
+
 // Fills in the new nodes, and adds those that they lead to.
-inline fn Shared.explore(edit self, store: Store, edit marks: Marks, edit claimed_bytes: [Int]) {
-  while @graph.node_count() < @nodes.size {
-    if @nodes.get(@graph.node_count() + lookahead) is some(later) { store.prefetch(later.object) }
-    node = @nodes[@graph.node_count()]
-    for object in store.targets_of(node.object) {
-      if object > by_gift {
-        @graph.edges.push(@enter(edit marks, Visit { object, holder: node.holder }))
+inline fn Search.explore(
+  edit self,
+  store: Store,
+  edit marks: Marks,
+  edit summaries: Summaries,
+  edit claimed_bytes: [Int],
+) {
+  loop {
+    while @nodes.get(@graph.node_count()) is some(node) {
+      for target in store.targets_of(node.object) {
+        if target <= by_gift { continue }
+        found =
+          @enter(store, edit marks, edit summaries, Visit { object: target, holder: node.holder })
+        if found is none {
+          @open_edges.push(OpenEdge { position: u32(@graph.edges.items.size), head: target })
+        }
+
+        @graph.edges.push(found else no_node)
       }
+
+      bytes = store.size_of(node.object)
+      @graph.end_node(bytes)
+      if node.holder != no_holder { claimed_bytes[node.holder] -= bytes }
     }
 
-    bytes = store.size_of(node.object)
-    @graph.end_node(bytes)
-    claimed_bytes[node.holder] -= bytes
+    object = @unfollowed.pop() else break
+    _ = @enter(store, edit marks, edit summaries, Visit { object, holder: no_holder })
   }
+}
+
+// Adds a node for each summary that was reached and is still whole, and drops the other summaries.
+fn Search.finish(
+  take self,
+  edit marks: Marks,
+  edit summaries: Summaries,
+  heads: [Entrance],
+) -> Shared {
+  var whole = List<u32>(), nodes = List.filled(@reached_heads.size, no_node)
+  for number, head in @reached_heads {
+    if summaries.all[number].objects.is_empty() {
+      if head != null { nodes[number] = marks.labels[head] }
+    } else if head == null {
+      for object in summaries.remove(u32(number)) { marks.marked.remove(object) }
+    } else {
+      nodes[number] = u32(@nodes.size + whole.size)
+      whole.push(u32(number))
+    }
+  }
+
+  for edge in @open_edges {
+    @graph.edges.items[edge.position] = node_of(edge.head, marks, summaries, nodes)
+  }
+
+  for number in whole {
+    for exit in summaries.all[number].exits {
+      @graph.edges.push(node_of(exit, marks, summaries, nodes))
+    }
+
+    @graph.end_node(summaries.all[number].bytes)
+  }
+
+  for head in heads { @entrances.push(Entrance { ..head, node: nodes[head.node] }) }
+  Shared {
+    graph: @graph,
+    entrances: @entrances,
+    nodes: Nodes { objects: @nodes.map(node => node.object), summaries: whole },
+  }
+}
+
+inline fn node_of(object: u32, marks: Marks, summaries: Summaries, summary_nodes: [u32]) -> u32 {
+  label = marks.labels[object]
+  if summaries.covered.has(object) { summary_nodes[number_in(label)] } else { label }
 }

@@ -2,9 +2,10 @@ import ./fixtures { nth, store_of, traced }
 
 test "private objects aren't searched, however often they refer to a shared one" {
   store = store_of([[], [1, 1, 3], [1]])
-  var marks = Marks {}
-  var findings = traced(store, edit marks, [[1], [2, 1]])
-  shared = find(store, edit marks, edit findings)
-  expect findings.meetings.size == 1 and shared.nodes.map(node => node.object) == [nth(1)]
+  var marks = Marks {}, summaries = Summaries.new()
+  var findings = traced(store, edit marks, edit summaries, [[1], [2, 1]])
+  expect findings.meetings.size == 1
+  shared = find(store, edit marks, edit summaries, edit findings)
+  expect shared.nodes.objects == [nth(1)]
   expect findings.claimed_bytes == [0, 2]
 }

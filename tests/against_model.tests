@@ -43,7 +43,7 @@ fn World.remove_tenant(edit self, tenant: Int) {
 
 fn World.allocate(edit self) -> Known {
   bytes = @rng.below(100)
-  slots = 1 + @rng.below(3)
+  slots = 1 + @rng.below(if @rng.below(10) == 0 { 20 } else { 3 })
   known = Known { ref: @heap.allocate(bytes, slots), link: Link { object: @objects.size } }
   @model.objects.push(model.Object { bytes, slots: List<Link?>.filled(slots, none) })
   @objects.push(known.ref)
@@ -56,7 +56,10 @@ fn World.pick_slot(edit self, object: Known) -> Int {
 }
 
 fn World.set(edit self, object: Known, value: Known?) {
-  slot = @pick_slot(object)
+  @set_slot(object, @pick_slot(object), value)
+}
+
+fn World.set_slot(edit self, object: Known, slot: Int, value: Known?) {
   is_value_valid = if value is some(known) { @model.is_valid(known.link) } else { true }
   if @model.is_valid(object.link) and object.link.gift is none and is_value_valid {
     @heap.set(object.ref, slot, value?.ref)
@@ -255,4 +258,34 @@ test "a crowd that shares a tangled graph is billed as in the plain version" (se
   for _ in 0..200 { world.hold(world.rng.below(150), world.pick()) }
   world.collect()
   world.collect()
+}
+
+// Returns the head of a new group of objects. Most can be reached from it, and a few refer back or
+// to something older.
+fn World.build_library(edit self) -> Known {
+  objects = List.filled_by(3 + @rng.below(8), _ => @allocate())
+  for at in 1..objects.size { @set_slot(objects[at - 1], 0, objects[at]) }
+  for _ in 0..@rng.below(4) {
+    value = if @rng.below(3) == 0 { @pick() } else { objects[@rng.below(objects.size)] }
+    @set(objects[@rng.below(objects.size)], value)
+  }
+
+  objects[0]
+}
+
+// A collection remembers shared objects until they change. So this collects often, and changes only
+// a little each time.
+test "libraries that last for many collections are billed as in the plain version" (seed: u32) {
+  var world = World { rng: random.new(seed) }
+  for _ in 0..[3, 6, 70][world.rng.below(3)] { world.add_tenant(100_000) }
+  for round in 0..25 {
+    if round % 4 == 0 {
+      head = world.build_library()
+      for _ in 0..2 + world.rng.below(2) { world.hold(world.rng.below(world.tenants.size), head) }
+    }
+
+    if world.rng.below(3) == 0 { world.release(world.rng.below(world.roots.size)) }
+    for _ in 0..world.rng.below(5) { world.step() }
+    world.collect()
+  }
 }

@@ -1,0 +1,72 @@
+import ./fixtures { nth, store_of }
+
+// Objects 1 to 4 are a chain. Two tenants that held its head have been billed for it once.
+data Scene { store: Store, collector: Collector = Collector.new() }
+
+fn scene() -> Scene {
+  var scene = Scene { store: store_of([[2], [3], [4], [], [], []]) }
+  _ = scene.collect([[1], [1], [5, 6]])
+  scene
+}
+
+fn Scene.collect(edit self, roots: [List<u32>]) -> Totals {
+  var gifts = GiftTable.new()
+  @collector.collect(
+    edit @store,
+    edit gifts,
+    roots.size,
+    tenant => roots[tenant].map(target => Slot { target: nth(target) }),
+    _ => none,
+  )
+}
+
+fn Scene.link(edit self, from: u32, position: Size, to: u32) {
+  @store.set_slot(nth(from), position, Slot { target: nth(to) })
+  @collector.note_write(nth(from))
+}
+
+fn Scene.summary_sizes(self) -> List<Int> {
+  @collector.summaries.all.map(summary => summary.objects.size).filter(size => size > 0)
+}
+
+test "a summary is billed to whoever holds it now" {
+  var scene = scene()
+  expect scene.summary_sizes() == [4]
+  expect scene.collect([[], [1, 3], [4, 1]]).share_bytes == [0, 2, 2]
+  expect scene.summary_sizes() == [4]
+}
+
+test "a write to a summarized object is noticed" {
+  var scene = scene()
+  scene.link(2, 0, 5)
+  totals = scene.collect([[1], [1]])
+  expect totals.shared_bytes == 3 and totals.freed_bytes == 3
+}
+
+test "a tenant that only enters a summary's inside pays only for what it reaches" {
+  var scene = scene()
+  expect scene.collect([[1], [3]]).share_bytes == [1, 1]
+  expect scene.summary_sizes().is_empty()
+}
+
+test "what's left of a summary whose head has gone is freed" {
+  var scene = scene()
+  totals = scene.collect([[3]])
+  expect totals.private_bytes == [2] and totals.freed_bytes == 4
+}
+
+test "a summary that's left with one holder is private" {
+  var scene = scene()
+  totals = scene.collect([[], [1]])
+  expect totals.private_bytes == [0, 4] and totals.shared_bytes == 0
+  expect scene.summary_sizes().is_empty()
+}
+
+test "a summary is merged into the only region that leads to it" {
+  var scene = scene()
+  scene.link(5, 0, 1)
+  expect scene.collect([[5], [5]]).shared_bytes == 5 and scene.summary_sizes() == [5]
+
+  // Its old head is on the inside now.
+  expect scene.collect([[5], [1]]).private_bytes == [1, 0]
+}

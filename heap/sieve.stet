@@ -1,0 +1,66 @@
+// Sorts out the references that a group of tenants have into summarized regions. Most lead to the
+// inside of a library whose head the same tenant also enters, and so say nothing new.
+import ./frontier { Visit }
+import ./graph { Entrance }
+import ./summaries { Summaries, is_head, number_in }
+
+// Tenants are numbered from 0 for one collection, and are traced in groups of this many.
+pub const group_size = 64
+
+// For each summary, a bit for each of the group's tenants that's known to enter its head.
+pub type Sieve { entered: List<u64> }
+
+pub fn Sieve.new(summaries: Summaries) -> Sieve {
+  Sieve { entered: List.filled(summaries.all.size, u64(0)) }
+}
+
+inline fn bit_of(tenant: u32) -> u64 { u64(1) << (tenant % group_size) }
+
+// Adds the first visit by each tenant to each summary's head to `heads`, with the summary's number
+// as its node. Adds the visits that those don't account for to `rest`.
+pub fn Sieve.sift(
+  edit self,
+  summaries: Summaries,
+  labels: [u32],
+  visits: [Visit],
+  edit heads: List<Entrance>,
+  edit rest: List<Visit>,
+) {
+  first = rest.size
+  for visit in visits {
+    if not summaries.covered.has(visit.object) {
+      rest.push(visit)
+      continue
+    }
+
+    label = labels[visit.object]
+    edit entered = @entered[number_in(label)]
+    if entered & bit_of(visit.holder) != 0 { continue }
+    if is_head(label) {
+      entered |= bit_of(visit.holder)
+      heads.push(Entrance { tenant: visit.holder, node: number_in(label) })
+    } else {
+      rest.push(visit)
+    }
+  }
+
+  // A visit to the inside may have come before the one to the head.
+  var kept = first
+  for at in first..rest.size {
+    visit = rest[at]
+    if summaries.covered.has(visit.object)
+        and @entered[number_in(labels[visit.object])] & bit_of(visit.holder) != 0 {
+      continue
+    }
+
+    rest[kept] = visit
+    kept += 1
+  }
+
+  rest.truncate(kept)
+}
+
+// Makes the sieve ready for another group, given all the heads that this one entered.
+pub fn Sieve.forget(edit self, heads: [Entrance]) {
+  for head in heads { @entered[head.node] = 0 }
+}
