@@ -10,6 +10,7 @@ pub module
 import ./heap/collector { Collector }
 import ./heap/gifts { GiftTable }
 import ./heap/objects { Slot, Store, empty_slot, null, ordinary }
+import ./heap/roots { Roots }
 
 pub type Tenant { id: Int }
 
@@ -21,7 +22,7 @@ pub type Ref { index: u32, generation: u32, gift: Gift }
 pub fn Ref.is_gift(self) -> Bool { @gift.index != ordinary }
 
 // A reference that a tenant holds directly, such as a global variable.
-pub type Root { tenant: Tenant, id: Int }
+pub type Root { tenant: Tenant, place: Int, id: Int }
 
 pub type Gift { index: u32, generation: u32 }
 
@@ -77,7 +78,7 @@ pub data Report {
   stopped: List<Tenant>,
 }
 
-type Account { quota: Size, roots: Map<Int, Slot> }
+type Account { quota: Size, roots: Roots }
 
 pub type TenantHeap {
   store: Store,
@@ -108,7 +109,7 @@ fn TenantHeap.new_id(edit self) -> Int {
 // The quota is the largest bill, in bytes, that the tenant can have without being stopped.
 pub fn TenantHeap.add_tenant(edit self, quota: Size) -> Tenant {
   tenant = Tenant { id: @new_id() }
-  @accounts[tenant] = Account { quota, roots: Map() }
+  @accounts[tenant] = Account { quota, roots: Roots.new() }
   tenant
 }
 
@@ -212,19 +213,18 @@ pub fn TenantHeap.hold(edit self, tenant: Tenant, object: Ref) -> Root fails Ref
   if not @is_running(tenant) { fail :tenant_gone }
   slot = @slot_for(object)
   id = @new_id()
-  @accounts[tenant].roots[id] = slot
-  Root { tenant, id }
+  Root { tenant, place: @accounts[tenant].roots.add(id, slot), id }
 }
 
 pub fn TenantHeap.read_root(self, root: Root) -> Ref fails Refusal {
   account = @accounts.get(root.tenant) else fail :tenant_gone
-  slot = account.roots.get(root.id) else fail :released
+  slot = account.roots.get(root.place, root.id) else fail :released
   @read_slot(slot, no_gift)
 }
 
 pub fn TenantHeap.release(edit self, root: Root) fails Refusal {
   edit account = @accounts.get(root.tenant) else fail :tenant_gone
-  _ = account.roots.swap_remove(root.id) else fail :released
+  if not account.roots.remove(root.place, root.id) { fail :released }
 }
 
 // Gifts
@@ -329,8 +329,7 @@ fn TenantHeap.mark_and_sweep(edit self) -> Report {
   totals = @collector.collect(
     edit @store,
     edit @gifts,
-    @accounts.size,
-    number => @accounts.value_at(number).roots.values(),
+    List.filled_by(@accounts.size, number => @accounts.value_at(number).roots),
     giver => @accounts.position(Tenant { id: giver }),
   )
 

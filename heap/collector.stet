@@ -5,6 +5,7 @@ import ./gifts { GiftTable }
 import ./marking { Findings, Marks }
 import ./objects { Slot, Store }
 import ./regions
+import ./roots { Roots }
 import ./shares { Split }
 import ./sharing
 import ./summaries { Summaries }
@@ -33,13 +34,13 @@ pub fn Collector.collect(
   edit self,
   edit store: Store,
   edit gifts: GiftTable,
-  tenant_count: Size,
-  roots_of: fn(Int) -> List<Slot>,
+  roots: [read Roots],
   number_of: fn(Int) -> Int?,
 ) -> Totals {
+  tenant_count = roots.size
   @summaries.drop_stale(store)
   @marks.reset(store, @summaries)
-  var findings = marking.trace_tenants(store, edit @marks, @summaries, tenant_count, roots_of)
+  var findings = marking.trace_tenants(store, edit @marks, @summaries, roots)
   split = @bill_holders(store, edit findings, tenant_count)
   Totals {
     private_bytes: List.filled_by(

@@ -1,4 +1,4 @@
-import ./fixtures { nth, store_of }
+import ./fixtures { borrow_each, nth, roots_of, store_of }
 
 // Objects 1 to 4 are a chain. Two tenants that held its head have been billed for it once.
 data Scene { store: Store, collector: Collector = Collector.new() }
@@ -11,13 +11,8 @@ fn scene() -> Scene {
 
 fn Scene.collect(edit self, roots: [List<u32>]) -> Totals {
   var gifts = GiftTable.new()
-  @collector.collect(
-    edit @store,
-    edit gifts,
-    roots.size,
-    tenant => roots[tenant].map(target => Slot { target: nth(target) }),
-    _ => none,
-  )
+  tenants = roots.map(objects => roots_of(objects))
+  @collector.collect(edit @store, edit gifts, borrow_each(tenants), _ => none)
 }
 
 fn Scene.link(edit self, from: u32, position: Size, to: u32) {

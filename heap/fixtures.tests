@@ -2,6 +2,7 @@ import ./cells { page_size }
 import ./graph { Graph }
 import ./marking { Findings, Marks }
 import ./objects { Slot, Store }
+import ./roots { Roots }
 import ./summaries { Summaries }
 
 // The index of the nth object that store_of builds.
@@ -40,7 +41,18 @@ pub fn traced(
 ) -> Findings {
   summaries.drop_stale(store)
   marks.reset(store, summaries)
-  marking.trace_tenants(store, edit marks, summaries, roots.size, tenant => {
-    roots[tenant].map(target => Slot { target: nth(target) })
-  })
+  tenants = roots.map(objects => roots_of(objects))
+  marking.trace_tenants(store, edit marks, summaries, borrow_each(tenants))
+}
+
+pub fn roots_of(objects: [u32]) -> Roots {
+  var roots = Roots.new()
+  for id, object in objects { _ = roots.add(id, Slot { target: nth(object) }) }
+  roots
+}
+
+pub fn borrow_each(tenants: [Roots]) -> List<read Roots> {
+  var borrowed = List<read Roots>()
+  for roots in tenants { borrowed.push(roots) }
+  borrowed
 }

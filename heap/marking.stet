@@ -7,6 +7,7 @@ import ./bits { Bits }
 import ./frontier { Frontier, Verdict, Visit }
 import ./graph { Entrance }
 import ./objects { Slot, Store, null, ordinary }
+import ./roots { Roots }
 import ./sieve { Sieve, group_size }
 import ./summaries { Summaries }
 
@@ -71,22 +72,22 @@ pub fn trace_tenants(
   store: Store,
   edit marks: Marks,
   summaries: Summaries,
-  tenant_count: Size,
-  roots_of: fn(Int) -> List<Slot>,
+  tenants: [read Roots],
 ) -> Findings {
+  tenant_count = tenants.size
   var sieve = Sieve.new(summaries), meetings = List<Visit>()
   var findings = Findings { claimed_bytes: List.filled(tenant_count, 0) }
   var frontier = Frontier.new(), roots = List<Visit>(), recent = Recent {}
   for first in 0..tenant_count by group_size {
     roots.clear()
     for tenant in first..min(first + group_size, tenant_count) {
-      for root in roots_of(tenant) {
+      tenants[tenant].each_slot(root => {
         if root.gift == ordinary {
           roots.push(Visit { object: root.target, holder: u32(tenant) })
         } else {
           findings.gift_roots.push(root)
         }
-      }
+      })
     }
 
     marks.claim_all(store, edit frontier, roots, edit findings.claimed_bytes, _ => {})
