@@ -11,6 +11,11 @@ pub inline fn Bits.has(self, index: u32) -> Bool { (@words[index / 64] >> (index
 
 pub inline fn Bits.add(edit self, index: u32) { @words[index / 64] |= u64(1) << (index % 64) }
 
+// This takes no branch.
+pub inline fn Bits.add_if(edit self, index: u32, condition: Bool) {
+  @words[index / 64] |= u64(Int(condition)) << (index % 64)
+}
+
 pub inline fn Bits.remove(edit self, index: u32) { @words[index / 64] &= ~(u64(1) << (index % 64)) }
 
 pub fn Bits.add_all(edit self, other: Bits) {

@@ -2,7 +2,7 @@
 import ./components
 import ./gift_trace
 import ./gifts { GiftTable }
-import ./marking { Findings, Marks }
+import ./marking { Marks }
 import ./objects { Slot, Store }
 import ./regions
 import ./roots { Roots }
@@ -10,6 +10,7 @@ import ./shares { Split }
 import ./sharing
 import ./summaries { Summaries }
 import ./summarizing
+import ./tenant_trace { Findings }
 
 // The lists have an item for each tenant.
 pub data Totals {
@@ -40,7 +41,7 @@ pub fn Collector.collect(
   tenant_count = roots.size
   @summaries.drop_stale(store)
   @marks.reset(store, @summaries)
-  var findings = marking.trace_tenants(store, edit @marks, @summaries, roots)
+  var findings = tenant_trace.trace(store, edit @marks, @summaries, roots)
   split = @bill_holders(store, edit findings, tenant_count)
   Totals {
     private_bytes: List.filled_by(

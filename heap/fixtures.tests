@@ -1,9 +1,10 @@
 import ./cells { page_size }
 import ./graph { Graph }
-import ./marking { Findings, Marks }
+import ./marking { Marks }
 import ./objects { Slot, Store }
 import ./roots { Roots }
 import ./summaries { Summaries }
+import ./tenant_trace { Findings }
 
 // The index of the nth object that store_of builds.
 pub fn nth(number: u32) -> u32 { page_size + number - 1 }
@@ -42,7 +43,7 @@ pub fn traced(
   summaries.drop_stale(store)
   marks.reset(store, summaries)
   tenants = roots.map(objects => roots_of(objects))
-  marking.trace_tenants(store, edit marks, summaries, borrow_each(tenants))
+  tenant_trace.trace(store, edit marks, summaries, borrow_each(tenants))
 }
 
 pub fn roots_of(objects: [u32]) -> Roots {

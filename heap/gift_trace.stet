@@ -31,18 +31,19 @@ pub fn trace(
   }
 
   inner = InnerSlots.set_aside(store, held, edit slots)
-  var frontier = Frontier.new(), roots = List<Visit>()
+  var frontier = Frontier.new(), roots = given.follow(slots.take(), is_in_force)
+  jobs = marks.run_jobs(edit given.bytes, 1, (edit job, labels, first, end) => {
+    job.claim_own(store, labels, roots.filter(root => first <= root.holder < end))
+    job.frontier.foreign.all().filter(visit => not held.has(visit.object))
+  })
+
+  roots = jobs.flatten()
+  inner.add_marked(marks.marked, edit slots)
 
   // One gift can hold others, so a round may find slots for the next.
-  while not slots.is_empty() {
-    roots.clear()
-    for slot in slots {
-      given.is_referred_to[slot.gift] = true
-      if is_in_force[slot.gift] { roots.push(Visit { object: slot.target, holder: slot.gift }) }
-    }
-
-    slots.clear()
-    marks.claim_all(store, edit frontier, roots, edit given.bytes, claimed => {
+  while not (roots.is_empty() and slots.is_empty()) {
+    roots.append(given.follow(slots.take(), is_in_force))
+    marks.claim_all(store, edit frontier, roots.take(), edit given.bytes, claimed => {
       for visit in claimed {
         if inner.objects.has(visit.object) { inner.add_slots_of(visit.object, edit slots) }
       }
@@ -52,6 +53,19 @@ pub fn trace(
   overlaps = frontier.foreign.all().filter(meeting => not held.has(meeting.object))
   settle(store, edit marks.labels, held, entries, overlaps, edit given.bytes)
   given
+}
+
+// Notes that the slots are live, and returns where those of the gifts in force lead.
+fn Given.follow(edit self, slots: [Slot], is_in_force: [Bool]) -> List<Visit> {
+  var visits = List<Visit>()
+  for slot in slots {
+    @is_referred_to[slot.gift] = true
+    if is_in_force[slot.gift] {
+      visits.push(Visit { object: slot.target, holder: slot.gift })
+    }
+  }
+
+  visits
 }
 
 // Where gifts overlap, the oldest pays, so a new gift can't move bytes onto an earlier giver.
@@ -98,6 +112,12 @@ fn InnerSlots.set_aside(store: Store, held: Bits, edit live: List<Slot>) -> Inne
 
   inner.slots.sort_by_int(((object, _)) => object)
   inner
+}
+
+fn InnerSlots.add_marked(self, marked: Bits, edit live: List<Slot>) {
+  for (owner, slot) in @slots {
+    if marked.has(owner) { live.push(slot) }
+  }
 }
 
 fn InnerSlots.add_slots_of(self, object: u32, edit live: List<Slot>) {

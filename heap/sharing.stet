@@ -6,9 +6,10 @@
 import ./bits { Bits }
 import ./frontier { Visit }
 import ./graph { Entrance, Graph }
-import ./marking { Findings, Marks, no_holder }
+import ./marking { Marks, no_holder }
 import ./objects { Store, by_gift, null }
 import ./summaries { Summaries, is_head, number_in }
+import ./tenant_trace { Findings }
 
 // How many meetings ahead to start loading a label.
 const lookahead = 16

@@ -60,6 +60,11 @@ pub fn Sieve.sift(
   rest.truncate(kept)
 }
 
+// Goes back to a group, given the heads that it has entered so far.
+pub fn Sieve.recall(edit self, heads: [Entrance]) {
+  for head in heads { @entered[head.node] |= bit_of(head.tenant) }
+}
+
 // Makes the sieve ready for another group, given all the heads that this one entered.
 pub fn Sieve.forget(edit self, heads: [Entrance]) {
   for head in heads { @entered[head.node] = 0 }

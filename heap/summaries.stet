@@ -9,7 +9,7 @@ import ./objects { Store, by_gift }
 
 // A summarized object's label has this bit, which no tenant's number does. Next come its summary's
 // number, and a last bit that's set if the object is in a cycle with the head, or is the head.
-const tag: u32 = 1 << 31
+pub const tag: u32 = 1 << 31
 const max_summaries = 1 << 30
 
 pub inline fn number_in(label: u32) -> u32 { (label - tag) / 2 }

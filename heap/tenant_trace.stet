@@ -1,0 +1,106 @@
+// The part of a collection that marks what the tenants hold. Here a holder is a tenant's number.
+import ./frontier { Frontier, Visit }
+import ./graph { Entrance }
+import ./marking { Job, Marks }
+import ./objects { Slot, Store, null, ordinary }
+import ./roots { Roots }
+import ./sieve { Sieve, group_size }
+import ./summaries { Summaries, tag }
+
+pub data Findings {
+  // The total size of the objects that each tenant claimed.
+  claimed_bytes: List<Int>,
+  // The summaries whose heads each tenant entered.
+  heads: List<Entrance> = [],
+  // Where a tenant reached an object that another had claimed, or the inside of some other summary.
+  meetings: List<Visit> = [],
+  // The roots that refer by way of gifts, which this trace doesn't follow.
+  gift_roots: List<Slot> = [],
+}
+
+// What a group of tenants found among their own objects.
+type Group { heads: List<Entrance> = [], unclaimed: List<Visit> = [], gift_roots: List<Slot> = [] }
+
+pub fn trace(
+  store: Store,
+  edit marks: Marks,
+  summaries: Summaries,
+  tenants: [read Roots],
+) -> Findings {
+  require tenants.size <= tag
+
+  var findings = Findings { claimed_bytes: List.filled(tenants.size, 0) }
+  jobs = marks.run_jobs(edit findings.claimed_bytes, group_size, (edit job, labels, first, end) => {
+    var sieve = Sieve.new(summaries), groups = List<Group>()
+    for start in first..end by group_size {
+      var group =
+        trace_own(store, edit job, labels, tenants[start..min(start + group_size, end)], start)
+      sieve.sift(
+        summaries,
+        labels,
+        job.frontier.foreign.all(),
+        edit group.heads,
+        edit group.unclaimed,
+      )
+      sieve.forget(group.heads)
+      job.frontier.foreign.clear()
+      groups.push(group)
+    }
+
+    groups
+  })
+
+  var frontier = Frontier.new(), sieve = Sieve.new(summaries), meetings = List<Visit>()
+  var recent = Recent {}
+  var all_groups = List<Group>()
+  for groups in take jobs { all_groups.append(groups) }
+  for edit group in all_groups {
+    marks.claim_all(store, edit frontier, group.unclaimed, edit findings.claimed_bytes, _ => {})
+    sieve.recall(group.heads)
+    sieve.sift(summaries, marks.labels, frontier.foreign.all(), edit group.heads, edit meetings)
+    sieve.forget(group.heads)
+    for meeting in meetings {
+      if recent.add(meeting) { findings.meetings.push(meeting) }
+    }
+
+    findings.heads.extend(group.heads)
+    findings.gift_roots.extend(group.gift_roots)
+    frontier.foreign.clear()
+    meetings.clear()
+    group = Group {}
+  }
+
+  findings
+}
+
+fn trace_own(
+  store: Store,
+  edit job: Job,
+  labels: [u32],
+  tenants: [read Roots],
+  first: Size,
+) -> Group {
+  var group = Group {}, visits = List<Visit>()
+  for at, roots in tenants {
+    roots.each_slot(root => {
+      if root.gift == ordinary {
+        visits.push(Visit { object: root.target, holder: u32(first + at) })
+      } else {
+        group.gift_roots.push(root)
+      }
+    })
+  }
+
+  job.claim_own(store, labels, visits)
+  group
+}
+
+// Remembers some of the latest meetings, so that a thousand references to one shared prototype
+// needn't be a thousand meetings.
+type Recent { meetings: [Visit; 1024] = [Visit { object: null, holder: 0 }; 1024] }
+
+// Returns false if the meeting is known to be a repeat.
+inline fn Recent.add(edit self, meeting: Visit) -> Bool {
+  place = ((meeting.holder *% 0x9e37_79b1) +% meeting.object) % 1024
+  replace(edit @meetings[place], meeting) != meeting
+}
