@@ -24,7 +24,11 @@ const max_cells = 1 << 31
 const last_generation: u32 = 0xffff_fffe
 
 // A page's words start at block × page_size.
-type Page { block: u32, width: u32 }
+//
+// Until one of its cells is freed, they all get the same generation. Once they're all in use,
+// that's kept here too, so checking a reference to long-lived data needn't wait for its cell.
+// Otherwise common_generation is 0.
+type Page { block: u32, width: u8, has_freed: Bool = false, common_generation: u32 = 0 }
 
 // All the indexes of such a page lead to word 0, which is no cell's and stays 0.
 const no_memory = Page { block: 0, width: 0 }
@@ -56,6 +60,11 @@ pub inline fn Cells.address_of(self, index: u32) -> Int {
   Int(page.block) * page_size + Int(index % page_size) * Int(page.width)
 }
 
+pub inline fn Cells.generation_of(self, index: u32) -> u32 {
+  common = @pages[index / page_size].common_generation
+  if common != 0 { common } else { @words[@address_of(index)] }
+}
+
 // Returns the index of a cell that's now in use, or none if there's no room for one.
 pub inline fn Cells.take_cell(edit self, width: Width) -> u32? {
   if @openings[width].is_empty() and not @add_page(width) { return none }
@@ -64,17 +73,33 @@ pub inline fn Cells.take_cell(edit self, width: Width) -> u32? {
   vacancies = @vacant.words[word]
   others = vacancies & (vacancies - 1)
   @vacant.words[word] = others
-  if others == 0 { openings.pop() }
   index = word * 64 + u32(vacancies.trailing_zeros())
-  @words[@address_of(index)] += 1
+  address = @address_of(index)
+  @words[address] += 1
+
+  // Vacant cells tend to come in runs.
+  @words.prefetch(address + 32)
+  if others == 0 { @close_opening(width, @words[address]) }
   index
+}
+
+// Moves on from a word of cells, whose last has just been taken and given this generation.
+fn Cells.close_opening(edit self, width: Width, generation: u32) {
+  hint.no_inline()
+  word = @openings[width].pop() else panic("a cell was taken from it")
+  edit page = @pages[word / bit_words_per_page]
+  is_last_of_page = (word + 1) % bit_words_per_page == 0
+  if is_last_of_page and not page.has_freed { page.common_generation = generation }
+  if @openings[width].last() is some(next) {
+    @words.prefetch(@address_of(next * 64 + u32(@vacant.words[next].trailing_zeros())))
+  }
 }
 
 fn Cells.add_page(edit self, width: Width) -> Bool {
   hint.no_inline()
   spare = (@spare_pages.pop() else @new_page()) else return false
   start = @words.size - padding
-  @pages[spare.number] = Page { block: u32(start / page_size), width: u32(width) }
+  @pages[spare.number] = Page { block: u32(start / page_size), width: u8(width) }
   @words.grow_by(width * page_size, 0)
   for cell in 0..page_size { @words[start + cell * width] = spare.generation }
   for word in reverse first_word_of(spare.number)..first_word_of(spare.number + 1) {
@@ -102,6 +127,11 @@ pub inline fn Cells.sweep(edit self, marked: Bits, on_free: fn([u32])) {
     if width == 0 { continue }
     start = @address_of(first)
     var dead = ~(marked.words[word] | @vacant.words[word])
+    if dead != 0 {
+      edit page = @pages[first / page_size]
+      page = Page { ..page, has_freed: true, common_generation: 0 }
+    }
+
     while dead != 0 {
       place = dead.trailing_zeros()
       dead &= dead - 1
@@ -132,7 +162,7 @@ fn Cells.reclaim_empty_pages(edit self) {
     if @is_empty_page(number) { empty.push(number) }
   }
 
-  if empty.sum(number => @pages[number].width * page_size) < @words.size / 2 { return }
+  if empty.sum(number => Int(@pages[number].width) * page_size) < @words.size / 2 { return }
   for number in empty {
     var generation: u32 = 0
     for cell in number * page_size..(number + 1) * page_size {
@@ -149,13 +179,13 @@ fn Cells.reclaim_empty_pages(edit self) {
 
 fn Cells.close_gaps(edit self) {
   var numbers = List.filled_by(@pages.size, number => number), end = page_size
-  numbers.retain(number => @pages[number] != no_memory)
+  numbers.retain(number => @pages[number].width != 0)
   numbers.sort_by_int(number => @pages[number].block)
   for number in numbers {
     edit page = @pages[number]
-    @words.copy_items(Int(page.block) * page_size, end, page.width * page_size)
+    @words.copy_items(Int(page.block) * page_size, end, Int(page.width) * page_size)
     page.block = u32(end / page_size)
-    end += page.width * page_size
+    end += Int(page.width) * page_size
   }
 
   @words.truncate(end)

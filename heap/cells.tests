@@ -1,7 +1,5 @@
 fn Cells.add(edit self, width: Width) -> u32 { @take_cell(width) else panic("there's room") }
 
-fn Cells.generation_of(self, index: u32) -> u32 { @words[@address_of(index)] }
-
 fn Cells.keep_only(edit self, kept: [u32]) {
   var marked = Bits.new(@index_count())
   for index in kept { marked.add(index) }
@@ -49,4 +47,16 @@ test "a cell is retired before its generation can wrap around" {
     cells.keep_only([])
     expect cells.add(2) != worn and cells.generation_of(worn) == last_generation
   }
+}
+
+test "a page knows its cells' generation only while they all have the same one" {
+  var cells = Cells.new()
+  count = each(page_size - 1, page_size)
+  var taken = List.filled_by(count, _ => cells.add(2))
+  expect cells.pages[1].common_generation == u32(Int(count == page_size))
+  freed = taken.remove(each(0, count - 1))
+  cells.keep_only(taken)
+  expect cells.generation_of(freed) == 2 and cells.generation_of(taken[0]) == 1
+  for _ in 0..page_size { _ = cells.add(2) }
+  expect cells.generation_of(freed) == 3 and cells.generation_of(taken[0]) == 1
 }

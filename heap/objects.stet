@@ -74,9 +74,7 @@ pub inline fn Store.has(self, index: u32, generation: u32) -> Bool {
   index < @index_count() and @generation_of(index) == generation
 }
 
-pub inline fn Store.generation_of(self, index: u32) -> u32 {
-  @cells.words[@cells.address_of(index)]
-}
+pub inline fn Store.generation_of(self, index: u32) -> u32 { @cells.generation_of(index) }
 
 pub inline fn Store.size_of(self, index: u32) -> u32 {
   @cells.words[@cells.address_of(index) + size_word]
