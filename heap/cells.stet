@@ -16,6 +16,9 @@ pub type Width = Int where 1 <= it <= max_width
 // This many words can be read from any place in a cell, even the last one.
 pub const padding = 8
 
+// How many words of marks ahead a sweep starts loading the cells that it will free.
+const sweep_lookahead = 16
+
 // This keeps the total of all the objects' sizes within an Int.
 const max_cells = 1 << 31
 
@@ -122,6 +125,10 @@ fn first_word_of(page: Size) -> Size { page * bit_words_per_page }
 // Frees every cell that isn't marked, after showing its words to on_free.
 pub inline fn Cells.sweep(edit self, marked: Bits, on_free: fn([u32])) {
   for word in 0..@vacant.words.size {
+    if word + sweep_lookahead < @vacant.words.size {
+      @prefetch_dead(marked, word + sweep_lookahead)
+    }
+
     first = u32(word * 64)
     width = @width_of(first)
     if width == 0 { continue }
@@ -146,6 +153,16 @@ pub inline fn Cells.sweep(edit self, marked: Bits, on_free: fn([u32])) {
 
   @reclaim_empty_pages()
   @find_openings()
+}
+
+inline fn Cells.prefetch_dead(self, marked: Bits, word: Int) {
+  width = @width_of(u32(word * 64))
+  start = @address_of(u32(word * 64))
+  var dead = if width == 0 { u64(0) } else { ~(marked.words[word] | @vacant.words[word]) }
+  while dead != 0 {
+    @words.prefetch(start + dead.trailing_zeros() * width)
+    dead &= dead - 1
+  }
 }
 
 fn Cells.is_empty_page(self, number: Size) -> Bool {

@@ -6,7 +6,7 @@ import ./marking { Marks }
 import ./objects { Slot, Store }
 import ./regions
 import ./roots { Roots }
-import ./shares { Split }
+import ./shares { Ledger }
 import ./sharing
 import ./summaries { Summaries }
 import ./summarizing
@@ -42,14 +42,14 @@ pub fn Collector.collect(
   @summaries.drop_stale(store)
   @marks.reset(store, @summaries)
   var findings = tenant_trace.trace(store, edit @marks, @summaries, roots)
-  split = @bill_holders(store, edit findings, tenant_count)
+  ledger = @bill_holders(store, edit findings, tenant_count)
   Totals {
     private_bytes: List.filled_by(
       tenant_count,
-      n => findings.claimed_bytes[n] + split.sole_bytes[n],
+      n => findings.claimed_bytes[n] + ledger.sole_bytes[n],
     ),
-    share_bytes: split.share_bytes,
-    shared_bytes: split.shared_bytes,
+    share_bytes: ledger.share_bytes(),
+    shared_bytes: ledger.shared_bytes,
     gift_bytes: @bill_givers(store, edit gifts, findings.gift_roots, tenant_count, number_of),
     freed_bytes: store.sweep(@marks.marked),
   }
@@ -61,12 +61,17 @@ fn Collector.bill_holders(
   store: Store,
   edit findings: Findings,
   tenant_count: Size,
-) -> Split {
+) -> Ledger {
   var shared = sharing.find(store, edit @marks, edit @summaries, edit findings)
+  var ledger = Ledger.new(tenant_count)
+  lone_counts =
+    ledger.split_lone(@summaries.all.map(summary => summary.bytes), shared.lone_entrances)
+  summarizing.drop_private(edit @summaries, lone_counts)
+
   var found = components.find(take shared.graph)
   for edit entrance in shared.entrances { entrance.node = found.of_node[entrance.node] }
   merged = regions.merge(take found.graph, take shared.entrances, tenant_count)
-  split = shares.split(merged, tenant_count)
+  holder_counts = ledger.split(merged)
   summarizing.update(
     store,
     edit @marks.labels,
@@ -74,9 +79,9 @@ fn Collector.bill_holders(
     shared.nodes,
     found.of_node,
     merged,
-    split.holder_counts,
+    holder_counts,
   )
-  split
+  ledger
 }
 
 // Marks what the gifts keep alive, and ends those that nothing refers to.

@@ -65,3 +65,9 @@ test "a summary is merged into the only region that leads to it" {
   // Its old head is on the inside now.
   expect scene.collect([[5], [1]]).private_bytes == [1, 0]
 }
+
+test "a summary that a new shared object leads to is held by that one's holders too" {
+  var scene = scene()
+  scene.link(5, 0, 1)
+  expect scene.collect([[5], [5], [1], [1]]).share_bytes == [2, 1, 1, 1]
+}

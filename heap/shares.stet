@@ -9,17 +9,24 @@ import ./rounding { units_per_byte }
 
 const batch_size = 64
 
-pub data Split {
-  // What each tenant pays for the regions that it holds with others, and for those it holds alone.
-  share_bytes: List<Int>,
-  sole_bytes: List<Int>,
+// What each tenant owes so far.
+pub type Ledger {
+  // For the regions that it holds with others, in fractions of a byte.
+  shares: List<i128>,
+  // For the regions that it turns out to hold alone.
+  pub readonly sole_bytes: List<Int>,
   // The total size of the regions that have several holders.
-  shared_bytes: Int,
-  // How many tenants hold each region.
-  holder_counts: List<u32>,
+  pub readonly shared_bytes: Int = 0,
 }
 
-pub fn split(regions: Regions, tenant_count: Size) -> Split {
+pub fn Ledger.new(tenant_count: Size) -> Ledger {
+  Ledger { shares: List.filled(tenant_count, i128(0)), sole_bytes: List.filled(tenant_count, 0) }
+}
+
+pub fn Ledger.share_bytes(self) -> List<Int> { rounding.to_whole_bytes(@shares) }
+
+// Charges for the regions of a graph, and returns how many tenants hold each.
+pub fn Ledger.split(edit self, regions: Regions) -> List<u32> {
   graph = regions.graph
   var entrances = copy regions.entrances
   entrances.sort_by_int(batch_of)
@@ -30,27 +37,48 @@ pub fn split(regions: Regions, tenant_count: Size) -> Split {
     })
   }
 
-  parts = List.filled_by(graph.node_count(), region => {
-    i128(graph.bytes[region]) * units_per_byte / holder_counts[region]
-  })
-
-  var shares = List.filled(tenant_count, i128(0)), tally = Tally.new()
-  var sole_bytes = List.filled(tenant_count, 0)
+  parts = @divide(graph.bytes, holder_counts)
+  var tally = Tally.new()
   for batch in entrances.chunks_by(batch_of) {
     first = batch_of(batch[0]) * batch_size
     wave.spread(graph, batch, (region, holders) => {
       if holder_counts[region] == 1 {
-        sole_bytes[first + holders.trailing_zeros()] += graph.bytes[region]
+        @sole_bytes[first + holders.trailing_zeros()] += graph.bytes[region]
       } else {
         tally.add(holders, parts[region])
       }
     })
 
-    tally.move_to(edit shares[first..])
+    tally.move_to(edit @shares[first..])
   }
 
-  shared_bytes = graph.bytes.sum() - sole_bytes.sum()
-  Split { share_bytes: rounding.to_whole_bytes(shares), sole_bytes, shared_bytes, holder_counts }
+  holder_counts
+}
+
+// The same for regions that have no edges, so that their entrances are all their holders. No two
+// entrances can be the same.
+pub fn Ledger.split_lone(edit self, bytes: [Int], entrances: [Entrance]) -> List<u32> {
+  var holder_counts = List.filled(bytes.size, u32(0))
+  for entrance in entrances { holder_counts[entrance.node] += 1 }
+  parts = @divide(bytes, holder_counts)
+  for entrance in entrances {
+    if holder_counts[entrance.node] == 1 {
+      @sole_bytes[entrance.tenant] += bytes[entrance.node]
+    } else {
+      @shares[entrance.tenant] += parts[entrance.node]
+    }
+  }
+
+  holder_counts
+}
+
+// Returns one holder's part of each region that has several, and counts those as shared.
+fn Ledger.divide(edit self, bytes: [Int], holder_counts: [u32]) -> List<i128> {
+  List.filled_by(bytes.size, region => {
+    if holder_counts[region] < 2 { return i128(0) }
+    @shared_bytes += bytes[region]
+    i128(bytes[region]) * units_per_byte / holder_counts[region]
+  })
 }
 
 fn batch_of(entrance: Entrance) -> Int { entrance.tenant / batch_size }

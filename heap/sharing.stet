@@ -7,19 +7,30 @@ import ./bits { Bits }
 import ./frontier { Visit }
 import ./graph { Entrance, Graph }
 import ./marking { Marks, no_holder }
-import ./objects { Store, by_gift, null }
+import ./objects { Store, by_gift }
 import ./summaries { Summaries, is_head, number_in }
 import ./tenant_trace { Findings }
 
-// How many meetings ahead to start loading a label.
-const lookahead = 16
+// Exploring from a few meetings at a time lets the processor wait for their objects together, and
+// still keeps a library's nodes close to each other.
+const meetings_at_once = 32
 
 const no_node: u32 = 0xffff_ffff
 
 // What the nodes stand for. The first are objects, and the rest are summaries.
 pub data Nodes { objects: List<u32>, summaries: List<u32> }
 
-pub data Shared { graph: Graph, entrances: List<Entrance>, nodes: Nodes }
+pub data Shared {
+  graph: Graph,
+  entrances: List<Entrance>,
+  nodes: Nodes,
+  // The entrances to the summaries that only tenants refer to, and that have no exits. Those are
+  // left out of the graph, so each of these has a summary's number as its node.
+  lone_entrances: List<Entrance>,
+}
+
+// How far the search has got with a summary. A broken one has been dropped, and had this head.
+type Status = unreached | lone | in_graph | broken(u32)
 
 // An edge to a summary's head. Its node isn't known until the end, as the summary may be dropped.
 type OpenEdge { position: u32, head: u32 }
@@ -31,15 +42,14 @@ type Search {
   nodes: List<Visit> = [],
   // The objects that have nodes. Each is now labeled with its node.
   has_node: Bits,
-  // For each summary, its head if it has been reached, and otherwise null.
-  reached_heads: List<u32>,
+  statuses: List<Status>,
   // The heads and exits of the reached summaries that have yet to be followed.
   unfollowed: List<u32> = [],
   open_edges: List<OpenEdge> = [],
 }
 
 // Takes the shared objects' bytes away from the tenants that had claimed them. Afterward, every
-// summary that's left has a node, and the marked objects are those that tenants hold.
+// summary that's left has a holder, and the marked objects are those that tenants hold.
 pub fn find(
   store: Store,
   edit marks: Marks,
@@ -48,28 +58,34 @@ pub fn find(
 ) -> Shared {
   var search = Search {
     has_node: Bits.new(store.index_count()),
-    reached_heads: List.filled(summaries.all.size, null),
+    statuses: List.filled(summaries.all.size, Status.unreached),
   }
 
-  for entrance in findings.heads { search.reach(summaries, entrance.node) }
-  search.explore(store, edit marks, edit summaries, edit findings.claimed_bytes)
-  for at, meeting in findings.meetings {
-    if findings.meetings.get(at + lookahead) is some(later) { marks.labels.prefetch(later.object) }
-    node =
-      search.enter(store, edit marks, edit summaries, meeting) else panic("it's no summary's head")
-    search.entrances.push(Entrance { tenant: meeting.holder, node })
+  for entrance in findings.heads { search.statuses[entrance.node] = :lone }
+  for number, summary in summaries.all {
+    if search.statuses[number] is :lone and not summary.exits.is_empty() {
+      search.reach(summaries, u32(number))
+    }
+  }
 
-    // Finishing with each meeting in turn keeps a library's nodes close together.
+  search.explore(store, edit marks, edit summaries, edit findings.claimed_bytes)
+  for meetings in findings.meetings.chunks(meetings_at_once) {
+    for meeting in meetings { marks.labels.prefetch(meeting.object) }
+    for meeting in meetings {
+      node = search.enter(store, edit marks, edit summaries, meeting)
+        else panic("it's no summary's head")
+      search.entrances.push(Entrance { tenant: meeting.holder, node })
+    }
+
     search.explore(store, edit marks, edit summaries, edit findings.claimed_bytes)
   }
 
   findings.meetings = []
-  search.finish(edit marks, edit summaries, findings.heads)
+  search.finish(edit marks, edit summaries, findings.heads.take())
 }
 
 inline fn Search.reach(edit self, summaries: Summaries, number: u32) {
-  if @reached_heads[number] != null { return }
-  @reached_heads[number] = summaries.all[number].objects[0]
+  if replace(edit @statuses[number], :in_graph) is :in_graph { return }
   @unfollowed.extend(summaries.all[number].exits)
 }
 
@@ -110,8 +126,11 @@ inline fn Search.enter(
 }
 
 fn Search.break_up(edit self, edit marks: Marks, edit summaries: Summaries, number: u32) {
-  for object in summaries.remove(number) { marks.marked.remove(object) }
-  if @reached_heads[number] != null { @unfollowed.push(@reached_heads[number]) }
+  objects = summaries.remove(number)
+  for object in objects { marks.marked.remove(object) }
+  if @statuses[number] is :unreached { return }
+  @statuses[number] = :broken(objects[0])
+  @unfollowed.push(objects[0])
 }
 
 // Fills in the new nodes, and adds those that they lead to.
@@ -145,22 +164,25 @@ inline fn Search.explore(
   }
 }
 
-// Adds a node for each summary that was reached and is still whole, and drops the other summaries.
+// Adds the summaries' nodes, and drops those that weren't reached.
 fn Search.finish(
   take self,
   edit marks: Marks,
   edit summaries: Summaries,
-  heads: [Entrance],
+  take heads: List<Entrance>,
 ) -> Shared {
-  var whole = List<u32>(), nodes = List.filled(@reached_heads.size, no_node)
-  for number, head in @reached_heads {
-    if summaries.all[number].objects.is_empty() {
-      if head != null { nodes[number] = marks.labels[head] }
-    } else if head == null {
-      for object in summaries.remove(u32(number)) { marks.marked.remove(object) }
-    } else {
-      nodes[number] = u32(@nodes.size + whole.size)
-      whole.push(u32(number))
+  var whole = List<u32>(), nodes = List.filled(@statuses.size, no_node)
+  for number, status in @statuses {
+    match status {
+      :unreached => if not summaries.all[number].objects.is_empty() {
+        for object in summaries.remove(u32(number)) { marks.marked.remove(object) }
+      }
+      :lone => {}
+      :in_graph => {
+        nodes[number] = u32(@nodes.size + whole.size)
+        whole.push(u32(number))
+      }
+      :broken(head) => nodes[number] = marks.labels[head]
     }
   }
 
@@ -176,11 +198,17 @@ fn Search.finish(
     @graph.end_node(summaries.all[number].bytes)
   }
 
-  for head in heads { @entrances.push(Entrance { ..head, node: nodes[head.node] }) }
+  heads.retain(head => {
+    node = nodes[head.node]
+    if node != no_node { @entrances.push(Entrance { ..head, node }) }
+    node == no_node
+  })
+
   Shared {
     graph: @graph,
     entrances: @entrances,
     nodes: Nodes { objects: @nodes.map(node => node.object), summaries: whole },
+    lone_entrances: heads,
   }
 }
 

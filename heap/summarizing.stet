@@ -1,4 +1,7 @@
 // Turns the regions that a collection has billed into summaries for the next.
+//
+// What only one tenant holds is left to its own trace. In a summary, it would draw all that it led
+// to into the graph of shared objects.
 import ./graph { Rows }
 import ./objects { Store }
 import ./regions { Regions }
@@ -7,6 +10,12 @@ import ./summaries { Summaries, is_head }
 
 // A region is quicker to trace again unless it has this many objects and entrances in all.
 const least_weight = 5
+
+pub fn drop_private(edit summaries: Summaries, holder_counts: [u32]) {
+  for number, holder_count in holder_counts {
+    if holder_count == 1 { _ = summaries.remove(u32(number)) }
+  }
+}
 
 pub fn update(
   store: Store,
@@ -30,7 +39,6 @@ pub fn update(
     members = nodes_in.row(region)
     has_summary = members[members.size - 1] >= nodes.objects.size
 
-    // What one tenant holds is left to its own trace, or all that it led to would be copied too.
     if holder_count == 1 {
       for node in members {
         if node >= nodes.objects.size {
