@@ -41,7 +41,7 @@ pub fn Collector.collect(
   tenant_count = roots.size
   @summaries.drop_stale(store)
   @marks.reset(store, @summaries)
-  var findings = tenant_trace.trace(store, edit @marks, @summaries, roots)
+  var findings = tenant_trace.trace(store, edit @marks, edit @summaries, roots)
   ledger = @bill_holders(store, edit findings, tenant_count)
   Totals {
     private_bytes: List.filled_by(

@@ -71,3 +71,15 @@ test "a summary that a new shared object leads to is held by that one's holders 
   scene.link(5, 0, 1)
   expect scene.collect([[5], [5], [1], [1]]).share_bytes == [2, 1, 1, 1]
 }
+
+test "a wrong guess about a new summary doesn't change the bills" {
+  var scene = Scene { store: store_of([[2], [3], [4], [], [3]]) }
+  totals = scene.collect([[1], [1], [5], [5]])
+  expect totals.share_bytes == [2, 1, 1, 1] and totals.private_bytes == [0, 0, 0, 0]
+}
+
+test "a guessed summary leads on to what a tenant has already claimed" {
+  var scene = Scene { store: store_of([[2], [3], [4], []]) }
+  _ = scene.collect([[1], [], [4]])
+  expect scene.collect([[], [1], [1], [4]]).shared_bytes == 4
+}

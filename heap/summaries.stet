@@ -12,6 +12,9 @@ import ./objects { Store, by_gift }
 pub const tag: u32 = 1 << 31
 const max_summaries = 1 << 30
 
+// How many objects ahead to start loading one.
+const lookahead = 16
+
 pub inline fn number_in(label: u32) -> u32 { (label - tag) / 2 }
 
 pub inline fn is_head(label: u32) -> Bool { label % 2 == 1 }
@@ -64,41 +67,47 @@ pub fn Summaries.remove(edit self, number: u32) -> List<u32> {
 }
 
 // The first head_count objects have to reach each other and all the rest, and none can be in a
-// summary already. is_closed can be set if they're known to refer to no others.
+// summary already. Returns the new summary's number, or none if there's no room for it. Its exits,
+// if it has any, have to be set next.
 pub fn Summaries.add(
   edit self,
-  store: Store,
   edit labels: [u32],
   objects: [u32],
   head_count: Size,
   bytes: Int,
-  is_closed: Bool,
-) {
+) -> u32? {
   require 0 < head_count <= objects.size
 
-  if @vacant.is_empty() and @all.size == max_summaries { return }
+  if @vacant.is_empty() and @all.size == max_summaries { return none }
   number = @vacant.pop() else u32(@all.size)
   for at, object in objects {
     @covered.add(object)
     labels[object] = label_for(number, is_head: at < head_count)
   }
 
-  exits = if is_closed { List<u32>() } else { @exits_of(store, labels, objects, number) }
   @all.grow_to(number + 1, Summary {})
-  @all[number] = Summary { objects: copy objects, exits, bytes }
+  @all[number] = Summary { objects: copy objects, bytes }
+  number
 }
 
-fn Summaries.exits_of(self, store: Store, labels: [u32], objects: [u32], number: u32) -> List<u32> {
+pub fn Summaries.set_exits(edit self, number: u32, take exits: List<u32>) {
+  exits.sort()
+  exits.dedup()
+  exits.shrink_to_fit()
+  @all[number].exits = exits
+}
+
+// Returns the references that a summary's objects have to others.
+pub fn Summaries.find_exits(self, store: Store, labels: [u32], number: u32) -> List<u32> {
+  objects = @all[number].objects
   var exits = List<u32>()
   for at, object in objects {
-    if objects.get(at + 16) is some(later) { store.prefetch(later) }
+    if objects.get(at + lookahead) is some(later) { store.prefetch(later) }
     for target in store.targets_of(object) {
       is_inside = @covered.has(target) & (labels[target] | 1 == label_for(number, is_head: true))
       if (target > by_gift) & (not is_inside) { exits.push(target) }
     }
   }
 
-  exits.sort()
-  exits.dedup()
   exits
 }

@@ -77,7 +77,10 @@ pub fn update(
 
     head_count = objects.size
     objects.extend(insides)
-    is_closed = regions.graph.targets_of(region).is_empty()
-    summaries.add(store, edit labels, objects, head_count, regions.graph.bytes[region], is_closed)
+    number =
+      summaries.add(edit labels, objects, head_count, regions.graph.bytes[region]) else continue
+    if not regions.graph.targets_of(region).is_empty() {
+      summaries.set_exits(number, summaries.find_exits(store, labels, number))
+    }
   }
 }

@@ -1,6 +1,7 @@
 // The part of a collection that marks what the tenants hold. Here a holder is a tenant's number.
 import ./frontier { Frontier, Visit }
 import ./graph { Entrance }
+import ./guessing
 import ./marking { Job, Marks }
 import ./objects { Slot, Store, null, ordinary }
 import ./roots { Roots }
@@ -24,7 +25,7 @@ type Group { heads: List<Entrance> = [], unclaimed: List<Visit> = [], gift_roots
 pub fn trace(
   store: Store,
   edit marks: Marks,
-  summaries: Summaries,
+  edit summaries: Summaries,
   tenants: [read Roots],
 ) -> Findings {
   require tenants.size <= tag
@@ -50,10 +51,13 @@ pub fn trace(
     groups
   })
 
-  var frontier = Frontier.new(), sieve = Sieve.new(summaries), meetings = List<Visit>()
-  var recent = Recent {}
   var all_groups = List<Group>()
   for groups in take jobs { all_groups.append(groups) }
+  unclaimed = all_groups.flat_map(group => group.unclaimed)
+  guessing.summarize(store, edit marks, edit summaries, unclaimed, tenants.size)
+
+  var frontier = Frontier.new(), sieve = Sieve.new(summaries), meetings = List<Visit>()
+  var recent = Recent {}
   for edit group in all_groups {
     marks.claim_all(store, edit frontier, group.unclaimed, edit findings.claimed_bytes, _ => {})
     sieve.recall(group.heads)
