@@ -64,6 +64,8 @@ pub inline fn Cells.address_of(self, index: u32) -> Int {
 }
 
 pub inline fn Cells.generation_of(self, index: u32) -> u32 {
+  // A check usually comes before a use, and the rest of the cell may be in the next cache line.
+  @words.prefetch(@address_of(index) + max_width / 2)
   common = @pages[index / page_size].common_generation
   if common != 0 { common } else { @words[@address_of(index)] }
 }
