@@ -4,7 +4,6 @@
 // width, so a small table is enough to find a cell, and reading one usually takes one cache miss.
 // The first word of a cell is its generation, which goes up when the cell is taken and again when
 // it's freed. So it's odd while the cell is in use.
-import hint
 import ./bits { Bits }
 
 pub const page_size = 1024
@@ -90,7 +89,6 @@ pub inline fn Cells.take_cell(edit self, width: Width) -> u32? {
 
 // Moves on from a word of cells, whose last has just been taken and given this generation.
 fn Cells.close_opening(edit self, width: Width, generation: u32) {
-  hint.no_inline()
   word = @openings[width].pop() else panic("a cell was taken from it")
   edit page = @pages[word / bit_words_per_page]
   is_last_of_page = (word + 1) % bit_words_per_page == 0
@@ -101,7 +99,6 @@ fn Cells.close_opening(edit self, width: Width, generation: u32) {
 }
 
 fn Cells.add_page(edit self, width: Width) -> Bool {
-  hint.no_inline()
   spare = (@spare_pages.pop() else @new_page()) else return false
   start = @words.size - padding
   @pages[spare.number] = Page { block: u32(start / page_size), width: u8(width) }

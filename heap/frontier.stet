@@ -1,7 +1,6 @@
 // The work list of a trace. It traces for many holders at once and a batch at a time, in short
 // loops with no branch that's hard to predict. That lets the processor wait for many objects
 // together, even if each holder has only a few.
-import hint
 import ./cells { padding }
 import ./objects { Store, by_gift, header_words, null, size_word }
 
@@ -103,7 +102,6 @@ pub simd fn Frontier.scan_batch(edit self, store: Store, labels: [u32], edit byt
 }
 
 fn Visits.add_large(edit self, store: Store, labels: [u32], batch: [Visit]) {
-  hint.no_inline()
   for visit in batch {
     targets = store.targets_of(visit.object)
     if targets.size > padding { @add_each(targets, labels, _ => visit.holder) }

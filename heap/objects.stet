@@ -2,7 +2,6 @@
 //
 // An object is known by the index of its cell, which has its generation, its size and then a word
 // for each slot.
-import hint
 import ./bits { Bits }
 import ./cells { Cells, max_width, padding }
 
@@ -62,7 +61,6 @@ pub inline fn Store.allocate(edit self, bytes: u32, slot_count: Size) -> u32? {
 }
 
 fn Store.add_overflow(edit self, slot_count: Size) -> u32 {
-  hint.no_inline()
   number = @vacant_overflows.pop() else u32(@overflows.size)
   @overflows.grow_to(number + 1, [])
   @overflows[number] = List.filled(slot_count, null)
@@ -101,7 +99,6 @@ pub inline fn Store.slot(self, index: u32, position: Size) -> Slot {
 }
 
 fn Store.gift_slot(self, index: u32, position: Size) -> Slot {
-  hint.no_inline()
   @gift_slots[Place { object: index, position: u32(position) }]
 }
 
@@ -120,7 +117,6 @@ pub inline fn Store.set_slot(edit self, index: u32, position: Size, slot: Slot) 
 }
 
 fn Store.update_gift_slot(edit self, index: u32, position: Size, slot: Slot) {
-  hint.no_inline()
   place = Place { object: index, position: u32(position) }
   if slot.gift == ordinary { @gift_slots.swap_remove(place) } else { @gift_slots[place] = slot }
 }

@@ -3,7 +3,6 @@
 // A summary stands for a set of objects that can all be reached from its head. Whoever reaches the
 // head holds all its bytes, and reaches its exits. That stays true until one of the objects is
 // written to. A summary says nothing about who holds it, which every collection finds afresh.
-import hint
 import ./bits { Bits }
 import ./objects { Store, by_gift }
 
@@ -48,7 +47,6 @@ pub inline fn Summaries.note_write(edit self, labels: [u32], object: u32) {
 }
 
 fn Summaries.note_stale(edit self, number: u32) {
-  hint.no_inline()
   if not replace(edit @all[number].is_stale, true) { @stale.push(number) }
 }
 
