@@ -2,12 +2,18 @@
 //
 // Sets of holders are never stored, since they could take regions × tenants bits. Tenants are taken
 // 64 at a time instead, as the bits of a word that's passed down the graph of regions. That's done
-// once to count each region's holders, and again to charge them.
+// once to count each region's holders, and again to charge them. In a large graph, the batches are
+// dealt out to several cores.
+import parallel
 import ./graph { Entrance, Graph }
 import ./regions { Regions }
 import ./rounding { units_per_byte }
 
 const batch_size = 64
+
+// Each job needs 12 bytes for every region.
+const most_jobs = 4
+const visits_per_job = 1 << 16
 
 // What each tenant owes so far.
 pub type Ledger {
@@ -27,36 +33,71 @@ pub fn Ledger.share_bytes(self) -> List<Int> { rounding.to_whole_bytes(@shares) 
 
 // Charges for the regions of a graph, and returns how many tenants hold each.
 pub fn Ledger.split(edit self, regions: Regions) -> List<u32> {
+  most_visits = regions.graph.node_count() * @shares.size.ceil_div(batch_size)
+  @split_in_jobs(regions, min(most_visits.ceil_div(visits_per_job), most_jobs))
+}
+
+fn Ledger.split_in_jobs(edit self, regions: Regions, job_count: Size) -> List<u32> {
   graph = regions.graph
-  var entrances = copy regions.entrances
-  entrances.sort_by_int(batch_of)
-  var wave = Wave.new(graph.node_count()), holder_counts = List.filled(graph.node_count(), u32(0))
-  for batch in entrances.chunks_by(batch_of) {
-    wave.spread(graph, batch, (region, holders) => {
-      holder_counts[region] += u32(holders.count_ones())
-    })
+  var jobs = List.filled(job_count, List<Entrance>())
+  for entrance in regions.entrances { jobs[batch_of(entrance) % job_count].push(entrance) }
+  for edit entrances in jobs { entrances.sort_by_int(batch_of) }
+
+  var holder_counts = List.filled(graph.node_count(), u32(0))
+  for counts in parallel.map(jobs, entrances => count_holders(graph, entrances)) {
+    for region, count in counts { holder_counts[region] += count }
   }
 
   parts = @divide(graph.bytes, holder_counts)
-  var tally = Tally.new()
-  for batch in entrances.chunks_by(batch_of) {
-    first = batch_of(batch[0]) * batch_size
-    wave.spread(graph, batch, (region, holders) => {
-      if holder_counts[region] == 1 {
-        @sole_bytes[first + holders.trailing_zeros()] += graph.bytes[region]
-      } else {
-        tally.add(holders, parts[region])
-      }
-    })
-
-    tally.move_to(edit @shares[first..])
+  tenant_count = @shares.size
+  charges =
+    parallel.map(jobs, entrances => charge(graph, entrances, holder_counts, parts, tenant_count))
+  for charged in charges {
+    for tenant in 0..tenant_count {
+      @shares[tenant] += charged.shares[tenant]
+      @sole_bytes[tenant] += charged.sole_bytes[tenant]
+    }
   }
 
   holder_counts
 }
 
-// The same for regions that have no edges, so that their entrances are all their holders. No two
-// entrances can be the same.
+// Here and in `charge`, the entrances are all those of some batches, in order of batch.
+simd fn count_holders(graph: Graph, entrances: [Entrance]) -> List<u32> {
+  var wave = Wave.new(graph.node_count()), counts = List.filled(graph.node_count(), u32(0))
+  for batch in entrances.chunks_by(batch_of) {
+    wave.spread(graph, batch, (region, holders) => { counts[region] += u32(holders.count_ones()) })
+  }
+
+  counts
+}
+
+simd fn charge(
+  graph: Graph,
+  entrances: [Entrance],
+  holder_counts: [u32],
+  parts: [i128],
+  tenant_count: Size,
+) -> Ledger {
+  var ledger = Ledger.new(tenant_count), wave = Wave.new(graph.node_count()), tally = Tally.new()
+  for batch in entrances.chunks_by(batch_of) {
+    first = batch_of(batch[0]) * batch_size
+    wave.spread(graph, batch, (region, holders) => {
+      if holder_counts[region] == 1 {
+        ledger.sole_bytes[first + holders.trailing_zeros()] += graph.bytes[region]
+      } else {
+        tally.add(holders, parts[region])
+      }
+    })
+
+    tally.move_to(edit ledger.shares[first..])
+  }
+
+  ledger
+}
+
+// Like `split`, for regions that have no edges, so that their entrances are all their holders. No
+// two entrances can be the same.
 pub fn Ledger.split_lone(edit self, bytes: [Int], entrances: [Entrance]) -> List<u32> {
   var holder_counts = List.filled(bytes.size, u32(0))
   for entrance in entrances { holder_counts[entrance.node] += 1 }
