@@ -289,3 +289,18 @@ test "libraries that last for many collections are billed as in the plain versio
     world.collect()
   }
 }
+
+// A trace is shared out by the heap's peak size, and by groups of 64 tenants. The last few tenants,
+// who take most of the steps, are on both sides of a boundary between groups.
+test "a heap that's traced on several cores is billed as in the plain version" (seed: u32) {
+  set_time_limit(120s)
+  var world = World { rng: random.new(seed) }
+  for _ in 0..40_000 { _ = world.heap.allocate(0) }
+  for _ in 0..130 { world.add_tenant(100_000) }
+  for _ in 0..8 {
+    head = world.build_library()
+    for _ in 0..1 + world.rng.below(3) { world.hold(world.rng.below(world.tenants.size), head) }
+    for _ in 0..15 { world.step() }
+    world.collect()
+  }
+}
