@@ -1,29 +1,31 @@
-// Times a collection of each shape of heap, beside one of the same objects with a single tenant.
+// Times collections of each shape of heap, beside those of the same objects with a single tenant.
 import tenantheap { TenantHeap }
 import ./shapes { Shape }
 
 const object_count = 4_000_000
 
-fn best_ms(take heap: TenantHeap) -> F64 {
-  var best = F64.infinity()
-  for _ in 0..5 {
-    start = Clock.monotonic()
-    _ = heap.collect()
-    best = min(best, (Clock.monotonic() - start).float_seconds() * 1000.0)
-  }
+fn collection_ms(edit heap: TenantHeap) -> Int {
+  start = Clock.monotonic()
+  _ = heap.collect()
+  (Clock.monotonic() - start).ms()
+}
 
-  best
+// A later collection can use what the first one found, so they get a column each.
+fn times(take heap: TenantHeap) -> Text {
+  first = collection_ms(edit heap)
+  var later = Int.max_value()
+  for _ in 0..4 { later = min(later, collection_ms(edit heap)) }
+  "{first}".pad_start(8) + "{later}".pad_start(7)
 }
 
 fn main() {
   Console.print("{object_count.with_commas()} objects, in ms for a collection")
-  Console.print("shape     tenants  plain  billed  ratio")
+  Console.print("                      one tenant         billed")
+  Console.print("shape     tenants   first  later   first  later")
   for shape in Shape.all {
-    plain = best_ms(shapes.build(shape, object_count, one_tenant: true))
-    billed = best_ms(shapes.build(shape, object_count))
+    plain = times(shapes.build(shape, object_count, one_tenant: true))
+    billed = times(shapes.build(shape, object_count))
     tenants = "{shape.tenants}".pad_start(8)
-    times = plain.to_fixed(0).pad_start(7) + billed.to_fixed(0).pad_start(8)
-    ratio = (billed / plain).to_fixed(1).pad_start(7)
-    Console.print("{shape.name.pad_end(9)}{tenants}{times}{ratio}  {shape.about}")
+    Console.print("{shape.name.pad_end(9)}{tenants}{plain}{billed}  {shape.about}")
   }
 }
