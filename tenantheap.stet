@@ -88,6 +88,10 @@ pub type TenantHeap {
   // Ids are never reused, so a stale handle can't find something newer.
   last_id: Int,
 }
+  // A call that's refused changes nothing.
+  claim every pub method {
+    if fails { identical(self, old self) }
+  }
 
 pub fn TenantHeap.new() -> TenantHeap {
   TenantHeap {
@@ -115,12 +119,16 @@ pub fn TenantHeap.add_tenant(edit self, quota: Size) -> Tenant {
 
 // The new quota applies from the next collection.
 pub fn TenantHeap.set_quota(edit self, tenant: Tenant, quota: Size) fails Refusal {
+  claim fails == not (old self).is_running(tenant)
+
   edit account = @accounts.get(tenant) else fail :tenant_gone
   account.quota = quota
 }
 
 // Drops the roots of a tenant that's leaving, and ends its gifts.
 pub fn TenantHeap.remove_tenant(edit self, tenant: Tenant) fails Refusal {
+  claim fails == not (old self).is_running(tenant)
+
   _ = @accounts.swap_remove(tenant) else fail :tenant_gone
 }
 
@@ -165,7 +173,12 @@ pub inline fn TenantHeap.get(self, object: Ref, slot: Int) -> Ref? fails Refusal
 pub inline fn TenantHeap.set(edit self, object: Ref, slot: Int, value: Ref?) fails Refusal {
   // A receiver can't run up the giver's bill by writing to a gift.
   claim if object.is_gift() { fails }
-  claim if fails { identical(self, old self) }
+
+  claim succeeds
+    == (not object.is_gift()
+      and (old self).is_valid(object)
+      and 0 <= slot < (old @store).targets_of(object.index).size
+      and (if value is some(ref) { (old self).is_valid(ref) } else { true }))
 
   if not 0 <= slot < @slot_count(object) { fail :no_such_slot }
   if object.is_gift() { fail :read_only }
@@ -210,6 +223,8 @@ fn TenantHeap.slot_for(self, ref: Ref) -> Slot fails Refusal {
 
 // Gives a tenant a root, which keeps the object and all that it reaches alive.
 pub fn TenantHeap.hold(edit self, tenant: Tenant, object: Ref) -> Root fails Refusal {
+  claim succeeds == ((old self).is_running(tenant) and (old self).is_valid(object))
+
   if not @is_running(tenant) { fail :tenant_gone }
   slot = @slot_for(object)
   id = @new_id()
@@ -223,6 +238,9 @@ pub fn TenantHeap.read_root(self, root: Root) -> Ref fails Refusal {
 }
 
 pub fn TenantHeap.release(edit self, root: Root) fails Refusal {
+  claim if (old self).read_root(root) succeeds { succeeds }
+  claim @read_root(root) fails _
+
   edit account = @accounts.get(root.tenant) else fail :tenant_gone
   if not account.roots.remove(root.place, root.id) { fail :released }
 }
@@ -233,18 +251,23 @@ pub fn TenantHeap.release(edit self, root: Root) fails Refusal {
 // giver needn't hold it as well. The gift ends when it's revoked or the giver is stopped or
 // removed. Once it's accepted, it also lapses if a collection finds that nothing refers to it.
 pub fn TenantHeap.offer(edit self, giver: Tenant, object: Ref) -> Gift fails Refusal {
+  claim if (old self).is_running(giver) and (old self).is_valid(object) and not object.is_gift() {
+    succeeds or fails :full
+  } else {
+    fails
+  }
+
   if not @is_running(giver) { fail :tenant_gone }
   @check(object)
   if object.is_gift() { fail :read_only }
-  id = @new_id()
-  @gift_at(@gifts.add(id, giver.id, object.index) else fail :full)
+  index = @gifts.add(@last_id + 1, giver.id, object.index) else fail :full
+  @last_id += 1
+  @gift_at(index)
 }
 
 // Gives the receiver a root that refers to the gift, and costs it nothing. The Ref that it reads
 // from the root can be stored and passed on like any other, and remains the giver's gift.
 pub fn TenantHeap.accept(edit self, receiver: Tenant, gift: Gift) -> Root fails Refusal {
-  claim if fails { identical(self, old self) }
-
   if not @is_running(receiver) { fail :tenant_gone }
   if not @is_in_force(gift) { fail :gift_ended }
   :offered(object) = @gifts.entries[gift.index].stage else fail :already_accepted
