@@ -164,6 +164,20 @@ pub inline fn TenantHeap.slot_count(self, object: Ref) -> Int fails Refusal {
 // Reads a slot, or returns none if it's empty. What's read from a gift is part of the same gift, so
 // a receiver can't come to pay for a piece of one, or keep a piece after it's revoked.
 pub inline fn TenantHeap.get(self, object: Ref, slot: Int) -> Ref? fails Refusal {
+  // Nothing that's read from a gift is an ordinary reference.
+  claim if succeeds and result is some(found) and object.is_gift() { found.is_gift() }
+
+  // It's part of the object's gift, unless what was stored in the slot was itself part of one.
+  claim if succeeds and result is some(found) {
+    stored = @store.slot(object.index, slot)
+    found.index == stored.target
+      and if stored.gift == ordinary {
+        found.gift == object.gift
+      } else {
+        found.gift.index == stored.gift and @is_in_force(found.gift)
+      }
+  }
+
   if not 0 <= slot < @slot_count(object) { fail :no_such_slot }
   found = @store.slot(object.index, slot)
   if found.target == null { none } else { @read_slot(found, object.gift) }
@@ -225,6 +239,9 @@ fn TenantHeap.slot_for(self, ref: Ref) -> Slot fails Refusal {
 pub fn TenantHeap.hold(edit self, tenant: Tenant, object: Ref) -> Root fails Refusal {
   claim succeeds == ((old self).is_running(tenant) and (old self).is_valid(object))
 
+  // A piece of a gift is still part of that gift when it's read back from a root.
+  claim if succeeds and object.is_gift() { @read_root(result) == object }
+
   if not @is_running(tenant) { fail :tenant_gone }
   slot = @slot_for(object)
   id = @new_id()
@@ -268,6 +285,10 @@ pub fn TenantHeap.offer(edit self, giver: Tenant, object: Ref) -> Gift fails Ref
 // Gives the receiver a root that refers to the gift, and costs it nothing. The Ref that it reads
 // from the root can be stored and passed on like any other, and remains the giver's gift.
 pub fn TenantHeap.accept(edit self, receiver: Tenant, gift: Gift) -> Root fails Refusal {
+  claim if succeeds {
+    @read_root(result).gift == gift and @read_root(result).is_gift()
+  }
+
   if not @is_running(receiver) { fail :tenant_gone }
   if not @is_in_force(gift) { fail :gift_ended }
   :offered(object) = @gifts.entries[gift.index].stage else fail :already_accepted

@@ -17,6 +17,8 @@ const last_generation: u32 = 0xffff_ffff
 fn vacancy(generation: u32) -> Entry { Entry { id: 0, giver: 0, stage: :revoked, generation } }
 
 pub type GiftTable { pub readonly entries: List<Entry>, vacant: List<u32> }
+  claim @entries.size > 0 and @entries[0].id == 0 and @entries[0].stage is :revoked
+  claim every index in @vacant { index != 0 }
 
 // The first entry is never used, as its index is what an ordinary slot has in place of a gift.
 pub fn GiftTable.new() -> GiftTable { GiftTable { entries: [vacancy(0)], vacant: [] } }
@@ -35,7 +37,11 @@ fn GiftTable.take_index(edit self) -> u32? {
   appended
 }
 
-pub fn GiftTable.set_stage(edit self, index: u32, stage: Stage) { @entries[index].stage = stage }
+pub fn GiftTable.set_stage(edit self, index: u32, stage: Stage) {
+  require index != 0
+
+  @entries[index].stage = stage
+}
 
 pub fn GiftTable.free_all_but(edit self, is_referred_to: [Bool]) {
   for index in 0..@entries.size {
