@@ -7,8 +7,11 @@
 
 pub module
 
-import ./heap/collector { Collector }
-import ./heap/gifts { GiftTable }
+part proofs/accepting
+
+import ./heap/collector { Collector, Totals }
+import ./heap/gift_trace { GiftView }
+import ./heap/gifts { Entry, GiftTable }
 import ./heap/objects { Slot, Store, empty_slot, null, ordinary }
 import ./heap/roots { Roots }
 
@@ -22,7 +25,7 @@ pub type Ref { index: u32, generation: u32, gift: Gift }
 pub fn Ref.is_gift(self) -> Bool { @gift.index != ordinary }
 
 // A reference that a tenant holds directly, such as a global variable.
-pub type Root { tenant: Tenant, place: Int, id: Int }
+pub type Root { tenant: Tenant, is_gift: Bool, place: Int, id: Int }
 
 pub type Gift { index: u32, generation: u32 }
 
@@ -78,7 +81,8 @@ pub data Report {
   stopped: List<Tenant>,
 }
 
-type Account { quota: Size, roots: Roots }
+// The roots that refer by way of gifts are kept apart, so the tenants' trace never sees them.
+type Account { quota: Size, roots: Roots, gift_roots: Roots }
 
 pub type TenantHeap {
   store: Store,
@@ -113,7 +117,7 @@ fn TenantHeap.new_id(edit self) -> Int {
 // The quota is the largest bill, in bytes, that the tenant can have without being stopped.
 pub fn TenantHeap.add_tenant(edit self, quota: Size) -> Tenant {
   tenant = Tenant { id: @new_id() }
-  @accounts[tenant] = Account { quota, roots: Roots.new() }
+  @accounts[tenant] = Account { quota, roots: Roots.new(), gift_roots: Roots.new() }
   tenant
 }
 
@@ -245,12 +249,15 @@ pub fn TenantHeap.hold(edit self, tenant: Tenant, object: Ref) -> Root fails Ref
   if not @is_running(tenant) { fail :tenant_gone }
   slot = @slot_for(object)
   id = @new_id()
-  Root { tenant, place: @accounts[tenant].roots.add(id, slot), id }
+  edit account = @accounts[tenant]
+  edit roots = if object.is_gift() { account.gift_roots } else { account.roots }
+  Root { tenant, is_gift: object.is_gift(), place: roots.add(id, slot), id }
 }
 
 pub fn TenantHeap.read_root(self, root: Root) -> Ref fails Refusal {
   account = @accounts.get(root.tenant) else fail :tenant_gone
-  slot = account.roots.get(root.place, root.id) else fail :released
+  roots = if root.is_gift { account.gift_roots } else { account.roots }
+  slot = roots.get(root.place, root.id) else fail :released
   @read_slot(slot, no_gift)
 }
 
@@ -259,7 +266,8 @@ pub fn TenantHeap.release(edit self, root: Root) fails Refusal {
   claim @read_root(root) fails _
 
   edit account = @accounts.get(root.tenant) else fail :tenant_gone
-  if not account.roots.remove(root.place, root.id) { fail :released }
+  edit roots = if root.is_gift { account.gift_roots } else { account.roots }
+  if not roots.remove(root.place, root.id) { fail :released }
 }
 
 // Gifts
@@ -289,11 +297,37 @@ pub fn TenantHeap.accept(edit self, receiver: Tenant, gift: Gift) -> Root fails 
     @read_root(result).gift == gift and @read_root(result).is_gift()
   }
 
+  // Accepting a gift changes nobody's bill.
+  claim if (old self).next_bills() returns unaccepted and @next_bills() returns accepted {
+    identical(accepted, unaccepted)
+  }
+
+  spec before = self
+
   if not @is_running(receiver) { fail :tenant_gone }
   if not @is_in_force(gift) { fail :gift_ended }
   :offered(object) = @gifts.entries[gift.index].stage else fail :already_accepted
   root = @hold(receiver, @ref_to(object, gift))
   @gifts.set_stage(gift.index, :accepted)
+  spec slot = Slot { target: object, gift: gift.index }
+  prove is_on_offer(before.gifts, before.accounts, slot)
+  prove @accounts.size == before.accounts.size
+  prove @accounts.position(receiver) is some(n) and @accounts.value_at(n).gift_roots.holds(slot)
+  prove every n in 0..@accounts.size { @accounts.key_at(n) == before.accounts.key_at(n) }
+  prove every n in 0..@accounts.size {
+    identical(@accounts.value_at(n).roots, before.accounts.value_at(n).roots)
+  }
+
+  prove every other: Slot {
+    other == slot
+      or is_on_offer(@gifts, @accounts, other) == is_on_offer(before.gifts, before.accounts, other)
+  }
+
+  prove every other: Slot {
+    other == slot or is_gift_root(@accounts, other) == is_gift_root(before.accounts, other)
+  }
+
+  proof bills_are_the_same(before, self)
   root
 }
 
@@ -369,23 +403,20 @@ fn stop_over_quota(edit accounts: Map<Tenant, Account>, bills: Map<Tenant, Bill>
   stopped
 }
 
-fn TenantHeap.mark_and_sweep(edit self) -> Report {
-  totals = @collector.collect(
-    edit @store,
-    edit @gifts,
-    List.filled_by(@accounts.size, number => @accounts.value_at(number).roots),
-    giver => @accounts.position(Tenant { id: giver }),
-  )
+// The bills that a collection would give now. Only claims use this.
+fn TenantHeap.next_bills(take self) -> Map<Tenant, Bill> { @collect().bills }
 
-  var bills = Map<Tenant, Bill>()
-  bills.reserve(@accounts.size)
-  for number in 0..@accounts.size {
-    bills[@accounts.key_at(number)] = Bill {
-      private_bytes: totals.private_bytes[number],
-      share_bytes: totals.share_bytes[number],
-      gift_bytes: totals.gift_bytes[number],
-    }
+fn TenantHeap.mark_and_sweep(edit self) -> Report {
+  view = GiftView {
+    slots: gift_roots_in(@gifts, @accounts),
+    ids: @gifts.entries.map(entry => entry.id),
+    payers: payers_of(@gifts, @accounts),
   }
+
+  totals = @collector.collect(edit @store, roots_in(@accounts), view)
+  @gifts.free_all_but(totals.is_referred_to)
+
+  bills = bills_for(@accounts.keys(), totals)
 
   // Only a bug could cause this, and nobody should be stopped on the strength of a wrong bill.
   if bills.values().sum(bill => bill.private_bytes + bill.share_bytes + bill.gift_bytes)
@@ -400,4 +431,66 @@ fn TenantHeap.mark_and_sweep(edit self) -> Report {
     bills,
     stopped: [],
   }
+}
+
+fn bills_for(tenants: [Tenant], totals: Totals) -> Map<Tenant, Bill> {
+  var bills = Map<Tenant, Bill>()
+  bills.reserve(tenants.size)
+  for number, tenant in tenants {
+    bills[tenant] = Bill {
+      private_bytes: totals.private_bytes[number],
+      share_bytes: totals.share_bytes[number],
+      gift_bytes: totals.gift_bytes[number],
+    }
+  }
+
+  bills
+}
+
+fn roots_in(accounts: Map<Tenant, Account>) -> List<read Roots> {
+  List.filled_by(accounts.size, number => accounts.value_at(number).roots)
+}
+
+fn payers_of(gifts: GiftTable, accounts: Map<Tenant, Account>) -> List<Int?> {
+  gifts.entries.map(entry => payer_of(entry, accounts))
+}
+
+fn payer_of(entry: Entry, accounts: Map<Tenant, Account>) -> Int? {
+  if entry.stage is :revoked { none } else { accounts.position(Tenant { id: entry.giver }) }
+}
+
+// Sorting the slots hides which were offers and which were roots.
+fn gift_roots_in(gifts: GiftTable, accounts: Map<Tenant, Account>) -> List<Slot> {
+  claim every slot: Slot {
+    result.has(slot) == (is_on_offer(gifts, accounts, slot) or is_gift_root(accounts, slot))
+  }
+
+  claim every j in 0..result.size {
+    every i in 0..j { result[i] < result[j] }
+  }
+
+  var slots = List<Slot>()
+  for index, entry in gifts.entries {
+    invariant every slot: Slot {
+      slots.has(slot) == (slot.gift < index and is_on_offer(gifts, accounts, slot))
+    }
+
+    if entry.stage is :offered(target) and accounts.has(Tenant { id: entry.giver }) {
+      slots.push(Slot { target, gift: u32(index) })
+    }
+  }
+
+  for number in 0..accounts.size {
+    invariant every slot: Slot {
+      slots.has(slot)
+        == (is_on_offer(gifts, accounts, slot)
+          or any n in 0..number { accounts.value_at(n).gift_roots.holds(slot) })
+    }
+
+    accounts.value_at(number).gift_roots.add_slots_to(edit slots)
+  }
+
+  slots.sort()
+  slots.dedup()
+  slots
 }

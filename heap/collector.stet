@@ -1,9 +1,8 @@
 // Runs the phases of a collection.
 import ./components
-import ./gift_trace
-import ./gifts { GiftTable }
+import ./gift_trace { GiftView }
 import ./marking { Marks }
-import ./objects { Slot, Store }
+import ./objects { Store }
 import ./regions
 import ./roots { Roots }
 import ./shares { Ledger }
@@ -12,13 +11,15 @@ import ./summaries { Summaries }
 import ./summarizing
 import ./tenant_trace { Findings }
 
-// The lists have an item for each tenant.
+// The lists of bytes have an item for each tenant.
 pub data Totals {
   private_bytes: List<Int>,
   share_bytes: List<Int>,
   gift_bytes: List<Int>,
   shared_bytes: Int,
   freed_bytes: Int,
+  // For each entry in the table of gifts, whether anything that's live still names it.
+  is_referred_to: List<Bool>,
 }
 
 pub type Collector { marks: Marks, summaries: Summaries }
@@ -30,19 +31,19 @@ pub inline fn Collector.note_write(edit self, object: u32) {
   @summaries.note_write(@marks.labels, object)
 }
 
-// The running tenants are numbered from 0. number_of finds a giver's number by its id.
+// The running tenants are numbered from 0. `roots` has their ordinary roots.
 pub fn Collector.collect(
   edit self,
   edit store: Store,
-  edit gifts: GiftTable,
   roots: [read Roots],
-  number_of: fn(Int) -> Int?,
+  gifts: GiftView,
 ) -> Totals {
   tenant_count = roots.size
   @summaries.drop_stale(store)
   @marks.reset(store, @summaries)
   var findings = tenant_trace.trace(store, edit @marks, edit @summaries, roots)
   ledger = @bill_holders(store, edit findings, tenant_count)
+  given = gift_trace.trace(store, edit @marks, gifts)
   Totals {
     private_bytes: List.filled_by(
       tenant_count,
@@ -50,8 +51,9 @@ pub fn Collector.collect(
     ),
     share_bytes: ledger.share_bytes(),
     shared_bytes: ledger.shared_bytes,
-    gift_bytes: @bill_givers(store, edit gifts, findings.gift_roots, tenant_count, number_of),
+    gift_bytes: bill_givers(gifts.payers, given.bytes, tenant_count),
     freed_bytes: store.sweep(@marks.marked),
+    is_referred_to: given.is_referred_to,
   }
 }
 
@@ -84,29 +86,11 @@ fn Collector.bill_holders(
   ledger
 }
 
-// Marks what the gifts keep alive, and ends those that nothing refers to.
-fn Collector.bill_givers(
-  edit self,
-  store: Store,
-  edit gifts: GiftTable,
-  take slots: List<Slot>,
-  tenant_count: Size,
-  number_of: fn(Int) -> Int?,
-) -> List<Int> {
-  payers =
-    gifts.entries.map(entry => if entry.stage is :revoked { none } else { number_of(entry.giver) })
-  is_in_force = payers.map(payer => payer is not none)
-  for index, entry in gifts.entries {
-    if entry.stage is :offered(target) and is_in_force[index] {
-      slots.push(Slot { target, gift: u32(index) })
-    }
-  }
-
-  given = gift_trace.trace(store, edit @marks, gifts.entries, is_in_force, slots)
-  gifts.free_all_but(given.is_referred_to)
+// Adds up what each tenant's gifts cost it.
+fn bill_givers(payers: [Int?], bytes: [Int], tenant_count: Size) -> List<Int> {
   var gift_bytes = List.filled(tenant_count, 0)
   for index, payer in payers {
-    if payer is some(tenant) { gift_bytes[tenant] += given.bytes[index] }
+    if payer is some(tenant) { gift_bytes[tenant] += bytes[index] }
   }
 
   gift_bytes

@@ -1,4 +1,5 @@
 import ./fixtures { borrow_each, nth, roots_of, store_of }
+import ./objects { Slot }
 
 // Objects 1 to 4 are a chain. Two tenants that held its head have been billed for it once.
 data Scene { store: Store, collector: Collector = Collector.new() }
@@ -10,9 +11,8 @@ fn scene() -> Scene {
 }
 
 fn Scene.collect(edit self, roots: [List<u32>]) -> Totals {
-  var gifts = GiftTable.new()
   tenants = roots.map(objects => roots_of(objects))
-  @collector.collect(edit @store, edit gifts, borrow_each(tenants), _ => none)
+  @collector.collect(edit @store, borrow_each(tenants), GiftView {})
 }
 
 fn Scene.link(edit self, from: u32, position: Size, to: u32) {

@@ -4,9 +4,18 @@
 // gift can't add to anyone's private or shared bytes. Here a holder is a gift's index.
 import ./bits { Bits }
 import ./frontier { Frontier, Visit }
-import ./gifts { Entry }
 import ./marking { Marks }
 import ./objects { Slot, Store, by_gift }
+
+// All that a collection is told about the gifts. It can't tell an offer from the root that
+// accepting it would make, which is why that can't change a bill.
+pub data GiftView {
+  // The offers, and the roots that refer by way of gifts.
+  slots: List<Slot> = [],
+  // For each entry in the table of gifts, its id, and its giver's number if it's in force.
+  ids: List<Int> = [],
+  payers: List<Int?> = [],
+}
 
 // These lists have an item for each entry in the table of gifts.
 pub data Given {
@@ -16,18 +25,13 @@ pub data Given {
   is_referred_to: List<Bool>,
 }
 
-// `slots` are the roots and the offers that refer by way of gifts.
-pub fn trace(
-  store: Store,
-  edit marks: Marks,
-  entries: [Entry],
-  is_in_force: [Bool],
-  take slots: List<Slot>,
-) -> Given {
+pub fn trace(store: Store, edit marks: Marks, gifts: GiftView) -> Given {
+  is_in_force = gifts.payers.map(payer => payer is not none)
+  var slots = copy gifts.slots
   held = copy marks.marked
   var given = Given {
-    bytes: List.filled(entries.size, 0),
-    is_referred_to: List.filled(entries.size, false),
+    bytes: List.filled(gifts.ids.size, 0),
+    is_referred_to: List.filled(gifts.ids.size, false),
   }
 
   inner = InnerSlots.set_aside(store, held, edit slots)
@@ -51,7 +55,7 @@ pub fn trace(
   }
 
   overlaps = frontier.foreign.all().filter(meeting => not held.has(meeting.object))
-  settle(store, edit marks.labels, held, entries, overlaps, edit given.bytes)
+  settle(store, edit marks.labels, held, gifts.ids, overlaps, edit given.bytes)
   given
 }
 
@@ -74,16 +78,16 @@ fn settle(
   store: Store,
   edit labels: [u32],
   held: Bits,
-  entries: [Entry],
+  ids: [Int],
   take overlaps: List<Visit>,
   edit bytes: [Int],
 ) {
-  overlaps.sort_by_int(overlap => entries[overlap.holder].id)
+  overlaps.sort_by_int(overlap => ids[overlap.holder])
   var waiting = List<u32>()
   for overlap in overlaps {
     waiting.push(overlap.object)
     while waiting.pop() is some(object) {
-      if entries[labels[object]].id <= entries[overlap.holder].id { continue }
+      if ids[labels[object]] <= ids[overlap.holder] { continue }
       bytes[labels[object]] -= store.size_of(object)
       bytes[overlap.holder] += store.size_of(object)
       labels[object] = overlap.holder

@@ -10,8 +10,15 @@ pub type Roots { entries: List<Entry> = [], first_vacant: Int = no_place }
 
 pub fn Roots.new() -> Roots { Roots {} }
 
+pub spec fn Roots.holds(self, slot: Slot) -> Bool {
+  any i in 0..@entries.size { @entries[i] is :held(_, held) and held == slot }
+}
+
 // Returns the new root's place.
 pub fn Roots.add(edit self, id: Int, slot: Slot) -> Int {
+  claim @get(result, id) == slot and @holds(slot)
+  claim every other: Slot { other == slot or @holds(other) == (old self).holds(other) }
+
   place = @first_vacant
   if @entries.get(place) is some(:vacant(next)) {
     @entries[place] = :held(id, slot)
@@ -37,8 +44,16 @@ pub fn Roots.remove(edit self, place: Int, id: Int) -> Bool {
   true
 }
 
-pub inline fn Roots.each_slot(self, visit: fn(Slot)) {
-  for entry in @entries {
-    if entry is :held(_, slot) { visit(slot) }
+pub inline fn Roots.add_slots_to(self, edit slots: List<Slot>) {
+  claim every slot: Slot { slots.has(slot) == ((old slots).has(slot) or @holds(slot)) }
+
+  for at, entry in @entries {
+    invariant every slot: Slot {
+      slots.has(slot)
+        == ((old slots).has(slot)
+          or any i in 0..at { @entries[i] is :held(_, held) and held == slot })
+    }
+
+    if entry is :held(_, slot) { slots.push(slot) }
   }
 }

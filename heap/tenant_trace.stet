@@ -3,7 +3,7 @@ import ./frontier { Frontier, Visit }
 import ./graph { Entrance }
 import ./guessing
 import ./marking { Job, Marks }
-import ./objects { Slot, Store, null, ordinary }
+import ./objects { Slot, Store, null }
 import ./roots { Roots }
 import ./sieve { Sieve, group_size }
 import ./summaries { Summaries, tag }
@@ -15,12 +15,10 @@ pub data Findings {
   heads: List<Entrance> = [],
   // Where a tenant reached an object that another had claimed, or the inside of some other summary.
   meetings: List<Visit> = [],
-  // The roots that refer by way of gifts, which this trace doesn't follow.
-  gift_roots: List<Slot> = [],
 }
 
 // What a group of tenants found among their own objects.
-type Group { heads: List<Entrance> = [], unclaimed: List<Visit> = [], gift_roots: List<Slot> = [] }
+type Group { heads: List<Entrance> = [], unclaimed: List<Visit> = [] }
 
 pub fn trace(
   store: Store,
@@ -34,8 +32,8 @@ pub fn trace(
   jobs = marks.run_jobs(edit findings.claimed_bytes, group_size, (edit job, labels, first, end) => {
     var sieve = Sieve.new(summaries), groups = List<Group>()
     for start in first..end by group_size {
-      var group =
-        trace_own(store, edit job, labels, tenants[start..min(start + group_size, end)], start)
+      job.claim_own(store, labels, visits_of(tenants, start, min(start + group_size, end)))
+      var group = Group {}
       sieve.sift(
         summaries,
         labels,
@@ -68,7 +66,6 @@ pub fn trace(
     }
 
     findings.heads.extend(group.heads)
-    findings.gift_roots.extend(group.gift_roots)
     frontier.foreign.clear()
     meetings.clear()
     group = Group {}
@@ -77,26 +74,18 @@ pub fn trace(
   findings
 }
 
-fn trace_own(
-  store: Store,
-  edit job: Job,
-  labels: [u32],
-  tenants: [read Roots],
-  first: Size,
-) -> Group {
-  var group = Group {}, visits = List<Visit>()
-  for at, roots in tenants {
-    roots.each_slot(root => {
-      if root.gift == ordinary {
-        visits.push(Visit { object: root.target, holder: u32(first + at) })
-      } else {
-        group.gift_roots.push(root)
-      }
-    })
+// The roots of the tenants from `first` up to `end`.
+fn visits_of(tenants: [read Roots], first: Size, end: Size) -> List<Visit> {
+  var visits = List<Visit>(), slots = List<Slot>()
+  for tenant in first..end {
+    slots.clear()
+    tenants[tenant].add_slots_to(edit slots)
+    for slot in slots {
+      visits.push(Visit { object: slot.target, holder: u32(tenant) })
+    }
   }
 
-  job.claim_own(store, labels, visits)
-  group
+  visits
 }
 
 // Remembers some of the latest meetings, so that a thousand references to one shared prototype

@@ -1,0 +1,49 @@
+// Why accepting a gift changes no bill: the collector is given the same input before and after.
+part of tenantheap
+
+spec fn is_on_offer(gifts: GiftTable, accounts: Map<Tenant, Account>, slot: Slot) -> Bool {
+  gifts.entries.get(slot.gift) is some(entry)
+    and entry.stage == :offered(slot.target)
+    and accounts.has(Tenant { id: entry.giver })
+}
+
+spec fn is_gift_root(accounts: Map<Tenant, Account>, slot: Slot) -> Bool {
+  any number in 0..accounts.size { accounts.value_at(number).gift_roots.holds(slot) }
+}
+
+proof fn bills_are_the_same(a: TenantHeap, b: TenantHeap) {
+  require identical(a.store, b.store), identical(a.collector, b.collector)
+  require a.accounts.size == b.accounts.size, a.gifts.entries.size == b.gifts.entries.size
+  require every n in 0..a.accounts.size {
+    a.accounts.key_at(n) == b.accounts.key_at(n)
+      and identical(a.accounts.value_at(n).roots, b.accounts.value_at(n).roots)
+  }
+
+  require every at, entry in a.gifts.entries {
+    entry.id == b.gifts.entries[at].id
+      and payer_of(entry, a.accounts) == payer_of(b.gifts.entries[at], b.accounts)
+  }
+
+  require every slot: Slot {
+    (is_on_offer(a.gifts, a.accounts, slot) or is_gift_root(a.accounts, slot))
+      == (is_on_offer(b.gifts, b.accounts, slot) or is_gift_root(b.accounts, slot))
+  }
+
+  claim if a.next_bills() returns first and b.next_bills() returns second {
+    identical(first, second)
+  }
+
+  prove identical(roots_in(a.accounts), roots_in(b.accounts))
+  prove identical(a.accounts.keys(), b.accounts.keys())
+
+  same_members_sorted(
+    gift_roots_in(a.gifts, a.accounts),
+    gift_roots_in(b.gifts, b.accounts),
+    (x, y) => x < y,
+  )
+  prove identical(a.gifts.entries.map(entry => entry.id), b.gifts.entries.map(entry => entry.id))
+  prove identical(payers_of(a.gifts, a.accounts), payers_of(b.gifts, b.accounts))
+  unfold TenantHeap.next_bills
+  unfold TenantHeap.collect
+  unfold TenantHeap.mark_and_sweep
+}
