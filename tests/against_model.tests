@@ -42,8 +42,11 @@ fn World.remove_tenant(edit self, tenant: Int) {
 }
 
 fn World.allocate(edit self) -> Known {
+  @allocate_with(1 + @rng.below(if @rng.below(10) == 0 { 20 } else { 3 }))
+}
+
+fn World.allocate_with(edit self, slots: Size) -> Known {
   bytes = @rng.below(100)
-  slots = 1 + @rng.below(if @rng.below(10) == 0 { 20 } else { 3 })
   known = Known { ref: @heap.allocate(bytes, slots), link: Link { object: @objects.size } }
   @model.objects.push(model.Object { bytes, slots: List<Link?>.filled(slots, none) })
   @objects.push(known.ref)
@@ -173,12 +176,22 @@ fn World.collect(edit self) {
   }
 
   expect report.stopped.size == stopped
+  @expect_same_handles()
+  if stopped > 0 { @expect_survivors_unharmed() }
+}
+
+// Every handle that was ever given out still finds its own object, or else finds nothing.
+fn World.expect_same_handles(self) {
   for known in @known {
     expect @heap.is_valid(known.ref) == @model.is_valid(known.link)
+    if @model.is_valid(known.link) {
+      object = @model.objects[known.link.object]
+      expect @heap.size_of(known.ref) == object.bytes
+      expect @heap.slot_count(known.ref) == object.slots.size
+    }
   }
 
   for number, gift in @gifts { expect @heap.is_in_force(gift) == @model.is_in_force(number) }
-  if stopped > 0 { @expect_survivors_unharmed() }
 }
 
 // The stopped tenants' memory goes at the next collection, so this looks at a copy after that.
@@ -301,6 +314,44 @@ test "a heap that's traced on several cores is billed as in the plain version" (
     head = world.build_library()
     for _ in 0..1 + world.rng.below(3) { world.hold(world.rng.below(world.tenants.size), head) }
     for _ in 0..15 { world.step() }
+    world.collect()
+  }
+}
+
+// The heap keeps objects that have as many slots in pages of this many.
+const page_size = 1024
+
+// Makes about a page or two of objects, in a list that a tenant holds. Returns the list.
+fn World.fill_pages(edit self, slots: Size) -> Known {
+  count = page_size * (1 + @rng.below(2)) + @rng.below(3) - 1
+  list = @allocate_with(count)
+  for slot in 0..count {
+    object = @allocate_with(slots)
+    expect @heap.get(object.ref, slots - 1) is none
+    @set_slot(object, slots - 1, list)
+    @set_slot(list, slot, object)
+  }
+
+  @hold(@rng.below(@tenants.size), list)
+  list
+}
+
+// A full page remembers one generation for all its objects, and an empty one is used again for
+// objects of any width. Here pages lose none, one, some or all of their objects, and are refilled.
+test "handles into pages that fill, empty and change width agree with the plain version" (
+  seed: u32,
+) {
+  set_time_limit(120s)
+  var world = World { rng: random.new(seed) }
+  for _ in 0..3 { world.add_tenant(1 << 40) }
+  for _ in 0..6 {
+    list = world.fill_pages([1, 2, 13, 14][world.rng.below(4)])
+    world.expect_same_handles()
+    for _ in 0..[0, 1, 300][world.rng.below(3)] { world.set(list, none) }
+    if world.rng.below(2) == 0 {
+      for root in world.rng.below(2)..world.roots.size { world.release(root) }
+    }
+
     world.collect()
   }
 }
