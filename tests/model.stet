@@ -71,28 +71,34 @@ fn Model.live_links(self) -> Set<Link> {
 // Frees the garbage and returns each tenant's bill. It leaves stopping to its caller.
 pub fn Model.collect(edit self) -> List<Bill> {
   links = @live_links().keys()
-  held = List.filled_by(@tenants.size, tenant => @held_by(tenant))
-  given = List.filled_by(@gifts.size, gift => {
-    @reach(links.filter(link => link.gift == gift).map(link => link.object))
-  })
+  var holders_of = List.filled(@objects.size, List<Int>()), gifts_of = copy holders_of
+  for tenant in 0..@tenants.size {
+    for object in @held_by(tenant) { holders_of[object].push(tenant) }
+  }
+
+  var targets_of = List.filled(@gifts.size, List<Int>())
+  for link in links {
+    if link.gift is some(gift) { targets_of[gift].push(link.object) }
+  }
+
+  for gift, targets in targets_of {
+    for object in @reach(targets) { gifts_of[object].push(gift) }
+    if targets.is_empty() { @gifts[gift].has_ended = true }
+  }
 
   var bills = List.filled(@tenants.size, Bill {})
   for number in 0..@objects.size {
     bytes = @objects[number].bytes
-    holders = List.filled_by(held.size, tenant => tenant).filter(tenant => held[tenant].has(number))
+    holders = holders_of[number]
     if holders.size == 1 {
       bills[holders[0]].private_bytes += bytes
     } else if holders.size > 1 {
       for tenant in holders { bills[tenant].exact_share += F64(bytes) / F64(holders.size) }
-    } else if given.find_where(objects => objects.has(number)) is some(oldest) {
+    } else if gifts_of[number].min() is some(oldest) {
       bills[@gifts[oldest].giver].gift_bytes += bytes
     } else {
       @objects[number].is_freed = true
     }
-  }
-
-  for number in 0..@gifts.size {
-    if given[number].is_empty() { @gifts[number].has_ended = true }
   }
 
   bills
