@@ -7,7 +7,7 @@
 
 pub module
 
-part proofs/accepting
+part rules, proofs/accepting
 
 import ./heap/collector { Collector, Totals }
 import ./heap/gift_trace { GiftView }
@@ -96,6 +96,45 @@ pub type TenantHeap {
   claim every pub method {
     if fails { identical(self, old self) }
   }
+  // A handle goes on meaning the same thing until it's stale, and then it's stale for good.
+  claim every pub method {
+    every ref: Ref {
+      if (old self).can_use(ref) and not @is_stale_ref(ref) {
+        @can_use(ref) and @store.has_same_shape(old @store, ref.index)
+      } else {
+        not (old self).is_stale_ref(ref) or @is_stale_ref(ref)
+      }
+    }
+  }
+  claim every pub method {
+    every gift: Gift {
+      if (old self).is_in_force(gift) and not @is_stale_gift(gift) {
+        @is_in_force(gift)
+          and @gifts.entries[gift.index].giver == (old @gifts).entries[gift.index].giver
+      } else {
+        not (old self).is_stale_gift(gift) or @is_stale_gift(gift)
+      }
+    }
+  }
+  claim every pub method {
+    every root: Root {
+      if (old self).slot_in(root) is not none or (old self).is_stale_root(root) {
+        @is_stale_root(root)
+          or (@slot_in(root) is not none and @slot_in(root) == (old self).slot_in(root))
+      }
+    }
+  }
+  claim every pub method {
+    every tenant: Tenant {
+      if (old self).is_stale_tenant(tenant) { @is_stale_tenant(tenant) }
+    }
+  }
+  claim every tenant, account in @accounts {
+    tenant.id <= @last_id
+      and account.roots.has_no_id_above(@last_id)
+      and account.gift_roots.has_no_id_above(@last_id)
+  }
+  claim @last_id >= 0 and every entry in @gifts.entries { entry.giver <= @last_id }
 
 pub fn TenantHeap.new() -> TenantHeap {
   TenantHeap {
@@ -143,6 +182,16 @@ pub fn TenantHeap.is_running(self, tenant: Tenant) -> Bool { @accounts.has(tenan
 // Makes an object with empty slots. `bytes` is the whole size that's billed for it, so include
 // whatever its header and its slots should cost. It doesn't matter which tenant asked.
 pub inline fn TenantHeap.allocate(edit self, bytes: Size, slots: Size = 0) -> Ref fails Refusal {
+  // The object is new, and nothing of an earlier one shows through.
+  claim if succeeds {
+    @can_use(result)
+      and not (old self).can_use(result)
+      and not result.is_gift()
+      and @store.size(result.index) == bytes
+      and @store.slot_count(result.index) == slots
+      and every slot in 0..slots { @store.target(result.index, slot) == null }
+  }
+
   size = u32.of(bytes) else fail :too_large
   index = @store.allocate(size, slots) else fail :full
   @ref_to(index, no_gift)
@@ -153,7 +202,12 @@ pub inline fn TenantHeap.allocate(edit self, bytes: Size, slots: Size = 0) -> Re
 pub fn TenantHeap.allocated_bytes(self) -> Int { @store.bytes }
 
 // Whether a Ref can still be used.
-pub fn TenantHeap.is_valid(self, ref: Ref) -> Bool { @refusal(ref) is none }
+pub fn TenantHeap.is_valid(self, ref: Ref) -> Bool {
+  claim result == @can_use(ref)
+  claim if @is_stale_ref(ref) { not result }
+
+  @refusal(ref) is none
+}
 
 pub inline fn TenantHeap.size_of(self, object: Ref) -> Int fails Refusal {
   @check(object)
@@ -194,9 +248,9 @@ pub inline fn TenantHeap.set(edit self, object: Ref, slot: Int, value: Ref?) fai
 
   claim succeeds
     == (not object.is_gift()
-      and (old self).is_valid(object)
-      and 0 <= slot < (old @store).targets_of(object.index).size
-      and (if value is some(ref) { (old self).is_valid(ref) } else { true }))
+      and (old self).can_use(object)
+      and 0 <= slot < (old @store).slot_count(object.index)
+      and (if value is some(ref) { (old self).can_use(ref) } else { true }))
 
   if not 0 <= slot < @slot_count(object) { fail :no_such_slot }
   if object.is_gift() { fail :read_only }
@@ -241,7 +295,7 @@ fn TenantHeap.slot_for(self, ref: Ref) -> Slot fails Refusal {
 
 // Gives a tenant a root, which keeps the object and all that it reaches alive.
 pub fn TenantHeap.hold(edit self, tenant: Tenant, object: Ref) -> Root fails Refusal {
-  claim succeeds == ((old self).is_running(tenant) and (old self).is_valid(object))
+  claim succeeds == ((old self).is_running(tenant) and (old self).can_use(object))
 
   // A piece of a gift is still part of that gift when it's read back from a root.
   claim if succeeds and object.is_gift() { @read_root(result) == object }
@@ -276,7 +330,7 @@ pub fn TenantHeap.release(edit self, root: Root) fails Refusal {
 // giver needn't hold it as well. The gift ends when it's revoked or the giver is stopped or
 // removed. Once it's accepted, it also lapses if a collection finds that nothing refers to it.
 pub fn TenantHeap.offer(edit self, giver: Tenant, object: Ref) -> Gift fails Refusal {
-  claim if (old self).is_running(giver) and (old self).is_valid(object) and not object.is_gift() {
+  claim if (old self).is_running(giver) and (old self).can_use(object) and not object.is_gift() {
     succeeds or fails :full
   } else {
     fails
@@ -335,7 +389,7 @@ pub fn TenantHeap.accept(edit self, receiver: Tenant, gift: Gift) -> Root fails 
 // already ended, since a giver can't tell when a gift will lapse.
 pub fn TenantHeap.revoke(edit self, gift: Gift) {
   claim every ref: Ref {
-    @is_valid(ref) == ((old self).is_valid(ref) and not (ref.is_gift() and ref.gift == gift))
+    @can_use(ref) == ((old self).can_use(ref) and not (ref.is_gift() and ref.gift == gift))
   }
 
   if @is_in_force(gift) { @gifts.set_stage(gift.index, :revoked) }

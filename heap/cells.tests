@@ -3,7 +3,7 @@ fn Cells.add(edit self, width: Width) -> u32 { @take_cell(width) else panic("the
 fn Cells.keep_only(edit self, kept: [u32]) {
   var marked = Bits.new(@index_count())
   for index in kept { marked.add(index) }
-  @sweep(marked, _ => {})
+  _ = @sweep(marked)
 }
 
 test "a reused cell has a new generation, and is otherwise blank" {

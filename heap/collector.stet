@@ -38,6 +38,8 @@ pub fn Collector.collect(
   roots: [read Roots],
   gifts: GiftView,
 ) -> Totals {
+  claim store.is_swept_from(old store)
+
   tenant_count = roots.size
   @summaries.drop_stale(store)
   @marks.reset(store, @summaries)

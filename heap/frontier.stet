@@ -1,8 +1,8 @@
 // The work list of a trace. It traces for many holders at once and a batch at a time, in short
 // loops with no branch that's hard to predict. That lets the processor wait for many objects
 // together, even if each holder has only a few.
-import ./cells { padding }
-import ./objects { Store, by_gift, header_words, null, size_word }
+import ./cells { header_words, padding, size_word }
+import ./objects { Store, by_gift, null }
 
 const batch_size = 256
 

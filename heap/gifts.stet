@@ -18,13 +18,19 @@ fn vacancy(generation: u32) -> Entry { Entry { id: 0, giver: 0, stage: :revoked,
 
 pub type GiftTable { pub readonly entries: List<Entry>, vacant: List<u32> }
   claim @entries.size > 0 and @entries[0].id == 0 and @entries[0].stage is :revoked
-  claim every index in @vacant { index != 0 }
+  claim every entry in @entries { entry.id != 0 or entry.stage is :revoked }
+  claim every index in @vacant { 0 < index < @entries.size and @entries[index].id == 0 }
+  claim every j in 0..@vacant.size {
+    every i in 0..j { @vacant[i] != @vacant[j] }
+  }
 
 // The first entry is never used, as its index is what an ordinary slot has in place of a gift.
 pub fn GiftTable.new() -> GiftTable { GiftTable { entries: [vacancy(0)], vacant: [] } }
 
 // Returns the new entry's index, or none if there's no room for it.
 pub fn GiftTable.add(edit self, id: Int, giver: Int, object: u32) -> u32? {
+  require id != 0
+
   index = try @take_index()
   @entries[index] = Entry { ..@entries[index], id, giver, stage: :offered(object) }
   index
@@ -38,12 +44,22 @@ fn GiftTable.take_index(edit self) -> u32? {
 }
 
 pub fn GiftTable.set_stage(edit self, index: u32, stage: Stage) {
-  require index != 0
+  require @entries[index].id != 0
 
   @entries[index].stage = stage
 }
 
 pub fn GiftTable.free_all_but(edit self, is_referred_to: [Bool]) {
+  claim @entries.size == old @entries.size
+  claim every index, entry in old @entries {
+    now = @entries[index]
+    if is_referred_to[index] or entry.id == 0 {
+      now == entry
+    } else {
+      now == vacancy(now.generation) and now.generation > entry.generation
+    }
+  }
+
   for index in 0..@entries.size {
     if not is_referred_to[index] and @entries[index].id != 0 {
       @entries[index] = vacancy(@entries[index].generation + 1)

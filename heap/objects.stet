@@ -3,15 +3,13 @@
 // An object is known by the index of its cell, which has its generation, its size and then a word
 // for each slot.
 import ./bits { Bits }
-import ./cells { Cells, max_width, padding }
+import ./cells { Cells, header_words, max_width, padding, size_word }
+import ./overflows { Overflows }
 
 // No object has these indexes. A slot's word is null if it's empty, and by_gift if it refers to its
 // target by way of a gift. Those slots are kept in a table apart, so a trace needn't test for them.
 pub const null: u32 = 0
 pub const by_gift: u32 = 1
-
-pub const size_word = 1
-pub const header_words = 2
 
 // An object with more slots than fit in a cell has one of the widest, which just says where they
 // are.
@@ -37,24 +35,107 @@ pub type Store {
   // The total size of the objects that haven't been freed.
   pub readonly bytes: Int = 0,
   slot_total: Int = 0,
-  // The slots of the objects that have too many for a cell.
-  overflows: List<List<u32>> = [],
-  vacant_overflows: List<u32> = [],
+  overflows: Overflows = Overflows.new(),
+}
+  // No two objects have the same slots.
+  claim every index: u32 {
+    if @cells.is_used(index) and @cells.width(index) == max_width {
+      @overflows.all.get(@cells.word(index, header_words))?.owner == index
+    }
+  }
+
+pub fn Store.new() -> Store {
+  claim every index: u32 { not result.is_live(index) }
+
+  Store {}
 }
 
-pub fn Store.new() -> Store { Store {} }
+// The claims see the objects through these, which have an answer for any index.
+
+pub spec fn Store.is_live(self, index: u32) -> Bool { @cells.is_used(index) }
+
+pub spec fn Store.generation(self, index: u32) -> u32 { @cells.generation(index) }
+
+pub spec fn Store.size(self, index: u32) -> u32 { @cells.word(index, size_word) }
+
+pub spec fn Store.slot_count(self, index: u32) -> Int {
+  opaque
+
+  if not @is_live(index) { return 0 }
+  if @cells.width(index) < max_width { return @cells.width(index) - header_words }
+  @overflows.all.get(@cells.word(index, header_words))?.targets.size else 0
+}
+
+// The word in an object's slot, or null if there's no such slot.
+pub spec fn Store.target(self, index: u32, position: Int) -> u32 {
+  opaque
+
+  claim result == null or 0 <= position < @slot_count(index)
+
+  if not 0 <= position < @slot_count(index) { return null }
+  if @cells.width(index) < max_width { return @cells.word(index, header_words + position) }
+  @overflows.all.get(@cells.word(index, header_words))?.targets.get(position) else null
+}
+
+// Whether one object has an ordinary reference to another.
+pub spec fn Store.refers(self, from: u32, to: u32) -> Bool {
+  opaque
+
+  to > by_gift and any position in 0..@slot_count(from) { @target(from, position) == to }
+}
+
+// Whether the same object is at this index in both, with the same size and number of slots.
+pub spec fn Store.has_same_shape(self, other: Store, index: u32) -> Bool {
+  @is_live(index) == other.is_live(index)
+    and @generation(index) == other.generation(index)
+    and @size(index) == other.size(index)
+    and @slot_count(index) == other.slot_count(index)
+}
+
+pub spec fn Store.has_same_slot(self, other: Store, index: u32, position: u32) -> Bool {
+  place = Place { object: index, position }
+  @target(index, position) == other.target(index, position)
+    and (@target(index, position) != by_gift
+      or @gift_slots.get(place) == other.gift_slots.get(place))
+}
+
+pub spec fn Store.has_same(self, other: Store, index: u32) -> Bool {
+  @has_same_shape(other, index) and every position: u32 { @has_same_slot(other, index, position) }
+}
+
+// Each object is as it was, or else has been freed and has a later generation.
+pub spec fn Store.is_swept_from(self, before: Store) -> Bool {
+  every index: u32 {
+    if @is_live(index) {
+      @has_same(before, index)
+    } else {
+      @generation(index) >= before.generation(index) + Int(before.is_live(index))
+    }
+  }
+}
 
 // Every object's index is less than this.
 pub inline fn Store.index_count(self) -> Size { @cells.index_count() }
 
 // Returns the index of a new object with empty slots, or none if there's no room for it.
 pub inline fn Store.allocate(edit self, bytes: u32, slot_count: Size) -> u32? {
+  claim if result is none { identical(self, old self) }
+  claim if result is some(index) {
+    not (old self).is_live(index)
+      and @is_live(index)
+      and @generation(index) == (old self).generation(index) + 1
+      and @size(index) == bytes
+      and @slot_count(index) == slot_count
+      and every position: Int { @target(index, position) == null }
+  }
+
+  claim every other: u32 { result == other or @has_same(old self, other) }
+
   if slot_count > max_slots - @slot_total { return none }
   index = try @cells.take_cell(min(header_words + slot_count, max_width))
-  address = @cells.address_of(index)
-  @cells.words[address + size_word] = bytes
+  _ = @cells.write(index, size_word, bytes)
   if slot_count > most_inline_slots {
-    @cells.words[address + header_words] = @add_overflow(slot_count)
+    _ = @cells.write(index, header_words, @overflows.add(index, slot_count))
   }
 
   @bytes += bytes
@@ -62,21 +143,18 @@ pub inline fn Store.allocate(edit self, bytes: u32, slot_count: Size) -> u32? {
   index
 }
 
-fn Store.add_overflow(edit self, slot_count: Size) -> u32 {
-  number = @vacant_overflows.pop() else u32(@overflows.size)
-  @overflows.grow_to(number + 1, [])
-  @overflows[number] = List.filled(slot_count, null)
-  number
-}
-
 // Whether the object that was allocated with this index and generation is still there.
 pub inline fn Store.has(self, index: u32, generation: u32) -> Bool {
-  index < @index_count() and @generation_of(index) == generation
+  claim result == (@is_live(index) and @generation(index) == generation)
+
+  index < @index_count() and @generation_of(index) == generation and generation % 2 == 1
 }
 
 pub inline fn Store.generation_of(self, index: u32) -> u32 { @cells.generation_of(index) }
 
 pub inline fn Store.size_of(self, index: u32) -> u32 {
+  claim if @is_live(index) { result == @size(index) }
+
   @cells.words[@cells.address_of(index) + size_word]
 }
 
@@ -89,9 +167,15 @@ pub inline fn Store.prefetch(self, index: u32) {
 
 // The words of an object's slots. Each is another object's index, null or by_gift.
 pub inline fn Store.targets_of(self, index: u32) -> [u32] {
+  claim if @is_live(index) { result.size == @slot_count(index) }
+  claim every position in 0..@slot_count(index) { result.get(position) == @target(index, position) }
+
   address = @cells.address_of(index)
   width = @cells.width_of(index)
-  if width == max_width { return @overflows[@cells.words[address + header_words]] }
+  if width == max_width {
+    return @overflows.all[@cells.words[address + header_words]].targets
+  }
+
   @cells.words[address + header_words..address + width]
 }
 
@@ -106,39 +190,49 @@ fn Store.gift_slot(self, index: u32, position: Size) -> Slot {
 
 pub inline fn Store.set_slot(edit self, index: u32, position: Size, slot: Slot) {
   require position < @targets_of(index).size
-
-  target = if slot.gift == ordinary { slot.target } else { by_gift }
-  slots_start = @cells.address_of(index) + header_words
-  previous = if @cells.width_of(index) == max_width {
-    replace(edit @overflows[@cells.words[slots_start]][position], target)
-  } else {
-    replace(edit @cells.words[slots_start + position], target)
+  proved require @is_live(index)
+  claim every other: u32 { @has_same_shape(old self, other) }
+  claim every other: u32 {
+    every at: u32 {
+      (other == index and at == position) or @has_same_slot(old self, other, at)
+    }
   }
 
-  if (previous == by_gift) | (target == by_gift) { @update_gift_slot(index, position, slot) }
+  claim @target(index, position) == if slot.gift == ordinary { slot.target } else { by_gift }
+  claim if slot.gift != ordinary {
+    @gift_slots.get(Place { object: index, position: u32(position) }) == slot
+  }
+
+  target = if slot.gift == ordinary { slot.target } else { by_gift }
+  previous = if @cells.width_of(index) == max_width {
+    @overflows.write(@cells.words[@cells.address_of(index) + header_words], position, target)
+  } else {
+    @cells.write(index, header_words + position, target)
+  }
+
+  if (previous == by_gift) | (target == by_gift) {
+    update_gift_slot(edit @gift_slots, Place { object: index, position: u32(position) }, slot)
+  }
 }
 
-fn Store.update_gift_slot(edit self, index: u32, position: Size, slot: Slot) {
-  place = Place { object: index, position: u32(position) }
-  if slot.gift == ordinary { @gift_slots.swap_remove(place) } else { @gift_slots[place] = slot }
+fn update_gift_slot(edit gift_slots: Map<Place, Slot>, place: Place, slot: Slot) {
+  if slot.gift == ordinary { gift_slots.swap_remove(place) } else { gift_slots[place] = slot }
 }
 
 // Frees every object that isn't marked, and returns their total size.
 pub fn Store.sweep(edit self, marked: Bits) -> Int {
-  var freed_bytes = 0, freed_slots = 0, freed_overflows = List<u32>()
-  @cells.sweep(marked, cell => {
-    freed_bytes += cell[size_word]
-    if cell.size == max_width {
-      freed_overflows.push(cell[header_words])
-    } else {
-      freed_slots += cell.size - header_words
-    }
-  })
+  claim every index: u32 {
+    @is_live(index) == ((old self).is_live(index) and marked.contains(index))
+  }
 
-  for number in freed_overflows { freed_slots += @overflows[number].take().size }
-  @vacant_overflows.append(freed_overflows)
+  claim @is_swept_from(old self)
+
+  freed = @cells.sweep(marked)
+  @bytes -= freed.bytes
+  @slot_total -= freed.body_words
+
+  // Each of these objects has been counted as if its cell had its slots.
+  @slot_total -= @overflows.sweep(marked).sum(size => size - (max_width - header_words))
   @gift_slots.retain((place, _) => marked.has(place.object))
-  @bytes -= freed_bytes
-  @slot_total -= freed_slots
-  freed_bytes
+  freed.bytes
 }

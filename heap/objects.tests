@@ -61,7 +61,7 @@ test "a steady turnover of objects needs no more memory" {
   }
 
   expect store.index_count() == 2 * cells.page_size
-  expect store.slot_total == 0 and store.overflows.size <= 1
+  expect store.slot_total == 0 and store.overflows.all.size <= 1
 }
 
 test "an object with more slots than can be numbered is refused" {

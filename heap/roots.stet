@@ -14,6 +14,12 @@ pub spec fn Roots.holds(self, slot: Slot) -> Bool {
   any i in 0..@entries.size { @entries[i] is :held(_, held) and held == slot }
 }
 
+pub spec fn Roots.has_no_id_above(self, last_id: Int) -> Bool {
+  every entry in @entries {
+    if entry is :held(id, _) { id <= last_id }
+  }
+}
+
 // Returns the new root's place.
 pub fn Roots.add(edit self, id: Int, slot: Slot) -> Int {
   claim @get(result, id) == slot and @holds(slot)

@@ -1,0 +1,35 @@
+// The words that TenantHeap's claims use.
+part of tenantheap
+
+// A handle is stale if it could have been given out by now, and can't be used any longer.
+
+spec fn TenantHeap.is_stale_tenant(self, tenant: Tenant) -> Bool {
+  tenant.id <= @last_id and not @accounts.has(tenant)
+}
+
+spec fn TenantHeap.is_stale_root(self, root: Root) -> Bool {
+  root.id <= @last_id and @slot_in(root) is none
+}
+
+spec fn TenantHeap.is_stale_gift(self, gift: Gift) -> Bool {
+  entry = @gifts.entries.get(gift.index) else return false
+  entry.generation > gift.generation
+    or (entry.generation == gift.generation and entry.id != 0 and not @is_in_force(gift))
+}
+
+spec fn TenantHeap.is_stale_ref(self, ref: Ref) -> Bool {
+  @store.generation(ref.index) > ref.generation or (ref.is_gift() and @is_stale_gift(ref.gift))
+}
+
+// What a root holds, unless it has been released or its tenant has gone.
+spec fn TenantHeap.slot_in(self, root: Root) -> Slot? {
+  account = @accounts.get(root.tenant) else return none
+  (if root.is_gift { account.gift_roots } else { account.roots }).get(root.place, root.id)
+}
+
+// This is what `is_valid` returns.
+spec fn TenantHeap.can_use(self, ref: Ref) -> Bool {
+  @store.is_live(ref.index)
+    and @store.generation(ref.index) == ref.generation
+    and (not ref.is_gift() or @is_in_force(ref.gift))
+}
