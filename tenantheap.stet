@@ -199,7 +199,11 @@ pub inline fn TenantHeap.allocate(edit self, bytes: Size, slots: Size = 0) -> Re
 
 // The total size of the objects that haven't been freed, including any garbage. A host can use this
 // to decide when to collect.
-pub fn TenantHeap.allocated_bytes(self) -> Int { @store.bytes }
+pub fn TenantHeap.allocated_bytes(self) -> Int {
+  claim result == @store.cells.total_size()
+
+  @store.bytes
+}
 
 // Whether a Ref can still be used.
 pub fn TenantHeap.is_valid(self, ref: Ref) -> Bool {
@@ -409,6 +413,10 @@ pub fn TenantHeap.is_in_force(self, gift: Gift) -> Bool {
 pub fn TenantHeap.collect(edit self) -> Report {
   claim result.bills.values().sum(bill => bill.private_bytes + bill.share_bytes + bill.gift_bytes)
     == result.live_bytes
+
+  // Those are the sizes of the objects that are left, and the rest were freed.
+  claim result.live_bytes == @store.cells.total_size()
+  claim result.freed_bytes == (old @store).cells.total_size() - result.live_bytes
 
   claim every tenant in result.stopped { (old self).is_running(tenant) }
 

@@ -59,6 +59,7 @@ pub type Cells {
 
 pub fn Cells.new() -> Cells {
   claim every index: u32 { not result.is_used(index) }
+  claim result.total_size() == 0
 
   Cells {}
 }
@@ -84,6 +85,9 @@ pub spec fn Cells.has_same(self, other: Cells, index: Int) -> Bool {
   @width(index) == other.width(index)
     and every offset in 0..max_width { @word(index, offset) == other.word(index, offset) }
 }
+
+// The total of all the cells' sizes. One that isn't in use has none.
+pub spec fn Cells.total_size(self) -> Int { total_in(@pages, @words) }
 
 // Every index is less than this.
 pub inline fn Cells.index_count(self) -> Size { @pages.size * page_size }
@@ -117,6 +121,11 @@ pub inline fn Cells.generation_of(self, index: u32) -> u32 {
 pub inline fn Cells.write(edit self, index: u32, offset: Int, value: u32) -> u32 {
   proved require @is_used(index) and 0 < offset < @width(index)
   claim result == (old self).word(index, offset)
+  claim @total_size()
+      == (old self).total_size() + if offset == size_word { value - result } else { 0 } by {
+    totals_differ_at(old self, self, index)
+  }
+
   claim every other: u32 {
     @width(other) == (old self).width(other) and @generation(other) == (old self).generation(other)
   }
@@ -137,6 +146,7 @@ pub inline fn Cells.write(edit self, index: u32, offset: Int, value: u32) -> u32
 // Returns the index of a cell that's now in use, or none if there's no room for one.
 pub inline fn Cells.take_cell(edit self, width: Width) -> u32? {
   claim if result is none { identical(self, old self) }
+  claim @total_size() == (old self).total_size() by { totals_differ_at(old self, self, 0) }
   claim if result is some(index) {
     not (old self).is_used(index)
       and @is_used(index)
@@ -291,6 +301,7 @@ pub data Freed { bytes: Int = 0, body_words: Int = 0 }
 
 // Frees every cell that isn't marked.
 pub fn Cells.sweep(edit self, marked: Bits) -> Freed {
+  claim @total_size() == (old self).total_size() - result.bytes
   claim every index: u32 {
     @is_used(index) == ((old self).is_used(index) and marked.contains(index))
   }
@@ -304,6 +315,7 @@ pub fn Cells.sweep(edit self, marked: Bits) -> Freed {
   var freed = Freed {}
   @openings = List.filled(max_width + 1, List<u32>())
   for word in 0..@vacant.words.size {
+    invariant @total_size() + freed.bytes == (old self).total_size()
     invariant @has_no_openings() and @vacant.words.size == old @vacant.words.size
     invariant every index: u32 {
       @is_swept(old self, index, index / 64 < word and not marked.contains(index))
@@ -316,13 +328,16 @@ pub fn Cells.sweep(edit self, marked: Bits) -> Freed {
     @sweep_word(marked, word, edit freed)
   }
 
+  spec swept = self
   @reclaim_empty_pages()
+  proof totals_differ_at(swept, self, 0)
   @find_openings()
   freed
 }
 
 inline fn Cells.sweep_word(edit self, marked: Bits, word: Size, edit freed: Freed) {
   proved require @has_no_openings()
+  claim @total_size() + freed.bytes == (old self).total_size() + old freed.bytes
   claim @has_no_openings() and @vacant.words.size == old @vacant.words.size
   claim every index: u32 {
     @is_swept(old self, index, index / 64 == word and not marked.contains(index))
@@ -331,6 +346,7 @@ inline fn Cells.sweep_word(edit self, marked: Bits, word: Size, edit freed: Free
   var dead = ~(marked.words[word] | @vacant.words[word])
   if @width_of(u32(word * 64)) == 0 { return }
   while dead != 0 {
+    invariant @total_size() + freed.bytes == (old self).total_size() + old freed.bytes
     invariant @has_no_openings() and @vacant.words.size == old @vacant.words.size
     invariant every place in 0..64 {
       if has_bit(dead, place) {
@@ -354,6 +370,10 @@ inline fn Cells.sweep_word(edit self, marked: Bits, word: Size, edit freed: Free
 
 inline fn Cells.free(edit self, index: u32, edit freed: Freed) {
   proved require @has_no_openings() and @width(index) > 0 and not @vacant.contains(index)
+  claim @total_size() + freed.bytes == (old self).total_size() + old freed.bytes by {
+    totals_differ_at(old self, self, index)
+  }
+
   claim @vacant.words.size == old @vacant.words.size
   claim every other: u32 {
     other == index or @vacant.contains(other) == (old @vacant).contains(other)

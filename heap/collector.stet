@@ -38,7 +38,7 @@ pub fn Collector.collect(
   roots: [read Roots],
   gifts: GiftView,
 ) -> Totals {
-  claim store.is_swept_from(old store)
+  claim store.is_swept_from(old store) and result.freed_bytes == old store.bytes - store.bytes
 
   tenant_count = roots.size
   @summaries.drop_stale(store)

@@ -37,6 +37,7 @@ pub type Store {
   slot_total: Int = 0,
   overflows: Overflows = Overflows.new(),
 }
+  claim @bytes == @cells.total_size()
   // No two objects have the same slots.
   claim every index: u32 {
     if @cells.is_used(index) and @cells.width(index) == max_width {
@@ -225,7 +226,7 @@ pub fn Store.sweep(edit self, marked: Bits) -> Int {
     @is_live(index) == ((old self).is_live(index) and marked.contains(index))
   }
 
-  claim @is_swept_from(old self)
+  claim @is_swept_from(old self) and result == old @bytes - @bytes
 
   freed = @cells.sweep(marked)
   @bytes -= freed.bytes

@@ -294,3 +294,37 @@ proof fn memory_was_trimmed(pages: [Page], before: [u32], after: [u32]) {
     if width_in(pages, index) > 0 { cell_is_in_page(pages, index) }
   }
 }
+
+spec fn total_in(pages: [Page], words: [u32]) -> Int {
+  opaque
+
+  total_below(pages, words, max_cells)
+}
+
+spec fn total_below(pages: [Page], words: [u32], end: Int) -> Int {
+  range_list(0, end).sum(index => Int(word_in(pages, words, index, size_word)))
+}
+
+proof fn totals_differ_at(a: Cells, b: Cells, index: u32) {
+  require index < max_cells
+  require every other: u32 {
+    other == index or a.word(other, size_word) == b.word(other, size_word)
+  }
+
+  claim a.total_size() - b.total_size() == Int(a.word(index, size_word)) - b.word(index, size_word)
+
+  totals_below_differ_at(a, b, index, max_cells)
+}
+
+proof fn totals_below_differ_at(a: Cells, b: Cells, index: u32, end: Int) {
+  require 0 <= end <= max_cells
+  require every other: u32 {
+    other == index or a.word(other, size_word) == b.word(other, size_word)
+  }
+
+  decreases end
+  claim total_below(a.pages, a.words, end) - total_below(b.pages, b.words, end)
+    == if index < end { Int(a.word(index, size_word)) - b.word(index, size_word) } else { 0 }
+
+  if end > 0 { totals_below_differ_at(a, b, index, end - 1) }
+}
