@@ -45,13 +45,21 @@ pub fn trace(store: Store, edit marks: Marks, gifts: GiftView) -> Given {
   inner.add_marked(marks.marked, edit slots)
 
   // One gift can hold others, so a round may find slots for the next.
+  var claimed = List<Visit>()
   while not (roots.is_empty() and slots.is_empty()) {
     roots.append(given.follow(slots.take(), is_in_force))
-    marks.claim_all(store, edit frontier, roots.take(), edit given.bytes, claimed => {
-      for visit in claimed {
-        if inner.objects.has(visit.object) { inner.add_slots_of(visit.object, edit slots) }
-      }
-    })
+    claimed.clear()
+    marks.claim_all(
+      store,
+      edit frontier,
+      roots.take(),
+      edit given.bytes,
+      edit claimed,
+      lists_claims: not inner.slots.is_empty(),
+    )
+    for visit in claimed {
+      if inner.objects.has(visit.object) { inner.add_slots_of(visit.object, edit slots) }
+    }
   }
 
   overlaps = frontier.foreign.all().filter(meeting => not held.has(meeting.object))

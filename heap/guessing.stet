@@ -27,7 +27,7 @@ pub fn summarize(
     List.filled_by(heads.size, at => Visit { object: heads[at], holder: u32(tenant_count + at) })
   var frontier = Frontier.new(), bytes = List.filled(tenant_count + heads.size, 0)
   var claims = List<Visit>()
-  marks.claim_all(store, edit frontier, roots, edit bytes, claimed => claims.extend(claimed))
+  marks.claim_all(store, edit frontier, roots, edit bytes, edit claims, lists_claims: true)
   members = by_head(claims, tenant_count, heads.size)
   exits = by_head(frontier.foreign.all(), tenant_count, heads.size)
   for head in 0..heads.size {

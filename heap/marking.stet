@@ -9,7 +9,7 @@
 // What they leave is claimed afterward on one core. A label that's out of date only costs time.
 import parallel
 import ./bits { Bits }
-import ./frontier { Frontier, Verdict, Visit }
+import ./frontier { Frontier, Visit, Visits, is_claimed, is_followed }
 import ./objects { Store }
 import ./summaries { Summaries }
 
@@ -23,6 +23,15 @@ pub data Marks {
   marked: Bits = Bits {},
   // A marked object's label is the holder that claimed it, unless it's in a summary.
   labels: List<u32> = [],
+}
+
+// Whatever was marked before still is, and has the same label.
+pub spec fn Marks.extends(self, before: Marks) -> Bool {
+  every object: u32 {
+    if before.marked.contains(object) {
+      @marked.contains(object) and @labels.get(object) == before.labels.get(object)
+    }
+  }
 }
 
 // Starts a collection. Summarized objects count as marked, so that a trace stops at them.
@@ -64,51 +73,138 @@ pub inline fn Marks.run_jobs<T: Owned>(
   answers
 }
 
+// What a trace has done, since the marks were `before`: it has followed its roots, and every
+// reference of every object that it has claimed.
+pub spec fn is_traced(
+  store: Store,
+  roots: [Visit],
+  foreign: Visits,
+  labels: [u32],
+  marked: Bits,
+  before: Bits,
+  holder_count: Int,
+) -> Bool {
+  (every root in roots { is_followed(root, foreign, labels, marked) })
+    and (every object: u32 {
+      if before.contains(object) { marked.contains(object) }
+    })
+    and (every object: u32 {
+      if marked.contains(object) and not before.contains(object) {
+        object < labels.size and labels[object] < holder_count
+      }
+    })
+    and every from: u32 {
+      every to: u32 {
+        if store.refers(from, to) and marked.contains(from) and not before.contains(from) {
+          is_followed(Visit { object: to, holder: labels[from] }, foreign, labels, marked)
+        }
+      }
+    }
+}
+
+// The same, partway through. What isn't done yet is in the frontier.
+spec fn is_underway(
+  store: Store,
+  roots: [Visit],
+  frontier: Frontier,
+  labels: [u32],
+  marked: Bits,
+  before: Bits,
+  holder_count: Int,
+) -> Bool {
+  (every root in roots {
+    frontier.edges.has(root) or is_followed(root, frontier.foreign, labels, marked)
+  })
+    and (every object: u32 {
+      if before.contains(object) { marked.contains(object) }
+    })
+    and (every object: u32 {
+      if marked.contains(object) and not before.contains(object) {
+        object < labels.size
+          and (labels[object] < holder_count
+            or frontier.waiting.has(Visit { object, holder: labels[object] }))
+      }
+    })
+    and every from: u32 {
+      every to: u32 {
+        if store.refers(from, to) and marked.contains(from) and not before.contains(from) {
+          edge = Visit { object: to, holder: labels[from] }
+          frontier.waiting.has(Visit { object: from, holder: labels[from] })
+            or frontier.edges.has(edge)
+            or is_followed(edge, frontier.foreign, labels, marked)
+        }
+      }
+    }
+}
+
 // Claims what the roots reach through objects that have their holder's label. It leaves the
 // references to other objects in the frontier's `foreign` list.
 pub fn Job.claim_own(edit self, store: Store, labels: [u32], roots: [Visit]) {
+  claim is_traced(store, roots, @frontier.foreign, labels, @marked, old @marked, @bytes.size)
+  claim @bytes.size == old @bytes.size
+
   @frontier.add_roots(roots)
   while not @frontier.is_done() {
-    judge_own(edit @frontier, labels, edit @marked)
+    invariant @bytes.size == old @bytes.size
+    invariant is_underway(store, roots, @frontier, labels, @marked, old @marked, @bytes.size)
+
+    @frontier.judge_own(labels, edit @marked)
     @frontier.scan_batch(store, labels, edit @bytes)
   }
 }
 
-simd fn judge_own(edit frontier: Frontier, labels: [u32], edit marked: Bits) {
-  frontier.judge_edges(edge => {
-    is_own = labels[edge.object] == edge.holder
-    is_new = is_own & (not marked.has(edge.object))
-    marked.add_if(edge.object, is_own)
-    Verdict { is_new, is_foreign: not is_own }
-  })
-}
-
 // Claims all that the roots reach and that isn't marked yet, and adds its size to the holders'
-// bytes. It leaves the meetings in the frontier's `foreign` list.
-pub inline fn Marks.claim_all(
+// bytes. It leaves the meetings in the frontier's `foreign` list. With lists_claims, it adds
+// what it claims to `claimed`.
+pub fn Marks.claim_all(
   edit self,
   store: Store,
   edit frontier: Frontier,
   roots: [Visit],
   edit bytes: [Int],
-  on_claimed: fn([Visit]),
+  edit claimed: List<Visit>,
+  lists_claims: Bool,
 ) {
+  proved require frontier.is_done()
+  claim frontier.is_done()
+  claim is_traced(store, roots, frontier.foreign, @labels, @marked, old @marked, bytes.size)
+  claim @extends(old self)
+  claim every visit: Visit {
+    if frontier.foreign.has(visit) {
+      (old frontier).foreign.has(visit) or @marked.contains(visit.object)
+    }
+  }
+
+  claim if lists_claims {
+    every visit: Visit {
+      claimed.has(visit)
+        == ((old claimed).has(visit) or is_claimed(visit, @labels, @marked, old @marked))
+    }
+  }
+
   frontier.add_roots(roots)
   while not frontier.is_done() {
-    judge_any(edit frontier, edit @labels, edit @marked)
-    on_claimed(frontier.batch())
+    invariant is_underway(store, roots, frontier, @labels, @marked, old @marked, bytes.size)
+    invariant @extends(old self)
+    invariant every visit: Visit {
+      if frontier.foreign.has(visit) {
+        (old frontier).foreign.has(visit) or @marked.contains(visit.object)
+      }
+    }
+
+    invariant every visit: Visit {
+      if frontier.waiting.has(visit) { is_claimed(visit, @labels, @marked, old @marked) }
+    }
+
+    invariant if lists_claims {
+      every visit: Visit {
+        (claimed.has(visit) or frontier.waiting.has(visit))
+          == ((old claimed).has(visit) or is_claimed(visit, @labels, @marked, old @marked))
+      }
+    }
+
+    frontier.judge_any(edit @labels, edit @marked)
+    if lists_claims { claimed.extend(frontier.batch()) }
     frontier.scan_batch(store, @labels, edit bytes)
   }
-}
-
-simd fn judge_any(edit frontier: Frontier, edit labels: [u32], edit marked: Bits) {
-  frontier.judge_edges(edge => {
-    is_new = not marked.has(edge.object)
-    marked.add(edge.object)
-
-    // An `if` here would be a branch that's hard to predict.
-    label = [labels[edge.object], edge.holder][Int(is_new)]
-    labels[edge.object] = label
-    Verdict { is_new, is_foreign: label != edge.holder }
-  })
 }

@@ -168,6 +168,10 @@ pub inline fn Store.prefetch(self, index: u32) {
 
 // The words of an object's slots. Each is another object's index, null or by_gift.
 pub inline fn Store.targets_of(self, index: u32) -> [u32] {
+  claim every to: u32 {
+    if @refers(index, to) { to > by_gift and result.has(to) }
+  }
+
   claim if @is_live(index) { result.size == @slot_count(index) }
   claim every position in 0..@slot_count(index) { result.get(position) == @target(index, position) }
 

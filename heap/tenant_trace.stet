@@ -55,9 +55,16 @@ pub fn trace(
   guessing.summarize(store, edit marks, edit summaries, unclaimed, tenants.size)
 
   var frontier = Frontier.new(), sieve = Sieve.new(summaries), meetings = List<Visit>()
-  var recent = Recent {}
+  var recent = Recent {}, unlisted = List<Visit>()
   for edit group in all_groups {
-    marks.claim_all(store, edit frontier, group.unclaimed, edit findings.claimed_bytes, _ => {})
+    marks.claim_all(
+      store,
+      edit frontier,
+      group.unclaimed,
+      edit findings.claimed_bytes,
+      edit unlisted,
+      lists_claims: false,
+    )
     sieve.recall(group.heads)
     sieve.sift(summaries, marks.labels, frontier.foreign.all(), edit group.heads, edit meetings)
     sieve.forget(group.heads)
