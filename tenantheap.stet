@@ -134,6 +134,8 @@ pub type TenantHeap {
       and account.roots.has_no_id_above(@last_id)
       and account.gift_roots.has_no_id_above(@last_id)
   }
+  // What the collector remembers of a shared region leaves out none of its references.
+  claim @collector.summaries.are_sealed(@store)
   claim @last_id >= 0 and every entry in @gifts.entries { entry.giver <= @last_id }
 
 pub fn TenantHeap.new() -> TenantHeap {

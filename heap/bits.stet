@@ -53,6 +53,20 @@ pub inline fn Bits.remove(edit self, index: u32) {
   @words[index / 64] &= ~(u64(1) << (index % 64))
 }
 
+pub inline fn Bits.remove_each(edit self, indexes: [u32]) {
+  claim every other: u32 {
+    @contains(other) == ((old self).contains(other) and not indexes.has(other))
+  }
+
+  for at, index in indexes {
+    invariant every other: u32 {
+      @contains(other) == ((old self).contains(other) and not indexes[..at].has(other))
+    }
+
+    @remove(index)
+  }
+}
+
 pub fn Bits.add_all(edit self, other: Bits) {
   require other.words.size == @words.size
   claim every index: u32 {

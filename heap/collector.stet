@@ -22,9 +22,14 @@ pub data Totals {
   is_referred_to: List<Bool>,
 }
 
-pub type Collector { marks: Marks, summaries: Summaries }
+pub type Collector { pub readonly marks: Marks, pub readonly summaries: Summaries }
+  claim @summaries.agree_with(@marks.labels)
 
-pub fn Collector.new() -> Collector { Collector { marks: Marks {}, summaries: Summaries.new() } }
+pub fn Collector.new() -> Collector {
+  claim result.summaries.all.is_empty()
+
+  Collector { marks: Marks {}, summaries: Summaries.new() }
+}
 
 // This has to be called whenever one of an object's slots is written.
 pub inline fn Collector.note_write(edit self, object: u32) {
@@ -38,13 +43,15 @@ pub fn Collector.collect(
   roots: [read Roots],
   gifts: GiftView,
 ) -> Totals {
+  proved require @summaries.are_sealed(store)
+  claim @summaries.are_fresh(store)
   claim store.is_swept_from(old store) and result.freed_bytes == old store.bytes - store.bytes
 
   tenant_count = roots.size
   @summaries.drop_stale(store)
   @marks.reset(store, @summaries)
   var findings = tenant_trace.trace(store, edit @marks, edit @summaries, roots)
-  ledger = @bill_holders(store, edit findings, tenant_count)
+  ledger = bill_holders(store, edit @marks, edit @summaries, edit findings, tenant_count)
   given = gift_trace.trace(store, edit @marks, gifts)
   Totals {
     private_bytes: List.filled_by(
@@ -60,17 +67,21 @@ pub fn Collector.collect(
 }
 
 // Splits the shared objects among their holders, and summarizes them.
-fn Collector.bill_holders(
-  edit self,
+fn bill_holders(
   store: Store,
+  edit marks: Marks,
+  edit summaries: Summaries,
   edit findings: Findings,
   tenant_count: Size,
 ) -> Ledger {
-  var shared = sharing.find(store, edit @marks, edit @summaries, edit findings)
+  proved require marks.fit(summaries, store)
+  claim marks.fit(summaries, store)
+
+  var shared = sharing.find(store, edit marks, edit summaries, edit findings)
   var ledger = Ledger.new(tenant_count)
   lone_counts =
-    ledger.split_lone(@summaries.all.map(summary => summary.bytes), shared.lone_entrances)
-  summarizing.drop_private(edit @summaries, lone_counts)
+    ledger.split_lone(summaries.all.map(summary => summary.bytes), shared.lone_entrances)
+  summarizing.drop_private(edit summaries, lone_counts)
 
   var found = components.find(take shared.graph)
   for edit entrance in shared.entrances { entrance.node = found.of_node[entrance.node] }
@@ -78,8 +89,8 @@ fn Collector.bill_holders(
   holder_counts = ledger.split(merged)
   summarizing.update(
     store,
-    edit @marks.labels,
-    edit @summaries,
+    edit marks,
+    edit summaries,
     shared.nodes,
     found.of_node,
     merged,

@@ -2,9 +2,10 @@
 //
 // It comes after the tenants' trace, and leaves the objects that they hold alone, which is why a
 // gift can't add to anyone's private or shared bytes. Here a holder is a gift's index.
+import parallel
 import ./bits { Bits }
 import ./frontier { Frontier, Visit }
-import ./marking { Marks }
+import ./marking { Claims, Job, Marks, Run }
 import ./objects { Slot, Store, by_gift }
 
 // All that a collection is told about the gifts. It can't tell an offer from the root that
@@ -26,6 +27,8 @@ pub data Given {
 }
 
 pub fn trace(store: Store, edit marks: Marks, gifts: GiftView) -> Given {
+  claim marks.extends(old marks)
+
   is_in_force = gifts.payers.map(payer => payer is not none)
   var slots = copy gifts.slots
   held = copy marks.marked
@@ -36,17 +39,14 @@ pub fn trace(store: Store, edit marks: Marks, gifts: GiftView) -> Given {
 
   inner = InnerSlots.set_aside(store, held, edit slots)
   var frontier = Frontier.new(), roots = given.follow(slots.take(), is_in_force)
-  jobs = marks.run_jobs(edit given.bytes, 1, (edit job, labels, first, end) => {
-    job.claim_own(store, labels, roots.filter(root => first <= root.holder < end))
-    job.frontier.foreign.all().filter(visit => not held.has(visit.object))
-  })
-
-  roots = jobs.flatten()
+  roots = trace_on_cores(store, edit marks, roots, edit given.bytes)
   inner.add_marked(marks.marked, edit slots)
 
   // One gift can hold others, so a round may find slots for the next.
   var claimed = List<Visit>()
   while not (roots.is_empty() and slots.is_empty()) {
+    invariant marks.extends(old marks) and frontier.is_done()
+
     roots.append(given.follow(slots.take(), is_in_force))
     claimed.clear()
     marks.claim_all(
@@ -65,6 +65,39 @@ pub fn trace(store: Store, edit marks: Marks, gifts: GiftView) -> Given {
   overlaps = frontier.foreign.all().filter(meeting => not held.has(meeting.object))
   settle(store, edit marks.labels, held, gifts.ids, overlaps, edit given.bytes)
   given
+}
+
+// Has each gift claim what still has its label, and returns the references that are left to follow.
+fn trace_on_cores(
+  store: Store,
+  edit marks: Marks,
+  roots: [Visit],
+  edit bytes: [Int],
+) -> List<Visit> {
+  claim marks.extends(old marks)
+
+  gift_count = bytes.size
+  shares =
+    parallel.map(marks.runs(gift_count, 1), run => trace_run(store, marks, roots, run, gift_count))
+  var unclaimed = List<Visit>()
+  for share in take shares {
+    invariant marks.extends(old marks)
+
+    marks.add(share.claims, edit bytes)
+    unclaimed.append(share.unclaimed)
+  }
+
+  unclaimed
+}
+
+// What one core found.
+type Share { claims: Claims, unclaimed: List<Visit> }
+
+fn trace_run(store: Store, marks: Marks, roots: [Visit], run: Run, gift_count: Size) -> Share {
+  var job = Job.new(marks, gift_count)
+  job.claim_own(store, marks.labels, roots.filter(root => run.first <= root.holder < run.end))
+  unclaimed = job.frontier.foreign.all().filter(visit => not marks.marked.has(visit.object))
+  Share { claims: job.finish(run), unclaimed }
 }
 
 // Notes that the slots are live, and returns where those of the gifts in force lead.
@@ -90,11 +123,26 @@ fn settle(
   take overlaps: List<Visit>,
   edit bytes: [Int],
 ) {
+  proved require every overlap in overlaps { not held.contains(overlap.object) }
+  claim every object: u32 {
+    if held.contains(object) { labels.get(object) == (old labels).get(object) }
+  }
+
   overlaps.sort_by_int(overlap => ids[overlap.holder])
   var waiting = List<u32>()
   for overlap in overlaps {
+    invariant waiting.is_empty()
+    invariant every object: u32 {
+      if held.contains(object) { labels.get(object) == (old labels).get(object) }
+    }
+
     waiting.push(overlap.object)
     while waiting.pop() is some(object) {
+      invariant every other in waiting { not held.contains(other) }
+      invariant every other: u32 {
+        if held.contains(other) { labels.get(other) == (old labels).get(other) }
+      }
+
       if ids[labels[object]] <= ids[overlap.holder] { continue }
       bytes[labels[object]] -= store.size_of(object)
       bytes[overlap.holder] += store.size_of(object)

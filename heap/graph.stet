@@ -8,6 +8,13 @@ pub type Rows {
 
 pub fn Rows.new() -> Rows { Rows {} }
 
+pub spec fn Rows.has(self, row: Int, item: u32) -> Bool {
+  opaque
+
+  0 <= row < @bounds.size - 1
+    and any at in Int(@bounds[row])..@bounds[row + 1] { @items.get(at) == item }
+}
+
 // Puts item_of(n) in row row_of(n), for each n below item_count in order.
 pub inline fn Rows.group(
   item_count: Size,
@@ -15,10 +22,48 @@ pub inline fn Rows.group(
   row_of: fn(Int) -> u32,
   item_of: fn(Int) -> u32,
 ) -> Rows {
+  claim every n in 0..item_count {
+    if row_of(n) < row_count { result.has(row_of(n), item_of(n)) }
+  }
+
+  claim every row in 0..row_count {
+    every item: u32 {
+      if result.has(row, item) {
+        any n in 0..item_count { row_of(n) == row and item_of(n) == item }
+      }
+    }
+  }
+
   var bounds = List.filled(row_count + 1, u32(0)), items = List.filled(item_count, u32(0))
-  for n in 0..item_count { bounds[row_of(n)] += 1 }
-  for row in 0..row_count { bounds[row + 1] += bounds[row] }
+  spec var rows: List<u32> = []
+  for n in 0..item_count {
+    invariant rows.size == n and every i in 0..n { rows[i] == row_of(i) and rows[i] <= row_count }
+    invariant every row in 0..row_count + 1 { bounds[row] == rows.count(each => each == row) }
+
+    its_row = row_of(n)
+    bounds[its_row] += 1
+    spec rows = rows + [its_row]
+  }
+
+  add_up(edit bounds)
+  spec ends = bounds
   for n in reverse 0..item_count {
+    invariant every row in 0..row_count + 1 {
+      bounds[row]
+          == (if row == 0 { 0 } else { Int(ends[row - 1]) }) + rows[..n].count(each => each == row)
+        and bounds[row] <= ends[row]
+    }
+
+    invariant every i in n..item_count {
+      any at in Int(bounds[rows[i]])..ends[rows[i]] { items.get(at) == item_of(i) }
+    }
+
+    invariant every row in 0..row_count + 1 {
+      every at in Int(bounds[row])..ends[row] {
+        any i in n..item_count { rows[i] == row and items.get(at) == item_of(i) }
+      }
+    }
+
     edit bound = bounds[row_of(n)]
     bound -= 1
     items[bound] = item_of(n)
@@ -27,12 +72,39 @@ pub inline fn Rows.group(
   Rows { bounds, items }
 }
 
+// Replaces each count with the total up to it.
+fn add_up(edit counts: [u32]) {
+  claim every at, total in counts {
+    total == (old counts)[at] + if at == 0 { 0 } else { Int(counts[at - 1]) }
+  }
+
+  claim every j in 0..counts.size {
+    every i in 0..j { counts[i] <= counts[j] }
+  }
+
+  for at in 1..counts.size {
+    invariant every i in 0..counts.size {
+      counts[i] == (old counts)[i] + if 0 < i < at { Int(counts[i - 1]) } else { 0 }
+    }
+
+    invariant every j in 0..min(at, counts.size) {
+      every i in 0..j { counts[i] <= counts[j] }
+    }
+
+    counts[at] += counts[at - 1]
+  }
+}
+
 // Adds an item to the row that's being built.
 pub inline fn Rows.push(edit self, item: u32) { @items.push(item) }
 
 pub inline fn Rows.end_row(edit self) { @bounds.push(u32(@items.size)) }
 
-pub inline fn Rows.row(self, number: Size) -> [u32] { @items[@bounds[number]..@bounds[number + 1]] }
+pub inline fn Rows.row(self, number: Size) -> [u32] {
+  claim every item: u32 { result.has(item) == @has(number, item) }
+
+  @items[@bounds[number]..@bounds[number + 1]]
+}
 
 // A directed graph whose nodes stand for groups of objects.
 pub data Graph {

@@ -7,7 +7,6 @@
 // Most objects have the same holder from one collection to the next. So a trace starts on several
 // cores, where each holder claims only what still has its label, and no two can claim one object.
 // What they leave is claimed afterward on one core. A label that's out of date only costs time.
-import parallel
 import ./bits { Bits }
 import ./frontier { Frontier, Visit, Visits, is_claimed, is_followed }
 import ./objects { Store }
@@ -34,43 +33,88 @@ pub spec fn Marks.extends(self, before: Marks) -> Bool {
   }
 }
 
+// The summaries are up to date, and their objects are marked and labeled.
+pub spec fn Marks.fit(self, summaries: Summaries, store: Store) -> Bool {
+  summaries.agree_with(@labels) and summaries.are_fresh(store) and every object: u32 {
+    if summaries.covered.contains(object) { @marked.contains(object) }
+  }
+}
+
+// The object is marked because a trace reached it, and not because it's in a summary.
+pub spec fn is_reached(object: u32, marked: Bits, summaries: Summaries) -> Bool {
+  marked.contains(object) and not summaries.covered.contains(object)
+}
+
+// Each object that's been reached has the label of one of this many holders.
+pub spec fn are_labeled_below(
+  holder_count: Int,
+  labels: [u32],
+  marked: Bits,
+  summaries: Summaries,
+) -> Bool {
+  every object: u32 {
+    if is_reached(object, marked, summaries) {
+      object < labels.size and labels[object] < holder_count
+    }
+  }
+}
+
 // Starts a collection. Summarized objects count as marked, so that a trace stops at them.
 pub fn Marks.reset(edit self, store: Store, summaries: Summaries) {
+  claim @marked == summaries.covered and (old @labels).is_prefix_of(@labels)
+
   @labels.grow_to(store.index_count(), no_holder)
   @marked = summaries.covered
 }
 
-// What one core's holders have claimed.
-pub data Job { marked: Bits, bytes: List<Int>, frontier: Frontier = Frontier.new() }
+// The holders that one core traces for.
+pub data Run { first: Size, end: Size }
 
-// Divides the holders into runs that start at multiples of `step`, and calls `work` for each run's
-// first and end, on several cores. It adds the size of what they claim to `bytes`, which has an
-// item for each holder.
-pub inline fn Marks.run_jobs<T: Owned>(
-  edit self,
-  edit bytes: [Int],
-  step: Size,
-  work: pure fn(edit Job, [u32], Int, Int) -> T,
-) -> List<T> {
-  holder_count = bytes.size
-  steps = holder_count.ceil_div(step)
-  job_count = min(min(steps, most_jobs), @labels.size.ceil_div(objects_per_job))
-  outcomes = parallel.filled_by(job_count, number => {
-    var job = Job { marked: @marked, bytes: List.filled(holder_count, 0) }
-    first = steps * number / job_count * step
-    end = min(steps * (number + 1) / job_count * step, holder_count)
-    answer = work(edit job, @labels, first, end)
-    (job.marked, first, job.bytes[first..end].list(), answer)
-  })
-
-  var answers = List<T>()
-  for (marked, first, claimed, answer) in take outcomes {
-    @marked.add_all(marked)
-    for at, amount in claimed { bytes[first + at] += amount }
-    answers.push(answer)
+// Divides the holders into runs that start at multiples of `step`.
+pub fn Marks.runs(self, holder_count: Size, step: Size) -> List<Run> {
+  claim every holder in 0..holder_count {
+    any run in result { run.first <= holder < run.end }
   }
 
-  answers
+  steps = holder_count.ceil_div(step)
+  job_count = min(min(steps, most_jobs), @labels.size.ceil_div(objects_per_job))
+  var runs = List<Run>(), first: Size = 0
+  while first < holder_count {
+    invariant every holder in 0..first {
+      any run in runs { run.first <= holder < run.end }
+    }
+
+    end = min(steps * (runs.size + 1) / job_count * step, holder_count)
+    runs.push(Run { first, end })
+    first = end
+  }
+
+  runs
+}
+
+// One core's trace, which marks its own copy of the marks.
+pub data Job { marked: Bits, bytes: List<Int>, frontier: Frontier = Frontier.new() }
+
+pub fn Job.new(marks: Marks, holder_count: Size) -> Job {
+  Job { marked: marks.marked, bytes: List.filled(holder_count, 0) }
+}
+
+// What a job has marked, and the size of what each of its holders claimed.
+pub data Claims { marked: Bits, first: Size, bytes: List<Int> }
+
+pub fn Job.finish(take self, run: Run) -> Claims {
+  Claims { first: run.first, bytes: copy @bytes[run.first..run.end], marked: @marked }
+}
+
+// `bytes` has an item for each holder.
+pub fn Marks.add(edit self, claims: Claims, edit bytes: [Int]) {
+  claim @labels == old @labels
+  claim every object: u32 {
+    @marked.contains(object) == ((old @marked).contains(object) or claims.marked.contains(object))
+  }
+
+  @marked.add_all(claims.marked)
+  for at, amount in claims.bytes { bytes[claims.first + at] += amount }
 }
 
 // What a trace has done, since the marks were `before`: it has followed its roots, and every

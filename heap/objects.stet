@@ -62,6 +62,8 @@ pub spec fn Store.size(self, index: u32) -> u32 { @cells.word(index, size_word) 
 pub spec fn Store.slot_count(self, index: u32) -> Int {
   opaque
 
+  claim 0 <= result and (result == 0 or @is_live(index))
+
   if not @is_live(index) { return 0 }
   if @cells.width(index) < max_width { return @cells.width(index) - header_words }
   @overflows.all.get(@cells.word(index, header_words))?.targets.size else 0
@@ -93,15 +95,20 @@ pub spec fn Store.has_same_shape(self, other: Store, index: u32) -> Bool {
     and @slot_count(index) == other.slot_count(index)
 }
 
-pub spec fn Store.has_same_slot(self, other: Store, index: u32, position: u32) -> Bool {
-  place = Place { object: index, position }
+// What a slot holds, if it refers by way of a gift.
+pub spec fn Store.gift_in(self, index: u32, position: Int) -> Slot? {
+  if @target(index, position) != by_gift { return none }
+  narrowed = u32.of(position) else return none
+  @gift_slots.get(Place { object: index, position: narrowed })
+}
+
+pub spec fn Store.has_same_slot(self, other: Store, index: u32, position: Int) -> Bool {
   @target(index, position) == other.target(index, position)
-    and (@target(index, position) != by_gift
-      or @gift_slots.get(place) == other.gift_slots.get(place))
+    and @gift_in(index, position) == other.gift_in(index, position)
 }
 
 pub spec fn Store.has_same(self, other: Store, index: u32) -> Bool {
-  @has_same_shape(other, index) and every position: u32 { @has_same_slot(other, index, position) }
+  @has_same_shape(other, index) and every position: Int { @has_same_slot(other, index, position) }
 }
 
 // Each object is as it was, or else has been freed and has a later generation.
@@ -121,6 +128,10 @@ pub inline fn Store.index_count(self) -> Size { @cells.index_count() }
 // Returns the index of a new object with empty slots, or none if there's no room for it.
 pub inline fn Store.allocate(edit self, bytes: u32, slot_count: Size) -> u32? {
   claim if result is none { identical(self, old self) }
+  claim every from: u32 {
+    every to: u32 { @refers(from, to) == (old self).refers(from, to) }
+  }
+
   claim if result is some(index) {
     not (old self).is_live(index)
       and @is_live(index)
@@ -196,17 +207,21 @@ fn Store.gift_slot(self, index: u32, position: Size) -> Slot {
 pub inline fn Store.set_slot(edit self, index: u32, position: Size, slot: Slot) {
   require position < @targets_of(index).size
   proved require @is_live(index)
+  claim every from: u32 {
+    every to: u32 {
+      from == index or @refers(from, to) == (old self).refers(from, to)
+    }
+  }
+
   claim every other: u32 { @has_same_shape(old self, other) }
   claim every other: u32 {
-    every at: u32 {
+    every at: Int {
       (other == index and at == position) or @has_same_slot(old self, other, at)
     }
   }
 
   claim @target(index, position) == if slot.gift == ordinary { slot.target } else { by_gift }
-  claim if slot.gift != ordinary {
-    @gift_slots.get(Place { object: index, position: u32(position) }) == slot
-  }
+  claim if slot.gift != ordinary { @gift_in(index, position) == slot }
 
   target = if slot.gift == ordinary { slot.target } else { by_gift }
   previous = if @cells.width_of(index) == max_width {
@@ -231,6 +246,11 @@ pub fn Store.sweep(edit self, marked: Bits) -> Int {
   }
 
   claim @is_swept_from(old self) and result == old @bytes - @bytes
+  claim every from: u32 {
+    every to: u32 {
+      @refers(from, to) == (@is_live(from) and (old self).refers(from, to))
+    }
+  }
 
   freed = @cells.sweep(marked)
   @bytes -= freed.bytes

@@ -6,7 +6,7 @@
 import ./bits { Bits }
 import ./frontier { Visit }
 import ./graph { Entrance, Graph }
-import ./marking { Marks, no_holder }
+import ./marking { Marks, is_reached, no_holder }
 import ./objects { Store, by_gift }
 import ./summaries { Summaries, is_head, number_in }
 import ./tenant_trace { Findings }
@@ -56,6 +56,10 @@ pub fn find(
   edit summaries: Summaries,
   edit findings: Findings,
 ) -> Shared {
+  proved require marks.fit(summaries, store)
+  claim marks.fit(summaries, store)
+    and every object in result.nodes.objects { marks.marked.contains(object) }
+
   var search = Search {
     has_node: Bits.new(store.index_count()),
     statuses: List.filled(summaries.all.size, Status.unreached),
@@ -70,8 +74,12 @@ pub fn find(
 
   search.explore(store, edit marks, edit summaries, edit findings.claimed_bytes)
   for meetings in findings.meetings.chunks(meetings_at_once) {
+    invariant search.is_sound(store, marks, summaries)
+
     for meeting in meetings { marks.labels.prefetch(meeting.object) }
     for meeting in meetings {
+      invariant search.is_sound(store, marks, summaries)
+
       node = search.enter(store, edit marks, edit summaries, meeting)
         else panic("it's no summary's head")
       search.entrances.push(Entrance { tenant: meeting.holder, node })
@@ -81,7 +89,16 @@ pub fn find(
   }
 
   findings.meetings = []
-  search.finish(edit marks, edit summaries, findings.heads.take())
+  search.finish(store, edit marks, edit summaries, findings.heads.take())
+}
+
+// The objects that have nodes are marked, and aren't in summaries.
+spec fn Search.is_sound(self, store: Store, marks: Marks, summaries: Summaries) -> Bool {
+  marks.fit(summaries, store)
+    and (every object: u32 {
+      if @has_node.contains(object) { is_reached(object, marks.marked, summaries) }
+    })
+    and every node in @nodes { @has_node.contains(node.object) }
 }
 
 inline fn Search.reach(edit self, summaries: Summaries, number: u32) {
@@ -97,6 +114,9 @@ inline fn Search.enter(
   edit summaries: Summaries,
   visit: Visit,
 ) -> u32? {
+  proved require @is_sound(store, marks, summaries)
+  claim @is_sound(store, marks, summaries)
+
   object = visit.object
   label = marks.labels[object]
   if @has_node.has(object) { return label }
@@ -127,7 +147,7 @@ inline fn Search.enter(
 
 fn Search.break_up(edit self, edit marks: Marks, edit summaries: Summaries, number: u32) {
   objects = summaries.remove(number)
-  for object in objects { marks.marked.remove(object) }
+  marks.marked.remove_each(objects)
   if @statuses[number] is :unreached { return }
   @statuses[number] = :broken(objects[0])
   @unfollowed.push(objects[0])
@@ -141,9 +161,18 @@ inline fn Search.explore(
   edit summaries: Summaries,
   edit claimed_bytes: [Int],
 ) {
+  proved require @is_sound(store, marks, summaries)
+  claim @is_sound(store, marks, summaries)
+
   loop {
+    invariant @is_sound(store, marks, summaries)
+
     while @nodes.get(@graph.node_count()) is some(node) {
+      invariant @is_sound(store, marks, summaries)
+
       for target in store.targets_of(node.object) {
+        invariant @is_sound(store, marks, summaries)
+
         if target <= by_gift { continue }
         found =
           @enter(store, edit marks, edit summaries, Visit { object: target, holder: node.holder })
@@ -167,15 +196,22 @@ inline fn Search.explore(
 // Adds the summaries' nodes, and drops those that weren't reached.
 fn Search.finish(
   take self,
+  store: Store,
   edit marks: Marks,
   edit summaries: Summaries,
   take heads: List<Entrance>,
 ) -> Shared {
+  proved require @is_sound(store, marks, summaries)
+  claim marks.fit(summaries, store)
+    and every object in result.nodes.objects { marks.marked.contains(object) }
+
   var whole = List<u32>(), nodes = List.filled(@statuses.size, no_node)
   for number, status in @statuses {
+    invariant @is_sound(store, marks, summaries)
+
     match status {
       :unreached => if not summaries.all[number].objects.is_empty() {
-        for object in summaries.remove(u32(number)) { marks.marked.remove(object) }
+        marks.marked.remove_each(summaries.remove(u32(number)))
       }
       :lone => {}
       :in_graph => {

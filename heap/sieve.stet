@@ -11,23 +11,45 @@ pub const group_size = 64
 pub type Sieve { entered: List<u64> }
 
 pub fn Sieve.new(summaries: Summaries) -> Sieve {
+  claim result.is_backed_by([])
+
   Sieve { entered: List.filled(summaries.all.size, u64(0)) }
+}
+
+// One of these entrances is to the head of the object's summary.
+pub spec fn enter(heads: [Entrance], summaries: Summaries, object: u32) -> Bool {
+  any head in heads { summaries.has(head.node, object) }
+}
+
+// Each summary that the sieve takes to have been entered is among these.
+pub spec fn Sieve.is_backed_by(self, heads: [Entrance]) -> Bool {
+  every number, tenants in @entered {
+    tenants == 0 or any head in heads { head.node == number }
+  }
 }
 
 inline fn bit_of(tenant: u32) -> u64 { u64(1) << (tenant % group_size) }
 
 // Adds the first visit by each tenant to each summary's head to `heads`, with the summary's number
-// as its node. Adds the visits that those don't account for to `rest`.
+// as its node. Returns the visits that those don't account for.
 pub fn Sieve.sift(
   edit self,
   summaries: Summaries,
   labels: [u32],
   visits: [Visit],
   edit heads: List<Entrance>,
-  edit rest: List<Visit>,
-) {
-  first = rest.size
-  for visit in visits {
+) -> List<Visit> {
+  proved require summaries.agree_with(labels) and @is_backed_by(heads)
+  claim @is_backed_by(heads) and (old heads).is_prefix_of(heads)
+  claim every visit in visits { result.has(visit) or enter(heads, summaries, visit.object) }
+
+  var rest = List<Visit>()
+  for at, visit in visits {
+    invariant @is_backed_by(heads) and (old heads).is_prefix_of(heads)
+    invariant every earlier in visits[..at] {
+      rest.has(earlier) or enter(heads, summaries, earlier.object)
+    }
+
     if not summaries.covered.has(visit.object) {
       rest.push(visit)
       continue
@@ -45,27 +67,37 @@ pub fn Sieve.sift(
   }
 
   // A visit to the inside may have come before the one to the head.
-  var kept = first
-  for at in first..rest.size {
-    visit = rest[at]
-    if summaries.covered.has(visit.object)
-        and @entered[number_in(labels[visit.object])] & bit_of(visit.holder) != 0 {
-      continue
-    }
+  rest.retain(visit => {
+    not summaries.covered.has(visit.object)
+      or @entered[number_in(labels[visit.object])] & bit_of(visit.holder) == 0
+  })
 
-    rest[kept] = visit
-    kept += 1
-  }
-
-  rest.truncate(kept)
+  rest
 }
 
 // Goes back to a group, given the heads that it has entered so far.
 pub fn Sieve.recall(edit self, heads: [Entrance]) {
-  for head in heads { @entered[head.node] |= bit_of(head.tenant) }
+  proved require @is_backed_by([])
+  claim @is_backed_by(heads)
+
+  for head in heads {
+    invariant @is_backed_by(heads)
+
+    @entered[head.node] |= bit_of(head.tenant)
+  }
 }
 
 // Makes the sieve ready for another group, given all the heads that this one entered.
 pub fn Sieve.forget(edit self, heads: [Entrance]) {
-  for head in heads { @entered[head.node] = 0 }
+  proved require @is_backed_by(heads)
+  claim @is_backed_by([])
+
+  for at, head in heads {
+    invariant @entered.size == old @entered.size
+    invariant every number, tenants in @entered {
+      tenants == 0 or any i in at..heads.size { heads[i].node == number }
+    }
+
+    @entered[head.node] = 0
+  }
 }

@@ -16,6 +16,9 @@ const lookahead = 16
 
 pub inline fn number_in(label: u32) -> u32 { (label - tag) / 2 }
 
+// Like `number_in`, for any label.
+pub spec fn named_by(label: u32) -> u32 { label % tag / 2 }
+
 pub inline fn is_head(label: u32) -> Bool { label % 2 == 1 }
 
 pub inline fn label_for(number: u32, is_head: Bool) -> u32 { tag + number * 2 + u32(Int(is_head)) }
@@ -29,6 +32,17 @@ pub data Summary {
   is_stale: Bool = false,
 }
 
+pub spec fn Summary.has(self, object: u32) -> Bool { @objects.has(object) }
+
+// Its exits leave nothing out.
+pub spec fn Summary.is_sealed(self, store: Store) -> Bool {
+  every from: u32 {
+    every to: u32 {
+      if @has(from) and store.refers(from, to) { @has(to) or @exits.has(to) }
+    }
+  }
+}
+
 pub type Summaries {
   pub readonly all: List<Summary> = [],
   // The objects that are in a summary. Newer objects may be beyond its end.
@@ -36,11 +50,78 @@ pub type Summaries {
   vacant: List<u32> = [],
   stale: List<u32> = [],
 }
+  claim @all.size <= max_summaries
+  // The objects in the summaries are covered, and none is in two.
+  claim every number: u32 {
+    every object: u32 {
+      if @has(number, object) { @covered.contains(object) }
+    }
+  }
+  claim every a: u32 {
+    every b: u32 {
+      every object: u32 {
+        if @has(a, object) and @has(b, object) { a == b }
+      }
+    }
+  }
+  claim every number in @vacant { number < @all.size and @all[number].objects.is_empty() }
+  claim every j in 0..@vacant.size {
+    every i in 0..j { @vacant[i] != @vacant[j] }
+  }
+  claim every number, summary in @all {
+    if summary.is_stale { @stale.has(u32(number)) }
+  }
 
-pub fn Summaries.new() -> Summaries { Summaries {} }
+pub spec fn Summaries.has(self, number: u32, object: u32) -> Bool {
+  number < @all.size and @all[number].has(object)
+}
+
+// Each summarized object's label names its summary.
+pub spec fn Summaries.agree_with(self, labels: [u32]) -> Bool {
+  every object: u32 {
+    if @covered.contains(object) {
+      object < labels.size and labels[object] >= tag and @has(named_by(labels[object]), object)
+    }
+  }
+}
+
+// Some summaries may have been removed since, and nothing else has changed.
+pub spec fn Summaries.is_part_of(self, before: Summaries) -> Bool {
+  @all.size == before.all.size
+    and (every number, summary in @all { summary == before.all[number] or summary == Summary {} })
+    and (every object: u32 {
+      if @covered.contains(object) { before.covered.contains(object) }
+    })
+    and every number: u32 {
+      every object: u32 {
+        if before.has(number, object) and @covered.contains(object) { @has(number, object) }
+      }
+    }
+}
+
+// Every summary that isn't known to be stale still has all its exits.
+pub spec fn Summaries.are_sealed(self, store: Store) -> Bool {
+  every summary in @all { summary.is_stale or summary.is_sealed(store) }
+}
+
+pub spec fn Summaries.are_fresh(self, store: Store) -> Bool {
+  every summary in @all { summary.is_sealed(store) }
+}
+
+pub fn Summaries.new() -> Summaries {
+  claim result.all.is_empty() and every object: u32 { not result.covered.contains(object) }
+
+  Summaries {}
+}
 
 // This has to be called whenever a slot is written.
 pub inline fn Summaries.note_write(edit self, labels: [u32], object: u32) {
+  proved require @agree_with(labels)
+  claim @agree_with(labels) and @all.size == old @all.size
+  claim every number, summary in old @all {
+    @all[number] == Summary { ..summary, is_stale: summary.is_stale or summary.has(object) }
+  }
+
   if object / 64 < @covered.words.size and @covered.has(object) {
     @note_stale(number_in(labels[object]))
   }
@@ -52,15 +133,33 @@ fn Summaries.note_stale(edit self, number: u32) {
 
 // Starts a collection.
 pub fn Summaries.drop_stale(edit self, store: Store) {
+  proved require @are_sealed(store)
+  claim @are_fresh(store) and @is_part_of(old self)
+
   @covered.grow_to(store.index_count())
-  for number in @stale.take() { _ = @remove(number) }
+  for at in 0..@stale.size {
+    invariant @is_part_of(old self) and @are_sealed(store) and @stale == old @stale
+    invariant every number in @stale[..at] { @all.get(number)?.is_stale != true }
+
+    _ = @remove(@stale[at])
+  }
+
+  @stale.clear()
 }
 
 // Returns the summary's objects, whose labels no longer mean anything.
 pub fn Summaries.remove(edit self, number: u32) -> List<u32> {
+  claim @is_part_of(old self) and @stale == old @stale
+  claim number < @all.size
+    and @all == (old @all).with_item_at(number, Summary {})
+    and result == (old @all)[number].objects
+  claim every object: u32 {
+    @covered.contains(object) == ((old @covered).contains(object) and not result.has(object))
+  }
+
   summary = replace(edit @all[number], Summary {})
-  for object in summary.objects { @covered.remove(object) }
-  @vacant.push(number)
+  @covered.remove_each(summary.objects)
+  if not summary.objects.is_empty() { @vacant.push(number) }
   summary.objects
 }
 
@@ -75,10 +174,39 @@ pub fn Summaries.add(
   bytes: Int,
 ) -> u32? {
   require 0 < head_count <= objects.size
+  require objects.all(object => not @covered.has(object))
+  proved require @agree_with(labels)
+  claim @agree_with(labels)
+  claim if result is none { identical(self, old self) and labels == old labels }
+  claim if result is some(number) {
+    @all.get(number)?.objects == objects
+      and (old @all).get(number)?.objects.is_empty() != false
+      and @all.size == max(old @all.size, number + 1)
+      and number <= old @all.size
+      and (every other, summary in old @all { other == number or @all[other] == summary })
+      and (every object: u32 {
+        @covered.contains(object) == ((old @covered).contains(object) or objects.has(object))
+      })
+      and every object: u32 {
+        objects.has(object) or labels.get(object) == (old labels).get(object)
+      }
+  }
 
   if @vacant.is_empty() and @all.size == max_summaries { return none }
   number = @vacant.pop() else u32(@all.size)
   for at, object in objects {
+    invariant every other: u32 {
+      if objects[..at].has(other) {
+        @covered.contains(other)
+          and other < labels.size
+          and labels[other] >= tag
+          and named_by(labels[other]) == number
+      } else {
+        @covered.contains(other) == (old @covered).contains(other)
+          and labels.get(other) == (old labels).get(other)
+      }
+    }
+
     @covered.add(object)
     labels[object] = label_for(number, is_head: at < head_count)
   }
@@ -89,6 +217,11 @@ pub fn Summaries.add(
 }
 
 pub fn Summaries.set_exits(edit self, number: u32, take exits: List<u32>) {
+  claim @covered == old @covered and number < @all.size
+  claim @all
+    == (old @all).with_item_at(number, Summary { ..(old @all)[number], exits: @all[number].exits })
+  claim every exit in exits { @all[number].exits.has(exit) }
+
   exits.sort()
   exits.dedup()
   exits.shrink_to_fit()
@@ -97,12 +230,33 @@ pub fn Summaries.set_exits(edit self, number: u32, take exits: List<u32>) {
 
 // Returns the references that a summary's objects have to others.
 pub fn Summaries.find_exits(self, store: Store, labels: [u32], number: u32) -> List<u32> {
+  proved require @agree_with(labels)
+  claim every from: u32 {
+    every to: u32 {
+      if @has(number, from) and store.refers(from, to) { @has(number, to) or result.has(to) }
+    }
+  }
+
   objects = @all[number].objects
   var exits = List<u32>()
   for at, object in objects {
+    invariant every from in objects[..at] {
+      every to: u32 {
+        if store.refers(from, to) { @has(number, to) or exits.has(to) }
+      }
+    }
+
     if objects.get(at + lookahead) is some(later) { store.prefetch(later) }
-    for target in store.targets_of(object) {
-      is_inside = @covered.has(target) & (labels[target] | 1 == label_for(number, is_head: true))
+    targets = store.targets_of(object)
+    spec earlier = exits
+    for position, target in targets {
+      invariant earlier.is_prefix_of(exits)
+      invariant every to in targets[..position] {
+        to <= by_gift or @has(number, to) or exits.has(to)
+      }
+
+      is_inside =
+        @covered.has(target) & (labels[target] / 2 == label_for(number, is_head: true) / 2)
       if (target > by_gift) & (not is_inside) { exits.push(target) }
     }
   }

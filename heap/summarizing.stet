@@ -3,6 +3,7 @@
 // What only one tenant holds is left to its own trace. In a summary, it would draw all that it led
 // to into the graph of shared objects.
 import ./graph { Rows }
+import ./marking { Marks }
 import ./objects { Store }
 import ./regions { Regions }
 import ./sharing { Nodes }
@@ -12,20 +13,28 @@ import ./summaries { Summaries, is_head }
 const least_weight = 5
 
 pub fn drop_private(edit summaries: Summaries, holder_counts: [u32]) {
+  claim summaries.is_part_of(old summaries)
+
   for number, holder_count in holder_counts {
+    invariant summaries.is_part_of(old summaries)
+
     if holder_count == 1 { _ = summaries.remove(u32(number)) }
   }
 }
 
 pub fn update(
   store: Store,
-  edit labels: [u32],
+  edit marks: Marks,
   edit summaries: Summaries,
   nodes: Nodes,
   component_of: [u32],
   regions: Regions,
   holder_counts: [u32],
 ) {
+  proved require marks.fit(summaries, store)
+    and every object in nodes.objects { marks.marked.contains(object) }
+  claim marks.fit(summaries, store) and marks.marked == (old marks).marked
+
   nodes_in = Rows.group(
     component_of.size,
     holder_counts.size,
@@ -34,13 +43,17 @@ pub fn update(
   )
   var entrance_counts = List.filled(holder_counts.size, u32(0))
   for entrance in regions.entrances { entrance_counts[entrance.node] += 1 }
-  var objects = List<u32>(), insides = List<u32>()
+  var draft = Draft {}
   for region, holder_count in holder_counts {
+    invariant marks.fit(summaries, store) and marks.marked == (old marks).marked
+
     members = nodes_in.row(region)
     has_summary = members[members.size - 1] >= nodes.objects.size
 
     if holder_count == 1 {
       for node in members {
+        invariant marks.fit(summaries, store)
+
         if node >= nodes.objects.size {
           _ = summaries.remove(nodes.summaries[node - nodes.objects.size])
         }
@@ -52,35 +65,46 @@ pub fn update(
     weight = members.size + entrance_counts[region]
     if (if has_summary { members.size == 1 } else { weight < least_weight }) { continue }
 
-    objects.clear()
-    insides.clear()
+    draft.heads.clear()
+    draft.insides.clear()
     for node in members {
+      invariant marks.fit(summaries, store) and draft.is_marked(marks)
+
       is_in_head = component_of[node] == regions.heads[region]
       if node < nodes.objects.size {
-        if is_in_head {
-          objects.push(nodes.objects[node])
-        } else {
-          insides.push(nodes.objects[node])
-        }
-
+        draft.add(nodes.objects[node], is_in_head)
         continue
       }
 
       for object in summaries.remove(nodes.summaries[node - nodes.objects.size]) {
-        if is_in_head and is_head(labels[object]) {
-          objects.push(object)
-        } else {
-          insides.push(object)
-        }
+        invariant draft.is_marked(marks)
+
+        draft.add(object, is_in_head and is_head(marks.labels[object]))
       }
     }
 
-    head_count = objects.size
-    objects.extend(insides)
-    number =
-      summaries.add(edit labels, objects, head_count, regions.graph.bytes[region]) else continue
-    if not regions.graph.targets_of(region).is_empty() {
-      summaries.set_exits(number, summaries.find_exits(store, labels, number))
-    }
+    draft.save(store, edit marks, edit summaries, regions.graph.bytes[region])
   }
+}
+
+// The objects of a new summary.
+type Draft { heads: List<u32> = [], insides: List<u32> = [] }
+
+spec fn Draft.is_marked(self, marks: Marks) -> Bool {
+  (every object in @heads { marks.marked.contains(object) })
+    and every object in @insides { marks.marked.contains(object) }
+}
+
+inline fn Draft.add(edit self, object: u32, is_in_head: Bool) {
+  if is_in_head { @heads.push(object) } else { @insides.push(object) }
+}
+
+fn Draft.save(edit self, store: Store, edit marks: Marks, edit summaries: Summaries, bytes: Int) {
+  proved require marks.fit(summaries, store) and @is_marked(marks)
+  claim marks.fit(summaries, store) and marks.marked == (old marks).marked
+
+  head_count = @heads.size
+  @heads.extend(@insides)
+  number = summaries.add(edit marks.labels, @heads, head_count, bytes) else return
+  summaries.set_exits(number, summaries.find_exits(store, marks.labels, number))
 }
