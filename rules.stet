@@ -33,3 +33,22 @@ spec fn TenantHeap.can_use(self, ref: Ref) -> Bool {
     and @store.generation(ref.index) == ref.generation
     and (not ref.is_gift() or @is_in_force(ref.gift))
 }
+
+// The tenant holds every object on the path. One of its ordinary roots refers to the first, and
+// each has an ordinary reference to the next.
+spec fn TenantHeap.holds(self, tenant: Tenant, path: [u32]) -> Bool {
+  @accounts.get(tenant) is some(account)
+    and path.size > 0
+    and account.roots.holds(Slot { target: path[0] })
+    and (every object in path { @store.is_live(object) })
+    and every at in 1..path.size { @store.refers(path[at - 1], path[at]) }
+}
+
+proof fn path_stays_inside(store: Store, objects: Bits, path: [u32]) {
+  claim if store.is_closed(objects)
+      and path.size > 0
+      and objects.contains(path[0])
+      and every at in 1..path.size { store.refers(path[at - 1], path[at]) } {
+    every at in 0..path.size { objects.contains(path[at]) }
+  }
+}

@@ -9,6 +9,7 @@ pub module
 
 part rules, proofs/accepting
 
+import ./heap/bits { Bits }
 import ./heap/collector { Collector, Totals }
 import ./heap/gift_trace { GiftView }
 import ./heap/gifts { Entry, GiftTable }
@@ -95,6 +96,18 @@ pub type TenantHeap {
   // A call that's refused changes nothing.
   claim every pub method {
     if fails { identical(self, old self) }
+  }
+  // Whoever else is stopped or removed, a tenant goes on holding all that it did, and that's just
+  // as it was. Even one that's stopped loses nothing until the next collection.
+  claim every pub method except [set, release] {
+    every tenant: Tenant {
+      every path: List<u32> {
+        if (old self).holds(tenant, path) {
+          (every object in path { @store.has_same(old @store, object) })
+            and (@holds(tenant, path) or not @is_running(tenant))
+        }
+      }
+    }
   }
   // A handle goes on meaning the same thing until it's stale, and then it's stale for good.
   claim every pub method {
@@ -471,6 +484,21 @@ fn stop_over_quota(edit accounts: Map<Tenant, Account>, bills: Map<Tenant, Bill>
 fn TenantHeap.next_bills(take self) -> Map<Tenant, Bill> { @collect().bills }
 
 fn TenantHeap.mark_and_sweep(edit self) -> Report {
+  claim every tenant: Tenant {
+    every path: List<u32> {
+      if (old self).holds(tenant, path) {
+        every object in path { @store.is_live(object) }
+      }
+    }
+  }
+
+  claim @store.is_swept_from(old @store)
+  claim every from: u32 {
+    every to: u32 {
+      @store.refers(from, to) == (@store.is_live(from) and (old @store).refers(from, to))
+    }
+  }
+
   view = GiftView {
     slots: gift_roots_in(@gifts, @accounts),
     ids: @gifts.entries.map(entry => entry.id),
@@ -478,6 +506,16 @@ fn TenantHeap.mark_and_sweep(edit self) -> Report {
   }
 
   totals = @collector.collect(edit @store, roots_in(@accounts), view)
+  prove every tenant: Tenant {
+    every path: List<u32> {
+      if (old self).holds(tenant, path) {
+        every object in path { totals.held.contains(object) }
+      }
+    }
+  } by {
+    path_stays_inside(old @store, totals.held, path)
+  }
+
   @gifts.free_all_but(totals.is_referred_to)
 
   bills = bills_for(@accounts.keys(), totals)

@@ -1,8 +1,9 @@
 // Runs the phases of a collection.
+import ./bits { Bits }
 import ./components
 import ./gift_trace { GiftView }
-import ./marking { Marks }
-import ./objects { Store }
+import ./marking { Marks, is_reached }
+import ./objects { Slot, Store, by_gift }
 import ./regions
 import ./roots { Roots }
 import ./shares { Ledger }
@@ -20,6 +21,8 @@ pub data Totals {
   freed_bytes: Int,
   // For each entry in the table of gifts, whether anything that's live still names it.
   is_referred_to: List<Bool>,
+  // The objects that the tenants hold.
+  held: ProofOnly<Bits>,
 }
 
 pub type Collector { pub readonly marks: Marks, pub readonly summaries: Summaries }
@@ -45,6 +48,25 @@ pub fn Collector.collect(
 ) -> Totals {
   proved require @summaries.are_sealed(store)
   claim @summaries.are_fresh(store)
+
+  // What's marked has the tenants' roots and all that it refers to, and none of it is freed.
+  claim every tenant in roots {
+    every object: u32 {
+      if object > by_gift and tenant.holds(Slot { target: object }) { result.held.contains(object) }
+    }
+  }
+
+  claim every from: u32 {
+    every to: u32 {
+      store.refers(from, to) == (store.is_live(from) and (old store).refers(from, to))
+    }
+  }
+
+  claim (old store).is_closed(result.held)
+  claim every object: u32 {
+    if result.held.contains(object) { store.is_live(object) == (old store).is_live(object) }
+  }
+
   claim store.is_swept_from(old store) and result.freed_bytes == old store.bytes - store.bytes
 
   tenant_count = roots.size
@@ -52,6 +74,7 @@ pub fn Collector.collect(
   @marks.reset(store, @summaries)
   var findings = tenant_trace.trace(store, edit @marks, edit @summaries, roots)
   ledger = bill_holders(store, edit @marks, edit @summaries, edit findings, tenant_count)
+  spec held = @marks.marked
   given = gift_trace.trace(store, edit @marks, gifts)
   Totals {
     private_bytes: List.filled_by(
@@ -63,6 +86,7 @@ pub fn Collector.collect(
     gift_bytes: bill_givers(gifts.payers, given.bytes, tenant_count),
     freed_bytes: store.sweep(@marks.marked),
     is_referred_to: given.is_referred_to,
+    held: proof_only(held),
   }
 }
 
@@ -76,6 +100,22 @@ fn bill_holders(
 ) -> Ledger {
   proved require marks.fit(summaries, store)
   claim marks.fit(summaries, store)
+  claim every object: u32 {
+    if is_reached(object, (old marks).marked, old summaries)
+        or (old findings).lead_to(object, old summaries) {
+      marks.marked.contains(object)
+    }
+  }
+
+  claim every from: u32 {
+    every to: u32 {
+      if store.refers(from, to)
+          and marks.marked.contains(from)
+          and not is_reached(from, (old marks).marked, old summaries) {
+        marks.marked.contains(to)
+      }
+    }
+  }
 
   var shared = sharing.find(store, edit marks, edit summaries, edit findings)
   var ledger = Ledger.new(tenant_count)

@@ -1,5 +1,4 @@
 import ./fixtures { borrow_each, nth, roots_of, store_of }
-import ./objects { Slot }
 
 // Objects 1 to 4 are a chain. Two tenants that held its head have been billed for it once.
 data Scene { store: Store, collector: Collector = Collector.new() }

@@ -87,6 +87,15 @@ pub spec fn Store.refers(self, from: u32, to: u32) -> Bool {
   to > by_gift and any position in 0..@slot_count(from) { @target(from, position) == to }
 }
 
+// None of these objects has an ordinary reference to any other.
+pub spec fn Store.is_closed(self, objects: Bits) -> Bool {
+  every from: u32 {
+    every to: u32 {
+      if objects.contains(from) and @refers(from, to) { objects.contains(to) }
+    }
+  }
+}
+
 // Whether the same object is at this index in both, with the same size and number of slots.
 pub spec fn Store.has_same_shape(self, other: Store, index: u32) -> Bool {
   @is_live(index) == other.is_live(index)

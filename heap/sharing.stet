@@ -3,12 +3,14 @@
 //
 // A summary is one node, unless something leads to its inside without passing its head. Then its
 // objects may not all have the same holders, so it's dropped, and they become nodes like any other.
+part proofs/sharing
+
 import ./bits { Bits }
 import ./frontier { Visit }
 import ./graph { Entrance, Graph }
 import ./marking { Marks, is_reached, no_holder }
 import ./objects { Store, by_gift }
-import ./summaries { Summaries, is_head, number_in }
+import ./summaries { Summaries, is_head, named_by, number_in }
 import ./tenant_trace { Findings }
 
 // Exploring from a few meetings at a time lets the processor wait for their objects together, and
@@ -43,7 +45,8 @@ type Search {
   // The objects that have nodes. Each is now labeled with its node.
   has_node: Bits,
   statuses: List<Status>,
-  // The heads and exits of the reached summaries that have yet to be followed.
+  // The exits of the reached summaries, and the objects of the broken ones, that have yet to be
+  // followed.
   unfollowed: List<u32> = [],
   open_edges: List<OpenEdge> = [],
 }
@@ -59,51 +62,98 @@ pub fn find(
   proved require marks.fit(summaries, store)
   claim marks.fit(summaries, store)
     and every object in result.nodes.objects { marks.marked.contains(object) }
+  claim every object: u32 {
+    if is_reached(object, (old marks).marked, old summaries)
+        or (old findings).lead_to(object, old summaries) {
+      marks.marked.contains(object)
+    }
+  }
+
+  claim every from: u32 {
+    every to: u32 {
+      if store.refers(from, to)
+          and marks.marked.contains(from)
+          and not is_reached(from, (old marks).marked, old summaries) {
+        marks.marked.contains(to)
+      }
+    }
+  }
+
+  var search = Search.start(store, marks, summaries, findings.heads)
+  spec start = Snapshot { search, marks, summaries }
+  search.explore(store, edit marks, edit summaries, edit findings.claimed_bytes)
+  meetings = findings.meetings.take()
+  var first: Size = 0
+  while first < meetings.size {
+    invariant search.is_sound(store, marks, summaries) and search.is_idle()
+    invariant search.follows(start, marks, summaries) and first <= meetings.size
+    invariant every meeting in meetings[..first] { search.keeps(meeting.object, marks, summaries) }
+
+    end = min(first + meetings_at_once, meetings.size)
+    search.meet(store, edit marks, edit summaries, meetings[first..end])
+    search.explore(store, edit marks, edit summaries, edit findings.claimed_bytes)
+    first = end
+  }
+
+  search.drop_unreached(store, edit marks, edit summaries)
+  search.finish(marks, summaries, findings.heads.take())
+}
+
+// Starts from the summaries whose heads the tenants enter.
+fn Search.start(store: Store, marks: Marks, summaries: Summaries, heads: [Entrance]) -> Search {
+  proved require marks.fit(summaries, store)
+  claim result.is_sound(store, marks, summaries) and result.nodes.is_empty()
+  claim every head in heads { result.has_reached(head.node) }
 
   var search = Search {
     has_node: Bits.new(store.index_count()),
     statuses: List.filled(summaries.all.size, Status.unreached),
   }
 
-  for entrance in findings.heads { search.statuses[entrance.node] = :lone }
+  for at, head in heads {
+    invariant every earlier in heads[..at] { search.statuses.get(earlier.node) is some(:lone) }
+
+    search.statuses[head.node] = :lone
+  }
+
   for number, summary in summaries.all {
-    if search.statuses[number] is :lone and not summary.exits.is_empty() {
-      search.reach(summaries, u32(number))
+    invariant search.statuses.size == summaries.all.size
+    invariant every head in heads { search.has_reached(head.node) }
+    invariant every earlier in 0..number {
+      if search.has_reached(earlier) {
+        every exit in summaries.all[earlier].exits { search.unfollowed.has(exit) }
+      }
+    }
+
+    if search.statuses[number] is not :unreached and not summary.exits.is_empty() {
+      search.statuses[number] = :in_graph
+      search.unfollowed.extend(summary.exits)
     }
   }
 
-  search.explore(store, edit marks, edit summaries, edit findings.claimed_bytes)
-  for meetings in findings.meetings.chunks(meetings_at_once) {
-    invariant search.is_sound(store, marks, summaries)
+  search
+}
 
-    for meeting in meetings { marks.labels.prefetch(meeting.object) }
-    for meeting in meetings {
-      invariant search.is_sound(store, marks, summaries)
+inline fn Search.meet(
+  edit self,
+  store: Store,
+  edit marks: Marks,
+  edit summaries: Summaries,
+  meetings: [Visit],
+) {
+  spec start = Snapshot { search: old self, marks: old marks, summaries: old summaries }
+  proved require @is_sound(store, marks, summaries)
+  claim @is_sound(store, marks, summaries) and @follows(start, marks, summaries)
+  claim every meeting in meetings { @keeps(meeting.object, marks, summaries) }
 
-      node = search.enter(store, edit marks, edit summaries, meeting)
-        else panic("it's no summary's head")
-      search.entrances.push(Entrance { tenant: meeting.holder, node })
-    }
+  for meeting in meetings { marks.labels.prefetch(meeting.object) }
+  for at, meeting in meetings {
+    invariant @is_sound(store, marks, summaries) and @follows(start, marks, summaries)
+    invariant every earlier in meetings[..at] { @keeps(earlier.object, marks, summaries) }
 
-    search.explore(store, edit marks, edit summaries, edit findings.claimed_bytes)
+    node = @enter(store, edit marks, edit summaries, meeting) else panic("it's no summary's head")
+    @entrances.push(Entrance { tenant: meeting.holder, node })
   }
-
-  findings.meetings = []
-  search.finish(store, edit marks, edit summaries, findings.heads.take())
-}
-
-// The objects that have nodes are marked, and aren't in summaries.
-spec fn Search.is_sound(self, store: Store, marks: Marks, summaries: Summaries) -> Bool {
-  marks.fit(summaries, store)
-    and (every object: u32 {
-      if @has_node.contains(object) { is_reached(object, marks.marked, summaries) }
-    })
-    and every node in @nodes { @has_node.contains(node.object) }
-}
-
-inline fn Search.reach(edit self, summaries: Summaries, number: u32) {
-  if replace(edit @statuses[number], :in_graph) is :in_graph { return }
-  @unfollowed.extend(summaries.all[number].exits)
 }
 
 // Returns an object's node, which it adds if it's new, or none if it's the head of a summary.
@@ -114,8 +164,10 @@ inline fn Search.enter(
   edit summaries: Summaries,
   visit: Visit,
 ) -> u32? {
-  proved require @is_sound(store, marks, summaries)
-  claim @is_sound(store, marks, summaries)
+  spec start = Snapshot { search: old self, marks: old marks, summaries: old summaries }
+  proved require @is_sound_but_for(visit.object, store, marks, summaries)
+  claim @is_sound(store, marks, summaries) and @follows(start, marks, summaries)
+  claim @keeps(visit.object, marks, summaries) and @graph == old @graph
 
   object = visit.object
   label = marks.labels[object]
@@ -126,7 +178,7 @@ inline fn Search.enter(
       return none
     }
 
-    @break_up(edit marks, edit summaries, number_in(label))
+    @break_up(store, edit marks, edit summaries, number_in(label))
   }
 
   node = u32(@nodes.size)
@@ -145,11 +197,42 @@ inline fn Search.enter(
   node
 }
 
-fn Search.break_up(edit self, edit marks: Marks, edit summaries: Summaries, number: u32) {
+inline fn Search.reach(edit self, summaries: Summaries, number: u32) {
+  if replace(edit @statuses[number], :in_graph) is :in_graph { return }
+  @unfollowed.extend(summaries.all[number].exits)
+}
+
+fn Search.break_up(
+  edit self,
+  store: Store,
+  edit marks: Marks,
+  edit summaries: Summaries,
+  number: u32,
+) {
+  proved require marks.fit(summaries, store) and @statuses.size == summaries.all.size
+  claim marks.fit(summaries, store) and summaries.is_part_of(old summaries)
+  claim identical(self, Search { ..old self, statuses: @statuses, unfollowed: @unfollowed })
+    and @statuses.size == summaries.all.size
+  claim every other in 0..@statuses.size {
+    if @has_reached(other) { (old self).has_reached(other) }
+  }
+
+  claim every object: u32 {
+    is_reached(object, marks.marked, summaries)
+        == is_reached(object, (old marks).marked, old summaries)
+      and (not (old summaries).has(number, object) or not summaries.covered.contains(object))
+      and (not (old self).keeps(object, old marks, old summaries)
+        or @keeps(object, marks, summaries))
+  }
+
   objects = summaries.remove(number)
   marks.marked.remove_each(objects)
   if @statuses[number] is :unreached { return }
   @statuses[number] = :broken(objects[0])
+
+  // The head goes first, and leads to all the others. They're listed too, so that what's kept
+  // doesn't depend on that.
+  @unfollowed.extend(objects)
   @unfollowed.push(objects[0])
 }
 
@@ -161,59 +244,96 @@ inline fn Search.explore(
   edit summaries: Summaries,
   edit claimed_bytes: [Int],
 ) {
+  spec start = Snapshot { search: old self, marks: old marks, summaries: old summaries }
   proved require @is_sound(store, marks, summaries)
-  claim @is_sound(store, marks, summaries)
+  claim @is_sound(store, marks, summaries) and @follows(start, marks, summaries) and @is_idle()
 
   loop {
-    invariant @is_sound(store, marks, summaries)
+    invariant @is_sound(store, marks, summaries) and @follows(start, marks, summaries)
 
-    while @nodes.get(@graph.node_count()) is some(node) {
-      invariant @is_sound(store, marks, summaries)
-
-      for target in store.targets_of(node.object) {
-        invariant @is_sound(store, marks, summaries)
-
-        if target <= by_gift { continue }
-        found =
-          @enter(store, edit marks, edit summaries, Visit { object: target, holder: node.holder })
-        if found is none {
-          @open_edges.push(OpenEdge { position: u32(@graph.edges.items.size), head: target })
-        }
-
-        @graph.edges.push(found else no_node)
-      }
-
-      bytes = store.size_of(node.object)
-      @graph.end_node(bytes)
-      if node.holder != no_holder { claimed_bytes[node.holder] -= bytes }
+    if @nodes.get(@graph.node_count()) is some(node) {
+      @fill_in(store, edit marks, edit summaries, node)
+      if node.holder != no_holder { claimed_bytes[node.holder] -= store.size_of(node.object) }
+    } else {
+      object = @unfollowed.pop() else break
+      _ = @enter(store, edit marks, edit summaries, Visit { object, holder: no_holder })
     }
-
-    object = @unfollowed.pop() else break
-    _ = @enter(store, edit marks, edit summaries, Visit { object, holder: no_holder })
   }
 }
 
-// Adds the summaries' nodes, and drops those that weren't reached.
-fn Search.finish(
-  take self,
+// Adds the next node to the graph.
+inline fn Search.fill_in(
+  edit self,
   store: Store,
   edit marks: Marks,
   edit summaries: Summaries,
+  node: Visit,
+) {
+  spec start = Snapshot { search: old self, marks: old marks, summaries: old summaries }
+  proved require @is_sound(store, marks, summaries) and @nodes.get(@graph.bytes.size) == node
+  claim @is_sound(store, marks, summaries) and @follows(start, marks, summaries)
+
+  targets = store.targets_of(node.object)
+  for at, target in targets {
+    invariant @is_sound(store, marks, summaries) and @follows(start, marks, summaries)
+    invariant @graph.bytes == old @graph.bytes
+    invariant every earlier in targets[..at] {
+      earlier <= by_gift or @keeps(earlier, marks, summaries)
+    }
+
+    if target <= by_gift { continue }
+    found = @enter(store, edit marks, edit summaries, Visit { object: target, holder: node.holder })
+    if found is none {
+      @open_edges.push(OpenEdge { position: u32(@graph.edges.items.size), head: target })
+    }
+
+    @graph.edges.push(found else no_node)
+  }
+
+  @graph.end_node(store.size_of(node.object))
+}
+
+fn Search.drop_unreached(self, store: Store, edit marks: Marks, edit summaries: Summaries) {
+  proved require marks.fit(summaries, store)
+    and @statuses.size == summaries.all.size
+    and @unfollowed.is_empty()
+  claim marks.fit(summaries, store)
+  claim every object: u32 {
+    marks.marked.contains(object) == @keeps(object, old marks, old summaries)
+  }
+
+  for number, status in @statuses {
+    invariant marks.fit(summaries, store)
+      and marks.labels == (old marks).labels
+      and summaries.is_part_of(old summaries)
+    invariant every object: u32 {
+      summaries.covered.contains(object)
+          == ((old summaries).covered.contains(object)
+            and (named_by(marks.labels[object]) >= number
+              or @has_reached(named_by(marks.labels[object]))))
+        and is_reached(object, marks.marked, summaries)
+          == is_reached(object, (old marks).marked, old summaries)
+    }
+
+    if status is not (:lone | :in_graph) and not summaries.all[number].objects.is_empty() {
+      marks.marked.remove_each(summaries.remove(u32(number)))
+    }
+  }
+}
+
+// Adds the summaries' nodes.
+fn Search.finish(
+  take self,
+  marks: Marks,
+  summaries: Summaries,
   take heads: List<Entrance>,
 ) -> Shared {
-  proved require @is_sound(store, marks, summaries)
-  claim marks.fit(summaries, store)
-    and every object in result.nodes.objects { marks.marked.contains(object) }
+  claim result.nodes.objects == @nodes.map(node => node.object)
 
   var whole = List<u32>(), nodes = List.filled(@statuses.size, no_node)
   for number, status in @statuses {
-    invariant @is_sound(store, marks, summaries)
-
     match status {
-      :unreached => if not summaries.all[number].objects.is_empty() {
-        marks.marked.remove_each(summaries.remove(u32(number)))
-      }
-      :lone => {}
+      :unreached | :lone => {}
       :in_graph => {
         nodes[number] = u32(@nodes.size + whole.size)
         whole.push(u32(number))

@@ -1,0 +1,68 @@
+// Why the search for shared objects loses none.
+part of sharing
+
+spec data Snapshot { search: Search, marks: Marks, summaries: Summaries }
+
+spec fn Search.has_reached(self, number: Int) -> Bool {
+  @statuses.get(number) is some(:lone | :in_graph)
+}
+
+// The object is sure to be marked when the search ends.
+spec fn Search.keeps(self, object: u32, marks: Marks, summaries: Summaries) -> Bool {
+  is_reached(object, marks.marked, summaries)
+    or @unfollowed.has(object)
+    or (summaries.covered.contains(object)
+      and marks.labels.get(object) is some(label)
+      and @has_reached(named_by(label)))
+}
+
+spec fn Search.is_idle(self) -> Bool { @unfollowed.is_empty() and @graph.bytes.size >= @nodes.size }
+
+// All that the reached summaries and the filled-in nodes refer to is kept.
+spec fn Search.is_sound(self, store: Store, marks: Marks, summaries: Summaries) -> Bool {
+  @is_sound_but_for(none, store, marks, summaries)
+}
+
+// The same, apart from one object that's about to be entered.
+spec fn Search.is_sound_but_for(
+  self,
+  pending: u32?,
+  store: Store,
+  marks: Marks,
+  summaries: Summaries,
+) -> Bool {
+  marks.fit(summaries, store)
+    and @statuses.size == summaries.all.size
+    and @graph.bytes.size <= @nodes.size
+    and (every object: u32 {
+      if @has_node.contains(object) {
+        is_reached(object, marks.marked, summaries) and any node in @nodes { node.object == object }
+      }
+    })
+    and (every node in @nodes { @has_node.contains(node.object) })
+    and (every number, summary in summaries.all {
+      if @has_reached(number) {
+        every exit in summary.exits { exit == pending or @keeps(exit, marks, summaries) }
+      }
+    })
+    and every at in 0..@graph.bytes.size {
+      every to: u32 {
+        if store.refers(@nodes[at].object, to) { to == pending or @keeps(to, marks, summaries) }
+      }
+    }
+}
+
+// Whatever was kept then still is, and whatever has been reached since has a node.
+spec fn Search.follows(self, before: Snapshot, marks: Marks, summaries: Summaries) -> Bool {
+  before.search.nodes.is_prefix_of(@nodes)
+    and (every object: u32 {
+      if before.search.keeps(object, before.marks, before.summaries) {
+        @keeps(object, marks, summaries)
+      }
+    })
+    and every object: u32 {
+      if is_reached(object, marks.marked, summaries) {
+        @has_node.contains(object) or is_reached(object, before.marks.marked, before.summaries)
+      }
+    }
+}
