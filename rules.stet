@@ -40,8 +40,28 @@ spec fn TenantHeap.holds(self, tenant: Tenant, path: [u32]) -> Bool {
   @accounts.get(tenant) is some(account)
     and path.size > 0
     and account.roots.holds(Slot { target: path[0] })
-    and (every object in path { @store.is_live(object) })
     and every at in 1..path.size { @store.refers(path[at - 1], path[at]) }
+}
+
+// Whether the entry at this index is that of a gift in force.
+spec fn TenantHeap.has_gift_at(self, index: u32) -> Bool {
+  @gifts.entries.get(index) is some(entry)
+    and entry.stage is not :revoked
+    and @accounts.has(Tenant { id: entry.giver })
+}
+
+// A root, an offer or a slot of an object refers in this way by a gift.
+spec fn TenantHeap.has_gift_slot(self, slot: Slot) -> Bool {
+  is_on_offer(@gifts, @accounts, slot)
+    or is_gift_root(@accounts, slot)
+    or any _, stored in @store.gift_slots { stored == slot }
+}
+
+// The slot's gift still has its entry, and if it's in force, the slot's target is live.
+spec fn TenantHeap.backs(self, slot: Slot) -> Bool {
+  @gifts.entries.get(slot.gift) is some(entry)
+    and entry.id != 0
+    and (@store.is_live(slot.target) or not @has_gift_at(slot.gift))
 }
 
 proof fn path_stays_inside(store: Store, objects: Bits, path: [u32]) {

@@ -29,6 +29,7 @@ pub fn Ref.is_gift(self) -> Bool { @gift.index != ordinary }
 pub type Root { tenant: Tenant, is_gift: Bool, place: Int, id: Int }
 
 pub type Gift { index: u32, generation: u32 }
+  claim @index != ordinary or @generation == 0
 
 // What an ordinary Ref has for its gift. An optional would make every Ref larger.
 const no_gift = Gift { index: ordinary, generation: 0 }
@@ -103,8 +104,9 @@ pub type TenantHeap {
     every tenant: Tenant {
       every path: List<u32> {
         if (old self).holds(tenant, path) {
-          (every object in path { @store.has_same(old @store, object) })
-            and (@holds(tenant, path) or not @is_running(tenant))
+          (every object in path {
+            @store.is_live(object) and @store.has_same(old @store, object)
+          }) and (@holds(tenant, path) or not @is_running(tenant))
         }
       }
     }
@@ -140,6 +142,27 @@ pub type TenantHeap {
   claim every pub method {
     every tenant: Tenant {
       if (old self).is_stale_tenant(tenant) { @is_stale_tenant(tenant) }
+    }
+  }
+  // No reference dangles, unless its gift has ended. Even then its gift's entry isn't reused.
+  claim every from: u32 {
+    every to: u32 {
+      if @store.refers(from, to) { @store.is_live(to) }
+    }
+  }
+  claim every _, account in @accounts {
+    every slot: Slot {
+      (not account.roots.holds(slot) or (slot.gift == ordinary and @store.is_live(slot.target)))
+    }
+  }
+  claim every slot: Slot {
+    if @has_gift_slot(slot) { @backs(slot) }
+  }
+  claim every pub method {
+    every slot: Slot {
+      if (old self).has_gift_slot(slot) and @has_gift_slot(slot) {
+        @gifts.entries[slot.gift].generation == (old @gifts).entries[slot.gift].generation
+      }
     }
   }
   claim every tenant, account in @accounts {
@@ -241,6 +264,8 @@ pub inline fn TenantHeap.slot_count(self, object: Ref) -> Int fails Refusal {
 // Reads a slot, or returns none if it's empty. What's read from a gift is part of the same gift, so
 // a receiver can't come to pay for a piece of one, or keep a piece after it's revoked.
 pub inline fn TenantHeap.get(self, object: Ref, slot: Int) -> Ref? fails Refusal {
+  claim if succeeds and result is some(found) { @can_use(found) }
+
   // Nothing that's read from a gift is an ordinary reference.
   claim if succeeds and result is some(found) and object.is_gift() { found.is_gift() }
 
@@ -270,6 +295,9 @@ pub inline fn TenantHeap.set(edit self, object: Ref, slot: Int, value: Ref?) fai
       and (old self).can_use(object)
       and 0 <= slot < (old @store).slot_count(object.index)
       and (if value is some(ref) { (old self).can_use(ref) } else { true }))
+
+  // It's read back as it was, so a piece of a gift is still part of that gift.
+  claim if succeeds { @get(object, slot) == value }
 
   if not 0 <= slot < @slot_count(object) { fail :no_such_slot }
   if object.is_gift() { fail :read_only }
@@ -316,8 +344,8 @@ fn TenantHeap.slot_for(self, ref: Ref) -> Slot fails Refusal {
 pub fn TenantHeap.hold(edit self, tenant: Tenant, object: Ref) -> Root fails Refusal {
   claim succeeds == ((old self).is_running(tenant) and (old self).can_use(object))
 
-  // A piece of a gift is still part of that gift when it's read back from a root.
-  claim if succeeds and object.is_gift() { @read_root(result) == object }
+  // It's read back as it was, so a piece of a gift is still part of that gift.
+  claim if succeeds { @read_root(result) == object }
 
   if not @is_running(tenant) { fail :tenant_gone }
   slot = @slot_for(object)
@@ -328,6 +356,9 @@ pub fn TenantHeap.hold(edit self, tenant: Tenant, object: Ref) -> Root fails Ref
 }
 
 pub fn TenantHeap.read_root(self, root: Root) -> Ref fails Refusal {
+  claim if succeeds { @can_use(result) }
+  claim if @is_stale_root(root) { fails }
+
   account = @accounts.get(root.tenant) else fail :tenant_gone
   roots = if root.is_gift { account.gift_roots } else { account.roots }
   slot = roots.get(root.place, root.id) else fail :released
@@ -484,6 +515,7 @@ fn stop_over_quota(edit accounts: Map<Tenant, Account>, bills: Map<Tenant, Bill>
 fn TenantHeap.next_bills(take self) -> Map<Tenant, Bill> { @collect().bills }
 
 fn TenantHeap.mark_and_sweep(edit self) -> Report {
+  claim @store.is_swept_from(old @store, @collector.marks.marked)
   claim every tenant: Tenant {
     every path: List<u32> {
       if (old self).holds(tenant, path) {
@@ -492,10 +524,9 @@ fn TenantHeap.mark_and_sweep(edit self) -> Report {
     }
   }
 
-  claim @store.is_swept_from(old @store)
-  claim every from: u32 {
-    every to: u32 {
-      @store.refers(from, to) == (@store.is_live(from) and (old @store).refers(from, to))
+  claim every slot: Slot {
+    if @has_gift_slot(slot) {
+      @gifts.entries.get(slot.gift) == (old @gifts).entries.get(slot.gift)
     }
   }
 
@@ -509,11 +540,11 @@ fn TenantHeap.mark_and_sweep(edit self) -> Report {
   prove every tenant: Tenant {
     every path: List<u32> {
       if (old self).holds(tenant, path) {
-        every object in path { totals.held.contains(object) }
+        every object in path { @collector.marks.marked.contains(object) }
       }
     }
   } by {
-    path_stays_inside(old @store, totals.held, path)
+    path_stays_inside(old @store, @collector.marks.marked, path)
   }
 
   @gifts.free_all_but(totals.is_referred_to)

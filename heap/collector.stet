@@ -1,7 +1,6 @@
 // Runs the phases of a collection.
-import ./bits { Bits }
 import ./components
-import ./gift_trace { GiftView }
+import ./gift_trace { GiftView, is_live_slot }
 import ./marking { Marks, is_reached }
 import ./objects { Slot, Store, by_gift }
 import ./regions
@@ -21,8 +20,6 @@ pub data Totals {
   freed_bytes: Int,
   // For each entry in the table of gifts, whether anything that's live still names it.
   is_referred_to: List<Bool>,
-  // The objects that the tenants hold.
-  held: ProofOnly<Bits>,
 }
 
 pub type Collector { pub readonly marks: Marks, pub readonly summaries: Summaries }
@@ -49,32 +46,32 @@ pub fn Collector.collect(
   proved require @summaries.are_sealed(store)
   claim @summaries.are_fresh(store)
 
-  // What's marked has the tenants' roots and all that it refers to, and none of it is freed.
+  // Just the marked objects are left.
+  claim store.is_swept_from(old store, @marks.marked)
+    and result.freed_bytes == old store.bytes - store.bytes
+
+  // Those include all that the roots, the gifts in force and they themselves refer to.
+  claim (old store).is_closed(@marks.marked)
   claim every tenant in roots {
     every object: u32 {
-      if object > by_gift and tenant.holds(Slot { target: object }) { result.held.contains(object) }
+      if object > by_gift and tenant.holds(Slot { target: object }) {
+        @marks.marked.contains(object)
+      }
     }
   }
 
-  claim every from: u32 {
-    every to: u32 {
-      store.refers(from, to) == (store.is_live(from) and (old store).refers(from, to))
+  claim every slot: Slot {
+    if is_live_slot(slot, old store, gifts, @marks.marked) {
+      result.is_referred_to.get(slot.gift) == true
+        and (@marks.marked.contains(slot.target) or not gifts.is_in_force(slot.gift))
     }
   }
-
-  claim (old store).is_closed(result.held)
-  claim every object: u32 {
-    if result.held.contains(object) { store.is_live(object) == (old store).is_live(object) }
-  }
-
-  claim store.is_swept_from(old store) and result.freed_bytes == old store.bytes - store.bytes
 
   tenant_count = roots.size
   @summaries.drop_stale(store)
   @marks.reset(store, @summaries)
   var findings = tenant_trace.trace(store, edit @marks, edit @summaries, roots)
   ledger = bill_holders(store, edit @marks, edit @summaries, edit findings, tenant_count)
-  spec held = @marks.marked
   given = gift_trace.trace(store, edit @marks, gifts)
   Totals {
     private_bytes: List.filled_by(
@@ -86,7 +83,6 @@ pub fn Collector.collect(
     gift_bytes: bill_givers(gifts.payers, given.bytes, tenant_count),
     freed_bytes: store.sweep(@marks.marked),
     is_referred_to: given.is_referred_to,
-    held: proof_only(held),
   }
 }
 

@@ -6,7 +6,7 @@ import parallel
 import ./bits { Bits }
 import ./frontier { Frontier, Visit }
 import ./marking { Claims, Job, Marks, Run }
-import ./objects { Slot, Store, by_gift }
+import ./objects { Place, Slot, Store, by_gift }
 
 // All that a collection is told about the gifts. It can't tell an offer from the root that
 // accepting it would make, which is why that can't change a bill.
@@ -26,10 +26,43 @@ pub data Given {
   is_referred_to: List<Bool>,
 }
 
-pub fn trace(store: Store, edit marks: Marks, gifts: GiftView) -> Given {
-  claim marks.extends(old marks)
+pub spec fn GiftView.is_in_force(self, gift: u32) -> Bool { @payers.get(gift) is some(some(_)) }
 
-  is_in_force = gifts.payers.map(payer => payer is not none)
+// The slot's gift keeps its entry, and its target too if it's in force.
+pub spec fn Given.keeps(self, slot: Slot, gifts: GiftView, marked: Bits) -> Bool {
+  @is_referred_to.get(slot.gift) == true
+    and (marked.contains(slot.target) or not gifts.is_in_force(slot.gift))
+}
+
+// One of the view's slots, or of a marked object's.
+pub spec fn is_live_slot(slot: Slot, store: Store, gifts: GiftView, marked: Bits) -> Bool {
+  gifts.slots.has(slot) or any place: Place {
+    marked.contains(place.object) and store.gift_slots.get(place) == slot
+  }
+}
+
+spec fn lead_to(visits: [Visit], object: u32) -> Bool {
+  any visit in visits { visit.object == object }
+}
+
+// All that the newly marked objects refer to is marked, or is among the visits.
+spec fn is_closed_but_for(visits: [Visit], store: Store, marked: Bits, before: Bits) -> Bool {
+  every from: u32 {
+    every to: u32 {
+      if store.refers(from, to) and marked.contains(from) and not before.contains(from) {
+        marked.contains(to) or lead_to(visits, to)
+      }
+    }
+  }
+}
+
+pub fn trace(store: Store, edit marks: Marks, gifts: GiftView) -> Given {
+  proved require store.is_closed(marks.marked)
+  claim marks.extends(old marks) and store.is_closed(marks.marked)
+  claim every slot: Slot {
+    if is_live_slot(slot, store, gifts, marks.marked) { result.keeps(slot, gifts, marks.marked) }
+  }
+
   var slots = copy gifts.slots
   held = copy marks.marked
   var given = Given {
@@ -38,17 +71,38 @@ pub fn trace(store: Store, edit marks: Marks, gifts: GiftView) -> Given {
   }
 
   inner = InnerSlots.set_aside(store, held, edit slots)
-  var frontier = Frontier.new(), roots = given.follow(slots.take(), is_in_force)
+  var roots = List<Visit>()
+  given.follow(slots.take(), gifts, edit roots)
   roots = trace_on_cores(store, edit marks, roots, edit given.bytes)
   inner.add_marked(marks.marked, edit slots)
 
   // One gift can hold others, so a round may find slots for the next.
-  var claimed = List<Visit>()
+  var frontier = Frontier.new(), claimed = List<Visit>()
   while not (roots.is_empty() and slots.is_empty()) {
     invariant marks.extends(old marks) and frontier.is_done()
+    invariant is_closed_but_for(roots, store, marks.marked, held)
+    invariant every slot: Slot {
+      if is_live_slot(slot, store, gifts, marks.marked) {
+        slots.has(slot)
+          or given.keeps(slot, gifts, marks.marked)
+          or (given.is_referred_to.get(slot.gift) == true and lead_to(roots, slot.target))
+      }
+    }
 
-    roots.append(given.follow(slots.take(), is_in_force))
+    invariant every visit: Visit {
+      if frontier.foreign.has(visit) { marks.marked.contains(visit.object) }
+    }
+
+    given.follow(slots.take(), gifts, edit roots)
     claimed.clear()
+    spec before = marks.marked
+    prove every slot: Slot {
+      if is_live_slot(slot, store, gifts, before) {
+        given.keeps(slot, gifts, before)
+          or (given.is_referred_to.get(slot.gift) == true and lead_to(roots, slot.target))
+      }
+    }
+
     marks.claim_all(
       store,
       edit frontier,
@@ -57,8 +111,16 @@ pub fn trace(store: Store, edit marks: Marks, gifts: GiftView) -> Given {
       edit claimed,
       lists_claims: not inner.slots.is_empty(),
     )
-    for visit in claimed {
-      if inner.objects.has(visit.object) { inner.add_slots_of(visit.object, edit slots) }
+    inner.add_claimed(claimed, edit slots)
+    prove every place, slot in store.gift_slots {
+      if marks.marked.contains(place.object) and not before.contains(place.object) {
+        slots.has(slot)
+      }
+    } by {
+      if marks.marked.contains(place.object) and not before.contains(place.object) {
+        prove inner.slots.has((place.object, slot))
+        prove claimed.has(Visit { object: place.object, holder: marks.labels[place.object] })
+      }
     }
   }
 
@@ -75,13 +137,28 @@ fn trace_on_cores(
   edit bytes: [Int],
 ) -> List<Visit> {
   claim marks.extends(old marks)
+    and is_closed_but_for(result, store, marks.marked, (old marks).marked)
+  claim every root in roots {
+    root.holder >= bytes.size or marks.marked.contains(root.object) or lead_to(result, root.object)
+  }
 
   gift_count = bytes.size
-  shares =
-    parallel.map(marks.runs(gift_count, 1), run => trace_run(store, marks, roots, run, gift_count))
+  runs = marks.runs(gift_count, 1)
+  shares = parallel.map(runs, run => trace_run(store, marks, roots, run, gift_count))
+  spec all_shares = shares
+  prove every at, share in shares { share.is_complete(store, marks.marked, roots, runs[at]) }
   var unclaimed = List<Visit>()
-  for share in take shares {
-    invariant marks.extends(old marks)
+  for at, share in take shares {
+    invariant marks.labels == old marks.labels
+    invariant every object: u32 {
+      marks.marked.contains(object)
+        == ((old marks).marked.contains(object)
+          or any i in 0..at { all_shares[i].claims.marked.contains(object) })
+    }
+
+    invariant every i in 0..at {
+      every visit in all_shares[i].unclaimed { unclaimed.has(visit) }
+    }
 
     marks.add(share.claims, edit bytes)
     unclaimed.append(share.unclaimed)
@@ -93,24 +170,55 @@ fn trace_on_cores(
 // What one core found.
 type Share { claims: Claims, unclaimed: List<Visit> }
 
+spec fn Share.is_complete(self, store: Store, before: Bits, roots: [Visit], run: Run) -> Bool {
+  is_closed_but_for(@unclaimed, store, @claims.marked, before) and every root in roots {
+    if run.first <= root.holder < run.end {
+      @claims.marked.contains(root.object) or lead_to(@unclaimed, root.object)
+    }
+  }
+}
+
 fn trace_run(store: Store, marks: Marks, roots: [Visit], run: Run, gift_count: Size) -> Share {
+  claim result.is_complete(store, marks.marked, roots, run)
+
   var job = Job.new(marks, gift_count)
   job.claim_own(store, marks.labels, roots.filter(root => run.first <= root.holder < run.end))
   unclaimed = job.frontier.foreign.all().filter(visit => not marks.marked.has(visit.object))
   Share { claims: job.finish(run), unclaimed }
 }
 
-// Notes that the slots are live, and returns where those of the gifts in force lead.
-fn Given.follow(edit self, slots: [Slot], is_in_force: [Bool]) -> List<Visit> {
-  var visits = List<Visit>()
-  for slot in slots {
+// Notes that the slots are live, and adds where those of the gifts in force lead to `visits`.
+fn Given.follow(edit self, slots: [Slot], gifts: GiftView, edit visits: List<Visit>) {
+  claim @is_referred_to.size == old @is_referred_to.size
+    and @bytes == old @bytes
+    and (old visits).is_prefix_of(visits)
+  claim every gift, was_referred_to in old @is_referred_to {
+    @is_referred_to[gift] or not was_referred_to
+  }
+
+  claim every slot in slots {
+    @is_referred_to.get(slot.gift) == true
+      and (not gifts.is_in_force(slot.gift)
+        or visits.has(Visit { object: slot.target, holder: slot.gift }))
+  }
+
+  for at, slot in slots {
+    invariant (old visits).is_prefix_of(visits)
+    invariant every gift, was_referred_to in old @is_referred_to {
+      @is_referred_to[gift] or not was_referred_to
+    }
+
+    invariant every earlier in slots[..at] {
+      @is_referred_to.get(earlier.gift) == true
+        and (not gifts.is_in_force(earlier.gift)
+          or visits.has(Visit { object: earlier.target, holder: earlier.gift }))
+    }
+
     @is_referred_to[slot.gift] = true
-    if is_in_force[slot.gift] {
+    if gifts.payers[slot.gift] is not none {
       visits.push(Visit { object: slot.target, holder: slot.gift })
     }
   }
-
-  visits
 }
 
 // Where gifts overlap, the oldest pays, so a new gift can't move bytes onto an earlier giver.
@@ -157,31 +265,80 @@ fn settle(
 // The slots that refer by way of gifts, in the objects that no tenant holds. They count only if
 // another gift keeps their object alive.
 type InnerSlots { objects: Bits, slots: List<(u32, Slot)> }
+  claim every (object, _) in @slots { @objects.contains(object) }
+  claim every j in 0..@slots.size {
+    every i in 0..j { @slots[i].0 <= @slots[j].0 }
+  }
 
 // Adds the held objects' slots to `live`, and returns the rest.
 fn InnerSlots.set_aside(store: Store, held: Bits, edit live: List<Slot>) -> InnerSlots {
-  var inner = InnerSlots { objects: Bits.new(store.index_count()), slots: [] }
-  for place, slot in store.gift_slots {
-    if held.has(place.object) {
-      live.push(slot)
+  claim (old live).is_prefix_of(live)
+  claim every place, slot in store.gift_slots {
+    if held.contains(place.object) {
+      live.has(slot)
     } else {
-      inner.objects.add(place.object)
-      inner.slots.push((place.object, slot))
+      result.slots.has((place.object, slot))
     }
   }
 
-  inner.slots.sort_by_int(((object, _)) => object)
-  inner
+  var objects = Bits.new(store.index_count()), slots = List<(u32, Slot)>()
+  for place, slot in store.gift_slots {
+    invariant (old live).is_prefix_of(live)
+      and every (object, _) in slots { objects.contains(object) }
+    invariant every done, its in store.gift_slots {
+      _rest.has(done)
+        or if held.contains(done.object) { live.has(its) } else { slots.has((done.object, its)) }
+    }
+
+    if held.has(place.object) {
+      live.push(slot)
+    } else {
+      objects.add(place.object)
+      slots.push((place.object, slot))
+    }
+  }
+
+  slots.sort_by_int(((object, _)) => object)
+  InnerSlots { objects, slots }
 }
 
 fn InnerSlots.add_marked(self, marked: Bits, edit live: List<Slot>) {
-  for (owner, slot) in @slots {
+  claim every (owner, slot) in @slots {
+    if marked.contains(owner) { live.has(slot) }
+  }
+
+  for at, (owner, slot) in @slots {
+    invariant every (earlier, its) in @slots[..at] {
+      if marked.contains(earlier) { live.has(its) }
+    }
+
     if marked.has(owner) { live.push(slot) }
   }
 }
 
+fn InnerSlots.add_claimed(self, claimed: [Visit], edit live: List<Slot>) {
+  claim every visit in claimed {
+    every (owner, slot) in @slots { owner != visit.object or live.has(slot) }
+  }
+
+  for at, visit in claimed {
+    invariant every earlier in claimed[..at] {
+      every (owner, slot) in @slots { owner != earlier.object or live.has(slot) }
+    }
+
+    if @objects.has(visit.object) { @add_slots_of(visit.object, edit live) }
+  }
+}
+
 fn InnerSlots.add_slots_of(self, object: u32, edit live: List<Slot>) {
-  for (owner, slot) in @slots[@slots.partition_point(((owner, _)) => owner < object)..] {
+  claim (old live).is_prefix_of(live)
+  claim every (owner, slot) in @slots { owner != object or live.has(slot) }
+
+  for at in @slots.partition_point(((owner, _)) => owner < object)..@slots.size {
+    invariant (old live).is_prefix_of(live)
+    invariant every (owner, slot) in @slots[..at] { owner != object or live.has(slot) }
+
+    (owner, slot) = @slots[at]
     if owner != object { break }
     live.push(slot)
   }

@@ -17,7 +17,7 @@ const last_generation: u32 = 0xffff_ffff
 fn vacancy(generation: u32) -> Entry { Entry { id: 0, giver: 0, stage: :revoked, generation } }
 
 pub type GiftTable { pub readonly entries: List<Entry>, vacant: List<u32> }
-  claim @entries.size > 0 and @entries[0].id == 0 and @entries[0].stage is :revoked
+  claim @entries.size > 0 and @entries[0] == vacancy(0)
   claim every entry in @entries { entry.id != 0 or entry.stage is :revoked }
   claim every index in @vacant { 0 < index < @entries.size and @entries[index].id == 0 }
   claim every j in 0..@vacant.size {

@@ -46,7 +46,7 @@ pub type Store {
   }
 
 pub fn Store.new() -> Store {
-  claim every index: u32 { not result.is_live(index) }
+  claim result.gift_slots.is_empty() and every index: u32 { not result.is_live(index) }
 
   Store {}
 }
@@ -120,15 +120,25 @@ pub spec fn Store.has_same(self, other: Store, index: u32) -> Bool {
   @has_same_shape(other, index) and every position: Int { @has_same_slot(other, index, position) }
 }
 
-// Each object is as it was, or else has been freed and has a later generation.
-pub spec fn Store.is_swept_from(self, before: Store) -> Bool {
-  every index: u32 {
-    if @is_live(index) {
+// The marked objects are as they were, and the others have been freed and have later generations.
+pub spec fn Store.is_swept_from(self, before: Store, marked: Bits) -> Bool {
+  (every index: u32 {
+    if before.is_live(index) and marked.contains(index) {
       @has_same(before, index)
     } else {
-      @generation(index) >= before.generation(index) + Int(before.is_live(index))
+      not @is_live(index)
+        and @generation(index) >= before.generation(index) + Int(before.is_live(index))
     }
-  }
+  })
+    and (every from: u32 {
+      every to: u32 {
+        @refers(from, to) == (marked.contains(from) and before.refers(from, to))
+      }
+    })
+    and every place: Place {
+      @gift_slots.get(place)
+        == if marked.contains(place.object) { before.gift_slots.get(place) } else { none }
+    }
 }
 
 // Every object's index is less than this.
@@ -137,6 +147,7 @@ pub inline fn Store.index_count(self) -> Size { @cells.index_count() }
 // Returns the index of a new object with empty slots, or none if there's no room for it.
 pub inline fn Store.allocate(edit self, bytes: u32, slot_count: Size) -> u32? {
   claim if result is none { identical(self, old self) }
+  claim identical(@gift_slots, old @gift_slots)
   claim every from: u32 {
     every to: u32 { @refers(from, to) == (old self).refers(from, to) }
   }
@@ -205,6 +216,16 @@ pub inline fn Store.targets_of(self, index: u32) -> [u32] {
 }
 
 pub inline fn Store.slot(self, index: u32, position: Size) -> Slot {
+  claim if @is_live(index) {
+    if @target(index, position) == by_gift {
+      @gift_in(index, position) == result
+    } else {
+      result == Slot { target: @target(index, position) }
+    }
+  }
+
+  claim if @is_live(index) and @target(index, position) > by_gift { @refers(index, result.target) }
+
   target = @targets_of(index)[position]
   if target == by_gift { @gift_slot(index, position) } else { Slot { target } }
 }
@@ -218,8 +239,16 @@ pub inline fn Store.set_slot(edit self, index: u32, position: Size, slot: Slot) 
   proved require @is_live(index)
   claim every from: u32 {
     every to: u32 {
-      from == index or @refers(from, to) == (old self).refers(from, to)
+      if from != index {
+        @refers(from, to) == (old self).refers(from, to)
+      } else {
+        not @refers(from, to) or (old self).refers(from, to) or slot == Slot { target: to }
+      }
     }
+  }
+
+  claim every place, stored in @gift_slots {
+    (old @gift_slots).get(place) == stored or (stored == slot and slot.gift != ordinary)
   }
 
   claim every other: u32 { @has_same_shape(old self, other) }
@@ -250,16 +279,7 @@ fn update_gift_slot(edit gift_slots: Map<Place, Slot>, place: Place, slot: Slot)
 
 // Frees every object that isn't marked, and returns their total size.
 pub fn Store.sweep(edit self, marked: Bits) -> Int {
-  claim every index: u32 {
-    @is_live(index) == ((old self).is_live(index) and marked.contains(index))
-  }
-
-  claim @is_swept_from(old self) and result == old @bytes - @bytes
-  claim every from: u32 {
-    every to: u32 {
-      @refers(from, to) == (@is_live(from) and (old self).refers(from, to))
-    }
-  }
+  claim @is_swept_from(old self, marked) and result == old @bytes - @bytes
 
   freed = @cells.sweep(marked)
   @bytes -= freed.bytes

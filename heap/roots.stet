@@ -44,6 +44,10 @@ pub fn Roots.get(self, place: Int, id: Int) -> Slot? {
 
 // Returns false if the root with this id isn't there any longer.
 pub fn Roots.remove(edit self, place: Int, id: Int) -> Bool {
+  claim every slot: Slot {
+    if @holds(slot) { (old self).holds(slot) }
+  }
+
   if @get(place, id) is none { return false }
   @entries[place] = :vacant(@first_vacant)
   @first_vacant = place
