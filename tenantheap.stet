@@ -172,6 +172,17 @@ pub type TenantHeap {
   }
   // What the collector remembers of a shared region leaves out none of its references.
   claim @collector.summaries.are_sealed(@store)
+  // Its objects don't change unless that makes it stale, and only a collection can undo that.
+  claim every pub method {
+    every object: u32 {
+      if (old @store).is_live(object) and @collector.summaries.rely_on(object) {
+        @store.has_same(old @store, object)
+      }
+    }
+  }
+  claim every pub method except [collect] {
+    @collector.summaries.are_no_fresher_than(old @collector.summaries)
+  }
   claim @last_id >= 0 and every entry in @gifts.entries { entry.giver <= @last_id }
 
 pub fn TenantHeap.new() -> TenantHeap {
@@ -516,6 +527,7 @@ fn TenantHeap.next_bills(take self) -> Map<Tenant, Bill> { @collect().bills }
 
 fn TenantHeap.mark_and_sweep(edit self) -> Report {
   claim @store.is_swept_from(old @store, @collector.marks.marked)
+  claim @collector.marks.fit(@collector.summaries, @store)
   claim every tenant: Tenant {
     every path: List<u32> {
       if (old self).holds(tenant, path) {

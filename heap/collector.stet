@@ -44,7 +44,7 @@ pub fn Collector.collect(
   gifts: GiftView,
 ) -> Totals {
   proved require @summaries.are_sealed(store)
-  claim @summaries.are_fresh(store)
+  claim @marks.fit(@summaries, store)
 
   // Just the marked objects are left.
   claim store.is_swept_from(old store, @marks.marked)

@@ -108,6 +108,18 @@ pub spec fn Summaries.are_fresh(self, store: Store) -> Bool {
   every summary in @all { summary.is_sealed(store) }
 }
 
+// The object is in a summary that the next collection will take as true.
+pub spec fn Summaries.rely_on(self, object: u32) -> Bool {
+  any summary in @all { summary.has(object) and not summary.is_stale }
+}
+
+// They're the same summaries, though more of them may be stale.
+pub spec fn Summaries.are_no_fresher_than(self, before: Summaries) -> Bool {
+  @all.size == before.all.size and every number, summary in before.all {
+    @all[number] == summary or @all[number] == Summary { ..summary, is_stale: true }
+  }
+}
+
 pub fn Summaries.new() -> Summaries {
   claim result.all.is_empty() and every object: u32 { not result.covered.contains(object) }
 
@@ -135,6 +147,7 @@ fn Summaries.note_stale(edit self, number: u32) {
 pub fn Summaries.drop_stale(edit self, store: Store) {
   proved require @are_sealed(store)
   claim @are_fresh(store) and @is_part_of(old self)
+  claim every summary in @all { not summary.is_stale }
 
   @covered.grow_to(store.index_count())
   for at in 0..@stale.size {
