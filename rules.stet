@@ -50,6 +50,10 @@ spec fn TenantHeap.has_gift_at(self, index: u32) -> Bool {
     and @accounts.has(Tenant { id: entry.giver })
 }
 
+spec fn TenantHeap.is_giver(self, tenant: Tenant) -> Bool {
+  any entry in @gifts.entries { entry.giver == tenant.id and entry.stage is not :revoked }
+}
+
 // A root, an offer or a slot of an object refers in this way by a gift.
 spec fn TenantHeap.has_gift_slot(self, slot: Slot) -> Bool {
   is_on_offer(@gifts, @accounts, slot)
@@ -71,4 +75,16 @@ proof fn path_stays_inside(store: Store, objects: Bits, path: [u32]) {
       and every at in 1..path.size { store.refers(path[at - 1], path[at]) } {
     every at in 0..path.size { objects.contains(path[at]) }
   }
+}
+
+// They have the same objects, tenants and ordinary roots. Their gifts, offers and gift roots may
+// differ.
+pub spec fn TenantHeap.differs_only_in_gifts_from(self, other: TenantHeap) -> Bool {
+  identical(@store, other.store)
+    and identical(@collector, other.collector)
+    and @accounts.size == other.accounts.size
+    and every n in 0..@accounts.size {
+      @accounts.key_at(n) == other.accounts.key_at(n)
+        and identical(@accounts.value_at(n).roots, other.accounts.value_at(n).roots)
+    }
 }

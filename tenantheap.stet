@@ -475,6 +475,9 @@ pub fn TenantHeap.collect(edit self) -> Report {
   claim result.live_bytes == @store.cells.total_size()
   claim result.freed_bytes == (old @store).cells.total_size() - result.live_bytes
 
+  // Only the giver of a gift that's in force pays for gifts.
+  claim every tenant, bill in result.bills { bill.gift_bytes == 0 or (old self).is_giver(tenant) }
+
   claim every tenant in result.stopped { (old self).is_running(tenant) }
 
   // A tenant is stopped exactly if its bill is over its quota, and the others keep every root.
@@ -522,11 +525,32 @@ fn stop_over_quota(edit accounts: Map<Tenant, Account>, bills: Map<Tenant, Bill>
   stopped
 }
 
+// Gifts never move a tenant's private or shared bytes, whatever is done with their references.
+pub proof fn gifts_move_no_held_bytes(a: TenantHeap, b: TenantHeap) {
+  require a.differs_only_in_gifts_from(b)
+  claim if a.next_bills() returns first and b.next_bills() returns second {
+    every tenant, bill in first {
+      second.get(tenant) is some(other)
+        and bill.private_bytes == other.private_bytes
+        and bill.share_bytes == other.share_bytes
+    }
+  }
+
+  prove identical(roots_in(a.accounts), roots_in(b.accounts))
+  prove identical(a.accounts.keys(), b.accounts.keys())
+
+  unfold TenantHeap.next_bills
+  unfold TenantHeap.collect
+  unfold TenantHeap.mark_and_sweep
+  unfold Collector.collect
+}
+
 // The bills that a collection would give now. Only claims use this.
 fn TenantHeap.next_bills(take self) -> Map<Tenant, Bill> { @collect().bills }
 
 fn TenantHeap.mark_and_sweep(edit self) -> Report {
   claim @store.is_swept_from(old @store, @collector.marks.marked)
+  claim every tenant, bill in result.bills { bill.gift_bytes == 0 or (old self).is_giver(tenant) }
   claim @collector.marks.fit(@collector.summaries, @store)
   claim every tenant: Tenant {
     every path: List<u32> {
@@ -578,10 +602,31 @@ fn TenantHeap.mark_and_sweep(edit self) -> Report {
   }
 }
 
+spec fn is_bill_of(bill: Bill, totals: Totals, number: Int) -> Bool {
+  totals.private_bytes.get(number) == bill.private_bytes
+    and totals.share_bytes.get(number) == bill.share_bytes
+    and totals.gift_bytes.get(number) == bill.gift_bytes
+}
+
 fn bills_for(tenants: [Tenant], totals: Totals) -> Map<Tenant, Bill> {
+  proved require every j in 0..tenants.size {
+    every i in 0..j { tenants[i] != tenants[j] }
+  }
+
+  claim result.size == tenants.size
+  claim every number, tenant in tenants {
+    result.key_at(number) == tenant and is_bill_of(result.value_at(number), totals, number)
+  }
+
   var bills = Map<Tenant, Bill>()
   bills.reserve(tenants.size)
   for number, tenant in tenants {
+    invariant bills.size == number
+    invariant every earlier in 0..number {
+      bills.key_at(earlier) == tenants[earlier]
+        and is_bill_of(bills.value_at(earlier), totals, earlier)
+    }
+
     bills[tenant] = Bill {
       private_bytes: totals.private_bytes[number],
       share_bytes: totals.share_bytes[number],

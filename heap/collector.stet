@@ -46,6 +46,8 @@ pub fn Collector.collect(
   proved require @summaries.are_sealed(store)
   claim @marks.fit(@summaries, store)
 
+  claim every tenant, amount in result.gift_bytes { amount == 0 or gifts.payers.has(some(tenant)) }
+
   // Just the marked objects are left.
   claim store.is_swept_from(old store, @marks.marked)
     and result.freed_bytes == old store.bytes - store.bytes
@@ -137,6 +139,9 @@ fn bill_holders(
 
 // Adds up what each tenant's gifts cost it.
 fn bill_givers(payers: [Int?], bytes: [Int], tenant_count: Size) -> List<Int> {
+  claim result.size == tenant_count
+  claim every tenant, amount in result { amount == 0 or payers.has(some(tenant)) }
+
   var gift_bytes = List.filled(tenant_count, 0)
   for index, payer in payers {
     if payer is some(tenant) { gift_bytes[tenant] += bytes[index] }

@@ -12,13 +12,7 @@ spec fn is_gift_root(accounts: Map<Tenant, Account>, slot: Slot) -> Bool {
 }
 
 proof fn bills_are_the_same(a: TenantHeap, b: TenantHeap) {
-  require identical(a.store, b.store), identical(a.collector, b.collector)
-  require a.accounts.size == b.accounts.size, a.gifts.entries.size == b.gifts.entries.size
-  require every n in 0..a.accounts.size {
-    a.accounts.key_at(n) == b.accounts.key_at(n)
-      and identical(a.accounts.value_at(n).roots, b.accounts.value_at(n).roots)
-  }
-
+  require a.differs_only_in_gifts_from(b), a.gifts.entries.size == b.gifts.entries.size
   require every at, entry in a.gifts.entries {
     entry.id == b.gifts.entries[at].id
       and payer_of(entry, a.accounts) == payer_of(b.gifts.entries[at], b.accounts)
