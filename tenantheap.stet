@@ -111,6 +111,20 @@ pub type TenantHeap {
       }
     }
   }
+  // No other call stops a tenant or changes its quota.
+  claim every pub method except [set_quota, remove_tenant, collect] {
+    every tenant, account in old @accounts { @accounts.get(tenant)?.quota == account.quota }
+  }
+  // A gift that something still refers to ends only if it's revoked, or its giver goes.
+  claim every pub method except [revoke] {
+    every slot: Slot {
+      if (old self).has_gift_at(slot.gift)
+          and (is_on_offer(old @gifts, old @accounts, slot) or @has_gift_slot(slot)) {
+        @has_gift_at(slot.gift)
+          or not @is_running(Tenant { id: (old @gifts).entries[slot.gift].giver })
+      }
+    }
+  }
   // A handle goes on meaning the same thing until it's stale, and then it's stale for good.
   claim every pub method {
     every ref: Ref {
@@ -165,6 +179,7 @@ pub type TenantHeap {
       }
     }
   }
+  claim every _, slot in @store.gift_slots { slot.target != null }
   claim every tenant, account in @accounts {
     tenant.id <= @last_id
       and account.roots.has_no_id_above(@last_id)
@@ -204,6 +219,9 @@ fn TenantHeap.new_id(edit self) -> Int {
 
 // The quota is the largest bill, in bytes, that the tenant can have without being stopped.
 pub fn TenantHeap.add_tenant(edit self, quota: Size) -> Tenant {
+  claim not (old self).is_running(result) and not (old self).is_stale_tenant(result)
+  claim @accounts.get(result)?.quota == quota
+
   tenant = Tenant { id: @new_id() }
   @accounts[tenant] = Account { quota, roots: Roots.new(), gift_roots: Roots.new() }
   tenant
@@ -212,6 +230,7 @@ pub fn TenantHeap.add_tenant(edit self, quota: Size) -> Tenant {
 // The new quota applies from the next collection.
 pub fn TenantHeap.set_quota(edit self, tenant: Tenant, quota: Size) fails Refusal {
   claim fails == not (old self).is_running(tenant)
+  claim if succeeds { @accounts.get(tenant)?.quota == quota }
 
   edit account = @accounts.get(tenant) else fail :tenant_gone
   account.quota = quota
@@ -220,6 +239,9 @@ pub fn TenantHeap.set_quota(edit self, tenant: Tenant, quota: Size) fails Refusa
 // Drops the roots of a tenant that's leaving, and ends its gifts.
 pub fn TenantHeap.remove_tenant(edit self, tenant: Tenant) fails Refusal {
   claim fails == not (old self).is_running(tenant)
+  claim every other: Tenant {
+    @is_running(other) == (other != tenant and (old self).is_running(other))
+  }
 
   _ = @accounts.swap_remove(tenant) else fail :tenant_gone
 }
@@ -263,11 +285,19 @@ pub fn TenantHeap.is_valid(self, ref: Ref) -> Bool {
 }
 
 pub inline fn TenantHeap.size_of(self, object: Ref) -> Int fails Refusal {
+  claim if @can_use(object) { succeeds and result == @store.size(object.index) } else { fails }
+
   @check(object)
   @store.size_of(object.index)
 }
 
 pub inline fn TenantHeap.slot_count(self, object: Ref) -> Int fails Refusal {
+  claim if @can_use(object) {
+    succeeds and result == @store.slot_count(object.index)
+  } else {
+    fails
+  }
+
   @check(object)
   @store.targets_of(object.index).size
 }
@@ -275,6 +305,15 @@ pub inline fn TenantHeap.slot_count(self, object: Ref) -> Int fails Refusal {
 // Reads a slot, or returns none if it's empty. What's read from a gift is part of the same gift, so
 // a receiver can't come to pay for a piece of one, or keep a piece after it's revoked.
 pub inline fn TenantHeap.get(self, object: Ref, slot: Int) -> Ref? fails Refusal {
+  claim succeeds
+    == (@can_use(object)
+      and 0 <= slot < @store.slot_count(object.index)
+      and (if @store.gift_in(object.index, slot) is some(stored) {
+        @has_gift_at(stored.gift)
+      } else {
+        true
+      }))
+
   claim if succeeds and result is some(found) { @can_use(found) }
 
   // Nothing that's read from a gift is an ordinary reference.
@@ -309,6 +348,15 @@ pub inline fn TenantHeap.set(edit self, object: Ref, slot: Int, value: Ref?) fai
 
   // It's read back as it was, so a piece of a gift is still part of that gift.
   claim if succeeds { @get(object, slot) == value }
+
+  // It touches no other slot, and no root.
+  claim every index: u32 {
+    every at: Int {
+      (index == object.index and at == slot) or @store.has_same_slot(old @store, index, at)
+    }
+  }
+
+  claim identical(@accounts, old @accounts)
 
   if not 0 <= slot < @slot_count(object) { fail :no_such_slot }
   if object.is_gift() { fail :read_only }
@@ -368,7 +416,8 @@ pub fn TenantHeap.hold(edit self, tenant: Tenant, object: Ref) -> Root fails Ref
 
 pub fn TenantHeap.read_root(self, root: Root) -> Ref fails Refusal {
   claim if succeeds { @can_use(result) }
-  claim if @is_stale_root(root) { fails }
+  claim succeeds
+    == (@slot_in(root) is some(slot) and (slot.gift == ordinary or @has_gift_at(slot.gift)))
 
   account = @accounts.get(root.tenant) else fail :tenant_gone
   roots = if root.is_gift { account.gift_roots } else { account.roots }
@@ -379,6 +428,13 @@ pub fn TenantHeap.read_root(self, root: Root) -> Ref fails Refusal {
 pub fn TenantHeap.release(edit self, root: Root) fails Refusal {
   claim if (old self).read_root(root) succeeds { succeeds }
   claim @read_root(root) fails _
+
+  // It touches no other root, and no object.
+  claim every other: Root {
+    other == root or @slot_in(other) == (old self).slot_in(other)
+  }
+
+  claim identical(@store, old @store)
 
   edit account = @accounts.get(root.tenant) else fail :tenant_gone
   edit roots = if root.is_gift { account.gift_roots } else { account.roots }
@@ -397,6 +453,14 @@ pub fn TenantHeap.offer(edit self, giver: Tenant, object: Ref) -> Gift fails Ref
     fails
   }
 
+  claim if succeeds {
+    entry = @gifts.entries[result.index]
+    @is_in_force(result)
+      and not (old self).is_in_force(result)
+      and entry.giver == giver.id
+      and entry.stage == :offered(object.index)
+  }
+
   if not @is_running(giver) { fail :tenant_gone }
   @check(object)
   if object.is_gift() { fail :read_only }
@@ -408,6 +472,11 @@ pub fn TenantHeap.offer(edit self, giver: Tenant, object: Ref) -> Gift fails Ref
 // Gives the receiver a root that refers to the gift, and costs it nothing. The Ref that it reads
 // from the root can be stored and passed on like any other, and remains the giver's gift.
 pub fn TenantHeap.accept(edit self, receiver: Tenant, gift: Gift) -> Root fails Refusal {
+  claim succeeds
+    == ((old self).is_running(receiver)
+      and (old self).is_in_force(gift)
+      and (old @gifts).entries[gift.index].stage is :offered(_))
+
   claim if succeeds {
     @read_root(result).gift == gift and @read_root(result).is_gift()
   }
@@ -561,7 +630,7 @@ fn TenantHeap.mark_and_sweep(edit self) -> Report {
   }
 
   claim every slot: Slot {
-    if @has_gift_slot(slot) {
+    if @has_gift_slot(slot) or is_on_offer(old @gifts, old @accounts, slot) {
       @gifts.entries.get(slot.gift) == (old @gifts).entries.get(slot.gift)
     }
   }
