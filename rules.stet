@@ -54,6 +54,16 @@ spec fn TenantHeap.is_giver(self, tenant: Tenant) -> Bool {
   any entry in @gifts.entries { entry.giver == tenant.id and entry.stage is not :revoked }
 }
 
+spec fn is_on_offer(gifts: GiftTable, accounts: Map<Tenant, Account>, slot: Slot) -> Bool {
+  gifts.entries.get(slot.gift) is some(entry)
+    and entry.stage == :offered(slot.target)
+    and accounts.has(Tenant { id: entry.giver })
+}
+
+spec fn is_gift_root(accounts: Map<Tenant, Account>, slot: Slot) -> Bool {
+  any number in 0..accounts.size { accounts.value_at(number).gift_roots.holds(slot) }
+}
+
 // A root, an offer or a slot of an object refers in this way by a gift.
 spec fn TenantHeap.has_gift_slot(self, slot: Slot) -> Bool {
   is_on_offer(@gifts, @accounts, slot)
@@ -68,14 +78,8 @@ spec fn TenantHeap.backs(self, slot: Slot) -> Bool {
     and (@store.is_live(slot.target) or not @has_gift_at(slot.gift))
 }
 
-proof fn path_stays_inside(store: Store, objects: Bits, path: [u32]) {
-  claim if store.is_closed(objects)
-      and path.size > 0
-      and objects.contains(path[0])
-      and every at in 1..path.size { store.refers(path[at - 1], path[at]) } {
-    every at in 0..path.size { objects.contains(path[at]) }
-  }
-}
+// The bills that a collection would give now. Only claims use this.
+fn TenantHeap.next_bills(take self) -> Map<Tenant, Bill> { @collect().bills }
 
 // They have the same objects, tenants and ordinary roots. Their gifts, offers and gift roots may
 // differ.

@@ -7,7 +7,7 @@
 
 pub module
 
-part rules, proofs/accepting
+part collecting, rules, proofs/gift_bills
 
 import ./heap/bits { Bits }
 import ./heap/collector { Collector, Totals }
@@ -111,7 +111,7 @@ pub type TenantHeap {
       }
     }
   }
-  // No other call stops a tenant or changes its quota.
+  // Only these calls stop a tenant or change its quota.
   claim every pub method except [set_quota, remove_tenant, collect] {
     every tenant, account in old @accounts { @accounts.get(tenant)?.quota == account.quota }
   }
@@ -166,7 +166,7 @@ pub type TenantHeap {
   }
   claim every _, account in @accounts {
     every slot: Slot {
-      (not account.roots.holds(slot) or (slot.gift == ordinary and @store.is_live(slot.target)))
+      if account.roots.holds(slot) { slot.gift == ordinary and @store.is_live(slot.target) }
     }
   }
   claim every slot: Slot {
@@ -180,6 +180,8 @@ pub type TenantHeap {
     }
   }
   claim every _, slot in @store.gift_slots { slot.target != null }
+  // No id is in use before it's given out.
+  claim @last_id >= 0 and every entry in @gifts.entries { entry.giver <= @last_id }
   claim every tenant, account in @accounts {
     tenant.id <= @last_id
       and account.roots.has_no_id_above(@last_id)
@@ -198,7 +200,6 @@ pub type TenantHeap {
   claim every pub method except [collect] {
     @collector.summaries.are_no_fresher_than(old @collector.summaries)
   }
-  claim @last_id >= 0 and every entry in @gifts.entries { entry.giver <= @last_id }
 
 pub fn TenantHeap.new() -> TenantHeap {
   TenantHeap {
@@ -569,187 +570,4 @@ pub fn TenantHeap.collect(edit self) -> Report {
   var report = @mark_and_sweep()
   report.stopped = stop_over_quota(edit @accounts, report.bills)
   report
-}
-
-fn stop_over_quota(edit accounts: Map<Tenant, Account>, bills: Map<Tenant, Bill>) -> List<Tenant> {
-  claim every tenant in result { (old accounts).has(tenant) }
-  claim every tenant, account in old accounts {
-    bills.get(tenant) is some(bill) and result.has(tenant) == (amount_due(bill) > account.quota)
-  }
-
-  claim every tenant: Tenant {
-    if result.has(tenant) {
-      not accounts.has(tenant)
-    } else {
-      identical(accounts.get(tenant), (old accounts).get(tenant))
-    }
-  }
-
-  var stopped = List<Tenant>()
-  for tenant, account in accounts {
-    if bills[tenant].total() > account.quota { stopped.push(tenant) }
-  }
-
-  for tenant in stopped { accounts.swap_remove(tenant) }
-  stopped
-}
-
-// Gifts never move a tenant's private or shared bytes, whatever is done with their references.
-pub proof fn gifts_move_no_held_bytes(a: TenantHeap, b: TenantHeap) {
-  require a.differs_only_in_gifts_from(b)
-  claim if a.next_bills() returns first and b.next_bills() returns second {
-    every tenant, bill in first {
-      second.get(tenant) is some(other)
-        and bill.private_bytes == other.private_bytes
-        and bill.share_bytes == other.share_bytes
-    }
-  }
-
-  prove identical(roots_in(a.accounts), roots_in(b.accounts))
-  prove identical(a.accounts.keys(), b.accounts.keys())
-
-  unfold TenantHeap.next_bills
-  unfold TenantHeap.collect
-  unfold TenantHeap.mark_and_sweep
-  unfold Collector.collect
-}
-
-// The bills that a collection would give now. Only claims use this.
-fn TenantHeap.next_bills(take self) -> Map<Tenant, Bill> { @collect().bills }
-
-fn TenantHeap.mark_and_sweep(edit self) -> Report {
-  claim @store.is_swept_from(old @store, @collector.marks.marked)
-  claim every tenant, bill in result.bills { bill.gift_bytes == 0 or (old self).is_giver(tenant) }
-  claim @collector.marks.fit(@collector.summaries, @store)
-  claim every tenant: Tenant {
-    every path: List<u32> {
-      if (old self).holds(tenant, path) {
-        every object in path { @store.is_live(object) }
-      }
-    }
-  }
-
-  claim every slot: Slot {
-    if @has_gift_slot(slot) or is_on_offer(old @gifts, old @accounts, slot) {
-      @gifts.entries.get(slot.gift) == (old @gifts).entries.get(slot.gift)
-    }
-  }
-
-  view = GiftView {
-    slots: gift_roots_in(@gifts, @accounts),
-    ids: @gifts.entries.map(entry => entry.id),
-    payers: payers_of(@gifts, @accounts),
-  }
-
-  totals = @collector.collect(edit @store, roots_in(@accounts), view)
-  prove every tenant: Tenant {
-    every path: List<u32> {
-      if (old self).holds(tenant, path) {
-        every object in path { @collector.marks.marked.contains(object) }
-      }
-    }
-  } by {
-    path_stays_inside(old @store, @collector.marks.marked, path)
-  }
-
-  @gifts.free_all_but(totals.is_referred_to)
-
-  bills = bills_for(@accounts.keys(), totals)
-
-  // Only a bug could cause this, and nobody should be stopped on the strength of a wrong bill.
-  if bills.values().sum(bill => bill.private_bytes + bill.share_bytes + bill.gift_bytes)
-      != @store.bytes {
-    panic("the bills don't add up to the live bytes")
-  }
-
-  Report {
-    live_bytes: @store.bytes,
-    freed_bytes: totals.freed_bytes,
-    shared_bytes: totals.shared_bytes,
-    bills,
-    stopped: [],
-  }
-}
-
-spec fn is_bill_of(bill: Bill, totals: Totals, number: Int) -> Bool {
-  totals.private_bytes.get(number) == bill.private_bytes
-    and totals.share_bytes.get(number) == bill.share_bytes
-    and totals.gift_bytes.get(number) == bill.gift_bytes
-}
-
-fn bills_for(tenants: [Tenant], totals: Totals) -> Map<Tenant, Bill> {
-  proved require every j in 0..tenants.size {
-    every i in 0..j { tenants[i] != tenants[j] }
-  }
-
-  claim result.size == tenants.size
-  claim every number, tenant in tenants {
-    result.key_at(number) == tenant and is_bill_of(result.value_at(number), totals, number)
-  }
-
-  var bills = Map<Tenant, Bill>()
-  bills.reserve(tenants.size)
-  for number, tenant in tenants {
-    invariant bills.size == number
-    invariant every earlier in 0..number {
-      bills.key_at(earlier) == tenants[earlier]
-        and is_bill_of(bills.value_at(earlier), totals, earlier)
-    }
-
-    bills[tenant] = Bill {
-      private_bytes: totals.private_bytes[number],
-      share_bytes: totals.share_bytes[number],
-      gift_bytes: totals.gift_bytes[number],
-    }
-  }
-
-  bills
-}
-
-fn roots_in(accounts: Map<Tenant, Account>) -> List<read Roots> {
-  List.filled_by(accounts.size, number => accounts.value_at(number).roots)
-}
-
-fn payers_of(gifts: GiftTable, accounts: Map<Tenant, Account>) -> List<Int?> {
-  gifts.entries.map(entry => payer_of(entry, accounts))
-}
-
-fn payer_of(entry: Entry, accounts: Map<Tenant, Account>) -> Int? {
-  if entry.stage is :revoked { none } else { accounts.position(Tenant { id: entry.giver }) }
-}
-
-// Sorting the slots hides which were offers and which were roots.
-fn gift_roots_in(gifts: GiftTable, accounts: Map<Tenant, Account>) -> List<Slot> {
-  claim every slot: Slot {
-    result.has(slot) == (is_on_offer(gifts, accounts, slot) or is_gift_root(accounts, slot))
-  }
-
-  claim every j in 0..result.size {
-    every i in 0..j { result[i] < result[j] }
-  }
-
-  var slots = List<Slot>()
-  for index, entry in gifts.entries {
-    invariant every slot: Slot {
-      slots.has(slot) == (slot.gift < index and is_on_offer(gifts, accounts, slot))
-    }
-
-    if entry.stage is :offered(target) and accounts.has(Tenant { id: entry.giver }) {
-      slots.push(Slot { target, gift: u32(index) })
-    }
-  }
-
-  for number in 0..accounts.size {
-    invariant every slot: Slot {
-      slots.has(slot)
-        == (is_on_offer(gifts, accounts, slot)
-          or any n in 0..number { accounts.value_at(n).gift_roots.holds(slot) })
-    }
-
-    accounts.value_at(number).gift_roots.add_slots_to(edit slots)
-  }
-
-  slots.sort()
-  slots.dedup()
-  slots
 }

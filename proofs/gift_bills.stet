@@ -1,16 +1,28 @@
-// Why accepting a gift changes no bill: the collector is given the same input before and after.
+// What gifts can't do to the bills. Both proofs show that the collector, or the part of it that
+// bills the holders, is given the same input for two heaps.
 part of tenantheap
 
-spec fn is_on_offer(gifts: GiftTable, accounts: Map<Tenant, Account>, slot: Slot) -> Bool {
-  gifts.entries.get(slot.gift) is some(entry)
-    and entry.stage == :offered(slot.target)
-    and accounts.has(Tenant { id: entry.giver })
+// Gifts never move a tenant's private or shared bytes, whatever is done with their references.
+pub proof fn gifts_move_no_held_bytes(a: TenantHeap, b: TenantHeap) {
+  require a.differs_only_in_gifts_from(b)
+  claim if a.next_bills() returns first and b.next_bills() returns second {
+    every tenant, bill in first {
+      second.get(tenant) is some(other)
+        and bill.private_bytes == other.private_bytes
+        and bill.share_bytes == other.share_bytes
+    }
+  }
+
+  prove identical(roots_in(a.accounts), roots_in(b.accounts))
+  prove identical(a.accounts.keys(), b.accounts.keys())
+
+  unfold TenantHeap.next_bills
+  unfold TenantHeap.collect
+  unfold TenantHeap.mark_and_sweep
+  unfold Collector.collect
 }
 
-spec fn is_gift_root(accounts: Map<Tenant, Account>, slot: Slot) -> Bool {
-  any number in 0..accounts.size { accounts.value_at(number).gift_roots.holds(slot) }
-}
-
+// Turning an offer into a root changes no bill.
 proof fn bills_are_the_same(a: TenantHeap, b: TenantHeap) {
   require a.differs_only_in_gifts_from(b), a.gifts.entries.size == b.gifts.entries.size
   require every at, entry in a.gifts.entries {
