@@ -82,3 +82,13 @@ test "a guessed summary leads on to what a tenant has already claimed" {
   _ = scene.collect([[1], [], [4]])
   expect scene.collect([[], [1], [1], [4]]).shared_bytes == 4
 }
+
+test "a region that keeps changing doesn't use up summaries" {
+  var scene = scene()
+  for _ in 0..20 {
+    scene.link(1, 0, 2)
+    _ = scene.collect([[1], [1]])
+  }
+
+  expect scene.summary_sizes() == [4] and scene.collector.summaries.all.size == 1
+}

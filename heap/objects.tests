@@ -69,3 +69,16 @@ test "an object with more slots than can be numbered is refused" {
   expect store.allocate(8, 1 << 32) is none
   expect store.index_count() == cells.page_size and store.bytes == 0
 }
+
+test "the limit on slots counts every live object's" {
+  var store = Store.new()
+  kept = store.add(8, 3)
+  _ = store.add(8, 20)
+  expect store.slot_total == 23
+  _ = store.keep_only([kept])
+  expect store.slot_total == 3
+
+  // No test could allocate this many, so it starts just short of the limit.
+  store.slot_total = max_slots - 2
+  expect store.allocate(8, 3) is none and store.allocate(8, 2) is not none
+}

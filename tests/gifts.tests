@@ -104,3 +104,20 @@ test "a gift that only refers to itself lapses" {
   s.heap.release(s.root)
   expect s.bills() == (0, 0)
 }
+
+// A heap this large shares its gifts out among several cores, from its second collection on.
+test "each of many gifts is billed once, to its own giver" {
+  var heap = TenantHeap.new()
+  for _ in 0..40_000 { _ = heap.allocate(0) }
+  receiver = heap.add_tenant(quota: 0)
+  givers = List.filled_by(30, _ => heap.add_tenant(quota: 1000))
+  for at, giver in givers {
+    _ = heap.accept(receiver, heap.offer(giver, heap.allocate(at + 1)))
+  }
+
+  for _ in 0..2 {
+    bills = heap.collect().bills
+    expect bills[receiver].total() == 0
+    for at, giver in givers { expect bills[giver].total() == at + 1 }
+  }
+}
