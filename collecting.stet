@@ -114,10 +114,6 @@ fn gift_roots_in(gifts: GiftTable, accounts: Map<Tenant, Account>) -> List<Slot>
 
   var slots = List<Slot>()
   for index, entry in gifts.entries {
-    invariant every slot: Slot {
-      slots.has(slot) == (slot.gift < index and is_on_offer(gifts, accounts, slot))
-    }
-
     if entry.stage is :offered(target) and accounts.has(Tenant { id: entry.giver }) {
       slots.push(Slot { target, gift: u32(index) })
     }

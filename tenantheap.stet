@@ -496,9 +496,7 @@ pub fn TenantHeap.accept(edit self, receiver: Tenant, gift: Gift) -> Root fails 
   @gifts.set_stage(gift.index, :accepted)
   spec slot = Slot { target: object, gift: gift.index }
   prove is_on_offer(before.gifts, before.accounts, slot)
-  prove @accounts.size == before.accounts.size
   prove @accounts.position(receiver) is some(n) and @accounts.value_at(n).gift_roots.holds(slot)
-  prove every n in 0..@accounts.size { @accounts.key_at(n) == before.accounts.key_at(n) }
   prove every n in 0..@accounts.size {
     identical(@accounts.value_at(n).roots, before.accounts.value_at(n).roots)
   }

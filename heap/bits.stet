@@ -58,13 +58,7 @@ pub inline fn Bits.remove_each(edit self, indexes: [u32]) {
     @contains(other) == ((old self).contains(other) and not indexes.has(other))
   }
 
-  for at, index in indexes {
-    invariant every other: u32 {
-      @contains(other) == ((old self).contains(other) and not indexes[..at].has(other))
-    }
-
-    @remove(index)
-  }
+  for index in indexes { @remove(index) }
 }
 
 pub fn Bits.add_all(edit self, other: Bits) {

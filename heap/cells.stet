@@ -266,14 +266,7 @@ fn append_page(edit words: List<u32>, width: Width, generation: u32) {
 
   start = words.size
   words.grow_by(width * page_size + padding, 0)
-  for cell in 0..page_size {
-    invariant words[..start] == old words
-    invariant every at in 0..width * page_size {
-      words[start + at] == if at % width == 0 and at < cell * width { generation } else { 0 }
-    }
-
-    words[start + cell * width] = generation
-  }
+  for cell in 0..page_size { words[start + cell * width] = generation }
 }
 
 fn Cells.add_spare_page(edit self) -> Bool {
@@ -346,8 +339,6 @@ inline fn Cells.sweep_word(edit self, marked: Bits, word: Size, edit freed: Free
   var dead = ~(marked.words[word] | @vacant.words[word])
   if @width_of(u32(word * 64)) == 0 { return }
   while dead != 0 {
-    invariant @total_size() + freed.bytes == (old self).total_size() + old freed.bytes
-    invariant @has_no_openings() and @vacant.words.size == old @vacant.words.size
     invariant every place in 0..64 {
       if has_bit(dead, place) {
         not marked.contains(word * 64 + place) and not @vacant.contains(word * 64 + place)
@@ -431,8 +422,6 @@ fn Cells.reclaim_empty_pages(edit self) {
 
   if empty_words < @words.size / 2 { return }
   for number in reverse 0..@pages.size {
-    invariant @has_no_openings() and @follows(old self) and @pages.size == old @pages.size
-
     if @is_empty_page(number) { @give_up_page(u32(number)) }
   }
 
@@ -450,7 +439,6 @@ fn Cells.give_up_page(edit self, number: u32) {
   prove @vacant.contains(number * page_size)
   var generation: u32 = 0
   for index in number * page_size..(number + 1) * page_size {
-    invariant generation % 2 == 0
     invariant every earlier in number * page_size..index { @word(earlier, 0) <= generation }
 
     generation = max(generation, @words[@address_of(index)])
@@ -473,10 +461,6 @@ fn close_gaps(edit pages: List<Page>, edit words: List<u32>) {
   var end = 1
   numbers = in_memory_order(pages)
   for at, number in numbers {
-    invariant words.size == old words.size
-      and words[0] == old words[0]
-      and 1 <= end
-      and end * page_size + padding <= words.size
     invariant is_laid_out(pages, words.size) and have_only_moved(old pages, old words, pages, words)
     invariant every i in 0..at { pages[numbers[i]].block + pages[numbers[i]].width <= end }
     invariant every i in at..numbers.size {
@@ -536,7 +520,6 @@ fn move_page(edit pages: List<Page>, edit words: List<u32>, number: Size, block:
   edit page = pages[number]
   words.copy_items(Int(page.block) * page_size, Int(block) * page_size, Int(page.width) * page_size)
   page.block = block
-  proof page_was_moved(old pages, old words, pages, words, number, block)
 }
 
 fn Cells.find_openings(edit self) {

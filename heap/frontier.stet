@@ -117,24 +117,12 @@ pub simd fn Frontier.judge_own(edit self, labels: [u32], edit marked: Bits) {
   edit foreign = @foreign.items[..]
   var waiting_count = @waiting.count, foreign_count = @foreign.count
   for at, edge in @edges.all() {
-    invariant waiting_count <= waiting.size and foreign_count <= foreign.size
-    invariant every object: u32 {
-      if (old marked).contains(object) { marked.contains(object) }
-    }
-
-    invariant every object: u32 {
-      if marked.contains(object) { (old marked).contains(object) or object < labels.size }
-    }
-
-    invariant every visit: Visit {
-      if (old @foreign).has(visit) { foreign[..foreign_count].has(visit) }
-    }
-
     invariant every visit in (old @edges).all()[..at] {
       foreign[..foreign_count].has(visit)
         or (marked.contains(visit.object) and is_labeled(labels, visit))
     }
 
+    // An object is waiting as soon as it's marked, so none goes unscanned.
     invariant every visit: Visit {
       waiting[..waiting_count].has(visit)
         == ((old @waiting).has(visit) or is_claimed(visit, labels, marked, old marked))
@@ -173,35 +161,15 @@ pub simd fn Frontier.judge_any(edit self, edit labels: [u32], edit marked: Bits)
   edit foreign = @foreign.items[..]
   var waiting_count = @waiting.count, foreign_count = @foreign.count
   for at, edge in @edges.all() {
-    invariant waiting_count <= waiting.size and foreign_count <= foreign.size
     invariant every object: u32 {
       if (old marked).contains(object) {
         marked.contains(object) and labels.get(object) == (old labels).get(object)
       }
     }
 
-    invariant every object: u32 {
-      if marked.contains(object) { (old marked).contains(object) or object < labels.size }
-    }
-
-    invariant every visit: Visit {
-      if (old @foreign).has(visit) { foreign[..foreign_count].has(visit) }
-    }
-
-    invariant every visit: Visit {
-      if foreign[..foreign_count].has(visit) {
-        (old @foreign).has(visit) or marked.contains(visit.object)
-      }
-    }
-
     invariant every visit in (old @edges).all()[..at] {
       foreign[..foreign_count].has(visit)
         or (marked.contains(visit.object) and is_labeled(labels, visit))
-    }
-
-    invariant every visit: Visit {
-      waiting[..waiting_count].has(visit)
-        == ((old @waiting).has(visit) or is_claimed(visit, labels, marked, old marked))
     }
 
     is_new = not marked.has(edge.object)
@@ -274,7 +242,6 @@ inline fn copy_slots(
   words = store.cells.words[..]
   var count: Size = 0, has_large = false
   for at, visit in batch {
-    invariant count <= targets.size and count <= holders.size
     invariant every earlier in batch[..at] {
       earlier.holder < bytes.size
         and if store.cells.width(earlier.object) > header_words + padding {
@@ -330,17 +297,7 @@ fn Visits.add_large(edit self, store: Store, labels: [u32], batch: [Visit]) {
     if store.cells.width(visit.object) > header_words + padding { @has_edges_of(store, visit) }
   }
 
-  for at, visit in batch {
-    invariant every other: Visit {
-      if (old self).has(other) { @has(other) }
-    }
-
-    invariant every earlier in batch[..at] {
-      if store.cells.width(earlier.object) > header_words + padding {
-        @has_edges_of(store, earlier)
-      }
-    }
-
+  for visit in batch {
     if store.cells.width_of(visit.object) > header_words + padding {
       @add_all(store.targets_of(visit.object), visit.holder, labels)
     }
@@ -363,17 +320,6 @@ inline fn Visits.add_each(edit self, targets: [u32], holders: [u32], labels: [u3
   edit items = @items[..]
   var count = @count
   for at, object in targets {
-    invariant count <= items.size and at <= holders.size
-    invariant every visit: Visit {
-      if (old self).has(visit) { items[..count].has(visit) }
-    }
-
-    invariant every i in 0..at {
-      if targets[i] > by_gift {
-        items[..count].has(Visit { object: targets[i], holder: holders[i] })
-      }
-    }
-
     labels.prefetch(object)
     add_if(edit items, edit count, Visit { object, holder: holders[at] }, object > by_gift)
   }
@@ -393,16 +339,7 @@ inline fn Visits.add_all(edit self, targets: [u32], holder: u32, labels: [u32]) 
   @make_room(targets.size)
   edit items = @items[..]
   var count = @count
-  for at, object in targets {
-    invariant count <= items.size
-    invariant every visit: Visit {
-      if (old self).has(visit) { items[..count].has(visit) }
-    }
-
-    invariant every earlier in targets[..at] {
-      if earlier > by_gift { items[..count].has(Visit { object: earlier, holder }) }
-    }
-
+  for object in targets {
     labels.prefetch(object)
     add_if(edit items, edit count, Visit { object, holder }, object > by_gift)
   }

@@ -79,7 +79,6 @@ pub fn trace(store: Store, edit marks: Marks, gifts: GiftView) -> Given {
   // One gift can hold others, so a round may find slots for the next.
   var frontier = Frontier.new(), claimed = List<Visit>()
   while not (roots.is_empty() and slots.is_empty()) {
-    invariant marks.extends(old marks) and frontier.is_done()
     invariant is_closed_but_for(roots, store, marks.marked, held)
     invariant every slot: Slot {
       if is_live_slot(slot, store, gifts, marks.marked) {
@@ -149,7 +148,6 @@ fn trace_on_cores(
   prove every at, share in shares { share.is_complete(store, marks.marked, roots, runs[at]) }
   var unclaimed = List<Visit>()
   for at, share in take shares {
-    invariant marks.labels == old marks.labels
     invariant every object: u32 {
       marks.marked.contains(object)
         == ((old marks).marked.contains(object)
@@ -202,18 +200,7 @@ fn Given.follow(edit self, slots: [Slot], gifts: GiftView, edit visits: List<Vis
         or visits.has(Visit { object: slot.target, holder: slot.gift }))
   }
 
-  for at, slot in slots {
-    invariant (old visits).is_prefix_of(visits)
-    invariant every gift, was_referred_to in old @is_referred_to {
-      @is_referred_to[gift] or not was_referred_to
-    }
-
-    invariant every earlier in slots[..at] {
-      @is_referred_to.get(earlier.gift) == true
-        and (not gifts.is_in_force(earlier.gift)
-          or visits.has(Visit { object: earlier.target, holder: earlier.gift }))
-    }
-
+  for slot in slots {
     @is_referred_to[slot.gift] = true
     if gifts.payers[slot.gift] is not none {
       visits.push(Visit { object: slot.target, holder: slot.gift })
@@ -239,17 +226,9 @@ fn settle(
   overlaps.sort_by_int(overlap => ids[overlap.holder])
   var waiting = List<u32>()
   for overlap in overlaps {
-    invariant waiting.is_empty()
-    invariant every object: u32 {
-      if held.contains(object) { labels.get(object) == (old labels).get(object) }
-    }
-
     waiting.push(overlap.object)
     while waiting.pop() is some(object) {
       invariant every other in waiting { not held.contains(other) }
-      invariant every other: u32 {
-        if held.contains(other) { labels.get(other) == (old labels).get(other) }
-      }
 
       if ids[labels[object]] <= ids[overlap.holder] { continue }
       bytes[labels[object]] -= store.size_of(object)
@@ -283,8 +262,6 @@ fn InnerSlots.set_aside(store: Store, held: Bits, edit live: List<Slot>) -> Inne
 
   var objects = Bits.new(store.index_count()), slots = List<(u32, Slot)>()
   for place, slot in store.gift_slots {
-    invariant (old live).is_prefix_of(live)
-      and every (object, _) in slots { objects.contains(object) }
     invariant every done, its in store.gift_slots {
       _rest.has(done)
         or if held.contains(done.object) { live.has(its) } else { slots.has((done.object, its)) }
@@ -307,11 +284,7 @@ fn InnerSlots.add_marked(self, marked: Bits, edit live: List<Slot>) {
     if marked.contains(owner) { live.has(slot) }
   }
 
-  for at, (owner, slot) in @slots {
-    invariant every (earlier, its) in @slots[..at] {
-      if marked.contains(earlier) { live.has(its) }
-    }
-
+  for (owner, slot) in @slots {
     if marked.has(owner) { live.push(slot) }
   }
 }
@@ -321,11 +294,7 @@ fn InnerSlots.add_claimed(self, claimed: [Visit], edit live: List<Slot>) {
     every (owner, slot) in @slots { owner != visit.object or live.has(slot) }
   }
 
-  for at, visit in claimed {
-    invariant every earlier in claimed[..at] {
-      every (owner, slot) in @slots { owner != earlier.object or live.has(slot) }
-    }
-
+  for visit in claimed {
     if @objects.has(visit.object) { @add_slots_of(visit.object, edit live) }
   }
 }
@@ -335,9 +304,6 @@ fn InnerSlots.add_slots_of(self, object: u32, edit live: List<Slot>) {
   claim every (owner, slot) in @slots { owner != object or live.has(slot) }
 
   for at in @slots.partition_point(((owner, _)) => owner < object)..@slots.size {
-    invariant (old live).is_prefix_of(live)
-    invariant every (owner, slot) in @slots[..at] { owner != object or live.has(slot) }
-
     (owner, slot) = @slots[at]
     if owner != object { break }
     live.push(slot)

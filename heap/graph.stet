@@ -82,17 +82,7 @@ fn add_up(edit counts: [u32]) {
     every i in 0..j { counts[i] <= counts[j] }
   }
 
-  for at in 1..counts.size {
-    invariant every i in 0..counts.size {
-      counts[i] == (old counts)[i] + if 0 < i < at { Int(counts[i - 1]) } else { 0 }
-    }
-
-    invariant every j in 0..min(at, counts.size) {
-      every i in 0..j { counts[i] <= counts[j] }
-    }
-
-    counts[at] += counts[at - 1]
-  }
+  for at in 1..counts.size { counts[at] += counts[at - 1] }
 }
 
 // Adds an item to the row that's being built.

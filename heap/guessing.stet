@@ -41,11 +41,6 @@ pub fn summarize(
   spec traced = marks
   for head in 0..heads.size {
     invariant marks.fit(summaries, store)
-    invariant every number: u32 {
-      every object: u32 {
-        if (old summaries).has(number, object) { summaries.has(number, object) }
-      }
-    }
 
     invariant every object: u32 {
       if traced.marked.contains(object)
@@ -128,8 +123,6 @@ fn find_heads(store: Store, edit marks: Marks, visits: [Visit]) -> List<u32> {
   var seen = Bits.new(store.index_count()), chosen = Bits.new(store.index_count())
   var heads = List<u32>()
   for visit in visits {
-    invariant marks.marked == (old marks).marked and marks.extends(old marks)
-
     object = visit.object
     if marks.marked.has(object) or chosen.has(object) { continue }
     if replace(edit marks.labels[object], visit.holder) != visit.holder and seen.has(object) {

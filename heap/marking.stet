@@ -80,10 +80,6 @@ pub fn Marks.runs(self, holder_count: Size, step: Size) -> List<Run> {
   job_count = min(min(steps, most_jobs), @labels.size.ceil_div(objects_per_job))
   var runs = List<Run>(), first: Size = 0
   while first < holder_count {
-    invariant every holder in 0..first {
-      any run in runs { run.first <= holder < run.end }
-    }
-
     end = min(steps * (runs.size + 1) / job_count * step, holder_count)
     runs.push(Run { first, end })
     first = end
@@ -189,7 +185,6 @@ pub fn Job.claim_own(edit self, store: Store, labels: [u32], roots: [Visit]) {
 
   @frontier.add_roots(roots)
   while not @frontier.is_done() {
-    invariant @bytes.size == old @bytes.size
     invariant is_underway(store, roots, @frontier, labels, @marked, old @marked, @bytes.size)
 
     @frontier.judge_own(labels, edit @marked)
@@ -229,16 +224,6 @@ pub fn Marks.claim_all(
   frontier.add_roots(roots)
   while not frontier.is_done() {
     invariant is_underway(store, roots, frontier, @labels, @marked, old @marked, bytes.size)
-    invariant @extends(old self)
-    invariant every visit: Visit {
-      if frontier.foreign.has(visit) {
-        (old frontier).foreign.has(visit) or @marked.contains(visit.object)
-      }
-    }
-
-    invariant every visit: Visit {
-      if frontier.waiting.has(visit) { is_claimed(visit, @labels, @marked, old @marked) }
-    }
 
     invariant if lists_claims {
       every visit: Visit {

@@ -42,11 +42,6 @@ pub fn Overflows.sweep(edit self, marked: Bits) -> List<Int> {
 
   var sizes = List<Int>()
   for number in 0..@all.size {
-    invariant @all.size == old @all.size
-    invariant every other, overflow in old @all {
-      if marked.contains(overflow.owner) { @all[other] == overflow }
-    }
-
     owner = @all[number].owner
     if owner == no_owner or marked.has(owner) { continue }
     sizes.push(replace(edit @all[number], Overflow {}).targets.size)

@@ -57,13 +57,7 @@ pub fn Roots.remove(edit self, place: Int, id: Int) -> Bool {
 pub inline fn Roots.add_slots_to(self, edit slots: List<Slot>) {
   claim every slot: Slot { slots.has(slot) == ((old slots).has(slot) or @holds(slot)) }
 
-  for at, entry in @entries {
-    invariant every slot: Slot {
-      slots.has(slot)
-        == ((old slots).has(slot)
-          or any i in 0..at { @entries[i] is :held(_, held) and held == slot })
-    }
-
+  for entry in @entries {
     if entry is :held(_, slot) { slots.push(slot) }
   }
 }

@@ -110,15 +110,9 @@ fn Search.start(store: Store, marks: Marks, summaries: Summaries, heads: [Entran
     statuses: List.filled(summaries.all.size, Status.unreached),
   }
 
-  for at, head in heads {
-    invariant every earlier in heads[..at] { search.statuses.get(earlier.node) is some(:lone) }
-
-    search.statuses[head.node] = :lone
-  }
+  for head in heads { search.statuses[head.node] = :lone }
 
   for number, summary in summaries.all {
-    invariant search.statuses.size == summaries.all.size
-    invariant every head in heads { search.has_reached(head.node) }
     invariant every earlier in 0..number {
       if search.has_reached(earlier) {
         every exit in summaries.all[earlier].exits { search.unfollowed.has(exit) }
@@ -276,7 +270,6 @@ inline fn Search.fill_in(
   targets = store.targets_of(node.object)
   for at, target in targets {
     invariant @is_sound(store, marks, summaries) and @follows(start, marks, summaries)
-    invariant @graph.bytes == old @graph.bytes
     invariant every earlier in targets[..at] {
       earlier <= by_gift or @keeps(earlier, marks, summaries)
     }

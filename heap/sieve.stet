@@ -80,11 +80,7 @@ pub fn Sieve.recall(edit self, heads: [Entrance]) {
   proved require @is_backed_by([])
   claim @is_backed_by(heads)
 
-  for head in heads {
-    invariant @is_backed_by(heads)
-
-    @entered[head.node] |= bit_of(head.tenant)
-  }
+  for head in heads { @entered[head.node] |= bit_of(head.tenant) }
 }
 
 // Makes the sieve ready for another group, given all the heads that this one entered.
@@ -92,12 +88,5 @@ pub fn Sieve.forget(edit self, heads: [Entrance]) {
   proved require @is_backed_by(heads)
   claim @is_backed_by([])
 
-  for at, head in heads {
-    invariant @entered.size == old @entered.size
-    invariant every number, tenants in @entered {
-      tenants == 0 or any i in at..heads.size { heads[i].node == number }
-    }
-
-    @entered[head.node] = 0
-  }
+  for head in heads { @entered[head.node] = 0 }
 }

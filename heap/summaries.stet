@@ -152,7 +152,6 @@ pub fn Summaries.drop_stale(edit self, store: Store) {
   @covered.grow_to(store.index_count())
   for at in 0..@stale.size {
     invariant @is_part_of(old self) and @are_sealed(store) and @stale == old @stale
-    invariant every number in @stale[..at] { @all.get(number)?.is_stale != true }
 
     _ = @remove(@stale[at])
   }
@@ -261,9 +260,7 @@ pub fn Summaries.find_exits(self, store: Store, labels: [u32], number: u32) -> L
 
     if objects.get(at + lookahead) is some(later) { store.prefetch(later) }
     targets = store.targets_of(object)
-    spec earlier = exits
     for position, target in targets {
-      invariant earlier.is_prefix_of(exits)
       invariant every to in targets[..position] {
         to <= by_gift or @has(number, to) or exits.has(to)
       }

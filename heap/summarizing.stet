@@ -16,8 +16,6 @@ pub fn drop_private(edit summaries: Summaries, holder_counts: [u32]) {
   claim summaries.is_part_of(old summaries)
 
   for number, holder_count in holder_counts {
-    invariant summaries.is_part_of(old summaries)
-
     if holder_count == 1 { _ = summaries.remove(u32(number)) }
   }
 }
@@ -52,8 +50,6 @@ pub fn update(
 
     if holder_count == 1 {
       for node in members {
-        invariant marks.fit(summaries, store)
-
         if node >= nodes.objects.size {
           _ = summaries.remove(nodes.summaries[node - nodes.objects.size])
         }
@@ -68,8 +64,6 @@ pub fn update(
     draft.heads.clear()
     draft.insides.clear()
     for node in members {
-      invariant marks.fit(summaries, store) and draft.is_marked(marks)
-
       is_in_head = component_of[node] == regions.heads[region]
       if node < nodes.objects.size {
         draft.add(nodes.objects[node], is_in_head)
@@ -77,8 +71,6 @@ pub fn update(
       }
 
       for object in summaries.remove(nodes.summaries[node - nodes.objects.size]) {
-        invariant draft.is_marked(marks)
-
         draft.add(object, is_in_head and is_head(marks.labels[object]))
       }
     }

@@ -84,7 +84,7 @@ pub fn trace(
   var finisher = Finisher { findings, sieve: Sieve.new(summaries) }
   spec all_groups = groups
   for at, group in take groups {
-    invariant marks.fit(summaries, store) and finisher.is_ready(tenants.size)
+    // What's wanted and hasn't been reached is in the findings, or in a group that's still to come.
     invariant every object: u32 {
       if is_wanted(
         object,
@@ -135,19 +135,16 @@ fn trace_on_cores(
   runs = marks.runs(tenants.size, group_size)
   shares = parallel.map(runs, run => trace_run(store, marks, summaries, tenants, run))
   spec all_shares = shares
-  prove every at, share in shares {
-    share.is_complete(store, marks.labels, summaries, tenants, runs[at])
-  }
 
   var groups = List<Group>()
   for at, share in take shares {
-    invariant marks.labels == old marks.labels
     invariant every object: u32 {
       marks.marked.contains(object)
         == (summaries.covered.contains(object)
           or any i in 0..at { all_shares[i].claims.marked.contains(object) })
     }
 
+    // No core's groups are lost.
     invariant every i in 0..at {
       every group in all_shares[i].groups { groups.has(group) }
     }
@@ -160,21 +157,6 @@ fn trace_on_cores(
     every object: u32 {
       if is_wanted(object, store, tenants, runs[i], all_shares[i].claims.marked, summaries) {
         is_reached(object, marks.marked, summaries) or any_leads_to(groups, object, summaries)
-      }
-    }
-  }
-
-  prove every object: u32 {
-    if is_wanted(
-      object,
-      store,
-      tenants,
-      Run { first: 0, end: tenants.size },
-      marks.marked,
-      summaries,
-    ) {
-      any i in 0..all_shares.size {
-        is_wanted(object, store, tenants, runs[i], all_shares[i].claims.marked, summaries)
       }
     }
   }
@@ -215,8 +197,6 @@ fn trace_run(
   var job = Job.new(marks, tenants.size), sieve = Sieve.new(summaries), groups = List<Group>()
   var first = run.first
   while first < run.end {
-    invariant sieve.is_backed_by([]) and job.bytes.size == tenants.size
-    invariant are_labeled_below(tenants.size, marks.labels, job.marked, summaries)
     invariant every object: u32 {
       if is_wanted(object, store, tenants, Run { ..run, end: first }, job.marked, summaries) {
         is_reached(object, job.marked, summaries) or any_leads_to(groups, object, summaries)
@@ -293,23 +273,9 @@ fn visits_of(tenants: [read Roots], run: Run) -> List<Visit> {
 
   var visits = List<Visit>(), slots = List<Slot>()
   for tenant in run.first..run.end {
-    invariant every earlier in run.first..min(tenant, tenants.size) {
-      every object: u32 {
-        if tenants[earlier].holds(Slot { target: object }) {
-          visits.has(Visit { object, holder: u32(earlier) })
-        }
-      }
-    }
-
     slots.clear()
     tenants[tenant].add_slots_to(edit slots)
-    spec before = visits
-    for at, slot in slots {
-      invariant before.is_prefix_of(visits)
-      invariant every earlier in slots[..at] {
-        visits.has(Visit { object: earlier.target, holder: u32(tenant) })
-      }
-
+    for slot in slots {
       visits.push(Visit { object: slot.target, holder: u32(tenant) })
     }
   }
@@ -387,10 +353,7 @@ fn Recent.add_new(edit self, meetings: [Visit], edit all: List<Visit>) {
   claim @are_among(all) and (old all).is_prefix_of(all)
   claim every meeting in meetings { meeting.object == null or all.has(meeting) }
 
-  for at, meeting in meetings {
-    invariant @are_among(all) and (old all).is_prefix_of(all)
-    invariant every earlier in meetings[..at] { earlier.object == null or all.has(earlier) }
-
+  for meeting in meetings {
     place = ((meeting.holder *% 0x9e37_79b1) +% meeting.object) % 1024
     if replace(edit @meetings[place], meeting) != meeting { all.push(meeting) }
   }

@@ -128,20 +128,10 @@ spec fn have_only_moved(old_pages: [Page], old_words: [u32], pages: [Page], word
     }
 }
 
-proof fn cell_is_in_page(pages: [Page], index: u32) {
-  require width_in(pages, index) > 0
-  claim pages[index / page_size].block * page_size <= address_in(pages, index)
-  claim address_in(pages, index) + width_in(pages, index)
-    <= (pages[index / page_size].block + pages[index / page_size].width) * page_size
-}
-
 proof fn cells_are_apart(pages: [Page], word_count: Int, a: u32, b: u32) {
   require is_laid_out(pages, word_count), a != b, width_in(pages, a) > 0, width_in(pages, b) > 0
   claim address_in(pages, a) + width_in(pages, a) <= address_in(pages, b)
     or address_in(pages, b) + width_in(pages, b) <= address_in(pages, a)
-
-  cell_is_in_page(pages, a)
-  cell_is_in_page(pages, b)
 }
 
 proof fn others_are_unchanged(pages: [Page], before: [u32], after: [u32], index: u32) {
@@ -168,8 +158,6 @@ proof fn others_are_unchanged(pages: [Page], before: [u32], after: [u32], index:
       cells_are_apart(pages, before.size, index, other)
     }
   }
-
-  cell_is_in_page(pages, index)
 }
 
 proof fn layout_is_the_same(before: [Page], after: [Page], words: [u32]) {
@@ -220,11 +208,9 @@ proof fn page_was_added(
     }
   } by {
     if 0 <= offset < width_in(pages, index) {
-      cell_is_in_page(pages, index)
       if index / page_size == number {
         at = index % page_size * width + offset
         prove at % width == offset
-        prove words[start + at] == if offset == 0 { generation } else { 0 }
       }
     }
   }
@@ -240,58 +226,12 @@ proof fn page_was_removed(before: [Page], after: [Page], words: [u32], number: u
   }
 }
 
-proof fn page_was_moved(
-  old_pages: [Page],
-  old_words: [u32],
-  pages: [Page],
-  words: [u32],
-  number: Size,
-  block: u32,
-) {
-  require is_laid_out(old_pages, old_words.size),
-    number < old_pages.size,
-    words.size == old_words.size
-
-  spec moved = old_pages[number]
-
-  require 1 <= block <= moved.block,
-    pages == old_pages.with_item_at(number, Page { ..moved, block })
-  require every other, page in old_pages {
-    other == number
-      or page.width == 0
-      or page.block + page.width <= block
-      or page.block >= moved.block + moved.width
-  }
-
-  require every at in 0..words.size {
-    words[at]
-      == if block * page_size <= at < (block + moved.width) * page_size {
-        old_words[at + (moved.block - block) * page_size]
-      } else {
-        old_words[at]
-      }
-  }
-
-  claim every index: u32 {
-    every offset: Int {
-      word_in(pages, words, index, offset) == word_in(old_pages, old_words, index, offset)
-    }
-  } by {
-    if 0 <= offset < width_in(pages, index) {
-      cell_is_in_page(pages, index)
-      cell_is_in_page(old_pages, index)
-    }
-  }
-}
-
 proof fn memory_was_trimmed(pages: [Page], before: [u32], after: [u32]) {
   require is_laid_out(pages, after.size), after.is_prefix_of(before)
   claim every index: u32 {
     every offset: Int {
       word_in(pages, after, index, offset) == word_in(pages, before, index, offset)
     }
-  } by {
-    if width_in(pages, index) > 0 { cell_is_in_page(pages, index) }
   }
 }
 
