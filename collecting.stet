@@ -102,6 +102,9 @@ fn payer_of(entry: Entry, accounts: Map<Tenant, Account>) -> Int? {
   if entry.stage is :revoked { none } else { accounts.position(Tenant { id: entry.giver }) }
 }
 
+// A different number for each slot.
+inline fn rank_of(slot: Slot) -> Int { (Int(slot.gift) - (1 << 31)) * (1 << 32) + slot.target }
+
 // Sorting the slots hides which were offers and which were roots.
 fn gift_roots_in(gifts: GiftTable, accounts: Map<Tenant, Account>) -> List<Slot> {
   claim every slot: Slot {
@@ -109,7 +112,7 @@ fn gift_roots_in(gifts: GiftTable, accounts: Map<Tenant, Account>) -> List<Slot>
   }
 
   claim every j in 0..result.size {
-    every i in 0..j { result[i] < result[j] }
+    every i in 0..j { rank_of(result[i]) < rank_of(result[j]) }
   }
 
   var slots = List<Slot>()
@@ -129,7 +132,7 @@ fn gift_roots_in(gifts: GiftTable, accounts: Map<Tenant, Account>) -> List<Slot>
     accounts.value_at(number).gift_roots.add_slots_to(edit slots)
   }
 
-  slots.sort()
+  slots.sort_by_int(rank_of)
   slots.dedup()
   slots
 }

@@ -23,8 +23,6 @@ pub const ordinary: u32 = 0
 
 pub data Slot { target: u32, gift: u32 = ordinary }
 
-Slot is Ordered
-
 pub const empty_slot = Slot { target: null }
 
 pub data Place { object: u32, position: u32 }

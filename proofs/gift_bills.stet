@@ -45,7 +45,7 @@ proof fn bills_are_the_same(a: TenantHeap, b: TenantHeap) {
   same_members_sorted(
     gift_roots_in(a.gifts, a.accounts),
     gift_roots_in(b.gifts, b.accounts),
-    (x, y) => x < y,
+    (x, y) => rank_of(x) < rank_of(y),
   )
   prove identical(a.gifts.entries.map(entry => entry.id), b.gifts.entries.map(entry => entry.id))
   prove identical(payers_of(a.gifts, a.accounts), payers_of(b.gifts, b.accounts))
