@@ -122,12 +122,6 @@ pub simd fn Frontier.judge_own(edit self, labels: [u32], edit marked: Bits) {
         or (marked.contains(visit.object) and is_labeled(labels, visit))
     }
 
-    // An object is waiting as soon as it's marked, so none goes unscanned.
-    invariant every visit: Visit {
-      waiting[..waiting_count].has(visit)
-        == ((old @waiting).has(visit) or is_claimed(visit, labels, marked, old marked))
-    }
-
     is_own = labels[edge.object] == edge.holder
     is_new = is_own & (not marked.has(edge.object))
     marked.add_if(edge.object, is_own)

@@ -133,7 +133,8 @@ fn trace_on_cores(
   }
 
   runs = marks.runs(tenants.size, group_size)
-  shares = parallel.map(runs, run => trace_run(store, marks, summaries, tenants, run))
+  start = Start { marks, summaries, tenants }
+  shares = parallel.map(runs, run => trace_run(store, start, run))
   spec all_shares = shares
 
   var groups = List<Group>()
@@ -182,18 +183,16 @@ spec fn Share.is_complete(
   }
 }
 
-fn trace_run(
-  store: Store,
-  marks: Marks,
-  summaries: Summaries,
-  tenants: [read Roots],
-  run: Run,
-) -> Share {
-  proved require summaries.agree_with(marks.labels)
-    and marks.marked == summaries.covered
-    and tenants.size <= tag
-  claim result.is_complete(store, marks.labels, summaries, tenants, run)
+// What every core starts from. A parallel loop's passes can rely on a type's claims, but not on
+// what their caller requires.
+type Start { marks: read Marks, summaries: read Summaries, tenants: [read Roots] }
+  claim @summaries.agree_with(@marks.labels) and @marks.marked == @summaries.covered
+  claim @tenants.size <= tag
 
+fn trace_run(store: Store, start: Start, run: Run) -> Share {
+  claim result.is_complete(store, start.marks.labels, start.summaries, start.tenants, run)
+
+  Start { marks, summaries, tenants } = start
   var job = Job.new(marks, tenants.size), sieve = Sieve.new(summaries), groups = List<Group>()
   var first = run.first
   while first < run.end {
