@@ -427,7 +427,7 @@ pub fn TenantHeap.read_root(self, root: Root) -> Ref fails Refusal {
 }
 
 pub fn TenantHeap.release(edit self, root: Root) fails Refusal {
-  claim if (old self).read_root(root) succeeds { succeeds }
+  claim succeeds == ((old self).slot_in(root) is not none)
   claim @read_root(root) fails _
 
   // It touches no other root, and no object.
