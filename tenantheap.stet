@@ -366,12 +366,12 @@ pub inline fn TenantHeap.set(edit self, object: Ref, slot: Int, value: Ref?) fai
   @collector.note_write(object.index)
 }
 
-fn TenantHeap.refusal(self, ref: Ref) -> Refusal? {
+inline fn TenantHeap.refusal(self, ref: Ref) -> Refusal? {
   if ref.is_gift() and not @is_in_force(ref.gift) { return :gift_ended }
   if @store.has(ref.index, ref.generation) { none } else { :freed }
 }
 
-fn TenantHeap.check(self, ref: Ref) fails Refusal {
+inline fn TenantHeap.check(self, ref: Ref) fails Refusal {
   if @refusal(ref) is some(reason) { fail reason }
 }
 
