@@ -59,3 +59,28 @@ test "a changed quota applies to the next collection" {
   expect heap.collect().stopped == [ann]
   expect heap.set_quota(ann, 1000) fails :tenant_gone
 }
+
+test "a share that's a whole number of bytes is billed in full, whatever the neighbors owe" {
+  var heap = TenantHeap.new()
+  ann = heap.add_tenant(quota: 1000)
+  bo = heap.add_tenant(quota: 0)
+  others = List.filled_by(46, _ => heap.add_tenant(quota: 1000))
+
+  // Ann's shares come to the least fraction over 6 bytes.
+  sizes = [1, 1, 3, 2, 9, 5, 3, 2, 11, 1, 14, 20, 4, 12, 43]
+  for at, holder_count in [2, 3, 5, 7, 11, 13, 17, 19, 23, 29, 31, 37, 41, 43, 47] {
+    object = heap.allocate(sizes[at])
+    _ = heap.hold(ann, object)
+    for other in others[..holder_count - 1] { _ = heap.hold(other, object) }
+  }
+
+  // Bo owes a third of a byte and four sixths, which division leaves just short of 1.
+  for (bytes, holder_count) in [(1, 3), (4, 6)] {
+    object = heap.allocate(bytes)
+    _ = heap.hold(bo, object)
+    for other in others[..holder_count - 1] { _ = heap.hold(other, object) }
+  }
+
+  report = heap.collect()
+  expect report.bills[bo].total() == 1 and report.stopped == [bo]
+}
