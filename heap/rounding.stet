@@ -4,6 +4,9 @@
 // 2^31 tenants lose to division over 2^31 regions comes to less than one byte.
 pub const units_per_byte = 1 << 62
 
+// Division leaves a share short of the true one by less than a unit for each region.
+const most_lost = 1 << 31
+
 // Rounds the running total up, and gives each share what it added to that.
 pub fn to_whole_bytes(shares: [i128]) -> List<Int> {
   claim result.size == shares.size
@@ -11,9 +14,9 @@ pub fn to_whole_bytes(shares: [i128]) -> List<Int> {
   // The whole bytes add up to the shares' total, rounded up.
   claim 0 <= result.sum() * units_per_byte - shares.sum() < units_per_byte
 
-  // Nobody is moved by as much as a byte, so a share of nothing stays nothing.
+  // Nobody ends up as much as a byte from their true share, whatever division lost.
   claim every at, share in shares {
-    -units_per_byte < result[at] * units_per_byte - share < units_per_byte
+    share + most_lost - units_per_byte < result[at] * units_per_byte < share + units_per_byte
   }
 
   var bytes = List<Int>(), overpaid: i128 = 0
