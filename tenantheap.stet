@@ -111,9 +111,15 @@ pub type TenantHeap {
       }
     }
   }
-  // Only these calls stop a tenant or change its quota.
-  claim every pub method except [set_quota, remove_tenant, collect] {
-    every tenant, account in old @accounts { @accounts.get(tenant)?.quota == account.quota }
+  // Only these calls stop a tenant.
+  claim every pub method except [remove_tenant, collect] {
+    every tenant, _ in old @accounts { @accounts.has(tenant) }
+  }
+  // Only this one changes a quota.
+  claim every pub method except [set_quota] {
+    every tenant, account in old @accounts {
+      if @accounts.get(tenant) is some(now) { now.quota == account.quota }
+    }
   }
   // A gift that something still refers to ends only if it's revoked, or its giver goes.
   claim every pub method except [revoke] {
@@ -232,6 +238,9 @@ pub fn TenantHeap.add_tenant(edit self, quota: Size) -> Tenant {
 pub fn TenantHeap.set_quota(edit self, tenant: Tenant, quota: Size) fails Refusal {
   claim fails == not (old self).is_running(tenant)
   claim if succeeds { @accounts.get(tenant)?.quota == quota }
+  claim every other, account in old @accounts {
+    other == tenant or @accounts.get(other)?.quota == account.quota
+  }
 
   edit account = @accounts.get(tenant) else fail :tenant_gone
   account.quota = quota
@@ -546,6 +555,8 @@ pub fn TenantHeap.collect(edit self) -> Report {
   // Only the giver of a gift that's in force pays for gifts.
   claim every tenant, bill in result.bills { bill.gift_bytes == 0 or (old self).is_giver(tenant) }
 
+  // No bytes are put down to a tenant that had already gone.
+  claim every tenant, _ in result.bills { (old self).is_running(tenant) }
   claim every tenant in result.stopped { (old self).is_running(tenant) }
 
   // A tenant is stopped exactly if its bill is over its quota, and the others keep every root.
