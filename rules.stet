@@ -27,6 +27,10 @@ spec fn TenantHeap.slot_in(self, root: Root) -> Slot? {
   (if root.is_gift { account.gift_roots } else { account.roots }).get(root.place, root.id)
 }
 
+spec fn TenantHeap.has_new_root(self, before: TenantHeap, root: Root) -> Bool {
+  @slot_in(root) is not none and before.slot_in(root) is none
+}
+
 // This is what `is_valid` returns.
 spec fn TenantHeap.can_use(self, ref: Ref) -> Bool {
   @store.is_live(ref.index)

@@ -121,6 +121,18 @@ pub type TenantHeap {
       if @accounts.get(tenant) is some(now) { now.quota == account.quota }
     }
   }
+  // A running tenant keeps each root until it's released, even one that refers by way of a gift.
+  claim every pub method except [release] {
+    every root: Root {
+      if (old self).slot_in(root) is some(slot) and @is_running(root.tenant) {
+        @slot_in(root) == slot
+      }
+    }
+  }
+  // Only these calls make a root, so nobody comes to pay for one that they didn't ask for.
+  claim every pub method except [hold, accept] {
+    every root: Root { not @has_new_root(old self, root) }
+  }
   // A gift that something still refers to ends only if it's revoked, or its giver goes.
   claim every pub method except [revoke] {
     every slot: Slot {
@@ -416,6 +428,13 @@ pub fn TenantHeap.hold(edit self, tenant: Tenant, object: Ref) -> Root fails Ref
   // It's read back as it was, so a piece of a gift is still part of that gift.
   claim if succeeds { @read_root(result) == object }
 
+  // It's this tenant that holds the object, and no other root is made.
+  claim if succeeds and not object.is_gift() { @holds(tenant, [object.index]) }
+  claim if succeeds {
+    result.tenant == tenant
+      and every root: Root { @has_new_root(old self, root) == (root == result) }
+  }
+
   if not @is_running(tenant) { fail :tenant_gone }
   slot = @slot_for(object)
   id = @new_id()
@@ -437,6 +456,7 @@ pub fn TenantHeap.read_root(self, root: Root) -> Ref fails Refusal {
 
 pub fn TenantHeap.release(edit self, root: Root) fails Refusal {
   claim succeeds == ((old self).slot_in(root) is not none)
+  claim @slot_in(root) is none
   claim @read_root(root) fails _
 
   // It touches no other root, and no object.
@@ -489,6 +509,11 @@ pub fn TenantHeap.accept(edit self, receiver: Tenant, gift: Gift) -> Root fails 
 
   claim if succeeds {
     @read_root(result).gift == gift and @read_root(result).is_gift()
+  }
+
+  claim if succeeds {
+    result.tenant == receiver
+      and every root: Root { @has_new_root(old self, root) == (root == result) }
   }
 
   // Accepting a gift changes nobody's bill.
