@@ -111,6 +111,19 @@ pub type TenantHeap {
       }
     }
   }
+  // Only a collection frees an object, and only `set` changes one, even if no tenant holds it.
+  claim every pub method except [collect] {
+    every object: u32 {
+      if (old @store).is_live(object) { @store.has_same_shape(old @store, object) }
+    }
+  }
+  claim every pub method except [set] {
+    every object: u32 {
+      if (old @store).is_live(object) and @store.is_live(object) {
+        @store.has_same(old @store, object)
+      }
+    }
+  }
   // Only these calls stop a tenant.
   claim every pub method except [remove_tenant, collect] {
     every tenant, _ in old @accounts { @accounts.has(tenant) }
@@ -335,6 +348,10 @@ pub inline fn TenantHeap.get(self, object: Ref, slot: Int) -> Ref? fails Refusal
       } else {
         true
       }))
+
+  claim if succeeds {
+    (result is none) == (@store.target(object.index, slot) == null)
+  }
 
   claim if succeeds and result is some(found) { @can_use(found) }
 
