@@ -54,6 +54,12 @@ spec fn TenantHeap.has_gift_at(self, index: u32) -> Bool {
     and @accounts.has(Tenant { id: entry.giver })
 }
 
+// If the gift was in force and still is, it's at the same stage.
+spec fn TenantHeap.keeps_stage(self, before: TenantHeap, gift: Gift) -> Bool {
+  not (before.is_in_force(gift) and @is_in_force(gift))
+    or @gifts.entries.get(gift.index)?.stage == before.gifts.entries.get(gift.index)?.stage
+}
+
 spec fn TenantHeap.is_giver(self, tenant: Tenant) -> Bool {
   any entry in @gifts.entries { entry.giver == tenant.id and entry.stage is not :revoked }
 }

@@ -156,6 +156,10 @@ pub type TenantHeap {
       }
     }
   }
+  // An offer stays an offer of the same object until it's accepted, and is never on offer again.
+  claim every pub method except [accept] {
+    every gift: Gift { @keeps_stage(old self, gift) }
+  }
   // A handle goes on meaning the same thing until it's stale, and then it's stale for good.
   claim every pub method {
     every ref: Ref {
@@ -528,6 +532,14 @@ pub fn TenantHeap.accept(edit self, receiver: Tenant, gift: Gift) -> Root fails 
     @read_root(result).gift == gift and @read_root(result).is_gift()
   }
 
+  // The receiver gets what was offered, and only this offer is used up.
+  claim if succeeds {
+    (old @gifts).entries[gift.index].stage == :offered(@read_root(result).index)
+      and @gifts.entries[gift.index].stage is :accepted
+  }
+
+  claim every other: Gift { other == gift or @keeps_stage(old self, other) }
+
   claim if succeeds {
     result.tenant == receiver
       and every root: Root { @has_new_root(old self, root) == (root == result) }
@@ -576,6 +588,9 @@ pub fn TenantHeap.revoke(edit self, gift: Gift) {
 }
 
 pub fn TenantHeap.is_in_force(self, gift: Gift) -> Bool {
+  claim result
+    == (@has_gift_at(gift.index) and @gifts.entries[gift.index].generation == gift.generation)
+
   entry = @gifts.entries.get(gift.index) else return false
   entry.generation == gift.generation
     and entry.stage is not :revoked
