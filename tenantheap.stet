@@ -292,6 +292,12 @@ pub fn TenantHeap.is_running(self, tenant: Tenant) -> Bool { @accounts.has(tenan
 // Makes an object with empty slots. `bytes` is the whole size that's billed for it, so include
 // whatever its header and its slots should cost. It doesn't matter which tenant asked.
 pub inline fn TenantHeap.allocate(edit self, bytes: Size, slots: Size = 0) -> Ref fails Refusal {
+  claim if bytes >= 1 << 32 {
+    fails :too_large
+  } else {
+    succeeds or (fails :full and not (old @store).has_room_for(slots))
+  }
+
   // The object is new, and nothing of an earlier one shows through.
   claim if succeeds {
     @can_use(result)
@@ -499,7 +505,7 @@ pub fn TenantHeap.release(edit self, root: Root) fails Refusal {
 // removed. Once it's accepted, it also lapses if a collection finds that nothing refers to it.
 pub fn TenantHeap.offer(edit self, giver: Tenant, object: Ref) -> Gift fails Refusal {
   claim if (old self).is_running(giver) and (old self).can_use(object) and not object.is_gift() {
-    succeeds or fails :full
+    succeeds or (fails :full and @gifts.entries.size >= 1 << 32)
   } else {
     fails
   }

@@ -139,12 +139,17 @@ pub spec fn Store.is_swept_from(self, before: Store, marked: Bits) -> Bool {
     }
 }
 
+// Neither the slots nor the indexes have reached their limit.
+pub spec fn Store.has_room_for(self, slot_count: Int) -> Bool {
+  @slot_total + slot_count < 1 << 32 and @index_count() < 1 << 31
+}
+
 // Every object's index is less than this.
 pub inline fn Store.index_count(self) -> Size { @cells.index_count() }
 
 // Returns the index of a new object with empty slots, or none if there's no room for it.
 pub inline fn Store.allocate(edit self, bytes: u32, slot_count: Size) -> u32? {
-  claim if result is none { identical(self, old self) }
+  claim if result is none { identical(self, old self) and not @has_room_for(slot_count) }
   claim identical(@gift_slots, old @gift_slots)
   claim every from: u32 {
     every to: u32 { @refers(from, to) == (old self).refers(from, to) }

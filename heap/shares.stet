@@ -115,6 +115,14 @@ pub fn Ledger.split_lone(edit self, bytes: [Int], entrances: [Entrance]) -> List
 
 // Returns one holder's part of each region that has several, and counts those as shared.
 fn Ledger.divide(edit self, bytes: [Int], holder_counts: [u32]) -> List<i128> {
+  // The parts are equal, and each is short by less than a unit, as the rounding expects.
+  claim every region, part in result {
+    count = holder_counts[region]
+    if count >= 2 and bytes[region] >= 0 {
+      0 <= bytes[region] * units_per_byte - part * count < count
+    }
+  }
+
   List.filled_by(bytes.size, region => {
     if holder_counts[region] < 2 { return i128(0) }
     @shared_bytes += bytes[region]
