@@ -1,0 +1,17 @@
+#!/bin/sh
+# Adds the package to a new program, and runs and proves the README's example there. A proof that
+# passes in this project can still fail in a caller's.
+set -eu
+
+package=$PWD
+scratch=$(mktemp -d)
+trap 'rm -rf "$scratch"' EXIT
+
+stet new "$scratch/caller" tool empty
+cd "$scratch/caller"
+stet add "$package" edge/tenantheap
+awk '/^```/ { inside = /stet/; next } inside' "$package/README.md" > src/main.stet
+
+stet run > "$scratch/printed"
+printf '5000\n5300 300\n0\n' | diff - "$scratch/printed"
+stet prove
