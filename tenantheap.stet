@@ -265,6 +265,7 @@ pub fn TenantHeap.add_tenant(edit self, quota: Size) -> Tenant {
 
 // The new quota applies from the next collection.
 pub fn TenantHeap.set_quota(edit self, tenant: Tenant, quota: Size) fails Refusal {
+  claim never panics
   claim fails == not (old self).is_running(tenant)
   claim if succeeds { @accounts.get(tenant)?.quota == quota }
   claim every other, account in old @accounts {
@@ -277,6 +278,7 @@ pub fn TenantHeap.set_quota(edit self, tenant: Tenant, quota: Size) fails Refusa
 
 // Drops the roots of a tenant that's leaving, and ends its gifts.
 pub fn TenantHeap.remove_tenant(edit self, tenant: Tenant) fails Refusal {
+  claim never panics
   claim fails == not (old self).is_running(tenant)
   claim every other: Tenant {
     @is_running(other) == (other != tenant and (old self).is_running(other))
@@ -323,6 +325,7 @@ pub fn TenantHeap.allocated_bytes(self) -> Int {
 
 // Whether a Ref can still be used.
 pub fn TenantHeap.is_valid(self, ref: Ref) -> Bool {
+  claim never panics
   claim result == @can_use(ref)
   claim if @is_stale_ref(ref) { not result }
 
@@ -330,6 +333,7 @@ pub fn TenantHeap.is_valid(self, ref: Ref) -> Bool {
 }
 
 pub inline fn TenantHeap.size_of(self, object: Ref) -> Int fails Refusal {
+  claim never panics
   claim if @can_use(object) { succeeds and result == @store.size(object.index) } else { fails }
 
   @check(object)
@@ -337,6 +341,7 @@ pub inline fn TenantHeap.size_of(self, object: Ref) -> Int fails Refusal {
 }
 
 pub inline fn TenantHeap.slot_count(self, object: Ref) -> Int fails Refusal {
+  claim never panics
   claim if @can_use(object) {
     succeeds and result == @store.slot_count(object.index)
   } else {
@@ -471,6 +476,7 @@ pub fn TenantHeap.hold(edit self, tenant: Tenant, object: Ref) -> Root fails Ref
 }
 
 pub fn TenantHeap.read_root(self, root: Root) -> Ref fails Refusal {
+  claim never panics
   claim if succeeds { @can_use(result) }
   claim succeeds
     == (@slot_in(root) is some(slot) and (slot.gift == ordinary or @has_gift_at(slot.gift)))
@@ -482,6 +488,7 @@ pub fn TenantHeap.read_root(self, root: Root) -> Ref fails Refusal {
 }
 
 pub fn TenantHeap.release(edit self, root: Root) fails Refusal {
+  claim never panics
   claim succeeds == ((old self).slot_in(root) is not none)
   claim @slot_in(root) is none
   claim @read_root(root) fails _
@@ -586,6 +593,7 @@ pub fn TenantHeap.accept(edit self, receiver: Tenant, gift: Gift) -> Root fails 
 // Breaks every reference that came by way of the gift, at once. It does nothing to one that has
 // already ended, since a giver can't tell when a gift will lapse.
 pub fn TenantHeap.revoke(edit self, gift: Gift) {
+  claim never panics
   claim every ref: Ref {
     @can_use(ref) == ((old self).can_use(ref) and not (ref.is_gift() and ref.gift == gift))
   }
@@ -594,6 +602,7 @@ pub fn TenantHeap.revoke(edit self, gift: Gift) {
 }
 
 pub fn TenantHeap.is_in_force(self, gift: Gift) -> Bool {
+  claim never panics
   claim result
     == (@has_gift_at(gift.index) and @gifts.entries[gift.index].generation == gift.generation)
 
