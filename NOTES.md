@@ -3,8 +3,22 @@
 ## Open questions about the spec
 - **Who pays for shared bytes?** The spec only says that the bills add up. Here, the tenants that
   hold an object through ordinary references split it equally, and nobody else pays for it.
+- **Is an exact split worth its worst case?** The spec asks for "little extra work". That holds for
+  private data and for libraries that are held by their entry points. But the split can take time in
+  proportion to tenants × shared objects, and one tenant can cause that (README.md has times). The
+  alternative is a rougher rule, such as pooling the shared bytes, which would bill tenants for objects
+  that they don't hold.
 - **Does a giver pay for what another tenant holds anyway?** Here it doesn't. A gift is billed only
   for what would be freed without gifts, so that it never moves anyone's private or shared bytes.
+  So a tenant can swap its reference to a shared object for a gift from itself, and go on reading it for
+  nothing, while the other holders pay its part and may be stopped for that. Refusing such gifts wouldn't
+  stop two tenants from doing it for each other. The alternative is to count a giver as a holder.
+- **Does a giver pay for a piece that it has taken out of its gift?** Here it does, while a receiver
+  keeps that piece. So a receiver that keeps every old version can have the giver stopped, unless it
+  revokes in time. The alternative is that a piece lapses once the gift's object no longer reaches it.
+- **Should roots and offers be billed?** Here they aren't, since the bills have to add up to the
+  objects' bytes. So a tenant with a bill of 8 bytes can make millions, which take real memory and slow
+  every collection, unless the host limits them. The alternative is a limit for each tenant.
 - **Can a receiver change a gift?** Here it can't. If it could, it could hang its own data on the
   gift and have the giver stopped for it.
 - **What if a gift contains an earlier gift from its receiver?** "The giver keeps paying" wins. The
@@ -31,5 +45,4 @@
 - A gift that's found inside another is its own giver's to pay for and to revoke.
 - Reading a root or a slot whose gift has ended fails, so it can't be mistaken for an empty slot.
 - Revoking a gift that has already ended does nothing.
-- Roots and offers themselves aren't billed.
 - The order of the bills and of the stopped tenants isn't promised, nor who pays an odd byte.
