@@ -577,6 +577,7 @@ pub fn TenantHeap.accept(edit self, receiver: Tenant, gift: Gift) -> Root fails 
     identical(@accounts.value_at(n).roots, before.accounts.value_at(n).roots)
   }
 
+  // Every other offer and gift root is as it was.
   prove every other: Slot {
     other == slot
       or is_on_offer(@gifts, @accounts, other) == is_on_offer(before.gifts, before.accounts, other)

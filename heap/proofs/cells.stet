@@ -206,13 +206,6 @@ proof fn page_was_added(
           0
         }
     }
-  } by {
-    if 0 <= offset < width_in(pages, index) {
-      if index / page_size == number {
-        at = index % page_size * width + offset
-        prove at % width == offset
-      }
-    }
   }
 }
 
