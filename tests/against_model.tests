@@ -303,6 +303,95 @@ test "libraries that last for many collections are billed as in the plain versio
   }
 }
 
+// Offers an object. Its receiver, if any, keeps it in a root or moves it to some object's slot.
+fn World.give(edit self, object: Known) {
+  if not @model.is_valid(object.link) or object.link.gift is not none { return }
+  @offer(@running_tenant(), object)
+  if @rng.below(4) == 0 { return }
+  @accept(@running_tenant(), @gifts.size - 1)
+  if @rng.below(2) == 0 { return }
+  received = @known[@known.size - 1]
+  @set(@pick(), received)
+  @release(@roots.size - 1)
+}
+
+fn World.running_tenant(edit self) -> Int {
+  tenant = @rng.below(@tenants.size)
+  if @model.tenants[tenant].is_running { return tenant }
+  @add_tenant(100_000)
+  @tenants.size - 1
+}
+
+// Changes a little in a heap of libraries that are given as well as held, often inside each other.
+fn World.trade_libraries(edit self) {
+  if @gifts.is_empty() or @rng.below(3) == 0 {
+    head = @build_library()
+    for _ in 0..@rng.below(3) { @hold(@running_tenant(), head) }
+    for _ in 0..1 + @rng.below(3) { @give(head) }
+  }
+
+  if @rng.below(4) == 0 { @give(@pick()) }
+  if @rng.below(3) == 0 { @revoke(@rng.below(@gifts.size)) }
+  if @rng.below(2) == 0 and not @roots.is_empty() { @release(@rng.below(@roots.size)) }
+  for _ in 0..@rng.below(3) { @step() }
+}
+
+fn traders(seed: u32) -> World {
+  var world = World { rng: random.new(seed) }
+  for _ in 0..[3, 6, 70][world.rng.below(3)] { world.add_tenant(100_000) }
+  for round in 0..8 {
+    world.trade_libraries()
+    if round % 2 == 0 { world.collect() }
+  }
+
+  world
+}
+
+test "libraries that are given for many collections are billed as in the plain version" (
+  seed: u32,
+) {
+  set_time_limit(120s)
+  var world = traders(seed)
+  for _ in 0..20 {
+    world.trade_libraries()
+    world.collect()
+  }
+}
+
+// This test and the next compare the heap with itself, so they can't share a wrong rule with the
+// plain version.
+test "gifts never make a tenant that has none pay more, apart from an odd byte" (seed: u32) {
+  var world = traders(seed), without = copy world.heap
+  for gift in world.gifts { without.revoke(gift) }
+  var givers = Set<Tenant>()
+  for number, gift in world.gifts {
+    if world.heap.is_in_force(gift) { givers.add(world.tenants[world.model.gifts[number].giver]) }
+  }
+
+  plain_bills = without.collect().bills
+  for tenant, bill in world.heap.collect().bills {
+    expect givers.has(tenant) or bill.total() <= plain_bills[tenant].total() + 1
+  }
+}
+
+test "swapping roots for gifts moves nobody's bill, apart from an odd byte" (seed: u32) {
+  var world = traders(seed), swapped = copy world.heap
+  for number, root in world.roots {
+    object = swapped.read_root(root) catch :released | :tenant_gone | :gift_ended { continue }
+    if object.is_gift() or world.rng.below(2) == 0 { continue }
+    tenant = world.tenants[world.model.roots[number].tenant]
+    _ = swapped.accept(tenant, swapped.offer(tenant, object))
+    swapped.release(root)
+  }
+
+  holding = world.heap.collect().bills
+  for tenant, bill in swapped.collect().bills {
+    expect (bill.share_bytes - holding[tenant].share_bytes).abs() <= 1
+    expect bill.private_bytes + bill.gift_bytes
+      == holding[tenant].private_bytes + holding[tenant].gift_bytes
+  }
+}
+
 // A trace is shared out by the heap's peak size, and by groups of 64 tenants. The last few tenants,
 // who take most of the steps, are on both sides of a boundary between groups.
 test "a heap that's traced on several cores is billed as in the plain version" (seed: u32) {

@@ -71,7 +71,7 @@ fn Model.live_links(self) -> Set<Link> {
 // Frees the garbage and returns each tenant's bill. It leaves stopping to its caller.
 pub fn Model.collect(edit self) -> List<Bill> {
   links = @live_links().keys()
-  var holders_of = List.filled(@objects.size, List<Int>()), gifts_of = copy holders_of
+  var holders_of = List.filled(@objects.size, List<Int>())
   for tenant in 0..@tenants.size {
     for object in @held_by(tenant) { holders_of[object].push(tenant) }
   }
@@ -81,21 +81,22 @@ pub fn Model.collect(edit self) -> List<Bill> {
     if link.gift is some(gift) { targets_of[gift].push(link.object) }
   }
 
+  var keepers_of = copy holders_of
   for gift, targets in targets_of {
-    for object in @reach(targets) { gifts_of[object].push(gift) }
+    for object in @reach(targets) { keepers_of[object].push_unique(@gifts[gift].giver) }
     if targets.is_empty() { @gifts[gift].has_ended = true }
   }
 
   var bills = List.filled(@tenants.size, Bill {})
   for number in 0..@objects.size {
     bytes = @objects[number].bytes
-    holders = holders_of[number]
-    if holders.size == 1 {
-      bills[holders[0]].private_bytes += bytes
-    } else if holders.size > 1 {
-      for tenant in holders { bills[tenant].exact_share += F64(bytes) / F64(holders.size) }
-    } else if gifts_of[number].min() is some(oldest) {
-      bills[@gifts[oldest].giver].gift_bytes += bytes
+    keepers = keepers_of[number]
+    if keepers.size > 1 {
+      for tenant in keepers { bills[tenant].exact_share += F64(bytes) / F64(keepers.size) }
+    } else if holders_of[number] is [holder] {
+      bills[holder].private_bytes += bytes
+    } else if keepers is [giver] {
+      bills[giver].gift_bytes += bytes
     } else {
       @objects[number].is_freed = true
     }
