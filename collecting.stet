@@ -19,11 +19,7 @@ fn TenantHeap.mark_and_sweep(edit self) -> Report {
     }
   }
 
-  view = GiftView {
-    slots: gift_roots_in(@gifts, @accounts),
-    ids: @gifts.entries.map(entry => entry.id),
-    payers: payers_of(@gifts, @accounts),
-  }
+  view = GiftView { slots: gift_roots_in(@gifts, @accounts), payers: payers_of(@gifts, @accounts) }
 
   totals = @collector.collect(edit @store, roots_in(@accounts), view)
   prove every tenant: Tenant {

@@ -56,12 +56,13 @@ Refusal is Shown {
   fn text(self) -> Text { @message }
 }
 
+// A tenant keeps the objects that it holds, and those that its gifts in force reach.
 pub data Bill {
-  // The objects that no other tenant holds.
+  // The objects that the tenant holds, and that no other keeps.
   private_bytes: Int,
-  // The tenant's part of the objects that it holds with others. Each is split equally.
+  // The tenant's part of the objects that it keeps with others. Each is split equally.
   share_bytes: Int,
-  // The objects that no tenant holds, and that this one's gifts keep alive.
+  // The objects that the tenant keeps only through its gifts, and that no other keeps.
   gift_bytes: Int,
 }
 
@@ -74,7 +75,7 @@ spec fn amount_due(bill: Bill) -> Int { bill.private_bytes + bill.share_bytes + 
 pub data Report {
   live_bytes: Int,
   freed_bytes: Int,
-  // The part of live_bytes that two or more tenants hold.
+  // The part of live_bytes that two or more tenants keep.
   shared_bytes: Int,
   // Every tenant that was running has a bill, even if it has now been stopped.
   bills: Map<Tenant, Bill>,
@@ -508,8 +509,9 @@ pub fn TenantHeap.release(edit self, root: Root) fails Refusal {
 // Gifts
 
 // Offers an object, and all that it reaches, for another tenant to use at the giver's expense. The
-// giver needn't hold it as well. The gift ends when it's revoked or the giver is stopped or
-// removed. Once it's accepted, it also lapses if a collection finds that nothing refers to it.
+// giver pays as if it held it, whether or not it does. The gift ends when it's revoked or the giver
+// is stopped or removed. Once it's accepted, it also lapses if a collection finds that nothing
+// refers to it.
 pub fn TenantHeap.offer(edit self, giver: Tenant, object: Ref) -> Gift fails Refusal {
   claim if (old self).is_running(giver) and (old self).can_use(object) and not object.is_gift() {
     succeeds or (fails :full and @gifts.entries.size >= 1 << 32)

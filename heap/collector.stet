@@ -1,15 +1,15 @@
 // Runs the phases of a collection.
 import ./components
 import ./gift_trace { GiftView, is_live_slot }
-import ./marking { Marks, is_reached }
+import ./marking { Marks }
 import ./objects { Slot, Store, by_gift }
 import ./regions
 import ./roots { Roots }
 import ./shares { Ledger }
-import ./sharing
+import ./sharing { Search, Shared }
 import ./summaries { Summaries }
 import ./summarizing
-import ./tenant_trace { Findings }
+import ./tenant_trace
 
 // The lists of bytes have an item for each tenant.
 pub data Totals {
@@ -73,8 +73,12 @@ pub fn Collector.collect(
   @summaries.drop_stale(store)
   @marks.reset(store, @summaries)
   var findings = tenant_trace.trace(store, edit @marks, edit @summaries, roots)
-  ledger = bill_holders(store, edit @marks, edit @summaries, edit findings, tenant_count)
-  given = gift_trace.trace(store, edit @marks, gifts)
+  var search = Search.new(store, edit @marks, edit @summaries, edit findings)
+  var given =
+    gift_trace.trace(store, edit @marks, edit @summaries, edit search, gifts, tenant_count)
+  search.refund(edit findings.claimed_bytes, edit given.bytes)
+  shared = search.finish(store, edit @marks, edit @summaries)
+  ledger = bill_keepers(store, edit @marks, edit @summaries, shared, tenant_count)
   Totals {
     private_bytes: List.filled_by(
       tenant_count,
@@ -82,40 +86,24 @@ pub fn Collector.collect(
     ),
     share_bytes: ledger.share_bytes(),
     shared_bytes: ledger.shared_bytes,
-    gift_bytes: bill_givers(gifts.payers, given.bytes, tenant_count),
+    gift_bytes: bill_givers(gifts.payers, given.bytes, ledger),
     freed_bytes: store.sweep(@marks.marked),
     is_referred_to: given.is_referred_to,
   }
 }
 
-// Splits the shared objects among their holders, and summarizes them.
-fn bill_holders(
+// Splits the shared objects among their keepers, and summarizes them.
+fn bill_keepers(
   store: Store,
   edit marks: Marks,
   edit summaries: Summaries,
-  edit findings: Findings,
+  take shared: Shared,
   tenant_count: Size,
 ) -> Ledger {
   proved require marks.fit(summaries, store)
-  claim marks.fit(summaries, store)
-  claim every object: u32 {
-    if is_reached(object, (old marks).marked, old summaries)
-        or (old findings).lead_to(object, old summaries) {
-      marks.marked.contains(object)
-    }
-  }
+    and every object in shared.nodes.objects { marks.marked.contains(object) }
+  claim marks.fit(summaries, store) and marks.marked == (old marks).marked
 
-  claim every from: u32 {
-    every to: u32 {
-      if store.refers(from, to)
-          and marks.marked.contains(from)
-          and not is_reached(from, (old marks).marked, old summaries) {
-        marks.marked.contains(to)
-      }
-    }
-  }
-
-  var shared = sharing.find(store, edit marks, edit summaries, edit findings)
   var ledger = Ledger.new(tenant_count)
   lone_counts =
     ledger.split_lone(summaries.all.map(summary => summary.bytes), shared.lone_entrances)
@@ -137,14 +125,16 @@ fn bill_holders(
   ledger
 }
 
-// Adds up what each tenant's gifts cost it.
-fn bill_givers(payers: [Int?], bytes: [Int], tenant_count: Size) -> List<Int> {
-  claim result.size == tenant_count
+// Adds up what each giver keeps alone and doesn't hold.
+fn bill_givers(payers: [Int?], claimed_bytes: [Int], ledger: Ledger) -> List<Int> {
+  claim result.size == claimed_bytes.size
   claim every tenant, amount in result { amount == 0 or payers.has(some(tenant)) }
 
-  var gift_bytes = List.filled(tenant_count, 0)
-  for index, payer in payers {
-    if payer is some(tenant) { gift_bytes[tenant] += bytes[index] }
+  var gift_bytes = List.filled(claimed_bytes.size, 0)
+  for payer in payers {
+    if payer is some(tenant) {
+      gift_bytes[tenant] = claimed_bytes[tenant] + ledger.given_bytes[tenant]
+    }
   }
 
   gift_bytes

@@ -92,3 +92,38 @@ test "a region that keeps changing doesn't use up summaries" {
 
   expect scene.summary_sizes() == [4] and scene.collector.summaries.all.size == 1
 }
+
+// Like `collect`, but each tenant also has a list of objects that it gives.
+fn Scene.collect_with_gifts(edit self, roots: [List<u32>], given: [List<u32>]) -> Totals {
+  var gifts = GiftView {}
+  for giver, objects in given {
+    for object in objects {
+      gifts.slots.push(Slot { target: nth(object), gift: u32(gifts.payers.size) })
+      gifts.payers.push(giver)
+    }
+  }
+
+  tenants = roots.map(objects => roots_of(objects))
+  @collector.collect(edit @store, borrow_each(tenants), gifts)
+}
+
+test "a summary that's only given lasts until it has one giver left" {
+  var scene = scene()
+  expect scene.collect_with_gifts([[], []], [[3, 1], [1]]).share_bytes == [2, 2]
+  expect scene.summary_sizes() == [4]
+  expect scene.collect_with_gifts([[], []], [[], [1]]).gift_bytes == [0, 4]
+  expect scene.summary_sizes().is_empty()
+}
+
+test "a summary's last keeper has private bytes for just the part that it holds" {
+  var scene = scene()
+  totals = scene.collect_with_gifts([[4]], [[1]])
+  expect totals.private_bytes == [1] and totals.gift_bytes == [3]
+}
+
+// Otherwise every collection would break the summary up, before it had seen the gift.
+test "what a giver holds isn't summarized with what it only gives" {
+  var scene = Scene { store: store_of([[2], [3], [4], [5], [6], []]) }
+  expect scene.collect_with_gifts([[1], [4]], [[], [1]]).share_bytes == [3, 3]
+  expect scene.summary_sizes() == [3, 3]
+}

@@ -1,38 +1,36 @@
-// The part of a collection that marks what lives only because of gifts.
+// The part of a collection that follows the gifts. Here a holder is a giver's number.
 //
-// It comes after the tenants' trace, and leaves the objects that they hold alone, which is why a
-// gift can't add to anyone's private or shared bytes. Here a holder is a gift's index.
+// It comes after all that the tenants hold has been found, so what a giver claims lives only
+// through gifts. Where a giver meets another tenant or a summary, the search for shared objects
+// takes over, as it does for a holder. What it had already claimed as a holder has its label, and
+// is passed over.
 import parallel
 import ./bits { Bits }
 import ./frontier { Frontier, Visit }
-import ./marking { Claims, Job, Marks, Run }
-import ./objects { Place, Slot, Store, by_gift }
+import ./marking { Claims, Job, Marks, Run, is_reached }
+import ./objects { Place, Slot, Store }
+import ./sharing { Search }
+import ./sieve { Heads }
+import ./summaries { Summaries, tag }
 
 // All that a collection is told about the gifts. It can't tell an offer from the root that
 // accepting it would make, which is why that can't change a bill.
 pub data GiftView {
   // The offers, and the roots that refer by way of gifts.
   slots: List<Slot> = [],
-  // For each entry in the table of gifts, its id, and its giver's number if it's in force.
-  ids: List<Int> = [],
+  // For each entry in the table of gifts, its giver's number if it's in force.
   payers: List<Int?> = [],
 }
 
-// These lists have an item for each entry in the table of gifts.
 pub data Given {
-  // What each gift's giver has to pay for it.
+  // The total size of the objects that each tenant claimed as a giver.
   bytes: List<Int>,
-  // Whether a root, an offer or a live object names the entry, even if its gift has ended.
+  // For each entry in the table of gifts, whether a root, an offer or a live object names it, even
+  // if its gift has ended.
   is_referred_to: List<Bool>,
 }
 
 pub spec fn GiftView.is_in_force(self, gift: u32) -> Bool { @payers.get(gift) is some(some(_)) }
-
-// The slot's gift keeps its entry, and its target too if it's in force.
-pub spec fn Given.keeps(self, slot: Slot, gifts: GiftView, marked: Bits) -> Bool {
-  @is_referred_to.get(slot.gift) == true
-    and (marked.contains(slot.target) or not gifts.is_in_force(slot.gift))
-}
 
 // One of the view's slots, or of a marked object's.
 pub spec fn is_live_slot(slot: Slot, store: Store, gifts: GiftView, marked: Bits) -> Bool {
@@ -42,66 +40,35 @@ pub spec fn is_live_slot(slot: Slot, store: Store, gifts: GiftView, marked: Bits
 }
 
 spec fn lead_to(visits: [Visit], object: u32) -> Bool {
-  any visit in visits { visit.object == object }
+  any visit in visits { visit.object == object and visit.holder < tag }
 }
 
-// All that the newly marked objects refer to is marked, or is among the visits.
-spec fn is_closed_but_for(visits: [Visit], store: Store, marked: Bits, before: Bits) -> Bool {
-  every from: u32 {
-    every to: u32 {
-      if store.refers(from, to) and marked.contains(from) and not before.contains(from) {
-        marked.contains(to) or lead_to(visits, to)
-      }
-    }
-  }
-}
-
-pub fn trace(store: Store, edit marks: Marks, gifts: GiftView) -> Given {
-  proved require store.is_closed(marks.marked)
-  claim marks.extends(old marks) and store.is_closed(marks.marked)
-  claim every slot: Slot {
-    if is_live_slot(slot, store, gifts, marks.marked) { result.keeps(slot, gifts, marks.marked) }
-  }
-
+pub fn trace(
+  store: Store,
+  edit marks: Marks,
+  edit summaries: Summaries,
+  edit search: Search,
+  gifts: GiftView,
+  tenant_count: Size,
+) -> Given {
   var slots = copy gifts.slots
-  held = copy marks.marked
   var given = Given {
-    bytes: List.filled(gifts.ids.size, 0),
-    is_referred_to: List.filled(gifts.ids.size, false),
+    bytes: List.filled(tenant_count, 0),
+    is_referred_to: List.filled(gifts.payers.size, false),
   }
 
-  inner = InnerSlots.set_aside(store, held, edit slots)
+  inner = InnerSlots.set_aside(store, search.held, edit slots)
   var roots = List<Visit>()
   given.follow(slots.take(), gifts, edit roots)
-  roots = trace_on_cores(store, edit marks, roots, edit given.bytes)
-  inner.add_marked(marks.marked, edit slots)
+  roots = trace_on_cores(store, edit marks, summaries, search, roots, edit given.bytes)
+  inner.add_reached(marks.marked, summaries, edit slots)
 
   // One gift can hold others, so a round may find slots for the next.
-  var frontier = Frontier.new(), claimed = List<Visit>()
+  var frontier = Frontier.new(), claimed = List<Visit>(), found = List<u32>()
   while not (roots.is_empty() and slots.is_empty()) {
-    invariant is_closed_but_for(roots, store, marks.marked, held)
-    invariant every slot: Slot {
-      if is_live_slot(slot, store, gifts, marks.marked) {
-        slots.has(slot)
-          or given.keeps(slot, gifts, marks.marked)
-          or (given.is_referred_to.get(slot.gift) == true and lead_to(roots, slot.target))
-      }
-    }
-
-    invariant every visit: Visit {
-      if frontier.foreign.has(visit) { marks.marked.contains(visit.object) }
-    }
-
     given.follow(slots.take(), gifts, edit roots)
     claimed.clear()
-    spec before = marks.marked
-    prove every slot: Slot {
-      if is_live_slot(slot, store, gifts, before) {
-        given.keeps(slot, gifts, before)
-          or (given.is_referred_to.get(slot.gift) == true and lead_to(roots, slot.target))
-      }
-    }
-
+    found.clear()
     marks.claim_all(
       store,
       edit frontier,
@@ -110,42 +77,47 @@ pub fn trace(store: Store, edit marks: Marks, gifts: GiftView) -> Given {
       edit claimed,
       lists_claims: not inner.slots.is_empty(),
     )
-    inner.add_claimed(claimed, edit slots)
-    prove every place, slot in store.gift_slots {
-      if marks.marked.contains(place.object) and not before.contains(place.object) {
-        slots.has(slot)
-      }
-    } by {
-      if marks.marked.contains(place.object) and not before.contains(place.object) {
-        prove inner.slots.has((place.object, slot))
-        prove claimed.has(Visit { object: place.object, holder: marks.labels[place.object] })
-      }
-    }
+    search.add_givers(store, edit marks, edit summaries, frontier.foreign.all(), edit found)
+    frontier.foreign.clear()
+    for visit in claimed { found.push(visit.object) }
+    inner.add_found(found, edit slots)
   }
 
-  overlaps = frontier.foreign.all().filter(meeting => not held.has(meeting.object))
-  settle(store, edit marks.labels, held, gifts.ids, overlaps, edit given.bytes)
   given
 }
 
-// Has each gift claim what still has its label, and returns the references that are left to follow.
+// Has each giver claim what still has its label, and returns the references that are left to
+// follow.
 fn trace_on_cores(
   store: Store,
   edit marks: Marks,
+  summaries: Summaries,
+  search: Search,
   roots: [Visit],
   edit bytes: [Int],
 ) -> List<Visit> {
+  proved require summaries.agree_with(marks.labels) and bytes.size <= tag
+  proved require search.keeps_just_held(marks, summaries)
   claim marks.extends(old marks)
-    and is_closed_but_for(result, store, marks.marked, (old marks).marked)
-  claim every root in roots {
-    root.holder >= bytes.size or marks.marked.contains(root.object) or lead_to(result, root.object)
+  claim every object: u32 {
+    if is_wanted(
+      object,
+      store,
+      roots,
+      Run { first: 0, end: bytes.size },
+      marks.marked,
+      (old marks).marked,
+    ) {
+      search.keeps(object, marks, summaries) or lead_to(result, object)
+    }
   }
 
-  gift_count = bytes.size
-  runs = marks.runs(gift_count, 1)
-  shares = parallel.map(runs, run => trace_run(store, marks, roots, run, gift_count))
+  if roots.is_empty() { return [] }
+  tenant_count = bytes.size
+  runs = marks.runs(tenant_count, 1)
+  start = Start { marks, summaries, search, roots, tenant_count }
+  shares = parallel.map(runs, run => trace_run(store, start, run))
   spec all_shares = shares
-  prove every at, share in shares { share.is_complete(store, marks.marked, roots, runs[at]) }
   var unclaimed = List<Visit>()
   for at, share in take shares {
     invariant every object: u32 {
@@ -165,23 +137,56 @@ fn trace_on_cores(
   unclaimed
 }
 
+// A root of a giver in the run refers to the object, or else a newly marked object does.
+spec fn is_wanted(
+  object: u32,
+  store: Store,
+  roots: [Visit],
+  run: Run,
+  marked: Bits,
+  before: Bits,
+) -> Bool {
+  (any root in roots { root.object == object and run.first <= root.holder < run.end })
+    or any from: u32 {
+      store.refers(from, object) and marked.contains(from) and not before.contains(from)
+    }
+}
+
+// What every core starts from.
+type Start {
+  marks: read Marks,
+  summaries: read Summaries,
+  search: read Search,
+  roots: [Visit],
+  tenant_count: Size,
+}
+  claim @summaries.agree_with(@marks.labels) and @tenant_count <= tag
+
 // What one core found.
 type Share { claims: Claims, unclaimed: List<Visit> }
 
-spec fn Share.is_complete(self, store: Store, before: Bits, roots: [Visit], run: Run) -> Bool {
-  is_closed_but_for(@unclaimed, store, @claims.marked, before) and every root in roots {
-    if run.first <= root.holder < run.end {
-      @claims.marked.contains(root.object) or lead_to(@unclaimed, root.object)
+fn trace_run(store: Store, start: Start, run: Run) -> Share {
+  claim every object: u32 {
+    if is_wanted(object, store, start.roots, run, result.claims.marked, start.marks.marked) {
+      start.search.held.contains(object)
+        or is_reached(object, result.claims.marked, start.summaries)
+        or lead_to(result.unclaimed, object)
     }
   }
-}
 
-fn trace_run(store: Store, marks: Marks, roots: [Visit], run: Run, gift_count: Size) -> Share {
-  claim result.is_complete(store, marks.marked, roots, run)
-
-  var job = Job.new(marks, gift_count)
+  Start { marks, summaries, search, roots, tenant_count } = start
+  var job = Job.new(marks, tenant_count)
   job.claim_own(store, marks.labels, roots.filter(root => run.first <= root.holder < run.end))
-  unclaimed = job.frontier.foreign.all().filter(visit => not marks.marked.has(visit.object))
+
+  // Most of a gift's references to other objects lead into libraries that its giver holds anyway.
+  var heads = Heads.new(search.heads.all.filter(head => run.first <= head.tenant < run.end))
+  var unclaimed = List<Visit>()
+  for visit in job.frontier.foreign.all() {
+    if not (search.held.has(visit.object) and heads.account_for(visit, summaries, marks.labels)) {
+      unclaimed.push(visit)
+    }
+  }
+
   Share { claims: job.finish(run), unclaimed }
 }
 
@@ -196,47 +201,13 @@ fn Given.follow(edit self, slots: [Slot], gifts: GiftView, edit visits: List<Vis
 
   claim every slot in slots {
     @is_referred_to.get(slot.gift) == true
-      and (not gifts.is_in_force(slot.gift)
-        or visits.has(Visit { object: slot.target, holder: slot.gift }))
+      and (not gifts.is_in_force(slot.gift) or lead_to(visits, slot.target))
   }
 
   for slot in slots {
     @is_referred_to[slot.gift] = true
-    if gifts.payers[slot.gift] is not none {
-      visits.push(Visit { object: slot.target, holder: slot.gift })
-    }
-  }
-}
-
-// Where gifts overlap, the oldest pays, so a new gift can't move bytes onto an earlier giver.
-// Taking the oldest first means that no object changes hands twice.
-fn settle(
-  store: Store,
-  edit labels: [u32],
-  held: Bits,
-  ids: [Int],
-  take overlaps: List<Visit>,
-  edit bytes: [Int],
-) {
-  proved require every overlap in overlaps { not held.contains(overlap.object) }
-  claim every object: u32 {
-    if held.contains(object) { labels.get(object) == (old labels).get(object) }
-  }
-
-  overlaps.sort_by_int(overlap => ids[overlap.holder])
-  var waiting = List<u32>()
-  for overlap in overlaps {
-    waiting.push(overlap.object)
-    while waiting.pop() is some(object) {
-      invariant every other in waiting { not held.contains(other) }
-
-      if ids[labels[object]] <= ids[overlap.holder] { continue }
-      bytes[labels[object]] -= store.size_of(object)
-      bytes[overlap.holder] += store.size_of(object)
-      labels[object] = overlap.holder
-      for target in store.targets_of(object) {
-        if target > by_gift and not held.has(target) { waiting.push(target) }
-      }
+    if gifts.payers[slot.gift] is some(giver) {
+      visits.push(Visit { object: slot.target, holder: u32(giver) })
     }
   }
 }
@@ -279,23 +250,23 @@ fn InnerSlots.set_aside(store: Store, held: Bits, edit live: List<Slot>) -> Inne
   InnerSlots { objects, slots }
 }
 
-fn InnerSlots.add_marked(self, marked: Bits, edit live: List<Slot>) {
+fn InnerSlots.add_reached(self, marked: Bits, summaries: Summaries, edit live: List<Slot>) {
   claim every (owner, slot) in @slots {
-    if marked.contains(owner) { live.has(slot) }
+    if is_reached(owner, marked, summaries) { live.has(slot) }
   }
 
   for (owner, slot) in @slots {
-    if marked.has(owner) { live.push(slot) }
+    if marked.has(owner) and not summaries.covered.has(owner) { live.push(slot) }
   }
 }
 
-fn InnerSlots.add_claimed(self, claimed: [Visit], edit live: List<Slot>) {
-  claim every visit in claimed {
-    every (owner, slot) in @slots { owner != visit.object or live.has(slot) }
+fn InnerSlots.add_found(self, found: [u32], edit live: List<Slot>) {
+  claim every object in found {
+    every (owner, slot) in @slots { owner != object or live.has(slot) }
   }
 
-  for visit in claimed {
-    if @objects.has(visit.object) { @add_slots_of(visit.object, edit live) }
+  for object in found {
+    if @objects.has(object) { @add_slots_of(object, edit live) }
   }
 }
 

@@ -1,4 +1,5 @@
-// Splits each region's bytes equally among the tenants that hold it.
+// Splits each region's bytes equally among the tenants that keep it. Here a giver counts as one of
+// the holders.
 //
 // Sets of holders are never stored, since they could take regions × tenants bits. Tenants are taken
 // 64 at a time instead, as the bits of a word that's passed down the graph of regions. That's done
@@ -21,12 +22,18 @@ pub type Ledger {
   shares: List<i128>,
   // For the regions that it turns out to hold alone.
   pub readonly sole_bytes: List<Int>,
+  // For those that only its gifts turn out to reach.
+  pub readonly given_bytes: List<Int>,
   // The total size of the regions that have several holders.
   pub readonly shared_bytes: Int = 0,
 }
 
 pub fn Ledger.new(tenant_count: Size) -> Ledger {
-  Ledger { shares: List.filled(tenant_count, i128(0)), sole_bytes: List.filled(tenant_count, 0) }
+  Ledger {
+    shares: List.filled(tenant_count, i128(0)),
+    sole_bytes: List.filled(tenant_count, 0),
+    given_bytes: List.filled(tenant_count, 0),
+  }
 }
 
 pub fn Ledger.share_bytes(self) -> List<Int> { rounding.to_whole_bytes(@shares) }
@@ -51,11 +58,12 @@ fn Ledger.split_in_jobs(edit self, regions: Regions, job_count: Size) -> List<u3
   parts = @divide(graph.bytes, holder_counts)
   tenant_count = @shares.size
   charges =
-    parallel.map(jobs, entrances => charge(graph, entrances, holder_counts, parts, tenant_count))
+    parallel.map(jobs, entrances => charge(regions, entrances, holder_counts, parts, tenant_count))
   for charged in charges {
     for tenant in 0..tenant_count {
       @shares[tenant] += charged.shares[tenant]
       @sole_bytes[tenant] += charged.sole_bytes[tenant]
+      @given_bytes[tenant] += charged.given_bytes[tenant]
     }
   }
 
@@ -73,18 +81,20 @@ simd fn count_holders(graph: Graph, entrances: [Entrance]) -> List<u32> {
 }
 
 simd fn charge(
-  graph: Graph,
+  regions: Regions,
   entrances: [Entrance],
   holder_counts: [u32],
   parts: [i128],
   tenant_count: Size,
 ) -> Ledger {
+  graph = regions.graph
   var ledger = Ledger.new(tenant_count), wave = Wave.new(graph.node_count()), tally = Tally.new()
   for batch in entrances.chunks_by(batch_of) {
     first = batch_of(batch[0]) * batch_size
     wave.spread(graph, batch, (region, holders) => {
       if holder_counts[region] == 1 {
-        ledger.sole_bytes[first + holders.trailing_zeros()] += graph.bytes[region]
+        edit bytes = if regions.is_held[region] { ledger.sole_bytes } else { ledger.given_bytes }
+        bytes[first + holders.trailing_zeros()] += graph.bytes[region]
       } else {
         tally.add(holders, parts[region])
       }
@@ -96,8 +106,8 @@ simd fn charge(
   ledger
 }
 
-// Like `split`, for regions that have no edges, so that their entrances are all their holders. No
-// two entrances can be the same.
+// Like `split`, for held regions that have no edges, so that their entrances are all their holders.
+// No two entrances can be the same.
 pub fn Ledger.split_lone(edit self, bytes: [Int], entrances: [Entrance]) -> List<u32> {
   var holder_counts = List.filled(bytes.size, u32(0))
   for entrance in entrances { holder_counts[entrance.node] += 1 }

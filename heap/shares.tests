@@ -14,7 +14,8 @@ fn random_regions(seed: u32) -> Regions {
   var entrances =
     List.filled_by(tenant_count, n => Entrance { tenant: u32(n), node: u32(rng.below(count)) })
   rng.shuffle(edit entrances)
-  Regions { graph, entrances, heads: [], of_component: [] }
+  is_held = List.filled_by(count, _ => rng.below(2) == 0)
+  Regions { graph, entrances, is_held, heads: [], of_component: [] }
 }
 
 // The heaps that are compared with the plain version are too small to get more than one job.

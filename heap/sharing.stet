@@ -3,14 +3,18 @@
 //
 // A summary is one node, unless something leads to its inside without passing its head. Then its
 // objects may not all have the same holders, so it's dropped, and they become nodes like any other.
+//
+// The search starts with what the tenants hold. The gifts' trace then adds to it in rounds, since
+// what it finds may refer by way of more gifts.
 part proofs/sharing
 
 import ./bits { Bits }
 import ./frontier { Visit }
-import ./graph { Entrance, Graph }
+import ./graph { Entrance, Graph, as_giver, is_giver, tenant_of }
 import ./marking { Marks, is_reached, no_holder }
 import ./objects { Store, by_gift }
-import ./summaries { Summaries, is_head, named_by, number_in }
+import ./sieve { Heads }
+import ./summaries { Summaries, is_head, named_by, number_in, tag }
 import ./tenant_trace { Findings }
 
 // Exploring from a few meetings at a time lets the processor wait for their objects together, and
@@ -26,7 +30,7 @@ pub data Shared {
   graph: Graph,
   entrances: List<Entrance>,
   nodes: Nodes,
-  // The entrances to the summaries that only tenants refer to, and that have no exits. Those are
+  // The entrances to the summaries that only holders refer to, and that have no exits. Those are
   // left out of the graph, so each of these has a summary's number as its node.
   lone_entrances: List<Entrance>,
 }
@@ -37,80 +41,136 @@ type Status = unreached | lone | in_graph | broken(u32)
 // An edge to a summary's head. Its node isn't known until the end, as the summary may be dropped.
 type OpenEdge { position: u32, head: u32 }
 
-type Search {
+pub type Search {
+  // The objects that tenants hold. Until `new` returns, it's only right for the claimed ones.
+  pub readonly held: Bits,
+  pub readonly heads: Heads,
   graph: Graph = Graph {},
   entrances: List<Entrance> = [],
-  // Each node's object, and the tenant that had claimed it, if any.
+  // Each node's object, and the holder or giver that had claimed it, if any.
   nodes: List<Visit> = [],
-  // The objects that have nodes. Each is now labeled with its node.
+  // The objects that have nodes. Each is now labeled with `tag` plus its node, so that no giver
+  // takes it for its own.
   has_node: Bits,
   statuses: List<Status>,
   // The exits of the reached summaries, and the objects of the broken ones, that have yet to be
   // followed.
   unfollowed: List<u32> = [],
   open_edges: List<OpenEdge> = [],
+  // The summaries that have been reached for the first time in this round.
+  newly_reached: List<u32> = [],
 }
 
-// Takes the shared objects' bytes away from the tenants that had claimed them. Afterward, every
-// summary that's left has a holder, and the marked objects are those that tenants hold.
-pub fn find(
+// Finds all that the tenants hold, given what their trace left.
+pub fn Search.new(
   store: Store,
   edit marks: Marks,
   edit summaries: Summaries,
   edit findings: Findings,
-) -> Shared {
+) -> Search {
   proved require marks.fit(summaries, store)
-  claim marks.fit(summaries, store)
-    and every object in result.nodes.objects { marks.marked.contains(object) }
-  claim every object: u32 {
-    if is_reached(object, (old marks).marked, old summaries)
-        or (old findings).lead_to(object, old summaries) {
-      marks.marked.contains(object)
-    }
-  }
-
-  claim every from: u32 {
+  proved require every from: u32 {
     every to: u32 {
-      if store.refers(from, to)
-          and marks.marked.contains(from)
-          and not is_reached(from, (old marks).marked, old summaries) {
-        marks.marked.contains(to)
+      if store.refers(from, to) and is_reached(from, marks.marked, summaries) {
+        is_reached(to, marks.marked, summaries) or findings.lead_to(to, summaries)
       }
     }
   }
 
-  var search = Search.start(store, marks, summaries, findings.heads)
-  spec start = Snapshot { search, marks, summaries }
-  search.explore(store, edit marks, edit summaries, edit findings.claimed_bytes)
-  meetings = findings.meetings.take()
-  var first: Size = 0
-  while first < meetings.size {
-    invariant search.is_sound(store, marks, summaries) and search.is_idle()
-    invariant search.follows(start, marks, summaries) and first <= meetings.size
-    invariant every meeting in meetings[..first] { search.keeps(meeting.object, marks, summaries) }
-
-    end = min(first + meetings_at_once, meetings.size)
-    search.meet(store, edit marks, edit summaries, meetings[first..end])
-    search.explore(store, edit marks, edit summaries, edit findings.claimed_bytes)
-    first = end
+  claim result.is_at_rest(store, marks, summaries)
+    and result.is_closed_but_for([], store, marks, summaries)
+  claim result.keeps_just_held(marks, summaries)
+  claim every object: u32 {
+    if is_reached(object, (old marks).marked, old summaries)
+        or (old findings).lead_to(object, old summaries) {
+      result.keeps(object, marks, summaries)
+    }
   }
 
-  search.drop_unreached(store, edit marks, edit summaries)
-  search.finish(marks, summaries, findings.heads.take())
+  var search = Search.start(store, marks, summaries, findings.heads.take())
+  search.meet_all(store, edit marks, edit summaries, findings.meetings.take())
+  search.held = search.kept(marks, summaries)
+  search
+}
+
+// Goes on from where givers have reached objects that they didn't claim. It adds the objects that
+// this keeps for the first time to `found`.
+pub fn Search.add_givers(
+  edit self,
+  store: Store,
+  edit marks: Marks,
+  edit summaries: Summaries,
+  visits: [Visit],
+  edit found: List<u32>,
+) {
+  proved require @is_at_rest(store, marks, summaries)
+    and @is_closed_but_for(visits, store, marks, summaries)
+  claim @is_at_rest(store, marks, summaries) and @is_closed_but_for([], store, marks, summaries)
+  claim every visit in visits { @keeps(visit.object, marks, summaries) }
+  claim every object: u32 {
+    if (old self).keeps(object, old marks, old summaries) {
+      @keeps(object, marks, summaries)
+    } else {
+      found.has(object) or not @keeps(object, marks, summaries)
+    }
+  }
+
+  first_node = @nodes.size
+  @newly_reached.clear()
+  @enter_heads(store, marks, summaries, visits)
+  meetings = @meetings_among(marks, summaries, visits)
+  @meet_all(store, edit marks, edit summaries, meetings)
+  for node in @nodes[first_node..] { found.push(node.object) }
+  for number in @newly_reached { found.extend(summaries.all[number].objects) }
+}
+
+// Takes the nodes' bytes away from the holders and givers that had claimed them.
+pub fn Search.refund(self, edit held_bytes: [Int], edit given_bytes: [Int]) {
+  for at, node in @nodes {
+    if node.holder == no_holder { continue }
+    edit bytes = if is_giver(node.holder) { given_bytes } else { held_bytes }
+    bytes[tenant_of(node.holder)] -= @graph.bytes[at]
+  }
+}
+
+// Afterward, every summary that's left has a keeper, and the marked objects are the live ones.
+pub fn Search.finish(
+  take self,
+  store: Store,
+  edit marks: Marks,
+  edit summaries: Summaries,
+) -> Shared {
+  proved require @is_at_rest(store, marks, summaries)
+    and @is_closed_but_for([], store, marks, summaries)
+  claim marks.fit(summaries, store) and store.is_closed(marks.marked)
+  claim every object in result.nodes.objects { marks.marked.contains(object) }
+  claim every object: u32 {
+    marks.marked.contains(object) == (old self).keeps(object, old marks, old summaries)
+  }
+
+  @drop_unreached(store, edit marks, edit summaries)
+  @add_summaries(marks, summaries)
 }
 
 // Starts from the summaries whose heads the tenants enter.
-fn Search.start(store: Store, marks: Marks, summaries: Summaries, heads: [Entrance]) -> Search {
+fn Search.start(
+  store: Store,
+  marks: Marks,
+  summaries: Summaries,
+  take heads: List<Entrance>,
+) -> Search {
   proved require marks.fit(summaries, store)
   claim result.is_sound(store, marks, summaries) and result.nodes.is_empty()
-  claim every head in heads { result.has_reached(head.node) }
+  claim every head in old heads { result.has_reached(head.node) }
 
   var search = Search {
+    held: marks.marked,
+    heads: Heads.new(heads),
     has_node: Bits.new(store.index_count()),
     statuses: List.filled(summaries.all.size, Status.unreached),
   }
 
-  for head in heads { search.statuses[head.node] = :lone }
+  for head in search.heads.all { search.statuses[head.node] = :lone }
 
   for number, summary in summaries.all {
     invariant every earlier in 0..number {
@@ -126,6 +186,90 @@ fn Search.start(store: Store, marks: Marks, summaries: Summaries, heads: [Entran
   }
 
   search
+}
+
+// The marked objects, apart from those of the summaries that haven't been reached.
+fn Search.kept(self, marks: Marks, summaries: Summaries) -> Bits {
+  claim every object: u32 { result.contains(object) == @keeps(object, marks, summaries) }
+
+  var kept = copy marks.marked
+  for number, status in @statuses {
+    if status is not (:lone | :in_graph) { kept.remove_each(summaries.all[number].objects) }
+  }
+
+  kept
+}
+
+// Adds each giver's first visit to a summary's head, unless it already holds that.
+inline fn Search.enter_heads(
+  edit self,
+  store: Store,
+  marks: Marks,
+  summaries: Summaries,
+  visits: [Visit],
+) {
+  spec start = Snapshot { search: old self, marks, summaries }
+  proved require @is_sound(store, marks, summaries)
+  claim @is_sound(store, marks, summaries) and @follows(start, marks, summaries)
+
+  for visit in visits {
+    invariant @is_sound(store, marks, summaries) and @follows(start, marks, summaries)
+
+    label = marks.labels[visit.object]
+    if summaries.covered.has(visit.object)
+        and is_head(label)
+        and not @heads.account_for(visit, summaries, marks.labels) {
+      @heads.all.push(Entrance { tenant: as_giver(visit.holder), node: number_in(label) })
+      @reach(summaries, number_in(label))
+    }
+  }
+}
+
+// Returns the givers' visits, apart from those to summaries whose heads they enter.
+inline fn Search.meetings_among(
+  edit self,
+  marks: Marks,
+  summaries: Summaries,
+  visits: [Visit],
+) -> List<Visit> {
+  var meetings = List<Visit>()
+  for visit in visits {
+    if @heads.account_for(visit, summaries, marks.labels)
+        and @statuses[number_in(marks.labels[visit.object])] is :lone | :in_graph {
+      continue
+    }
+
+    meetings.push(Visit { ..visit, holder: as_giver(visit.holder) })
+  }
+
+  meetings
+}
+
+// Adds all that the meetings and the reached summaries lead to.
+fn Search.meet_all(
+  edit self,
+  store: Store,
+  edit marks: Marks,
+  edit summaries: Summaries,
+  meetings: [Visit],
+) {
+  spec start = Snapshot { search: old self, marks: old marks, summaries: old summaries }
+  proved require @is_sound(store, marks, summaries)
+  claim @is_at_rest(store, marks, summaries) and @follows(start, marks, summaries)
+  claim every meeting in meetings { @keeps(meeting.object, marks, summaries) }
+
+  @explore(store, edit marks, edit summaries)
+  var first: Size = 0
+  while first < meetings.size {
+    invariant @is_at_rest(store, marks, summaries)
+    invariant @follows(start, marks, summaries) and first <= meetings.size
+    invariant every meeting in meetings[..first] { @keeps(meeting.object, marks, summaries) }
+
+    end = min(first + meetings_at_once, meetings.size)
+    @meet(store, edit marks, edit summaries, meetings[first..end])
+    @explore(store, edit marks, edit summaries)
+    first = end
+  }
 }
 
 inline fn Search.meet(
@@ -165,7 +309,7 @@ inline fn Search.enter(
 
   object = visit.object
   label = marks.labels[object]
-  if @has_node.has(object) { return label }
+  if @has_node.has(object) { return label - tag }
   if summaries.covered.has(object) {
     if is_head(label) {
       @reach(summaries, number_in(label))
@@ -176,12 +320,19 @@ inline fn Search.enter(
   }
 
   node = u32(@nodes.size)
-  claimant = if marks.marked.has(object) { label } else { no_holder }
+  claimant = if not marks.marked.has(object) {
+    no_holder
+  } else if @held.has(object) {
+    label
+  } else {
+    as_giver(label)
+  }
+
   @nodes.push(Visit { object, holder: claimant })
   store.prefetch(object)
   @has_node.add(object)
   marks.marked.add(object)
-  marks.labels[object] = node
+  marks.labels[object] = tag + node
 
   // The visit's own holder is already known to get here.
   if claimant != visit.holder and claimant != no_holder {
@@ -192,7 +343,9 @@ inline fn Search.enter(
 }
 
 inline fn Search.reach(edit self, summaries: Summaries, number: u32) {
-  if replace(edit @statuses[number], :in_graph) is :in_graph { return }
+  status = replace(edit @statuses[number], :in_graph)
+  if status is :lone | :in_graph { return }
+  @newly_reached.push(number)
   @unfollowed.extend(summaries.all[number].exits)
 }
 
@@ -231,13 +384,7 @@ fn Search.break_up(
 }
 
 // Fills in the new nodes, and adds those that they lead to.
-inline fn Search.explore(
-  edit self,
-  store: Store,
-  edit marks: Marks,
-  edit summaries: Summaries,
-  edit claimed_bytes: [Int],
-) {
+inline fn Search.explore(edit self, store: Store, edit marks: Marks, edit summaries: Summaries) {
   spec start = Snapshot { search: old self, marks: old marks, summaries: old summaries }
   proved require @is_sound(store, marks, summaries)
   claim @is_sound(store, marks, summaries) and @follows(start, marks, summaries) and @is_idle()
@@ -247,7 +394,6 @@ inline fn Search.explore(
 
     if @nodes.get(@graph.node_count()) is some(node) {
       @fill_in(store, edit marks, edit summaries, node)
-      if node.holder != no_holder { claimed_bytes[node.holder] -= store.size_of(node.object) }
     } else {
       object = @unfollowed.pop() else break
       _ = @enter(store, edit marks, edit summaries, Visit { object, holder: no_holder })
@@ -314,13 +460,8 @@ fn Search.drop_unreached(self, store: Store, edit marks: Marks, edit summaries: 
   }
 }
 
-// Adds the summaries' nodes.
-fn Search.finish(
-  take self,
-  marks: Marks,
-  summaries: Summaries,
-  take heads: List<Entrance>,
-) -> Shared {
+// Adds the summaries' nodes, which completes the graph.
+fn Search.add_summaries(take self, marks: Marks, summaries: Summaries) -> Shared {
   claim result.nodes.objects == @nodes.map(node => node.object)
 
   var whole = List<u32>(), nodes = List.filled(@statuses.size, no_node)
@@ -331,7 +472,7 @@ fn Search.finish(
         nodes[number] = u32(@nodes.size + whole.size)
         whole.push(u32(number))
       }
-      :broken(head) => nodes[number] = marks.labels[head]
+      :broken(head) => nodes[number] = marks.labels[head] - tag
     }
   }
 
@@ -347,6 +488,7 @@ fn Search.finish(
     @graph.end_node(summaries.all[number].bytes)
   }
 
+  var heads = @heads.all.take()
   heads.retain(head => {
     node = nodes[head.node]
     if node != no_node { @entrances.push(Entrance { ..head, node }) }
@@ -363,5 +505,5 @@ fn Search.finish(
 
 inline fn node_of(object: u32, marks: Marks, summaries: Summaries, summary_nodes: [u32]) -> u32 {
   label = marks.labels[object]
-  if summaries.covered.has(object) { summary_nodes[number_in(label)] } else { label }
+  if summaries.covered.has(object) { summary_nodes[number_in(label)] } else { label - tag }
 }

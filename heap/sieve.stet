@@ -1,7 +1,7 @@
 // Sorts out the references that a group of tenants have into summarized regions. Most lead to the
 // inside of a library whose head the same tenant also enters, and so say nothing new.
 import ./frontier { Visit }
-import ./graph { Entrance }
+import ./graph { Entrance, tenant_of }
 import ./summaries { Summaries, is_head, number_in }
 
 // Tenants are numbered from 0 for one collection, and are traced in groups of this many.
@@ -89,4 +89,35 @@ pub fn Sieve.forget(edit self, heads: [Entrance]) {
   claim @is_backed_by([])
 
   for head in heads { @entered[head.node] = 0 }
+}
+
+// The entrances to the summaries' heads, with at most one by each tenant to each. Gifts are found
+// in no order of tenant, so their references are sorted out by this and not by a Sieve. Its index
+// is only built when a gift leads to a summary.
+pub type Heads { pub all: List<Entrance>, index: Set<Entrance> = Set() }
+
+pub fn Heads.new(take all: List<Entrance>) -> Heads { Heads { all } }
+
+// Whether the tenant enters this summary's head, as a holder or as a giver.
+inline fn Heads.has(edit self, tenant: u32, number: u32) -> Bool {
+  if @index.size < @all.size { @catch_up() }
+  @index.has(Entrance { tenant, node: number })
+}
+
+// Whether the visit is to a summary whose head its tenant enters, and so says nothing new.
+pub inline fn Heads.account_for(
+  edit self,
+  visit: Visit,
+  summaries: Summaries,
+  labels: [u32],
+) -> Bool {
+  summaries.covered.has(visit.object) and @has(visit.holder, number_in(labels[visit.object]))
+}
+
+fn Heads.catch_up(edit self) {
+  first = @index.size
+  @index.reserve(@all.size - first)
+  for head in @all[first..] {
+    @index.add(Entrance { ..head, tenant: tenant_of(head.tenant) })
+  }
 }

@@ -70,7 +70,7 @@ test "a giver that inflates its gift stops only itself, and what's held ordinari
   _ = s.heap.hold(s.bo, s.toy)
   s.heap.set(s.box, 1, s.heap.allocate(1_000_000))
   report = s.heap.collect()
-  expect report.stopped == [s.ann] and report.bills[s.bo].total() == 20
+  expect report.stopped == [s.ann] and report.bills[s.bo].total() == 10
   expect s.heap.read_root(s.root) fails :gift_ended
   expect s.heap.collect().live_bytes == 20 and s.heap.is_valid(s.toy)
 }
@@ -88,14 +88,14 @@ test "a revoked gift isn't revived by later gifts or objects" {
   if keeps_root { expect s.heap.read_root(s.root) fails :gift_ended }
 }
 
-test "where gifts overlap, the older one pays, even if it's only found inside the newer" {
+test "where gifts overlap, their givers split the cost, even if one is only found inside the other" {
   var s = scene()
   crate = s.heap.allocate(4, slots: 2)
   s.heap.set(crate, 0, s.toy)
   s.heap.set(crate, 1, s.heap.read_root(s.root))
   s.heap.release(s.root)
   _ = s.heap.accept(s.ann, s.heap.offer(s.bo, crate))
-  expect s.bills() == (120, 4)
+  expect s.bills() == (110, 14)
 }
 
 test "a gift that only refers to itself lapses" {

@@ -8,7 +8,7 @@ spec fn Search.has_reached(self, number: Int) -> Bool {
 }
 
 // The object is sure to be marked when the search ends.
-spec fn Search.keeps(self, object: u32, marks: Marks, summaries: Summaries) -> Bool {
+pub spec fn Search.keeps(self, object: u32, marks: Marks, summaries: Summaries) -> Bool {
   is_reached(object, marks.marked, summaries)
     or @unfollowed.has(object)
     or (summaries.covered.contains(object)
@@ -16,7 +16,32 @@ spec fn Search.keeps(self, object: u32, marks: Marks, summaries: Summaries) -> B
       and @has_reached(named_by(label)))
 }
 
+pub spec fn Search.keeps_just_held(self, marks: Marks, summaries: Summaries) -> Bool {
+  every object: u32 { @held.contains(object) == @keeps(object, marks, summaries) }
+}
+
 spec fn Search.is_idle(self) -> Bool { @unfollowed.is_empty() and @graph.bytes.size >= @nodes.size }
+
+pub spec fn Search.is_at_rest(self, store: Store, marks: Marks, summaries: Summaries) -> Bool {
+  @is_sound(store, marks, summaries) and @is_idle()
+}
+
+// All that the reached objects refer to is kept, or is among the visits.
+pub spec fn Search.is_closed_but_for(
+  self,
+  visits: [Visit],
+  store: Store,
+  marks: Marks,
+  summaries: Summaries,
+) -> Bool {
+  every from: u32 {
+    every to: u32 {
+      if store.refers(from, to) and is_reached(from, marks.marked, summaries) {
+        @keeps(to, marks, summaries) or any visit in visits { visit.object == to }
+      }
+    }
+  }
+}
 
 // All that the reached summaries and the filled-in nodes refer to is kept.
 spec fn Search.is_sound(self, store: Store, marks: Marks, summaries: Summaries) -> Bool {
