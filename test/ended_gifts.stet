@@ -1,22 +1,127 @@
 // Checks that gifts which have ended add next to nothing to later collections.
-import tenantheap { Bill, TenantHeap }
+import tenantheap { Bill, Gift, Ref, Root, TenantHeap }
 
 const ample = 1 << 40
 
 data Fault { what: Text }
 
-fn main() { check_departed_giver() }
+// What each gift is of. A chain is given by two tenants, and so gets a summary.
+type Contents = one_object | small_objects | wide_objects | shared_chains
 
-// The quickest of several, so that a busy machine doesn't count.
-fn collection_time(edit heap: TenantHeap) -> Duration {
+// What refers to each gift.
+type Place = offer | root | slot
+
+type Ending = revoked | lapsed | giver_removed | giver_stopped
+
+const gift_count = 200_000
+
+// This is about what the ticket allows: a millisecond for five million.
+const most_added = 50us
+
+fn main() {
+  for contents in Contents.all {
+    for place in Place.all {
+      for ending in Ending.all {
+        if place is not :offer or ending is not :lapsed { check_burst(contents, place, ending) }
+      }
+    }
+  }
+
+  check_departed_giver()
+}
+
+fn box_of(edit heap: TenantHeap, contents: Ref?) -> Ref {
+  box = heap.allocate(8, slots: 1)
+  heap.set(box, 0, contents)
+  box
+}
+
+// The quickest of several, so that a busy machine doesn't count. Each frees a box that has this
+// Ref.
+fn collection_time(edit heap: TenantHeap, ref: Ref?) -> Duration {
   var least = 1h
   for _ in 0..20 {
+    _ = box_of(edit heap, ref)
     start = Clock.monotonic()
     _ = heap.collect()
     least = min(least, Clock.monotonic() - start)
   }
 
   least
+}
+
+// Returns an object for each gift.
+fn allocate(edit heap: TenantHeap, contents: Contents) -> List<Ref> {
+  match contents {
+    :one_object => List.filled(gift_count, heap.allocate(8))
+    :small_objects => List.filled_by(gift_count, _ => heap.allocate(8))
+    :wide_objects => List.filled_by(gift_count, _ => heap.allocate(8, slots: 20))
+    :shared_chains => {
+      chains = List.filled_by(gift_count / 2, _ => allocate_chain(edit heap))
+      List.filled_by(gift_count, at => chains[at / 2])
+    }
+  }
+}
+
+fn allocate_chain(edit heap: TenantHeap) -> Ref {
+  links = List.filled_by(3, _ => heap.allocate(8, slots: 1))
+  for at in 1..links.size { heap.set(links[at - 1], 0, links[at]) }
+  links[0]
+}
+
+// Times a heap before a burst of gifts, and after they've all ended. An older and a newer gift stay
+// in force, and the receiver stays too.
+fn check_burst(contents: Contents, place: Place, ending: Ending) {
+  var heap = TenantHeap.new()
+  receiver = heap.add_tenant(ample)
+  friend = heap.add_tenant(ample)
+  givers = [heap.add_tenant(ample), heap.add_tenant(ample)]
+  older = heap.read_root(heap.accept(receiver, heap.offer(friend, allocate_chain(edit heap))))
+  _ = heap.hold(receiver, box_of(edit heap, older))
+
+  // A collection has a bit for each object at the heap's peak, whether or not any was a gift.
+  for _ in 0..gift_count * 3 / 2 { _ = heap.allocate(8) }
+  before = collection_time(edit heap, older)
+
+  shelf = heap.allocate(8, slots: gift_count)
+  var roots: List<Root> = [heap.hold(receiver, shelf)], gifts = List<Gift>()
+  for at, object in allocate(edit heap, contents) {
+    gifts.push(heap.offer(givers[at % 2], object))
+    if place is :offer { continue }
+    root = heap.accept(receiver, gifts[at])
+    if place is :root {
+      roots.push(root)
+    } else {
+      heap.set(shelf, at, heap.read_root(root))
+      heap.release(root)
+    }
+  }
+
+  _ = heap.collect()
+  newer = allocate_chain(edit heap)
+  for giver in [friend, receiver] { _ = heap.accept(receiver, heap.offer(giver, newer)) }
+  _ = heap.collect()
+
+  match ending {
+    :revoked => for gift in gifts { heap.revoke(gift) }
+    :lapsed => {}
+    :giver_removed => for giver in givers { heap.remove_tenant(giver) }
+    :giver_stopped => {
+      for giver in givers { heap.set_quota(giver, 0) }
+      _ = heap.collect()
+    }
+  }
+
+  for root in roots { heap.release(root) }
+  _ = heap.collect()
+  burst = "{contents.name}, {place.name}, {ending.name}"
+  if gifts.any(gift => heap.is_in_force(gift)) { fail Fault { what: "{burst}: still in force" } }
+
+  // The factor allows for the machine's speed changing in between.
+  after = collection_time(edit heap, older)
+  if after > before * 3 + most_added {
+    fail Fault { what: "{burst}: a collection went from {before} to {after}" }
+  }
 }
 
 // Ann makes five million offers between two of Bo's, and goes.
@@ -38,7 +143,7 @@ fn check_departed_giver() {
     }
   }
 
-  time = collection_time(edit heap)
+  time = collection_time(edit heap, none)
   if time > 1ms {
     fail Fault { what: "a collection took {time} after Ann had gone" }
   }
