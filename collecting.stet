@@ -19,7 +19,11 @@ fn TenantHeap.mark_and_sweep(edit self) -> Report {
     }
   }
 
-  view = GiftView { slots: gift_roots_in(@gifts, @accounts), payers: payers_of(@gifts, @accounts) }
+  view = GiftView {
+    slots: gift_roots_in(@gifts, @accounts),
+    numbers: @gifts.numbers,
+    payers: payers_of(@gifts, @accounts),
+  }
 
   totals = @collector.collect(edit @store, roots_in(@accounts), view)
   prove every tenant: Tenant {
@@ -91,7 +95,7 @@ fn roots_in(accounts: Map<Tenant, Account>) -> List<read Roots> {
 }
 
 fn payers_of(gifts: GiftTable, accounts: Map<Tenant, Account>) -> List<Int?> {
-  gifts.entries.map(entry => payer_of(entry, accounts))
+  gifts.in_use.map(index => payer_of(gifts.entries[index], accounts))
 }
 
 fn payer_of(entry: Entry, accounts: Map<Tenant, Account>) -> Int? {
@@ -112,9 +116,10 @@ fn gift_roots_in(gifts: GiftTable, accounts: Map<Tenant, Account>) -> List<Slot>
   }
 
   var slots = List<Slot>()
-  for index, entry in gifts.entries {
+  for index in gifts.in_use {
+    entry = gifts.entries[index]
     if entry.stage is :offered(target) and accounts.has(Tenant { id: entry.giver }) {
-      slots.push(Slot { target, gift: u32(index) })
+      slots.push(Slot { target, gift: index })
     }
   }
 

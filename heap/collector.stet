@@ -18,7 +18,7 @@ pub data Totals {
   gift_bytes: List<Int>,
   shared_bytes: Int,
   freed_bytes: Int,
-  // For each entry in the table of gifts, whether anything that's live still names it.
+  // For each gift's entry that's in use, whether anything that's live still names it.
   is_referred_to: List<Bool>,
 }
 
@@ -64,7 +64,7 @@ pub fn Collector.collect(
 
   claim every slot: Slot {
     if is_live_slot(slot, old store, gifts, @marks.marked) {
-      result.is_referred_to.get(slot.gift) == true
+      gifts.is_among(slot.gift, result.is_referred_to)
         and (@marks.marked.contains(slot.target) or not gifts.is_in_force(slot.gift))
     }
   }

@@ -95,7 +95,8 @@ test "a region that keeps changing doesn't use up summaries" {
 
 // Like `collect`, but each tenant also has a list of objects that it gives.
 fn Scene.collect_with_gifts(edit self, roots: [List<u32>], given: [List<u32>]) -> Totals {
-  var gifts = GiftView {}
+  numbers = List.filled_by(given.sum(objects => objects.size), n => u32(n))
+  var gifts = GiftView { numbers }
   for giver, objects in given {
     for object in objects {
       gifts.slots.push(Slot { target: nth(object), gift: u32(gifts.payers.size) })

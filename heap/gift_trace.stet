@@ -18,19 +18,28 @@ import ./summaries { Summaries, tag }
 pub data GiftView {
   // The offers, and the roots that refer by way of gifts.
   slots: List<Slot> = [],
-  // For each entry in the table of gifts, its giver's number if it's in force.
+  // For each entry in the table of gifts, its number among those in use.
+  numbers: [u32] = [],
+  // For each entry in use, its giver's number if it's in force.
   payers: List<Int?> = [],
 }
 
 pub data Given {
   // The total size of the objects that each tenant claimed as a giver.
   bytes: List<Int>,
-  // For each entry in the table of gifts, whether a root, an offer or a live object names it, even
-  // if its gift has ended.
+  // For each entry in use, whether a root, an offer or a live object names it, even if its gift has
+  // ended.
   is_referred_to: List<Bool>,
 }
 
-pub spec fn GiftView.is_in_force(self, gift: u32) -> Bool { @payers.get(gift) is some(some(_)) }
+pub spec fn GiftView.is_in_force(self, gift: u32) -> Bool {
+  @numbers.get(gift) is some(number) and @payers.get(number) is some(some(_))
+}
+
+// Whether a list with an item for each entry in use has true for this gift's.
+pub spec fn GiftView.is_among(self, gift: u32, entries: [Bool]) -> Bool {
+  @numbers.get(gift) is some(number) and entries.get(number) == true
+}
 
 // One of the view's slots, or of a marked object's.
 pub spec fn is_live_slot(slot: Slot, store: Store, gifts: GiftView, marked: Bits) -> Bool {
@@ -200,13 +209,14 @@ fn Given.follow(edit self, slots: [Slot], gifts: GiftView, edit visits: List<Vis
   }
 
   claim every slot in slots {
-    @is_referred_to.get(slot.gift) == true
+    gifts.is_among(slot.gift, @is_referred_to)
       and (not gifts.is_in_force(slot.gift) or lead_to(visits, slot.target))
   }
 
   for slot in slots {
-    @is_referred_to[slot.gift] = true
-    if gifts.payers[slot.gift] is some(giver) {
+    number = gifts.numbers[slot.gift]
+    @is_referred_to[number] = true
+    if gifts.payers[number] is some(giver) {
       visits.push(Visit { object: slot.target, holder: u32(giver) })
     }
   }

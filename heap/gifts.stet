@@ -16,7 +16,21 @@ const last_generation: u32 = 0xffff_ffff
 
 fn vacancy(generation: u32) -> Entry { Entry { id: 0, giver: 0, stage: :revoked, generation } }
 
-pub type GiftTable { pub readonly entries: List<Entry>, vacant: List<u32> }
+pub type GiftTable {
+  pub readonly entries: List<Entry>,
+  // The indexes of the entries that aren't vacant, which are all that a collection looks at.
+  pub readonly in_use: List<u32> = [],
+  // For each of those entries, its place in `in_use`.
+  pub readonly numbers: List<u32>,
+  vacant: List<u32> = [],
+}
+  claim @numbers.size == @entries.size
+  claim every index, entry in @entries {
+    entry.id == 0 or (@numbers[index] < @in_use.size and @in_use[@numbers[index]] == index)
+  }
+  claim every number, index in @in_use {
+    index < @entries.size and @entries[index].id != 0 and @numbers[index] == number
+  }
   claim @entries.size > 0 and @entries[0] == vacancy(0)
   claim every entry in @entries { entry.id != 0 or entry.stage is :revoked }
   claim every index in @vacant { 0 < index < @entries.size and @entries[index].id == 0 }
@@ -25,7 +39,7 @@ pub type GiftTable { pub readonly entries: List<Entry>, vacant: List<u32> }
   }
 
 // The first entry is never used, as its index is what an ordinary slot has in place of a gift.
-pub fn GiftTable.new() -> GiftTable { GiftTable { entries: [vacancy(0)], vacant: [] } }
+pub fn GiftTable.new() -> GiftTable { GiftTable { entries: [vacancy(0)], numbers: [0] } }
 
 // Returns the new entry's index, or none if there's no room for it.
 pub fn GiftTable.add(edit self, id: Int, giver: Int, object: u32) -> u32? {
@@ -33,6 +47,8 @@ pub fn GiftTable.add(edit self, id: Int, giver: Int, object: u32) -> u32? {
 
   index = try @take_index()
   @entries[index] = Entry { ..@entries[index], id, giver, stage: :offered(object) }
+  @numbers[index] = u32(@in_use.size)
+  @in_use.push(index)
   index
 }
 
@@ -40,6 +56,7 @@ fn GiftTable.take_index(edit self) -> u32? {
   if @vacant.pop() is some(index) { return index }
   appended = try u32.of(@entries.size)
   @entries.push(vacancy(0))
+  @numbers.push(0)
   appended
 }
 
@@ -49,21 +66,27 @@ pub fn GiftTable.set_stage(edit self, index: u32, stage: Stage) {
   @entries[index].stage = stage
 }
 
+// `is_referred_to` has an item for each entry in use.
 pub fn GiftTable.free_all_but(edit self, is_referred_to: [Bool]) {
   claim @entries.size == old @entries.size
   claim every index, entry in old @entries {
     now = @entries[index]
-    if is_referred_to[index] or entry.id == 0 {
+    if entry.id == 0 or is_referred_to.get((old @numbers)[index]) == true {
       now == entry
     } else {
       now == vacancy(now.generation) and now.generation > entry.generation
     }
   }
 
-  for index in 0..@entries.size {
-    if not is_referred_to[index] and @entries[index].id != 0 {
-      @entries[index] = vacancy(@entries[index].generation + 1)
-      if @entries[index].generation < last_generation { @vacant.push(u32(index)) }
-    }
+  // Going backward, a gap is filled by an entry that has already been kept.
+  for number in reverse 0..@in_use.size {
+    if not is_referred_to[number] { @free(number) }
   }
+}
+
+fn GiftTable.free(edit self, number: Size) {
+  index = @in_use.swap_remove(number)
+  if @in_use.get(number) is some(moved) { @numbers[moved] = u32(number) }
+  @entries[index] = vacancy(@entries[index].generation + 1)
+  if @entries[index].generation < last_generation { @vacant.push(index) }
 }

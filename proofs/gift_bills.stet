@@ -4,6 +4,7 @@ part of tenantheap
 // Turning an offer into a root changes no bill.
 proof fn bills_are_the_same(a: TenantHeap, b: TenantHeap) {
   require a.differs_only_in_gifts_from(b), a.gifts.entries.size == b.gifts.entries.size
+  require a.gifts.in_use == b.gifts.in_use, a.gifts.numbers == b.gifts.numbers
   require every at, entry in a.gifts.entries {
     payer_of(entry, a.accounts) == payer_of(b.gifts.entries[at], b.accounts)
   }
