@@ -95,3 +95,24 @@ test "every summary that isn't stale is true, after every call" (seed: u32) {
 
   expect checked > 0
 }
+
+test "the summaries that are left are still true once they've been packed" (seed: u32) {
+  set_time_limit(120s)
+  var host = Host { rng: random.new(seed) }
+  for _ in 0..6 { host.tenants.push(host.heap.add_tenant(1 << 40)) }
+  visitors = List.filled_by(4, _ => host.heap.add_tenant(1 << 40))
+  for _ in 0..1100 {
+    object = host.heap.allocate(1)
+    for visitor in visitors { _ = host.heap.offer(visitor, object) }
+  }
+
+  _ = host.heap.collect()
+  for _ in 0..20 { host.add_library() }
+  before = host.heap.collect().bills
+  expect host.heap.collector.summaries.all.size > 1100
+
+  for visitor in visitors { host.heap.remove_tenant(visitor) }
+  _ = host.heap.collect()
+  expect 0 < host.heap.expect_true_summaries() == host.heap.collector.summaries.all.size
+  for tenant, bill in host.heap.collect().bills { expect bill == before[tenant] }
+}

@@ -122,6 +122,7 @@ fn bill_keepers(
     merged,
     holder_counts,
   )
+  summaries.pack(store, edit marks.labels)
   ledger
 }
 

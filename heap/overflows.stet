@@ -5,7 +5,11 @@ const no_owner: u32 = 0
 
 pub data Overflow { owner: u32 = no_owner, targets: List<u32> = [] }
 
-pub type Overflows { pub readonly all: List<Overflow> = [], vacant: List<u32> = [] }
+pub type Overflows {
+  pub readonly all: List<Overflow> = [],
+  in_use: List<u32> = [],
+  vacant: List<u32> = [],
+}
   claim every number in @vacant { number < @all.size and @all[number].owner == no_owner }
   claim every j in 0..@vacant.size {
     every i in 0..j { @vacant[i] != @vacant[j] }
@@ -26,6 +30,7 @@ pub fn Overflows.add(edit self, owner: u32, slot_count: Size) -> u32 {
   number = @vacant.pop() else u32(@all.size)
   @all.grow_to(number + 1, Overflow {})
   @all[number] = Overflow { owner, targets: List.filled(slot_count, 0) }
+  @in_use.push(number)
   number
 }
 
@@ -41,12 +46,13 @@ pub fn Overflows.sweep(edit self, marked: Bits) -> List<Int> {
   }
 
   var sizes = List<Int>()
-  for number in 0..@all.size {
+  for number in @in_use {
     owner = @all[number].owner
     if owner == no_owner or marked.has(owner) { continue }
     sizes.push(replace(edit @all[number], Overflow {}).targets.size)
-    @vacant.push(u32(number))
+    @vacant.push(number)
   }
 
+  @in_use.retain(number => @all[number].owner != no_owner)
   sizes
 }

@@ -14,6 +14,9 @@ const max_summaries = 1 << 30
 // How many objects ahead to start loading one.
 const lookahead = 16
 
+// Fewer vacant summaries than this cost a collection too little to be worth closing up.
+const least_to_pack = 1024
+
 pub inline fn number_in(label: u32) -> u32 { (label - tag) / 2 }
 
 // Like `number_in`, for any label.
@@ -238,6 +241,32 @@ pub fn Summaries.set_exits(edit self, number: u32, take exits: List<u32>) {
   exits.dedup()
   exits.shrink_to_fit()
   @all[number].exits = exits
+}
+
+// A collection spends time on each summary, even a vacant one. So this renumbers them once most are
+// vacant.
+pub fn Summaries.pack(edit self, store: Store, edit labels: [u32]) {
+  proved require @agree_with(labels) and @are_fresh(store)
+  claim @agree_with(labels) and @are_fresh(store)
+  claim every object: u32 {
+    if @covered.contains(object) { (old @covered).contains(object) }
+  }
+
+  if @vacant.size < max(@all.size / 2, least_to_pack) { return }
+  sparse = replace(edit self, Summaries.new())
+  @covered.grow_to(store.index_count())
+  for summary in sparse.all {
+    invariant @agree_with(labels) and @are_fresh(store)
+    invariant every object: u32 {
+      if @covered.contains(object) { sparse.covered.contains(object) }
+    }
+
+    if summary.objects.is_empty() { continue }
+    head_count = summary.objects.count(object => is_head(labels[object]))
+    number =
+      @add(edit labels, summary.objects, head_count, summary.bytes) else panic("they fitted before")
+    @set_exits(number, summary.exits)
+  }
 }
 
 // Returns the references that a summary's objects have to others.
