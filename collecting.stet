@@ -116,7 +116,11 @@ fn gift_roots_in(gifts: GiftTable, accounts: Map<Tenant, Account>) -> List<Slot>
   }
 
   var slots = List<Slot>()
-  for index in gifts.in_use {
+  for number, index in gifts.in_use {
+    invariant every slot: Slot {
+      slots.has(slot) == (is_on_offer(gifts, accounts, slot) and gifts.numbers[slot.gift] < number)
+    }
+
     entry = gifts.entries[index]
     if entry.stage is :offered(target) and accounts.has(Tenant { id: entry.giver }) {
       slots.push(Slot { target, gift: index })

@@ -93,7 +93,7 @@ fn TenantHeap.next_bills(take self) -> Map<Tenant, Bill> { @collect().bills }
 
 // They have the same objects, tenants and ordinary roots. Their gifts, offers and gift roots may
 // differ.
-pub spec fn TenantHeap.differs_only_in_gifts_from(self, other: TenantHeap) -> Bool {
+spec fn TenantHeap.differs_only_in_gifts_from(self, other: TenantHeap) -> Bool {
   identical(@store, other.store)
     and identical(@collector, other.collector)
     and @accounts.size == other.accounts.size

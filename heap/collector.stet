@@ -43,7 +43,7 @@ pub fn Collector.collect(
   roots: [read Roots],
   gifts: GiftView,
 ) -> Totals {
-  proved require @summaries.are_sealed(store)
+  proved require @summaries.are_sealed(store) and gifts.has_payers_below(roots.size)
   claim @marks.fit(@summaries, store)
 
   claim every tenant, amount in result.gift_bytes { amount == 0 or gifts.payers.has(some(tenant)) }

@@ -9,7 +9,7 @@ import ./bits { Bits }
 import ./frontier { Frontier, Visit }
 import ./marking { Claims, Job, Marks, Run, is_reached }
 import ./objects { Place, Slot, Store }
-import ./sharing { Search }
+import ./sharing { Search, lead_to }
 import ./sieve { Heads }
 import ./summaries { Summaries, tag }
 
@@ -32,8 +32,17 @@ pub data Given {
   is_referred_to: List<Bool>,
 }
 
-pub spec fn GiftView.is_in_force(self, gift: u32) -> Bool {
-  @numbers.get(gift) is some(number) and @payers.get(number) is some(some(_))
+spec fn GiftView.payer_of(self, gift: u32) -> Int? {
+  number = @numbers.get(gift) else return none
+  @payers.get(number) else none
+}
+
+pub spec fn GiftView.is_in_force(self, gift: u32) -> Bool { @payer_of(gift) is not none }
+
+pub spec fn GiftView.has_payers_below(self, tenant_count: Int) -> Bool {
+  every payer in @payers {
+    if payer is some(tenant) { tenant < tenant_count }
+  }
 }
 
 // Whether a list with an item for each entry in use has true for this gift's.
@@ -48,8 +57,18 @@ pub spec fn is_live_slot(slot: Slot, store: Store, gifts: GiftView, marked: Bits
   }
 }
 
-spec fn lead_to(visits: [Visit], object: u32) -> Bool {
-  any visit in visits { visit.object == object and visit.holder < tag }
+// Like `is_live_slot`, while the search is still going on.
+spec fn is_kept_slot(
+  slot: Slot,
+  store: Store,
+  gifts: GiftView,
+  search: Search,
+  marks: Marks,
+  summaries: Summaries,
+) -> Bool {
+  gifts.slots.has(slot) or any place: Place {
+    search.keeps(place.object, marks, summaries) and store.gift_slots.get(place) == slot
+  }
 }
 
 pub fn trace(
@@ -60,6 +79,23 @@ pub fn trace(
   gifts: GiftView,
   tenant_count: Size,
 ) -> Given {
+  require tenant_count <= tag
+  proved require gifts.has_payers_below(tenant_count) and search.keeps_just_held(marks, summaries)
+  proved require search.is_at_rest(store, marks, summaries)
+    and search.is_closed_but_for([], store, marks, summaries)
+  claim search.is_at_rest(store, marks, summaries)
+    and search.is_closed_but_for([], store, marks, summaries)
+  claim every object: u32 {
+    if (old search).held.contains(object) { search.keeps(object, marks, summaries) }
+  }
+
+  claim every slot: Slot {
+    if is_kept_slot(slot, store, gifts, search, marks, summaries) {
+      gifts.is_among(slot.gift, result.is_referred_to)
+        and (search.keeps(slot.target, marks, summaries) or not gifts.is_in_force(slot.gift))
+    }
+  }
+
   var slots = copy gifts.slots
   var given = Given {
     bytes: List.filled(tenant_count, 0),
@@ -73,26 +109,85 @@ pub fn trace(
   inner.add_reached(marks.marked, summaries, edit slots)
 
   // One gift can hold others, so a round may find slots for the next.
-  var frontier = Frontier.new(), claimed = List<Visit>(), found = List<u32>()
+  var round = Round {}
   while not (roots.is_empty() and slots.is_empty()) {
+    invariant search.is_at_rest(store, marks, summaries)
+      and round.frontier.is_done()
+      and given.bytes.size == tenant_count
+    invariant search.is_closed_but_for(roots, store, marks, summaries)
+    invariant every object: u32 {
+      if (old search).held.contains(object) { search.keeps(object, marks, summaries) }
+    }
+
+    invariant every slot: Slot {
+      if is_kept_slot(slot, store, gifts, search, marks, summaries) and not slots.has(slot) {
+        gifts.is_among(slot.gift, given.is_referred_to)
+          and (search.keeps(slot.target, marks, summaries)
+            or lead_to(roots, slot.target)
+            or not gifts.is_in_force(slot.gift))
+      }
+    }
+
     given.follow(slots.take(), gifts, edit roots)
-    claimed.clear()
-    found.clear()
-    marks.claim_all(
+    round.trace(
       store,
-      edit frontier,
+      edit marks,
+      edit summaries,
+      edit search,
       roots.take(),
       edit given.bytes,
-      edit claimed,
-      lists_claims: not inner.slots.is_empty(),
+      lists_all: not inner.slots.is_empty(),
     )
-    search.add_givers(store, edit marks, edit summaries, frontier.foreign.all(), edit found)
-    frontier.foreign.clear()
-    for visit in claimed { found.push(visit.object) }
-    inner.add_found(found, edit slots)
+    inner.add_found(round.found, edit slots)
   }
 
   given
+}
+
+// Traces on one core. Its lists are used again for each round, as there may be millions of those.
+type Round { frontier: Frontier = Frontier.new(), claimed: List<Visit> = [], found: List<u32> = [] }
+
+// Keeps all that the roots reach. With lists_all, `found` then has all that wasn't kept before.
+inline fn Round.trace(
+  edit self,
+  store: Store,
+  edit marks: Marks,
+  edit summaries: Summaries,
+  edit search: Search,
+  roots: [Visit],
+  edit bytes: [Int],
+  lists_all: Bool,
+) {
+  proved require @frontier.is_done() and bytes.size <= tag
+  proved require search.is_at_rest(store, marks, summaries)
+    and search.is_closed_but_for(roots, store, marks, summaries)
+  claim @frontier.is_done()
+  claim search.is_at_rest(store, marks, summaries)
+    and search.is_closed_but_for([], store, marks, summaries)
+  claim every object: u32 {
+    if (old search).keeps(object, old marks, old summaries) or lead_to(roots, object) {
+      search.keeps(object, marks, summaries)
+    }
+  }
+
+  claim every object: u32 {
+    if lists_all and search.keeps(object, marks, summaries) {
+      (old search).keeps(object, old marks, old summaries) or @found.has(object)
+    }
+  }
+
+  @claimed.clear()
+  @found.clear()
+  marks.claim_all(store, edit @frontier, roots, edit bytes, edit @claimed, lists_all)
+  prove every object: u32 {
+    if lists_all and marks.marked.contains(object) and not (old marks).marked.contains(object) {
+      @claimed.has(Visit { object, holder: marks.labels[object] })
+    }
+  }
+
+  search.add_givers(store, edit marks, edit summaries, @frontier.foreign.all(), edit @found)
+  @frontier.foreign.clear()
+  for visit in @claimed { @found.push(visit.object) }
 }
 
 // Has each giver claim what still has its label, and returns the references that are left to
@@ -108,16 +203,19 @@ fn trace_on_cores(
   proved require summaries.agree_with(marks.labels) and bytes.size <= tag
   proved require search.keeps_just_held(marks, summaries)
   claim marks.extends(old marks)
-  claim every object: u32 {
-    if is_wanted(
-      object,
-      store,
-      roots,
-      Run { first: 0, end: bytes.size },
-      marks.marked,
-      (old marks).marked,
-    ) {
-      search.keeps(object, marks, summaries) or lead_to(result, object)
+  claim every root in roots {
+    root.holder >= bytes.size
+      or search.keeps(root.object, marks, summaries)
+      or lead_to(result, root.object)
+  }
+
+  claim every from: u32 {
+    every to: u32 {
+      if store.refers(from, to)
+          and marks.marked.contains(from)
+          and not (old marks).marked.contains(from) {
+        search.keeps(to, marks, summaries) or lead_to(result, to)
+      }
     }
   }
 
@@ -127,6 +225,7 @@ fn trace_on_cores(
   start = Start { marks, summaries, search, roots, tenant_count }
   shares = parallel.map(runs, run => trace_run(store, start, run))
   spec all_shares = shares
+  prove every at, share in shares { share.is_complete(store, start, runs[at]) }
   var unclaimed = List<Visit>()
   for at, share in take shares {
     invariant every object: u32 {
@@ -146,21 +245,6 @@ fn trace_on_cores(
   unclaimed
 }
 
-// A root of a giver in the run refers to the object, or else a newly marked object does.
-spec fn is_wanted(
-  object: u32,
-  store: Store,
-  roots: [Visit],
-  run: Run,
-  marked: Bits,
-  before: Bits,
-) -> Bool {
-  (any root in roots { root.object == object and run.first <= root.holder < run.end })
-    or any from: u32 {
-      store.refers(from, object) and marked.contains(from) and not before.contains(from)
-    }
-}
-
 // What every core starts from.
 type Start {
   marks: read Marks,
@@ -174,29 +258,56 @@ type Start {
 // What one core found.
 type Share { claims: Claims, unclaimed: List<Visit> }
 
+spec fn Share.keeps(self, start: Start, object: u32) -> Bool {
+  start.search.held.contains(object)
+    or is_reached(object, @claims.marked, start.summaries)
+    or lead_to(@unclaimed, object)
+}
+
+spec fn Share.is_complete(self, store: Store, start: Start, run: Run) -> Bool {
+  (every root in start.roots {
+    if run.first <= root.holder < run.end { @keeps(start, root.object) }
+  })
+    and every from: u32 {
+      every to: u32 {
+        if store.refers(from, to)
+            and @claims.marked.contains(from)
+            and not start.marks.marked.contains(from) {
+          @keeps(start, to)
+        }
+      }
+    }
+}
+
 fn trace_run(store: Store, start: Start, run: Run) -> Share {
-  claim every object: u32 {
-    if is_wanted(object, store, start.roots, run, result.claims.marked, start.marks.marked) {
-      start.search.held.contains(object)
-        or is_reached(object, result.claims.marked, start.summaries)
-        or lead_to(result.unclaimed, object)
-    }
-  }
+  require run.end <= start.tenant_count
+  claim result.is_complete(store, start, run)
 
-  Start { marks, summaries, search, roots, tenant_count } = start
-  var job = Job.new(marks, tenant_count)
-  job.claim_own(store, marks.labels, roots.filter(root => run.first <= root.holder < run.end))
-
-  // Most of a gift's references to other objects lead into libraries that its giver holds anyway.
-  var heads = Heads.new(search.heads.all.filter(head => run.first <= head.tenant < run.end))
-  var unclaimed = List<Visit>()
-  for visit in job.frontier.foreign.all() {
-    if not (search.held.has(visit.object) and heads.account_for(visit, summaries, marks.labels)) {
-      unclaimed.push(visit)
-    }
-  }
-
+  var job = Job.new(start.marks, start.tenant_count)
+  job.claim_own(
+    store,
+    start.marks.labels,
+    start.roots.filter(root => run.first <= root.holder < run.end),
+  )
+  unclaimed = start.sift(job.frontier.foreign.all(), run)
   Share { claims: job.finish(run), unclaimed }
+}
+
+// Most of a gift's references to other objects lead into libraries that its giver holds anyway.
+// Returns the rest.
+fn Start.sift(self, visits: [Visit], run: Run) -> List<Visit> {
+  claim every visit in visits { result.has(visit) or @search.held.contains(visit.object) }
+
+  var heads = Heads.new(@search.heads.all.filter(head => run.first <= head.tenant < run.end))
+  var rest = List<Visit>()
+  for visit in visits {
+    if not (@search.held.has(visit.object)
+        and heads.account_for(visit, @summaries, @marks.labels)) {
+      rest.push(visit)
+    }
+  }
+
+  rest
 }
 
 // Notes that the slots are live, and adds where those of the gifts in force lead to `visits`.
@@ -210,7 +321,11 @@ fn Given.follow(edit self, slots: [Slot], gifts: GiftView, edit visits: List<Vis
 
   claim every slot in slots {
     gifts.is_among(slot.gift, @is_referred_to)
-      and (not gifts.is_in_force(slot.gift) or lead_to(visits, slot.target))
+      and if gifts.payer_of(slot.gift) is some(giver) {
+        any visit in visits { visit.object == slot.target and visit.holder == giver }
+      } else {
+        true
+      }
   }
 
   for slot in slots {

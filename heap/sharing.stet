@@ -89,7 +89,7 @@ pub fn Search.new(
 
   var search = Search.start(store, marks, summaries, findings.heads.take())
   search.meet_all(store, edit marks, edit summaries, findings.meetings.take())
-  search.held = search.kept(marks, summaries)
+  search.held = search.kept(store, marks, summaries)
   search
 }
 
@@ -120,8 +120,32 @@ pub fn Search.add_givers(
   @enter_heads(store, marks, summaries, visits)
   meetings = @meetings_among(marks, summaries, visits)
   @meet_all(store, edit marks, edit summaries, meetings)
-  for node in @nodes[first_node..] { found.push(node.object) }
-  for number in @newly_reached { found.extend(summaries.all[number].objects) }
+  @list_new(first_node, summaries, edit found)
+  prove every object: u32 {
+    if is_reached(object, marks.marked, summaries) {
+      found.has(object) or is_reached(object, (old marks).marked, old summaries)
+    }
+  }
+
+  prove every object: u32 {
+    if summaries.covered.contains(object) {
+      (old summaries).has(named_by(marks.labels[object]), object)
+        and named_by(marks.labels[object]) == named_by((old marks).labels[object])
+    }
+  }
+}
+
+// Lists the objects of the nodes from this one on, and of the newly reached summaries.
+inline fn Search.list_new(self, first_node: Size, summaries: Summaries, edit objects: List<u32>) {
+  claim every at in first_node..@nodes.size { objects.has(@nodes[at].object) }
+  claim every number in @newly_reached {
+    every object: u32 {
+      if summaries.has(number, object) { objects.has(object) }
+    }
+  }
+
+  for at in first_node..@nodes.size { objects.push(@nodes[at].object) }
+  for number in @newly_reached { objects.extend(summaries.all[number].objects) }
 }
 
 // Takes the nodes' bytes away from the holders and givers that had claimed them.
@@ -189,11 +213,18 @@ fn Search.start(
 }
 
 // The marked objects, apart from those of the summaries that haven't been reached.
-fn Search.kept(self, marks: Marks, summaries: Summaries) -> Bits {
+fn Search.kept(self, store: Store, marks: Marks, summaries: Summaries) -> Bits {
+  proved require @is_at_rest(store, marks, summaries)
   claim every object: u32 { result.contains(object) == @keeps(object, marks, summaries) }
 
   var kept = copy marks.marked
   for number, status in @statuses {
+    invariant every object: u32 {
+      kept.contains(object)
+        == (@keeps(object, marks, summaries)
+          or (summaries.covered.contains(object) and named_by(marks.labels[object]) >= number))
+    }
+
     if status is not (:lone | :in_graph) { kept.remove_each(summaries.all[number].objects) }
   }
 
@@ -232,6 +263,12 @@ inline fn Search.meetings_among(
   summaries: Summaries,
   visits: [Visit],
 ) -> List<Visit> {
+  claim identical(self, Search { ..old self, heads: @heads })
+  claim every visit in visits {
+    @keeps(visit.object, marks, summaries)
+      or any meeting in result { meeting.object == visit.object }
+  }
+
   var meetings = List<Visit>()
   for visit in visits {
     if @heads.account_for(visit, summaries, marks.labels)
