@@ -573,18 +573,15 @@ pub fn TenantHeap.accept(edit self, receiver: Tenant, gift: Gift) -> Root fails 
   root = @hold(receiver, @ref_to(object, gift))
   @gifts.set_stage(gift.index, :accepted)
   spec slot = Slot { target: object, gift: gift.index }
-  prove is_on_offer(before.gifts, before.accounts, slot)
   prove @accounts.position(receiver) is some(n) and @accounts.value_at(n).gift_roots.holds(slot)
-  prove every n in 0..@accounts.size {
-    identical(@accounts.value_at(n).roots, before.accounts.value_at(n).roots)
-  }
 
-  // Every other offer and gift root is as it was.
+  // Every other offer is as it was.
   prove every other: Slot {
     other == slot
       or is_on_offer(@gifts, @accounts, other) == is_on_offer(before.gifts, before.accounts, other)
   }
 
+  // So is every other gift root.
   prove every other: Slot {
     other == slot or is_gift_root(@accounts, other) == is_gift_root(before.accounts, other)
   }

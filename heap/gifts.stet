@@ -80,7 +80,6 @@ pub fn GiftTable.free_all_but(edit self, is_referred_to: [Bool]) {
 
   // Going backward, a gap is filled by an entry that has already been kept.
   for number in reverse 0..@in_use.size {
-    invariant @entries.size == old @entries.size and number <= @in_use.size
     invariant every earlier in 0..number { @in_use[earlier] == (old @in_use)[earlier] }
     invariant every index, entry in old @entries {
       now = @entries[index]

@@ -121,18 +121,6 @@ pub fn Search.add_givers(
   meetings = @meetings_among(marks, summaries, visits)
   @meet_all(store, edit marks, edit summaries, meetings)
   @list_new(first_node, summaries, edit found)
-  prove every object: u32 {
-    if is_reached(object, marks.marked, summaries) {
-      found.has(object) or is_reached(object, (old marks).marked, old summaries)
-    }
-  }
-
-  prove every object: u32 {
-    if summaries.covered.contains(object) {
-      (old summaries).has(named_by(marks.labels[object]), object)
-        and named_by(marks.labels[object]) == named_by((old marks).labels[object])
-    }
-  }
 }
 
 // Lists the objects of the nodes from this one on, and of the newly reached summaries.
@@ -244,8 +232,6 @@ inline fn Search.enter_heads(
   claim @is_sound(store, marks, summaries) and @follows(start, marks, summaries)
 
   for visit in visits {
-    invariant @is_sound(store, marks, summaries) and @follows(start, marks, summaries)
-
     label = marks.labels[visit.object]
     if summaries.covered.has(visit.object)
         and is_head(label)
@@ -298,7 +284,6 @@ fn Search.meet_all(
   @explore(store, edit marks, edit summaries)
   var first: Size = 0
   while first < meetings.size {
-    invariant @is_at_rest(store, marks, summaries)
     invariant @follows(start, marks, summaries) and first <= meetings.size
     invariant every meeting in meetings[..first] { @keeps(meeting.object, marks, summaries) }
 

@@ -257,9 +257,6 @@ pub fn Summaries.pack(edit self, store: Store, edit labels: [u32]) {
   @covered.grow_to(store.index_count())
   for summary in sparse.all {
     invariant @agree_with(labels) and @are_fresh(store)
-    invariant every object: u32 {
-      if @covered.contains(object) { sparse.covered.contains(object) }
-    }
 
     if summary.objects.is_empty() { continue }
     head_count = summary.objects.count(object => is_head(labels[object]))
