@@ -10,6 +10,7 @@ pub table Shape | tenants: Int | about: Str {
   typical       | 1000         | "a tenth is a library that every private object refers to"
   library       | 1000         | "everything is one library"
   gifts         | 1000         | "half lives only through gifts"
+  swapped       | 1000         | "everything is one library, which 85% of the tenants only give"
   pairs         | 100_000      | "each tenant shares half of what it holds with a neighbor"
   tangle        | 1000         | "nearly every object is a region of its own, with hundreds of holders"
 }
@@ -51,6 +52,16 @@ pub fn build(shape: Shape, object_count: Size, one_tenant: Bool = false) -> Tena
         builder.heap.hold(giver, given)
       } else {
         builder.heap.accept(tenants[(at + 1) % tenants.size], builder.heap.offer(giver, given))
+      }
+    }
+    :swapped => {
+      library = builder.web(object_count)[0]
+      for at, tenant in tenants {
+        _ = if one_tenant or at % 100 >= 85 {
+          builder.heap.hold(tenant, library)
+        } else {
+          builder.heap.accept(tenant, builder.heap.offer(tenant, library))
+        }
       }
     }
     :pairs => for at, tenant in tenants {

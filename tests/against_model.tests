@@ -407,6 +407,16 @@ test "a heap that's traced on several cores is billed as in the plain version" (
   }
 }
 
+test "libraries that are given on several cores are billed as in the plain version" (seed: u32) {
+  set_time_limit(120s)
+  var world = traders(seed)
+  for _ in 0..40_000 { _ = world.heap.allocate(0) }
+  for _ in 0..8 {
+    world.trade_libraries()
+    world.collect()
+  }
+}
+
 // The heap keeps objects that have as many slots in pages of this many.
 const page_size = 1024
 
