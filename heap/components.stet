@@ -1,5 +1,5 @@
 // Collapses each cycle of a graph into one node, since the objects in a cycle all have the same
-// holders. This is the path-based search for strongly connected components (Gabow's). It has stacks
+// keepers. This is the path-based search for strongly connected components (Gabow's). It has stacks
 // of its own, so a long chain can't overflow the real one.
 import ./graph { Graph }
 

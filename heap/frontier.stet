@@ -7,7 +7,7 @@ import ./objects { Store, by_gift, null }
 
 const batch_size = 256
 
-// A holder, which is a tenant or a gift, has reached an object.
+// A holder has reached an object.
 pub data Visit { object: u32, holder: u32 }
 
 // A list that keeps spare room at its end, so that a loop can add to it without a branch.

@@ -1,4 +1,4 @@
-// Marks objects for their holders, which are tenants or gifts.
+// Marks objects for tenants. Here a holder may be following its roots or its gifts.
 //
 // Each object is scanned once, by the first holder to reach it, which is said to claim it. Another
 // that gets there only records the meeting. An object is shared exactly if it can be reached from a

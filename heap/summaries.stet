@@ -1,8 +1,8 @@
 // What a collection remembers about the shared regions, so that the next needn't trace them again.
 //
 // A summary stands for a set of objects that can all be reached from its head. Whoever reaches the
-// head holds all its bytes, and reaches its exits. That stays true until one of the objects is
-// written to. A summary says nothing about who holds it, which every collection finds afresh.
+// head keeps all its bytes, and reaches its exits. That stays true until one of the objects is
+// written to. A summary says nothing about who keeps it, which every collection finds afresh.
 import ./bits { Bits }
 import ./objects { Store, by_gift }
 

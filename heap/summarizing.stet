@@ -1,6 +1,6 @@
 // Turns the regions that a collection has billed into summaries for the next.
 //
-// What only one tenant holds is left to its own trace. In a summary, it would draw all that it led
+// What only one tenant keeps is left to its own trace. In a summary, it would draw all that it led
 // to into the graph of shared objects.
 import ./graph { Rows }
 import ./marking { Marks }
