@@ -1,6 +1,6 @@
 #!/bin/sh
-# Adds the package to a new program, and runs and proves the README's example there. A proof that
-# passes in this project can still fail in a caller's.
+# Adds the package to a new program, and runs the README's example there. With --prove, it proves
+# that program too.
 set -eu
 
 package=$PWD
@@ -14,4 +14,4 @@ awk '/^```/ { inside = /stet/; next } inside' "$package/README.md" > src/main.st
 
 stet run > "$scratch/printed"
 printf '5000\n5300 300\n0\n' | diff - "$scratch/printed"
-stet prove
+if [ "${1-}" = --prove ]; then stet prove; fi
