@@ -7,13 +7,14 @@ None.
 1. The bills add up exactly to the live bytes.
 2. I pay only for what I keep, by holding it or by giving it: all of what only I keep, and an equal part
    of what others keep too. My part is the same either way, and who allocated it doesn't matter.
-3. Accepting a gift changes nobody's bill.
-4. I'm stopped if my bill is over my quota, and never otherwise.
+3. Asking for a statement changes nobody's bill, even by an odd byte, and nor does accepting a gift.
+4. I'm stopped only if I'm over my quota, and then exactly if I'm past my margin or out of warnings.
 5. Nothing that I hold through ordinary references is ever freed, whoever else is stopped.
 6. A gift that has ended never works again, nor does any reference that came by way of it. Once I
    revoke one, I stop paying for it.
 7. A reference to a freed object never leads to another object.
 8. If I have no gift of my own in force, gifts never make me pay more, apart from an odd byte of rounding.
+9. My statement adds up exactly to my bill, and names only my own roots and gifts.
 
 ## Other rules
 The owner has decided these:
@@ -34,4 +35,7 @@ The rest are the package's own:
 - A gift that's found inside another is its own giver's to pay for and to revoke.
 - Reading a root or a slot whose gift has ended fails, so it can't be mistaken for an empty slot.
 - Revoking a gift that has already ended does nothing.
-- The order of the bills and of the stopped tenants isn't promised, nor who pays an odd byte.
+- Lowering a tenant's grace to its run of warnings, or below, stops it at its next bill over quota.
+- A stopped tenant's statement names the roots and gifts that it had, so those handles are already stale.
+- The order of the bills, warnings, statements and stopped tenants isn't promised, nor who pays an odd
+  byte, nor which of a statement's amounts gets one.
