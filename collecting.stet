@@ -1,4 +1,4 @@
-// Gives the collector its view of the heap, and turns its totals into bills and evictions.
+// Gives the collector its view of the heap, and turns its totals into bills.
 part of tenantheap
 
 fn TenantHeap.mark_and_sweep(edit self) -> Report {
@@ -51,6 +51,7 @@ fn TenantHeap.mark_and_sweep(edit self) -> Report {
     freed_bytes: totals.freed_bytes,
     shared_bytes: totals.shared_bytes,
     bills,
+    warnings: Map(),
     stopped: [],
   }
 }
@@ -140,29 +141,6 @@ fn gift_roots_in(gifts: GiftTable, accounts: Map<Tenant, Account>) -> List<Slot>
   slots.sort_by_int(rank_of)
   slots.dedup()
   slots
-}
-
-fn stop_over_quota(edit accounts: Map<Tenant, Account>, bills: Map<Tenant, Bill>) -> List<Tenant> {
-  claim every tenant in result { (old accounts).has(tenant) }
-  claim every tenant, account in old accounts {
-    bills.get(tenant) is some(bill) and result.has(tenant) == (amount_due(bill) > account.quota)
-  }
-
-  claim every tenant: Tenant {
-    if result.has(tenant) {
-      not accounts.has(tenant)
-    } else {
-      identical(accounts.get(tenant), (old accounts).get(tenant))
-    }
-  }
-
-  var stopped = List<Tenant>()
-  for tenant, account in accounts {
-    if bills[tenant].total() > account.quota { stopped.push(tenant) }
-  }
-
-  for tenant in stopped { accounts.swap_remove(tenant) }
-  stopped
 }
 
 proof fn path_stays_inside(store: Store, objects: Bits, path: [u32]) {

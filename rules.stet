@@ -88,6 +88,31 @@ spec fn TenantHeap.backs(self, slot: Slot) -> Bool {
     and (@store.is_live(slot.target) or not @has_gift_at(slot.gift))
 }
 
+spec fn Account.has_grace(self, grace: Int, margin: Int) -> Bool {
+  @grace == grace and @margin == margin
+}
+
+spec fn Account.is_stopped_by(self, bill: Bill) -> Bool {
+  amount_due(bill) > @quota
+    and (amount_due(bill) > @quota + @margin or @warnings_in_a_row >= @grace)
+}
+
+// There's a warning exactly if the bill is over quota and doesn't stop the tenant.
+spec fn Account.is_right_warning(self, bill: Bill, warning: Warning?) -> Bool {
+  if amount_due(bill) <= @quota or @is_stopped_by(bill) { return warning is none }
+  warning is some(given)
+    and given.bytes_over == amount_due(bill) - @quota
+    and given.warnings_left == @grace - (@warnings_in_a_row + 1)
+}
+
+// What a collection leaves of an account. A bill within quota ends its run of warnings.
+spec fn Account.is_carried_on_from(self, before: Account, bill: Bill) -> Bool {
+  identical(self, Account { ..before, warnings_in_a_row: @warnings_in_a_row })
+    and (before.is_stopped_by(bill)
+      or @warnings_in_a_row
+        == if amount_due(bill) > @quota { before.warnings_in_a_row + 1 } else { 0 })
+}
+
 // The bills that a collection would give now. Only claims use this.
 fn TenantHeap.next_bills(take self) -> Map<Tenant, Bill> { @collect().bills }
 

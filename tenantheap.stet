@@ -7,7 +7,7 @@
 
 pub module
 
-part collecting, rules, proofs/gift_bills
+part collecting, quotas, rules, proofs/gift_bills
 
 import ./heap/bits { Bits }
 import ./heap/collector { Collector, Totals }
@@ -71,6 +71,13 @@ pub fn Bill.total(self) -> Int { @private_bytes + @share_bytes + @gift_bytes }
 // The claims use this in place of `total`, so that a slip in that can't change them too.
 spec fn amount_due(bill: Bill) -> Int { bill.private_bytes + bill.share_bytes + bill.gift_bytes }
 
+// The tenant is over its quota, and is still running.
+pub data Warning {
+  bytes_over: Int,
+  // How many more it can have in a row. With none left, its next bill has to be within its quota.
+  warnings_left: Int,
+}
+
 // What a collection found.
 pub data Report {
   live_bytes: Int,
@@ -79,13 +86,21 @@ pub data Report {
   shared_bytes: Int,
   // Every tenant that was running has a bill, even if it has now been stopped.
   bills: Map<Tenant, Bill>,
-  // These were over quota. The heap has dropped their roots and ended their gifts, and the host
-  // should end their scripts.
+  warnings: Map<Tenant, Warning>,
+  // These were over quota, and past their margins or out of warnings. The heap has dropped their
+  // roots and ended their gifts, and the host should end their scripts.
   stopped: List<Tenant>,
 }
 
-// The roots that refer by way of gifts are kept apart, so the tenants' trace never sees them.
-type Account { quota: Size, roots: Roots, gift_roots: Roots }
+type Account {
+  quota: Size,
+  grace: Size = 0,
+  margin: Size = 0,
+  warnings_in_a_row: Size = 0,
+  roots: Roots,
+  // The roots that refer by way of gifts are kept apart, so the tenants' trace never sees them.
+  gift_roots: Roots,
+}
 
 pub type TenantHeap {
   store: Store,
@@ -133,6 +148,18 @@ pub type TenantHeap {
   claim every pub method except [set_quota] {
     every tenant, account in old @accounts {
       if @accounts.get(tenant) is some(now) { now.quota == account.quota }
+    }
+  }
+  // Only this one changes a grace or a margin.
+  claim every pub method except [set_grace] {
+    every tenant, account in old @accounts {
+      if @accounts.get(tenant) is some(now) { now.has_grace(account.grace, account.margin) }
+    }
+  }
+  // Only a collection adds to a run of warnings, or ends one.
+  claim every pub method except [collect] {
+    every tenant, account in old @accounts {
+      if @accounts.get(tenant) is some(now) { now.warnings_in_a_row == account.warnings_in_a_row }
     }
   }
   // A running tenant keeps each root until it's released, even one that refers by way of a gift.
@@ -254,10 +281,14 @@ fn TenantHeap.new_id(edit self) -> Int {
 
 // Tenants
 
-// The quota is the largest bill, in bytes, that the tenant can have without being stopped.
+// The quota is the largest bill, in bytes, that the tenant can have without being warned or
+// stopped.
 pub fn TenantHeap.add_tenant(edit self, quota: Size) -> Tenant {
   claim not (old self).is_running(result) and not (old self).is_stale_tenant(result)
   claim @accounts.get(result)?.quota == quota
+  claim @accounts.get(result) is some(added)
+    and added.has_grace(0, 0)
+    and added.warnings_in_a_row == 0
 
   tenant = Tenant { id: @new_id() }
   @accounts[tenant] = Account { quota, roots: Roots.new(), gift_roots: Roots.new() }
@@ -275,6 +306,25 @@ pub fn TenantHeap.set_quota(edit self, tenant: Tenant, quota: Size) fails Refusa
 
   edit account = @accounts.get(tenant) else fail :tenant_gone
   account.quota = quota
+}
+
+// From the next collection, the tenant is warned and not stopped if it's over its quota by no more
+// than `margin` bytes, up to `grace` times in a row. The warnings that it has had still count.
+pub fn TenantHeap.set_grace(edit self, tenant: Tenant, grace: Size, margin: Size) fails Refusal {
+  claim never panics
+  claim fails == not (old self).is_running(tenant)
+  claim if succeeds {
+    @accounts.get(tenant) is some(now) and now.has_grace(grace, margin)
+  }
+
+  claim every other, account in old @accounts {
+    other == tenant
+      or (@accounts.get(other) is some(now) and now.has_grace(account.grace, account.margin))
+  }
+
+  edit account = @accounts.get(tenant) else fail :tenant_gone
+  account.grace = grace
+  account.margin = margin
 }
 
 // Drops the roots of a tenant that's leaving, and ends its gifts.
@@ -614,8 +664,9 @@ pub fn TenantHeap.is_in_force(self, gift: Gift) -> Bool {
 
 // Collection
 
-// Frees every object that no tenant can reach, bills the tenants for the rest, and stops those
-// whose bills are over their quotas. What only they held is freed by the next collection.
+// Frees every object that no tenant can reach, bills the tenants for the rest, and warns or stops
+// those whose bills are over their quotas. What only the stopped ones held is freed by the next
+// collection.
 pub fn TenantHeap.collect(edit self) -> Report {
   claim result.bills.values().sum(bill => bill.private_bytes + bill.share_bytes + bill.gift_bytes)
     == result.live_bytes
@@ -630,15 +681,28 @@ pub fn TenantHeap.collect(edit self) -> Report {
   // No bytes are put down to a tenant that had already gone.
   claim every tenant, _ in result.bills { (old self).is_running(tenant) }
   claim every tenant in result.stopped { (old self).is_running(tenant) }
+  claim every tenant, _ in result.warnings { (old self).is_running(tenant) }
 
-  // A tenant is stopped exactly if its bill is over its quota, and the others keep every root.
+  // A tenant that's over its quota is stopped exactly if it's past its margin or out of warnings,
+  // and is otherwise warned. Those that aren't stopped keep every root.
   claim every tenant, account in old @accounts {
     result.bills.get(tenant) is some(bill)
-      and if amount_due(bill) > account.quota {
+      and account.is_right_warning(bill, result.warnings.get(tenant))
+      and if account.is_stopped_by(bill) {
         result.stopped.has(tenant) and not @is_running(tenant)
       } else {
-        not result.stopped.has(tenant) and identical(@accounts.get(tenant), some(account))
+        not result.stopped.has(tenant)
+          and @accounts.get(tenant) is some(now)
+          and now.is_carried_on_from(account, bill)
       }
+  }
+
+  // Nobody is stopped within their quota, or by the collection that warns them. Nobody runs on over
+  // their quota without being told, or by more than the host allowed.
+  claim every tenant, account in old @accounts {
+    result.bills.get(tenant) is some(bill)
+      and @is_running(tenant) == (amount_due(bill) <= account.quota or result.warnings.has(tenant))
+      and (amount_due(bill) <= account.quota + account.margin or not @is_running(tenant))
   }
 
   // No gift outlasts a giver who could pay for it.
@@ -649,6 +713,9 @@ pub fn TenantHeap.collect(edit self) -> Report {
   }
 
   var report = @mark_and_sweep()
-  report.stopped = stop_over_quota(edit @accounts, report.bills)
+  verdicts = judge(edit @accounts, report.bills)
+  stop(edit @accounts, verdicts.stopped)
+  report.warnings = verdicts.warnings
+  report.stopped = verdicts.stopped
   report
 }

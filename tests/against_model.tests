@@ -41,6 +41,17 @@ fn World.remove_tenant(edit self, tenant: Int) {
   @model.tenants[tenant].is_running = false
 }
 
+fn World.set_limits(edit self, number: Int, quota: Size, grace: Size, margin: Size) {
+  edit tenant = @model.tenants[number]
+  if tenant.is_running {
+    @heap.set_quota(@tenants[number], quota)
+    @heap.set_grace(@tenants[number], grace, margin)
+    tenant = model.Tenant { ..tenant, quota, grace, margin }
+  } else {
+    expect @heap.set_grace(@tenants[number], grace, margin) fails :tenant_gone
+  }
+}
+
 fn World.allocate(edit self) -> Known {
   @allocate_with(1 + @rng.below(if @rng.below(10) == 0 { 20 } else { 3 }))
 }
@@ -169,7 +180,9 @@ fn World.collect(edit self) {
 
     // This is just under 1, so that the floats' own error can't excuse a whole byte.
     expect (F64(bill.share_bytes) - expected[number].exact_share).abs() < 1.0 - 1e-9
-    tenant.is_running = bill.total() <= tenant.quota
+    warning =
+      report.warnings.get(@tenants[number]).map(given => (given.bytes_over, given.warnings_left))
+    expect warning == tenant.judge(bill.total())
     expect report.stopped.has(@tenants[number]) == not tenant.is_running
     expect @heap.is_running(@tenants[number]) == tenant.is_running
     stopped += Int(not tenant.is_running)
@@ -247,6 +260,20 @@ test "a few tenants that trade objects and gifts are billed as in the plain vers
   _ = world.allocate()
   for _ in 0..200 { world.step() }
   world.collect()
+}
+
+test "tenants whose limits keep changing are warned and stopped as in the plain version" (
+  seed: u32,
+) {
+  var world = World { rng: random.new(seed) }
+  for _ in 0..4 { world.add_tenant(100_000) }
+  _ = world.allocate()
+  for _ in 0..20 {
+    tenant = world.running_tenant()
+    world.set_limits(tenant, world.rng.below(200), world.rng.below(5), world.rng.below(400))
+    for _ in 0..8 { world.step() }
+    world.collect()
+  }
 }
 
 // There are enough tenants and regions here to fill several words of bits.

@@ -3,7 +3,15 @@
 
 pub data Link { object: Int, gift: Int? = none }
 pub data Object { bytes: Int, slots: List<Link?>, is_freed: Bool = false }
-pub data Tenant { quota: Int, is_running: Bool = true }
+
+pub data Tenant {
+  quota: Int,
+  grace: Int = 0,
+  margin: Int = 0,
+  run: Int = 0,
+  is_running: Bool = true,
+}
+
 pub data Root { tenant: Int, link: Link, is_released: Bool = false }
 pub data Gift { giver: Int, object: Int, is_accepted: Bool = false, has_ended: Bool = false }
 pub data Bill { private_bytes: Int = 0, exact_share: F64 = 0.0, gift_bytes: Int = 0 }
@@ -103,6 +111,19 @@ pub fn Model.collect(edit self) -> List<Bill> {
   }
 
   bills
+}
+
+// Warns or stops a tenant that's over its quota. If it's warned, this returns how many bytes it's
+// over and its warnings left.
+pub fn Tenant.judge(edit self, billed: Int) -> (Int, Int)? {
+  if billed <= @quota {
+    @run = 0
+    return none
+  }
+
+  @is_running = billed <= @quota + @margin and @run < @grace
+  @run += 1
+  if @is_running { (billed - @quota, @grace - @run) } else { none }
 }
 
 pub fn Model.live_bytes(self) -> Int {

@@ -1,0 +1,67 @@
+import tenantheap { TenantHeap, Warning }
+
+test "a tenant at its margin is warned until its grace runs out" {
+  var heap = TenantHeap.new()
+  ann = heap.add_tenant(quota: 1000)
+  heap.set_grace(ann, grace: 2, margin: 500)
+  _ = heap.hold(ann, heap.allocate(1500))
+  for warnings_left in [1, 0] {
+    report = heap.collect()
+    expect report.warnings == Map.of_pairs([(ann, Warning { bytes_over: 500, warnings_left })])
+    expect report.stopped.is_empty()
+  }
+
+  last = heap.collect()
+  expect last.stopped == [ann] and last.warnings.is_empty()
+}
+
+test "a tenant that's past its margin, or has no grace, is stopped at once" {
+  var heap = TenantHeap.new()
+  [ann, bo, cy, di] = List.filled_by(4, _ => heap.add_tenant(quota: 1000)) else panic("four")
+  heap.set_grace(ann, grace: 2, margin: 500)
+  heap.set_grace(cy, grace: 0, margin: 500)
+  heap.set_grace(di, grace: Size.largest(), margin: Size.largest())
+  for (tenant, bytes) in [(ann, 1501), (bo, 1001), (cy, 1001), (di, 1501)] {
+    _ = heap.hold(tenant, heap.allocate(bytes))
+  }
+
+  report = heap.collect()
+  expect Set.of(report.stopped) == Set.of([ann, bo, cy])
+  expect report.warnings
+    == Map.of_pairs([(di, Warning { bytes_over: 501, warnings_left: Size.largest() - 1 })])
+  expect heap.set_grace(ann, grace: 2, margin: 500) fails :tenant_gone
+}
+
+test "only a bill within quota ends a run of warnings" {
+  var heap = TenantHeap.new()
+  ann = heap.add_tenant(quota: 1000)
+  heap.set_grace(ann, grace: 1, margin: 500)
+  _ = heap.hold(ann, heap.allocate(1000))
+  small = heap.hold(ann, heap.allocate(200))
+  first = heap.collect()
+  expect first.warnings[ann] == Warning { bytes_over: 200, warnings_left: 0 }
+
+  heap.release(small)
+  second = heap.collect()
+  expect second.bills[ann].total() == 1000 and second.warnings.is_empty()
+
+  _ = heap.hold(ann, heap.allocate(200))
+  expect heap.collect().warnings[ann] == Warning { bytes_over: 200, warnings_left: 0 }
+  heap.set_quota(ann, 1100)
+  heap.set_grace(ann, grace: 1, margin: 500)
+  expect heap.collect().stopped == [ann]
+}
+
+test "a new grace is measured against the warnings that a tenant has already had" {
+  var heap = TenantHeap.new()
+  ann = heap.add_tenant(quota: 0)
+  heap.set_grace(ann, grace: 5, margin: 1)
+  _ = heap.hold(ann, heap.allocate(1))
+  for _ in 0..2 { _ = heap.collect() }
+
+  grace = each(0..5)
+  heap.set_grace(ann, grace, margin: 1)
+  report = heap.collect()
+  expect report.stopped.has(ann) == (grace <= 2)
+  if grace > 2 { expect report.warnings[ann].warnings_left == grace - 3 }
+}
