@@ -1,4 +1,5 @@
 // Runs the phases of a collection.
+import ./census { KeeperCounts }
 import ./components
 import ./gift_trace { GiftView, is_live_slot }
 import ./marking { Marks }
@@ -20,6 +21,7 @@ pub data Totals {
   freed_bytes: Int,
   // For each gift's entry that's in use, whether anything that's live still names it.
   is_referred_to: List<Bool>,
+  keeper_counts: KeeperCounts,
 }
 
 pub type Collector { pub readonly marks: Marks, pub readonly summaries: Summaries }
@@ -78,7 +80,7 @@ pub fn Collector.collect(
     gift_trace.trace(store, edit @marks, edit @summaries, edit search, gifts, tenant_count)
   search.refund(edit findings.claimed_bytes, edit given.bytes)
   shared = search.finish(store, edit @marks, edit @summaries)
-  ledger = bill_keepers(store, edit @marks, edit @summaries, shared, tenant_count)
+  (ledger, keeper_counts) = bill_keepers(store, edit @marks, edit @summaries, shared, tenant_count)
   Totals {
     private_bytes: List.filled_by(
       tenant_count,
@@ -89,6 +91,7 @@ pub fn Collector.collect(
     gift_bytes: bill_givers(gifts.payers, given.bytes, ledger),
     freed_bytes: store.sweep(@marks.marked),
     is_referred_to: given.is_referred_to,
+    keeper_counts,
   }
 }
 
@@ -99,15 +102,15 @@ fn bill_keepers(
   edit summaries: Summaries,
   take shared: Shared,
   tenant_count: Size,
-) -> Ledger {
+) -> (Ledger, KeeperCounts) {
   proved require marks.fit(summaries, store)
     and every object in shared.nodes.objects { marks.marked.contains(object) }
   claim marks.fit(summaries, store) and marks.marked == (old marks).marked
 
   var ledger = Ledger.new(tenant_count)
-  lone_counts =
+  var summary_counts =
     ledger.split_lone(summaries.all.map(summary => summary.bytes), shared.lone_entrances)
-  summarizing.drop_private(edit summaries, lone_counts)
+  summarizing.drop_private(edit summaries, summary_counts)
 
   var found = components.find(take shared.graph)
   for edit entrance in shared.entrances { entrance.node = found.of_node[entrance.node] }
@@ -121,9 +124,18 @@ fn bill_keepers(
     found.of_node,
     merged,
     holder_counts,
+    edit summary_counts,
   )
-  summaries.pack(store, edit marks.labels)
-  ledger
+  summaries.pack(store, edit marks.labels, edit summary_counts)
+  keeper_counts = KeeperCounts {
+    of_summary: summary_counts,
+    of_region: holder_counts,
+    objects: shared.nodes.objects,
+    component_of: found.of_node,
+    region_of: merged.of_component,
+  }
+
+  (ledger, keeper_counts)
 }
 
 // Adds up what each giver keeps alone and doesn't hold.

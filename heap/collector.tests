@@ -1,3 +1,4 @@
+import ./census { Census }
 import ./fixtures { borrow_each, nth, roots_of, store_of }
 
 // Objects 1 to 4 are a chain. Two tenants that held its head have been billed for it once.
@@ -127,4 +128,21 @@ test "what a giver holds isn't summarized with what it only gives" {
   var scene = Scene { store: store_of([[2], [3], [4], [5], [6], []]) }
   expect scene.collect_with_gifts([[1], [4]], [[], [1]]).share_bytes == [3, 3]
   expect scene.summary_sizes() == [3, 3]
+}
+
+// Collects, and returns how many tenants keep each of the six objects.
+fn Scene.keeper_counts(edit self, roots: [List<u32>]) -> List<u32> {
+  totals = @collect(roots)
+  found = Census.new(totals.keeper_counts, @collector.summaries, @collector.marks.labels)
+  List.filled_by(6, at => found.keeper_count(nth(u32(at + 1))))
+}
+
+test "keepers are counted whether a summary is alone, led to, merged, broken up or left private" {
+  var scene = scene()
+  expect scene.keeper_counts([[1], [1], [1, 5, 6], [6]]) == [3, 3, 3, 3, 1, 2]
+  scene.link(5, 0, 1)
+  expect scene.keeper_counts([[5], [5], [1], [1, 6]]) == [4, 4, 4, 4, 2, 1]
+  expect scene.keeper_counts([[5], [5, 6]]) == [2, 2, 2, 2, 2, 1] and scene.summary_sizes() == [5]
+  expect scene.keeper_counts([[5], [5, 6], [3]]) == [2, 2, 3, 3, 2, 1]
+  expect scene.keeper_counts([[5, 6]]) == [1, 1, 1, 1, 1, 1]
 }

@@ -244,8 +244,8 @@ pub fn Summaries.set_exits(edit self, number: u32, take exits: List<u32>) {
 }
 
 // A collection spends time on each summary, even a vacant one. So this renumbers them once most are
-// vacant.
-pub fn Summaries.pack(edit self, store: Store, edit labels: [u32]) {
+// vacant, and moves their items of `counts` to match.
+pub fn Summaries.pack(edit self, store: Store, edit labels: [u32], edit counts: [u32]) {
   proved require @agree_with(labels) and @are_fresh(store)
   claim @agree_with(labels) and @are_fresh(store)
   claim every object: u32 {
@@ -255,7 +255,7 @@ pub fn Summaries.pack(edit self, store: Store, edit labels: [u32]) {
   if @vacant.size < max(@all.size / 2, least_to_pack) { return }
   sparse = replace(edit self, Summaries.new())
   @covered.grow_to(store.index_count())
-  for summary in sparse.all {
+  for old_number, summary in sparse.all {
     invariant @agree_with(labels) and @are_fresh(store)
 
     if summary.objects.is_empty() { continue }
@@ -263,6 +263,7 @@ pub fn Summaries.pack(edit self, store: Store, edit labels: [u32]) {
     number =
       @add(edit labels, summary.objects, head_count, summary.bytes) else panic("they fitted before")
     @set_exits(number, summary.exits)
+    counts[number] = counts[old_number]
   }
 }
 

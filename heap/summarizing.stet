@@ -20,6 +20,7 @@ pub fn drop_private(edit summaries: Summaries, holder_counts: [u32]) {
   }
 }
 
+// Each summary that this keeps or makes gets its region's count of holders in `summary_counts`.
 pub fn update(
   store: Store,
   edit marks: Marks,
@@ -28,6 +29,7 @@ pub fn update(
   component_of: [u32],
   regions: Regions,
   holder_counts: [u32],
+  edit summary_counts: List<u32>,
 ) {
   proved require marks.fit(summaries, store)
     and every object in nodes.objects { marks.marked.contains(object) }
@@ -58,8 +60,12 @@ pub fn update(
       continue
     }
 
-    weight = members.size + entrance_counts[region]
-    if (if has_summary { members.size == 1 } else { weight < least_weight }) { continue }
+    if has_summary and members.size == 1 {
+      summary_counts[nodes.summaries[members[0] - nodes.objects.size]] = holder_count
+      continue
+    }
+
+    if not has_summary and members.size + entrance_counts[region] < least_weight { continue }
 
     draft.heads.clear()
     draft.insides.clear()
@@ -75,7 +81,10 @@ pub fn update(
       }
     }
 
-    draft.save(store, edit marks, edit summaries, regions.graph.bytes[region])
+    number =
+      draft.save(store, edit marks, edit summaries, regions.graph.bytes[region]) else continue
+    summary_counts.grow_to(summaries.all.size, 0)
+    summary_counts[number] = holder_count
   }
 }
 
@@ -91,12 +100,20 @@ inline fn Draft.add(edit self, object: u32, is_in_head: Bool) {
   if is_in_head { @heads.push(object) } else { @insides.push(object) }
 }
 
-fn Draft.save(edit self, store: Store, edit marks: Marks, edit summaries: Summaries, bytes: Int) {
+// Returns the new summary's number, or none if there's no room for it.
+fn Draft.save(
+  edit self,
+  store: Store,
+  edit marks: Marks,
+  edit summaries: Summaries,
+  bytes: Int,
+) -> u32? {
   proved require marks.fit(summaries, store) and @is_marked(marks)
   claim marks.fit(summaries, store) and marks.marked == (old marks).marked
 
   head_count = @heads.size
   @heads.extend(@insides)
-  number = summaries.add(edit marks.labels, @heads, head_count, bytes) else return
+  number = try summaries.add(edit marks.labels, @heads, head_count, bytes)
   summaries.set_exits(number, summaries.find_exits(store, marks.labels, number))
+  number
 }
