@@ -1,9 +1,9 @@
 // Gives the collector its view of the heap, and turns its totals into bills.
 part of tenantheap
 
-fn TenantHeap.mark_and_sweep(edit self) -> Report {
+fn TenantHeap.mark_and_sweep(edit self) -> (Report, KeeperCounts) {
   claim @store.is_swept_from(old @store, @collector.marks.marked)
-  claim every tenant, bill in result.bills { bill.gift_bytes == 0 or (old self).is_giver(tenant) }
+  claim every tenant, bill in result.0.bills { bill.gift_bytes == 0 or (old self).is_giver(tenant) }
   claim @collector.marks.fit(@collector.summaries, @store)
   claim every tenant: Tenant {
     every path: List<u32> {
@@ -46,14 +46,17 @@ fn TenantHeap.mark_and_sweep(edit self) -> Report {
     panic("the bills don't add up to the live bytes")
   }
 
-  Report {
+  report = Report {
     live_bytes: @store.bytes,
     freed_bytes: totals.freed_bytes,
     shared_bytes: totals.shared_bytes,
     bills,
     warnings: Map(),
+    statements: Map(),
     stopped: [],
   }
+
+  (report, totals.keeper_counts)
 }
 
 spec fn is_bill_of(bill: Bill, totals: Totals, number: Int) -> Bool {

@@ -107,10 +107,38 @@ spec fn Account.is_right_warning(self, bill: Bill, warning: Warning?) -> Bool {
 
 // What a collection leaves of an account. A bill within quota ends its run of warnings.
 spec fn Account.is_carried_on_from(self, before: Account, bill: Bill) -> Bool {
-  identical(self, Account { ..before, warnings_in_a_row: @warnings_in_a_row })
+  identical(self, Account {
+    ..before,
+    warnings_in_a_row: @warnings_in_a_row,
+    wants_statement: false,
+  })
     and (before.is_stopped_by(bill)
       or @warnings_in_a_row
         == if amount_due(bill) > @quota { before.warnings_in_a_row + 1 } else { 0 })
+}
+
+spec fn TenantHeap.is_asked_about(self, tenant: Tenant) -> Bool {
+  @accounts.get(tenant)?.wants_statement == true
+}
+
+// One of the tenant's ordinary roots, or of its own gifts in force.
+spec fn TenantHeap.is_source_of(self, tenant: Tenant, source: Source) -> Bool {
+  match source {
+    :root(root) => root.tenant == tenant and not root.is_gift and @slot_in(root) is not none
+    :gift(gift) => @is_in_force(gift) and @gifts.entries.get(gift.index)?.giver == tenant.id
+  }
+}
+
+spec fn Statement.names(self, source: Source) -> Bool {
+  any line in @lines { line.source == source }
+}
+
+spec fn Statement.adds_up_to(self, bill: Bill) -> Bool {
+  @lines.sum(line => line.bytes) + @overlap_bytes == amount_due(bill)
+}
+
+spec fn Statement.is_largest_first(self) -> Bool {
+  every at in 1..@lines.size { @lines[at - 1].bytes >= @lines[at].bytes }
 }
 
 // The bills that a collection would give now. Only claims use this.

@@ -7,12 +7,15 @@
 
 pub module
 
-part collecting, quotas, rules, proofs/gift_bills
+part collecting, quotas, statements, rules, proofs/gift_bills
 
 import ./heap/bits { Bits }
+import ./heap/census { Census, KeeperCounts }
 import ./heap/collector { Collector, Totals }
 import ./heap/gift_trace { GiftView }
 import ./heap/gifts { Entry, GiftTable }
+import ./heap/itemizing { Request }
+import ./heap/lines { Arrival }
 import ./heap/objects { Slot, Store, empty_slot, null, ordinary }
 import ./heap/roots { Roots }
 
@@ -78,6 +81,20 @@ pub data Warning {
   warnings_left: Int,
 }
 
+// What a tenant can drop, by `release` or `revoke`.
+pub type Source = root(Root) | gift(Gift)
+
+// The bytes are the tenant's part of the objects that it keeps through this source and no other.
+pub data Line { source: Source, bytes: Int }
+
+// Each amount is less than a byte from exact, and they add up to the bill's total.
+pub data Statement {
+  // There's one for each of the tenant's ordinary roots and its own gifts in force, largest first.
+  lines: List<Line>,
+  // The tenant's part of the objects that two or more of its lines reach.
+  overlap_bytes: Int,
+}
+
 // What a collection found.
 pub data Report {
   live_bytes: Int,
@@ -87,6 +104,8 @@ pub data Report {
   // Every tenant that was running has a bill, even if it has now been stopped.
   bills: Map<Tenant, Bill>,
   warnings: Map<Tenant, Warning>,
+  // For those that were warned, and those that the host asked about, even if they've been stopped.
+  statements: Map<Tenant, Statement>,
   // These were over quota, and past their margins or out of warnings. The heap has dropped their
   // roots and ended their gifts, and the host should end their scripts.
   stopped: List<Tenant>,
@@ -97,6 +116,7 @@ type Account {
   grace: Size = 0,
   margin: Size = 0,
   warnings_in_a_row: Size = 0,
+  wants_statement: Bool = false,
   roots: Roots,
   // The roots that refer by way of gifts are kept apart, so the tenants' trace never sees them.
   gift_roots: Roots,
@@ -160,6 +180,12 @@ pub type TenantHeap {
   claim every pub method except [collect] {
     every tenant, account in old @accounts {
       if @accounts.get(tenant) is some(now) { now.warnings_in_a_row == account.warnings_in_a_row }
+    }
+  }
+  // A request for a statement lasts until the next collection, and nothing else makes one.
+  claim every pub method except [request_statement, collect] {
+    every tenant: Tenant {
+      @is_asked_about(tenant) == ((old self).is_asked_about(tenant) and @is_running(tenant))
     }
   }
   // A running tenant keeps each root until it's released, even one that refers by way of a gift.
@@ -325,6 +351,26 @@ pub fn TenantHeap.set_grace(edit self, tenant: Tenant, grace: Size, margin: Size
   edit account = @accounts.get(tenant) else fail :tenant_gone
   account.grace = grace
   account.margin = margin
+}
+
+// The next report will have the tenant's statement, unless it has been removed by then.
+pub fn TenantHeap.request_statement(edit self, tenant: Tenant) fails Refusal {
+  claim never panics
+  claim fails == not (old self).is_running(tenant)
+  claim every other: Tenant {
+    @is_asked_about(other) == ((old self).is_asked_about(other) or (succeeds and other == tenant))
+  }
+
+  // Asking for a statement changes nobody's bill.
+  claim if (old self).next_bills() returns unasked and @next_bills() returns asked {
+    identical(asked, unasked)
+  }
+
+  spec before = self
+
+  if not @is_running(tenant) { fail :tenant_gone }
+  @accounts[tenant].wants_statement = true
+  proof bills_are_the_same(before, self)
 }
 
 // Drops the roots of a tenant that's leaving, and ends its gifts.
@@ -705,6 +751,27 @@ pub fn TenantHeap.collect(edit self) -> Report {
       and (amount_due(bill) <= account.quota + account.margin or not @is_running(tenant))
   }
 
+  // There's a statement for each tenant that's warned or was asked about, and for no other.
+  claim every tenant: Tenant {
+    result.statements.has(tenant)
+      == (result.warnings.has(tenant) or (old self).is_asked_about(tenant))
+  }
+
+  claim every tenant, statement in result.statements {
+    result.bills.get(tenant) is some(bill)
+      and statement.adds_up_to(bill)
+      and statement.is_largest_first()
+  }
+
+  // A statement names only its tenant's own roots and gifts. If that's still running, it names
+  // just those that it has now.
+  claim every tenant, statement in result.statements {
+    every source: Source {
+      (not statement.names(source) or (old self).is_source_of(tenant, source))
+        and (not @is_running(tenant) or statement.names(source) == @is_source_of(tenant, source))
+    }
+  }
+
   // No gift outlasts a giver who could pay for it.
   claim every gift: Gift {
     if @is_in_force(gift) {
@@ -712,10 +779,9 @@ pub fn TenantHeap.collect(edit self) -> Report {
     }
   }
 
-  var report = @mark_and_sweep()
+  (report, keeper_counts) = @mark_and_sweep()
   verdicts = judge(edit @accounts, report.bills)
+  statements = @statements_for(verdicts.owed_statements, report.bills, keeper_counts)
   stop(edit @accounts, verdicts.stopped)
-  report.warnings = verdicts.warnings
-  report.stopped = verdicts.stopped
-  report
+  Report { ..report, warnings: verdicts.warnings, statements, stopped: verdicts.stopped }
 }

@@ -2,14 +2,18 @@
 // also has a place that never changes and says where it is, so its handle needs no search.
 import ./objects { Slot }
 
-type Entry { id: Int, slot: Slot, place: Int }
+pub data Entry { id: Int, slot: Slot, place: Int }
 
 // The vacant places form a chain, which ends at no_place.
 type Place = at(Int) | vacant(Int)
 
 const no_place = -1
 
-pub type Roots { entries: List<Entry> = [], places: List<Place> = [], first_vacant: Int = no_place }
+pub type Roots {
+  pub readonly entries: List<Entry> = [],
+  places: List<Place> = [],
+  first_vacant: Int = no_place,
+}
   claim every position, entry in @entries { @places.get(entry.place) == :at(position) }
   claim every place, found in @places {
     if found is :at(position) { @entries.get(position)?.place == place }

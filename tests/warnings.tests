@@ -1,18 +1,19 @@
-import tenantheap { TenantHeap, Warning }
+import tenantheap { Line, Statement, TenantHeap, Warning }
 
 test "a tenant at its margin is warned until its grace runs out" {
   var heap = TenantHeap.new()
   ann = heap.add_tenant(quota: 1000)
   heap.set_grace(ann, grace: 2, margin: 500)
-  _ = heap.hold(ann, heap.allocate(1500))
+  root = heap.hold(ann, heap.allocate(1500))
+  statement = Statement { lines: [Line { source: :root(root), bytes: 1500 }], overlap_bytes: 0 }
   for warnings_left in [1, 0] {
     report = heap.collect()
     expect report.warnings == Map.of_pairs([(ann, Warning { bytes_over: 500, warnings_left })])
-    expect report.stopped.is_empty()
+    expect report.statements == Map.of_pairs([(ann, statement)]) and report.stopped.is_empty()
   }
 
   last = heap.collect()
-  expect last.stopped == [ann] and last.warnings.is_empty()
+  expect last.stopped == [ann] and last.warnings.is_empty() and last.statements.is_empty()
 }
 
 test "a tenant that's past its margin, or has no grace, is stopped at once" {
@@ -30,6 +31,7 @@ test "a tenant that's past its margin, or has no grace, is stopped at once" {
   expect report.warnings
     == Map.of_pairs([(di, Warning { bytes_over: 501, warnings_left: Size.largest() - 1 })])
   expect heap.set_grace(ann, grace: 2, margin: 500) fails :tenant_gone
+  expect heap.request_statement(ann) fails :tenant_gone
 }
 
 test "only a bill within quota ends a run of warnings" {
@@ -37,13 +39,17 @@ test "only a bill within quota ends a run of warnings" {
   ann = heap.add_tenant(quota: 1000)
   heap.set_grace(ann, grace: 1, margin: 500)
   _ = heap.hold(ann, heap.allocate(1000))
-  small = heap.hold(ann, heap.allocate(200))
+  _ = heap.hold(ann, heap.allocate(200))
   first = heap.collect()
   expect first.warnings[ann] == Warning { bytes_over: 200, warnings_left: 0 }
+  statement = first.statements[ann]
+  expect statement.lines.map(line => line.bytes) == [1000, 200] and statement.overlap_bytes == 0
 
+  :root(small) = statement.lines[1].source else panic("Ann has no gifts")
   heap.release(small)
   second = heap.collect()
   expect second.bills[ann].total() == 1000 and second.warnings.is_empty()
+  expect second.statements.is_empty()
 
   _ = heap.hold(ann, heap.allocate(200))
   expect heap.collect().warnings[ann] == Warning { bytes_over: 200, warnings_left: 0 }
