@@ -108,11 +108,13 @@ test "the summaries that are left are still true once they've been packed" (seed
 
   _ = host.heap.collect()
   for _ in 0..20 { host.add_library() }
-  before = host.heap.collect().bills
+  for tenant in host.tenants { host.heap.request_statement(tenant) }
+  before = host.heap.collect()
   expect host.heap.collector.summaries.all.size > 1100
 
   for visitor in visitors { host.heap.remove_tenant(visitor) }
-  _ = host.heap.collect()
+  for tenant in host.tenants { host.heap.request_statement(tenant) }
+  expect host.heap.collect().statements == before.statements
   expect 0 < host.heap.expect_true_summaries() == host.heap.collector.summaries.all.size
-  for tenant, bill in host.heap.collect().bills { expect bill == before[tenant] }
+  for tenant, bill in host.heap.collect().bills { expect bill == before.bills[tenant] }
 }

@@ -1,7 +1,7 @@
 // Keeps changing a heap of a million objects, and compares every collection with the plain version:
-// each bill, each handle that was ever given out, and each slot of each live object.
+// each bill and statement, each handle that was ever given out, and each slot of each live object.
 import random
-import tenantheap { Gift, Ref, Root, Tenant, TenantHeap }
+import tenantheap { Gift, Ref, Root, Source, Statement, Tenant, TenantHeap }
 import ../tests/model { Link, Model }
 
 const tenant_count = 200
@@ -190,8 +190,17 @@ fn World.any_tree(edit self) -> Tree {
 fn World.object_in(edit self, tree: Tree) -> Int { tree.first + @rng.below(tree.size) }
 
 fn World.collect(edit self) {
+  asked = Set.of(List.filled_by([tenant_count, 0, 10][@round % 3], _ => @any_tenant())).keys()
+  for number in asked { @heap.request_statement(@tenants[number]) }
   report = @heap.collect()
   expected = @model.collect()
+  if report.statements.size != asked.size { @disagree("who gets a statement") }
+  for number, exact in @model.statements(asked) {
+    if not @statement_agrees(report.statements[@tenants[number]], exact) {
+      @disagree("tenant {number}'s statement")
+    }
+  }
+
   if report.live_bytes != @model.live_bytes() { @disagree("{report.live_bytes} bytes are live") }
   for number in 0..@tenants.size {
     if not @model.tenants[number].is_running { continue }
@@ -206,6 +215,22 @@ fn World.collect(edit self) {
     @model.tenants[number].is_running = is_running
     if @heap.is_running(@tenants[number]) != is_running { @disagree("tenant {number}'s fate") }
   }
+}
+
+fn World.statement_agrees(self, statement: Statement, expected: model.Statement) -> Bool {
+  amounts = Map.of(statement.lines, line => (line.source, line.bytes))
+  for line, exact in expected.exact_lines {
+    source: Source = match line {
+      :root(number) => :root(@roots[number])
+      :gift(number) => :gift(@gifts[number])
+    }
+
+    bytes = amounts.get(source) else return false
+    if (F64(bytes) - exact).abs() >= 1.0 { return false }
+  }
+
+  statement.lines.size == expected.exact_lines.size
+    and (F64(statement.overlap_bytes) - expected.exact_overlap).abs() < 1.0
 }
 
 fn World.compare_objects(self) {

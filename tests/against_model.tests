@@ -1,6 +1,6 @@
 // Makes the same random calls on the package and on the plain version, and compares them.
 import random
-import tenantheap { Gift, Ref, Root, Tenant, TenantHeap }
+import tenantheap { Gift, Ref, Report, Root, Source, Tenant, TenantHeap }
 import ./model { Link, Model }
 
 // A reference that the host has been given, which may have gone stale since.
@@ -161,10 +161,60 @@ fn World.revoke(edit self, number: Int) {
   @model.gifts[number].has_ended = true
 }
 
+// This is just under 1, so that the floats' own error can't excuse a whole byte.
+fn is_within_a_byte(bytes: Int, exact: F64) -> Bool { (F64(bytes) - exact).abs() < 1.0 - 1e-9 }
+
+// Asks about none, some or all of the tenants, and returns those.
+fn World.request_statements(edit self) -> List<Int> {
+  percent = [0, 0, 30, 100][@rng.below(4)]
+  var asked = List<Int>()
+  for number, tenant in @tenants {
+    if @rng.below(100) >= percent { continue }
+    if @model.tenants[number].is_running {
+      @heap.request_statement(tenant)
+      asked.push(number)
+    } else {
+      expect @heap.request_statement(tenant) fails :tenant_gone
+    }
+  }
+
+  asked
+}
+
+fn World.source_of(self, line: model.Line) -> Source {
+  match line {
+    :root(number) => :root(@roots[number])
+    :gift(number) => :gift(@gifts[number])
+  }
+}
+
+fn World.expect_same_statements(self, report: Report, take owed: List<Int>) {
+  for number, tenant in @tenants {
+    if report.warnings.has(tenant) { owed.push_unique(number) }
+  }
+
+  expect report.statements.size == owed.size
+  for number, expected in @model.statements(owed) {
+    statement = report.statements[@tenants[number]]
+    amounts = statement.lines.map(line => line.bytes)
+    expect amounts.sum() + statement.overlap_bytes == report.bills[@tenants[number]].total()
+    expect amounts.size == expected.exact_lines.size and amounts.reversed().is_sorted()
+    expect is_within_a_byte(statement.overlap_bytes, expected.exact_overlap)
+    for line, exact in expected.exact_lines {
+      source = @source_of(line)
+      expect statement.lines.any(
+        given => given.source == source and is_within_a_byte(given.bytes, exact)
+      )
+    }
+  }
+}
+
 fn World.collect(edit self) {
   bytes_before = @model.live_bytes()
+  asked = @request_statements()
   report = @heap.collect()
   expected = @model.collect()
+  @expect_same_statements(report, asked)
   expect report.live_bytes == @model.live_bytes()
   expect report.freed_bytes == bytes_before - report.live_bytes
   expect report.bills.values().sum(bill => bill.total()) == report.live_bytes
@@ -177,9 +227,7 @@ fn World.collect(edit self) {
     bill = report.bills[@tenants[number]]
     expect bill.private_bytes == expected[number].private_bytes
     expect bill.gift_bytes == expected[number].gift_bytes
-
-    // This is just under 1, so that the floats' own error can't excuse a whole byte.
-    expect (F64(bill.share_bytes) - expected[number].exact_share).abs() < 1.0 - 1e-9
+    expect is_within_a_byte(bill.share_bytes, expected[number].exact_share)
     warning =
       report.warnings.get(@tenants[number]).map(given => (given.bytes_over, given.warnings_left))
     expect warning == tenant.judge(bill.total())
@@ -385,8 +433,8 @@ test "libraries that are given for many collections are billed as in the plain v
   }
 }
 
-// This test and the next compare the heap with itself, so they can't share a wrong rule with the
-// plain version.
+// This test and the next three compare the heap with itself, so they can't share a wrong rule with
+// the plain version.
 test "gifts never make a tenant that has none pay more, apart from an odd byte" (seed: u32) {
   var world = traders(seed), without = copy world.heap
   for gift in world.gifts { without.revoke(gift) }
@@ -416,6 +464,48 @@ test "swapping roots for gifts moves nobody's bill, apart from an odd byte" (see
     expect (bill.share_bytes - holding[tenant].share_bytes).abs() <= 1
     expect bill.private_bytes + bill.gift_bytes
       == holding[tenant].private_bytes + holding[tenant].gift_bytes
+  }
+}
+
+test "asking for statements changes no bill, then or later" (seed: u32) {
+  var world = traders(seed), unasked = copy world.heap
+  for _ in 0..6 {
+    _ = world.request_statements()
+    expect world.heap.collect().bills == unasked.collect().bills
+    gift = world.gifts[world.rng.below(world.gifts.size)]
+    world.heap.revoke(gift)
+    unasked.revoke(gift)
+  }
+}
+
+test "dropping a line lowers the next bill by its amount, apart from rounding" (seed: u32) {
+  var world = traders(seed)
+  tenant = world.tenants[world.running_tenant()]
+
+  // So that nothing else changes, nobody is stopped, and every gift's references are in roots.
+  for other in world.tenants {
+    world.heap.set_quota(other, 100_000) catch :tenant_gone {}
+  }
+
+  for object in world.objects.filter(each => world.heap.is_valid(each)) {
+    for slot in 0..world.heap.slot_count(object) {
+      found = world.heap.get(object, slot) catch :gift_ended { continue }
+      if found is some(ref) and ref.is_gift() { _ = world.heap.hold(tenant, ref) }
+    }
+  }
+
+  world.heap.request_statement(tenant)
+  report = world.heap.collect()
+  for line in report.statements[tenant].lines {
+    var heap = copy world.heap
+    match line.source {
+      :root(root) => heap.release(root)
+      :gift(gift) => heap.revoke(gift)
+    }
+
+    // The two bills and the line are each less than a byte from exact.
+    saved = report.bills[tenant].total() - heap.collect().bills[tenant].total()
+    expect (saved - line.bytes).abs() < 3
   }
 }
 

@@ -15,12 +15,16 @@ pub data Tenant {
 pub data Root { tenant: Int, link: Link, is_released: Bool = false }
 pub data Gift { giver: Int, object: Int, is_accepted: Bool = false, has_ended: Bool = false }
 pub data Bill { private_bytes: Int = 0, exact_share: F64 = 0.0, gift_bytes: Int = 0 }
+pub type Line = root(Int) | gift(Int)
+pub data Statement { exact_lines: Map<Line, F64> = Map(), exact_overlap: F64 = 0.0 }
 
 pub data Model {
   objects: List<Object> = [],
   tenants: List<Tenant> = [],
   roots: List<Root> = [],
   gifts: List<Gift> = [],
+  // For each object, as of the last collection.
+  keeper_counts: List<Int> = [],
 }
 
 pub fn Model.is_in_force(self, gift: Int) -> Bool {
@@ -110,7 +114,47 @@ pub fn Model.collect(edit self) -> List<Bill> {
     }
   }
 
+  @keeper_counts = keepers_of.map(keepers => keepers.size)
   bills
+}
+
+// Call this just after `collect`, before anyone is stopped.
+pub fn Model.statements(self, tenants: [Int]) -> Map<Int, Statement> {
+  gift_links = @live_links().keys().filter(link => link.gift is not none)
+  Map.of(tenants, tenant => (tenant, @statement_of(tenant, gift_links)))
+}
+
+fn Model.statement_of(self, tenant: Int, gift_links: [Link]) -> Statement {
+  var kept = Map<Line, Set<Int>>()
+  for number, root in @roots {
+    if root.tenant == tenant and not root.is_released and root.link.gift is none {
+      kept[:root(number)] = @reach([root.link.object])
+    }
+  }
+
+  for number, gift in @gifts {
+    if gift.giver == tenant and @is_in_force(number) {
+      kept[:gift(number)] =
+        @reach(gift_links.filter(link => link.gift == number).map(link => link.object))
+    }
+  }
+
+  var statement = Statement {}, lines_to = Map<Int, List<Line>>()
+  for line, objects in kept {
+    statement.exact_lines[line] = 0.0
+    for object in objects { lines_to.get_or_insert(object, []).push(line) }
+  }
+
+  for object, lines in lines_to {
+    part = F64(@objects[object].bytes) / F64(@keeper_counts[object])
+    if lines is [only] {
+      statement.exact_lines[only] += part
+    } else {
+      statement.exact_overlap += part
+    }
+  }
+
+  statement
 }
 
 // Warns or stops a tenant that's over its quota. If it's warned, this returns how many bytes it's
