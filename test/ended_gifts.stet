@@ -69,9 +69,20 @@ fn allocate_chain(edit heap: TenantHeap) -> Ref {
   links[0]
 }
 
-// Times a heap before a burst of gifts, and after they've all ended. An older and a newer gift stay
-// in force, and the receiver stays too.
+// A shared machine can run several times slower for longer than all of a timing's collections take.
+// So a burst that seems slow is made again in a new heap, where a real fault would be just as slow.
 fn check_burst(contents: Contents, place: Place, ending: Ending) {
+  var slowdowns = List<Text>()
+  for _ in 0..3 {
+    slowdowns.push(time_burst(contents, place, ending) else return)
+  }
+
+  fail Fault { what: slowdowns.join("; ") }
+}
+
+// Times a heap before a burst of gifts, and after they've all ended, and describes any slowdown. An
+// older and a newer gift stay in force, and the receiver stays too.
+fn time_burst(contents: Contents, place: Place, ending: Ending) -> Text? {
   var heap = TenantHeap.new()
   receiver = heap.add_tenant(ample)
   friend = heap.add_tenant(ample)
@@ -119,9 +130,8 @@ fn check_burst(contents: Contents, place: Place, ending: Ending) {
 
   // The factor allows for the machine's speed changing in between.
   after = collection_time(edit heap, older)
-  if after > before * 3 + most_added {
-    fail Fault { what: "{burst}: a collection went from {before} to {after}" }
-  }
+  if after <= before * 3 + most_added { return none }
+  "{burst}: a collection went from {before} to {after}"
 }
 
 // Ann makes five million offers between two of Bo's, and goes.
