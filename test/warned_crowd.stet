@@ -1,0 +1,86 @@
+// Most of a large library's users are warned at once, because the others left.
+import random
+import tenantheap { Ref, Tenant, TenantHeap, Warning }
+
+data Fault { what: Text }
+
+// How the library's objects refer to each other. A web is a tree that has cross links as well.
+type Layout = chain | tree | web
+
+fn main() {
+  for layout in Layout.all { check_crowd(layout) }
+}
+
+fn check(is_right: Bool, what: Str) {
+  if not is_right { fail Fault { what } }
+}
+
+// The objects are scattered in memory, and the first reaches them all.
+fn library_of(edit heap: TenantHeap, layout: Layout) -> List<Ref> {
+  var rng = random.new(1), objects = List.filled_by(1_000_000, _ => heap.allocate(60, slots: 3))
+  rng.shuffle(edit objects)
+  width = if layout is :chain { 1 } else { 2 }
+  for at in 1..objects.size {
+    heap.set(objects[(at - 1) / width], (at - 1) % width, objects[at])
+    if layout is :web { heap.set(objects[at], 2, objects[rng.below(objects.size)]) }
+  }
+
+  objects
+}
+
+fn check_crowd(layout: Layout) {
+  var heap = TenantHeap.new()
+  library = library_of(edit heap, layout)
+  tenants = List.filled_by(10_000, _ => heap.add_tenant(quota: 10_000))
+  for tenant in tenants {
+    heap.set_grace(tenant, grace: 1, margin: 5000)
+    _ = heap.hold(tenant, heap.allocate(3000))
+    _ = heap.hold(tenant, library[0])
+  }
+
+  first = heap.collect()
+  check(tenants.all(tenant => first.bills[tenant].total() == 9000), "the first bills")
+  for tenant in tenants[..4000] { heap.remove_tenant(tenant) }
+  stayers = tenants[4000..]
+
+  start = Clock.monotonic()
+  second = heap.collect()
+  time = Clock.monotonic() - start
+  Console.print("{layout.name}: {time}")
+  check(time <= 1s, "warning them took {time}")
+  for tenant in stayers {
+    check(second.warnings[tenant] == Warning { bytes_over: 3000, warnings_left: 0 }, "a warning")
+    statement = second.statements[tenant]
+    check(statement.lines.map(line => line.bytes) == [10_000, 3000], "a statement's lines")
+    check(statement.overlap_bytes == 0, "an overlap")
+    :root(own) = statement.lines[1].source else fail Fault { what: "a line has a gift" }
+    heap.release(own)
+  }
+
+  third = heap.collect()
+  check(stayers.all(tenant => third.bills[tenant].total() == 10_000), "the last bills")
+  check(third.warnings.is_empty() and third.stopped.is_empty(), "somebody is still over")
+  check_pieces(edit heap, layout, library, stayers)
+}
+
+// Each tenant also holds a different piece, so the library has to be divided differently for each.
+fn check_pieces(edit heap: TenantHeap, layout: Layout, library: [Ref], tenants: [Tenant]) {
+  for at, tenant in tenants {
+    _ = heap.hold(tenant, library[at * 100])
+    heap.request_statement(tenant)
+  }
+
+  start = Clock.monotonic()
+  report = heap.collect()
+  time = Clock.monotonic() - start
+  Console.print("{layout.name}, with pieces: {time}")
+
+  // Going through the library for each tenant would take minutes.
+  check(time <= 10s, "dividing the library took {time}")
+  if layout is not :chain { return }
+
+  // A hundred objects cost each tenant a byte.
+  for at, tenant in tenants {
+    check(report.statements[tenant].lines.map(line => line.bytes) == [at, 0], "a chain's lines")
+  }
+}
