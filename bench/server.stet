@@ -23,7 +23,7 @@ type Opening { object: Ref, slot: Int }
 
 pub type Server {
   style: Style,
-  heap: TenantHeap = TenantHeap.new(),
+  pub readonly heap: TenantHeap = TenantHeap.new(),
   rng: random.Rng = random.new(1),
   libraries: List<Library> = [],
   customers: List<Customer> = [],
