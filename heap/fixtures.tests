@@ -1,5 +1,7 @@
+import random
 import ./cells { page_size }
 import ./graph { Graph }
+import ./lines { Arrival }
 import ./marking { Marks }
 import ./objects { Slot, Store }
 import ./roots { Roots }
@@ -31,6 +33,37 @@ pub fn graph_of(edges: [List<u32>]) -> Graph {
   }
 
   graph
+}
+
+// Every edge leads to a higher number, and a few nodes have many.
+pub fn random_graph(edit rng: random.Rng) -> Graph {
+  count = 1 + rng.below(200)
+  stride = 1 + rng.below(count)
+  graph_of(List.filled_by(count, region => {
+    edge_count = rng.below(if rng.below(8) == 0 { 16 } else { 3 })
+    List.filled_by(edge_count, _ => u32(region + 1 + rng.below(stride))).filter(to => to < count)
+  }))
+}
+
+// Where a tenant's lines enter a graph. One may be the overlap, which comes after the others.
+pub fn random_starts(edit rng: random.Rng, graph: Graph, overlap: u32) -> List<Arrival> {
+  List.filled_by(rng.below(6), _ => Arrival {
+    line: u32(rng.below(overlap + 1)),
+    node: u32(rng.below(graph.node_count())),
+  })
+}
+
+// For each node of a random_graph, the only line that reaches it, or the overlap, or nothing.
+pub fn plain_lines(graph: Graph, starts: [Arrival], overlap: u32) -> List<List<u32>> {
+  var reaching = List.filled(graph.node_count(), List<u32>())
+  for start in starts { reaching[start.node].push_unique(start.line) }
+  for node in 0..graph.node_count() {
+    for line in copy reaching[node] {
+      for target in graph.targets_of(node) { reaching[target].push_unique(line) }
+    }
+  }
+
+  reaching.map(all => if all.size > 1 { [overlap] } else { all })
 }
 
 // Traces each tenant's list of roots.

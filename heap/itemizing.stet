@@ -8,15 +8,18 @@ import ./amounts { Amount, round_to }
 import ./census { Census }
 import ./components
 import ./excerpt { Excerpt }
-import ./graph { Entrance }
+import ./graph { Entrance, Graph }
+import ./lanes { Sheet, lane_count }
 import ./lines { Arrival, Walker }
 import ./objects { Store, by_gift }
 import ./regions
 import ./spans { Reach }
 
-// Each job needs 4 bytes for every region.
-const most_jobs = 16
-const least_per_job = 8
+// Each job needs 4 bytes for every region, and 64 more while it makes a pass.
+const most_jobs = 4
+
+// A span takes about as long as a tenant's share of a pass over this many regions and edges.
+const passed_per_step = 64
 
 // The starts have the objects that the tenant's lines refer to. The total is its bill's.
 pub data Request { line_count: u32, starts: List<Arrival>, total: Int }
@@ -25,31 +28,22 @@ pub data Request { line_count: u32, starts: List<Arrival>, total: Int }
 pub fn itemize(store: Store, census: Census, requests: [Request]) -> List<List<Int>> {
   var sheets = walk_private(store, census, requests)
   shared = condense(store, census, edit sheets)
-  job_size = max(sheets.size.ceil_div(most_jobs), least_per_job)
-  jobs = parallel.filled_by(sheets.size.ceil_div(job_size), job => {
-    var walker = Walker.new(shared.reach.region_count)
-    sheets[job * job_size..].first_items(job_size).map(sheet => sheet.finish(shared, edit walker))
+  job_size = sheets.size.ceil_div(most_jobs).round_up(lane_count)
+  bounds = List.filled_by(most_jobs + 1, job => min(job * job_size, sheets.size))
+  parallel.parts(edit sheets, bounds, (_, job) => {
+    if not job.is_empty() { shared.charge(edit job) }
   })
 
-  jobs.flat_map(job => job)
+  List.filled_by(requests.size, at => round_to(sheets[at].amounts, requests[at].total))
 }
-
-// A tenant's amounts for its private objects, and where its lines go on into shared ones.
-type Sheet { amounts: List<Amount>, exits: List<Arrival> = [], total: Int }
 
 fn walk_private(store: Store, census: Census, requests: [Request]) -> List<Sheet> {
   var walker = Walker.new(store.index_count())
   requests.map(request => {
-    var sheet = Sheet {
-      amounts: List.filled(request.line_count + 1, Amount.whole(0)),
-      total: request.total,
-    }
-
-    for arrival in walker.walk(
-      request.starts,
-      request.line_count,
-      object => private_targets(store, census, object),
-    ) {
+    var sheet = Sheet { amounts: List.filled(request.line_count + 1, Amount.whole(0)) }
+    overlap = request.line_count
+    arrivals = walker.walk(request.starts, overlap, from => private_targets(store, census, from))
+    for arrival in arrivals {
       if census.shared.has(arrival.node) {
         sheet.exits.push(arrival)
       } else if arrival.node > by_gift {
@@ -67,7 +61,7 @@ inline fn private_targets(store: Store, census: Census, object: u32) -> [u32] {
 }
 
 // Item n of `parts_before` is what one keeper would pay for all the regions before region n.
-type Condensed { reach: Reach, parts_before: List<Amount> }
+type Condensed { graph: Graph, reach: Reach, parts_before: List<Amount> }
 
 // Afterward the sheets' exits lead to regions, and not to objects.
 fn condense(store: Store, census: Census, edit sheets: [Sheet]) -> Condensed {
@@ -100,15 +94,26 @@ fn condense(store: Store, census: Census, edit sheets: [Sheet]) -> Condensed {
   }
 
   for at in 1..parts.size { parts[at].add(parts[at - 1]) }
-  Condensed { reach: Reach.of(merged.graph), parts_before: parts }
+  Condensed { reach: Reach.of(merged.graph), graph: merged.graph, parts_before: parts }
 }
 
-// Adds the tenant's parts of the shared objects, and rounds.
-fn Sheet.finish(self, shared: Condensed, edit walker: Walker) -> List<Int> {
-  var amounts = copy @amounts
-  shared.reach.divide(edit walker, @exits, u32(amounts.size - 1), (line, span) => {
-    amounts[line].add(shared.parts_before[span.end].less(shared.parts_before[span.first]))
-  })
+// Adds the tenants' parts of the shared objects, by spans unless a pass over the graph is quicker.
+fn Condensed.charge(self, edit sheets: [Sheet]) {
+  pass_steps = (@graph.node_count() + @graph.edges.items.size) / passed_per_step
+  var walker = Walker.new(@graph.node_count()), tangled = List<Int>()
+  for at, edit sheet in sheets {
+    overlap = u32(sheet.amounts.size - 1)
+    most_steps = 2 * sheet.exits.size + pass_steps
+    is_charged = @reach.divide(edit walker, sheet.exits, overlap, most_steps, (line, span) => {
+      sheet.amounts[line].add(@parts_before[span.end].less(@parts_before[span.first]))
+    })
 
-  round_to(amounts, @total)
+    if not is_charged { tangled.push(at) }
+  }
+
+  for group in tangled.chunks(lane_count) {
+    var together = group.map(at => sheets[at])
+    lanes.charge(@graph, @parts_before, edit together)
+    for lane, sheet in take together { sheets[group[lane]] = sheet }
+  }
 }

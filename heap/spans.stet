@@ -91,16 +91,26 @@ fn Reach.add_row(edit self, spans: [Span], leads: [u32]) {
 }
 
 // Divides the regions that a tenant reaches into spans, and gives each to `charge` with the only
-// line that reaches it, or else `overlap`.
+// line that reaches it, or else `overlap`. If that would take more than most_steps spans and leads,
+// it charges nothing and returns false.
 pub fn Reach.divide(
   self,
   edit walker: Walker,
   starts: [Arrival],
   overlap: u32,
+  most_steps: Int,
   charge: fn(u32, Span),
-) {
+) -> Bool {
+  var steps = 0
+  arrivals = walker.walk(starts, overlap, region => {
+    leads = @leads.row(@row_of(region))
+    steps += leads.size + @ends.row(@row_of(region)).size
+    if steps > most_steps { [] } else { leads }
+  })
+
+  if steps > most_steps { return false }
   var found = List<LineSpan>()
-  for arrival in walker.walk(starts, overlap, region => @leads.row(@row_of(region))) {
+  for arrival in arrivals {
     row = @row_of(arrival.node)
     ends = @ends.row(row)
     for at, first in @firsts.row(row) {
@@ -108,6 +118,12 @@ pub fn Reach.divide(
     }
   }
 
+  separate(found, overlap, charge)
+  true
+}
+
+// Cuts the spans up so that no region is in two.
+inline fn separate(take found: List<LineSpan>, overlap: u32, charge: fn(u32, Span)) {
   found.sort_by_int(each => each.span.first)
 
   // Of the spans so far, `line` has the one that ends last, at `end`. Another line's go as far as

@@ -1,43 +1,27 @@
 import random
-import ./fixtures { graph_of }
-
-// Some regions have many edges, so that there are leads as well as spans.
-fn random_graph(edit rng: random.Rng) -> Graph {
-  count = 1 + rng.below(200)
-  stride = 1 + rng.below(count)
-  graph_of(List.filled_by(count, region => {
-    edge_count = rng.below(if rng.below(8) == 0 { 16 } else { 3 })
-    List.filled_by(edge_count, _ => u32(region + 1 + rng.below(stride))).filter(to => to < count)
-  }))
-}
+import ./fixtures { graph_of, plain_lines, random_graph, random_starts }
 
 test "each region is charged once, to the only line that reaches it or to the overlap" (seed: u32) {
   var rng = random.new(seed)
   graph = random_graph(edit rng)
-  count = graph.node_count()
   reach = Reach.of(graph)
   overlap: u32 = 3
-  var walker = Walker.new(count)
+  var walker = Walker.new(graph.node_count())
   for _ in 0..5 {
-    starts = List.filled_by(rng.below(6), _ => Arrival {
-      line: u32(rng.below(4)),
-      node: u32(rng.below(count)),
-    })
+    starts = random_starts(edit rng, graph, overlap)
+    var charged = List.filled(graph.node_count(), List<u32>()), most_steps = 1
 
-    var charged = List.filled(count, List<u32>())
-    reach.divide(edit walker, starts, overlap, (line, span) => {
-      for region in span.first..span.end { charged[region].push(line) }
-    })
+    // A try that gives up has to leave nothing behind.
+    loop {
+      is_charged = reach.divide(edit walker, starts, overlap, most_steps, (line, span) => {
+        for region in span.first..span.end { charged[region].push(line) }
+      })
 
-    var lines = List.filled(count, List<u32>())
-    for start in starts { lines[start.node].push_unique(start.line) }
-    for region in 0..count {
-      for line in copy lines[region] {
-        for target in graph.targets_of(region) { lines[target].push_unique(line) }
-      }
-
-      expect charged[region] == if lines[region].size > 1 { [overlap] } else { lines[region] }
+      if is_charged { break }
+      most_steps *= 4
     }
+
+    expect charged == plain_lines(graph, starts, overlap)
   }
 }
 

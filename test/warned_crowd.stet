@@ -4,8 +4,9 @@ import tenantheap { Ref, Tenant, TenantHeap, Warning }
 
 data Fault { what: Text }
 
-// How the library's objects refer to each other. A web is a tree that has cross links as well.
-type Layout = chain | tree | web
+// How the library's objects refer to each other. A web is a tree that has cross links as well, and
+// a mesh's lead only downward, so that it has no cycles.
+type Layout = chain | tree | web | mesh
 
 fn main() {
   for layout in Layout.all { check_crowd(layout) }
@@ -17,12 +18,15 @@ fn check(is_right: Bool, what: Str) {
 
 // The objects are scattered in memory, and the first reaches them all.
 fn library_of(edit heap: TenantHeap, layout: Layout) -> List<Ref> {
-  var rng = random.new(1), objects = List.filled_by(1_000_000, _ => heap.allocate(60, slots: 3))
+  var rng = random.new(1), objects = List.filled_by(1_000_000, _ => heap.allocate(60, slots: 6))
   rng.shuffle(edit objects)
   width = if layout is :chain { 1 } else { 2 }
   for at in 1..objects.size {
     heap.set(objects[(at - 1) / width], (at - 1) % width, objects[at])
     if layout is :web { heap.set(objects[at], 2, objects[rng.below(objects.size)]) }
+    if layout is :mesh {
+      heap.set(objects[at / 4 + rng.below(at / 4 + 1)], 2 + at % 4, objects[at])
+    }
   }
 
   objects
@@ -77,10 +81,28 @@ fn check_pieces(edit heap: TenantHeap, layout: Layout, library: [Ref], tenants: 
 
   // Going through the library for each tenant would take minutes.
   check(time <= 10s, "dividing the library took {time}")
-  if layout is not :chain { return }
 
   // A hundred objects cost each tenant a byte.
+  for at in [1, 2, 50, 5999] {
+    overlap = report.statements[tenants[at]].overlap_bytes
+    check((overlap * 100 - reach_count(heap, library[at * 100])).abs() < 100, "a piece's overlap")
+  }
+
+  if layout is not :chain { return }
   for at, tenant in tenants {
     check(report.statements[tenant].lines.map(line => line.bytes) == [at, 0], "a chain's lines")
   }
+}
+
+fn reach_count(heap: TenantHeap, start: Ref) -> Int {
+  var found = Set<Ref>(), waiting: List<Ref> = [start]
+  while waiting.pop() is some(object) {
+    if found.has(object) { continue }
+    found.add(object)
+    for slot in 0..heap.slot_count(object) {
+      if heap.get(object, slot) is some(target) { waiting.push(target) }
+    }
+  }
+
+  found.size
 }
