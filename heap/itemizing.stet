@@ -26,6 +26,9 @@ pub data Request { line_count: u32, starts: List<Arrival>, total: Int }
 
 // Returns the bytes of each request's lines, followed by those of its overlap.
 pub fn itemize(store: Store, census: Census, requests: [Request]) -> List<List<Int>> {
+  claim result.size == requests.size
+  claim every at, bytes in result { bytes.sum() == requests[at].total }
+
   var sheets = walk_private(store, census, requests)
   shared = condense(store, census, edit sheets)
   job_size = sheets.size.ceil_div(most_jobs).round_up(lane_count)
