@@ -1,6 +1,6 @@
 #!/bin/sh
-# Adds the package to a new program, and runs the README's example there. With --prove, it proves
-# that program too.
+# Adds the package to a new program, and runs the README's examples there. With --prove, it proves
+# them too.
 set -eu
 
 package=$PWD
@@ -10,8 +10,16 @@ trap 'rm -rf "$scratch"' EXIT
 stet new "$scratch/caller" tool empty
 cd "$scratch/caller"
 stet add "$package" edge/tenantheap
-awk '/^```/ { inside = /stet/; next } inside' "$package/README.md" > src/main.stet
+option=${1-}
 
-stet run > "$scratch/printed"
-printf '5000\n5300 300\n0\n' | diff - "$scratch/printed"
-if [ "${1-}" = --prove ]; then stet prove; fi
+# Takes the example's number, and what it should print.
+check_example() {
+  awk -v wanted="$1" '/^```/ { inside = /stet/ && ++seen == wanted; next } inside' \
+    "$package/README.md" > src/main.stet
+  stet run > "$scratch/printed"
+  printf '%b' "$2" | diff - "$scratch/printed"
+  if [ "$option" = --prove ]; then stet prove; fi
+}
+
+check_example 1 '5000\n5300 300\n0\n'
+check_example 2 '200 over, 1 left\n500\n'
