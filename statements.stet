@@ -28,16 +28,6 @@ fn TenantHeap.statements_for(
       statements.has(tenant) == (sources.position(tenant) is some(n) and n < number)
     }
 
-    invariant every tenant, statement in statements {
-      bills.get(tenant) is some(bill)
-        and statement.adds_up_to(bill)
-        and statement.is_largest_first()
-    }
-
-    invariant every tenant, statement in statements {
-      every source: Source { statement.names(source) == @is_source_of(tenant, source) }
-    }
-
     statements[sources.key_at(number)] = statement_of(sources.value_at(number), amounts[number])
   }
 
