@@ -6,9 +6,6 @@
 import ./graph { Graph, Rows }
 import ./lines { Arrival, Walker }
 
-// A region copies a target's spans and leads if it has at most this many. That keeps memory linear.
-const most_copied = 8
-
 // The regions from `first` up to `end`.
 pub data Span { first: u32, end: u32 }
 
@@ -23,8 +20,9 @@ pub type Reach {
   leads: Rows = Rows.new(),
 }
 
-// Every edge has to lead to a region with a higher number.
-pub fn Reach.of(graph: Graph) -> Reach {
+// Every edge has to lead to a region with a higher number. A region copies a target's spans and
+// leads only if it has at most most_copied, which keeps memory linear.
+pub fn Reach.of(graph: Graph, most_copied: Size = 8) -> Reach {
   var reach = Reach { region_count: graph.node_count() }
   var furthest = List.filled_by(graph.node_count(), region => u32(region))
   var spans = List<Span>(), leads = List<u32>()
@@ -32,7 +30,7 @@ pub fn Reach.of(graph: Graph) -> Reach {
     spans.push(Span { first: u32(region), end: u32(region + 1) })
     for target in graph.targets_of(region) {
       furthest[region] = max(furthest[region], furthest[target])
-      reach.describe(target, edit spans, edit leads)
+      reach.describe(target, most_copied, edit spans, edit leads)
     }
 
     join(edit spans)
@@ -50,7 +48,13 @@ pub fn Reach.of(graph: Graph) -> Reach {
 inline fn Reach.row_of(self, region: u32) -> Size { @region_count - 1 - region }
 
 // Adds spans and leads that stand for all that the region reaches.
-fn Reach.describe(self, region: u32, edit spans: List<Span>, edit leads: List<u32>) {
+fn Reach.describe(
+  self,
+  region: u32,
+  most_copied: Size,
+  edit spans: List<Span>,
+  edit leads: List<u32>,
+) {
   row = @row_of(region)
   ends = @ends.row(row)
   if ends.size + @leads.row(row).size <= most_copied {

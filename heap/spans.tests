@@ -4,7 +4,9 @@ import ./fixtures { graph_of, plain_lines, random_graph, random_starts }
 test "each region is charged once, to the only line that reaches it or to the overlap" (seed: u32) {
   var rng = random.new(seed)
   graph = random_graph(edit rng)
-  reach = Reach.of(graph)
+
+  // Graphs this small only have many leads if little is copied.
+  reach = Reach.of(graph, most_copied: [0, 1, 2, 8][rng.below(4)])
   overlap: u32 = 3
   var walker = Walker.new(graph.node_count())
   for _ in 0..5 {
