@@ -471,7 +471,13 @@ test "asking for statements changes no bill, then or later" (seed: u32) {
   var world = traders(seed), unasked = copy world.heap
   for _ in 0..6 {
     _ = world.request_statements()
-    expect world.heap.collect().bills == unasked.collect().bills
+    report = world.heap.collect()
+    plain = unasked.collect()
+    expect report.bills == plain.bills and report.stopped == plain.stopped
+    for number, tenant in world.tenants {
+      if report.stopped.has(tenant) { world.model.tenants[number].is_running = false }
+    }
+
     gift = world.gifts[world.rng.below(world.gifts.size)]
     world.heap.revoke(gift)
     unasked.revoke(gift)
