@@ -1,7 +1,9 @@
 # Notes
 
 ## Open questions about the spec
-None.
+- The ticket has a collection free the objects that a stopped tenant kept. For one that a running
+  tenant keeps too, that would break rule 5, or a gift that's still in force. So an object is reclaimed
+  only if all its keepers are stopped. Is that what was meant?
 
 ## Rules that must always hold
 1. The bills add up exactly to the live bytes.
@@ -15,6 +17,8 @@ None.
 7. A reference to a freed object never leads to another object.
 8. If I have no gift of my own in force, gifts never make me pay more, apart from an odd byte of rounding.
 9. My statement adds up exactly to my bill, and names only my own roots and gifts.
+10. Just after a collection, the allocated bytes are exactly its live bytes less its reclaimed bytes.
+11. A collection uses up at most one of my warnings.
 
 ## Other rules
 The owner has decided these:
@@ -24,9 +28,14 @@ The owner has decided these:
 - Roots and offers are neither billed nor limited. That's the host's job.
 - Gifts are read-only.
 - A receiver goes on paying for its own earlier gift inside one that it accepts.
+- A stopped tenant's memory is reclaimed by the collection that stops it, whose report otherwise
+  describes the heap as it was billed. A removed tenant's memory goes at the next, as freed bytes.
+- A gift that a stopped tenant had received from a running one stays in force until it lapses.
 
 The rest are the package's own:
-- A stopped tenant has a bill in the collection that stops it. Its memory goes at the next one.
+- A stopped tenant has a bill in the collection that stops it.
+- Nothing that a running tenant was billed for is reclaimed, even if it kept that only by a gift whose
+  last reference was in a stopped tenant's root or object.
 - A tenant that inherits a stopped neighbor's share isn't billed for it until the next collection.
 - An offer lasts until it's accepted or revoked, or its giver goes. It can be accepted only once.
 - An accepted gift lapses when a collection finds no live root or object that refers to any of it.
