@@ -1,7 +1,8 @@
 // Runs the phases of a collection.
+import ./bits { Bits }
 import ./census { KeeperCounts }
 import ./components
-import ./gift_trace { GiftView, is_live_slot }
+import ./gift_trace { GiftView, Given, is_live_slot }
 import ./marking { Marks }
 import ./objects { Slot, Store, by_gift }
 import ./regions
@@ -54,38 +55,18 @@ pub fn Collector.collect(
   claim store.is_swept_from(old store, @marks.marked)
     and result.freed_bytes == old store.bytes - store.bytes
 
-  // Those include all that the roots, the gifts in force and they themselves refer to.
-  claim (old store).is_closed(@marks.marked)
-  claim every tenant in roots {
-    every object: u32 {
-      if object > by_gift and tenant.holds(Slot { target: object }) {
-        @marks.marked.contains(object)
-      }
-    }
-  }
-
+  claim is_enough(@marks.marked, old store, roots, gifts)
   claim every slot: Slot {
     if is_live_slot(slot, old store, gifts, @marks.marked) {
       gifts.is_among(slot.gift, result.is_referred_to)
-        and (@marks.marked.contains(slot.target) or not gifts.is_in_force(slot.gift))
     }
   }
 
   tenant_count = roots.size
-  @summaries.drop_stale(store)
-  @marks.reset(store, @summaries)
-  var findings = tenant_trace.trace(store, edit @marks, edit @summaries, roots)
-  var search = Search.new(store, edit @marks, edit @summaries, edit findings)
-  var given =
-    gift_trace.trace(store, edit @marks, edit @summaries, edit search, gifts, tenant_count)
-  search.refund(edit findings.claimed_bytes, edit given.bytes)
-  shared = search.finish(store, edit @marks, edit @summaries)
+  Traced { held_bytes, given, shared } = mark(store, edit @marks, edit @summaries, roots, gifts)
   (ledger, keeper_counts) = bill_keepers(store, edit @marks, edit @summaries, shared, tenant_count)
   Totals {
-    private_bytes: List.filled_by(
-      tenant_count,
-      n => findings.claimed_bytes[n] + ledger.sole_bytes[n],
-    ),
+    private_bytes: List.filled_by(tenant_count, n => held_bytes[n] + ledger.sole_bytes[n]),
     share_bytes: ledger.share_bytes(),
     shared_bytes: ledger.shared_bytes,
     gift_bytes: bill_givers(gifts.payers, given.bytes, ledger),
@@ -93,6 +74,68 @@ pub fn Collector.collect(
     is_referred_to: given.is_referred_to,
     keeper_counts,
   }
+}
+
+// Like `collect`, but it bills nobody, and just returns the total size of what it frees.
+pub fn Collector.reclaim(
+  edit self,
+  edit store: Store,
+  roots: [read Roots],
+  gifts: GiftView,
+) -> Int {
+  proved require @summaries.are_sealed(store) and gifts.has_payers_below(roots.size)
+  claim @marks.fit(@summaries, store)
+  claim store.is_swept_from(old store, @marks.marked) and result == old store.bytes - store.bytes
+  claim is_enough(@marks.marked, old store, roots, gifts)
+
+  _ = mark(store, edit @marks, edit @summaries, roots, gifts)
+  store.sweep(@marks.marked)
+}
+
+// The marked objects include all that the roots, the gifts in force and they themselves refer to.
+pub spec fn is_enough(marked: Bits, store: Store, roots: [read Roots], gifts: GiftView) -> Bool {
+  store.is_closed(marked)
+    and (every tenant in roots {
+      every object: u32 {
+        if object > by_gift and tenant.holds(Slot { target: object }) { marked.contains(object) }
+      }
+    })
+    and every slot: Slot {
+      if is_live_slot(slot, store, gifts, marked) {
+        marked.contains(slot.target) or not gifts.is_in_force(slot.gift)
+      }
+    }
+}
+
+// Each tenant's bytes, as a holder and as a giver, leave out what's in `shared`.
+type Traced { held_bytes: List<Int>, given: Given, shared: Shared }
+
+// Marks the live objects.
+fn mark(
+  store: Store,
+  edit marks: Marks,
+  edit summaries: Summaries,
+  roots: [read Roots],
+  gifts: GiftView,
+) -> Traced {
+  proved require summaries.agree_with(marks.labels) and summaries.are_sealed(store)
+  proved require gifts.has_payers_below(roots.size)
+  claim marks.fit(summaries, store) and is_enough(marks.marked, store, roots, gifts)
+  claim every object in result.shared.nodes.objects { marks.marked.contains(object) }
+  claim every slot: Slot {
+    if is_live_slot(slot, store, gifts, marks.marked) {
+      gifts.is_among(slot.gift, result.given.is_referred_to)
+    }
+  }
+
+  summaries.drop_stale(store)
+  marks.reset(store, summaries)
+  var findings = tenant_trace.trace(store, edit marks, edit summaries, roots)
+  var search = Search.new(store, edit marks, edit summaries, edit findings)
+  var given = gift_trace.trace(store, edit marks, edit summaries, edit search, gifts, roots.size)
+  search.refund(edit findings.claimed_bytes, edit given.bytes)
+  shared = search.finish(store, edit marks, edit summaries)
+  Traced { held_bytes: findings.claimed_bytes, given, shared }
 }
 
 // Splits the shared objects among their keepers, and summarizes them.

@@ -146,3 +146,21 @@ test "keepers are counted whether a summary is alone, led to, merged, broken up 
   expect scene.keeper_counts([[5], [5, 6], [3]]) == [2, 2, 3, 3, 2, 1]
   expect scene.keeper_counts([[5, 6]]) == [1, 1, 1, 1, 1, 1]
 }
+
+fn Scene.reclaim(edit self, roots: [List<u32>]) -> Int {
+  tenants = roots.map(objects => roots_of(objects))
+  @collector.reclaim(edit @store, borrow_each(tenants), GiftView {})
+}
+
+test "reclaiming keeps a summary until its last holder has gone" {
+  var scene = scene()
+  expect scene.reclaim([[], [1], []]) == 2 and scene.summary_sizes() == [4]
+  expect scene.reclaim([[], [], []]) == 4 and scene.summary_sizes().is_empty()
+}
+
+test "a summary that reclaiming leaves with one holder is billed as private" {
+  var scene = scene()
+  expect scene.reclaim([[], [1], [5, 6]]) == 0
+  totals = scene.collect([[5, 6], [1]])
+  expect totals.private_bytes == [2, 4] and totals.freed_bytes == 0
+}
