@@ -49,6 +49,7 @@ fn TenantHeap.mark_and_sweep(edit self) -> (Report, KeeperCounts) {
   report = Report {
     live_bytes: @store.bytes,
     freed_bytes: totals.freed_bytes,
+    reclaimed_bytes: 0,
     shared_bytes: totals.shared_bytes,
     bills,
     warnings: Map(),

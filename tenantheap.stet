@@ -7,7 +7,7 @@
 
 pub module
 
-part collecting, quotas, statements, rules, proofs/gift_bills
+part collecting, quotas, statements, reclaiming, rules, proofs/gift_bills
 
 import ./heap/bits { Bits }
 import ./heap/census { Census, KeeperCounts }
@@ -95,10 +95,13 @@ pub data Statement {
   overlap_bytes: Int,
 }
 
-// What a collection found.
+// What a collection found. It describes the heap as it was billed, before anyone was stopped.
 pub data Report {
   live_bytes: Int,
+  // The garbage, which nobody kept.
   freed_bytes: Int,
+  // The part of live_bytes that only the stopped tenants kept, which has been freed as well.
+  reclaimed_bytes: Int,
   // The part of live_bytes that two or more tenants keep.
   shared_bytes: Int,
   // Every tenant that was running has a bill, even if it has now been stopped.
@@ -107,7 +110,7 @@ pub data Report {
   // For those that were warned, and those that the host asked about, even if they've been stopped.
   statements: Map<Tenant, Statement>,
   // These were over quota, and past their margins or out of warnings. The heap has dropped their
-  // roots and ended their gifts, and the host should end their scripts.
+  // roots, ended their gifts and reclaimed their memory, and the host should end their scripts.
   stopped: List<Tenant>,
 }
 
@@ -134,15 +137,15 @@ pub type TenantHeap {
   claim every pub method {
     if fails { identical(self, old self) }
   }
-  // Whoever else is stopped or removed, a tenant goes on holding all that it did, and that's just
-  // as it was. Even one that's stopped loses nothing until the next collection.
+  // Whoever else is stopped or removed, a running tenant goes on holding all that it did, and
+  // that's just as it was.
   claim every pub method except [set, release] {
     every tenant: Tenant {
       every path: List<u32> {
-        if (old self).holds(tenant, path) {
+        if (old self).holds(tenant, path) and @is_running(tenant) {
           (every object in path {
             @store.is_live(object) and @store.has_same(old @store, object)
-          }) and (@holds(tenant, path) or not @is_running(tenant))
+          }) and @holds(tenant, path)
         }
       }
     }
@@ -711,14 +714,13 @@ pub fn TenantHeap.is_in_force(self, gift: Gift) -> Bool {
 // Collection
 
 // Frees every object that no tenant can reach, bills the tenants for the rest, and warns or stops
-// those whose bills are over their quotas. What only the stopped ones held is freed by the next
-// collection.
+// those whose bills are over their quotas. Then it frees what only the stopped ones kept.
 pub fn TenantHeap.collect(edit self) -> Report {
   claim result.bills.values().sum(bill => bill.private_bytes + bill.share_bytes + bill.gift_bytes)
     == result.live_bytes
 
-  // Those are the sizes of the objects that are left, and the rest were freed.
-  claim result.live_bytes == @store.cells.total_size()
+  // Those are the sizes of the objects that are left or were reclaimed, and the rest were freed.
+  claim @allocated_bytes() == result.live_bytes - result.reclaimed_bytes
   claim result.freed_bytes == (old @store).cells.total_size() - result.live_bytes
 
   // Only the giver of a gift that's in force pays for gifts.
@@ -782,6 +784,12 @@ pub fn TenantHeap.collect(edit self) -> Report {
   (report, keeper_counts) = @mark_and_sweep()
   verdicts = judge(edit @accounts, report.bills)
   statements = @statements_for(verdicts.owed_statements, report.bills, keeper_counts)
-  stop(edit @accounts, verdicts.stopped)
-  Report { ..report, warnings: verdicts.warnings, statements, stopped: verdicts.stopped }
+  reclaimed_bytes = @stop_and_reclaim(verdicts.stopped)
+  Report {
+    ..report,
+    reclaimed_bytes,
+    warnings: verdicts.warnings,
+    statements,
+    stopped: verdicts.stopped,
+  }
 }

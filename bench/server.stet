@@ -31,6 +31,7 @@ pub type Server {
   loans: List<Loan> = [],
   // The slots of the tree being built that could still take a child.
   openings: List<Opening> = [],
+  last_reclaimed_bytes: Int = 0,
   // Mixes together all that the heap has answered, so that two builds can be compared.
   pub readonly digest: Int = 0,
 }
@@ -57,7 +58,10 @@ pub fn Server.new(tenant_count: Size, style: Style) -> Server {
 // Collects, and replaces the tenants that were stopped.
 pub fn Server.collect(edit self) -> Report {
   report = @heap.collect()
-  for amount in [report.live_bytes, report.freed_bytes, report.shared_bytes] { @note(amount) }
+
+  // Older builds freed the reclaimed bytes a collection later, and their digests still apply.
+  freed_bytes = report.freed_bytes + replace(edit @last_reclaimed_bytes, report.reclaimed_bytes)
+  for amount in [report.live_bytes, freed_bytes, report.shared_bytes] { @note(amount) }
   for customer in 0..@customers.size {
     bill = report.bills[@customers[customer].tenant]
     for amount in [bill.private_bytes, bill.share_bytes, bill.gift_bytes] { @note(amount) }

@@ -10,6 +10,8 @@ fn collect_and_print(edit heap: TenantHeap, names: Map<Tenant, Text>, title: Str
     verdict = if report.stopped.has(tenant) { ", stopped" } else { "" }
     Console.print("  {name.pad_end(8)}{parts} = {bill.total()}{verdict}")
   }
+
+  if report.reclaimed_bytes > 0 { Console.print("  {report.reclaimed_bytes} bytes reclaimed") }
 }
 
 fn main() {

@@ -17,7 +17,8 @@ test "the gallery is stopped, and the others keep the library" {
       shop    100 private + 1000 shared + 0 given = 1100
       blog    100 private + 1000 shared + 0 given = 1100
       gallery 50100 private + 1000 shared + 5000 given = 56100, stopped
-    The others carry on: 3200 bytes live, 55100 freed
+      55100 bytes reclaimed
+    The others carry on: 3200 bytes live, 0 freed
       shop    100 private + 1500 shared + 0 given = 1600
       blog    100 private + 1500 shared + 0 given = 1600
     The library still has its 3000 bytes.

@@ -215,6 +215,10 @@ fn World.collect(edit self) {
     @model.tenants[number].is_running = is_running
     if @heap.is_running(@tenants[number]) != is_running { @disagree("tenant {number}'s fate") }
   }
+
+  if report.reclaimed_bytes != @model.reclaim() {
+    @disagree("{report.reclaimed_bytes} bytes were reclaimed")
+  }
 }
 
 fn World.statement_agrees(self, statement: Statement, expected: model.Statement) -> Bool {

@@ -237,6 +237,8 @@ fn World.collect(edit self) {
   }
 
   expect report.stopped.size == stopped
+  expect report.reclaimed_bytes == @model.reclaim()
+  expect @heap.allocated_bytes() == @model.live_bytes()
   @expect_same_handles()
   if stopped > 0 { @expect_survivors_unharmed() }
 }
@@ -255,9 +257,14 @@ fn World.expect_same_handles(self) {
   for number, gift in @gifts { expect @heap.is_in_force(gift) == @model.is_in_force(number) }
 }
 
-// The stopped tenants' memory goes at the next collection, so this looks at a copy after that.
+// The stopped tenants' gifts are cleared away by the next collection, so this looks at a copy after
+// that. Its quotas are lifted, since a survivor that it stopped would lose its own objects.
 fn World.expect_survivors_unharmed(self) {
   var later = copy @heap
+  for tenant in @tenants {
+    later.set_quota(tenant, 1 << 40) catch :tenant_gone {}
+  }
+
   _ = later.collect()
   for tenant in 0..@tenants.size {
     for object in @model.held_by(tenant) { expect later.is_valid(@objects[object]) }

@@ -24,7 +24,7 @@ pub data Model {
   roots: List<Root> = [],
   gifts: List<Gift> = [],
   // For each object, as of the last collection.
-  keeper_counts: List<Int> = [],
+  keepers: List<List<Int>> = [],
 }
 
 pub fn Model.is_in_force(self, gift: Int) -> Bool {
@@ -114,7 +114,7 @@ pub fn Model.collect(edit self) -> List<Bill> {
     }
   }
 
-  @keeper_counts = keepers_of.map(keepers => keepers.size)
+  @keepers = keepers_of
   bills
 }
 
@@ -146,7 +146,7 @@ fn Model.statement_of(self, tenant: Int, gift_links: [Link]) -> Statement {
   }
 
   for object, lines in lines_to {
-    part = F64(@objects[object].bytes) / F64(@keeper_counts[object])
+    part = F64(@objects[object].bytes) / F64(@keepers[object].size)
     if lines is [only] {
       statement.exact_lines[only] += part
     } else {
@@ -168,6 +168,19 @@ pub fn Tenant.judge(edit self, billed: Int) -> (Int, Int)? {
   @is_running = billed <= @quota + @margin and @run < @grace
   @run += 1
   if @is_running { (billed - @quota, @grace - @run) } else { none }
+}
+
+// Call this once the tenants have been judged. It frees the objects whose keepers have all been
+// stopped, and returns their total size.
+pub fn Model.reclaim(edit self) -> Int {
+  var bytes = 0
+  for number, keepers in @keepers {
+    if keepers.is_empty() or keepers.any(tenant => @tenants[tenant].is_running) { continue }
+    @objects[number].is_freed = true
+    bytes += @objects[number].bytes
+  }
+
+  bytes
 }
 
 pub fn Model.live_bytes(self) -> Int {

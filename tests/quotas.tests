@@ -10,10 +10,10 @@ test "a tenant is stopped one byte over its quota, and not at it" {
   _ = heap.hold(ann, heap.allocate(1))
   report = heap.collect()
   expect report.stopped == [ann] and report.bills[ann].total() == 101
-  expect not heap.is_running(ann)
+  expect not heap.is_running(ann) and report.reclaimed_bytes == 101
 
   later = heap.collect()
-  expect later.freed_bytes == 101 and later.bills.is_empty() and later.stopped.is_empty()
+  expect later.freed_bytes == 0 and later.bills.is_empty() and later.stopped.is_empty()
 }
 
 test "stopping a tenant leaves what it shared, and its neighbor then pays for that" {
