@@ -22,6 +22,8 @@ pub data GiftView {
   numbers: [u32] = [],
   // For each entry in use, its giver's number if it's in force.
   payers: List<Int?> = [],
+  // Whether a slot that refers by way of a gift counts even if its own object is to be freed.
+  counts_every_slot: Bool = false,
 }
 
 pub data Given {
@@ -50,10 +52,11 @@ pub spec fn GiftView.is_among(self, gift: u32, entries: [Bool]) -> Bool {
   @numbers.get(gift) is some(number) and entries.get(number) == true
 }
 
-// One of the view's slots, or of a marked object's.
+// One of the view's slots, or of an object's whose slots count.
 pub spec fn is_live_slot(slot: Slot, store: Store, gifts: GiftView, marked: Bits) -> Bool {
   gifts.slots.has(slot) or any place: Place {
-    marked.contains(place.object) and store.gift_slots.get(place) == slot
+    (gifts.counts_every_slot or marked.contains(place.object))
+      and store.gift_slots.get(place) == slot
   }
 }
 
@@ -67,7 +70,8 @@ spec fn is_kept_slot(
   summaries: Summaries,
 ) -> Bool {
   gifts.slots.has(slot) or any place: Place {
-    search.keeps(place.object, marks, summaries) and store.gift_slots.get(place) == slot
+    (gifts.counts_every_slot or search.keeps(place.object, marks, summaries))
+      and store.gift_slots.get(place) == slot
   }
 }
 
@@ -102,7 +106,7 @@ pub fn trace(
     is_referred_to: List.filled(gifts.payers.size, false),
   }
 
-  inner = InnerSlots.set_aside(store, search.held, edit slots)
+  inner = InnerSlots.set_aside(store, search.held, gifts.counts_every_slot, edit slots)
   var roots = List<Visit>()
   given.follow(slots.take(), gifts, edit roots)
   roots = trace_on_cores(store, edit marks, summaries, search, roots, edit given.bytes)
@@ -345,11 +349,16 @@ type InnerSlots { objects: Bits, slots: List<(u32, Slot)> }
     every i in 0..j { @slots[i].0 <= @slots[j].0 }
   }
 
-// Adds the held objects' slots to `live`, and returns the rest.
-fn InnerSlots.set_aside(store: Store, held: Bits, edit live: List<Slot>) -> InnerSlots {
+// Adds the held objects' slots to `live`, or with adds_all every object's, and returns the rest.
+fn InnerSlots.set_aside(
+  store: Store,
+  held: Bits,
+  adds_all: Bool,
+  edit live: List<Slot>,
+) -> InnerSlots {
   claim (old live).is_prefix_of(live)
   claim every place, slot in store.gift_slots {
-    if held.contains(place.object) {
+    if adds_all or held.contains(place.object) {
       live.has(slot)
     } else {
       result.slots.has((place.object, slot))
@@ -360,10 +369,14 @@ fn InnerSlots.set_aside(store: Store, held: Bits, edit live: List<Slot>) -> Inne
   for place, slot in store.gift_slots {
     invariant every done, its in store.gift_slots {
       _rest.has(done)
-        or if held.contains(done.object) { live.has(its) } else { slots.has((done.object, its)) }
+        or if adds_all or held.contains(done.object) {
+          live.has(its)
+        } else {
+          slots.has((done.object, its))
+        }
     }
 
-    if held.has(place.object) {
+    if adds_all or held.has(place.object) {
       live.push(slot)
     } else {
       objects.add(place.object)
