@@ -18,6 +18,9 @@ const gift_count = 200_000
 // This is about what the ticket allows: a millisecond for five million.
 const most_added = 50us
 
+// A heap's time is that of its quickest collection, so that an interruption doesn't count.
+const timed_collections = 20
+
 fn main() {
   for contents in Contents.all {
     for place in Place.all {
@@ -36,18 +39,12 @@ fn box_of(edit heap: TenantHeap, contents: Ref?) -> Ref {
   box
 }
 
-// The quickest of several, so that a busy machine doesn't count. Each frees a box that has this
-// Ref.
+// The collection frees a box that has this Ref.
 fn collection_time(edit heap: TenantHeap, ref: Ref?) -> Duration {
-  var least = 1h
-  for _ in 0..20 {
-    _ = box_of(edit heap, ref)
-    start = Clock.monotonic()
-    _ = heap.collect()
-    least = min(least, Clock.monotonic() - start)
-  }
-
-  least
+  _ = box_of(edit heap, ref)
+  start = Clock.monotonic()
+  _ = heap.collect()
+  Clock.monotonic() - start
 }
 
 // Returns an object for each gift.
@@ -69,20 +66,9 @@ fn allocate_chain(edit heap: TenantHeap) -> Ref {
   links[0]
 }
 
-// A shared machine can run several times slower for longer than all of a timing's collections take.
-// So a burst that seems slow is made again in a new heap, where a real fault would be just as slow.
+// Times a heap as it was before a burst of gifts, and after they've all ended. An older and a newer
+// gift stay in force, and the receiver stays too.
 fn check_burst(contents: Contents, place: Place, ending: Ending) {
-  var slowdowns = List<Text>()
-  for _ in 0..3 {
-    slowdowns.push(time_burst(contents, place, ending) else return)
-  }
-
-  fail Fault { what: slowdowns.join("; ") }
-}
-
-// Times a heap before a burst of gifts, and after they've all ended, and describes any slowdown. An
-// older and a newer gift stay in force, and the receiver stays too.
-fn time_burst(contents: Contents, place: Place, ending: Ending) -> Text? {
   var heap = TenantHeap.new()
   receiver = heap.add_tenant(ample)
   friend = heap.add_tenant(ample)
@@ -92,7 +78,8 @@ fn time_burst(contents: Contents, place: Place, ending: Ending) -> Text? {
 
   // A collection has a bit for each object at the heap's peak, whether or not any was a gift.
   for _ in 0..gift_count * 3 / 2 { _ = heap.allocate(8) }
-  before = collection_time(edit heap, older)
+  _ = heap.collect()
+  var earlier_heap = copy heap
 
   shelf = heap.allocate(8, slots: gift_count)
   var roots: List<Root> = [heap.hold(receiver, shelf)], gifts = List<Gift>()
@@ -128,10 +115,17 @@ fn time_burst(contents: Contents, place: Place, ending: Ending) -> Text? {
   burst = "{contents.name}, {place.name}, {ending.name}"
   if gifts.any(gift => heap.is_in_force(gift)) { fail Fault { what: "{burst}: still in force" } }
 
-  // The factor allows for the machine's speed changing in between.
-  after = collection_time(edit heap, older)
-  if after <= before * 3 + most_added { return none }
-  "{burst}: a collection went from {before} to {after}"
+  // A shared machine has spells of running several times slower. The heaps take turns, so that a
+  // spell slows them both.
+  var before = 1h, after = 1h
+  for _ in 0..timed_collections {
+    before = min(before, collection_time(edit earlier_heap, older))
+    after = min(after, collection_time(edit heap, older))
+  }
+
+  if after > before * 3 + most_added {
+    fail Fault { what: "{burst}: a collection went from {before} to {after}" }
+  }
 }
 
 // Ann makes five million offers between two of Bo's, and goes.
@@ -153,7 +147,8 @@ fn check_departed_giver() {
     }
   }
 
-  time = collection_time(edit heap, none)
+  var time = 1h
+  for _ in 0..timed_collections { time = min(time, collection_time(edit heap, none)) }
   if time > 1ms {
     fail Fault { what: "a collection took {time} after Ann had gone" }
   }
