@@ -4,6 +4,38 @@ part of tenantheap
 // Returns the total size of what it frees. This has to come after the sweep, so that only live
 // slots are left.
 fn TenantHeap.stop_and_reclaim(edit self, stopped: [Tenant]) -> Int {
+  claim result == old @store.bytes - @store.bytes and (result == 0 or not stopped.is_empty())
+  claim identical(@gifts, old @gifts) and @last_id == old @last_id
+  claim if stopped.is_empty() {
+    identical(self, old self)
+  } else {
+    @store.is_swept_from(old @store, @collector.marks.marked)
+      and @collector.marks.fit(@collector.summaries, @store)
+      and @collector.summaries.cover_no_more_than(old @collector.summaries)
+  }
+
+  claim every tenant: Tenant {
+    if stopped.has(tenant) {
+      not @accounts.has(tenant)
+    } else {
+      identical(@accounts.get(tenant), (old @accounts).get(tenant))
+    }
+  }
+
+  claim every tenant: Tenant {
+    every path: List<u32> {
+      if (old self).holds(tenant, path) and not stopped.has(tenant) {
+        every object in path { @store.is_live(object) }
+      }
+    }
+  } by {
+    path_stays_inside(old @store, @collector.marks.marked, path)
+  }
+
+  claim every slot: Slot {
+    if (old self).has_gift_slot(slot) { @backs(slot) } else { not @has_gift_slot(slot) }
+  }
+
   if stopped.is_empty() { return 0 }
 
   // The tenants keep the numbers that their objects are labeled with, or only one core could mark.

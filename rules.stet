@@ -81,6 +81,15 @@ spec fn TenantHeap.has_gift_slot(self, slot: Slot) -> Bool {
     or any _, stored in @store.gift_slots { stored == slot }
 }
 
+// A tenant has this reference to a gift in a root, or in an object that it holds.
+spec fn TenantHeap.is_received(self, slot: Slot) -> Bool {
+  is_gift_root(@accounts, slot) or any place, stored in @store.gift_slots {
+    stored == slot and any tenant: Tenant {
+      any path: List<u32> { @holds(tenant, path) and path.has(place.object) }
+    }
+  }
+}
+
 // The slot's gift still has its entry, and if it's in force, the slot's target is live.
 spec fn TenantHeap.backs(self, slot: Slot) -> Bool {
   @gifts.entries.get(slot.gift) is some(entry)

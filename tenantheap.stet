@@ -722,6 +722,7 @@ pub fn TenantHeap.collect(edit self) -> Report {
   // Those are the sizes of the objects that are left or were reclaimed, and the rest were freed.
   claim @allocated_bytes() == result.live_bytes - result.reclaimed_bytes
   claim result.freed_bytes == (old @store).cells.total_size() - result.live_bytes
+  claim if result.stopped.is_empty() { result.reclaimed_bytes == 0 }
 
   // Only the giver of a gift that's in force pays for gifts.
   claim every tenant, bill in result.bills { bill.gift_bytes == 0 or (old self).is_giver(tenant) }
@@ -753,6 +754,13 @@ pub fn TenantHeap.collect(edit self) -> Report {
       and (amount_due(bill) <= account.quota + account.margin or not @is_running(tenant))
   }
 
+  // It uses up at most one of a tenant's warnings, and none without saying so.
+  claim every tenant, account in old @accounts {
+    if @accounts.get(tenant) is some(now) {
+      now.warnings_in_a_row <= account.warnings_in_a_row + Int(result.warnings.has(tenant))
+    }
+  }
+
   // There's a statement for each tenant that's warned or was asked about, and for no other.
   claim every tenant: Tenant {
     result.statements.has(tenant)
@@ -781,10 +789,26 @@ pub fn TenantHeap.collect(edit self) -> Report {
     }
   }
 
+  // A running giver's gift is still in force and can still be read, even if its receiver is
+  // stopped.
+  claim every slot: Slot {
+    if (old self).has_gift_at(slot.gift)
+        and (old self).is_received(slot)
+        and @is_running(Tenant { id: (old @gifts).entries[slot.gift].giver }) {
+      @is_in_force((old self).gift_at(slot.gift)) and @store.is_live(slot.target)
+    }
+  }
+
   (report, keeper_counts) = @mark_and_sweep()
   verdicts = judge(edit @accounts, report.bills)
   statements = @statements_for(verdicts.owed_statements, report.bills, keeper_counts)
   reclaimed_bytes = @stop_and_reclaim(verdicts.stopped)
+
+  // What's left has come through both sweeps unchanged.
+  prove every object: u32 {
+    if @store.is_live(object) { @store.has_same(old @store, object) }
+  }
+
   Report {
     ..report,
     reclaimed_bytes,

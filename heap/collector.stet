@@ -63,7 +63,8 @@ pub fn Collector.collect(
   }
 
   tenant_count = roots.size
-  Traced { held_bytes, given, shared } = mark(store, edit @marks, edit @summaries, roots, gifts)
+  Traced { held_bytes, given, shared } =
+    mark(store, edit @marks, edit @summaries, roots, gifts, guesses_summaries: true)
   (ledger, keeper_counts) = bill_keepers(store, edit @marks, edit @summaries, shared, tenant_count)
   Totals {
     private_bytes: List.filled_by(tenant_count, n => held_bytes[n] + ledger.sole_bytes[n]),
@@ -76,7 +77,7 @@ pub fn Collector.collect(
   }
 }
 
-// Like `collect`, but it bills nobody, and just returns the total size of what it frees.
+// Marks and sweeps again after `collect`, and returns the total size of what it frees.
 pub fn Collector.reclaim(
   edit self,
   edit store: Store,
@@ -84,11 +85,12 @@ pub fn Collector.reclaim(
   gifts: GiftView,
 ) -> Int {
   proved require @summaries.are_sealed(store) and gifts.has_payers_below(roots.size)
-  claim @marks.fit(@summaries, store)
+  claim @marks.fit(@summaries, store) and @summaries.cover_no_more_than(old @summaries)
   claim store.is_swept_from(old store, @marks.marked) and result == old store.bytes - store.bytes
   claim is_enough(@marks.marked, old store, roots, gifts)
 
-  _ = mark(store, edit @marks, edit @summaries, roots, gifts)
+  // The collection has just summarized all that's worth it.
+  _ = mark(store, edit @marks, edit @summaries, roots, gifts, guesses_summaries: false)
   store.sweep(@marks.marked)
 }
 
@@ -117,10 +119,12 @@ fn mark(
   edit summaries: Summaries,
   roots: [read Roots],
   gifts: GiftView,
+  guesses_summaries: Bool,
 ) -> Traced {
   proved require summaries.agree_with(marks.labels) and summaries.are_sealed(store)
   proved require gifts.has_payers_below(roots.size)
   claim marks.fit(summaries, store) and is_enough(marks.marked, store, roots, gifts)
+  claim guesses_summaries or summaries.cover_no_more_than(old summaries)
   claim every object in result.shared.nodes.objects { marks.marked.contains(object) }
   claim every slot: Slot {
     if is_live_slot(slot, store, gifts, marks.marked) {
@@ -130,7 +134,7 @@ fn mark(
 
   summaries.drop_stale(store)
   marks.reset(store, summaries)
-  var findings = tenant_trace.trace(store, edit marks, edit summaries, roots)
+  var findings = tenant_trace.trace(store, edit marks, edit summaries, roots, guesses_summaries)
   var search = Search.new(store, edit marks, edit summaries, edit findings)
   var given = gift_trace.trace(store, edit marks, edit summaries, edit search, gifts, roots.size)
   search.refund(edit findings.claimed_bytes, edit given.bytes)

@@ -76,7 +76,13 @@ pub fn traced(
   summaries.drop_stale(store)
   marks.reset(store, summaries)
   tenants = roots.map(objects => roots_of(objects))
-  tenant_trace.trace(store, edit marks, edit summaries, borrow_each(tenants))
+  tenant_trace.trace(
+    store,
+    edit marks,
+    edit summaries,
+    borrow_each(tenants),
+    guesses_summaries: true,
+  )
 }
 
 pub fn roots_of(objects: [u32]) -> Roots {

@@ -89,6 +89,7 @@ pub fn trace(
     and search.is_closed_but_for([], store, marks, summaries)
   claim search.is_at_rest(store, marks, summaries)
     and search.is_closed_but_for([], store, marks, summaries)
+  claim summaries.cover_no_more_than(old summaries)
   claim every object: u32 {
     if (old search).held.contains(object) { search.keeps(object, marks, summaries) }
   }
@@ -118,6 +119,7 @@ pub fn trace(
     invariant search.is_at_rest(store, marks, summaries)
       and round.frontier.is_done()
       and given.bytes.size == tenant_count
+    invariant summaries.cover_no_more_than(old summaries)
     invariant search.is_closed_but_for(roots, store, marks, summaries)
     invariant every object: u32 {
       if (old search).held.contains(object) { search.keeps(object, marks, summaries) }
@@ -165,7 +167,7 @@ inline fn Round.trace(
   proved require @frontier.is_done() and bytes.size <= tag
   proved require search.is_at_rest(store, marks, summaries)
     and search.is_closed_but_for(roots, store, marks, summaries)
-  claim @frontier.is_done()
+  claim @frontier.is_done() and summaries.cover_no_more_than(old summaries)
   claim search.is_at_rest(store, marks, summaries)
     and search.is_closed_but_for([], store, marks, summaries)
   claim every object: u32 {

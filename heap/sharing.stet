@@ -80,6 +80,7 @@ pub fn Search.new(
   claim result.is_at_rest(store, marks, summaries)
     and result.is_closed_but_for([], store, marks, summaries)
   claim result.keeps_just_held(marks, summaries)
+  claim summaries.cover_no_more_than(old summaries)
   claim every object: u32 {
     if is_reached(object, (old marks).marked, old summaries)
         or (old findings).lead_to(object, old summaries) {
@@ -106,6 +107,7 @@ pub fn Search.add_givers(
   proved require @is_at_rest(store, marks, summaries)
     and @is_closed_but_for(visits, store, marks, summaries)
   claim @is_at_rest(store, marks, summaries) and @is_closed_but_for([], store, marks, summaries)
+  claim summaries.cover_no_more_than(old summaries)
   claim every visit in visits { @keeps(visit.object, marks, summaries) }
   claim every object: u32 {
     if (old self).keeps(object, old marks, old summaries) {
@@ -155,6 +157,7 @@ pub fn Search.finish(
   proved require @is_at_rest(store, marks, summaries)
     and @is_closed_but_for([], store, marks, summaries)
   claim marks.fit(summaries, store) and store.is_closed(marks.marked)
+  claim summaries.cover_no_more_than(old summaries)
   claim every object in result.nodes.objects { marks.marked.contains(object) }
   claim every object: u32 {
     marks.marked.contains(object) == (old self).keeps(object, old marks, old summaries)
@@ -458,7 +461,7 @@ fn Search.drop_unreached(self, store: Store, edit marks: Marks, edit summaries: 
   proved require marks.fit(summaries, store)
     and @statuses.size == summaries.all.size
     and @unfollowed.is_empty()
-  claim marks.fit(summaries, store)
+  claim marks.fit(summaries, store) and summaries.cover_no_more_than(old summaries)
   claim every object: u32 {
     marks.marked.contains(object) == @keeps(object, old marks, old summaries)
   }

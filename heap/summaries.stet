@@ -88,13 +88,17 @@ pub spec fn Summaries.agree_with(self, labels: [u32]) -> Bool {
   }
 }
 
+pub spec fn Summaries.cover_no_more_than(self, before: Summaries) -> Bool {
+  every object: u32 {
+    if @covered.contains(object) { before.covered.contains(object) }
+  }
+}
+
 // Some summaries may have been removed since, and nothing else has changed.
 pub spec fn Summaries.is_part_of(self, before: Summaries) -> Bool {
   @all.size == before.all.size
     and (every number, summary in @all { summary == before.all[number] or summary == Summary {} })
-    and (every object: u32 {
-      if @covered.contains(object) { before.covered.contains(object) }
-    })
+    and @cover_no_more_than(before)
     and every number: u32 {
       every object: u32 {
         if before.has(number, object) and @covered.contains(object) { @has(number, object) }

@@ -59,10 +59,11 @@ pub fn trace(
   edit marks: Marks,
   edit summaries: Summaries,
   tenants: [read Roots],
+  guesses_summaries: Bool,
 ) -> Findings {
   require tenants.size <= tag
   proved require marks.fit(summaries, store) and marks.marked == summaries.covered
-  claim marks.fit(summaries, store)
+  claim marks.fit(summaries, store) and (guesses_summaries or identical(summaries, old summaries))
   claim every object: u32 {
     if is_wanted(
       object,
@@ -78,8 +79,10 @@ pub fn trace(
 
   var findings = Findings { claimed_bytes: List.filled(tenants.size, 0) }
   groups = trace_on_cores(store, edit marks, summaries, tenants, edit findings.claimed_bytes)
-  unclaimed = groups.flat_map(group => group.unclaimed)
-  guessing.summarize(store, edit marks, edit summaries, unclaimed, tenants.size)
+  if guesses_summaries {
+    unclaimed = groups.flat_map(group => group.unclaimed)
+    guessing.summarize(store, edit marks, edit summaries, unclaimed, tenants.size)
+  }
 
   var finisher = Finisher { findings, sieve: Sieve.new(summaries) }
   spec all_groups = groups
