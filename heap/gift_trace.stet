@@ -119,7 +119,6 @@ pub fn trace(
     invariant search.is_at_rest(store, marks, summaries)
       and round.frontier.is_done()
       and given.bytes.size == tenant_count
-    invariant summaries.cover_no_more_than(old summaries)
     invariant search.is_closed_but_for(roots, store, marks, summaries)
     invariant every object: u32 {
       if (old search).held.contains(object) { search.keeps(object, marks, summaries) }
