@@ -1,0 +1,124 @@
+// Tenants whose own objects refer to a library's pieces keep its entry point by several routes.
+// Each collection of these four million objects has a second.
+import random
+import tenantheap { Ref, Report, Tenant, TenantHeap }
+
+const ample = 1 << 40
+const library_size = 2_000_000
+
+// A collection that's over its time is tried again on a copy, in case the machine was busy.
+const most_tries = 5
+
+data Fault { what: Text }
+
+// What one more tenant does.
+type Newcomer = holds_entry | offers_entry | holds_child
+
+type Server { heap: TenantHeap, library: List<Ref>, tenants: List<Tenant> = [] }
+
+fn main() {
+  for newcomer in Newcomer.all { check_newcomer(10_000, newcomer) }
+  check_newcomer(100_000, :holds_entry)
+  check_globals(2, is_chain: false)
+  check_globals(100, is_chain: false)
+  check_globals(4, is_chain: true)
+}
+
+fn check(is_right: Bool, what: Str) {
+  if not is_right { fail Fault { what } }
+}
+
+// The first object is the top. Each has a third slot, which is left empty.
+fn allocate_tree(edit heap: TenantHeap, size: Size) -> List<Ref> {
+  objects = List.filled_by(size, _ => heap.allocate(16, slots: 3))
+  for at in 1..size { heap.set(objects[(at - 1) / 2], (at - 1) % 2, objects[at]) }
+  objects
+}
+
+fn Server.new() -> Server {
+  var heap = TenantHeap.new()
+  library = allocate_tree(edit heap, library_size)
+  Server { heap, library }
+}
+
+fn Server.add_global(edit self, target: Ref) -> Ref {
+  global = @heap.allocate(8, slots: 1)
+  @heap.set(global, 0, target)
+  global
+}
+
+// The globals have equal numbers of holders, whose trees are as large as the library in all.
+fn Server.add_tenants(edit self, count: Size, globals: [Ref]) {
+  var rng = random.new(1)
+  for at in 0..count {
+    tenant = @heap.add_tenant(ample)
+    own = allocate_tree(edit @heap, library_size / count)
+    for object in own { @heap.set(object, 2, @library[rng.below(library_size)]) }
+    _ = @heap.hold(tenant, globals[at * globals.size / count])
+    _ = @heap.hold(tenant, own[0])
+    @tenants.push(tenant)
+  }
+}
+
+fn Server.collect_in_time(edit self, name: Str) -> Report {
+  var least = 1h
+  for _ in 0..most_tries {
+    var heap = copy @heap
+    start = Clock.monotonic()
+    report = heap.collect()
+    least = min(least, Clock.monotonic() - start)
+    if least <= 1s {
+      Console.print("{name}: {least}")
+      @heap = heap
+      return report
+    }
+  }
+
+  fail Fault { what: "{name}: a collection took {least}" }
+}
+
+fn is_billed(report: Report, tenant: Tenant, least: Int) -> Bool {
+  least <= report.bills[tenant].total() <= least + 1
+}
+
+fn check_newcomer(tenant_count: Size, newcomer: Newcomer) {
+  name = "{tenant_count} tenants, and one that {newcomer.name}"
+  var server = Server.new()
+  global = server.add_global(server.library[0])
+  server.add_tenants(tenant_count, [global])
+  for _ in 0..3 { _ = server.collect_in_time("{tenant_count} tenants") }
+
+  extra = server.heap.add_tenant(ample)
+  match newcomer {
+    :holds_entry => _ = server.heap.hold(extra, server.library[0])
+    :offers_entry => _ = server.heap.offer(extra, server.library[0])
+    :holds_child => _ = server.heap.hold(extra, server.library[1])
+  }
+
+  // The top's first child has 20 full levels.
+  kept_bytes = 16 * if newcomer is :holds_child { (1 << 20) - 1 } else { library_size }
+  for _ in 0..5 {
+    report = server.collect_in_time(name)
+    check(report.live_bytes == 64_000_008, "{name}: the live bytes")
+    check(is_billed(report, extra, kept_bytes / (tenant_count + 1)), "{name}: its bill")
+    least = 64_000_000 / tenant_count - 1
+    check(server.tenants.all(tenant => is_billed(report, tenant, least)), "{name}: the bills")
+  }
+}
+
+// In a chain, each global refers to the next, and only the last to the library.
+fn check_globals(count: Size, is_chain: Bool) {
+  name = if is_chain { "a chain of {count} globals" } else { "{count} globals" }
+  var server = Server.new(), globals = List<Ref>()
+  for _ in 0..count {
+    target = if is_chain and globals.first() is some(next) { next } else { server.library[0] }
+    globals.insert(0, server.add_global(target))
+  }
+
+  server.add_tenants(10_000, globals)
+  for _ in 0..3 {
+    report = server.collect_in_time(name)
+    check(report.live_bytes == 64_000_000 + 8 * count, "{name}: the live bytes")
+    check(server.tenants.all(tenant => is_billed(report, tenant, 6400)), "{name}: the bills")
+  }
+}
