@@ -84,6 +84,13 @@ test "a guessed summary leads on to what a tenant has already claimed" {
   expect scene.collect([[], [1], [1], [4]]).shared_bytes == 4
 }
 
+// No bill depends on this, so only the time would show if it stopped.
+test "what's too light for a summary is labeled with a tenant that enters it" {
+  var scene = scene()
+  _ = scene.collect([[], [4], [4]])
+  expect scene.collector.marks.labels[nth(4)] is 1 | 2
+}
+
 test "a region that keeps changing doesn't use up summaries" {
   var scene = scene()
   for _ in 0..20 {

@@ -1,6 +1,6 @@
 import random
 import ./cells { page_size }
-import ./graph { Graph }
+import ./graph { Entrance, Graph }
 import ./lines { Arrival }
 import ./marking { Marks }
 import ./objects { Slot, Store }
@@ -43,6 +43,30 @@ pub fn random_graph(edit rng: random.Rng) -> Graph {
     edge_count = rng.below(if rng.below(8) == 0 { 16 } else { 3 })
     List.filled_by(edge_count, _ => u32(region + 1 + rng.below(stride))).filter(to => to < count)
   }))
+}
+
+// Each of the tenants enters up to three nodes.
+pub fn random_entrances(edit rng: random.Rng, graph: Graph, tenant_count: Size) -> List<Entrance> {
+  var entrances = List<Entrance>()
+  for tenant in 0..tenant_count {
+    for _ in 0..rng.below(4) {
+      node = rng.below(1 + rng.below(graph.node_count()))
+      entrances.push(Entrance { tenant: u32(tenant), node: u32(node) })
+    }
+  }
+
+  entrances
+}
+
+// For each node of a random_graph, the tenants that reach it.
+pub fn plain_holders(graph: Graph, entrances: [Entrance]) -> List<List<u32>> {
+  var holders = List.filled(graph.node_count(), Set<u32>())
+  for entrance in entrances { holders[entrance.node].add(entrance.tenant) }
+  for node in 0..graph.node_count() {
+    for target in graph.targets_of(node) { holders[target].add_all(copy holders[node]) }
+  }
+
+  holders.map(tenants => tenants.keys())
 }
 
 // Where a tenant's lines enter a graph. One may be the overlap, which comes after the others.

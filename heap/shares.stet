@@ -1,16 +1,16 @@
 // Splits each region's bytes equally among the tenants that keep it. Here a giver counts as one of
 // the holders.
 //
-// Sets of holders are never stored, since they could take regions × tenants bits. Tenants are taken
-// 64 at a time instead, as the bits of a word that's passed down the graph of regions. That's done
-// once to count each region's holders, and again to charge them. In a large graph, the batches are
-// dealt out to several cores.
+// Sets of holders are never stored, since they could take regions × tenants bits. Each batch of
+// tenants sends a wave down the graph instead, once to count each region's holders, and again to
+// charge them. In a large graph, the batches are dealt out to several cores.
 import parallel
-import ./graph { Entrance, Graph }
+import ./bundles { Bundles }
+import ./counting { count_holders }
+import ./graph { Entrance }
 import ./regions { Regions }
 import ./rounding { units_per_byte }
-
-const batch_size = 64
+import ./waves { Batch, Wave, batch_of, batch_size, deal }
 
 // Each job needs 12 bytes for every region.
 const most_jobs = 4
@@ -46,19 +46,15 @@ pub fn Ledger.split(edit self, regions: Regions) -> List<u32> {
 
 fn Ledger.split_in_jobs(edit self, regions: Regions, job_count: Size) -> List<u32> {
   graph = regions.graph
-  var jobs = List.filled(job_count, List<Entrance>())
-  for entrance in regions.entrances { jobs[batch_of(entrance) % job_count].push(entrance) }
-  for edit entrances in jobs { entrances.sort_by_int(batch_of) }
-
-  var holder_counts = List.filled(graph.node_count(), u32(0))
-  for counts in parallel.map(jobs, entrances => count_holders(graph, entrances)) {
-    for region, count in counts { holder_counts[region] += count }
-  }
-
-  parts = @divide(graph.bytes, holder_counts)
   tenant_count = @shares.size
-  charges =
-    parallel.map(jobs, entrances => charge(regions, entrances, holder_counts, parts, tenant_count))
+  jobs = deal(regions.entrances, tenant_count, job_count)
+  (holder_counts, bundles) = count_holders(graph, jobs)
+  var parts = @divide(graph.bytes, holder_counts)
+  bundles.add_totals(edit parts)
+  charges = parallel.map(
+    jobs,
+    batches => charge(regions, bundles, batches, holder_counts, parts, tenant_count),
+  )
   for charged in charges {
     for tenant in 0..tenant_count {
       @shares[tenant] += charged.shares[tenant]
@@ -70,33 +66,25 @@ fn Ledger.split_in_jobs(edit self, regions: Regions, job_count: Size) -> List<u3
   holder_counts
 }
 
-// Here and in `charge`, the entrances are all those of some batches, in order of batch.
-simd fn count_holders(graph: Graph, entrances: [Entrance]) -> List<u32> {
-  var wave = Wave.new(graph.node_count()), counts = List.filled(graph.node_count(), u32(0))
-  for batch in entrances.chunks_by(batch_of) {
-    wave.spread(graph, batch, (region, holders) => { counts[region] += u32(holders.count_ones()) })
-  }
-
-  counts
-}
-
+// There's a part for each region, and then for each bundle.
 simd fn charge(
   regions: Regions,
-  entrances: [Entrance],
+  bundles: Bundles,
+  batches: [Batch],
   holder_counts: [u32],
   parts: [i128],
   tenant_count: Size,
 ) -> Ledger {
   graph = regions.graph
-  var ledger = Ledger.new(tenant_count), wave = Wave.new(graph.node_count()), tally = Tally.new()
-  for batch in entrances.chunks_by(batch_of) {
+  var ledger = Ledger.new(tenant_count), wave = Wave.new(graph, bundles), tally = Tally.new()
+  for batch in batches {
     first = batch_of(batch[0]) * batch_size
-    wave.spread(graph, batch, (region, holders) => {
-      if holder_counts[region] == 1 {
-        edit bytes = if regions.is_held[region] { ledger.sole_bytes } else { ledger.given_bytes }
-        bytes[first + holders.trailing_zeros()] += graph.bytes[region]
+    wave.spread(batch, (place, holders) => {
+      if holder_counts.get(place) == 1 {
+        edit bytes = if regions.is_held[place] { ledger.sole_bytes } else { ledger.given_bytes }
+        bytes[first + holders.trailing_zeros()] += graph.bytes[place]
       } else {
-        tally.add(holders, parts[region])
+        tally.add(holders, parts[place])
       }
     })
 
@@ -140,8 +128,6 @@ fn Ledger.divide(edit self, bytes: [Int], holder_counts: [u32]) -> List<i128> {
   })
 }
 
-fn batch_of(entrance: Entrance) -> Int { entrance.tenant / batch_size }
-
 // What a batch's tenants owe. There's a total for each value of each byte of a word of holders, so
 // charging all 64 takes eight additions.
 type Tally { totals: List<i128> }
@@ -165,40 +151,5 @@ fn Tally.move_to(edit self, edit shares: [i128]) {
     }
 
     total = 0
-  }
-}
-
-// One batch's progress down the graph. It has a bit for each region that's waiting, so that it can
-// skip quickly over those that the batch doesn't hold.
-type Wave { holders: List<u64>, waiting: List<u64> }
-
-fn Wave.new(region_count: Size) -> Wave {
-  Wave {
-    holders: List.filled(region_count, u64(0)),
-    waiting: List.filled(region_count.ceil_div(64), u64(0)),
-  }
-}
-
-fn Wave.add(edit self, region: u32, holders: u64) {
-  @holders[region] |= holders
-  @waiting[region / 64] |= u64(1) << (region % 64)
-}
-
-// Visits each region that some of the batch's tenants hold, with a bit set for each of those. It
-// goes in rising order, so a region has all its holders when its turn comes, and leaves the wave
-// empty.
-fn Wave.spread(edit self, graph: Graph, batch: [Entrance], visit: fn(Int, u64)) {
-  for entrance in batch {
-    @add(entrance.node, u64(1) << (entrance.tenant % batch_size))
-  }
-
-  for word in 0..@waiting.size {
-    while @waiting[word] != 0 {
-      region = word * 64 + @waiting[word].trailing_zeros()
-      @waiting[word] &= @waiting[word] - 1
-      holders = replace(edit @holders[region], 0)
-      for target in graph.targets_of(region) { @add(target, holders) }
-      visit(region, holders)
-    }
   }
 }

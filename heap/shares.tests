@@ -1,4 +1,5 @@
 import random
+import ./graph { Graph }
 
 const tenant_count = 300
 

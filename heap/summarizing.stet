@@ -3,7 +3,7 @@
 // What only one tenant keeps is left to its own trace. In a summary, it would draw all that it led
 // to into the graph of shared objects.
 import ./graph { Rows }
-import ./marking { Marks }
+import ./marking { Marks, no_holder }
 import ./objects { Store }
 import ./regions { Regions }
 import ./sharing { Nodes }
@@ -41,8 +41,13 @@ pub fn update(
     node => regions.of_component[component_of[node]],
     node => u32(node),
   )
-  var entrance_counts = List.filled(holder_counts.size, u32(0))
-  for entrance in regions.entrances { entrance_counts[entrance.node] += 1 }
+  var entrants = List.filled(holder_counts.size, Entrants {})
+  for entrance in regions.entrances {
+    edit found = entrants[entrance.node]
+    if found.count == 0 { found.first = entrance.tenant }
+    found.count += 1
+  }
+
   var draft = Draft {}
   for region, holder_count in holder_counts {
     invariant marks.fit(summaries, store) and marks.marked == (old marks).marked
@@ -65,7 +70,11 @@ pub fn update(
       continue
     }
 
-    if not has_summary and members.size + entrance_counts[region] < least_weight { continue }
+    if not has_summary and members.size + entrants[region].count < least_weight {
+      // That tenant will claim these next time, so nothing is wasted on guessing at their summary.
+      for node in members { marks.labels[nodes.objects[node]] = entrants[region].first }
+      continue
+    }
 
     draft.heads.clear()
     draft.insides.clear()
@@ -87,6 +96,9 @@ pub fn update(
     summary_counts[number] = holder_count
   }
 }
+
+// How many tenants enter a region, and the first that was found to.
+type Entrants { count: u32 = 0, first: u32 = no_holder }
 
 // The objects of a new summary.
 type Draft { heads: List<u32> = [], insides: List<u32> = [] }

@@ -355,6 +355,28 @@ test "a crowd that shares a tangled graph is billed as in the plain version" (se
   world.collect()
 }
 
+// There are enough batches of tenants for the counting to pause and bundle the regions.
+test "a crowd that reaches a library by several routes is billed as in the plain version" (
+  seed: u32,
+) {
+  set_time_limit(120s)
+  var world = World { rng: random.new(seed) }
+  for _ in 0..260 { world.add_tenant(100_000) }
+  objects = List.filled_by(30, _ => world.allocate_with(2))
+  for at in 1..objects.size {
+    world.set_slot(objects[at - 1], 0, objects[at])
+    world.set_slot(objects[world.rng.below(at)], 1, objects[at])
+  }
+
+  // Nearly everyone has a route from near the top, and some only have a piece.
+  for tenant in 0..260 {
+    if world.rng.below(100) > 0 { world.hold(tenant, objects[world.rng.below(3)]) }
+    world.hold(tenant, objects[world.rng.below(objects.size)])
+  }
+
+  for _ in 0..2 { world.collect() }
+}
+
 // Returns the head of a new group of objects. Most can be reached from it, and a few refer back or
 // to something older.
 fn World.build_library(edit self) -> Known {
