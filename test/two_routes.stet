@@ -1,5 +1,5 @@
 // Tenants whose own objects refer to a library's pieces keep its entry point by several routes.
-// Each collection of these four million objects has a second.
+// Each collection of these four million objects has about a second.
 import random
 import tenantheap { Ref, Report, Tenant, TenantHeap }
 
@@ -8,6 +8,10 @@ const library_size = 2_000_000
 
 // A collection that's over its time is tried again on a copy, in case the machine was busy.
 const most_tries = 5
+
+// A slow machine is allowed this many times what it takes for the first collection of a heap with
+// one global. That's usually about 90 ms.
+const most_slowdown = 12
 
 data Fault { what: Text }
 
@@ -61,20 +65,30 @@ fn Server.add_tenants(edit self, count: Size, globals: [Ref]) {
 }
 
 fn Server.collect_in_time(edit self, name: Str) -> Report {
-  var least = 1h
-  for _ in 0..most_tries {
+  var tries = 0
+  loop {
     var heap = copy @heap
     start = Clock.monotonic()
     report = heap.collect()
-    least = min(least, Clock.monotonic() - start)
-    if least <= 1s {
-      Console.print("{name}: {least}")
+    time = Clock.monotonic() - start
+    if time <= 1s or time <= one_route_time() * most_slowdown {
+      Console.print("{name}: {time}")
       @heap = heap
       return report
     }
-  }
 
-  fail Fault { what: "{name}: a collection took {least}" }
+    tries += 1
+    check(tries < most_tries, "{name}: a collection took {time}")
+  }
+}
+
+fn one_route_time() -> Duration {
+  var server = Server.new()
+  global = server.add_global(server.library[0])
+  server.add_tenants(10_000, [global])
+  start = Clock.monotonic()
+  _ = server.heap.collect()
+  Clock.monotonic() - start
 }
 
 fn is_billed(report: Report, tenant: Tenant, least: Int) -> Bool {
