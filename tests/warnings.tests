@@ -1,4 +1,5 @@
 import tenantheap { Line, Statement, TenantHeap, Warning }
+import ./hosts { answer_warning }
 
 test "a tenant at its margin is warned until its grace runs out" {
   var heap = TenantHeap.new()
@@ -70,4 +71,21 @@ test "a new grace is measured against the warnings that a tenant has already had
   report = heap.collect()
   expect report.stopped.has(ann) == (grace <= 2)
   if grace > 2 { expect report.warnings[ann].warnings_left == grace - 3 }
+}
+
+test "a tenant that does what its warning asks runs on, though its neighbor was stopped" {
+  var heap = TenantHeap.new()
+  ann = heap.add_tenant(quota: 1000)
+  bo = heap.add_tenant(quota: 100)
+  heap.set_grace(ann, grace: 1, margin: 500)
+  _ = heap.hold(ann, heap.allocate(700))
+  common = heap.allocate(1200)
+  for tenant in [ann, bo] { _ = heap.hold(tenant, common) }
+
+  report = heap.collect()
+  expect report.stopped == [bo] and report.bills[ann].total() == 1300
+  expect report.statements[ann].lines.map(line => line.bytes) == [700, 600]
+  expect answer_warning(edit heap, report, ann) is not none
+  expect heap.collect().bills[ann].total() == 0
+  expect heap.is_running(ann)
 }
