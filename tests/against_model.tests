@@ -1,6 +1,7 @@
 // Makes the same random calls on the package and on the plain version, and compares them.
 import random
 import tenantheap { Gift, Ref, Report, Root, Source, Tenant, TenantHeap }
+import ./hosts { answer_warning }
 import ./model { Link, Model }
 
 // A reference that the host has been given, which may have gone stale since.
@@ -541,6 +542,57 @@ test "dropping a line lowers the next bill by its amount, apart from rounding" (
     // The two bills and the line are each less than a byte from exact.
     saved = report.bills[tenant].total() - heap.collect().bills[tenant].total()
     expect (saved - line.bytes).abs() < 3
+  }
+}
+
+// Gives a new tenant a root for every reference to a gift, so that none can lapse or reach less.
+fn World.pin_gifts(edit self) {
+  var refs = List<Ref>()
+  for root in @roots {
+    refs.push(@heap.read_root(root) catch :released | :tenant_gone | :gift_ended { continue })
+  }
+
+  for object in @objects.filter(each => @heap.is_valid(each)) {
+    for slot in 0..@heap.slot_count(object) {
+      found = @heap.get(object, slot) catch :gift_ended { continue }
+      if found is some(ref) { refs.push(ref) }
+    }
+  }
+
+  bystander = @heap.add_tenant(0)
+  for ref in refs.filter(each => each.is_gift()) { _ = @heap.hold(bystander, ref) }
+}
+
+// Has one collection stop about a third of the tenants and warn another third. Returns its
+// report, and the quotas that it went by.
+fn World.stop_some_and_warn_some(edit self) -> (Report, Map<Tenant, Int>) {
+  var preview = copy @heap, quotas = Map<Tenant, Int>()
+  for tenant, bill in preview.collect().bills {
+    fate = @rng.below(3)
+    quotas[tenant] = if fate == 0 { 100_000 } else { max(bill.total() - 1 - @rng.below(50), 0) }
+    @heap.set_quota(tenant, quotas[tenant])
+    @heap.set_grace(tenant, grace: if fate == 1 { 0 } else { 2 }, margin: 100_000)
+  }
+
+  (@heap.collect(), quotas)
+}
+
+// This says nothing of how a warning is worked out, so it would catch any reason for one to ask
+// too little.
+test "a tenant that drops what its warning asks for is within its quota, apart from rounding" (
+  seed: u32,
+) {
+  var world = traders(seed)
+  world.pin_gifts()
+  (report, quotas) = world.stop_some_and_warn_some()
+  for tenant, _ in report.warnings {
+    // Any lines that cover it should do, and the smallest leave the least to spare.
+    var heap = copy world.heap, smallest_first = copy report
+    smallest_first.statements[tenant].lines.reverse()
+    dropped = answer_warning(edit heap, smallest_first, tenant) else continue
+
+    // The two bills, what's asked for and each line are less than a byte from exact.
+    expect heap.collect().bills[tenant].total() < quotas[tenant] + 3 + dropped
   }
 }
 
