@@ -1,9 +1,7 @@
 # Notes
 
 ## Open questions about the spec
-- The ticket has a collection free the objects that a stopped tenant kept. For one that a running
-  tenant keeps too, that would break rule 5, or a gift that's still in force. So an object is reclaimed
-  only if all its keepers are stopped. Is that what was meant?
+None.
 
 ## Rules that must always hold
 1. The bills add up exactly to the live bytes.
@@ -19,6 +17,8 @@
 9. My statement adds up exactly to my bill, and names only my own roots and gifts.
 10. Just after a collection, the allocated bytes are exactly its live bytes less its reclaimed bytes.
 11. A collection uses up at most one of my warnings.
+12. If I drop lines that cover my bytes over plus my inherited bytes, and nothing else changes and no gift
+    lapses or comes to reach less, my next bill is within my quota, apart from rounding.
 
 ## Other rules
 The owner has decided these:
@@ -30,6 +30,9 @@ The owner has decided these:
 - A receiver goes on paying for its own earlier gift inside one that it accepts.
 - A stopped tenant's memory is reclaimed by the collection that stops it, whose report otherwise
   describes the heap as it was billed. A removed tenant's memory goes at the next, as freed bytes.
+- An object is reclaimed only if all its keepers are stopped.
+- Inherited bytes change no bill, statement, bytes over or warnings left, nor who is warned or stopped.
+  They go by the keepers that this collection billed, and a warned one counts as running.
 - A gift that a stopped tenant had received from a running one stays in force until it lapses.
 
 The rest are the package's own:

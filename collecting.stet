@@ -1,7 +1,7 @@
 // Gives the collector its view of the heap, and turns its totals into bills.
 part of tenantheap
 
-fn TenantHeap.mark_and_sweep(edit self) -> (Report, KeeperCounts) {
+fn TenantHeap.mark_and_sweep(edit self) -> (Report, KeeperCounts, Commons) {
   claim @store.is_swept_from(old @store, @collector.marks.marked)
   claim every tenant, bill in result.0.bills { bill.gift_bytes == 0 or (old self).is_giver(tenant) }
   claim @collector.marks.fit(@collector.summaries, @store)
@@ -57,7 +57,7 @@ fn TenantHeap.mark_and_sweep(edit self) -> (Report, KeeperCounts) {
     stopped: [],
   }
 
-  (report, totals.keeper_counts)
+  (report, totals.keeper_counts, totals.commons)
 }
 
 spec fn is_bill_of(bill: Bill, totals: Totals, number: Int) -> Bool {

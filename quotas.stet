@@ -80,6 +80,38 @@ inline fn Verdicts.add(edit self, tenant: Tenant, edit account: Account, bill: B
   if is_owed_statement { @owed_statements.push(tenant) }
 }
 
+// The warnings, with their inherited bytes. The accounts still have to include the stopped
+// tenants'.
+fn Verdicts.full_warnings(
+  self,
+  accounts: Map<Tenant, Account>,
+  take commons: Commons,
+) -> Map<Tenant, Warning> {
+  claim every tenant: Tenant {
+    result.get(tenant)?.bytes_over == @warnings.get(tenant)?.bytes_over
+      and result.get(tenant)?.warnings_left == @warnings.get(tenant)?.warnings_left
+  }
+
+  claim if @stopped.is_empty() { identical(result, @warnings) }
+
+  var warnings = copy @warnings
+  if @stopped.is_empty() or warnings.is_empty() { return warnings }
+  var fates = List.filled(accounts.size, Fate.within_quota)
+  for tenant in @stopped { fates[number_of(tenant, accounts)] = :stopped }
+  for tenant, _ in warnings { fates[number_of(tenant, accounts)] = :warned }
+  inherited = commons.inherited_bytes(fates)
+  for tenant, edit warning in warnings {
+    warning.inherited_bytes = inherited[number_of(tenant, accounts)]
+  }
+
+  warnings
+}
+
+// The collector knows a tenant by this number.
+fn number_of(tenant: Tenant, accounts: Map<Tenant, Account>) -> Size {
+  accounts.position(tenant) else panic("it was just billed")
+}
+
 fn stop(edit accounts: Map<Tenant, Account>, stopped: [Tenant]) {
   claim every tenant: Tenant {
     if stopped.has(tenant) {

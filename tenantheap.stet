@@ -14,6 +14,7 @@ import ./heap/census { Census, KeeperCounts }
 import ./heap/collector { Collector, Totals }
 import ./heap/gift_trace { GiftView }
 import ./heap/gifts { Entry, GiftTable }
+import ./heap/inheriting { Commons, Fate }
 import ./heap/itemizing { Request }
 import ./heap/lines { Arrival }
 import ./heap/objects { Slot, Store, empty_slot, null, ordinary }
@@ -77,6 +78,9 @@ spec fn amount_due(bill: Bill) -> Int { bill.private_bytes + bill.share_bytes + 
 // The tenant is over its quota, and is still running.
 pub data Warning {
   bytes_over: Int,
+  // How much its bill rises because this collection has stopped its neighbors, to the nearest byte.
+  // To get within its quota, it has to save this as well as the bytes over.
+  inherited_bytes: Int = 0,
   // How many more it can have in a row. With none left, its next bill has to be within its quota.
   warnings_left: Int,
 }
@@ -746,6 +750,11 @@ pub fn TenantHeap.collect(edit self) -> Report {
       }
   }
 
+  // Nothing is inherited unless somebody is stopped.
+  claim every _, warning in result.warnings {
+    warning.inherited_bytes == 0 or not result.stopped.is_empty()
+  }
+
   // Nobody is stopped within their quota, or by the collection that warns them. Nobody runs on over
   // their quota without being told, or by more than the host allowed.
   claim every tenant, account in old @accounts {
@@ -799,8 +808,9 @@ pub fn TenantHeap.collect(edit self) -> Report {
     }
   }
 
-  (report, keeper_counts) = @mark_and_sweep()
+  (report, keeper_counts, commons) = @mark_and_sweep()
   verdicts = judge(edit @accounts, report.bills)
+  warnings = verdicts.full_warnings(@accounts, commons)
   statements = @statements_for(verdicts.owed_statements, report.bills, keeper_counts)
   reclaimed_bytes = @stop_and_reclaim(verdicts.stopped)
 
@@ -809,11 +819,5 @@ pub fn TenantHeap.collect(edit self) -> Report {
     if @store.is_live(object) { @store.has_same(old @store, object) }
   }
 
-  Report {
-    ..report,
-    reclaimed_bytes,
-    warnings: verdicts.warnings,
-    statements,
-    stopped: verdicts.stopped,
-  }
+  Report { ..report, reclaimed_bytes, warnings, statements, stopped: verdicts.stopped }
 }

@@ -3,6 +3,7 @@ import ./bits { Bits }
 import ./census { KeeperCounts }
 import ./components
 import ./gift_trace { GiftView, Given, is_live_slot }
+import ./inheriting { Commons }
 import ./marking { Marks }
 import ./objects { Slot, Store, by_gift }
 import ./regions
@@ -23,6 +24,7 @@ pub data Totals {
   // For each gift's entry that's in use, whether anything that's live still names it.
   is_referred_to: List<Bool>,
   keeper_counts: KeeperCounts,
+  commons: Commons,
 }
 
 pub type Collector { pub readonly marks: Marks, pub readonly summaries: Summaries }
@@ -65,7 +67,8 @@ pub fn Collector.collect(
   tenant_count = roots.size
   Traced { held_bytes, given, shared } =
     mark(store, edit @marks, edit @summaries, roots, gifts, guesses_summaries: true)
-  (ledger, keeper_counts) = bill_keepers(store, edit @marks, edit @summaries, shared, tenant_count)
+  (ledger, keeper_counts, commons) =
+    bill_keepers(store, edit @marks, edit @summaries, shared, tenant_count)
   Totals {
     private_bytes: List.filled_by(tenant_count, n => held_bytes[n] + ledger.sole_bytes[n]),
     share_bytes: ledger.share_bytes(),
@@ -74,6 +77,7 @@ pub fn Collector.collect(
     freed_bytes: store.sweep(@marks.marked),
     is_referred_to: given.is_referred_to,
     keeper_counts,
+    commons,
   }
 }
 
@@ -149,20 +153,20 @@ fn bill_keepers(
   edit summaries: Summaries,
   take shared: Shared,
   tenant_count: Size,
-) -> (Ledger, KeeperCounts) {
+) -> (Ledger, KeeperCounts, Commons) {
   proved require marks.fit(summaries, store)
     and every object in shared.nodes.objects { marks.marked.contains(object) }
   claim marks.fit(summaries, store) and marks.marked == (old marks).marked
 
   var ledger = Ledger.new(tenant_count)
-  var summary_counts =
-    ledger.split_lone(summaries.all.map(summary => summary.bytes), shared.lone_entrances)
+  lone_bytes = summaries.all.map(summary => summary.bytes)
+  var summary_counts = ledger.split_lone(lone_bytes, shared.lone_entrances)
   summarizing.drop_private(edit summaries, summary_counts)
 
   var found = components.find(take shared.graph)
   for edit entrance in shared.entrances { entrance.node = found.of_node[entrance.node] }
   merged = regions.merge(take found.graph, take shared.entrances, tenant_count)
-  holder_counts = ledger.split(merged)
+  split = ledger.split(merged)
   summarizing.update(
     store,
     edit marks,
@@ -170,19 +174,26 @@ fn bill_keepers(
     shared.nodes,
     found.of_node,
     merged,
-    holder_counts,
+    split.holder_counts,
     edit summary_counts,
   )
   summaries.pack(store, edit marks.labels, edit summary_counts)
   keeper_counts = KeeperCounts {
     of_summary: summary_counts,
-    of_region: holder_counts,
+    of_region: split.holder_counts,
     objects: shared.nodes.objects,
     component_of: found.of_node,
     region_of: merged.of_component,
   }
 
-  (ledger, keeper_counts)
+  commons = Commons {
+    graph: merged.graph,
+    split,
+    lone_bytes,
+    lone_entrances: shared.lone_entrances,
+  }
+
+  (ledger, keeper_counts, commons)
 }
 
 // Adds up what each giver keeps alone and doesn't hold.

@@ -38,13 +38,16 @@ pub fn Ledger.new(tenant_count: Size) -> Ledger {
 
 pub fn Ledger.share_bytes(self) -> List<Int> { rounding.to_whole_bytes(@shares) }
 
-// Charges for the regions of a graph, and returns how many tenants hold each.
-pub fn Ledger.split(edit self, regions: Regions) -> List<u32> {
+// How many tenants hold each region, and what it took to find out.
+pub data Split { holder_counts: List<u32>, jobs: List<List<Batch>>, bundles: Bundles }
+
+// Charges for the regions of a graph.
+pub fn Ledger.split(edit self, regions: Regions) -> Split {
   most_visits = regions.graph.node_count() * @shares.size.ceil_div(batch_size)
   @split_in_jobs(regions, min(most_visits.ceil_div(visits_per_job), most_jobs))
 }
 
-fn Ledger.split_in_jobs(edit self, regions: Regions, job_count: Size) -> List<u32> {
+fn Ledger.split_in_jobs(edit self, regions: Regions, job_count: Size) -> Split {
   graph = regions.graph
   tenant_count = @shares.size
   jobs = deal(regions.entrances, tenant_count, job_count)
@@ -63,7 +66,7 @@ fn Ledger.split_in_jobs(edit self, regions: Regions, job_count: Size) -> List<u3
     }
   }
 
-  holder_counts
+  Split { holder_counts, jobs, bundles }
 }
 
 // There's a part for each region, and then for each bundle.
@@ -130,18 +133,18 @@ fn Ledger.divide(edit self, bytes: [Int], holder_counts: [u32]) -> List<i128> {
 
 // What a batch's tenants owe. There's a total for each value of each byte of a word of holders, so
 // charging all 64 takes eight additions.
-type Tally { totals: List<i128> }
+pub type Tally { totals: List<i128> }
 
-fn Tally.new() -> Tally { Tally { totals: List.filled(8 * 256, i128(0)) } }
+pub fn Tally.new() -> Tally { Tally { totals: List.filled(8 * 256, i128(0)) } }
 
-inline fn Tally.add(edit self, holders: u64, part: i128) {
+pub inline fn Tally.add(edit self, holders: u64, part: i128) {
   for byte in 0..8 {
     @totals[byte * 256 + Int(u8.wrap(holders >> (8 * byte)))] += part
   }
 }
 
 // Adds the totals to the shares of the batch's tenants, and leaves the tally empty.
-fn Tally.move_to(edit self, edit shares: [i128]) {
+pub fn Tally.move_to(edit self, edit shares: [i128]) {
   for at, edit total in @totals {
     if total == 0 { continue }
     var holders = u8.wrap(at)

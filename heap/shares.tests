@@ -23,10 +23,10 @@ fn random_regions(seed: u32) -> Regions {
 test "several jobs charge exactly what one would" (seed: u32) {
   regions = random_regions(seed)
   var alone = Ledger.new(tenant_count)
-  holder_counts = alone.split_in_jobs(regions, 1)
+  holder_counts = alone.split_in_jobs(regions, 1).holder_counts
   for job_count in 2..=most_jobs {
     var together = Ledger.new(tenant_count)
-    expect together.split_in_jobs(regions, job_count) == holder_counts
+    expect together.split_in_jobs(regions, job_count).holder_counts == holder_counts
     expect together == alone
   }
 }

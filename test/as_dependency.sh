@@ -22,4 +22,4 @@ check_example() {
 }
 
 check_example 1 '5000\n5300 300\n0\n'
-check_example 2 '200 over, 1 left\n500\n'
+check_example 2 '300 over, 600 inherited\n0\n'

@@ -53,6 +53,15 @@ fn World.set_limits(edit self, number: Int, quota: Size, grace: Size, margin: Si
   }
 }
 
+// The next collection will stop some tenants and warn others, if they have anything to pay.
+fn World.put_some_over_quota(edit self) {
+  for tenant in 0..@tenants.size {
+    if @rng.below(3) == 0 {
+      @set_limits(tenant, 0, grace: @rng.below(3), margin: 100_000)
+    }
+  }
+}
+
 fn World.allocate(edit self) -> Known {
   @allocate_with(1 + @rng.below(if @rng.below(10) == 0 { 20 } else { 3 }))
 }
@@ -237,6 +246,11 @@ fn World.collect(edit self) {
     stopped += Int(not tenant.is_running)
   }
 
+  for number, tenant in @tenants {
+    warning = report.warnings.get(tenant) else continue
+    expect is_within_a_byte(warning.inherited_bytes, @model.exact_inherited(number))
+  }
+
   expect report.stopped.size == stopped
   expect report.reclaimed_bytes == @model.reclaim()
   expect @heap.allocated_bytes() == @model.live_bytes()
@@ -375,7 +389,12 @@ test "a crowd that reaches a library by several routes is billed as in the plain
     world.hold(tenant, objects[world.rng.below(objects.size)])
   }
 
-  for _ in 0..2 { world.collect() }
+  for _ in 0..2 {
+    world.collect()
+    world.put_some_over_quota()
+  }
+
+  world.collect()
 }
 
 // Returns the head of a new group of objects. Most can be reached from it, and a few refer back or
@@ -463,7 +482,18 @@ test "libraries that are given for many collections are billed as in the plain v
   }
 }
 
-// This test and the next three compare the heap with itself, so they can't share a wrong rule with
+test "what's inherited of libraries that are held and given is as in the plain version" (
+  seed: u32,
+) {
+  var world = traders(seed)
+  for _ in 0..3 {
+    world.put_some_over_quota()
+    world.collect()
+    world.trade_libraries()
+  }
+}
+
+// This test and the next four compare the heap with itself, so they can't share a wrong rule with
 // the plain version.
 test "gifts never make a tenant that has none pay more, apart from an odd byte" (seed: u32) {
   var world = traders(seed), without = copy world.heap

@@ -4,7 +4,7 @@ import tenantheap { Report, Tenant, TenantHeap }
 // all of them didn't cover what the warning asked for.
 pub fn answer_warning(edit heap: TenantHeap, report: Report, tenant: Tenant) -> Int? {
   warning = report.warnings[tenant]
-  var to_save = warning.bytes_over, dropped = 0
+  var to_save = warning.bytes_over + warning.inherited_bytes, dropped = 0
   for line in report.statements[tenant].lines {
     if to_save <= 0 { break }
     match line.source {

@@ -170,6 +170,19 @@ pub fn Tenant.judge(edit self, billed: Int) -> (Int, Int)? {
   if @is_running { (billed - @quota, @grace - @run) } else { none }
 }
 
+// Call this once the tenants have been judged, for one that's still running.
+pub fn Model.exact_inherited(self, tenant: Int) -> F64 {
+  var inherited = 0.0
+  for number, keepers in @keepers {
+    if not keepers.has(tenant) { continue }
+    bytes = F64(@objects[number].bytes)
+    running = keepers.count(keeper => @tenants[keeper].is_running)
+    inherited += bytes / F64(running) - bytes / F64(keepers.size)
+  }
+
+  inherited
+}
+
 // Call this once the tenants have been judged. It frees the objects whose keepers have all been
 // stopped, and returns their total size.
 pub fn Model.reclaim(edit self) -> Int {

@@ -84,8 +84,59 @@ test "a tenant that does what its warning asks runs on, though its neighbor was 
 
   report = heap.collect()
   expect report.stopped == [bo] and report.bills[ann].total() == 1300
+  expect report.warnings[ann] == Warning { bytes_over: 300, inherited_bytes: 600, warnings_left: 0 }
   expect report.statements[ann].lines.map(line => line.bytes) == [700, 600]
-  expect answer_warning(edit heap, report, ann) is not none
+  expect answer_warning(edit heap, report, ann) == 2
   expect heap.collect().bills[ann].total() == 0
   expect heap.is_running(ann)
+}
+
+test "holders and givers alike inherit, and leave something to inherit" {
+  var heap = TenantHeap.new()
+  [ann, bo, cy, di] =
+    [250, 100_000, 100, 100].map(quota => heap.add_tenant(quota)) else panic("four")
+  heap.set_grace(ann, grace: 2, margin: 1000)
+  large = heap.allocate(1200)
+  for tenant in [ann, bo, cy] { _ = heap.hold(tenant, large) }
+  _ = heap.offer(di, large)
+  small = heap.allocate(90)
+  for tenant in [bo, cy] { _ = heap.hold(tenant, small) }
+  _ = heap.offer(ann, small)
+
+  first = heap.collect()
+  expect Set.of(first.stopped) == Set.of([cy, di]) and first.bills[ann].total() == 330
+  expect first.warnings[ann] == Warning { bytes_over: 80, inherited_bytes: 315, warnings_left: 1 }
+  second = heap.collect()
+  expect second.bills[ann].total() == 645
+  expect second.warnings[ann] == Warning { bytes_over: 395, inherited_bytes: 0, warnings_left: 0 }
+}
+
+test "nothing is inherited from a warned neighbor, or by receiving a stopped tenant's gift" {
+  var heap = TenantHeap.new()
+  [ann, bo, cy] = [1000, 100, 100].map(quota => heap.add_tenant(quota)) else panic("three")
+  _ = heap.hold(ann, heap.allocate(800))
+  common = heap.allocate(600)
+  for tenant in [ann, cy] {
+    heap.set_grace(tenant, grace: 1, margin: 500)
+    _ = heap.hold(tenant, common)
+  }
+
+  _ = heap.accept(ann, heap.offer(bo, heap.allocate(5000)))
+  report = heap.collect()
+  expect report.stopped == [bo]
+  expect report.warnings[ann] == Warning { bytes_over: 100, inherited_bytes: 0, warnings_left: 0 }
+  expect report.warnings[cy] == Warning { bytes_over: 200, inherited_bytes: 0, warnings_left: 0 }
+}
+
+// Each object's part rises by a sixth of a byte.
+test "what's inherited is added up before it's rounded" {
+  var heap = TenantHeap.new()
+  [ann, bo, cy] = [0, 100_000, 0].map(quota => heap.add_tenant(quota)) else panic("three")
+  heap.set_grace(ann, grace: 1, margin: 1000)
+  for _ in 0..60 {
+    object = heap.allocate(1)
+    for tenant in [ann, bo, cy] { _ = heap.hold(tenant, object) }
+  }
+
+  expect heap.collect().warnings[ann].inherited_bytes == 10
 }
