@@ -14,6 +14,7 @@ spec fn Verdicts.mention(self, tenant: Tenant) -> Bool {
 spec fn Verdicts.are_right_for(self, tenant: Tenant, account: Account, bill: Bill) -> Bool {
   @stopped.has(tenant) == account.is_stopped_by(bill)
     and account.is_right_warning(bill, @warnings.get(tenant))
+    and (@warnings.get(tenant)?.inherited_bytes else 0) == 0
     and @owed_statements.has(tenant) == (account.wants_statement or @warnings.has(tenant))
 }
 

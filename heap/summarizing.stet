@@ -71,8 +71,7 @@ pub fn update(
     }
 
     if not has_summary and members.size + entrants[region].count < least_weight {
-      // That tenant will claim these next time, so nothing is wasted on guessing at their summary.
-      for node in members { marks.labels[nodes.objects[node]] = entrants[region].first }
+      relabel(edit marks.labels, summaries, nodes.objects, members, entrants[region].first)
       continue
     }
 
@@ -99,6 +98,26 @@ pub fn update(
 
 // How many tenants enter a region, and the first that was found to.
 type Entrants { count: u32 = 0, first: u32 = no_holder }
+
+// Has the tenant claim the members' objects next time, so that nothing is wasted on guessing at a
+// summary for them.
+inline fn relabel(
+  edit labels: [u32],
+  summaries: Summaries,
+  objects: [u32],
+  members: [u32],
+  tenant: u32,
+) {
+  proved require summaries.agree_with(labels)
+  claim summaries.agree_with(labels)
+
+  for node in members {
+    invariant summaries.agree_with(labels)
+
+    if summaries.covered.has(objects[node]) { panic("an object in a summary has its own node") }
+    labels[objects[node]] = tenant
+  }
+}
 
 // The objects of a new summary.
 type Draft { heads: List<u32> = [], insides: List<u32> = [] }
