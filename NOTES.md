@@ -19,6 +19,7 @@ None.
 11. A collection uses up at most one of my warnings.
 12. If I drop lines that cover my bytes over plus my inherited bytes, and nothing else changes and no gift
     lapses or comes to reach less, my next bill is within my quota, apart from rounding.
+13. A root always reads back as what I put in it.
 
 ## Other rules
 The owner has decided these:

@@ -249,6 +249,15 @@ pub type TenantHeap {
       }
     }
   }
+  // If a root can be read after a call, and isn't new, it could be read before and gave the same
+  // Ref. So it always gives what `hold` or `accept` put in it.
+  claim every pub method {
+    every root: Root {
+      if @read_root(root) returns now and not @has_new_root(old self, root) {
+        (old self).read_root(root) returns before and now == before
+      }
+    }
+  }
   claim every pub method {
     every tenant: Tenant {
       if (old self).is_stale_tenant(tenant) { @is_stale_tenant(tenant) }
@@ -582,6 +591,10 @@ pub fn TenantHeap.hold(edit self, tenant: Tenant, object: Ref) -> Root fails Ref
 pub fn TenantHeap.read_root(self, root: Root) -> Ref fails Refusal {
   claim never panics
   claim if succeeds { @can_use(result) }
+  claim if succeeds {
+    @slot_in(root) == Slot { target: result.index, gift: result.gift.index }
+  }
+
   claim succeeds
     == (@slot_in(root) is some(slot) and (slot.gift == ordinary or @has_gift_at(slot.gift)))
 

@@ -1,4 +1,4 @@
-import tenantheap { TenantHeap }
+import tenantheap { Ref, Root, TenantHeap }
 
 const ample = 1 << 40
 
@@ -67,4 +67,28 @@ test "a tenant that has left holds nothing, and isn't mistaken for a new one" {
   expect heap.release(root) fails :tenant_gone
   expect heap.remove_tenant(ann) fails :tenant_gone
   expect heap.collect().live_bytes == 0
+}
+
+test "each root reads back as what was put in it, after another is released and its place reused" {
+  var heap = TenantHeap.new()
+  ann = heap.add_tenant(ample)
+  bo = heap.add_tenant(ample)
+  var roots: List<Root> = [], refs: List<Ref> = []
+  for bytes in [10, 20, 30, 40, 50] {
+    if bytes == 50 { heap.release(roots[0]) }
+    object = heap.allocate(bytes)
+    root = if bytes == 40 {
+      heap.accept(ann, heap.offer(bo, object))
+    } else {
+      heap.hold(ann, object)
+    }
+
+    roots.push(root)
+    refs.push(heap.read_root(root))
+  }
+
+  _ = heap.collect()
+  expect roots[1..].map(root => heap.read_root(root)) == refs[1..]
+  expect refs[1..].map(ref => heap.size_of(ref)) == [20, 30, 40, 50]
+  expect refs[1..].map(ref => ref.is_gift()) == [false, false, true, false]
 }
