@@ -1,14 +1,21 @@
-// Times collections that stop nobody, one tenant, and more, on the other benchmarks' heaps.
+// Times collections that stop nobody, one tenant, and more, on the other benchmarks' heaps. The
+// last two columns also warn as many as they stop, and so work out inherited bytes.
 import tenantheap { Tenant, TenantHeap }
 import ./server { Server, Style }
 import ./shapes { Shape }
 
-// The quickest of three collections, each of which stops these tenants in a copy of the heap.
-fn collection_ms(original: TenantHeap, stopped: [Tenant]) -> Text {
+// The quickest of three collections, each of which stops and warns these tenants in a copy of the
+// heap.
+fn collection_ms(original: TenantHeap, stopped: [Tenant], warned: [Tenant]) -> Text {
   var least = 1h
   for _ in 0..3 {
     var heap = copy original
     for tenant in stopped { heap.set_quota(tenant, 0) }
+    for tenant in warned {
+      heap.set_quota(tenant, 0)
+      heap.set_grace(tenant, grace: 1, margin: 1 << 40)
+    }
+
     start = Clock.monotonic()
     _ = heap.collect()
     least = min(least, Clock.monotonic() - start)
@@ -22,7 +29,11 @@ fn print_times(name: Str, take heap: TenantHeap) {
   tenants = heap.collect().bills.keys()
   var row = name.pad_end(16)
   for count in [0, 1, tenants.size / 2, tenants.size] {
-    row += collection_ms(heap, tenants[..count])
+    row += collection_ms(heap, tenants[..count], [])
+  }
+
+  for count in [1, tenants.size / 2] {
+    row += collection_ms(heap, tenants[..count], tenants.last_items(count))
   }
 
   Console.print(row)
@@ -48,7 +59,7 @@ fn shelved(tenant_count: Size, object_count: Size) -> TenantHeap {
 
 fn main() {
   Console.print("ms for a collection, by how many of the tenants it stops")
-  Console.print("heap                none     one    half     all")
+  Console.print("heap                none     one    half     all     1+1  halves")
   for style in Style.all {
     print_times("server, {style.name}", Server.new(10_000, style).heap)
   }
