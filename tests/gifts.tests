@@ -121,3 +121,57 @@ test "each of many gifts is billed once, to its own giver" {
     for at, giver in givers { expect bills[giver].total() == at + 1 }
   }
 }
+
+test "a gift that's passed on outlasts its receiver, and ends at once when its giver is removed" {
+  var heap = TenantHeap.new()
+  [ann, bo, cy] = List.filled_by(3, _ => heap.add_tenant(quota: 1000)) else panic("three")
+  received = heap.accept(bo, heap.offer(ann, heap.allocate(400)))
+  root = heap.hold(cy, heap.read_root(received))
+  heap.remove_tenant(bo)
+  bills = heap.collect().bills
+  expect bills[ann].gift_bytes == 400 and bills[cy].total() == 0
+  expect heap.size_of(heap.read_root(root)) == 400
+
+  heap.remove_tenant(ann)
+  expect heap.read_root(root) fails :gift_ended
+  expect heap.allocated_bytes() == 400
+  report = heap.collect()
+  expect report.freed_bytes == 400 and report.reclaimed_bytes == 0
+}
+
+test "a gift whose last slot is overwritten lapses at the next collection" {
+  var heap = TenantHeap.new()
+  ann = heap.add_tenant(quota: 1000)
+  bo = heap.add_tenant(quota: 1000)
+  shelf = heap.allocate(10, slots: 20)
+  _ = heap.hold(bo, shelf)
+  gift = heap.offer(ann, heap.allocate(300))
+  root = heap.accept(bo, gift)
+  heap.set(shelf, 19, heap.read_root(root))
+  heap.release(root)
+  first = heap.collect()
+  expect first.bills[ann].total() == 300 and first.bills[bo].total() == 10
+
+  heap.set(shelf, 19, heap.allocate(5))
+  expect heap.is_in_force(gift)
+  second = heap.collect()
+  expect second.freed_bytes == 300 and not heap.is_in_force(gift)
+  expect second.bills[ann].total() == 0 and second.bills[bo].total() == 15
+}
+
+test "a call with several faults is always refused for the same one" {
+  var heap = TenantHeap.new()
+  ann = heap.add_tenant(quota: 1000)
+  bo = heap.add_tenant(quota: 1000)
+  gift = heap.offer(ann, heap.allocate(8, slots: 1))
+  received = heap.read_root(heap.accept(bo, gift))
+  expect heap.set(received, 1, none) fails :no_such_slot
+  expect heap.set(received, 0, none) fails :read_only
+
+  heap.revoke(gift)
+  expect heap.set(received, 1, none) fails :gift_ended
+  expect heap.accept(bo, gift) fails :gift_ended
+  heap.remove_tenant(bo)
+  expect heap.accept(bo, gift) fails :tenant_gone
+  expect heap.allocate(1 << 32, slots: 1 << 32) fails :too_large
+}

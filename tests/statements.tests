@@ -114,3 +114,16 @@ test "a revoked gift has no line, though its receiver still has the root" {
   heap.revoke(gift)
   expect collect_for(edit heap, ann).statements[ann] == statement_of([])
 }
+
+test "objects of no size are kept and freed like any others, and their line is 0" {
+  var heap = TenantHeap.new()
+  ann = heap.add_tenant(quota: 0)
+  [outer, inner, garbage] = List.filled_by(3, _ => heap.allocate(0, slots: 1)) else panic("three")
+  heap.set(outer, 0, inner)
+  root = heap.hold(ann, outer)
+  report = collect_for(edit heap, ann)
+  expect report.bills[ann].total() == 0 and report.warnings.is_empty() and report.stopped.is_empty()
+  expect report.statements[ann] == statement_of([(:root(root), 0)])
+  expect heap.is_valid(outer) and heap.is_valid(inner)
+  expect heap.size_of(garbage) fails :freed
+}

@@ -140,3 +140,77 @@ test "what's inherited is added up before it's rounded" {
 
   expect heap.collect().warnings[ann].inherited_bytes == 10
 }
+
+test "what's inherited is rounded to the nearest byte" {
+  (bytes, inherited) = each((10, 2), (8, 1))
+  var heap = TenantHeap.new()
+  [ann, bo, cy] = [0, 100_000, 0].map(quota => heap.add_tenant(quota)) else panic("three")
+  heap.set_grace(ann, grace: 1, margin: 500)
+  object = heap.allocate(bytes)
+  for tenant in [ann, bo, cy] { _ = heap.hold(tenant, object) }
+  report = heap.collect()
+  expect report.stopped == [cy] and report.warnings[ann].inherited_bytes == inherited
+}
+
+test "a removed neighbor's part is billed at once, and a stopped one's is inherited" {
+  var heap = TenantHeap.new()
+  [ann, bo, cy] = [400, 100, 100_000].map(quota => heap.add_tenant(quota)) else panic("three")
+  heap.set_grace(ann, grace: 2, margin: 500)
+  object = heap.allocate(900)
+  for tenant in [ann, bo, cy] { _ = heap.hold(tenant, object) }
+  heap.remove_tenant(cy)
+
+  first = heap.collect()
+  expect first.bills[ann].total() == 450
+    and first.bills[bo].total() == 450
+    and first.stopped == [bo]
+  expect first.warnings[ann] == Warning { bytes_over: 50, inherited_bytes: 450, warnings_left: 1 }
+  second = heap.collect()
+  expect second.bills[ann].total() == 900
+  expect second.warnings[ann] == Warning { bytes_over: 500, inherited_bytes: 0, warnings_left: 0 }
+}
+
+test "a warning doesn't foresee a neighbor that's removed later" {
+  var heap = TenantHeap.new()
+  ann = heap.add_tenant(quota: 1000)
+  bo = heap.add_tenant(quota: 100_000)
+  heap.set_grace(ann, grace: 1, margin: 500)
+  own = heap.hold(ann, heap.allocate(700))
+  common = heap.allocate(1200)
+  for tenant in [ann, bo] { _ = heap.hold(tenant, common) }
+  expect heap.collect().warnings[ann]
+    == Warning { bytes_over: 300, inherited_bytes: 0, warnings_left: 0 }
+
+  heap.release(own)
+  heap.remove_tenant(bo)
+  report = heap.collect()
+  expect report.freed_bytes == 700 and report.bills[ann].total() == 1200 and report.stopped == [ann]
+  expect report.reclaimed_bytes == 1200 and heap.allocated_bytes() == 0
+}
+
+test "the users of one route to a library inherit from those of the other" {
+  var heap = TenantHeap.new()
+  library = List.filled_by(1000, _ => heap.allocate(100, slots: 2))
+  for at in 1..1000 { heap.set(library[(at - 1) / 2], (at - 1) % 2, library[at]) }
+  globals = List.filled_by(2, _ => heap.allocate(500, slots: 1))
+  for global in globals { heap.set(global, 0, library[0]) }
+  tenants = List.filled_by(1000, at => heap.add_tenant(quota: [0, 100][at / 500]))
+  for at, tenant in tenants {
+    _ = heap.hold(tenant, library[at])
+    _ = heap.hold(tenant, globals[at / 500])
+  }
+
+  stayers = tenants[500..]
+  for tenant in stayers { heap.set_grace(tenant, grace: 2, margin: 500) }
+  first = heap.collect()
+  expect tenants.all(tenant => first.bills[tenant].total() == 101)
+  expect Set.of(first.stopped) == Set.of(tenants[..500]) and first.reclaimed_bytes == 500
+  second = heap.collect()
+  for tenant in stayers {
+    expect first.warnings[tenant]
+      == Warning { bytes_over: 1, inherited_bytes: 100, warnings_left: 1 }
+    expect second.bills[tenant].total() == 201
+    expect second.warnings[tenant]
+      == Warning { bytes_over: 101, inherited_bytes: 0, warnings_left: 0 }
+  }
+}
