@@ -1,9 +1,15 @@
 // Gives the collector its view of the heap, and turns its totals into bills.
 part of tenantheap
 
-fn TenantHeap.mark_and_sweep(edit self) -> (Report, KeeperCounts, Commons) {
+// Frees the garbage and the entries of the gifts that nothing refers to. The totals know each
+// tenant by its position among the accounts.
+fn TenantHeap.mark_and_sweep(edit self) -> Totals {
   claim @store.is_swept_from(old @store, @collector.marks.marked)
-  claim every tenant, bill in result.0.bills { bill.gift_bytes == 0 or (old self).is_giver(tenant) }
+  claim result.live_bytes == @store.bytes and result.freed_bytes == old @store.bytes - @store.bytes
+  claim every number in 0..@accounts.size {
+    (result.gift_bytes.get(number) else 0) == 0 or (old self).is_giver(@accounts.key_at(number))
+  }
+
   claim @collector.marks.fit(@collector.summaries, @store)
   claim every tenant: Tenant {
     every path: List<u32> {
@@ -37,27 +43,7 @@ fn TenantHeap.mark_and_sweep(edit self) -> (Report, KeeperCounts, Commons) {
   }
 
   @gifts.free_all_but(totals.is_referred_to)
-
-  bills = bills_for(@accounts.keys(), totals)
-
-  // Only a bug could cause this, and nobody should be stopped on the strength of a wrong bill.
-  if bills.values().sum(bill => bill.private_bytes + bill.share_bytes + bill.gift_bytes)
-      != @store.bytes {
-    panic("the bills don't add up to the live bytes")
-  }
-
-  report = Report {
-    live_bytes: @store.bytes,
-    freed_bytes: totals.freed_bytes,
-    reclaimed_bytes: 0,
-    shared_bytes: totals.shared_bytes,
-    bills,
-    warnings: Map(),
-    statements: Map(),
-    stopped: [],
-  }
-
-  (report, totals.keeper_counts, totals.commons)
+  totals
 }
 
 spec fn is_bill_of(bill: Bill, totals: Totals, number: Int) -> Bool {
@@ -72,6 +58,8 @@ fn bills_for(tenants: [Tenant], totals: Totals) -> Map<Tenant, Bill> {
   }
 
   claim result.size == tenants.size
+  claim result.values().sum(bill => bill.private_bytes + bill.share_bytes + bill.gift_bytes)
+    == totals.live_bytes
   claim every number, tenant in tenants {
     result.key_at(number) == tenant and is_bill_of(result.value_at(number), totals, number)
   }
@@ -90,6 +78,12 @@ fn bills_for(tenants: [Tenant], totals: Totals) -> Map<Tenant, Bill> {
       share_bytes: totals.share_bytes[number],
       gift_bytes: totals.gift_bytes[number],
     }
+  }
+
+  // Only a bug could cause this, and nobody should be stopped on the strength of a wrong bill.
+  if bills.values().sum(bill => bill.private_bytes + bill.share_bytes + bill.gift_bytes)
+      != totals.live_bytes {
+    panic("the bills don't add up to the live bytes")
   }
 
   bills

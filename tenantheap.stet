@@ -821,10 +821,11 @@ pub fn TenantHeap.collect(edit self) -> Report {
     }
   }
 
-  (report, keeper_counts, commons) = @mark_and_sweep()
-  verdicts = judge(edit @accounts, report.bills)
-  warnings = verdicts.full_warnings(@accounts, commons)
-  statements = @statements_for(verdicts.owed_statements, report.bills, keeper_counts)
+  totals = @mark_and_sweep()
+  bills = bills_for(@accounts.keys(), totals)
+  verdicts = judge(edit @accounts, bills)
+  warnings = verdicts.full_warnings(@accounts, take totals.commons)
+  statements = @statements_for(verdicts.owed_statements, bills, totals.keeper_counts)
   reclaimed_bytes = @stop_and_reclaim(verdicts.stopped)
 
   // What's left has come through both sweeps unchanged.
@@ -832,5 +833,14 @@ pub fn TenantHeap.collect(edit self) -> Report {
     if @store.is_live(object) { @store.has_same(old @store, object) }
   }
 
-  Report { ..report, reclaimed_bytes, warnings, statements, stopped: verdicts.stopped }
+  Report {
+    live_bytes: totals.live_bytes,
+    freed_bytes: totals.freed_bytes,
+    reclaimed_bytes,
+    shared_bytes: totals.shared_bytes,
+    bills,
+    warnings,
+    statements,
+    stopped: verdicts.stopped,
+  }
 }

@@ -20,6 +20,7 @@ pub data Totals {
   share_bytes: List<Int>,
   gift_bytes: List<Int>,
   shared_bytes: Int,
+  live_bytes: Int,
   freed_bytes: Int,
   // For each gift's entry that's in use, whether anything that's live still names it.
   is_referred_to: List<Bool>,
@@ -55,6 +56,7 @@ pub fn Collector.collect(
 
   // Just the marked objects are left.
   claim store.is_swept_from(old store, @marks.marked)
+    and result.live_bytes == store.bytes
     and result.freed_bytes == old store.bytes - store.bytes
 
   claim is_enough(@marks.marked, old store, roots, gifts)
@@ -69,12 +71,14 @@ pub fn Collector.collect(
     mark(store, edit @marks, edit @summaries, roots, gifts, guesses_summaries: true)
   (ledger, keeper_counts, commons) =
     bill_keepers(store, edit @marks, edit @summaries, shared, tenant_count)
+  freed_bytes = store.sweep(@marks.marked)
   Totals {
     private_bytes: List.filled_by(tenant_count, n => held_bytes[n] + ledger.sole_bytes[n]),
     share_bytes: ledger.share_bytes(),
     shared_bytes: ledger.shared_bytes,
     gift_bytes: bill_givers(gifts.payers, given.bytes, ledger),
-    freed_bytes: store.sweep(@marks.marked),
+    live_bytes: store.bytes,
+    freed_bytes,
     is_referred_to: given.is_referred_to,
     keeper_counts,
     commons,
