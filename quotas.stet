@@ -1,116 +1,137 @@
-// Decides who's warned, who's stopped and who gets a statement, once the bills are known.
+// Decides who's warned, who's stopped and who gets a statement, once the bills are known. The bills
+// and the verdicts are in the same order as the accounts.
 part of tenantheap
 
-type Verdicts {
-  warnings: Map<Tenant, Warning> = Map(),
-  stopped: List<Tenant> = [],
-  owed_statements: List<Tenant> = [],
+fn Account.bytes_over(self, bill: Bill) -> Int { bill.total() - @quota }
+
+fn Account.verdict_on(self, bill: Bill) -> Verdict {
+  if @bytes_over(bill) <= 0 { return :within_quota }
+  if @bytes_over(bill) <= @margin and @warnings_in_a_row < @grace { :warned } else { :stopped }
 }
 
-spec fn Verdicts.mention(self, tenant: Tenant) -> Bool {
-  @warnings.has(tenant) or @stopped.has(tenant) or @owed_statements.has(tenant)
-}
-
-spec fn Verdicts.are_right_for(self, tenant: Tenant, account: Account, bill: Bill) -> Bool {
-  @stopped.has(tenant) == account.is_stopped_by(bill)
-    and account.is_right_warning(bill, @warnings.get(tenant))
-    and (@warnings.get(tenant)?.inherited_bytes else 0) == 0
-    and @owed_statements.has(tenant) == (account.wants_statement or @warnings.has(tenant))
-}
-
-// Brings each tenant's run of warnings up to date, and clears the requests for statements. It
-// doesn't stop anyone yet.
-fn judge(edit accounts: Map<Tenant, Account>, bills: Map<Tenant, Bill>) -> Verdicts {
-  claim every tenant: Tenant { accounts.has(tenant) == (old accounts).has(tenant) }
-  claim every tenant: Tenant { accounts.has(tenant) or not result.mention(tenant) }
-  claim every tenant, account in old accounts {
-    bills.get(tenant) is some(bill)
-      and result.are_right_for(tenant, account, bill)
-      and accounts.get(tenant) is some(now)
-      and now.is_carried_on_from(account, bill)
+fn judge(accounts: Map<Tenant, Account>, bills: Map<Tenant, Bill>) -> List<Verdict> {
+  require bills.size == accounts.size
+  claim result.size == accounts.size
+  claim every number, verdict in result {
+    accounts.value_at(number).is_right_verdict(bills.value_at(number), verdict)
   }
 
-  var verdicts = Verdicts {}
-  for number in 0..accounts.size {
-    invariant accounts.size == (old accounts).size
-    invariant every tenant: Tenant {
-      if verdicts.mention(tenant) { (old accounts).position(tenant) is some(n) and n < number }
-    }
-
-    invariant every n in 0..accounts.size {
-      accounts.key_at(n) == (old accounts).key_at(n)
-        and (n < number or identical(accounts.value_at(n), (old accounts).value_at(n)))
-    }
-
-    invariant every n in 0..number {
-      bills.get(accounts.key_at(n)) is some(bill)
-        and verdicts.are_right_for(accounts.key_at(n), (old accounts).value_at(n), bill)
-        and accounts.value_at(n).is_carried_on_from((old accounts).value_at(n), bill)
-    }
-
-    tenant = accounts.key_at(number)
-    verdicts.add(tenant, edit accounts.value_at(number), bills[tenant])
-  }
-
-  verdicts
+  List.filled_by(accounts.size, n => accounts.value_at(n).verdict_on(bills.value_at(n)))
 }
 
-inline fn Verdicts.add(edit self, tenant: Tenant, edit account: Account, bill: Bill) {
-  proved require not @mention(tenant)
-  claim @are_right_for(tenant, old account, bill) and account.is_carried_on_from(old account, bill)
-  claim every other: Tenant {
-    other == tenant
-      or (@stopped.has(other) == (old @stopped).has(other)
-        and @warnings.get(other) == (old @warnings).get(other)
-        and @owed_statements.has(other) == (old @owed_statements).has(other))
-  }
-
-  var is_owed_statement = replace(edit account.wants_statement, false)
-  bytes_over = bill.total() - account.quota
-  if bytes_over <= 0 {
-    account.warnings_in_a_row = 0
-  } else if bytes_over <= account.margin and account.warnings_in_a_row < account.grace {
-    account.warnings_in_a_row += 1
-    warnings_left = account.grace - account.warnings_in_a_row
-    @warnings[tenant] = Warning { bytes_over, warnings_left }
-    is_owed_statement = true
-  } else {
-    @stopped.push(tenant)
-  }
-
-  if is_owed_statement { @owed_statements.push(tenant) }
-}
-
-// The warnings, with their inherited bytes. The accounts still have to include the stopped
-// tenants'.
-fn Verdicts.full_warnings(
-  self,
+// This has to come before the verdicts are recorded.
+fn warnings_for(
   accounts: Map<Tenant, Account>,
-  take commons: Commons,
+  bills: Map<Tenant, Bill>,
+  verdicts: [Verdict],
+  commons: Commons,
 ) -> Map<Tenant, Warning> {
+  require bills.size == accounts.size == verdicts.size
   claim every tenant: Tenant {
-    result.get(tenant)?.bytes_over == @warnings.get(tenant)?.bytes_over
-      and result.get(tenant)?.warnings_left == @warnings.get(tenant)?.warnings_left
+    result.has(tenant) == (accounts.position(tenant) is some(n) and verdicts[n] is :warned)
   }
 
-  claim if @stopped.is_empty() { identical(result, @warnings) }
+  claim every tenant, warning in result {
+    accounts.position(tenant) is some(n)
+      and accounts.value_at(n).has_right_amounts(bills.value_at(n), warning)
+      and (warning.inherited_bytes == 0 or verdicts.has(:stopped))
+  }
 
-  var warnings = copy @warnings
-  if @stopped.is_empty() or warnings.is_empty() { return warnings }
-  var fates = List.filled(accounts.size, Fate.within_quota)
-  for tenant in @stopped { fates[number_of(tenant, accounts)] = :stopped }
-  for tenant, _ in warnings { fates[number_of(tenant, accounts)] = :warned }
-  inherited = commons.inherited_bytes(fates)
-  for tenant, edit warning in warnings {
-    warning.inherited_bytes = inherited[number_of(tenant, accounts)]
+  inherited = commons.inherited_bytes(verdicts)
+  var warnings = Map<Tenant, Warning>()
+  for number, verdict in verdicts {
+    invariant every tenant: Tenant {
+      warnings.has(tenant)
+        == (accounts.position(tenant) is some(n) and n < number and verdicts[n] is :warned)
+    }
+
+    if verdict is not :warned { continue }
+    account = accounts.value_at(number)
+    warnings[accounts.key_at(number)] = Warning {
+      bytes_over: account.bytes_over(bills.value_at(number)),
+      inherited_bytes: inherited[number],
+      warnings_left: account.grace - account.warnings_in_a_row - 1,
+    }
   }
 
   warnings
 }
 
-// The collector knows a tenant by this number.
-fn number_of(tenant: Tenant, accounts: Map<Tenant, Account>) -> Size {
-  accounts.position(tenant) else panic("it was just billed")
+// This also has to come before the verdicts are recorded.
+fn owed_statements(accounts: Map<Tenant, Account>, verdicts: [Verdict]) -> List<Tenant> {
+  require verdicts.size == accounts.size
+  claim every tenant: Tenant {
+    result.has(tenant)
+      == (accounts.position(tenant) is some(n)
+        and (verdicts[n] is :warned or accounts.value_at(n).wants_statement))
+  }
+
+  tenants_where(accounts, n => verdicts[n] is :warned or accounts.value_at(n).wants_statement)
+}
+
+fn tenants_to_stop(accounts: Map<Tenant, Account>, verdicts: [Verdict]) -> List<Tenant> {
+  require verdicts.size == accounts.size
+  claim every tenant: Tenant {
+    result.has(tenant) == (accounts.position(tenant) is some(n) and verdicts[n] is :stopped)
+  }
+
+  claim every number, verdict in verdicts {
+    if verdict is :stopped { result.has(accounts.key_at(number)) }
+  }
+
+  tenants_where(accounts, n => verdicts[n] is :stopped)
+}
+
+inline fn tenants_where(
+  accounts: Map<Tenant, Account>,
+  is_chosen: fn(Size) -> Bool,
+) -> List<Tenant> {
+  var tenants = List<Tenant>()
+  for number in 0..accounts.size {
+    invariant every tenant: Tenant {
+      tenants.has(tenant) == (accounts.position(tenant) is some(n) and n < number and is_chosen(n))
+    }
+
+    if is_chosen(number) { tenants.push(accounts.key_at(number)) }
+  }
+
+  tenants
+}
+
+// Brings each tenant's run of warnings up to date, and clears the requests for statements. It
+// doesn't stop anyone yet.
+fn record_verdicts(edit accounts: Map<Tenant, Account>, verdicts: [Verdict]) {
+  require verdicts.size == accounts.size
+  claim every tenant: Tenant { accounts.has(tenant) == (old accounts).has(tenant) }
+  claim every tenant, account in old accounts {
+    (old accounts).position(tenant) is some(n)
+      and accounts.get(tenant) is some(now)
+      and now.is_updated_from(account, verdicts[n])
+  }
+
+  for number, verdict in verdicts {
+    invariant accounts.size == (old accounts).size
+    invariant every n in 0..accounts.size {
+      accounts.key_at(n) == (old accounts).key_at(n)
+        and if n < number {
+          accounts.value_at(n).is_updated_from((old accounts).value_at(n), verdicts[n])
+        } else {
+          identical(accounts.value_at(n), (old accounts).value_at(n))
+        }
+    }
+
+    edit account = accounts.value_at(number)
+    account.wants_statement = false
+    account.warnings_in_a_row = if verdict is :warned { account.warnings_in_a_row + 1 } else { 0 }
+  }
+}
+
+spec fn Account.is_updated_from(self, before: Account, verdict: Verdict) -> Bool {
+  identical(self, Account {
+    ..before,
+    warnings_in_a_row: @warnings_in_a_row,
+    wants_statement: false,
+  }) and @warnings_in_a_row == if verdict is :warned { before.warnings_in_a_row + 1 } else { 0 }
 }
 
 fn stop(edit accounts: Map<Tenant, Account>, stopped: [Tenant]) {

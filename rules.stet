@@ -106,12 +106,20 @@ spec fn Account.is_stopped_by(self, bill: Bill) -> Bool {
     and (amount_due(bill) > @quota + @margin or @warnings_in_a_row >= @grace)
 }
 
+spec fn Account.is_right_verdict(self, bill: Bill, verdict: Verdict) -> Bool {
+  (verdict is :within_quota) == (amount_due(bill) <= @quota)
+    and (verdict is :stopped) == @is_stopped_by(bill)
+}
+
 // There's a warning exactly if the bill is over quota and doesn't stop the tenant.
 spec fn Account.is_right_warning(self, bill: Bill, warning: Warning?) -> Bool {
   if amount_due(bill) <= @quota or @is_stopped_by(bill) { return warning is none }
-  warning is some(given)
-    and given.bytes_over == amount_due(bill) - @quota
-    and given.warnings_left == @grace - (@warnings_in_a_row + 1)
+  warning is some(given) and @has_right_amounts(bill, given)
+}
+
+spec fn Account.has_right_amounts(self, bill: Bill, warning: Warning) -> Bool {
+  warning.bytes_over == amount_due(bill) - @quota
+    and warning.warnings_left == @grace - (@warnings_in_a_row + 1)
 }
 
 // What a collection leaves of an account. A bill within quota ends its run of warnings.

@@ -14,7 +14,7 @@ import ./heap/census { Census, KeeperCounts }
 import ./heap/collector { Collector, Totals }
 import ./heap/gift_trace { GiftView }
 import ./heap/gifts { Entry, GiftTable }
-import ./heap/inheriting { Commons, Fate }
+import ./heap/inheriting { Commons, Verdict }
 import ./heap/itemizing { Request }
 import ./heap/lines { Arrival }
 import ./heap/objects { Slot, Store, empty_slot, null, ordinary }
@@ -823,10 +823,13 @@ pub fn TenantHeap.collect(edit self) -> Report {
 
   totals = @mark_and_sweep()
   bills = bills_for(@accounts.keys(), totals)
-  verdicts = judge(edit @accounts, bills)
-  warnings = verdicts.full_warnings(@accounts, take totals.commons)
-  statements = @statements_for(verdicts.owed_statements, bills, totals.keeper_counts)
-  reclaimed_bytes = @stop_and_reclaim(verdicts.stopped)
+  verdicts = judge(@accounts, bills)
+  warnings = warnings_for(@accounts, bills, verdicts, totals.commons)
+  owed = owed_statements(@accounts, verdicts)
+  stopped = tenants_to_stop(@accounts, verdicts)
+  record_verdicts(edit @accounts, verdicts)
+  statements = @statements_for(owed, bills, totals.keeper_counts)
+  reclaimed_bytes = @stop_and_reclaim(stopped)
 
   // What's left has come through both sweeps unchanged.
   prove every object: u32 {
@@ -841,6 +844,6 @@ pub fn TenantHeap.collect(edit self) -> Report {
     bills,
     warnings,
     statements,
-    stopped: verdicts.stopped,
+    stopped,
   }
 }

@@ -8,7 +8,7 @@ import ./shares { Split, Tally }
 import ./waves { Batch, Wave, batch_of, batch_size }
 
 // What a collection has decided about a tenant.
-pub type Fate = within_quota | warned | stopped
+pub type Verdict = within_quota | warned | stopped
 
 // All that was billed as shared: the graph of regions, and the summaries that were left out of it.
 pub data Commons {
@@ -18,43 +18,46 @@ pub data Commons {
   lone_entrances: List<Entrance>,
 }
 
-// Takes a fate for each tenant, and returns its inherited bytes if it's warned, or else 0.
-pub fn Commons.inherited_bytes(self, fates: [Fate]) -> List<Int> {
-  var rises = List.filled(fates.size, i128(0))
-  @add_lone_rises(fates, edit rises)
-  @add_region_rises(fates, edit rises)
+// Takes a verdict for each tenant, and returns its inherited bytes if it's warned, or else 0.
+pub fn Commons.inherited_bytes(self, verdicts: [Verdict]) -> List<Int> {
+  claim every bytes in result { bytes == 0 or verdicts.has(:stopped) }
+
+  if not (verdicts.has(:stopped) and verdicts.has(:warned)) { return List.filled(verdicts.size, 0) }
+  var rises = List.filled(verdicts.size, i128(0))
+  @add_lone_rises(verdicts, edit rises)
+  @add_region_rises(verdicts, edit rises)
 
   // The nearest byte is right even if division has left a whole number just short or over.
   rises.map(rise => Int((rise + units_per_byte / 2) / units_per_byte))
 }
 
-fn Commons.add_lone_rises(self, fates: [Fate], edit rises: [i128]) {
+fn Commons.add_lone_rises(self, verdicts: [Verdict], edit rises: [i128]) {
   var keepers = List.filled(@lone_bytes.size, u32(0)), stopped = copy keepers
   for entrance in @lone_entrances {
     keepers[entrance.node] += 1
-    if fates[entrance.tenant] is :stopped { stopped[entrance.node] += 1 }
+    if verdicts[entrance.tenant] is :stopped { stopped[entrance.node] += 1 }
   }
 
   parts = rises_in_parts(@lone_bytes, keepers, stopped)
   for entrance in @lone_entrances {
-    if fates[entrance.tenant] is :warned { rises[entrance.tenant] += parts[entrance.node] }
+    if verdicts[entrance.tenant] is :warned { rises[entrance.tenant] += parts[entrance.node] }
   }
 }
 
-fn Commons.add_region_rises(self, fates: [Fate], edit rises: [i128]) {
-  (stopped, _) = count_holders(@graph, @jobs_for(fates, :stopped))
+fn Commons.add_region_rises(self, verdicts: [Verdict], edit rises: [i128]) {
+  (stopped, _) = count_holders(@graph, @jobs_for(verdicts, :stopped))
   var parts = rises_in_parts(@graph.bytes, @split.holder_counts, stopped)
   @split.bundles.add_totals(edit parts)
-  jobs = @jobs_for(fates, :warned)
-  for sums in parallel.map(jobs, batches => @sum_parts(batches, parts, fates.size)) {
+  jobs = @jobs_for(verdicts, :warned)
+  for sums in parallel.map(jobs, batches => @sum_parts(batches, parts, verdicts.size)) {
     for tenant, sum in sums { rises[tenant] += sum }
   }
 }
 
-// The billing's jobs, with just the tenants that have this fate.
-fn Commons.jobs_for(self, fates: [Fate], fate: Fate) -> List<List<Batch>> {
+// The billing's jobs, with just the tenants that have this verdict.
+fn Commons.jobs_for(self, verdicts: [Verdict], verdict: Verdict) -> List<List<Batch>> {
   parallel.map(@split.jobs, batches => {
-    var left = batches.map(batch => batch.filter(entrance => fates[entrance.tenant] == fate))
+    var left = batches.map(batch => batch.filter(entrance => verdicts[entrance.tenant] == verdict))
     left.retain(batch => not batch.is_empty())
     left
   })
