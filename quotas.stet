@@ -37,7 +37,7 @@ fn warnings_for(
       and (warning.inherited_bytes == 0 or verdicts.has(:stopped))
   }
 
-  inherited = commons.inherited_bytes(verdicts)
+  inherited = inherited_bytes(commons, verdicts)
   var warnings = Map<Tenant, Warning>()
   for number, verdict in verdicts {
     invariant every tenant: Tenant {

@@ -7,7 +7,7 @@ fn TenantHeap.statements_for(
   self,
   tenants: [Tenant],
   bills: Map<Tenant, Bill>,
-  keeper_counts: KeeperCounts,
+  take commons: Commons,
 ) -> Map<Tenant, Statement> {
   claim every tenant: Tenant { result.has(tenant) == tenants.has(tenant) }
   claim every tenant, statement in result {
@@ -21,7 +21,7 @@ fn TenantHeap.statements_for(
   var statements = Map<Tenant, Statement>()
   if tenants.is_empty() { return statements }
   sources = @sources_of(tenants)
-  found = Census.new(keeper_counts, @collector.summaries, @collector.marks.labels)
+  found = Census.new(commons, @collector.summaries, @collector.marks.labels)
   amounts = itemizing.itemize(@store, found, @requests_for(sources, bills))
   for number in 0..sources.size {
     invariant every tenant: Tenant {

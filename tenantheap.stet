@@ -10,11 +10,12 @@ pub module
 part collecting, quotas, statements, reclaiming, rules, proofs/gift_bills
 
 import ./heap/bits { Bits }
-import ./heap/census { Census, KeeperCounts }
+import ./heap/census { Census }
 import ./heap/collector { Collector, Totals }
+import ./heap/commons { Commons }
 import ./heap/gift_trace { GiftView }
 import ./heap/gifts { Entry, GiftTable }
-import ./heap/inheriting { Commons, Verdict }
+import ./heap/inheriting { Verdict, inherited_bytes }
 import ./heap/itemizing { Request }
 import ./heap/lines { Arrival }
 import ./heap/objects { Slot, Store, empty_slot, null, ordinary }
@@ -828,7 +829,7 @@ pub fn TenantHeap.collect(edit self) -> Report {
   owed = owed_statements(@accounts, verdicts)
   stopped = tenants_to_stop(@accounts, verdicts)
   record_verdicts(edit @accounts, verdicts)
-  statements = @statements_for(owed, bills, totals.keeper_counts)
+  statements = @statements_for(owed, bills, take totals.commons)
   reclaimed_bytes = @stop_and_reclaim(stopped)
 
   // What's left has come through both sweeps unchanged.

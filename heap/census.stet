@@ -1,36 +1,27 @@
 // How many tenants keep each object, as a collection found.
 import ./bits { Bits }
+import ./commons { Commons }
 import ./summaries { Summaries, number_in }
-
-// The lists that the billing made anyway. They're only indexed if a statement is wanted.
-pub data KeeperCounts {
-  of_summary: List<u32>,
-  of_region: List<u32>,
-  // The objects that were nodes, with each node's component and each component's region.
-  objects: List<u32>,
-  component_of: List<u32>,
-  region_of: List<u32>,
-}
 
 pub type Census {
   pub readonly summaries: read Summaries,
   pub readonly labels: [u32],
   // The objects that have several keepers. Those include all that are in summaries.
   pub readonly shared: Bits,
-  of_summary: [u32],
+  of_summary: List<u32>,
   of_object: List<u32>,
 }
 
 // The summaries and labels have to be as the collection left them.
-pub fn Census.new(counts: KeeperCounts, summaries: Summaries, labels: [u32]) -> Census {
+pub fn Census.new(take commons: Commons, summaries: Summaries, labels: [u32]) -> Census {
   var shared = copy summaries.covered, of_object = List.filled(labels.size, u32(0))
-  for node, object in counts.objects {
-    count = counts.of_region[counts.region_of[counts.component_of[node]]]
+  for node, object in commons.objects {
+    count = commons.keeper_count_at(node)
     shared.add_if(object, count > 1)
     of_object[object] = count
   }
 
-  Census { summaries, labels, shared, of_summary: counts.of_summary, of_object }
+  Census { summaries, labels, shared, of_summary: commons.summary_counts, of_object }
 }
 
 // The object has to be live.

@@ -1,15 +1,15 @@
 // Runs the phases of a collection.
 import ./bits { Bits }
-import ./census { KeeperCounts }
+import ./commons { Commons }
 import ./components
 import ./gift_trace { GiftView, Given, is_live_slot }
-import ./inheriting { Commons }
 import ./marking { Marks }
 import ./objects { Slot, Store, by_gift }
 import ./regions
 import ./roots { Roots }
 import ./shares { Ledger }
 import ./sharing { Search, Shared }
+import ./splits { LoneSplit, Split }
 import ./summaries { Summaries }
 import ./summarizing
 import ./tenant_trace
@@ -24,7 +24,6 @@ pub data Totals {
   freed_bytes: Int,
   // For each gift's entry that's in use, whether anything that's live still names it.
   is_referred_to: List<Bool>,
-  keeper_counts: KeeperCounts,
   commons: Commons,
 }
 
@@ -69,8 +68,7 @@ pub fn Collector.collect(
   tenant_count = roots.size
   Traced { held_bytes, given, shared } =
     mark(store, edit @marks, edit @summaries, roots, gifts, guesses_summaries: true)
-  (ledger, keeper_counts, commons) =
-    bill_keepers(store, edit @marks, edit @summaries, shared, tenant_count)
+  (ledger, commons) = bill_keepers(store, edit @marks, edit @summaries, shared, tenant_count)
   freed_bytes = store.sweep(@marks.marked)
   Totals {
     private_bytes: List.filled_by(tenant_count, n => held_bytes[n] + ledger.sole_bytes[n]),
@@ -80,7 +78,6 @@ pub fn Collector.collect(
     live_bytes: store.bytes,
     freed_bytes,
     is_referred_to: given.is_referred_to,
-    keeper_counts,
     commons,
   }
 }
@@ -157,47 +154,43 @@ fn bill_keepers(
   edit summaries: Summaries,
   take shared: Shared,
   tenant_count: Size,
-) -> (Ledger, KeeperCounts, Commons) {
+) -> (Ledger, Commons) {
   proved require marks.fit(summaries, store)
     and every object in shared.nodes.objects { marks.marked.contains(object) }
   claim marks.fit(summaries, store) and marks.marked == (old marks).marked
 
   var ledger = Ledger.new(tenant_count)
-  lone_bytes = summaries.all.map(summary => summary.bytes)
-  var summary_counts = ledger.split_lone(lone_bytes, shared.lone_entrances)
-  summarizing.drop_private(edit summaries, summary_counts)
+  lone = LoneSplit.new(summaries.all.map(summary => summary.bytes), take shared.lone_entrances)
+  ledger.charge_lone(lone)
+  summarizing.drop_private(edit summaries, lone.keeper_counts)
 
   var found = components.find(take shared.graph)
   for edit entrance in shared.entrances { entrance.node = found.of_node[entrance.node] }
   merged = regions.merge(take found.graph, take shared.entrances, tenant_count)
-  split = ledger.split(merged)
+  split = Split.new(merged, tenant_count)
+  ledger.charge(split)
+
+  var summary_counts = copy lone.keeper_counts
   summarizing.update(
     store,
     edit marks,
     edit summaries,
     shared.nodes,
     found.of_node,
-    merged,
-    split.holder_counts,
+    split.regions,
+    split.keeper_counts,
     edit summary_counts,
   )
   summaries.pack(store, edit marks.labels, edit summary_counts)
-  keeper_counts = KeeperCounts {
-    of_summary: summary_counts,
-    of_region: split.holder_counts,
+  commons = Commons {
+    split,
+    lone,
     objects: shared.nodes.objects,
     component_of: found.of_node,
-    region_of: merged.of_component,
+    summary_counts,
   }
 
-  commons = Commons {
-    graph: merged.graph,
-    split,
-    lone_bytes,
-    lone_entrances: shared.lone_entrances,
-  }
-
-  (ledger, keeper_counts, commons)
+  (ledger, commons)
 }
 
 // Adds up what each giver keeps alone and doesn't hold.

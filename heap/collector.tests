@@ -140,7 +140,7 @@ test "what a giver holds isn't summarized with what it only gives" {
 // Collects, and returns how many tenants keep each of the six objects.
 fn Scene.keeper_counts(edit self, roots: [List<u32>]) -> List<u32> {
   totals = @collect(roots)
-  found = Census.new(totals.keeper_counts, @collector.summaries, @collector.marks.labels)
+  found = Census.new(totals.commons, @collector.summaries, @collector.marks.labels)
   List.filled_by(6, at => found.keeper_count(nth(u32(at + 1))))
 }
 

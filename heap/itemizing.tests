@@ -13,7 +13,7 @@ fn first_amounts(links: [List<u32>], roots: [List<u32>]) -> List<Int> {
     total: totals.private_bytes[0] + totals.share_bytes[0],
   }
 
-  found = Census.new(totals.keeper_counts, collector.summaries, collector.marks.labels)
+  found = Census.new(totals.commons, collector.summaries, collector.marks.labels)
   itemize(store, found, [request])[0]
 }
 

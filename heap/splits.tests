@@ -1,5 +1,6 @@
 import random
 import ./graph { Graph }
+import ./shares { Ledger }
 
 const tenant_count = 300
 
@@ -22,11 +23,13 @@ fn random_regions(seed: u32) -> Regions {
 // The heaps that are compared with the plain version are too small to get more than one job.
 test "several jobs charge exactly what one would" (seed: u32) {
   regions = random_regions(seed)
+  whole = Split.in_jobs(regions, tenant_count, 1)
   var alone = Ledger.new(tenant_count)
-  holder_counts = alone.split_in_jobs(regions, 1).holder_counts
+  alone.charge(whole)
   for job_count in 2..=most_jobs {
+    dealt = Split.in_jobs(regions, tenant_count, job_count)
     var together = Ledger.new(tenant_count)
-    expect together.split_in_jobs(regions, job_count).holder_counts == holder_counts
-    expect together == alone
+    together.charge(dealt)
+    expect dealt.keeper_counts == whole.keeper_counts and together == alone
   }
 }
