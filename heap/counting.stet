@@ -1,7 +1,7 @@
-// Counts each region's holders.
+// Counts each region's keepers.
 //
 // References to a library's pieces can cut it into a million regions that all have the same
-// holders, and every wave would go through them all. So whenever the counting is slow, it pauses to
+// keepers, and every wave would go through them all. So whenever the counting is slow, it pauses to
 // bundle the regions by the counts so far. A few batches are usually enough to tell which belong
 // together. If later tenants don't fit the bundles, they make it slow again, and get better ones.
 import parallel
@@ -10,7 +10,7 @@ import ./graph { Graph }
 import ./waves { Batch, Wave }
 
 // Returns the counts, and the bundles that it ended with.
-pub fn count_holders(graph: Graph, jobs: [List<Batch>]) -> (List<u32>, Bundles) {
+pub fn count_keepers(graph: Graph, jobs: [List<Batch>]) -> (List<u32>, Bundles) {
   var counts = List.filled(graph.node_count(), u32(0)), bundles = Bundles.empty()
   var done = List.filled(jobs.size, 0)
   loop {
@@ -25,14 +25,14 @@ pub fn count_holders(graph: Graph, jobs: [List<Batch>]) -> (List<u32>, Bundles) 
   }
 }
 
-// Where a job paused, and how many of the tenants since its last pause hold each region.
+// Where a job paused, and how many of the tenants since its last pause keep each region.
 type Round { end: Size, counts: List<u32> }
 
 simd fn count_some(graph: Graph, bundles: Bundles, batches: [Batch], first: Size) -> Round {
   var wave = Wave.new(graph, bundles), end = first
   var counts = List.filled(graph.node_count() + bundles.heads.size, u32(0))
   while end < batches.size {
-    wave.spread(batches[end], (place, holders) => { counts[place] += u32(holders.count_ones()) })
+    wave.spread(batches[end], (place, keepers) => { counts[place] += u32(keepers.count_ones()) })
     end += 1
 
     // The sample at least triples between pauses, so there are few even if bundles don't help.

@@ -59,14 +59,14 @@ pub fn random_entrances(edit rng: random.Rng, graph: Graph, tenant_count: Size) 
 }
 
 // For each node of a random_graph, the tenants that reach it.
-pub fn plain_holders(graph: Graph, entrances: [Entrance]) -> List<List<u32>> {
-  var holders = List.filled(graph.node_count(), Set<u32>())
-  for entrance in entrances { holders[entrance.node].add(entrance.tenant) }
+pub fn plain_keepers(graph: Graph, entrances: [Entrance]) -> List<List<u32>> {
+  var keepers = List.filled(graph.node_count(), Set<u32>())
+  for entrance in entrances { keepers[entrance.node].add(entrance.tenant) }
   for node in 0..graph.node_count() {
-    for target in graph.targets_of(node) { holders[target].add_all(copy holders[node]) }
+    for target in graph.targets_of(node) { keepers[target].add_all(copy keepers[node]) }
   }
 
-  holders.map(tenants => tenants.keys())
+  keepers.map(tenants => tenants.keys())
 }
 
 // Where a tenant's lines enter a graph. One may be the overlap, which comes after the others.

@@ -2,7 +2,7 @@
 // goes over the billing's own regions again, and changes nothing.
 import parallel
 import ./commons { Commons }
-import ./counting { count_holders }
+import ./counting { count_keepers }
 import ./rounding { units_per_byte }
 import ./splits { LoneSplit, Split }
 import ./waves { Batch }
@@ -36,7 +36,7 @@ fn add_lone_rises(lone: LoneSplit, verdicts: [Verdict], edit rises: [i128]) {
 }
 
 fn add_region_rises(split: Split, verdicts: [Verdict], edit rises: [i128]) {
-  (stopped, _) = count_holders(split.regions.graph, jobs_for(split, verdicts, :stopped))
+  (stopped, _) = count_keepers(split.regions.graph, jobs_for(split, verdicts, :stopped))
   parts = rises_in_parts(split.regions.graph.bytes, split.keeper_counts, stopped)
   split.add_parts(jobs_for(split, verdicts, :warned), parts, edit rises)
 }

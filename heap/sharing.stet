@@ -2,7 +2,7 @@
 // shared part of the heap, and the rest of the billing looks only at this copy.
 //
 // A summary is one node, unless something leads to its inside without passing its head. Then its
-// objects may not all have the same holders, so it's dropped, and they become nodes like any other.
+// objects may not all have the same keepers, so it's dropped, and they become nodes like any other.
 //
 // The search starts with what the tenants hold. The gifts' trace then adds to it in rounds, since
 // what it finds may refer by way of more gifts.

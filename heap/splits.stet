@@ -6,7 +6,7 @@
 // add up their parts. In a large graph, the batches are dealt out to several cores.
 import parallel
 import ./bundles { Bundles }
-import ./counting { count_holders }
+import ./counting { count_keepers }
 import ./graph { Entrance }
 import ./regions { Regions }
 import ./waves { Batch, Wave, batch_of, batch_size, deal }
@@ -30,7 +30,7 @@ pub fn Split.new(take regions: Regions, tenant_count: Size) -> Split {
 
 fn Split.in_jobs(take regions: Regions, tenant_count: Size, job_count: Size) -> Split {
   jobs = deal(regions.entrances, tenant_count, job_count)
-  (keeper_counts, bundles) = count_holders(regions.graph, jobs)
+  (keeper_counts, bundles) = count_keepers(regions.graph, jobs)
   Split { regions, keeper_counts, jobs, bundles }
 }
 

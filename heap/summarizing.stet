@@ -12,15 +12,15 @@ import ./summaries { Summaries, is_head }
 // A region is quicker to trace again unless it has this many objects and entrances in all.
 const least_weight = 5
 
-pub fn drop_private(edit summaries: Summaries, holder_counts: [u32]) {
+pub fn drop_private(edit summaries: Summaries, keeper_counts: [u32]) {
   claim summaries.is_part_of(old summaries)
 
-  for number, holder_count in holder_counts {
-    if holder_count == 1 { _ = summaries.remove(u32(number)) }
+  for number, keeper_count in keeper_counts {
+    if keeper_count == 1 { _ = summaries.remove(u32(number)) }
   }
 }
 
-// Each summary that this keeps or makes gets its region's count of holders in `summary_counts`.
+// Each summary that this keeps or makes gets its region's count of keepers in `summary_counts`.
 pub fn update(
   store: Store,
   edit marks: Marks,
@@ -28,7 +28,7 @@ pub fn update(
   nodes: Nodes,
   component_of: [u32],
   regions: Regions,
-  holder_counts: [u32],
+  keeper_counts: [u32],
   edit summary_counts: List<u32>,
 ) {
   proved require marks.fit(summaries, store)
@@ -37,11 +37,11 @@ pub fn update(
 
   nodes_in = Rows.group(
     component_of.size,
-    holder_counts.size,
+    keeper_counts.size,
     node => regions.of_component[component_of[node]],
     node => u32(node),
   )
-  var entrants = List.filled(holder_counts.size, Entrants {})
+  var entrants = List.filled(keeper_counts.size, Entrants {})
   for entrance in regions.entrances {
     edit found = entrants[entrance.node]
     if found.count == 0 { found.first = entrance.tenant }
@@ -49,13 +49,13 @@ pub fn update(
   }
 
   var draft = Draft {}
-  for region, holder_count in holder_counts {
+  for region, keeper_count in keeper_counts {
     invariant marks.fit(summaries, store) and marks.marked == (old marks).marked
 
     members = nodes_in.row(region)
     has_summary = members[members.size - 1] >= nodes.objects.size
 
-    if holder_count == 1 {
+    if keeper_count == 1 {
       for node in members {
         if node >= nodes.objects.size {
           _ = summaries.remove(nodes.summaries[node - nodes.objects.size])
@@ -66,7 +66,7 @@ pub fn update(
     }
 
     if has_summary and members.size == 1 {
-      summary_counts[nodes.summaries[members[0] - nodes.objects.size]] = holder_count
+      summary_counts[nodes.summaries[members[0] - nodes.objects.size]] = keeper_count
       continue
     }
 
@@ -92,7 +92,7 @@ pub fn update(
     number =
       draft.save(store, edit marks, edit summaries, regions.graph.bytes[region]) else continue
     summary_counts.grow_to(summaries.all.size, 0)
-    summary_counts[number] = holder_count
+    summary_counts[number] = keeper_count
   }
 }
 

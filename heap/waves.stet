@@ -26,15 +26,15 @@ pub fn deal(entrances: [Entrance], tenant_count: Size, job_count: Size) -> List<
 }
 
 // One batch's progress down the graph. It has a bit for each region that's waiting, and one for
-// each word that has any of those, so that it can skip quickly over what the batch doesn't hold.
+// each word that has any of those, so that it can skip quickly over what the batch doesn't keep.
 pub type Wave {
   graph: read Graph,
   bundles: read Bundles,
-  holders: List<u64>,
+  keepers: List<u64>,
   waiting: List<u64>,
   busy_words: List<u64>,
-  // The holders of each bundle's head, and the bundles that have any.
-  head_holders: List<u64>,
+  // The keepers of each bundle's head, and the bundles that have any.
+  head_keepers: List<u64>,
   entered: List<u32> = [],
   // The gates out of those bundles that haven't been looked at.
   gates: Heap<Gate> = Heap(),
@@ -47,21 +47,21 @@ pub fn Wave.new(graph: Graph, bundles: Bundles) -> Wave {
   Wave {
     graph,
     bundles,
-    holders: List.filled(graph.node_count(), u64(0)),
+    keepers: List.filled(graph.node_count(), u64(0)),
     waiting: List.filled(graph.node_count().ceil_div(64), u64(0)),
     busy_words: List.filled(graph.node_count().ceil_div(64 * 64), u64(0)),
-    head_holders: List.filled(bundles.heads.size, u64(0)),
+    head_keepers: List.filled(bundles.heads.size, u64(0)),
   }
 }
 
-// Visits the places that the batch's tenants hold, with a bit set for each holder. The places are
-// the regions, and then the bundles. A tenant is in the visit to each region that it holds, or else
+// Visits the places that the batch's tenants keep, with a bit set for each keeper. The places are
+// the regions, and then the bundles. A tenant is in the visit to each region that it keeps, or else
 // in the one to that region's bundle.
 //
-// The wave goes in rising order, so a region has all its holders when its turn comes.
+// The wave goes in rising order, so a region has all its keepers when its turn comes.
 pub inline fn Wave.spread(edit self, batch: [Entrance], visit: fn(Int, u64)) {
   for at, entrance in batch {
-    if batch.get(at + lookahead) is some(later) { @holders.prefetch(later.node) }
+    if batch.get(at + lookahead) is some(later) { @keepers.prefetch(later.node) }
     @bundles.prefetch(entrance.node)
     @add(entrance.node, u64(1) << (entrance.tenant % batch_size))
   }
@@ -79,43 +79,43 @@ pub inline fn Wave.spread(edit self, batch: [Entrance], visit: fn(Int, u64)) {
     }
   }
 
-  for bundle in @entered { @head_holders[bundle] = 0 }
+  for bundle in @entered { @head_keepers[bundle] = 0 }
   @entered.clear()
   @gates.clear()
 }
 
 inline fn Wave.take_turn(edit self, region: Int, visit: fn(Int, u64)) {
-  var holders = replace(edit @holders[region], 0)
+  var keepers = replace(edit @keepers[region], 0)
   if @bundles.of(region) is some(bundle) {
     if @bundles.heads[bundle] == region {
-      @enter(bundle, holders)
-      return visit(@holders.size + bundle, holders)
+      @enter(bundle, keepers)
+      return visit(@keepers.size + bundle, keepers)
     }
 
-    holders &= ~@head_holders[bundle]
-    if holders == 0 { return }
+    keepers &= ~@head_keepers[bundle]
+    if keepers == 0 { return }
     @open_gates(region)
   }
 
-  @pass_on(@graph.targets_of(region), holders)
-  visit(region, holders)
+  @pass_on(@graph.targets_of(region), keepers)
+  visit(region, keepers)
 }
 
-inline fn Wave.add(edit self, region: u32, holders: u64) {
-  @holders[region] |= holders
+inline fn Wave.add(edit self, region: u32, keepers: u64) {
+  @keepers[region] |= keepers
   @waiting[region / 64] |= u64(1) << (region % 64)
   @busy_words[region / 4096] |= u64(1) << (region / 64 % 64)
 }
 
-inline fn Wave.pass_on(edit self, targets: [u32], holders: u64) {
-  for target in targets { @add(target, holders) }
+inline fn Wave.pass_on(edit self, targets: [u32], keepers: u64) {
+  for target in targets { @add(target, keepers) }
   @steps += 1 + targets.size
 }
 
-fn Wave.enter(edit self, bundle: u32, holders: u64) {
-  @head_holders[bundle] = holders
+fn Wave.enter(edit self, bundle: u32, keepers: u64) {
+  @head_keepers[bundle] = keepers
   @entered.push(bundle)
-  @pass_on(@bundles.exits.row(bundle), holders)
+  @pass_on(@bundles.exits.row(bundle), keepers)
   for number in @bundles.gates_from.row(bundle) { @gates.push(@bundles.gates[number], is_earlier) }
 }
 
@@ -123,7 +123,7 @@ fn Wave.enter(edit self, bundle: u32, holders: u64) {
 // gate's first target, so the others are still ahead.
 inline fn Wave.open_gates(edit self, region: Int) {
   while @gates.peek() is some(gate) and gate.first <= region {
-    lacking = @head_holders[gate.from] & ~@head_holders[gate.to]
+    lacking = @head_keepers[gate.from] & ~@head_keepers[gate.to]
     if lacking != 0 { @pass_on(@bundles.behind.row(gate.number), lacking) }
     @gates.pop(is_earlier)
   }
