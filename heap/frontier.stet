@@ -1,14 +1,14 @@
-// The work list of a trace. It traces for many holders at once and a batch at a time, in short
+// The work list of a trace. It traces for many tracers at once and a batch at a time, in short
 // loops with no branch that's hard to predict. That lets the processor wait for many objects
-// together, even if each holder has only a few.
+// together, even if each tracer has only a few.
 import ./bits { Bits }
 import ./cells { header_words, padding, size_word }
 import ./objects { Store, by_gift, null }
 
 const batch_size = 256
 
-// A holder has reached an object.
-pub data Visit { object: u32, holder: u32 }
+// A tracer has reached an object. marking.stet says what a tracer can be.
+pub data Visit { object: u32, tracer: u32 }
 
 // A list that keeps spare room at its end, so that a loop can add to it without a branch.
 pub type Visits { items: List<Visit> = [], count: Size = 0 }
@@ -24,7 +24,7 @@ inline fn Visits.make_room(edit self, more: Size) {
   claim @count == old @count and @all() == (old self).all()
 
   if @items.size - @count < more {
-    @items.grow_to(@count + more, Visit { object: null, holder: 0 })
+    @items.grow_to(@count + more, Visit { object: null, tracer: 0 })
   }
 }
 
@@ -47,9 +47,9 @@ pub type Frontier {
   pub readonly edges: Visits = Visits {},
   // The references that the trace has left for its caller.
   pub foreign: Visits = Visits {},
-  // The last batch's slots, including the empty ones, and the holder of each.
+  // The last batch's slots, including the empty ones, and the tracer of each.
   targets: List<u32> = [],
-  holders: List<u32> = [],
+  tracers: List<u32> = [],
 }
 
 pub fn Frontier.new() -> Frontier { Frontier {} }
@@ -67,10 +67,10 @@ pub fn Frontier.add_roots(edit self, roots: [Visit]) {
 pub inline fn Frontier.is_done(self) -> Bool { @edges.count == 0 and @waiting.count == 0 }
 
 pub spec fn is_labeled(labels: [u32], visit: Visit) -> Bool {
-  labels.get(visit.object) == visit.holder
+  labels.get(visit.object) == visit.tracer
 }
 
-// Its holder has claimed the object, or else it's been left for the trace's caller.
+// Its tracer has claimed the object, or else it's been left for the trace's caller.
 pub spec fn is_followed(visit: Visit, foreign: Visits, labels: [u32], marked: Bits) -> Bool {
   foreign.has(visit) or (marked.contains(visit.object) and is_labeled(labels, visit))
 }
@@ -99,12 +99,12 @@ pub spec fn Frontier.has_judged(
     }
 }
 
-// The holder has claimed the object since the marks were `before`.
+// The tracer has claimed the object since the marks were `before`.
 pub spec fn is_claimed(visit: Visit, labels: [u32], marked: Bits, before: Bits) -> Bool {
   marked.contains(visit.object) and not before.contains(visit.object) and is_labeled(labels, visit)
 }
 
-// Claims each edge's object if it has that holder's label.
+// Claims each edge's object if it has that tracer's label.
 pub simd fn Frontier.judge_own(edit self, labels: [u32], edit marked: Bits) {
   claim @has_judged(old self, labels, marked, old marked)
   claim every object: u32 {
@@ -122,7 +122,7 @@ pub simd fn Frontier.judge_own(edit self, labels: [u32], edit marked: Bits) {
         or (marked.contains(visit.object) and is_labeled(labels, visit))
     }
 
-    is_own = labels[edge.object] == edge.holder
+    is_own = labels[edge.object] == edge.tracer
     is_new = is_own & (not marked.has(edge.object))
     marked.add_if(edge.object, is_own)
     add_if(edit waiting, edit waiting_count, edge, is_new)
@@ -170,10 +170,10 @@ pub simd fn Frontier.judge_any(edit self, edit labels: [u32], edit marked: Bits)
     marked.add(edge.object)
 
     // An `if` here would be a branch that's hard to predict.
-    label = [labels[edge.object], edge.holder][Int(is_new)]
+    label = [labels[edge.object], edge.tracer][Int(is_new)]
     labels[edge.object] = label
     add_if(edit waiting, edit waiting_count, edge, is_new)
-    add_if(edit foreign, edit foreign_count, edge, label != edge.holder)
+    add_if(edit foreign, edit foreign_count, edge, label != edge.tracer)
   }
 
   @waiting.count = waiting_count
@@ -184,22 +184,22 @@ pub simd fn Frontier.judge_any(edit self, edit labels: [u32], edit marked: Bits)
 // The objects that will be scanned next. Taking the newest keeps the list short.
 pub inline fn Frontier.batch(self) -> [Visit] { @waiting.all().last_items(batch_size) }
 
-// Every reference of the visit's object is among these, for the same holder.
+// Every reference of the visit's object is among these, for the same tracer.
 pub spec fn Visits.has_edges_of(self, store: Store, visit: Visit) -> Bool {
   every to: u32 {
-    if store.refers(visit.object, to) { @has(Visit { object: to, holder: visit.holder }) }
+    if store.refers(visit.object, to) { @has(Visit { object: to, tracer: visit.tracer }) }
   }
 }
 
 // Finds the batch's edges and starts loading their labels. It adds each object's size to its
-// holder's item of `bytes`.
+// tracer's item of `bytes`.
 pub simd fn Frontier.scan_batch(edit self, store: Store, labels: [u32], edit bytes: [Int]) {
   claim every visit: Visit {
     (old @waiting).has(visit) == (@waiting.has(visit) or (old self).batch().has(visit))
   }
 
   claim every visit in (old self).batch() {
-    visit.holder < bytes.size and @edges.has_edges_of(store, visit)
+    visit.tracer < bytes.size and @edges.has_edges_of(store, visit)
   }
 
   claim @foreign == old @foreign
@@ -207,29 +207,29 @@ pub simd fn Frontier.scan_batch(edit self, store: Store, labels: [u32], edit byt
   batch = @waiting.all().last_items(batch_size)
   for visit in batch { store.prefetch(visit.object) }
   @targets.grow_to(batch.size * padding, null)
-  @holders.grow_to(batch.size * padding, 0)
-  (count, has_large) = copy_slots(store, batch, edit @targets, edit @holders, edit bytes)
-  @edges.add_each(@targets[..count], @holders[..count], labels)
+  @tracers.grow_to(batch.size * padding, 0)
+  (count, has_large) = copy_slots(store, batch, edit @targets, edit @tracers, edit bytes)
+  @edges.add_each(@targets[..count], @tracers[..count], labels)
   if has_large { @edges.add_large(store, labels, batch) }
   @waiting.count -= batch.size
 }
 
-// Lists the slots of the objects that have only a few, each beside its holder. Returns how many
+// Lists the slots of the objects that have only a few, each beside its tracer. Returns how many
 // those are, and whether any object was left out.
 inline fn copy_slots(
   store: Store,
   batch: [Visit],
   edit targets: [u32],
-  edit holders: [u32],
+  edit tracers: [u32],
   edit bytes: [Int],
 ) -> (Size, Bool) {
-  claim result.0 <= targets.size and result.0 <= holders.size
+  claim result.0 <= targets.size and result.0 <= tracers.size
   claim every visit in batch {
-    visit.holder < bytes.size
+    visit.tracer < bytes.size
       and if store.cells.width(visit.object) > header_words + padding {
         result.1
       } else {
-        are_copied(store, visit, targets, holders, result.0)
+        are_copied(store, visit, targets, tracers, result.0)
       }
   }
 
@@ -237,17 +237,17 @@ inline fn copy_slots(
   var count: Size = 0, has_large = false
   for at, visit in batch {
     invariant every earlier in batch[..at] {
-      earlier.holder < bytes.size
+      earlier.tracer < bytes.size
         and if store.cells.width(earlier.object) > header_words + padding {
           has_large
         } else {
-          are_copied(store, earlier, targets, holders, count)
+          are_copied(store, earlier, targets, tracers, count)
         }
     }
 
     address = store.cells.address_of(visit.object)
     slot_count = Size(store.cells.width_of(visit.object) - header_words)
-    bytes[visit.holder] += words[address + size_word]
+    bytes[visit.tracer] += words[address + size_word]
     if slot_count > padding {
       has_large = true
       continue
@@ -255,17 +255,17 @@ inline fn copy_slots(
 
     // It's quicker to copy too many words than to count them out.
     spec old_targets = targets
-    spec old_holders = holders
+    spec old_tracers = tracers
     targets[count..count + padding].copy_from(words[address + header_words..][..padding])
-    holders[count..count + padding].fill(visit.holder)
+    tracers[count..count + padding].fill(visit.tracer)
     prove every place in 0..count {
-      targets[place] == old_targets[place] and holders[place] == old_holders[place]
+      targets[place] == old_targets[place] and tracers[place] == old_tracers[place]
     }
 
     prove every position in 0..store.slot_count(visit.object) {
       position < slot_count
         and targets[count + position] == store.target(visit.object, position)
-        and holders[count + position] == visit.holder
+        and tracers[count + position] == visit.tracer
     }
 
     count += slot_count
@@ -274,10 +274,10 @@ inline fn copy_slots(
   (count, has_large)
 }
 
-spec fn are_copied(store: Store, visit: Visit, targets: [u32], holders: [u32], count: Int) -> Bool {
+spec fn are_copied(store: Store, visit: Visit, targets: [u32], tracers: [u32], count: Int) -> Bool {
   every to: u32 {
     if store.refers(visit.object, to) {
-      any at in 0..count { targets.get(at) == to and holders.get(at) == visit.holder }
+      any at in 0..count { targets.get(at) == to and tracers.get(at) == visit.tracer }
     }
   }
 }
@@ -293,20 +293,20 @@ fn Visits.add_large(edit self, store: Store, labels: [u32], batch: [Visit]) {
 
   for visit in batch {
     if store.cells.width_of(visit.object) > header_words + padding {
-      @add_all(store.targets_of(visit.object), visit.holder, labels)
+      @add_all(store.targets_of(visit.object), visit.tracer, labels)
     }
   }
 }
 
 // This and `add_all` add the targets that are objects.
-inline fn Visits.add_each(edit self, targets: [u32], holders: [u32], labels: [u32]) {
+inline fn Visits.add_each(edit self, targets: [u32], tracers: [u32], labels: [u32]) {
   claim every visit: Visit {
     if (old self).has(visit) { @has(visit) }
   }
 
   claim every at, object in targets {
     if object > by_gift {
-      holders.get(at) is some(holder) and @has(Visit { object, holder })
+      tracers.get(at) is some(tracer) and @has(Visit { object, tracer })
     }
   }
 
@@ -315,19 +315,19 @@ inline fn Visits.add_each(edit self, targets: [u32], holders: [u32], labels: [u3
   var count = @count
   for at, object in targets {
     labels.prefetch(object)
-    add_if(edit items, edit count, Visit { object, holder: holders[at] }, object > by_gift)
+    add_if(edit items, edit count, Visit { object, tracer: tracers[at] }, object > by_gift)
   }
 
   @count = count
 }
 
-inline fn Visits.add_all(edit self, targets: [u32], holder: u32, labels: [u32]) {
+inline fn Visits.add_all(edit self, targets: [u32], tracer: u32, labels: [u32]) {
   claim every visit: Visit {
     if (old self).has(visit) { @has(visit) }
   }
 
   claim every object in targets {
-    if object > by_gift { @has(Visit { object, holder }) }
+    if object > by_gift { @has(Visit { object, tracer }) }
   }
 
   @make_room(targets.size)
@@ -335,7 +335,7 @@ inline fn Visits.add_all(edit self, targets: [u32], holder: u32, labels: [u32]) 
   var count = @count
   for object in targets {
     labels.prefetch(object)
-    add_if(edit items, edit count, Visit { object, holder }, object > by_gift)
+    add_if(edit items, edit count, Visit { object, tracer }, object > by_gift)
   }
 
   @count = count

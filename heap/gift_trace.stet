@@ -1,4 +1,4 @@
-// The part of a collection that follows the gifts. Here a holder is a giver's number.
+// The part of a collection that follows the gifts. Here a tracer is a giver's number.
 //
 // It comes after all that the tenants hold has been found, so what a giver claims lives only
 // through gifts. Where a giver meets another tenant or a summary, the search for shared objects
@@ -186,7 +186,7 @@ inline fn Round.trace(
   marks.claim_all(store, edit @frontier, roots, edit bytes, edit @claimed, lists_all)
   prove every object: u32 {
     if lists_all and marks.marked.contains(object) and not (old marks).marked.contains(object) {
-      @claimed.has(Visit { object, holder: marks.labels[object] })
+      @claimed.has(Visit { object, tracer: marks.labels[object] })
     }
   }
 
@@ -209,7 +209,7 @@ fn trace_on_cores(
   proved require search.keeps_just_held(marks, summaries)
   claim marks.extends(old marks)
   claim every root in roots {
-    root.holder >= bytes.size
+    root.tracer >= bytes.size
       or search.keeps(root.object, marks, summaries)
       or lead_to(result, root.object)
   }
@@ -271,7 +271,7 @@ spec fn Share.keeps(self, start: Start, object: u32) -> Bool {
 
 spec fn Share.is_complete(self, store: Store, start: Start, run: Run) -> Bool {
   (every root in start.roots {
-    if run.first <= root.holder < run.end { @keeps(start, root.object) }
+    if run.first <= root.tracer < run.end { @keeps(start, root.object) }
   })
     and every from: u32 {
       every to: u32 {
@@ -292,7 +292,7 @@ fn trace_run(store: Store, start: Start, run: Run) -> Share {
   job.claim_own(
     store,
     start.marks.labels,
-    start.roots.filter(root => run.first <= root.holder < run.end),
+    start.roots.filter(root => run.first <= root.tracer < run.end),
   )
   unclaimed = start.sift(job.frontier.foreign.all(), run)
   Share { claims: job.finish(run), unclaimed }
@@ -327,7 +327,7 @@ fn Given.follow(edit self, slots: [Slot], gifts: GiftView, edit visits: List<Vis
   claim every slot in slots {
     gifts.is_among(slot.gift, @is_referred_to)
       and if gifts.payer_of(slot.gift) is some(giver) {
-        any visit in visits { visit.object == slot.target and visit.holder == giver }
+        any visit in visits { visit.object == slot.target and visit.tracer == giver }
       } else {
         true
       }
@@ -337,7 +337,7 @@ fn Given.follow(edit self, slots: [Slot], gifts: GiftView, edit visits: List<Vis
     number = gifts.numbers[slot.gift]
     @is_referred_to[number] = true
     if gifts.payers[number] is some(giver) {
-      visits.push(Visit { object: slot.target, holder: u32(giver) })
+      visits.push(Visit { object: slot.target, tracer: u32(giver) })
     }
   }
 }

@@ -35,7 +35,7 @@ pub fn summarize(
     }
   }
 
-  // Each head claims as a holder of its own, whose number can't be another marked object's label.
+  // Each head claims as a tracer of its own, whose number can't be another marked object's label.
   heads = find_heads(store, edit marks, unclaimed).first_items(tag - tenant_count).list()
   guesses = trace_heads(store, edit marks, heads, tenant_count)
   spec traced = marks
@@ -64,14 +64,14 @@ pub fn summarize(
   }
 }
 
-// `members` and `exits` have a row for each head, and `bytes` has an item for each holder.
+// `members` and `exits` have a row for each head, and `bytes` has an item for each tracer.
 type Guesses { members: Rows, exits: Rows, bytes: List<Int> }
 
-fn trace_heads(store: Store, edit marks: Marks, heads: [u32], first_holder: Size) -> Guesses {
-  proved require first_holder + heads.size <= tag
+fn trace_heads(store: Store, edit marks: Marks, heads: [u32], first_tracer: Size) -> Guesses {
+  proved require first_tracer + heads.size <= tag
   proved require every object: u32 {
     if marks.marked.contains(object) {
-      marks.labels.get(object) is some(label) and not first_holder <= label < tag
+      marks.labels.get(object) is some(label) and not first_tracer <= label < tag
     }
   }
 
@@ -79,14 +79,14 @@ fn trace_heads(store: Store, edit marks: Marks, heads: [u32], first_holder: Size
   claim every object: u32 {
     if marks.marked.contains(object) and not (old marks).marked.contains(object) {
       object < marks.labels.size
-        and first_holder <= marks.labels[object] < first_holder + heads.size
+        and first_tracer <= marks.labels[object] < first_tracer + heads.size
     }
   }
 
   claim every head in 0..heads.size {
     every object: u32 {
       result.members.has(head, object) == is_claimed(
-        Visit { object, holder: u32(first_holder + head) },
+        Visit { object, tracer: u32(first_tracer + head) },
         marks.labels,
         marks.marked,
         (old marks).marked,
@@ -105,13 +105,13 @@ fn trace_heads(store: Store, edit marks: Marks, heads: [u32], first_holder: Size
   }
 
   roots =
-    List.filled_by(heads.size, at => Visit { object: heads[at], holder: u32(first_holder + at) })
-  var frontier = Frontier.new(), bytes = List.filled(first_holder + heads.size, 0)
+    List.filled_by(heads.size, at => Visit { object: heads[at], tracer: u32(first_tracer + at) })
+  var frontier = Frontier.new(), bytes = List.filled(first_tracer + heads.size, 0)
   var claims = List<Visit>()
   marks.claim_all(store, edit frontier, roots, edit bytes, edit claims, lists_claims: true)
   Guesses {
-    members: by_head(claims, first_holder, heads.size),
-    exits: by_head(frontier.foreign.all(), first_holder, heads.size),
+    members: by_head(claims, first_tracer, heads.size),
+    exits: by_head(frontier.foreign.all(), first_tracer, heads.size),
     bytes,
   }
 }
@@ -125,7 +125,7 @@ fn find_heads(store: Store, edit marks: Marks, visits: [Visit]) -> List<u32> {
   for visit in visits {
     object = visit.object
     if marks.marked.has(object) or chosen.has(object) { continue }
-    if replace(edit marks.labels[object], visit.holder) != visit.holder and seen.has(object) {
+    if replace(edit marks.labels[object], visit.tracer) != visit.tracer and seen.has(object) {
       chosen.add(object)
       heads.push(object)
     }
@@ -137,18 +137,18 @@ fn find_heads(store: Store, edit marks: Marks, visits: [Visit]) -> List<u32> {
 }
 
 // The visits' objects, with a row for each head.
-fn by_head(visits: [Visit], first_holder: Size, head_count: Size) -> Rows {
+fn by_head(visits: [Visit], first_tracer: Size, head_count: Size) -> Rows {
   claim every visit in visits {
-    visit.holder >= first_holder
-      and (visit.holder - first_holder >= head_count
-        or result.has(visit.holder - first_holder, visit.object))
+    visit.tracer >= first_tracer
+      and (visit.tracer - first_tracer >= head_count
+        or result.has(visit.tracer - first_tracer, visit.object))
   }
 
   claim every head in 0..head_count {
     every object: u32 {
       if result.has(head, object) {
         any visit in visits {
-          visit.object == object and visit.holder == first_holder + head
+          visit.object == object and visit.tracer == first_tracer + head
         }
       }
     }
@@ -157,7 +157,7 @@ fn by_head(visits: [Visit], first_holder: Size, head_count: Size) -> Rows {
   Rows.group(
     visits.size,
     head_count,
-    n => u32(visits[n].holder - first_holder),
+    n => u32(visits[n].tracer - first_tracer),
     n => visits[n].object,
   )
 }

@@ -1,18 +1,19 @@
-// Marks objects for tenants. Here a holder may be following its roots or its gifts.
+// Marks objects for tracers, which are known by number. A tracer is a tenant that's following its
+// roots or its gifts, or else a guess at a new summary.
 //
-// Each object is scanned once, by the first holder to reach it, which is said to claim it. Another
+// Each object is scanned once, by the first tracer to reach it, which is said to claim it. Another
 // that gets there only records the meeting. An object is shared exactly if it can be reached from a
 // meeting, so private objects cost no more than they would in a collector that didn't bill.
 //
-// Most objects have the same holder from one collection to the next. So a trace starts on several
-// cores, where each holder claims only what still has its label, and no two can claim one object.
+// Most objects have the same tracer from one collection to the next. So a trace starts on several
+// cores, where each tracer claims only what still has its label, and no two can claim one object.
 // What they leave is claimed afterward on one core. A label that's out of date only costs time.
 import ./bits { Bits }
 import ./frontier { Frontier, Visit, Visits, is_claimed, is_followed }
 import ./objects { Store }
 import ./summaries { Summaries }
 
-pub const no_holder: u32 = 0xffff_ffff
+pub const no_tracer: u32 = 0xffff_ffff
 
 // Each job needs a bit for every object, so a small heap gets fewer.
 const most_jobs = 8
@@ -20,7 +21,7 @@ const objects_per_job = 1 << 14
 
 pub data Marks {
   marked: Bits = Bits {},
-  // A marked object's label is the holder that claimed it, unless it's in a summary.
+  // A marked object's label is the tracer that claimed it, unless it's in a summary.
   labels: List<u32> = [],
 }
 
@@ -45,16 +46,16 @@ pub spec fn is_reached(object: u32, marked: Bits, summaries: Summaries) -> Bool 
   marked.contains(object) and not summaries.covered.contains(object)
 }
 
-// Each object that's been reached has the label of one of this many holders.
+// Each object that's been reached has the label of one of this many tracers.
 pub spec fn are_labeled_below(
-  holder_count: Int,
+  tracer_count: Int,
   labels: [u32],
   marked: Bits,
   summaries: Summaries,
 ) -> Bool {
   every object: u32 {
     if is_reached(object, marked, summaries) {
-      object < labels.size and labels[object] < holder_count
+      object < labels.size and labels[object] < tracer_count
     }
   }
 }
@@ -63,24 +64,24 @@ pub spec fn are_labeled_below(
 pub fn Marks.reset(edit self, store: Store, summaries: Summaries) {
   claim @marked == summaries.covered and (old @labels).is_prefix_of(@labels)
 
-  @labels.grow_to(store.index_count(), no_holder)
+  @labels.grow_to(store.index_count(), no_tracer)
   @marked = summaries.covered
 }
 
-// The holders that one core traces for.
+// The tracers that one core traces for.
 pub data Run { first: Size, end: Size }
 
-// Divides the holders into runs that start at multiples of `step`.
-pub fn Marks.runs(self, holder_count: Size, step: Size) -> List<Run> {
-  claim every holder in 0..holder_count {
-    any run in result { run.first <= holder < run.end }
+// Divides the tracers into runs that start at multiples of `step`.
+pub fn Marks.runs(self, tracer_count: Size, step: Size) -> List<Run> {
+  claim every tracer in 0..tracer_count {
+    any run in result { run.first <= tracer < run.end }
   }
 
-  steps = holder_count.ceil_div(step)
+  steps = tracer_count.ceil_div(step)
   job_count = min(min(steps, most_jobs), @labels.size.ceil_div(objects_per_job))
   var runs = List<Run>(), first: Size = 0
-  while first < holder_count {
-    end = min(steps * (runs.size + 1) / job_count * step, holder_count)
+  while first < tracer_count {
+    end = min(steps * (runs.size + 1) / job_count * step, tracer_count)
     runs.push(Run { first, end })
     first = end
   }
@@ -91,18 +92,18 @@ pub fn Marks.runs(self, holder_count: Size, step: Size) -> List<Run> {
 // One core's trace, which marks its own copy of the marks.
 pub data Job { marked: Bits, bytes: List<Int>, frontier: Frontier = Frontier.new() }
 
-pub fn Job.new(marks: Marks, holder_count: Size) -> Job {
-  Job { marked: marks.marked, bytes: List.filled(holder_count, 0) }
+pub fn Job.new(marks: Marks, tracer_count: Size) -> Job {
+  Job { marked: marks.marked, bytes: List.filled(tracer_count, 0) }
 }
 
-// What a job has marked, and the size of what each of its holders claimed.
+// What a job has marked, and the size of what each of its tracers claimed.
 pub data Claims { marked: Bits, first: Size, bytes: List<Int> }
 
 pub fn Job.finish(take self, run: Run) -> Claims {
   Claims { first: run.first, bytes: copy @bytes[run.first..run.end], marked: @marked }
 }
 
-// `bytes` has an item for each holder.
+// `bytes` has an item for each tracer.
 pub fn Marks.add(edit self, claims: Claims, edit bytes: [Int]) {
   claim @labels == old @labels
   claim every object: u32 {
@@ -122,7 +123,7 @@ pub spec fn is_traced(
   labels: [u32],
   marked: Bits,
   before: Bits,
-  holder_count: Int,
+  tracer_count: Int,
 ) -> Bool {
   (every root in roots { is_followed(root, foreign, labels, marked) })
     and (every object: u32 {
@@ -130,13 +131,13 @@ pub spec fn is_traced(
     })
     and (every object: u32 {
       if marked.contains(object) and not before.contains(object) {
-        object < labels.size and labels[object] < holder_count
+        object < labels.size and labels[object] < tracer_count
       }
     })
     and every from: u32 {
       every to: u32 {
         if store.refers(from, to) and marked.contains(from) and not before.contains(from) {
-          is_followed(Visit { object: to, holder: labels[from] }, foreign, labels, marked)
+          is_followed(Visit { object: to, tracer: labels[from] }, foreign, labels, marked)
         }
       }
     }
@@ -150,7 +151,7 @@ spec fn is_underway(
   labels: [u32],
   marked: Bits,
   before: Bits,
-  holder_count: Int,
+  tracer_count: Int,
 ) -> Bool {
   (every root in roots {
     frontier.edges.has(root) or is_followed(root, frontier.foreign, labels, marked)
@@ -161,15 +162,15 @@ spec fn is_underway(
     and (every object: u32 {
       if marked.contains(object) and not before.contains(object) {
         object < labels.size
-          and (labels[object] < holder_count
-            or frontier.waiting.has(Visit { object, holder: labels[object] }))
+          and (labels[object] < tracer_count
+            or frontier.waiting.has(Visit { object, tracer: labels[object] }))
       }
     })
     and every from: u32 {
       every to: u32 {
         if store.refers(from, to) and marked.contains(from) and not before.contains(from) {
-          edge = Visit { object: to, holder: labels[from] }
-          frontier.waiting.has(Visit { object: from, holder: labels[from] })
+          edge = Visit { object: to, tracer: labels[from] }
+          frontier.waiting.has(Visit { object: from, tracer: labels[from] })
             or frontier.edges.has(edge)
             or is_followed(edge, frontier.foreign, labels, marked)
         }
@@ -177,7 +178,7 @@ spec fn is_underway(
     }
 }
 
-// Claims what the roots reach through objects that have their holder's label. It leaves the
+// Claims what the roots reach through objects that have their tracer's label. It leaves the
 // references to other objects in the frontier's `foreign` list.
 pub fn Job.claim_own(edit self, store: Store, labels: [u32], roots: [Visit]) {
   claim is_traced(store, roots, @frontier.foreign, labels, @marked, old @marked, @bytes.size)
@@ -192,7 +193,7 @@ pub fn Job.claim_own(edit self, store: Store, labels: [u32], roots: [Visit]) {
   }
 }
 
-// Claims all that the roots reach and that isn't marked yet, and adds its size to the holders'
+// Claims all that the roots reach and that isn't marked yet, and adds its size to the tracers'
 // bytes. It leaves the meetings in the frontier's `foreign` list. With lists_claims, it adds
 // what it claims to `claimed`.
 pub fn Marks.claim_all(

@@ -11,7 +11,7 @@ part proofs/sharing
 import ./bits { Bits }
 import ./frontier { Visit }
 import ./graph { Entrance, Graph, as_giver, is_giver, tenant_of }
-import ./marking { Marks, is_reached, no_holder }
+import ./marking { Marks, is_reached, no_tracer }
 import ./objects { Store, by_gift }
 import ./sieve { Heads }
 import ./summaries { Summaries, is_head, named_by, number_in, tag }
@@ -141,9 +141,9 @@ inline fn Search.list_new(self, first_node: Size, summaries: Summaries, edit obj
 // Takes the nodes' bytes away from the holders and givers that had claimed them.
 pub fn Search.refund(self, edit held_bytes: [Int], edit given_bytes: [Int]) {
   for at, node in @nodes {
-    if node.holder == no_holder { continue }
-    edit bytes = if is_giver(node.holder) { given_bytes } else { held_bytes }
-    bytes[tenant_of(node.holder)] -= @graph.bytes[at]
+    if node.tracer == no_tracer { continue }
+    edit bytes = if is_giver(node.tracer) { given_bytes } else { held_bytes }
+    bytes[tenant_of(node.tracer)] -= @graph.bytes[at]
   }
 }
 
@@ -239,7 +239,7 @@ inline fn Search.enter_heads(
     if summaries.covered.has(visit.object)
         and is_head(label)
         and not @heads.account_for(visit, summaries, marks.labels) {
-      @heads.all.push(Entrance { tenant: as_giver(visit.holder), node: number_in(label) })
+      @heads.all.push(Entrance { tenant: as_giver(visit.tracer), node: number_in(label) })
       @reach(summaries, number_in(label))
     }
   }
@@ -265,7 +265,7 @@ inline fn Search.meetings_among(
       continue
     }
 
-    meetings.push(Visit { ..visit, holder: as_giver(visit.holder) })
+    meetings.push(Visit { ..visit, tracer: as_giver(visit.tracer) })
   }
 
   meetings
@@ -315,7 +315,7 @@ inline fn Search.meet(
     invariant every earlier in meetings[..at] { @keeps(earlier.object, marks, summaries) }
 
     node = @enter(store, edit marks, edit summaries, meeting) else panic("it's no summary's head")
-    @entrances.push(Entrance { tenant: meeting.holder, node })
+    @entrances.push(Entrance { tenant: meeting.tracer, node })
   }
 }
 
@@ -346,21 +346,21 @@ inline fn Search.enter(
 
   node = u32(@nodes.size)
   claimant = if not marks.marked.has(object) {
-    no_holder
+    no_tracer
   } else if @held.has(object) {
     label
   } else {
     as_giver(label)
   }
 
-  @nodes.push(Visit { object, holder: claimant })
+  @nodes.push(Visit { object, tracer: claimant })
   store.prefetch(object)
   @has_node.add(object)
   marks.marked.add(object)
   marks.labels[object] = tag + node
 
-  // The visit's own holder is already known to get here.
-  if claimant != visit.holder and claimant != no_holder {
+  // The visit's own tracer is already known to get here.
+  if claimant != visit.tracer and claimant != no_tracer {
     @entrances.push(Entrance { tenant: claimant, node })
   }
 
@@ -421,7 +421,7 @@ inline fn Search.explore(edit self, store: Store, edit marks: Marks, edit summar
       @fill_in(store, edit marks, edit summaries, node)
     } else {
       object = @unfollowed.pop() else break
-      _ = @enter(store, edit marks, edit summaries, Visit { object, holder: no_holder })
+      _ = @enter(store, edit marks, edit summaries, Visit { object, tracer: no_tracer })
     }
   }
 }
@@ -446,7 +446,7 @@ inline fn Search.fill_in(
     }
 
     if target <= by_gift { continue }
-    found = @enter(store, edit marks, edit summaries, Visit { object: target, holder: node.holder })
+    found = @enter(store, edit marks, edit summaries, Visit { object: target, tracer: node.tracer })
     if found is none {
       @open_edges.push(OpenEdge { position: u32(@graph.edges.items.size), head: target })
     }

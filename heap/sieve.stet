@@ -57,10 +57,10 @@ pub fn Sieve.sift(
 
     label = labels[visit.object]
     edit entered = @entered[number_in(label)]
-    if entered & bit_of(visit.holder) != 0 { continue }
+    if entered & bit_of(visit.tracer) != 0 { continue }
     if is_head(label) {
-      entered |= bit_of(visit.holder)
-      heads.push(Entrance { tenant: visit.holder, node: number_in(label) })
+      entered |= bit_of(visit.tracer)
+      heads.push(Entrance { tenant: visit.tracer, node: number_in(label) })
     } else {
       rest.push(visit)
     }
@@ -69,7 +69,7 @@ pub fn Sieve.sift(
   // A visit to the inside may have come before the one to the head.
   rest.retain(visit => {
     not summaries.covered.has(visit.object)
-      or @entered[number_in(labels[visit.object])] & bit_of(visit.holder) == 0
+      or @entered[number_in(labels[visit.object])] & bit_of(visit.tracer) == 0
   })
 
   rest
@@ -111,7 +111,7 @@ pub inline fn Heads.account_for(
   summaries: Summaries,
   labels: [u32],
 ) -> Bool {
-  summaries.covered.has(visit.object) and @has(visit.holder, number_in(labels[visit.object]))
+  summaries.covered.has(visit.object) and @has(visit.tracer, number_in(labels[visit.object]))
 }
 
 fn Heads.catch_up(edit self) {

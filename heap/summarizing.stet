@@ -3,7 +3,7 @@
 // What only one tenant keeps is left to its own trace. In a summary, it would draw all that it led
 // to into the graph of shared objects.
 import ./graph { Rows }
-import ./marking { Marks, no_holder }
+import ./marking { Marks, no_tracer }
 import ./objects { Store }
 import ./regions { Regions }
 import ./sharing { Nodes }
@@ -97,7 +97,7 @@ pub fn update(
 }
 
 // How many tenants enter a region, and the first that was found to.
-type Entrants { count: u32 = 0, first: u32 = no_holder }
+type Entrants { count: u32 = 0, first: u32 = no_tracer }
 
 // Has the tenant claim the members' objects next time, so that nothing is wasted on guessing at a
 // summary for them.

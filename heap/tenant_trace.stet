@@ -1,4 +1,4 @@
-// The part of a collection that marks what the tenants hold. Here a holder is a tenant's number.
+// The part of a collection that marks what the tenants hold. Here a tracer is a tenant's number.
 import parallel
 import ./bits { Bits }
 import ./frontier { Frontier, Visit }
@@ -47,7 +47,7 @@ type Group { heads: List<Entrance>, unclaimed: List<Visit> }
 
 spec fn Group.leads_to(self, object: u32, summaries: Summaries) -> Bool {
   enter(@heads, summaries, object)
-    or any visit in @unclaimed { visit.object == object and visit.holder < tag }
+    or any visit in @unclaimed { visit.object == object and visit.tracer < tag }
 }
 
 spec fn any_leads_to(groups: [Group], object: u32, summaries: Summaries) -> Bool {
@@ -268,7 +268,7 @@ fn visits_of(tenants: [read Roots], run: Run) -> List<Visit> {
   claim every tenant in run.first..min(run.end, tenants.size) {
     every object: u32 {
       if tenants[tenant].holds(Slot { target: object }) {
-        result.has(Visit { object, holder: u32(tenant) })
+        result.has(Visit { object, tracer: u32(tenant) })
       }
     }
   }
@@ -278,7 +278,7 @@ fn visits_of(tenants: [read Roots], run: Run) -> List<Visit> {
     slots.clear()
     tenants[tenant].add_slots_to(edit slots)
     for slot in slots {
-      visits.push(Visit { object: slot.target, holder: u32(tenant) })
+      visits.push(Visit { object: slot.target, tracer: u32(tenant) })
     }
   }
 
@@ -343,7 +343,7 @@ fn Finisher.finish(
 
 // Remembers some of the latest meetings, so that a thousand references to one shared prototype
 // needn't be a thousand meetings.
-type Recent { meetings: [Visit; 1024] = [Visit { object: null, holder: 0 }; 1024] }
+type Recent { meetings: [Visit; 1024] = [Visit { object: null, tracer: 0 }; 1024] }
 
 spec fn Recent.are_among(self, meetings: [Visit]) -> Bool {
   every meeting in @meetings { meeting.object == null or meetings.has(meeting) }
@@ -356,7 +356,7 @@ fn Recent.add_new(edit self, meetings: [Visit], edit all: List<Visit>) {
   claim every meeting in meetings { meeting.object == null or all.has(meeting) }
 
   for meeting in meetings {
-    place = ((meeting.holder *% 0x9e37_79b1) +% meeting.object) % 1024
+    place = ((meeting.tracer *% 0x9e37_79b1) +% meeting.object) % 1024
     if replace(edit @meetings[place], meeting) != meeting { all.push(meeting) }
   }
 }

@@ -28,7 +28,7 @@ pub spec fn Search.is_at_rest(self, store: Store, marks: Marks, summaries: Summa
 
 // A tenant has yet to go on from the object.
 pub spec fn lead_to(visits: [Visit], object: u32) -> Bool {
-  any visit in visits { visit.object == object and visit.holder < tag }
+  any visit in visits { visit.object == object and visit.tracer < tag }
 }
 
 // All that the reached objects refer to is kept, or is among the visits.
