@@ -1,8 +1,9 @@
 // Checks what the collector remembers against the objects themselves, after every call. A wrong
 // summary may not change a bill until many calls later, if a run gets that far.
 import random
+import ./heap/labels { is_head }
 import ./heap/objects { by_gift }
-import ./heap/summaries { Summary, is_head }
+import ./heap/summaries { Summary }
 
 // The summary's objects that can be reached from this one, without leaving the summary.
 fn reach_within(summary: Summary, store: Store, start: u32) -> Set<u32> {

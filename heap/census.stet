@@ -1,7 +1,8 @@
 // How many tenants keep each object, as a collection found.
 import ./bits { Bits }
 import ./commons { Commons }
-import ./summaries { Summaries, number_in }
+import ./labels { summary_in }
+import ./summaries { Summaries }
 
 pub type Census {
   pub readonly summaries: read Summaries,
@@ -26,6 +27,6 @@ pub fn Census.new(take commons: Commons, summaries: Summaries, labels: [u32]) ->
 
 // The object has to be live.
 pub fn Census.keeper_count(self, object: u32) -> u32 {
-  if @summaries.covered.has(object) { return @of_summary[number_in(@labels[object])] }
+  if @summaries.covered.has(object) { return @of_summary[summary_in(@labels[object])] }
   if @shared.has(object) { @of_object[object] } else { 1 }
 }

@@ -5,8 +5,8 @@
 import ./bits { Bits }
 import ./census { Census }
 import ./graph { Graph }
+import ./labels { is_head, summary_in }
 import ./objects { Store, by_gift }
-import ./summaries { is_head, number_in }
 
 // How many objects ahead to start loading one.
 const lookahead = 16
@@ -56,10 +56,10 @@ fn Excerpt.enter(edit self, store: Store, object: u32, edit waiting: List<u32>) 
   }
 
   label = @census.labels[object]
-  edit status = @statuses[number_in(label)]
+  edit status = @statuses[summary_in(label)]
   if status is :unreached {
     status = :whole
-    waiting.extend(@census.summaries.all[number_in(label)].exits)
+    waiting.extend(@census.summaries.all[summary_in(label)].exits)
   }
 
   if not is_head(label) { status = :opened }
@@ -68,7 +68,7 @@ fn Excerpt.enter(edit self, store: Store, object: u32, edit waiting: List<u32>) 
 // The number of the object's summary, if that's a single node.
 inline fn Excerpt.whole_summary_of(self, object: u32) -> u32? {
   if not @census.summaries.covered.has(object) { return none }
-  number = number_in(@census.labels[object])
+  number = summary_in(@census.labels[object])
   if @statuses[number] is :whole { number } else { none }
 }
 

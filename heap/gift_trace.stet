@@ -7,11 +7,12 @@
 import parallel
 import ./bits { Bits }
 import ./frontier { Frontier, Visit }
+import ./labels { tag }
 import ./marking { Claims, Job, Marks, Run, is_reached }
 import ./objects { Place, Slot, Store }
 import ./sharing { Search, lead_to }
 import ./sieve { Heads }
-import ./summaries { Summaries, tag }
+import ./summaries { Summaries }
 
 // All that a collection is told about the gifts. It can't tell an offer from the root that
 // accepting it would make, which is why that can't change a bill.

@@ -6,9 +6,10 @@
 import ./bits { Bits }
 import ./frontier { Frontier, Visit, is_claimed }
 import ./graph { Rows }
+import ./labels { tag }
 import ./marking { Marks, are_labeled_below, is_reached }
 import ./objects { Store }
-import ./summaries { Summaries, tag }
+import ./summaries { Summaries }
 
 // Anything smaller is left to be traced.
 const least_objects = 3

@@ -10,10 +10,9 @@
 // What they leave is claimed afterward on one core. A label that's out of date only costs time.
 import ./bits { Bits }
 import ./frontier { Frontier, Visit, Visits, is_claimed, is_followed }
+import ./labels { no_tracer }
 import ./objects { Store }
 import ./summaries { Summaries }
-
-pub const no_tracer: u32 = 0xffff_ffff
 
 // Each job needs a bit for every object, so a small heap gets fewer.
 const most_jobs = 8
@@ -21,7 +20,7 @@ const objects_per_job = 1 << 14
 
 pub data Marks {
   marked: Bits = Bits {},
-  // A marked object's label is the tracer that claimed it, unless it's in a summary.
+  // For each object, a tracer, a summary or a node, as labels.stet describes.
   labels: List<u32> = [],
 }
 

@@ -11,10 +11,11 @@ part proofs/sharing
 import ./bits { Bits }
 import ./frontier { Visit }
 import ./graph { Entrance, Graph, as_giver, is_giver, tenant_of }
-import ./marking { Marks, is_reached, no_tracer }
+import ./labels { is_head, named_by, no_tracer, node_in, node_label, summary_in, tag }
+import ./marking { Marks, is_reached }
 import ./objects { Store, by_gift }
 import ./sieve { Heads }
-import ./summaries { Summaries, is_head, named_by, number_in, tag }
+import ./summaries { Summaries }
 import ./tenant_trace { Findings }
 
 // Exploring from a few meetings at a time lets the processor wait for their objects together, and
@@ -49,8 +50,7 @@ pub type Search {
   entrances: List<Entrance> = [],
   // Each node's object, and the holder or giver that had claimed it, if any.
   nodes: List<Visit> = [],
-  // The objects that have nodes. Each is now labeled with `tag` plus its node, so that no giver
-  // takes it for its own.
+  // The objects that have nodes, and are labeled with them.
   has_node: Bits,
   statuses: List<Status>,
   // The exits of the reached summaries, and the objects of the broken ones, that have yet to be
@@ -239,8 +239,8 @@ inline fn Search.enter_heads(
     if summaries.covered.has(visit.object)
         and is_head(label)
         and not @heads.account_for(visit, summaries, marks.labels) {
-      @heads.all.push(Entrance { tenant: as_giver(visit.tracer), node: number_in(label) })
-      @reach(summaries, number_in(label))
+      @heads.all.push(Entrance { tenant: as_giver(visit.tracer), node: summary_in(label) })
+      @reach(summaries, summary_in(label))
     }
   }
 }
@@ -261,7 +261,7 @@ inline fn Search.meetings_among(
   var meetings = List<Visit>()
   for visit in visits {
     if @heads.account_for(visit, summaries, marks.labels)
-        and @statuses[number_in(marks.labels[visit.object])] is :lone | :in_graph {
+        and @statuses[summary_in(marks.labels[visit.object])] is :lone | :in_graph {
       continue
     }
 
@@ -334,14 +334,14 @@ inline fn Search.enter(
 
   object = visit.object
   label = marks.labels[object]
-  if @has_node.has(object) { return label - tag }
+  if @has_node.has(object) { return node_in(label) }
   if summaries.covered.has(object) {
     if is_head(label) {
-      @reach(summaries, number_in(label))
+      @reach(summaries, summary_in(label))
       return none
     }
 
-    @break_up(store, edit marks, edit summaries, number_in(label))
+    @break_up(store, edit marks, edit summaries, summary_in(label))
   }
 
   node = u32(@nodes.size)
@@ -357,7 +357,7 @@ inline fn Search.enter(
   store.prefetch(object)
   @has_node.add(object)
   marks.marked.add(object)
-  marks.labels[object] = tag + node
+  marks.labels[object] = node_label(node)
 
   // The visit's own tracer is already known to get here.
   if claimant != visit.tracer and claimant != no_tracer {
@@ -497,7 +497,7 @@ fn Search.add_summaries(take self, marks: Marks, summaries: Summaries) -> Shared
         nodes[number] = u32(@nodes.size + whole.size)
         whole.push(u32(number))
       }
-      :broken(head) => nodes[number] = marks.labels[head] - tag
+      :broken(head) => nodes[number] = node_in(marks.labels[head])
     }
   }
 
@@ -530,5 +530,5 @@ fn Search.add_summaries(take self, marks: Marks, summaries: Summaries) -> Shared
 
 inline fn node_of(object: u32, marks: Marks, summaries: Summaries, summary_nodes: [u32]) -> u32 {
   label = marks.labels[object]
-  if summaries.covered.has(object) { summary_nodes[number_in(label)] } else { label - tag }
+  if summaries.covered.has(object) { summary_nodes[summary_in(label)] } else { node_in(label) }
 }

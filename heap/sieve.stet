@@ -2,7 +2,8 @@
 // inside of a library whose head the same tenant also enters, and so say nothing new.
 import ./frontier { Visit }
 import ./graph { Entrance, tenant_of }
-import ./summaries { Summaries, is_head, number_in }
+import ./labels { is_head, summary_in }
+import ./summaries { Summaries }
 
 // Tenants are numbered from 0 for one collection, and are traced in groups of this many.
 pub const group_size = 64
@@ -56,11 +57,11 @@ pub fn Sieve.sift(
     }
 
     label = labels[visit.object]
-    edit entered = @entered[number_in(label)]
+    edit entered = @entered[summary_in(label)]
     if entered & bit_of(visit.tracer) != 0 { continue }
     if is_head(label) {
       entered |= bit_of(visit.tracer)
-      heads.push(Entrance { tenant: visit.tracer, node: number_in(label) })
+      heads.push(Entrance { tenant: visit.tracer, node: summary_in(label) })
     } else {
       rest.push(visit)
     }
@@ -69,7 +70,7 @@ pub fn Sieve.sift(
   // A visit to the inside may have come before the one to the head.
   rest.retain(visit => {
     not summaries.covered.has(visit.object)
-      or @entered[number_in(labels[visit.object])] & bit_of(visit.tracer) == 0
+      or @entered[summary_in(labels[visit.object])] & bit_of(visit.tracer) == 0
   })
 
   rest
@@ -111,7 +112,7 @@ pub inline fn Heads.account_for(
   summaries: Summaries,
   labels: [u32],
 ) -> Bool {
-  summaries.covered.has(visit.object) and @has(visit.tracer, number_in(labels[visit.object]))
+  summaries.covered.has(visit.object) and @has(visit.tracer, summary_in(labels[visit.object]))
 }
 
 fn Heads.catch_up(edit self) {

@@ -4,11 +4,10 @@
 // head keeps all its bytes, and reaches its exits. That stays true until one of the objects is
 // written to. A summary says nothing about who keeps it, which every collection finds afresh.
 import ./bits { Bits }
+import ./labels { is_head, named_by, names_summary, summary_in, summary_label, tag }
 import ./objects { Store, by_gift }
 
-// A summarized object's label has this bit, which no tenant's number does. Next come its summary's
-// number, and a last bit that's set if the object is in a cycle with the head, or is the head.
-pub const tag: u32 = 1 << 31
+// A label has room for this many numbers.
 const max_summaries = 1 << 30
 
 // How many objects ahead to start loading one.
@@ -16,15 +15,6 @@ const lookahead = 16
 
 // Fewer vacant summaries than this cost a collection too little to be worth closing up.
 const least_to_pack = 1024
-
-pub inline fn number_in(label: u32) -> u32 { (label - tag) / 2 }
-
-// Like `number_in`, for any label.
-pub spec fn named_by(label: u32) -> u32 { label % tag / 2 }
-
-pub inline fn is_head(label: u32) -> Bool { label % 2 == 1 }
-
-pub inline fn label_for(number: u32, is_head: Bool) -> u32 { tag + number * 2 + u32(Int(is_head)) }
 
 pub data Summary {
   // The first is the head. A vacant summary has none.
@@ -142,7 +132,7 @@ pub inline fn Summaries.note_write(edit self, labels: [u32], object: u32) {
   }
 
   if object / 64 < @covered.words.size and @covered.has(object) {
-    @note_stale(number_in(labels[object]))
+    @note_stale(summary_in(labels[object]))
   }
 }
 
@@ -227,7 +217,7 @@ pub fn Summaries.add(
     }
 
     @covered.add(object)
-    labels[object] = label_for(number, is_head: at < head_count)
+    labels[object] = summary_label(number, is_head: at < head_count)
   }
 
   @all.grow_to(number + 1, Summary {})
@@ -296,8 +286,7 @@ pub fn Summaries.find_exits(self, store: Store, labels: [u32], number: u32) -> L
         to <= by_gift or @has(number, to) or exits.has(to)
       }
 
-      is_inside =
-        @covered.has(target) & (labels[target] / 2 == label_for(number, is_head: true) / 2)
+      is_inside = @covered.has(target) & names_summary(labels[target], number)
       if (target > by_gift) & (not is_inside) { exits.push(target) }
     }
   }

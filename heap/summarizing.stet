@@ -3,11 +3,12 @@
 // What only one tenant keeps is left to its own trace. In a summary, it would draw all that it led
 // to into the graph of shared objects.
 import ./graph { Rows }
-import ./marking { Marks, no_tracer }
+import ./labels { is_head, no_tracer }
+import ./marking { Marks }
 import ./objects { Store }
 import ./regions { Regions }
 import ./sharing { Nodes }
-import ./summaries { Summaries, is_head }
+import ./summaries { Summaries }
 
 // A region is quicker to trace again unless it has this many objects and entrances in all.
 const least_weight = 5

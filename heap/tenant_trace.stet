@@ -4,11 +4,12 @@ import ./bits { Bits }
 import ./frontier { Frontier, Visit }
 import ./graph { Entrance }
 import ./guessing
+import ./labels { tag }
 import ./marking { Claims, Job, Marks, Run, are_labeled_below, is_reached }
 import ./objects { Slot, Store, by_gift, null }
 import ./roots { Roots }
 import ./sieve { Sieve, enter, group_size }
-import ./summaries { Summaries, tag }
+import ./summaries { Summaries }
 
 pub data Findings {
   // The total size of the objects that each tenant claimed.
