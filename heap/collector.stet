@@ -165,9 +165,9 @@ fn bill_keepers(
   summarizing.drop_private(edit summaries, lone.keeper_counts)
 
   var found = components.find(take shared.graph)
-  for edit entrance in shared.entrances { entrance.node = found.of_node[entrance.node] }
-  merged = regions.merge(take found.graph, take shared.entrances, tenant_count)
-  split = Split.new(merged, tenant_count)
+  for edit approach in shared.approaches { approach.node = found.of_node[approach.node] }
+  (merged, entrances) = regions.for_tenants(take found.graph, take shared.approaches, tenant_count)
+  split = Split.new(merged, entrances, tenant_count)
   ledger.charge(split)
 
   var summary_counts = copy lone.keeper_counts
@@ -177,8 +177,7 @@ fn bill_keepers(
     edit summaries,
     shared.nodes,
     found.of_node,
-    split.regions,
-    split.keeper_counts,
+    split,
     edit summary_counts,
   )
   summaries.pack(store, edit marks.labels, edit summary_counts)

@@ -304,7 +304,7 @@ fn trace_run(store: Store, start: Start, run: Run) -> Share {
 fn Start.sift(self, visits: [Visit], run: Run) -> List<Visit> {
   claim every visit in visits { result.has(visit) or @search.held.contains(visit.object) }
 
-  var heads = Heads.new(@search.heads.all.filter(head => run.first <= head.tenant < run.end))
+  var heads = Heads.new(@search.heads.by_holders.filter(head => run.first <= head.tenant < run.end))
   var rest = List<Visit>()
   for visit in visits {
     if not (@search.held.has(visit.object)

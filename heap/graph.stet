@@ -117,12 +117,3 @@ pub inline fn Graph.targets_of(self, node: Size) -> [u32] { @edges.row(node) }
 
 // A tenant keeps a node exactly if one of its entrances leads there.
 pub data Entrance { tenant: u32, node: u32 }
-
-// Until the regions have been found, a tenant's number has this bit where it comes as a giver.
-const giver_bit: u32 = 1 << 31
-
-pub inline fn as_giver(tenant: u32) -> u32 { tenant | giver_bit }
-
-pub inline fn is_giver(keeper: u32) -> Bool { keeper >= giver_bit }
-
-pub inline fn tenant_of(keeper: u32) -> u32 { keeper % giver_bit }

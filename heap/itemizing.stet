@@ -8,7 +8,7 @@ import ./amounts { Amount, round_to }
 import ./census { Census }
 import ./components
 import ./excerpt { Excerpt }
-import ./graph { Entrance, Graph }
+import ./graph { Graph }
 import ./lanes { Sheet, lane_count }
 import ./lines { Arrival, Walker }
 import ./objects { Store, by_gift }
@@ -73,18 +73,18 @@ fn condense(store: Store, census: Census, edit sheets: [Sheet]) -> Condensed {
   node_bytes = copy graph.bytes
   found = components.find(graph)
 
-  // To the merging, every line of every tenant is a tenant.
-  var entrances = List<Entrance>(), first_line: u32 = 0
+  // All the tenants' lines are numbered in one series.
+  var arrivals = List<Arrival>(), first_line: u32 = 0
   for edit sheet in sheets {
     for edit exit in sheet.exits {
       exit.node = found.of_node[excerpt.node_of(exit.node)]
-      entrances.push(Entrance { tenant: first_line + exit.line, node: exit.node })
+      arrivals.push(Arrival { line: first_line + exit.line, node: exit.node })
     }
 
     first_line += u32(sheet.amounts.size)
   }
 
-  merged = regions.merge(take found.graph, entrances, first_line)
+  merged = regions.for_lines(take found.graph, arrivals, first_line)
   for edit sheet in sheets {
     for edit exit in sheet.exits { exit.node = merged.of_component[exit.node] }
   }

@@ -2,18 +2,18 @@
 // that every tenant enters by the same object becomes one region, however large it is, so it costs
 // nothing more to bill a thousand tenants for it than two.
 //
-// A component joins a region if no other region leads to it, and each tenant that enters it also
-// enters the region's head. Otherwise it's the head of a new one. A tenant that enters as a holder
-// has to enter the head as one too, so a region is held either wholly or not at all.
-import ./graph { Entrance, Graph, Rows, is_giver, tenant_of }
+// A component joins a region if no other region leads to it, and each of its entrants also enters
+// the region's head. Otherwise it's the head of a new one. A holder has to enter the head as a
+// holder too, so a region is held either wholly or not at all.
+import ./entrants { Approach, Entrant }
+import ./graph { Entrance, Graph, Rows }
+import ./lines { Arrival }
 
 const no_region: u32 = 0xffff_ffff
 
 pub data Regions {
   // Every edge leads to a region with a higher number.
   graph: Graph,
-  // No two are the same, and they don't tell givers from holders.
-  entrances: List<Entrance>,
   // Whether any tenant holds each region. The others live only through gifts.
   is_held: List<Bool>,
   // The component that each region starts at, and the region that each component is in.
@@ -31,22 +31,60 @@ type State {
   is_held: Bool = false,
 }
 
-// The last regions whose heads a tenant entered, in any way and as a holder.
+// The last regions whose heads an entrant's number entered, in either role and as a holder.
 type LastEntered { kept: u32 = no_region, held: u32 = no_region }
 
-inline fn enters_head(last_entered: [LastEntered], keeper: u32, region: u32) -> Bool {
-  last = last_entered[tenant_of(keeper)]
-  region == if is_giver(keeper) { last.kept } else { last.held }
+inline fn enters_head(last_entered: [LastEntered], entrant: Entrant, region: u32) -> Bool {
+  last = last_entered[entrant.number()]
+  region == if entrant.is_giver() { last.kept } else { last.held }
 }
 
-// The components' graph can't have a cycle.
-pub fn merge(
+// Returns the regions that the same tenants keep, and their entrances. No two of those are the
+// same.
+pub fn for_tenants(
   take components: Graph,
-  take entrances: List<Entrance>,
+  take approaches: List<Approach>,
   tenant_count: Size,
+) -> (Regions, List<Entrance>) {
+  entrants_at = Rows.group(
+    approaches.size,
+    components.node_count(),
+    n => approaches[n].node,
+    n => approaches[n].entrant.word,
+  )
+  var entrances = List<Entrance>()
+  regions = merge(components, entrants_at, tenant_count, (tenant, node) => {
+    entrances.push(Entrance { tenant, node })
+  })
+
+  (regions, entrances)
+}
+
+// Returns the regions that the same lines reach.
+pub fn for_lines(
+  take components: Graph,
+  take arrivals: List<Arrival>,
+  line_count: Size,
+) -> Regions {
+  entrants_at = Rows.group(
+    arrivals.size,
+    components.node_count(),
+    n => arrivals[n].node,
+    n => Entrant.new(arrivals[n].line, :holder).word,
+  )
+  merge(components, entrants_at, line_count, (_, _) => {})
+}
+
+// The components' graph can't have a cycle. `entrants_at` has a row of entrants' words for each
+// component, whose numbers are below number_count. `note_entry` is given each number that enters a
+// region's head, once, with that region.
+inline fn merge(
+  components: Graph,
+  entrants_at: Rows,
+  number_count: Size,
+  note_entry: fn(u32, u32),
 ) -> Regions {
   count = components.node_count()
-  keepers_at = Rows.group(entrances.size, count, n => entrances[n].node, n => entrances[n].tenant)
   var states = List.filled(count, State {})
   for target in components.edges.items { states[target].unseen_edges += 1 }
 
@@ -57,19 +95,17 @@ pub fn merge(
     if state.unseen_edges == 0 { ready.push(u32(component)) }
   }
 
-  var bytes = List<Int>(), links = List<Link>(), head_entrances = List<Entrance>()
-  var last_entered = List.filled(tenant_count, LastEntered {})
+  var bytes = List<Int>(), links = List<Link>()
+  var last_entered = List.filled(number_count, LastEntered {})
   while ready.pop() is some(head) {
     region = u32(bytes.size)
     states[head].region = region
-    for keeper in keepers_at.row(head) {
-      tenant = tenant_of(keeper)
-      if replace(edit last_entered[tenant].kept, region) != region {
-        head_entrances.push(Entrance { tenant, node: region })
-      }
-
-      if not is_giver(keeper) {
-        last_entered[tenant].held = region
+    for word in entrants_at.row(head) {
+      entrant = Entrant { word }
+      edit last = last_entered[entrant.number()]
+      if replace(edit last.kept, region) != region { note_entry(entrant.number(), region) }
+      if not entrant.is_giver() {
+        last.held = region
         states[head].is_held = true
       }
     }
@@ -92,7 +128,8 @@ pub fn merge(
         state.unseen_edges -= 1
         if state.unseen_edges > 0 { continue }
         if state.is_head
-            or not keepers_at.row(target).all(keeper => enters_head(last_entered, keeper, region)) {
+            or not entrants_at.row(target)
+              .all(word => enters_head(last_entered, Entrant { word }, region)) {
           links.push(Link { from: region, to_component: target })
           ready.push(target)
         } else {
@@ -107,7 +144,6 @@ pub fn merge(
     Rows.group(links.size, bytes.size, n => links[n].from, n => of_component[links[n].to_component])
   Regions {
     graph: Graph { bytes, edges },
-    entrances: head_entrances,
     is_held: heads.map(head => states[head].is_held),
     heads,
     of_component,

@@ -1,7 +1,6 @@
 // Charges each region's bytes to the tenants that keep it, in equal parts.
 import ./bits { Bits }
 import ./graph { Entrance }
-import ./regions { Regions }
 import ./rounding { units_per_byte }
 import ./splits { LoneSplit, Split }
 
@@ -30,12 +29,13 @@ pub fn Ledger.share_bytes(self) -> List<Int> { rounding.to_whole_bytes(@shares) 
 pub fn Ledger.charge(edit self, split: Split) {
   parts = @divide(split.regions.graph.bytes, split.keeper_counts)
   split.add_parts(split.jobs, parts, edit @shares)
-  @charge_sole_keepers(split.regions, split.keeper_counts)
+  @charge_sole_keepers(split)
 }
 
 // If a region has one keeper, so does every region on the way to it from that tenant's entrance.
-fn Ledger.charge_sole_keepers(edit self, regions: Regions, keeper_counts: [u32]) {
-  var waiting = regions.entrances.filter(entrance => keeper_counts[entrance.node] == 1)
+fn Ledger.charge_sole_keepers(edit self, split: Split) {
+  Split { regions, entrances, keeper_counts, .. } = split
+  var waiting = entrances.filter(entrance => keeper_counts[entrance.node] == 1)
   var charged = Bits.new(keeper_counts.size)
   while waiting.pop() is some(entrance) {
     region = entrance.node

@@ -9,9 +9,10 @@
 part proofs/sharing
 
 import ./bits { Bits }
+import ./entrants { Approach, Entrant, Role, nobody }
 import ./frontier { Visit }
-import ./graph { Entrance, Graph, as_giver, is_giver, tenant_of }
-import ./labels { is_head, named_by, no_tracer, node_in, node_label, summary_in, tag }
+import ./graph { Entrance, Graph }
+import ./labels { is_head, named_by, node_in, node_label, summary_in, tag }
 import ./marking { Marks, is_reached }
 import ./objects { Store, by_gift }
 import ./sieve { Heads }
@@ -29,7 +30,7 @@ pub data Nodes { objects: List<u32>, summaries: List<u32> }
 
 pub data Shared {
   graph: Graph,
-  entrances: List<Entrance>,
+  approaches: List<Approach>,
   nodes: Nodes,
   // The entrances to the summaries that only holders refer to, and that have no exits. Those are
   // left out of the graph, so each of these has a summary's number as its node.
@@ -42,14 +43,16 @@ type Status = unreached | lone | in_graph | broken(u32)
 // An edge to a summary's head. Its node isn't known until the end, as the summary may be dropped.
 type OpenEdge { position: u32, head: u32 }
 
+// A node's object, and the holder or giver that had claimed it, if any.
+type Node { object: u32, claimant: Entrant }
+
 pub type Search {
   // The objects that tenants hold. Until `new` returns, it's only right for the claimed ones.
   pub readonly held: Bits,
   pub readonly heads: Heads,
   graph: Graph = Graph {},
-  entrances: List<Entrance> = [],
-  // Each node's object, and the holder or giver that had claimed it, if any.
-  nodes: List<Visit> = [],
+  approaches: List<Approach> = [],
+  nodes: List<Node> = [],
   // The objects that have nodes, and are labeled with them.
   has_node: Bits,
   statuses: List<Status>,
@@ -89,7 +92,7 @@ pub fn Search.new(
   }
 
   var search = Search.start(store, marks, summaries, findings.heads.take())
-  search.meet_all(store, edit marks, edit summaries, findings.meetings.take())
+  search.meet_all(store, edit marks, edit summaries, findings.meetings.take(), :holder)
   search.held = search.kept(store, marks, summaries)
   search
 }
@@ -121,7 +124,7 @@ pub fn Search.add_givers(
   @newly_reached.clear()
   @enter_heads(store, marks, summaries, visits)
   meetings = @meetings_among(marks, summaries, visits)
-  @meet_all(store, edit marks, edit summaries, meetings)
+  @meet_all(store, edit marks, edit summaries, meetings, :giver)
   @list_new(first_node, summaries, edit found)
 }
 
@@ -141,9 +144,9 @@ inline fn Search.list_new(self, first_node: Size, summaries: Summaries, edit obj
 // Takes the nodes' bytes away from the holders and givers that had claimed them.
 pub fn Search.refund(self, edit held_bytes: [Int], edit given_bytes: [Int]) {
   for at, node in @nodes {
-    if node.tracer == no_tracer { continue }
-    edit bytes = if is_giver(node.tracer) { given_bytes } else { held_bytes }
-    bytes[tenant_of(node.tracer)] -= @graph.bytes[at]
+    if node.claimant == nobody { continue }
+    edit bytes = if node.claimant.is_giver() { given_bytes } else { held_bytes }
+    bytes[node.claimant.number()] -= @graph.bytes[at]
   }
 }
 
@@ -185,7 +188,7 @@ fn Search.start(
     statuses: List.filled(summaries.all.size, Status.unreached),
   }
 
-  for head in search.heads.all { search.statuses[head.node] = :lone }
+  for head in search.heads.by_holders { search.statuses[head.node] = :lone }
 
   for number, summary in summaries.all {
     invariant every earlier in 0..number {
@@ -239,7 +242,7 @@ inline fn Search.enter_heads(
     if summaries.covered.has(visit.object)
         and is_head(label)
         and not @heads.account_for(visit, summaries, marks.labels) {
-      @heads.all.push(Entrance { tenant: as_giver(visit.tracer), node: summary_in(label) })
+      @heads.add_giver(Entrance { tenant: visit.tracer, node: summary_in(label) })
       @reach(summaries, summary_in(label))
     }
   }
@@ -265,19 +268,21 @@ inline fn Search.meetings_among(
       continue
     }
 
-    meetings.push(Visit { ..visit, tracer: as_giver(visit.tracer) })
+    meetings.push(visit)
   }
 
   meetings
 }
 
-// Adds all that the meetings and the reached summaries lead to.
+// Adds all that the meetings and the reached summaries lead to. The meetings' tracers are tenants
+// that come in this role.
 fn Search.meet_all(
   edit self,
   store: Store,
   edit marks: Marks,
   edit summaries: Summaries,
   meetings: [Visit],
+  role: Role,
 ) {
   spec start = Snapshot { search: old self, marks: old marks, summaries: old summaries }
   proved require @is_sound(store, marks, summaries)
@@ -291,7 +296,7 @@ fn Search.meet_all(
     invariant every meeting in meetings[..first] { @keeps(meeting.object, marks, summaries) }
 
     end = min(first + meetings_at_once, meetings.size)
-    @meet(store, edit marks, edit summaries, meetings[first..end])
+    @meet(store, edit marks, edit summaries, meetings[first..end], role)
     @explore(store, edit marks, edit summaries)
     first = end
   }
@@ -303,6 +308,7 @@ inline fn Search.meet(
   edit marks: Marks,
   edit summaries: Summaries,
   meetings: [Visit],
+  role: Role,
 ) {
   spec start = Snapshot { search: old self, marks: old marks, summaries: old summaries }
   proved require @is_sound(store, marks, summaries)
@@ -314,8 +320,10 @@ inline fn Search.meet(
     invariant @is_sound(store, marks, summaries) and @follows(start, marks, summaries)
     invariant every earlier in meetings[..at] { @keeps(earlier.object, marks, summaries) }
 
-    node = @enter(store, edit marks, edit summaries, meeting) else panic("it's no summary's head")
-    @entrances.push(Entrance { tenant: meeting.tracer, node })
+    entrant = Entrant.new(meeting.tracer, role)
+    node = @enter(store, edit marks, edit summaries, meeting.object, entrant)
+      else panic("it's no summary's head")
+    @approaches.push(Approach { entrant, node })
   }
 }
 
@@ -325,14 +333,14 @@ inline fn Search.enter(
   store: Store,
   edit marks: Marks,
   edit summaries: Summaries,
-  visit: Visit,
+  object: u32,
+  entrant: Entrant,
 ) -> u32? {
   spec start = Snapshot { search: old self, marks: old marks, summaries: old summaries }
-  proved require @is_sound_but_for(visit.object, store, marks, summaries)
+  proved require @is_sound_but_for(object, store, marks, summaries)
   claim @is_sound(store, marks, summaries) and @follows(start, marks, summaries)
-  claim @keeps(visit.object, marks, summaries) and @graph == old @graph
+  claim @keeps(object, marks, summaries) and @graph == old @graph
 
-  object = visit.object
   label = marks.labels[object]
   if @has_node.has(object) { return node_in(label) }
   if summaries.covered.has(object) {
@@ -346,22 +354,20 @@ inline fn Search.enter(
 
   node = u32(@nodes.size)
   claimant = if not marks.marked.has(object) {
-    no_tracer
-  } else if @held.has(object) {
-    label
+    nobody
   } else {
-    as_giver(label)
+    Entrant.new(label, if @held.has(object) { :holder } else { :giver })
   }
 
-  @nodes.push(Visit { object, tracer: claimant })
+  @nodes.push(Node { object, claimant })
   store.prefetch(object)
   @has_node.add(object)
   marks.marked.add(object)
   marks.labels[object] = node_label(node)
 
-  // The visit's own tracer is already known to get here.
-  if claimant != visit.tracer and claimant != no_tracer {
-    @entrances.push(Entrance { tenant: claimant, node })
+  // The entrant is already known to get here.
+  if claimant != entrant and claimant != nobody {
+    @approaches.push(Approach { entrant: claimant, node })
   }
 
   node
@@ -421,7 +427,7 @@ inline fn Search.explore(edit self, store: Store, edit marks: Marks, edit summar
       @fill_in(store, edit marks, edit summaries, node)
     } else {
       object = @unfollowed.pop() else break
-      _ = @enter(store, edit marks, edit summaries, Visit { object, tracer: no_tracer })
+      _ = @enter(store, edit marks, edit summaries, object, nobody)
     }
   }
 }
@@ -432,7 +438,7 @@ inline fn Search.fill_in(
   store: Store,
   edit marks: Marks,
   edit summaries: Summaries,
-  node: Visit,
+  node: Node,
 ) {
   spec start = Snapshot { search: old self, marks: old marks, summaries: old summaries }
   proved require @is_sound(store, marks, summaries) and @nodes.get(@graph.bytes.size) == node
@@ -446,7 +452,7 @@ inline fn Search.fill_in(
     }
 
     if target <= by_gift { continue }
-    found = @enter(store, edit marks, edit summaries, Visit { object: target, tracer: node.tracer })
+    found = @enter(store, edit marks, edit summaries, target, node.claimant)
     if found is none {
       @open_edges.push(OpenEdge { position: u32(@graph.edges.items.size), head: target })
     }
@@ -513,18 +519,26 @@ fn Search.add_summaries(take self, marks: Marks, summaries: Summaries) -> Shared
     @graph.end_node(summaries.all[number].bytes)
   }
 
-  var heads = @heads.all.take()
-  heads.retain(head => {
+  var lone_entrances = @heads.by_holders.take()
+  lone_entrances.retain(head => {
     node = nodes[head.node]
-    if node != no_node { @entrances.push(Entrance { ..head, node }) }
+    if node != no_node {
+      @approaches.push(Approach { entrant: Entrant.new(head.tenant, :holder), node })
+    }
+
     node == no_node
   })
 
+  // A giver's entrance puts its summary in the graph.
+  for head in @heads.by_givers {
+    @approaches.push(Approach { entrant: Entrant.new(head.tenant, :giver), node: nodes[head.node] })
+  }
+
   Shared {
     graph: @graph,
-    entrances: @entrances,
+    approaches: @approaches,
     nodes: Nodes { objects: @nodes.map(node => node.object), summaries: whole },
-    lone_entrances: heads,
+    lone_entrances,
   }
 }
 

@@ -1,7 +1,7 @@
 // Sorts out the references that a group of tenants have into summarized regions. Most lead to the
 // inside of a library whose head the same tenant also enters, and so say nothing new.
 import ./frontier { Visit }
-import ./graph { Entrance, tenant_of }
+import ./graph { Entrance }
 import ./labels { is_head, summary_in }
 import ./summaries { Summaries }
 
@@ -95,13 +95,23 @@ pub fn Sieve.forget(edit self, heads: [Entrance]) {
 // The entrances to the summaries' heads, with at most one by each tenant to each. Gifts are found
 // in no order of tenant, so their references are sorted out by this and not by a Sieve. Its index
 // is only built when a gift leads to a summary.
-pub type Heads { pub all: List<Entrance>, index: Set<Entrance> = Set() }
+pub type Heads {
+  pub by_holders: List<Entrance>,
+  pub readonly by_givers: List<Entrance> = [],
+  index: Set<Entrance> = Set(),
+  has_indexed_holders: Bool = false,
+}
 
-pub fn Heads.new(take all: List<Entrance>) -> Heads { Heads { all } }
+pub fn Heads.new(take by_holders: List<Entrance>) -> Heads { Heads { by_holders } }
+
+pub inline fn Heads.add_giver(edit self, entrance: Entrance) {
+  @by_givers.push(entrance)
+  @index.add(entrance)
+}
 
 // Whether the tenant enters this summary's head, as a holder or as a giver.
 inline fn Heads.has(edit self, tenant: u32, number: u32) -> Bool {
-  if @index.size < @all.size { @catch_up() }
+  if not @has_indexed_holders { @index_holders() }
   @index.has(Entrance { tenant, node: number })
 }
 
@@ -115,10 +125,8 @@ pub inline fn Heads.account_for(
   summaries.covered.has(visit.object) and @has(visit.tracer, summary_in(labels[visit.object]))
 }
 
-fn Heads.catch_up(edit self) {
-  first = @index.size
-  @index.reserve(@all.size - first)
-  for head in @all[first..] {
-    @index.add(Entrance { ..head, tenant: tenant_of(head.tenant) })
-  }
+fn Heads.index_holders(edit self) {
+  @index.reserve(@by_holders.size)
+  @index.extend(@by_holders)
+  @has_indexed_holders = true
 }

@@ -18,20 +18,31 @@ const visits_per_job = 1 << 16
 // How many tenants keep each region of a graph, and what it took to find out.
 pub type Split {
   pub readonly regions: Regions,
+  pub readonly entrances: List<Entrance>,
   pub readonly keeper_counts: List<u32>,
   pub readonly jobs: List<List<Batch>>,
   bundles: Bundles,
 }
 
-pub fn Split.new(take regions: Regions, tenant_count: Size) -> Split {
+pub fn Split.new(
+  take regions: Regions,
+  take entrances: List<Entrance>,
+  tenant_count: Size,
+) -> Split {
   most_visits = regions.graph.node_count() * tenant_count.ceil_div(batch_size)
-  Split.in_jobs(regions, tenant_count, min(most_visits.ceil_div(visits_per_job), most_jobs))
+  job_count = min(most_visits.ceil_div(visits_per_job), most_jobs)
+  Split.in_jobs(regions, entrances, tenant_count, job_count)
 }
 
-fn Split.in_jobs(take regions: Regions, tenant_count: Size, job_count: Size) -> Split {
-  jobs = deal(regions.entrances, tenant_count, job_count)
+fn Split.in_jobs(
+  take regions: Regions,
+  take entrances: List<Entrance>,
+  tenant_count: Size,
+  job_count: Size,
+) -> Split {
+  jobs = deal(entrances, tenant_count, job_count)
   (keeper_counts, bundles) = count_keepers(regions.graph, jobs)
-  Split { regions, keeper_counts, jobs, bundles }
+  Split { regions, entrances, keeper_counts, jobs, bundles }
 }
 
 // Given a part for each region, this adds those that each of the jobs' tenants keeps to its sum.

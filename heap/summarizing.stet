@@ -6,8 +6,8 @@ import ./graph { Rows }
 import ./labels { is_head, no_tracer }
 import ./marking { Marks }
 import ./objects { Store }
-import ./regions { Regions }
 import ./sharing { Nodes }
+import ./splits { Split }
 import ./summaries { Summaries }
 
 // A region is quicker to trace again unless it has this many objects and entrances in all.
@@ -28,23 +28,23 @@ pub fn update(
   edit summaries: Summaries,
   nodes: Nodes,
   component_of: [u32],
-  regions: Regions,
-  keeper_counts: [u32],
+  split: Split,
   edit summary_counts: List<u32>,
 ) {
   proved require marks.fit(summaries, store)
     and every object in nodes.objects { marks.marked.contains(object) }
   claim marks.fit(summaries, store) and marks.marked == (old marks).marked
 
+  Split { regions, entrances, keeper_counts, .. } = split
   nodes_in = Rows.group(
     component_of.size,
     keeper_counts.size,
     node => regions.of_component[component_of[node]],
     node => u32(node),
   )
-  var entrants = List.filled(keeper_counts.size, Entrants {})
-  for entrance in regions.entrances {
-    edit found = entrants[entrance.node]
+  var entering = List.filled(keeper_counts.size, Entering {})
+  for entrance in entrances {
+    edit found = entering[entrance.node]
     if found.count == 0 { found.first = entrance.tenant }
     found.count += 1
   }
@@ -71,8 +71,8 @@ pub fn update(
       continue
     }
 
-    if not has_summary and members.size + entrants[region].count < least_weight {
-      relabel(edit marks.labels, summaries, nodes.objects, members, entrants[region].first)
+    if not has_summary and members.size + entering[region].count < least_weight {
+      relabel(edit marks.labels, summaries, nodes.objects, members, entering[region].first)
       continue
     }
 
@@ -98,7 +98,7 @@ pub fn update(
 }
 
 // How many tenants enter a region, and the first that was found to.
-type Entrants { count: u32 = 0, first: u32 = no_tracer }
+type Entering { count: u32 = 0, first: u32 = no_tracer }
 
 // Has the tenant claim the members' objects next time, so that nothing is wasted on guessing at a
 // summary for them.
