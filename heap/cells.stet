@@ -322,7 +322,7 @@ pub fn Cells.sweep(edit self, marked: Bits) -> Freed {
   }
 
   spec swept = self
-  @reclaim_empty_pages()
+  @give_up_empty_pages()
   proof totals_differ_at(swept, self, 0)
   @find_openings()
   freed
@@ -411,7 +411,7 @@ fn Cells.is_empty_page(self, number: Size) -> Bool {
 
 // Lets cells of any width have the memory and the indexes of the empty pages. Waiting until those
 // are half of the memory makes this take constant time for each word allocated.
-fn Cells.reclaim_empty_pages(edit self) {
+fn Cells.give_up_empty_pages(edit self) {
   proved require @has_no_openings()
   claim @has_no_openings() and @follows(old self)
 

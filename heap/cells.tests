@@ -26,7 +26,7 @@ test "a steady turnover needs no more memory, even as the widths change" {
   expect cells.pages.size == 2 and cells.words.size == page_size + padding
 }
 
-test "reclaiming pages keeps the survivors' words, and doesn't repeat a generation" {
+test "giving up pages keeps the survivors' words, and doesn't repeat a generation" {
   var cells = Cells.new()
   freed = cells.add(16)
   kept = cells.add(2)

@@ -229,23 +229,23 @@ fn trace_on_cores(
   tenant_count = bytes.size
   runs = marks.runs(tenant_count, 1)
   start = Start { marks, summaries, search, roots, tenant_count }
-  shares = parallel.map(runs, run => trace_run(store, start, run))
-  spec all_shares = shares
-  prove every at, share in shares { share.is_complete(store, start, runs[at]) }
+  outcomes = parallel.map(runs, run => trace_run(store, start, run))
+  spec all_outcomes = outcomes
+  prove every at, outcome in outcomes { outcome.is_complete(store, start, runs[at]) }
   var unclaimed = List<Visit>()
-  for at, share in take shares {
+  for at, outcome in take outcomes {
     invariant every object: u32 {
       marks.marked.contains(object)
         == ((old marks).marked.contains(object)
-          or any i in 0..at { all_shares[i].claims.marked.contains(object) })
+          or any i in 0..at { all_outcomes[i].claims.marked.contains(object) })
     }
 
     invariant every i in 0..at {
-      every visit in all_shares[i].unclaimed { unclaimed.has(visit) }
+      every visit in all_outcomes[i].unclaimed { unclaimed.has(visit) }
     }
 
-    marks.add(share.claims, edit bytes)
-    unclaimed.append(share.unclaimed)
+    marks.add(outcome.claims, edit bytes)
+    unclaimed.append(outcome.unclaimed)
   }
 
   unclaimed
@@ -262,15 +262,15 @@ type Start {
   claim @summaries.agree_with(@marks.labels) and @tenant_count <= tag
 
 // What one core found.
-type Share { claims: Claims, unclaimed: List<Visit> }
+type Outcome { claims: Claims, unclaimed: List<Visit> }
 
-spec fn Share.keeps(self, start: Start, object: u32) -> Bool {
+spec fn Outcome.keeps(self, start: Start, object: u32) -> Bool {
   start.search.held.contains(object)
     or is_reached(object, @claims.marked, start.summaries)
     or lead_to(@unclaimed, object)
 }
 
-spec fn Share.is_complete(self, store: Store, start: Start, run: Run) -> Bool {
+spec fn Outcome.is_complete(self, store: Store, start: Start, run: Run) -> Bool {
   (every root in start.roots {
     if run.first <= root.tracer < run.end { @keeps(start, root.object) }
   })
@@ -285,7 +285,7 @@ spec fn Share.is_complete(self, store: Store, start: Start, run: Run) -> Bool {
     }
 }
 
-fn trace_run(store: Store, start: Start, run: Run) -> Share {
+fn trace_run(store: Store, start: Start, run: Run) -> Outcome {
   require run.end <= start.tenant_count
   claim result.is_complete(store, start, run)
 
@@ -296,7 +296,7 @@ fn trace_run(store: Store, start: Start, run: Run) -> Share {
     start.roots.filter(root => run.first <= root.tracer < run.end),
   )
   unclaimed = start.sift(job.frontier.foreign.all(), run)
-  Share { claims: job.finish(run), unclaimed }
+  Outcome { claims: job.finish(run), unclaimed }
 }
 
 // Most of a gift's references to other objects lead into libraries that its giver holds anyway.

@@ -138,29 +138,29 @@ fn trace_on_cores(
 
   runs = marks.runs(tenants.size, group_size)
   start = Start { marks, summaries, tenants }
-  shares = parallel.map(runs, run => trace_run(store, start, run))
-  spec all_shares = shares
+  outcomes = parallel.map(runs, run => trace_run(store, start, run))
+  spec all_outcomes = outcomes
 
   var groups = List<Group>()
-  for at, share in take shares {
+  for at, outcome in take outcomes {
     invariant every object: u32 {
       marks.marked.contains(object)
         == (summaries.covered.contains(object)
-          or any i in 0..at { all_shares[i].claims.marked.contains(object) })
+          or any i in 0..at { all_outcomes[i].claims.marked.contains(object) })
     }
 
     // No core's groups are lost.
     invariant every i in 0..at {
-      every group in all_shares[i].groups { groups.has(group) }
+      every group in all_outcomes[i].groups { groups.has(group) }
     }
 
-    marks.add(share.claims, edit bytes)
-    groups.append(share.groups)
+    marks.add(outcome.claims, edit bytes)
+    groups.append(outcome.groups)
   }
 
-  prove every i in 0..all_shares.size {
+  prove every i in 0..all_outcomes.size {
     every object: u32 {
-      if is_wanted(object, store, tenants, runs[i], all_shares[i].claims.marked, summaries) {
+      if is_wanted(object, store, tenants, runs[i], all_outcomes[i].claims.marked, summaries) {
         is_reached(object, marks.marked, summaries) or any_leads_to(groups, object, summaries)
       }
     }
@@ -170,9 +170,9 @@ fn trace_on_cores(
 }
 
 // What one core found.
-type Share { claims: Claims, groups: List<Group> }
+type Outcome { claims: Claims, groups: List<Group> }
 
-spec fn Share.is_complete(
+spec fn Outcome.is_complete(
   self,
   store: Store,
   labels: [u32],
@@ -193,7 +193,7 @@ type Start { marks: read Marks, summaries: read Summaries, tenants: [read Roots]
   claim @summaries.agree_with(@marks.labels) and @marks.marked == @summaries.covered
   claim @tenants.size <= tag
 
-fn trace_run(store: Store, start: Start, run: Run) -> Share {
+fn trace_run(store: Store, start: Start, run: Run) -> Outcome {
   claim result.is_complete(store, start.marks.labels, start.summaries, start.tenants, run)
 
   Start { marks, summaries, tenants } = start
@@ -215,7 +215,7 @@ fn trace_run(store: Store, start: Start, run: Run) -> Share {
     first = end
   }
 
-  Share { claims: job.finish(run), groups }
+  Outcome { claims: job.finish(run), groups }
 }
 
 fn trace_group(
