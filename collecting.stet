@@ -25,13 +25,7 @@ fn TenantHeap.mark_and_sweep(edit self) -> Totals {
     }
   }
 
-  view = GiftView {
-    slots: gift_roots_in(@gifts, @accounts),
-    numbers: @gifts.numbers,
-    payers: payers_of(@gifts, @accounts),
-  }
-
-  totals = @collector.collect(edit @store, roots_in(@accounts), view)
+  totals = @collector.collect(edit @store, roots_in(@accounts), gift_view(@gifts, @accounts))
   prove every tenant: Tenant {
     every path: List<u32> {
       if (old self).holds(tenant, path) {
@@ -91,6 +85,16 @@ fn bills_for(tenants: [Tenant], totals: Totals) -> Map<Tenant, Bill> {
 
 fn roots_in(accounts: Map<Tenant, Account>) -> List<read Roots> {
   List.filled_by(accounts.size, number => accounts.value_at(number).roots)
+}
+
+fn gift_view(gifts: GiftTable, accounts: Map<Tenant, Account>) -> GiftView {
+  from gifts
+
+  GiftView {
+    slots: gift_roots_in(gifts, accounts),
+    numbers: gifts.numbers,
+    payers: payers_of(gifts, accounts),
+  }
 }
 
 fn payers_of(gifts: GiftTable, accounts: Map<Tenant, Account>) -> List<Int?> {

@@ -40,18 +40,12 @@ fn TenantHeap.stop_and_reclaim(edit self, stopped: [Tenant]) -> Int {
 
   // The tenants keep the numbers that their objects are labeled with, or only one core could mark.
   tenants = @accounts.keys()
-  payers = payers_of(@gifts, @accounts)
 
-  // A running giver keeps all that it was billed for, so a reference to its gift still counts if
-  // it's in a stopped tenant's root or object.
-  slots = gift_roots_in(@gifts, @accounts)
+  // A running giver keeps all that it was billed for, so the view still has the stopped tenants'
+  // gift roots. It only loses their own gifts.
+  var view = gift_view(@gifts, @accounts)
   stop(edit @accounts, stopped)
-  view = GiftView {
-    slots,
-    numbers: @gifts.numbers,
-    payers: payers_left(payers, tenants.map(tenant => @accounts.has(tenant))),
-    counts_every_slot: true,
-  }
+  view.payers = payers_left(view.payers, tenants.map(tenant => @accounts.has(tenant)))
 
   no_roots = Roots.new()
   @collector.reclaim(edit @store, roots_left(tenants, @accounts, no_roots), view)

@@ -3,7 +3,7 @@ import ./bits { Bits }
 import ./commons { Commons }
 import ./components
 import ./gift_trace { GiftView, Given, is_live_slot }
-import ./marking { Marks }
+import ./marking { Marks, Pass }
 import ./objects { Slot, Store, by_gift }
 import ./regions
 import ./roots { Roots }
@@ -58,16 +58,16 @@ pub fn Collector.collect(
     and result.live_bytes == store.bytes
     and result.freed_bytes == old store.bytes - store.bytes
 
-  claim is_enough(@marks.marked, old store, roots, gifts)
+  claim is_enough(@marks.marked, old store, roots, gifts, :billing)
   claim every slot: Slot {
-    if is_live_slot(slot, old store, gifts, @marks.marked) {
+    if is_live_slot(slot, old store, gifts, @marks.marked, :billing) {
       gifts.is_among(slot.gift, result.is_referred_to)
     }
   }
 
   tenant_count = roots.size
   Traced { held_bytes, given, shared } =
-    mark(store, edit @marks, edit @summaries, roots, gifts, guesses_summaries: true)
+    mark(store, edit @marks, edit @summaries, roots, gifts, :billing)
   (ledger, commons) = bill_keepers(store, edit @marks, edit @summaries, shared, tenant_count)
   freed_bytes = store.sweep(@marks.marked)
   Totals {
@@ -92,15 +92,20 @@ pub fn Collector.reclaim(
   proved require @summaries.are_sealed(store) and gifts.has_payers_below(roots.size)
   claim @marks.fit(@summaries, store) and @summaries.cover_no_more_than(old @summaries)
   claim store.is_swept_from(old store, @marks.marked) and result == old store.bytes - store.bytes
-  claim is_enough(@marks.marked, old store, roots, gifts)
+  claim is_enough(@marks.marked, old store, roots, gifts, :reclaiming)
 
-  // The collection has just summarized all that's worth it.
-  _ = mark(store, edit @marks, edit @summaries, roots, gifts, guesses_summaries: false)
+  _ = mark(store, edit @marks, edit @summaries, roots, gifts, :reclaiming)
   store.sweep(@marks.marked)
 }
 
 // The marked objects include all that the roots, the gifts in force and they themselves refer to.
-pub spec fn is_enough(marked: Bits, store: Store, roots: [read Roots], gifts: GiftView) -> Bool {
+pub spec fn is_enough(
+  marked: Bits,
+  store: Store,
+  roots: [read Roots],
+  gifts: GiftView,
+  pass: Pass,
+) -> Bool {
   store.is_closed(marked)
     and (every tenant in roots {
       every object: u32 {
@@ -108,7 +113,7 @@ pub spec fn is_enough(marked: Bits, store: Store, roots: [read Roots], gifts: Gi
       }
     })
     and every slot: Slot {
-      if is_live_slot(slot, store, gifts, marked) {
+      if is_live_slot(slot, store, gifts, marked, pass) {
         marked.contains(slot.target) or not gifts.is_in_force(slot.gift)
       }
     }
@@ -124,24 +129,25 @@ fn mark(
   edit summaries: Summaries,
   roots: [read Roots],
   gifts: GiftView,
-  guesses_summaries: Bool,
+  pass: Pass,
 ) -> Traced {
   proved require summaries.agree_with(marks.labels) and summaries.are_sealed(store)
   proved require gifts.has_payers_below(roots.size)
-  claim marks.fit(summaries, store) and is_enough(marks.marked, store, roots, gifts)
-  claim guesses_summaries or summaries.cover_no_more_than(old summaries)
+  claim marks.fit(summaries, store) and is_enough(marks.marked, store, roots, gifts, pass)
+  claim pass is :billing or summaries.cover_no_more_than(old summaries)
   claim every object in result.shared.nodes.objects { marks.marked.contains(object) }
   claim every slot: Slot {
-    if is_live_slot(slot, store, gifts, marks.marked) {
+    if is_live_slot(slot, store, gifts, marks.marked, pass) {
       gifts.is_among(slot.gift, result.given.is_referred_to)
     }
   }
 
   summaries.drop_stale(store)
   marks.reset(store, summaries)
-  var findings = tenant_trace.trace(store, edit marks, edit summaries, roots, guesses_summaries)
+  var findings = tenant_trace.trace(store, edit marks, edit summaries, roots, pass)
   var search = Search.new(store, edit marks, edit summaries, edit findings)
-  var given = gift_trace.trace(store, edit marks, edit summaries, edit search, gifts, roots.size)
+  var given =
+    gift_trace.trace(store, edit marks, edit summaries, edit search, gifts, roots.size, pass)
   search.refund(edit findings.claimed_bytes, edit given.bytes)
   shared = search.finish(store, edit marks, edit summaries)
   Traced { held_bytes: findings.claimed_bytes, given, shared }

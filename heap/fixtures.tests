@@ -100,13 +100,7 @@ pub fn traced(
   summaries.drop_stale(store)
   marks.reset(store, summaries)
   tenants = roots.map(objects => roots_of(objects))
-  tenant_trace.trace(
-    store,
-    edit marks,
-    edit summaries,
-    borrow_each(tenants),
-    guesses_summaries: true,
-  )
+  tenant_trace.trace(store, edit marks, edit summaries, borrow_each(tenants), :billing)
 }
 
 pub fn roots_of(objects: [u32]) -> Roots {

@@ -8,7 +8,7 @@ import parallel
 import ./bits { Bits }
 import ./frontier { Frontier, Visit }
 import ./labels { tag }
-import ./marking { Claims, Job, Marks, Run, is_reached }
+import ./marking { Claims, Job, Marks, Pass, Run, is_reached }
 import ./objects { Place, Slot, Store }
 import ./sharing { Search, lead_to }
 import ./sieve { Heads }
@@ -23,8 +23,6 @@ pub data GiftView {
   numbers: [u32] = [],
   // For each entry in use, its giver's number if it's in force.
   payers: List<Int?> = [],
-  // Whether a slot that refers by way of a gift counts even if its own object is to be freed.
-  counts_every_slot: Bool = false,
 }
 
 pub data Given {
@@ -53,11 +51,16 @@ pub spec fn GiftView.is_among(self, gift: u32, entries: [Bool]) -> Bool {
   @numbers.get(gift) is some(number) and entries.get(number) == true
 }
 
-// One of the view's slots, or of an object's whose slots count.
-pub spec fn is_live_slot(slot: Slot, store: Store, gifts: GiftView, marked: Bits) -> Bool {
+// One of the view's slots, or of an object's whose slots count in this pass.
+pub spec fn is_live_slot(
+  slot: Slot,
+  store: Store,
+  gifts: GiftView,
+  marked: Bits,
+  pass: Pass,
+) -> Bool {
   gifts.slots.has(slot) or any place: Place {
-    (gifts.counts_every_slot or marked.contains(place.object))
-      and store.gift_slots.get(place) == slot
+    (pass is :reclaiming or marked.contains(place.object)) and store.gift_slots.get(place) == slot
   }
 }
 
@@ -69,9 +72,10 @@ spec fn is_kept_slot(
   search: Search,
   marks: Marks,
   summaries: Summaries,
+  pass: Pass,
 ) -> Bool {
   gifts.slots.has(slot) or any place: Place {
-    (gifts.counts_every_slot or search.keeps(place.object, marks, summaries))
+    (pass is :reclaiming or search.keeps(place.object, marks, summaries))
       and store.gift_slots.get(place) == slot
   }
 }
@@ -83,6 +87,7 @@ pub fn trace(
   edit search: Search,
   gifts: GiftView,
   tenant_count: Size,
+  pass: Pass,
 ) -> Given {
   require tenant_count <= tag
   proved require gifts.has_payers_below(tenant_count) and search.keeps_just_held(marks, summaries)
@@ -96,7 +101,7 @@ pub fn trace(
   }
 
   claim every slot: Slot {
-    if is_kept_slot(slot, store, gifts, search, marks, summaries) {
+    if is_kept_slot(slot, store, gifts, search, marks, summaries, pass) {
       gifts.is_among(slot.gift, result.is_referred_to)
         and (search.keeps(slot.target, marks, summaries) or not gifts.is_in_force(slot.gift))
     }
@@ -108,7 +113,7 @@ pub fn trace(
     is_referred_to: List.filled(gifts.payers.size, false),
   }
 
-  inner = InnerSlots.set_aside(store, search.held, gifts.counts_every_slot, edit slots)
+  inner = InnerSlots.set_aside(store, search.held, pass, edit slots)
   var roots = List<Visit>()
   given.follow(slots.take(), gifts, edit roots)
   roots = trace_on_cores(store, edit marks, summaries, search, roots, edit given.bytes)
@@ -126,7 +131,7 @@ pub fn trace(
     }
 
     invariant every slot: Slot {
-      if is_kept_slot(slot, store, gifts, search, marks, summaries) and not slots.has(slot) {
+      if is_kept_slot(slot, store, gifts, search, marks, summaries, pass) and not slots.has(slot) {
         gifts.is_among(slot.gift, given.is_referred_to)
           and (search.keeps(slot.target, marks, summaries)
             or lead_to(roots, slot.target)
@@ -351,16 +356,11 @@ type InnerSlots { objects: Bits, slots: List<(u32, Slot)> }
     every i in 0..j { @slots[i].0 <= @slots[j].0 }
   }
 
-// Adds the held objects' slots to `live`, or with adds_all every object's, and returns the rest.
-fn InnerSlots.set_aside(
-  store: Store,
-  held: Bits,
-  adds_all: Bool,
-  edit live: List<Slot>,
-) -> InnerSlots {
+// Adds the held objects' slots to `live`, or when reclaiming every object's, and returns the rest.
+fn InnerSlots.set_aside(store: Store, held: Bits, pass: Pass, edit live: List<Slot>) -> InnerSlots {
   claim (old live).is_prefix_of(live)
   claim every place, slot in store.gift_slots {
-    if adds_all or held.contains(place.object) {
+    if pass is :reclaiming or held.contains(place.object) {
       live.has(slot)
     } else {
       result.slots.has((place.object, slot))
@@ -371,14 +371,14 @@ fn InnerSlots.set_aside(
   for place, slot in store.gift_slots {
     invariant every done, its in store.gift_slots {
       _rest.has(done)
-        or if adds_all or held.contains(done.object) {
+        or if pass is :reclaiming or held.contains(done.object) {
           live.has(its)
         } else {
           slots.has((done.object, its))
         }
     }
 
-    if adds_all or held.has(place.object) {
+    if pass is :reclaiming or held.has(place.object) {
       live.push(slot)
     } else {
       objects.add(place.object)

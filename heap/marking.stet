@@ -18,6 +18,14 @@ import ./summaries { Summaries }
 const most_jobs = 8
 const objects_per_job = 1 << 14
 
+// A collection marks once to bill the tenants. If it stops any, it marks again to reclaim what only
+// they kept. That second pass differs in two ways:
+//
+// - It guesses at no summaries, since the first has just made all that are worth it.
+// - A slot that refers by way of a gift counts even if its own object is to be freed, so that a
+//   running giver keeps all that it was billed for.
+pub type Pass = billing | reclaiming
+
 pub data Marks {
   marked: Bits = Bits {},
   // For each object, a tracer, a summary or a node, as labels.stet describes.

@@ -5,7 +5,7 @@ import ./frontier { Frontier, Visit }
 import ./graph { Entrance }
 import ./guessing
 import ./labels { tag }
-import ./marking { Claims, Job, Marks, Run, are_labeled_below, is_reached }
+import ./marking { Claims, Job, Marks, Pass, Run, are_labeled_below, is_reached }
 import ./objects { Slot, Store, by_gift, null }
 import ./roots { Roots }
 import ./sieve { Sieve, enter, group_size }
@@ -60,11 +60,11 @@ pub fn trace(
   edit marks: Marks,
   edit summaries: Summaries,
   tenants: [read Roots],
-  guesses_summaries: Bool,
+  pass: Pass,
 ) -> Findings {
   require tenants.size <= tag
   proved require marks.fit(summaries, store) and marks.marked == summaries.covered
-  claim marks.fit(summaries, store) and (guesses_summaries or identical(summaries, old summaries))
+  claim marks.fit(summaries, store) and (pass is :billing or identical(summaries, old summaries))
   claim every object: u32 {
     if is_wanted(
       object,
@@ -80,7 +80,7 @@ pub fn trace(
 
   var findings = Findings { claimed_bytes: List.filled(tenants.size, 0) }
   groups = trace_on_cores(store, edit marks, summaries, tenants, edit findings.claimed_bytes)
-  if guesses_summaries {
+  if pass is :billing {
     unclaimed = groups.flat_map(group => group.unclaimed)
     guessing.summarize(store, edit marks, edit summaries, unclaimed, tenants.size)
   }
