@@ -147,7 +147,7 @@ pub fn trace(
       edit search,
       roots.take(),
       edit given.bytes,
-      lists_all: not inner.slots.is_empty(),
+      inner,
     )
     inner.add_found(round.found, edit slots)
   }
@@ -158,7 +158,8 @@ pub fn trace(
 // Traces on one core. Its lists are used again for each round, as there may be millions of those.
 type Round { frontier: Frontier = Frontier.new(), claimed: List<Visit> = [], found: List<u32> = [] }
 
-// Keeps all that the roots reach. With lists_all, `found` then has all that wasn't kept before.
+// Keeps all that the roots reach. If there are inner slots to look for, `found` then has all that
+// wasn't kept before.
 inline fn Round.trace(
   edit self,
   store: Store,
@@ -167,7 +168,7 @@ inline fn Round.trace(
   edit search: Search,
   roots: [Visit],
   edit bytes: [Int],
-  lists_all: Bool,
+  inner: InnerSlots,
 ) {
   proved require @frontier.is_done() and bytes.size <= tag
   proved require search.is_at_rest(store, marks, summaries)
@@ -182,17 +183,21 @@ inline fn Round.trace(
   }
 
   claim every object: u32 {
-    if lists_all and search.keeps(object, marks, summaries) {
+    if not inner.slots.is_empty() and search.keeps(object, marks, summaries) {
       (old search).keeps(object, old marks, old summaries) or @found.has(object)
     }
   }
 
   @claimed.clear()
   @found.clear()
-  marks.claim_all(store, edit @frontier, roots, edit bytes, edit @claimed, lists_all)
-  prove every object: u32 {
-    if lists_all and marks.marked.contains(object) and not (old marks).marked.contains(object) {
-      @claimed.has(Visit { object, tracer: marks.labels[object] })
+  if inner.slots.is_empty() {
+    marks.claim_all(store, edit @frontier, roots, edit bytes)
+  } else {
+    marks.claim_and_list(store, edit @frontier, roots, edit bytes, edit @claimed)
+    prove every object: u32 {
+      if marks.marked.contains(object) and not (old marks).marked.contains(object) {
+        @claimed.has(Visit { object, tracer: marks.labels[object] })
+      }
     }
   }
 

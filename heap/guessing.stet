@@ -109,7 +109,7 @@ fn trace_heads(store: Store, edit marks: Marks, heads: [u32], first_tracer: Size
     List.filled_by(heads.size, at => Visit { object: heads[at], tracer: u32(first_tracer + at) })
   var frontier = Frontier.new(), bytes = List.filled(first_tracer + heads.size, 0)
   var claims = List<Visit>()
-  marks.claim_all(store, edit frontier, roots, edit bytes, edit claims, lists_claims: true)
+  marks.claim_and_list(store, edit frontier, roots, edit bytes, edit claims)
   Guesses {
     members: by_head(claims, first_tracer, heads.size),
     exits: by_head(frontier.foreign.all(), first_tracer, heads.size),

@@ -201,16 +201,13 @@ pub fn Job.claim_own(edit self, store: Store, labels: [u32], roots: [Visit]) {
 }
 
 // Claims all that the roots reach and that isn't marked yet, and adds its size to the tracers'
-// bytes. It leaves the meetings in the frontier's `foreign` list. With lists_claims, it adds
-// what it claims to `claimed`.
+// bytes. It leaves the meetings in the frontier's `foreign` list.
 pub fn Marks.claim_all(
   edit self,
   store: Store,
   edit frontier: Frontier,
   roots: [Visit],
   edit bytes: [Int],
-  edit claimed: List<Visit>,
-  lists_claims: Bool,
 ) {
   proved require frontier.is_done()
   claim frontier.is_done()
@@ -222,26 +219,50 @@ pub fn Marks.claim_all(
     }
   }
 
-  claim if lists_claims {
-    every visit: Visit {
-      claimed.has(visit)
-        == ((old claimed).has(visit) or is_claimed(visit, @labels, @marked, old @marked))
+  frontier.add_roots(roots)
+  while not frontier.is_done() {
+    invariant is_underway(store, roots, frontier, @labels, @marked, old @marked, bytes.size)
+
+    frontier.judge_any(edit @labels, edit @marked)
+    frontier.scan_batch(store, @labels, edit bytes)
+  }
+}
+
+// Like `claim_all`, and also adds what it claims to `claimed`.
+pub fn Marks.claim_and_list(
+  edit self,
+  store: Store,
+  edit frontier: Frontier,
+  roots: [Visit],
+  edit bytes: [Int],
+  edit claimed: List<Visit>,
+) {
+  proved require frontier.is_done()
+  claim frontier.is_done()
+  claim is_traced(store, roots, frontier.foreign, @labels, @marked, old @marked, bytes.size)
+  claim @extends(old self)
+  claim every visit: Visit {
+    if frontier.foreign.has(visit) {
+      (old frontier).foreign.has(visit) or @marked.contains(visit.object)
     }
+  }
+
+  claim every visit: Visit {
+    claimed.has(visit)
+      == ((old claimed).has(visit) or is_claimed(visit, @labels, @marked, old @marked))
   }
 
   frontier.add_roots(roots)
   while not frontier.is_done() {
     invariant is_underway(store, roots, frontier, @labels, @marked, old @marked, bytes.size)
 
-    invariant if lists_claims {
-      every visit: Visit {
-        (claimed.has(visit) or frontier.waiting.has(visit))
-          == ((old claimed).has(visit) or is_claimed(visit, @labels, @marked, old @marked))
-      }
+    invariant every visit: Visit {
+      (claimed.has(visit) or frontier.waiting.has(visit))
+        == ((old claimed).has(visit) or is_claimed(visit, @labels, @marked, old @marked))
     }
 
     frontier.judge_any(edit @labels, edit @marked)
-    if lists_claims { claimed.extend(frontier.batch()) }
+    claimed.extend(frontier.batch())
     frontier.scan_batch(store, @labels, edit bytes)
   }
 }

@@ -325,15 +325,8 @@ fn Finisher.finish(
     }
   }
 
-  var heads = group.heads, unlisted = List<Visit>()
-  marks.claim_all(
-    store,
-    edit @frontier,
-    group.unclaimed,
-    edit @findings.claimed_bytes,
-    edit unlisted,
-    lists_claims: false,
-  )
+  var heads = group.heads
+  marks.claim_all(store, edit @frontier, group.unclaimed, edit @findings.claimed_bytes)
   @sieve.recall(heads)
   meetings = @sieve.sift(summaries, marks.labels, @frontier.foreign.all(), edit heads)
   @sieve.forget(heads)
