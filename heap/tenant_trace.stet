@@ -20,9 +20,19 @@ pub data Findings {
   meetings: List<Visit> = [],
 }
 
-// The object has to be kept, since a tenant in the run or an object that's been reached refers to
-// it.
+// The object has to be kept, since a tenant or an object that's been reached refers to it.
 pub spec fn is_wanted(
+  object: u32,
+  store: Store,
+  tenants: [read Roots],
+  marked: Bits,
+  summaries: Summaries,
+) -> Bool {
+  is_wanted_in(object, store, tenants, Run { first: 0, end: tenants.size }, marked, summaries)
+}
+
+// The same, for just the tenants in a run.
+spec fn is_wanted_in(
   object: u32,
   store: Store,
   tenants: [read Roots],
@@ -66,14 +76,7 @@ pub fn trace(
   proved require marks.fit(summaries, store) and marks.marked == summaries.covered
   claim marks.fit(summaries, store) and (pass is :billing or identical(summaries, old summaries))
   claim every object: u32 {
-    if is_wanted(
-      object,
-      store,
-      tenants,
-      Run { first: 0, end: tenants.size },
-      marks.marked,
-      summaries,
-    ) {
+    if is_wanted(object, store, tenants, marks.marked, summaries) {
       is_reached(object, marks.marked, summaries) or result.lead_to(object, summaries)
     }
   }
@@ -90,14 +93,7 @@ pub fn trace(
   for at, group in take groups {
     // What's wanted and hasn't been reached is in the findings, or in a group that's still to come.
     invariant every object: u32 {
-      if is_wanted(
-        object,
-        store,
-        tenants,
-        Run { first: 0, end: tenants.size },
-        marks.marked,
-        summaries,
-      ) {
+      if is_wanted(object, store, tenants, marks.marked, summaries) {
         is_reached(object, marks.marked, summaries)
           or finisher.findings.lead_to(object, summaries)
           or any i in at..all_groups.size { all_groups[i].leads_to(object, summaries) }
@@ -124,14 +120,7 @@ fn trace_on_cores(
   claim marks.fit(summaries, store)
     and are_labeled_below(tenants.size, marks.labels, marks.marked, summaries)
   claim every object: u32 {
-    if is_wanted(
-      object,
-      store,
-      tenants,
-      Run { first: 0, end: tenants.size },
-      marks.marked,
-      summaries,
-    ) {
+    if is_wanted(object, store, tenants, marks.marked, summaries) {
       is_reached(object, marks.marked, summaries) or any_leads_to(result, object, summaries)
     }
   }
@@ -160,7 +149,7 @@ fn trace_on_cores(
 
   prove every i in 0..all_outcomes.size {
     every object: u32 {
-      if is_wanted(object, store, tenants, runs[i], all_outcomes[i].claims.marked, summaries) {
+      if is_wanted_in(object, store, tenants, runs[i], all_outcomes[i].claims.marked, summaries) {
         is_reached(object, marks.marked, summaries) or any_leads_to(groups, object, summaries)
       }
     }
@@ -181,7 +170,7 @@ spec fn Outcome.is_complete(
   run: Run,
 ) -> Bool {
   are_labeled_below(tenants.size, labels, @claims.marked, summaries) and every object: u32 {
-    if is_wanted(object, store, tenants, run, @claims.marked, summaries) {
+    if is_wanted_in(object, store, tenants, run, @claims.marked, summaries) {
       is_reached(object, @claims.marked, summaries) or any_leads_to(@groups, object, summaries)
     }
   }
@@ -201,7 +190,7 @@ fn trace_run(store: Store, start: Start, run: Run) -> Outcome {
   var first = run.first
   while first < run.end {
     invariant every object: u32 {
-      if is_wanted(object, store, tenants, Run { ..run, end: first }, job.marked, summaries) {
+      if is_wanted_in(object, store, tenants, Run { ..run, end: first }, job.marked, summaries) {
         is_reached(object, job.marked, summaries) or any_leads_to(groups, object, summaries)
       }
     }
