@@ -161,9 +161,9 @@ spec fn Statement.is_largest_first(self) -> Bool {
 // The bills that a collection would give now. Only claims use this.
 fn TenantHeap.next_bills(take self) -> Map<Tenant, Bill> { @collect().bills }
 
-// They have the same objects, tenants and ordinary roots. Their gifts, offers and gift roots may
-// differ.
-spec fn TenantHeap.differs_only_in_gifts_from(self, other: TenantHeap) -> Bool {
+// They have the same objects, tenants and ordinary roots. Their gifts and gift roots may differ,
+// and so may the rest of an account, such as a request for a statement.
+spec fn TenantHeap.has_same_objects_and_roots_as(self, other: TenantHeap) -> Bool {
   identical(@store, other.store)
     and identical(@collector, other.collector)
     and @accounts.size == other.accounts.size

@@ -7,7 +7,7 @@
 
 pub module
 
-part collecting, quotas, statements, reclaiming, rules, proofs/gift_bills
+part collecting, quotas, statements, reclaiming, rules, proofs/same_bills
 
 import ./heap/bits { Bits }
 import ./heap/census { Census }

@@ -1,4 +1,9 @@
-// A busy edge server, which uses the heap as an ordinary host would. TICKET.md describes its load.
+// A busy edge server, which uses the heap as an ordinary host would.
+//
+// A fifth of its objects are in 50 libraries, of which each tenant uses five. Three fifths are in
+// the tenants' own trees, which refer into their libraries. The rest are messages that a few
+// tenants hold, and gifts. Between collections it replaces a tenth of the trees, messages and
+// gifts, and ten tenants hoard enough to be stopped.
 import random
 import tenantheap { Gift, Ref, Report, Root, Tenant, TenantHeap }
 
@@ -7,7 +12,7 @@ const libraries_used = 5
 const largest_object = 200
 const hoarders = 10
 
-// How the libraries are laid out and reached. The ticket's load is `usual`.
+// How the libraries are laid out and reached.
 pub table Style | has_cycles: Bool | is_held_whole: Bool | about: Str {
   usual         | true             | true                | "tenants hold their libraries' entries"
   trees         | false            | true                | "the libraries are plain trees"

@@ -201,7 +201,10 @@ fn World.collect(edit self) {
     }
   }
 
-  if report.live_bytes != @model.live_bytes() { @disagree("{report.live_bytes} bytes are live") }
+  if report.live_bytes != @model.allocated_bytes() {
+    @disagree("{report.live_bytes} bytes are live")
+  }
+
   for number in 0..@tenants.size {
     if not @model.tenants[number].is_running { continue }
     bill = report.bills[@tenants[number]]

@@ -15,7 +15,7 @@ type Ending = revoked | lapsed | giver_removed | giver_stopped
 
 const gift_count = 200_000
 
-// This is about what the ticket allows: a millisecond for five million.
+// Five million ended gifts may add a millisecond to a collection, and this is about the same rate.
 const most_added = 50us
 
 // A heap's time is that of its quickest collection, so that an interruption doesn't count.

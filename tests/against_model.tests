@@ -220,12 +220,12 @@ fn World.expect_same_statements(self, report: Report, take owed: List<Int>) {
 }
 
 fn World.collect(edit self) {
-  bytes_before = @model.live_bytes()
+  bytes_before = @model.allocated_bytes()
   asked = @request_statements()
   report = @heap.collect()
   expected = @model.collect()
   @expect_same_statements(report, asked)
-  expect report.live_bytes == @model.live_bytes()
+  expect report.live_bytes == @model.allocated_bytes()
   expect report.freed_bytes == bytes_before - report.live_bytes
   expect report.bills.values().sum(bill => bill.total()) == report.live_bytes
   expect report.bills.values().sum(bill => bill.share_bytes) == report.shared_bytes
@@ -253,7 +253,7 @@ fn World.collect(edit self) {
 
   expect report.stopped.size == stopped
   expect report.reclaimed_bytes == @model.reclaim()
-  expect @heap.allocated_bytes() == @model.live_bytes()
+  expect @heap.allocated_bytes() == @model.allocated_bytes()
   @expect_same_handles()
   if stopped > 0 { @expect_survivors_unharmed() }
 }

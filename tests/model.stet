@@ -196,6 +196,7 @@ pub fn Model.reclaim(edit self) -> Int {
   bytes
 }
 
-pub fn Model.live_bytes(self) -> Int {
+// This includes any garbage.
+pub fn Model.allocated_bytes(self) -> Int {
   @objects.filter(object => not object.is_freed).sum(object => object.bytes)
 }

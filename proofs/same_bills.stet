@@ -1,9 +1,11 @@
-// Why accepting a gift changes no bill: the collector is given the same input before and after.
+// Why neither accepting a gift nor asking for a statement changes a bill: the collector is given
+// the same input before and after.
 part of tenantheap
 
-// Turning an offer into a root changes no bill.
+// The heaps may differ in whether a reference to a gift is an offer or a root, and in who has asked
+// for a statement.
 proof fn bills_are_the_same(a: TenantHeap, b: TenantHeap) {
-  require a.differs_only_in_gifts_from(b), a.gifts.entries.size == b.gifts.entries.size
+  require a.has_same_objects_and_roots_as(b), a.gifts.entries.size == b.gifts.entries.size
   require a.gifts.in_use == b.gifts.in_use, a.gifts.numbers == b.gifts.numbers
   require every at, entry in a.gifts.entries {
     payer_of(entry, a.accounts) == payer_of(b.gifts.entries[at], b.accounts)
