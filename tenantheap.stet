@@ -138,10 +138,14 @@ pub type TenantHeap {
   // Ids are never reused, so a stale handle can't find something newer.
   last_id: Int,
 }
+  // The claims that a caller relies on come first. rules.stet defines their words.
   // A call that's refused changes nothing.
   claim every pub method {
     if fails { identical(self, old self) }
   }
+
+  // Objects
+
   // Whoever else is stopped or removed, a running tenant goes on holding all that it did, and
   // that's just as it was.
   claim every pub method except [set, release] {
@@ -155,12 +159,13 @@ pub type TenantHeap {
       }
     }
   }
-  // Only a collection frees an object, and only `set` changes one, even if no tenant holds it.
+  // Only a collection frees an object, even if no tenant holds it.
   claim every pub method except [collect] {
     every object: u32 {
       if (old @store).is_live(object) { @store.has_same_shape(old @store, object) }
     }
   }
+  // Only `set` changes one.
   claim every pub method except [set] {
     every object: u32 {
       if (old @store).is_live(object) and @store.is_live(object) {
@@ -168,6 +173,9 @@ pub type TenantHeap {
       }
     }
   }
+
+  // Tenants
+
   // Only these calls stop a tenant.
   claim every pub method except [remove_tenant, collect] {
     every tenant, _ in old @accounts { @accounts.has(tenant) }
@@ -196,6 +204,9 @@ pub type TenantHeap {
       @is_asked_about(tenant) == ((old self).is_asked_about(tenant) and @is_running(tenant))
     }
   }
+
+  // Roots
+
   // A running tenant keeps each root until it's released, even one that refers by way of a gift.
   claim every pub method except [release] {
     every root: Root {
@@ -208,6 +219,18 @@ pub type TenantHeap {
   claim every pub method except [hold, accept] {
     every root: Root { not @has_new_root(old self, root) }
   }
+  // If a root can be read after a call, and isn't new, it could be read before and gave the same
+  // Ref. So it always gives what `hold` or `accept` put in it.
+  claim every pub method {
+    every root: Root {
+      if @read_root(root) returns now and not @has_new_root(old self, root) {
+        (old self).read_root(root) returns before and now == before
+      }
+    }
+  }
+
+  // Gifts
+
   // A gift that something still refers to ends only if it's revoked, or its giver goes.
   claim every pub method except [revoke] {
     every slot: Slot {
@@ -222,7 +245,10 @@ pub type TenantHeap {
   claim every pub method except [accept] {
     every gift: Gift { @keeps_stage(old self, gift) }
   }
-  // A handle goes on meaning the same thing until it's stale, and then it's stale for good.
+
+  // Handles
+
+  // A Ref goes on meaning the same object until it's stale, and then it's stale for good.
   claim every pub method {
     every ref: Ref {
       if (old self).can_use(ref) and not @is_stale_ref(ref) {
@@ -232,6 +258,16 @@ pub type TenantHeap {
       }
     }
   }
+  // So does a Root, with what it holds.
+  claim every pub method {
+    every root: Root {
+      if (old self).slot_in(root) is not none or (old self).is_stale_root(root) {
+        @is_stale_root(root)
+          or (@slot_in(root) is not none and @slot_in(root) == (old self).slot_in(root))
+      }
+    }
+  }
+  // So does a Gift, with its giver.
   claim every pub method {
     every gift: Gift {
       if (old self).is_in_force(gift) and not @is_stale_gift(gift) {
@@ -242,29 +278,18 @@ pub type TenantHeap {
       }
     }
   }
-  claim every pub method {
-    every root: Root {
-      if (old self).slot_in(root) is not none or (old self).is_stale_root(root) {
-        @is_stale_root(root)
-          or (@slot_in(root) is not none and @slot_in(root) == (old self).slot_in(root))
-      }
-    }
-  }
-  // If a root can be read after a call, and isn't new, it could be read before and gave the same
-  // Ref. So it always gives what `hold` or `accept` put in it.
-  claim every pub method {
-    every root: Root {
-      if @read_root(root) returns now and not @has_new_root(old self, root) {
-        (old self).read_root(root) returns before and now == before
-      }
-    }
-  }
+  // A Tenant that has gone never runs again.
   claim every pub method {
     every tenant: Tenant {
       if (old self).is_stale_tenant(tenant) { @is_stale_tenant(tenant) }
     }
   }
-  // No reference dangles, unless its gift has ended. Even then its gift's entry isn't reused.
+
+  // The rest are internal, and the proofs of those above rest on them.
+
+  // References
+
+  // No ordinary reference dangles, in an object or in a root.
   claim every from: u32 {
     every to: u32 {
       if @store.refers(from, to) { @store.is_live(to) }
@@ -275,6 +300,7 @@ pub type TenantHeap {
       if account.roots.holds(slot) { slot.gift == ordinary and @store.is_live(slot.target) }
     }
   }
+  // A reference by way of a gift dangles only if that has ended. Even then its entry isn't reused.
   claim every slot: Slot {
     if @has_gift_slot(slot) { @backs(slot) }
   }
@@ -286,6 +312,9 @@ pub type TenantHeap {
     }
   }
   claim every _, slot in @store.gift_slots { slot.target != null }
+
+  // Ids
+
   // No id is in use before it's given out.
   claim @last_id >= 0 and every entry in @gifts.entries { entry.giver <= @last_id }
   claim every tenant, account in @accounts {
@@ -293,6 +322,9 @@ pub type TenantHeap {
       and account.roots.has_no_id_above(@last_id)
       and account.gift_roots.has_no_id_above(@last_id)
   }
+
+  // Summaries
+
   // What the collector remembers of a shared region leaves out none of its references.
   claim @collector.summaries.are_sealed(@store)
   // Its objects don't change unless that makes it stale, and only a collection can undo that.
