@@ -516,10 +516,8 @@ pub inline fn TenantHeap.get(self, object: Ref, slot: Int) -> Ref? fails Refusal
 
   claim if succeeds and result is some(found) { @can_use(found) }
 
-  // Nothing that's read from a gift is an ordinary reference.
-  claim if succeeds and result is some(found) and object.is_gift() { found.is_gift() }
-
-  // It's part of the object's gift, unless what was stored in the slot was itself part of one.
+  // It's part of the object's gift, unless what was stored in the slot was itself part of one. So
+  // nothing that's read from a gift is an ordinary reference.
   claim if succeeds and result is some(found) {
     stored = @store.slot(object.index, slot)
     found.index == stored.target
@@ -538,8 +536,6 @@ pub inline fn TenantHeap.get(self, object: Ref, slot: Int) -> Ref? fails Refusal
 // Writes a slot, or empties it if the value is none.
 pub inline fn TenantHeap.set(edit self, object: Ref, slot: Int, value: Ref?) fails Refusal {
   // A receiver can't run up the giver's bill by writing to a gift.
-  claim if object.is_gift() { fails }
-
   claim succeeds
     == (not object.is_gift()
       and (old self).can_use(object)
