@@ -25,6 +25,12 @@ fn TenantHeap.mark_and_sweep(edit self) -> Totals {
     }
   }
 
+  claim every tenant: Tenant {
+    every source: Source {
+      if @is_source_of(tenant, source) { (old self).is_source_of(tenant, source) }
+    }
+  }
+
   totals = @collector.collect(edit @store, roots_in(@accounts), gift_view(@gifts, @accounts))
   prove every tenant: Tenant {
     every path: List<u32> {

@@ -857,6 +857,12 @@ pub fn TenantHeap.collect(edit self) -> Report {
   owed = owed_statements(@accounts, verdicts)
   stopped = tenants_to_stop(@accounts, verdicts)
   record_verdicts(edit @accounts, verdicts)
+  prove every tenant: Tenant {
+    every source: Source {
+      if @is_source_of(tenant, source) { (old self).is_source_of(tenant, source) }
+    }
+  }
+
   statements = @statements_for(owed, bills, take totals.commons)
   reclaimed_bytes = @stop_and_reclaim(stopped)
 
