@@ -3,27 +3,23 @@ import random
 import tenantheap { TenantHeap }
 import ./server { Server, Style }
 import ./shapes { Shape }
+import ../support/timing { collection_time, in_ms, quickest_of }
 
 // The quickest of three collections, each with statements for this many tenants.
-fn collection_ms(edit heap: TenantHeap, count_of: fn(Size) -> Size) -> Text {
+fn time_statements(edit heap: TenantHeap, count_of: fn(Size) -> Size) -> Duration {
   tenants = heap.collect().bills.keys()
-  var least = 1h
-  for _ in 0..3 {
+  quickest_of(3, () => {
     for tenant in tenants.last_items(count_of(tenants.size)) { heap.request_statement(tenant) }
-    start = Clock.monotonic()
-    _ = heap.collect()
-    least = min(least, Clock.monotonic() - start)
-  }
-
-  "{least.ms()}".pad_start(8)
+    collection_time(edit heap)
+  })
 }
 
 fn print_times(name: Str, take heap: TenantHeap) {
   var row = name.pad_end(16)
-  row += collection_ms(edit heap, _ => 0)
-  row += collection_ms(edit heap, _ => 1)
-  row += collection_ms(edit heap, all => all / 10)
-  row += collection_ms(edit heap, all => all)
+  row += in_ms(time_statements(edit heap, _ => 0))
+  row += in_ms(time_statements(edit heap, _ => 1))
+  row += in_ms(time_statements(edit heap, all => all / 10))
+  row += in_ms(time_statements(edit heap, all => all))
   Console.print(row)
 }
 

@@ -3,12 +3,12 @@
 import tenantheap { Tenant, TenantHeap }
 import ./server { Server, Style }
 import ./shapes { Shape }
+import ../support/timing { collection_time, in_ms, quickest_of }
 
 // The quickest of three collections, each of which stops and warns these tenants in a copy of the
 // heap.
-fn collection_ms(original: TenantHeap, stopped: [Tenant], warned: [Tenant]) -> Text {
-  var least = 1h
-  for _ in 0..3 {
+fn time_stopping(original: TenantHeap, stopped: [Tenant], warned: [Tenant]) -> Duration {
+  quickest_of(3, () => {
     var heap = copy original
     for tenant in stopped { heap.set_quota(tenant, 0) }
     for tenant in warned {
@@ -16,12 +16,8 @@ fn collection_ms(original: TenantHeap, stopped: [Tenant], warned: [Tenant]) -> T
       heap.set_grace(tenant, grace: 1, margin: 1 << 40)
     }
 
-    start = Clock.monotonic()
-    _ = heap.collect()
-    least = min(least, Clock.monotonic() - start)
-  }
-
-  "{least.ms()}".pad_start(8)
+    collection_time(edit heap)
+  })
 }
 
 fn print_times(name: Str, take heap: TenantHeap) {
@@ -29,11 +25,11 @@ fn print_times(name: Str, take heap: TenantHeap) {
   tenants = heap.collect().bills.keys()
   var row = name.pad_end(16)
   for count in [0, 1, tenants.size / 2, tenants.size] {
-    row += collection_ms(heap, tenants[..count], [])
+    row += in_ms(time_stopping(heap, tenants[..count], []))
   }
 
   for count in [1, tenants.size / 2] {
-    row += collection_ms(heap, tenants[..count], tenants.last_items(count))
+    row += in_ms(time_stopping(heap, tenants[..count], tenants.last_items(count)))
   }
 
   Console.print(row)

@@ -5,6 +5,8 @@
 // To time larger heaps, give it a number of objects.
 import random
 import tenantheap { Ref, Tenant, TenantHeap }
+import ../support/checks { Fault, check, is_within_a_byte }
+import ../support/timing { timed_collect }
 
 const ample = 1 << 40
 const many_tenants = 60_000
@@ -18,8 +20,6 @@ const time_per_tenant = 1us
 
 // A collection that's too slow is tried again on a copy, in case the machine was busy.
 const most_tries = 5
-
-data Fault { what: Text }
 
 // How tenants reach the entry point. A ladder is a chain of globals, which tenants enter in order.
 type Route = direct | two_globals | pair_globals | ladder_up | ladder_down | maze | stragglers
@@ -89,20 +89,16 @@ fn collect_both(edit few: Server, edit many: Server, plan: Plan) -> Duration {
     }
 
     tries += 1
-    if tries == most_tries {
-      fail Fault { what: "it took {time}, and had {allowed}: {plan}" }
-    }
+    check(tries < most_tries, "it took {time}, and had {allowed}: {plan}")
   }
 }
 
 // Collects, checks the bills, and returns the time that it took.
 fn Server.collect(edit self, plan: Plan) -> Duration {
-  start = Clock.monotonic()
-  report = @heap.collect()
-  time = Clock.monotonic() - start
+  (report, time) = timed_collect(edit @heap)
   for tenant, exact in @exact_bills {
     billed = report.bills[tenant].total()
-    if (F64(billed) - exact).abs() >= 1.0 {
+    if not is_within_a_byte(billed, exact) {
       fail Fault { what: "a bill is {billed}, and not {exact}: {plan}" }
     }
   }

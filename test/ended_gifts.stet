@@ -1,9 +1,9 @@
 // Checks that gifts which have ended add next to nothing to later collections.
 import tenantheap { Bill, Gift, Ref, Root, TenantHeap }
+import ../support/checks { check }
+import ../support/timing { collection_time, quickest_of }
 
 const ample = 1 << 40
-
-data Fault { what: Text }
 
 // What each gift is of. A chain is given by two tenants, and so gets a summary.
 type Contents = one_object | small_objects | wide_objects | shared_chains
@@ -40,11 +40,9 @@ fn box_of(edit heap: TenantHeap, contents: Ref?) -> Ref {
 }
 
 // The collection frees a box that has this Ref.
-fn collection_time(edit heap: TenantHeap, ref: Ref?) -> Duration {
+fn time_with_garbage(edit heap: TenantHeap, ref: Ref?) -> Duration {
   _ = box_of(edit heap, ref)
-  start = Clock.monotonic()
-  _ = heap.collect()
-  Clock.monotonic() - start
+  collection_time(edit heap)
 }
 
 // Returns an object for each gift.
@@ -113,19 +111,17 @@ fn check_burst(contents: Contents, place: Place, ending: Ending) {
   for root in roots { heap.release(root) }
   _ = heap.collect()
   burst = "{contents.name}, {place.name}, {ending.name}"
-  if gifts.any(gift => heap.is_in_force(gift)) { fail Fault { what: "{burst}: still in force" } }
+  check(not gifts.any(gift => heap.is_in_force(gift)), "{burst}: still in force")
 
   // A shared machine has spells of running several times slower. The heaps take turns, so that a
   // spell slows them both.
   var before = 1h, after = 1h
   for _ in 0..timed_collections {
-    before = min(before, collection_time(edit earlier_heap, older))
-    after = min(after, collection_time(edit heap, older))
+    before = min(before, time_with_garbage(edit earlier_heap, older))
+    after = min(after, time_with_garbage(edit heap, older))
   }
 
-  if after > before * 3 + most_added {
-    fail Fault { what: "{burst}: a collection went from {before} to {after}" }
-  }
+  check(after <= before * 3 + most_added, "{burst}: a collection went from {before} to {after}")
 }
 
 // Ann makes five million offers between two of Bo's, and goes.
@@ -142,20 +138,18 @@ fn check_departed_giver() {
   _ = heap.collect()
   for _ in 0..6 {
     bill = heap.collect().bills[bo]
-    if bill != Bill { private_bytes: 0, share_bytes: 0, gift_bytes: 150 } {
-      fail Fault { what: "Bo was billed {bill}" }
-    }
+    check(
+      bill == Bill { private_bytes: 0, share_bytes: 0, gift_bytes: 150 },
+      "Bo was billed {bill}",
+    )
   }
 
-  var time = 1h
-  for _ in 0..timed_collections { time = min(time, collection_time(edit heap, none)) }
-  if time > 1ms {
-    fail Fault { what: "a collection took {time} after Ann had gone" }
-  }
+  time = quickest_of(timed_collections, () => time_with_garbage(edit heap, none))
+  check(time <= 1ms, "a collection took {time} after Ann had gone")
 
   gift = heap.allocate(1)
   later = List.filled_by(1000, _ => heap.offer(bo, gift))
-  if anns.any(each => heap.is_in_force(each)) { fail Fault { what: "a gift of Ann's is in force" } }
+  check(not anns.any(each => heap.is_in_force(each)), "a gift of Ann's is in force")
   receiver = heap.add_tenant(0)
   for each in later + [first, second] { _ = heap.accept(receiver, each) }
 }

@@ -1,11 +1,7 @@
 // One collection stops half of a large server's tenants, and reclaims their memory.
 import tenantheap { Ref, TenantHeap }
-
-data Fault { what: Text }
-
-fn check(is_right: Bool, what: Str) {
-  if not is_right { fail Fault { what } }
-}
+import ../support/checks { check }
+import ../support/timing { timed_collect }
 
 // Returns the head of 20,000 bytes.
 fn allocate_tree(edit heap: TenantHeap) -> Ref {
@@ -19,9 +15,7 @@ fn main() {
   tenants = List.filled_by(10_000, at => heap.add_tenant([19_999, 1 << 40][at % 2]))
   for tenant in tenants { _ = heap.hold(tenant, allocate_tree(edit heap)) }
 
-  start = Clock.monotonic()
-  first = heap.collect()
-  time = Clock.monotonic() - start
+  (first, time) = timed_collect(edit heap)
   Console.print("{time}")
   check(time <= 1s, "stopping them took {time}")
   over_quota = List.filled_by(5000, at => tenants[at * 2])

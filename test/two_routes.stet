@@ -2,6 +2,8 @@
 // Each collection of these four million objects has about a second.
 import random
 import tenantheap { Ref, Report, Tenant, TenantHeap }
+import ../support/checks { check }
+import ../support/timing { collection_time, timed_collect }
 
 const ample = 1 << 40
 const library_size = 2_000_000
@@ -12,8 +14,6 @@ const most_tries = 5
 // A slow machine is allowed this many times what it takes for the first collection of a heap with
 // one global. That's usually about 90 ms.
 const most_slowdown = 12
-
-data Fault { what: Text }
 
 // What one more tenant does.
 type Newcomer = holds_entry | offers_entry | holds_child
@@ -26,10 +26,6 @@ fn main() {
   check_globals(2, is_chain: false)
   check_globals(100, is_chain: false)
   check_globals(4, is_chain: true)
-}
-
-fn check(is_right: Bool, what: Str) {
-  if not is_right { fail Fault { what } }
 }
 
 // The first object is the top. Each has a third slot, which is left empty.
@@ -68,9 +64,7 @@ fn Server.collect_in_time(edit self, name: Str) -> Report {
   var tries = 0
   loop {
     var heap = copy @heap
-    start = Clock.monotonic()
-    report = heap.collect()
-    time = Clock.monotonic() - start
+    (report, time) = timed_collect(edit heap)
     if time <= 1s or time <= one_route_time() * most_slowdown {
       Console.print("{name}: {time}")
       @heap = heap
@@ -86,9 +80,7 @@ fn one_route_time() -> Duration {
   var server = Server.new()
   global = server.add_global(server.library[0])
   server.add_tenants(10_000, [global])
-  start = Clock.monotonic()
-  _ = server.heap.collect()
-  Clock.monotonic() - start
+  collection_time(edit server.heap)
 }
 
 fn is_billed(report: Report, tenant: Tenant, least: Int) -> Bool {

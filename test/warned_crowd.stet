@@ -1,8 +1,8 @@
 // Most of a large library's users are warned at once, because the others left.
 import random
 import tenantheap { Ref, Tenant, TenantHeap, Warning }
-
-data Fault { what: Text }
+import ../support/checks { Fault, check }
+import ../support/timing { timed_collect }
 
 // How the library's objects refer to each other. A web is a tree that has cross links as well, and
 // a mesh's lead only downward, so that it has no cycles.
@@ -10,10 +10,6 @@ type Layout = chain | tree | web | mesh
 
 fn main() {
   for layout in Layout.all { check_crowd(layout) }
-}
-
-fn check(is_right: Bool, what: Str) {
-  if not is_right { fail Fault { what } }
 }
 
 // The objects are scattered in memory, and the first reaches them all.
@@ -47,9 +43,7 @@ fn check_crowd(layout: Layout) {
   for tenant in tenants[..4000] { heap.remove_tenant(tenant) }
   stayers = tenants[4000..]
 
-  start = Clock.monotonic()
-  second = heap.collect()
-  time = Clock.monotonic() - start
+  (second, time) = timed_collect(edit heap)
   Console.print("{layout.name}: {time}")
   check(time <= 1s, "warning them took {time}")
   for tenant in stayers {
@@ -74,9 +68,7 @@ fn check_pieces(edit heap: TenantHeap, layout: Layout, library: [Ref], tenants: 
     heap.request_statement(tenant)
   }
 
-  start = Clock.monotonic()
-  report = heap.collect()
-  time = Clock.monotonic() - start
+  (report, time) = timed_collect(edit heap)
   Console.print("{layout.name}, with pieces: {time}")
 
   // Going through the library for each tenant would take minutes.
