@@ -6,6 +6,7 @@
 // gifts, and ten tenants hoard enough to be stopped.
 import random
 import tenantheap { Gift, Ref, Report, Root, Tenant, TenantHeap }
+import ../support/heaps { ample }
 
 const library_count = 50
 const libraries_used = 5
@@ -120,7 +121,7 @@ fn Server.add_library(edit self, size: Size) {
   }
 
   // Somebody has to keep it all alive.
-  if not @style.is_held_whole { _ = @heap.hold(@heap.add_tenant(1 << 40), entry) }
+  if not @style.is_held_whole { _ = @heap.hold(@heap.add_tenant(ample), entry) }
   @libraries.push(Library { entry, objects })
 }
 

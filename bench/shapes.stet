@@ -1,6 +1,7 @@
 // Large heaps of several shapes, in which every object is live.
 import random
 import tenantheap { Ref, Tenant, TenantHeap }
+import ../support/heaps { link_tree }
 
 pub const object_bytes = 48
 const slots = 3
@@ -85,7 +86,7 @@ fn Builder.hold_web(edit self, tenant: Tenant, count: Size) {
 fn Builder.web(edit self, count: Size) -> List<Ref> {
   var objects = List.filled_by(count, _ => @heap.allocate(object_bytes, slots))
   @rng.shuffle(edit objects)
-  for at in 1..count { @heap.set(objects[(at - 1) / 2], (at - 1) % 2, objects[at]) }
+  link_tree(edit @heap, objects)
   for object in objects { @heap.set(object, 2, objects[@rng.below(count)]) }
   objects
 }

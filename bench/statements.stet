@@ -3,6 +3,7 @@ import random
 import tenantheap { TenantHeap }
 import ./server { Server, Style }
 import ./shapes { Shape }
+import ../support/heaps { ample }
 import ../support/timing { collection_time, in_ms, quickest_of }
 
 // The quickest of three collections, each with statements for this many tenants.
@@ -40,7 +41,7 @@ fn layered(tenant_count: Size, object_count: Size) -> TenantHeap {
   }
 
   for _ in 0..tenant_count {
-    tenant = heap.add_tenant(1 << 40)
+    tenant = heap.add_tenant(ample)
     _ = heap.hold(tenant, entry)
     for _ in 0..4 { _ = heap.hold(tenant, objects[rng.below(width)]) }
   }

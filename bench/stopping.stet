@@ -3,6 +3,7 @@
 import tenantheap { Tenant, TenantHeap }
 import ./server { Server, Style }
 import ./shapes { Shape }
+import ../support/heaps { ample }
 import ../support/timing { collection_time, in_ms, quickest_of }
 
 // The quickest of three collections, each of which stops and warns these tenants in a copy of the
@@ -38,7 +39,7 @@ fn print_times(name: Str, take heap: TenantHeap) {
 // Every object is a gift, which is in a slot of its giver's neighbor.
 fn shelved(tenant_count: Size, object_count: Size) -> TenantHeap {
   var heap = TenantHeap.new()
-  tenants = List.filled_by(tenant_count, _ => heap.add_tenant(1 << 40))
+  tenants = List.filled_by(tenant_count, _ => heap.add_tenant(ample))
   each_has = object_count / tenant_count
   for at, receiver in tenants {
     shelf = heap.allocate(48, slots: each_has)

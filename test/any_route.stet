@@ -6,11 +6,13 @@
 import random
 import tenantheap { Ref, Tenant, TenantHeap }
 import ../support/checks { Fault, check, is_within_a_byte }
+import ../support/heaps { Layout, allocate_tree, ample, reach_count }
 import ../support/timing { timed_collect }
 
-const ample = 1 << 40
 const many_tenants = 60_000
 const few_tenants = 600
+
+const layouts: List<Layout> = [:tree, :chain, :mesh, :web, :flat]
 
 // Growing as tenants × pieces makes it ten to thirty times slower.
 const most_slowdown = 4
@@ -23,9 +25,6 @@ const most_tries = 5
 
 // How tenants reach the entry point. A ladder is a chain of globals, which tenants enter in order.
 type Route = direct | two_globals | pair_globals | ladder_up | ladder_down | maze | stragglers
-
-// A mesh is a tree with more references that lead downward, and a web's lead anywhere.
-type Layout = tree | chain | mesh | web | flat
 
 // What refers to the pieces: each tenant's own objects, those that it shares with a neighbor, or
 // another library, which everyone holds.
@@ -56,7 +55,7 @@ fn main() {
   object_count = Env.args().first()?.to_int() else 600_000
   var rng = random.new(1)
   for route in Route.all {
-    for layout in Layout.all {
+    for layout in layouts {
       check_plan(object_count, Plan {
         route,
         has_givers: rng.below(3) == 0,
@@ -142,22 +141,9 @@ fn Server.new(plan: Plan, object_count: Size, tenant_count: Size) -> Server {
 
 // Returns its top, which reaches all of it.
 fn Server.add_library(edit self, layout: Layout, size: Size) -> Ref {
-  width = match layout {
-    :chain => 1
-    :tree | :mesh | :web => 2
-    :flat => size
-  }
-
+  width = layout.width(size)
   objects = List.filled_by(size, at => @heap.allocate(16, if at == 0 { width + 1 } else { 3 }))
-  for at in 1..size {
-    @heap.set(objects[(at - 1) / width], 1 + (at - 1) % width, objects[at])
-    if layout is :mesh {
-      @heap.set(objects[at], 0, objects[at + @rng.below(size - at)])
-    }
-
-    if layout is :web { @heap.set(objects[at], 0, objects[@rng.below(size)]) }
-  }
-
+  layout.link(edit @heap, edit @rng, objects, child_slot: 1, cross_slot: 0)
   @pieces.extend(objects)
   objects[0]
 }
@@ -204,12 +190,8 @@ fn Server.add_routes(edit self, route: Route, entry: Ref, tenant_count: Size) ->
 
 // Returns the top of a tree whose objects each refer to a piece.
 fn Server.add_referrers(edit self, size: Size) -> Ref {
-  objects = List.filled_by(size, _ => @heap.allocate(0, slots: 3))
-  for at, object in objects {
-    @heap.set(object, 2, @pieces[@rng.below(@pieces.size)])
-    if at > 0 { @heap.set(objects[(at - 1) / 2], (at - 1) % 2, object) }
-  }
-
+  objects = allocate_tree(edit @heap, size, bytes: 0, slots: 3)
+  for object in objects { @heap.set(object, 2, @pieces[@rng.below(@pieces.size)]) }
   objects[0]
 }
 
@@ -226,17 +208,4 @@ fn Server.add_outsider(edit self, outsider: Outsider, others: Size) -> F64 {
   bill = F64(16 * reach_count(@heap, piece)) / F64(others + 1)
   @exact_bills[tenant] = bill
   bill
-}
-
-fn reach_count(heap: TenantHeap, start: Ref) -> Int {
-  var found = Set<Ref>(), waiting: List<Ref> = [start]
-  while waiting.pop() is some(object) {
-    if found.has(object) { continue }
-    found.add(object)
-    for slot in 0..heap.slot_count(object) {
-      if heap.get(object, slot) is some(target) { waiting.push(target) }
-    }
-  }
-
-  found.size
 }

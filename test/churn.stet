@@ -3,9 +3,9 @@
 import random
 import tenantheap { Gift, Ref, Root, Source, Statement, Tenant, TenantHeap }
 import ../tests/model { Link, Model }
+import ../support/heaps { ample }
 
 const tenant_count = 200
-const ample = 1 << 40
 
 // This round drops nearly everything, so the next ones reuse its pages at other widths.
 const clearing_round = 5

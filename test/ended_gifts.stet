@@ -1,9 +1,8 @@
 // Checks that gifts which have ended add next to nothing to later collections.
 import tenantheap { Bill, Gift, Ref, Root, TenantHeap }
 import ../support/checks { check }
+import ../support/heaps { ample, box_of, link_tree }
 import ../support/timing { collection_time, quickest_of }
-
-const ample = 1 << 40
 
 // What each gift is of. A chain is given by two tenants, and so gets a summary.
 type Contents = one_object | small_objects | wide_objects | shared_chains
@@ -33,15 +32,9 @@ fn main() {
   check_departed_giver()
 }
 
-fn box_of(edit heap: TenantHeap, contents: Ref?) -> Ref {
-  box = heap.allocate(8, slots: 1)
-  heap.set(box, 0, contents)
-  box
-}
-
 // The collection frees a box that has this Ref.
 fn time_with_garbage(edit heap: TenantHeap, ref: Ref?) -> Duration {
-  _ = box_of(edit heap, ref)
+  _ = box_of(edit heap, ref, bytes: 8)
   collection_time(edit heap)
 }
 
@@ -60,7 +53,7 @@ fn allocate(edit heap: TenantHeap, contents: Contents) -> List<Ref> {
 
 fn allocate_chain(edit heap: TenantHeap) -> Ref {
   links = List.filled_by(3, _ => heap.allocate(8, slots: 1))
-  for at in 1..links.size { heap.set(links[at - 1], 0, links[at]) }
+  link_tree(edit heap, links, width: 1)
   links[0]
 }
 
@@ -72,7 +65,7 @@ fn check_burst(contents: Contents, place: Place, ending: Ending) {
   friend = heap.add_tenant(ample)
   givers = [heap.add_tenant(ample), heap.add_tenant(ample)]
   older = heap.read_root(heap.accept(receiver, heap.offer(friend, allocate_chain(edit heap))))
-  _ = heap.hold(receiver, box_of(edit heap, older))
+  _ = heap.hold(receiver, box_of(edit heap, older, bytes: 8))
 
   // A collection has a bit for each object at the heap's peak, whether or not any was a gift.
   for _ in 0..gift_count * 3 / 2 { _ = heap.allocate(8) }

@@ -1,19 +1,15 @@
 // One collection stops half of a large server's tenants, and reclaims their memory.
-import tenantheap { Ref, TenantHeap }
+import tenantheap { TenantHeap }
 import ../support/checks { check }
+import ../support/heaps { allocate_tree, ample }
 import ../support/timing { timed_collect }
-
-// Returns the head of 20,000 bytes.
-fn allocate_tree(edit heap: TenantHeap) -> Ref {
-  objects = List.filled_by(400, _ => heap.allocate(50, slots: 2))
-  for at in 1..objects.size { heap.set(objects[(at - 1) / 2], (at - 1) % 2, objects[at]) }
-  objects[0]
-}
 
 fn main() {
   var heap = TenantHeap.new()
-  tenants = List.filled_by(10_000, at => heap.add_tenant([19_999, 1 << 40][at % 2]))
-  for tenant in tenants { _ = heap.hold(tenant, allocate_tree(edit heap)) }
+  tenants = List.filled_by(10_000, at => heap.add_tenant([19_999, ample][at % 2]))
+  for tenant in tenants {
+    _ = heap.hold(tenant, allocate_tree(edit heap, 400, bytes: 50, slots: 2)[0])
+  }
 
   (first, time) = timed_collect(edit heap)
   Console.print("{time}")

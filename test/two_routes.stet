@@ -3,9 +3,9 @@
 import random
 import tenantheap { Ref, Report, Tenant, TenantHeap }
 import ../support/checks { check }
+import ../support/heaps { allocate_tree, ample, box_of }
 import ../support/timing { collection_time, timed_collect }
 
-const ample = 1 << 40
 const library_size = 2_000_000
 
 // A collection that's over its time is tried again on a copy, in case the machine was busy.
@@ -28,31 +28,20 @@ fn main() {
   check_globals(4, is_chain: true)
 }
 
-// The first object is the top. Each has a third slot, which is left empty.
-fn allocate_tree(edit heap: TenantHeap, size: Size) -> List<Ref> {
-  objects = List.filled_by(size, _ => heap.allocate(16, slots: 3))
-  for at in 1..size { heap.set(objects[(at - 1) / 2], (at - 1) % 2, objects[at]) }
-  objects
-}
-
 fn Server.new() -> Server {
   var heap = TenantHeap.new()
-  library = allocate_tree(edit heap, library_size)
+  library = allocate_tree(edit heap, library_size, bytes: 16, slots: 3)
   Server { heap, library }
 }
 
-fn Server.add_global(edit self, target: Ref) -> Ref {
-  global = @heap.allocate(8, slots: 1)
-  @heap.set(global, 0, target)
-  global
-}
+fn Server.add_global(edit self, target: Ref) -> Ref { box_of(edit @heap, target, bytes: 8) }
 
 // The globals have equal numbers of holders, whose trees are as large as the library in all.
 fn Server.add_tenants(edit self, count: Size, globals: [Ref]) {
   var rng = random.new(1)
   for at in 0..count {
     tenant = @heap.add_tenant(ample)
-    own = allocate_tree(edit @heap, library_size / count)
+    own = allocate_tree(edit @heap, library_size / count, bytes: 16, slots: 3)
     for object in own { @heap.set(object, 2, @library[rng.below(library_size)]) }
     _ = @heap.hold(tenant, globals[at * globals.size / count])
     _ = @heap.hold(tenant, own[0])

@@ -2,29 +2,20 @@
 import random
 import tenantheap { Ref, Tenant, TenantHeap, Warning }
 import ../support/checks { Fault, check }
+import ../support/heaps { Layout, reach_count }
 import ../support/timing { timed_collect }
 
-// How the library's objects refer to each other. A web is a tree that has cross links as well, and
-// a mesh's lead only downward, so that it has no cycles.
-type Layout = chain | tree | web | mesh
+const layouts: List<Layout> = [:chain, :tree, :web, :braid]
 
 fn main() {
-  for layout in Layout.all { check_crowd(layout) }
+  for layout in layouts { check_crowd(layout) }
 }
 
 // The objects are scattered in memory, and the first reaches them all.
 fn library_of(edit heap: TenantHeap, layout: Layout) -> List<Ref> {
   var rng = random.new(1), objects = List.filled_by(1_000_000, _ => heap.allocate(60, slots: 6))
   rng.shuffle(edit objects)
-  width = if layout is :chain { 1 } else { 2 }
-  for at in 1..objects.size {
-    heap.set(objects[(at - 1) / width], (at - 1) % width, objects[at])
-    if layout is :web { heap.set(objects[at], 2, objects[rng.below(objects.size)]) }
-    if layout is :mesh {
-      heap.set(objects[at / 4 + rng.below(at / 4 + 1)], 2 + at % 4, objects[at])
-    }
-  }
-
+  layout.link(edit heap, edit rng, objects, child_slot: 0, cross_slot: 2)
   objects
 }
 
@@ -84,17 +75,4 @@ fn check_pieces(edit heap: TenantHeap, layout: Layout, library: [Ref], tenants: 
   for at, tenant in tenants {
     check(report.statements[tenant].lines.map(line => line.bytes) == [at, 0], "a chain's lines")
   }
-}
-
-fn reach_count(heap: TenantHeap, start: Ref) -> Int {
-  var found = Set<Ref>(), waiting: List<Ref> = [start]
-  while waiting.pop() is some(object) {
-    if found.has(object) { continue }
-    found.add(object)
-    for slot in 0..heap.slot_count(object) {
-      if heap.get(object, slot) is some(target) { waiting.push(target) }
-    }
-  }
-
-  found.size
 }

@@ -1,6 +1,5 @@
 import tenantheap { TenantHeap }
-
-const ample = 1 << 40
+import ../support/heaps { ample, box_of }
 
 test "what two tenants reach is shared, and the rest is private" {
   var heap = TenantHeap.new()
@@ -24,12 +23,7 @@ test "what two tenants reach is shared, and the rest is private" {
 test "a very long shared chain doesn't overflow the stack" {
   var heap = TenantHeap.new()
   var head = heap.allocate(2)
-  for _ in 1..200_000 {
-    link = heap.allocate(2, slots: 1)
-    heap.set(link, 0, head)
-    head = link
-  }
-
+  for _ in 1..200_000 { head = box_of(edit heap, head, bytes: 2) }
   for _ in 0..2 { _ = heap.hold(heap.add_tenant(ample), head) }
   expect heap.collect().shared_bytes == 400_000
 }

@@ -1,7 +1,6 @@
 // A giver pays the same part of an object as a holder does.
-import tenantheap { Bill, Ref, Tenant, TenantHeap }
-
-const ample = 1 << 40
+import tenantheap { Bill, Tenant, TenantHeap }
+import ../support/heaps { ample, box_of }
 
 data Scene { heap: TenantHeap, ann: Tenant, bo: Tenant, cy: Tenant, di: Tenant }
 
@@ -18,12 +17,6 @@ fn scene() -> Scene {
 fn Scene.bills(edit self) -> List<Bill> {
   bills = @heap.collect().bills
   [@ann, @bo, @cy, @di].map(tenant => bills[tenant])
-}
-
-fn Scene.box_of(edit self, bytes: Size, contents: Ref) -> Ref {
-  box = @heap.allocate(bytes, slots: 1)
-  @heap.set(box, 0, contents)
-  box
 }
 
 fn bill(private: Int = 0, share: Int = 0, gift: Int = 0) -> Bill {
@@ -90,7 +83,7 @@ test "a giver shares what its gift leads to, until the gift lapses" {
   var s = scene()
   object = s.heap.allocate(400)
   _ = s.heap.hold(s.bo, object)
-  box = s.box_of(100, object)
+  box = box_of(edit s.heap, object, bytes: 100)
   gift = s.heap.offer(s.ann, box)
   offered = s.bills()
   expect offered == [bill(share: 200, gift: 100), bill(share: 200), bill(), bill()]
@@ -109,7 +102,7 @@ test "a gift inside another makes only its own giver a keeper" {
   object = s.heap.allocate(5000)
   _ = s.heap.hold(s.di, object)
   root = s.heap.accept(s.bo, s.heap.offer(s.ann, object))
-  box = s.box_of(10, s.heap.read_root(root))
+  box = box_of(edit s.heap, s.heap.read_root(root), bytes: 10)
   s.heap.release(root)
   _ = s.heap.accept(s.cy, s.heap.offer(s.bo, box))
   expect s.bills() == [bill(share: 2500), bill(gift: 10), bill(), bill(share: 2500)]
@@ -119,7 +112,7 @@ test "a giver shares a piece that it has taken out, while a receiver refers to i
   var s = scene()
   piece = s.heap.allocate(300)
   _ = s.heap.hold(s.cy, piece)
-  box = s.box_of(10, piece)
+  box = box_of(edit s.heap, piece, bytes: 10)
   root = s.heap.accept(s.bo, s.heap.offer(s.ann, box))
   received = s.heap.get(s.heap.read_root(root), 0) else panic("the slot has been filled")
   piece_root = s.heap.hold(s.bo, received)

@@ -1,6 +1,5 @@
 import tenantheap { Ref, Root, TenantHeap }
-
-const ample = 1 << 40
+import ../support/heaps { ample }
 
 test "a collection keeps what's reachable and frees the rest, even a cycle" {
   var heap = TenantHeap.new()

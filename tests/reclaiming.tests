@@ -1,15 +1,10 @@
-import tenantheap { Ref, Report, TenantHeap, Warning }
+import tenantheap { Report, TenantHeap, Warning }
+import ../support/heaps { box_of }
 
 data Amounts { live: Int, freed: Int, reclaimed: Int }
 
 fn amounts_in(report: Report) -> Amounts {
   Amounts { live: report.live_bytes, freed: report.freed_bytes, reclaimed: report.reclaimed_bytes }
-}
-
-fn box_of(edit heap: TenantHeap, contents: Ref, bytes: Size) -> Ref {
-  box = heap.allocate(bytes, slots: 1)
-  heap.set(box, 0, contents)
-  box
 }
 
 test "a hoarder's memory goes in the collection that stops it, and is only counted there" {

@@ -1,6 +1,5 @@
 import tenantheap { Line, Report, Source, Statement, Tenant, TenantHeap, Warning }
-
-const ample = 1 << 40
+import ../support/heaps { ample }
 
 fn collect_for(edit heap: TenantHeap, tenant: Tenant) -> Report {
   heap.request_statement(tenant)

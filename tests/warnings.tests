@@ -1,5 +1,6 @@
 import tenantheap { Line, Statement, TenantHeap, Warning }
 import ./hosts { answer_warning }
+import ../support/heaps { allocate_tree, box_of }
 
 test "a tenant at its margin is warned until its grace runs out" {
   var heap = TenantHeap.new()
@@ -190,10 +191,8 @@ test "a warning doesn't foresee a neighbor that's removed later" {
 
 test "the users of one route to a library inherit from those of the other" {
   var heap = TenantHeap.new()
-  library = List.filled_by(1000, _ => heap.allocate(100, slots: 2))
-  for at in 1..1000 { heap.set(library[(at - 1) / 2], (at - 1) % 2, library[at]) }
-  globals = List.filled_by(2, _ => heap.allocate(500, slots: 1))
-  for global in globals { heap.set(global, 0, library[0]) }
+  library = allocate_tree(edit heap, 1000, bytes: 100, slots: 2)
+  globals = List.filled_by(2, _ => box_of(edit heap, library[0], bytes: 500))
   tenants = List.filled_by(1000, at => heap.add_tenant(quota: [0, 100][at / 500]))
   for at, tenant in tenants {
     _ = heap.hold(tenant, library[at])
