@@ -23,7 +23,6 @@ None.
    lapses or comes to reach less, my next bill is within my quota, apart from rounding.
 
 ## Other rules
-- An accepted gift lapses when a collection finds no live root or object that refers to any of it.
 - A receiver can pass a gift's references on, and the first giver still pays. It can't offer them as
   its own gift.
 - A gift that's found inside another is its own giver's to pay for and to revoke, even if that giver
@@ -32,8 +31,8 @@ None.
 - Revoking a gift that has already ended does nothing.
 - Nothing that a running tenant was billed for is reclaimed, even if it kept that only by a gift whose
   last reference was in a stopped tenant's root or object.
-- Inherited bytes aren't billed until the next collection, so they don't affect who is warned or stopped
-  by the one that reports them.
+- Inherited bytes aren't billed until the next collection, so they change nothing else in the report that
+  gives them, such as who is warned or stopped.
 - A stopped tenant's statement names the roots and gifts that it had, so those handles are already stale.
 - The order of the bills, warnings, statements and stopped tenants isn't promised, nor who pays an odd
   byte, nor which of a statement's amounts gets one.
