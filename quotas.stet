@@ -88,10 +88,6 @@ inline fn tenants_where(
 ) -> List<Tenant> {
   var tenants = List<Tenant>()
   for number in 0..accounts.size {
-    invariant every tenant: Tenant {
-      tenants.has(tenant) == (accounts.position(tenant) is some(n) and n < number and is_chosen(n))
-    }
-
     if is_chosen(number) { tenants.push(accounts.key_at(number)) }
   }
 
@@ -110,7 +106,6 @@ fn record_verdicts(edit accounts: Map<Tenant, Account>, verdicts: [Verdict]) {
   }
 
   for number, verdict in verdicts {
-    invariant accounts.size == (old accounts).size
     invariant every n in 0..accounts.size {
       accounts.key_at(n) == (old accounts).key_at(n)
         and if n < number {

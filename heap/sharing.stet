@@ -292,6 +292,7 @@ fn Search.meet_all(
   @explore(store, edit marks, edit summaries)
   var first: Size = 0
   while first < meetings.size {
+    // Nothing that was kept is lost, and the meetings so far are kept too.
     invariant @follows(start, marks, summaries) and first <= meetings.size
     invariant every meeting in meetings[..first] { @keeps(meeting.object, marks, summaries) }
 
